@@ -1,0 +1,88 @@
+// The layout that the convoy and base share, so that no name ever has to be sent.
+import ./field { Format, Places }
+import ./problem { each_line, refuse }
+
+// A message's heading and checksum take some 23 characters, and the longest request takes 30.
+pub const min_limit = 32
+
+// The most characters that a message may have.
+pub type Limit = Int where min_limit <= it
+
+pub table Priority | rank: u8 {
+  urgent           | 0
+  important        | 1
+  routine          | 2
+}
+
+pub data Field { name: Text, format: Format }
+
+// A kind of record, such as a position. Its priority is for records that don't give their own.
+pub data Kind { name: Text, priority: Priority, fields: List<Field> }
+
+pub data Layout { limit: Limit, kinds: List<Kind> }
+
+pub fn Layout.parse(text: Str) -> Layout {
+  var limit: Limit? = none, kinds = List<Kind>()
+  each_line(text, line => {
+    words = line.words().list()
+    match words[0] {
+      "limit" => {
+        if limit is not none { refuse("the limit is given twice") }
+        limit = parse_limit(words)
+      }
+      "record" => kinds.push(parse_kind(words, kinds))
+      else => {
+        edit kind = kinds.last() else refuse("a field has to follow a 'record' line")
+        kind.fields.push(parse_field(words, kind.fields))
+      }
+    }
+  })
+
+  if kinds.is_empty() { refuse("there's no line such as 'record fuel routine'") }
+  Layout { limit: limit else refuse("there's no line such as 'limit 160'"), kinds }
+}
+
+fn parse_limit(words: [Str]) -> Limit {
+  if words is [_, digits] and digits.to_int() is some(number) and number >= min_limit {
+    return number
+  }
+
+  refuse("expected 'limit' and a number of characters, which is at least {min_limit}")
+}
+
+fn parse_kind(words: [Str], earlier: [Kind]) -> Kind {
+  [_, name, priority_name] = words else refuse("expected 'record', a name and a priority")
+  check_name(name)
+  if name == "report" or Priority.from_name(name) is not none {
+    refuse("a record can't be called '{name}'")
+  }
+
+  if earlier.any(kind => kind.name == name) { refuse("there are two records called '{name}'") }
+  priority = Priority.from_name(priority_name)
+    else refuse("the priority has to be urgent, important or routine")
+  Kind { name, priority, fields: [] }
+}
+
+fn parse_field(words: [Str], earlier: [Field]) -> Field {
+  name = words[0]
+  check_name(name)
+  if earlier.any(field => field.name == name) { refuse("there are two fields called '{name}'") }
+  format = parse_format(words[1..])
+    else refuse("expected 'text', 'time', 'choice' and its words, or 'number' and 0 to 18 places")
+  Field { name, format }
+}
+
+fn parse_format(words: [Str]) -> Format? {
+  match words {
+    ["text"] => :text
+    ["time"] => :time
+    ["number"] => :number(0)
+    ["number", places] => :number(try Places.of(try places.to_int()))
+    ["choice", _, ..] => :choice(words[1..].map(word => "{word}"))
+    else => none
+  }
+}
+
+fn check_name(name: Str) {
+  if name.has('=') or name.has('#') { refuse("a name can't have = or # in it") }
+}
