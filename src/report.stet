@@ -1,0 +1,127 @@
+// A day's report, and the text that people write and read it as.
+import json
+import scan
+import time
+import ./field { Value }
+import ./layout { Kind, Layout, Priority }
+import ./problem { each_line, refuse }
+
+// `kind` is a position in the layout, and there's a value for each of that kind's fields.
+pub data Record { kind: Size, priority: Priority, values: List<Value> }
+
+pub data Report { date: time.Date, records: List<Record> }
+
+const spaces = ascii_set(" \t")
+const name_ends = ascii_set("= \t")
+
+pub fn Report.parse(text: Str, layout: Layout) -> Report {
+  var date: time.Date? = none, records = List<Record>()
+  each_line(text, line => {
+    if date is none { date = parse_title(line) } else { records.push(parse_record(line, layout)) }
+  })
+
+  Report { date: date else refuse("it's empty"), records }
+}
+
+fn parse_title(line: Str) -> time.Date {
+  if line.words().list() is ["report", day] and time.Date.parse(day) is some(date) { return date }
+  refuse("expected a first line such as 'report 2027-01-08'")
+}
+
+fn parse_record(line: Str, layout: Layout) -> Record {
+  var input = scan.new(line)
+  var name = next_word(edit input)
+  priority = Priority.from_name(name)
+  if priority is not none { name = next_word(edit input) }
+
+  index = layout.kinds.find_where(kind => kind.name == name)
+    else refuse("the layout has no record called '{name}'")
+  kind = layout.kinds[index]
+  values = parse_values(edit input, kind)
+  Record { kind: index, priority: priority else kind.priority, values }
+}
+
+fn parse_values(edit input: scan.Scanner, kind: Kind) -> List<Value> {
+  var values = List.filled(kind.fields.size, Value.blank)
+  while not input.is_at_end() {
+    name = input.eat_until_one_of(name_ends)
+    if not input.eat("=") {
+      refuse("expected = after '{name}' (a value with spaces needs double quotes)")
+    }
+
+    index = kind.fields.find_where(field => field.name == name)
+      else refuse("'{kind.name}' has no field called '{name}'")
+    if values[index] is not :blank { refuse("'{name}' is given twice") }
+    values[index] = kind.fields[index].format.read(next_value(edit input))
+  }
+
+  values
+}
+
+fn next_word(edit input: scan.Scanner) -> Text {
+  word = "{input.eat_until_one_of(spaces)}"
+  input.skip_while(spaces)
+  word
+}
+
+// A value is one word, or a string as in JSON.
+fn next_value(edit input: scan.Scanner) -> Text {
+  start = input.offset()
+  if not input.eat("\"") { return next_word(edit input) }
+  while not input.eat("\"") {
+    _ = input.eat("\\")
+    if input.next() is none { refuse("a quote isn't closed") }
+  }
+
+  value = json.try_decode<Text>(input.text_since(start))
+    else refuse(`in quotes, write a backslash as \\ and a tab as \t`)
+  if next_word(edit input) != "" { refuse("expected a space after the closing quote") }
+  value
+}
+
+// Whether the layout has a spelling for everything in the record.
+pub fn Record.suits(self, layout: Layout) -> Bool {
+  kind = layout.kinds.get(@kind) else return false
+  @values.size == kind.fields.size and every index, value in @values {
+    value is :blank or kind.fields[index].format.spell(value) is not none
+  }
+}
+
+// Each record has to suit the layout.
+pub fn Report.lines(self, layout: Layout) -> List<Text> {
+  var lines: List<Text> = ["report {@date}"]
+  for record in @records { lines.push(record.line(layout.kinds[record.kind])) }
+  lines
+}
+
+fn Record.line(self, kind: Kind) -> Text {
+  var line = if @priority == kind.priority { "{kind.name}" } else { "{@priority.name} {kind.name}" }
+  for index, field in kind.fields {
+    if @values[index] is :blank { continue }
+    spelling = field.format.spell(@values[index]) else panic("the record suits the layout")
+    line.add(" {field.name}={quote_if_needed(spelling)}")
+  }
+
+  line
+}
+
+fn quote_if_needed(value: Str) -> Text {
+  is_word = not value.is_empty() and value.bytes.all(byte => byte > ' ' and byte != '"')
+  if is_word { value } else { json.quote(value) }
+}
+
+// Points out the values that aren't in their field's format, since they may be slips.
+pub fn Report.warnings(self, layout: Layout) -> List<Text> {
+  var warnings = List<Text>()
+  for record in @records {
+    kind = layout.kinds[record.kind]
+    for index, field in kind.fields {
+      if record.values[index] is :text(text) and field.format is not :text {
+        written = "{kind.name} {field.name}={quote_if_needed(text)}"
+        warnings.push("{written} isn't {field.format.description()}, so it's kept as text")
+      }
+    }
+  }
+
+  warnings
+}

@@ -1,0 +1,51 @@
+import ./samples { Line, generated_report, report_of, sample_layout }
+
+test "fields may come in any order, or be left out" {
+  expect report_of("fuel  litres=80\tvehicle=T2\nurgent remark").records == [
+    Record { kind: 1, priority: :important, values: [:number(1), :number(80)] },
+    Record { kind: 2, priority: :urgent, values: [:blank] },
+  ]
+}
+
+test "a record is printed as it was written" {
+  line = each(
+    "position time=06:30 lat=-75.1000",
+    "routine position lat=-75.1",
+    "fuel vehicle=T9 litres=007",
+    `remark note=""`,
+    `remark note="a \"b\" \\ #c=d\n−40 °C "`,
+    `remark note=a\b=c`,
+  )
+  expect report_of(line).lines(sample_layout()) == ["report 2027-01-08", line]
+}
+
+test "a printed report reads back the same" (lines: List<Line>) {
+  report = generated_report(lines)
+  expect Report.parse(report.lines(sample_layout()).join("\n"), sample_layout()) == report
+}
+
+test "a value that isn't in its format gets a warning" {
+  expect report_of("position lat=-75.1 time=06:30\nremark note=1").warnings(sample_layout())
+    == ["position lat=-75.1 isn't a number with 4 decimal places, so it's kept as text"]
+}
+
+fn refusal(text: Str) -> Text {
+  _ = Report.parse(text, sample_layout()) catch problem { return problem.message }
+  "accepted"
+}
+
+test "a mistake in a report is named, with its line" {
+  expect refusal("# nothing") == "it's empty"
+  expect refusal("report 2027-02-30") == "line 1: expected a first line such as 'report 2027-01-08'"
+
+  (line, message) = each(
+    ("fool litres=1", "the layout has no record called 'fool'"),
+    ("fuel gallons=1", "'fuel' has no field called 'gallons'"),
+    ("fuel litres=1 litres=2", "'litres' is given twice"),
+    ("remark note=all well", "expected = after 'well' (a value with spaces needs double quotes)"),
+    (`remark note="all well\"`, "a quote isn't closed"),
+    (`remark note="a\z"`, `in quotes, write a backslash as \\ and a tab as \t`),
+    (`remark note="a"b`, "expected a space after the closing quote"),
+  )
+  expect refusal("report 2027-01-08\n{line}") == "line 2: {message}"
+}

@@ -1,0 +1,42 @@
+// A small layout, and generated reports for it, which the other tests share.
+import json
+import ./layout { Layout, Priority }
+import ./report { Report }
+
+pub fn layout_text(limit: Int = 160) -> Text {
+  """
+    limit {limit}
+    record position urgent
+      time time
+      lat number 4
+    record fuel important
+      vehicle choice T1 T2
+      litres number
+    record remark routine
+      note text
+    """
+}
+
+pub fn sample_layout(limit: Int = 160) -> Layout { Layout.parse(layout_text(limit)) }
+
+pub fn report_of(lines: Str) -> Report {
+  Report.parse("report 2027-01-08\n{lines}", sample_layout())
+}
+
+pub type Content = position(u8, u16) | fuel(Bool, Int) | odd_fuel(Text) | remark(Text) | empty
+pub data Line { priority: Priority, content: Content }
+
+pub fn generated_report(lines: [Line]) -> Report {
+  report_of(lines.map(line => "{line.priority.name} {spelled(line.content)}").join("\n"))
+}
+
+fn spelled(content: Content) -> Text {
+  match content {
+    :position(hour, fraction) =>
+      "position time={hour.zero_pad(2)}:30 lat=-75.{fraction.zero_pad(4)}"
+    :fuel(is_first, litres) => "fuel vehicle={if is_first { "T1" } else { "T2" }} litres={litres}"
+    :odd_fuel(litres) => "fuel litres={json.quote(litres)}"
+    :remark(note) => "remark note={json.quote(note)}"
+    :empty => "position"
+  }
+}
