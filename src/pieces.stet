@@ -1,0 +1,111 @@
+// Cuts spelled records into a piece for each message, and finds them again in whichever pieces
+// arrive. A record may run on from one piece to the next, so no room is wasted.
+import ./wire { record_mark }
+
+// `is_continued` says that the piece ends partway through a record.
+pub data Piece { chars: List<u8>, is_continued: Bool }
+
+// How many characters a spelled record takes up.
+pub fn cost(record: [u8]) -> Size { record.size + 1 }
+
+spec fn marked(records: [List<u8>]) -> List<u8> {
+  records.flat_map(record => [record_mark] + record)
+}
+
+// There's always a piece, so that a report with no records can be sent.
+pub fn cut(records: [List<u8>], room: Int) -> List<Piece> {
+  require room >= 1
+  claim every piece in result { piece.chars.size <= room }
+  claim result.size == max(records.sum(record => record.size + 1).ceil_div(room), 1)
+  claim result.flat_map(piece => piece.chars) == marked(records)
+  claim not result[result.size - 1].is_continued
+
+  stream = join_marked(records)
+  var pieces = List<Piece>(), at = 0
+  while stream.size - at > room {
+    invariant at == pieces.size * room and (at < stream.size or at == 0)
+    invariant pieces.flat_map(piece => piece.chars) == stream[..at]
+
+    end = at + room
+    pieces.push(Piece { chars: stream[at..end], is_continued: stream[end] != record_mark })
+    at = end
+  }
+
+  pieces.push(Piece { chars: stream[at..], is_continued: false })
+  pieces
+}
+
+fn join_marked(records: [List<u8>]) -> List<u8> {
+  claim result == marked(records) and result.size == records.sum(record => record.size + 1)
+
+  var stream = List<u8>()
+  for index, record in records {
+    invariant stream == marked(records[..index])
+    invariant stream.size == records[..index].sum(done => done.size + 1)
+
+    stream.push(record_mark)
+    stream.extend(record)
+  }
+
+  stream
+}
+
+// Returns the records that lie wholly within a run of consecutive pieces.
+pub fn whole_records(run: [Piece]) -> List<List<u8>> {
+  var records = split_marked(run.flat_map(piece => piece.chars))
+  if run.last() is some(last) and last.is_continued { _ = records.pop() }
+  records
+}
+
+// What comes before the first mark is the end of a record whose start was lost.
+spec fn unmarked(stream: [u8]) -> List<List<u8>> {
+  char = stream.last() else return []
+  records = unmarked(stream[..stream.size - 1])
+  if char == record_mark { return records + [[]] }
+  last = records.last() else return []
+  records[..records.size - 1] + [last + [char]]
+}
+
+fn split_marked(stream: [u8]) -> List<List<u8>> {
+  claim result == unmarked(stream)
+
+  var records = List<List<u8>>()
+  for index, char in stream {
+    invariant records == unmarked(stream[..index])
+
+    if char == record_mark {
+      records.push([])
+    } else if edit records.last() is some(record) {
+      record.push(char)
+    }
+  }
+
+  records
+}
+
+// All the pieces together give back all the records, however small the pieces are.
+pub proof fn pieces_join_again(records: [List<u8>], room: Int) {
+  require room >= 1 and every record in records { not record.has(record_mark) }
+  claim whole_records(cut(records, room)) == records
+
+  unmarking_undoes_marking(records)
+}
+
+proof fn unmarking_undoes_marking(records: [List<u8>]) {
+  require every record in records { not record.has(record_mark) }
+  claim unmarked(marked(records)) == records
+
+  if records.last() is some(last) {
+    earlier = records[..records.size - 1]
+    unmarking_undoes_marking(earlier)
+    one_more_record(marked(earlier), last)
+    prove marked(records) == marked(earlier) + [record_mark] + last
+  }
+}
+
+proof fn one_more_record(stream: [u8], record: [u8]) {
+  require not record.has(record_mark)
+  claim unmarked(stream + [record_mark] + record) == unmarked(stream) + [record]
+
+  if record.size > 0 { one_more_record(stream, record[..record.size - 1]) }
+}
