@@ -2,7 +2,7 @@
 import ./field { Format, Places }
 import ./problem { each_line, refuse }
 
-// A message's heading and checksum take some 23 characters, and the longest request takes 30.
+// A message's heading and checksum take at least 24 characters, and the longest request takes 30.
 pub const min_limit = 32
 
 // The most characters that a message may have.

@@ -1,0 +1,97 @@
+// One numbered message. It's a single word, so it can be picked out of whatever is pasted with it:
+//
+//     PART/TOTAL: code basis details piece checksum    (without the spaces)
+//
+// Each message has the whole heading, so any one of them can be read without the others.
+import crc
+import time
+import ./code { Code, code_size }
+import ./layout { Priority }
+import ./pieces { Piece }
+
+// Nine digits let a request for any range of parts fit in the smallest limit.
+pub const max_count = 999_999_999
+pub type Count = Int where 1 <= it <= max_count
+
+// What the records are differences from: just the layout, or an earlier report.
+pub type Basis = layout(Code) | report(Code)
+
+// `left_out` is the priority of the most urgent record that rationing left out.
+pub data Heading { date: time.Date, basis: Basis, left_out: Priority?, total: Count }
+
+// `code` names the report, as it was packed this time.
+pub data Message { code: Code, heading: Heading, part: Count, piece: Piece }
+  where part <= heading.total
+
+// The characters that aren't the piece or the two numbers.
+pub const overhead = "/:".size + 4 * code_size
+
+pub fn Message.chars(self) -> List<u8> {
+  claim result.size
+    == overhead + decimal(@part).size + decimal(@heading.total).size + @piece.chars.size
+
+  basis = match @heading.basis {
+    :layout(code) | :report(code) => code
+  }
+
+  var chars = "{@part}/{@heading.total}:".into_bytes()
+  chars.extend(@code.text())
+  chars.extend(basis.text())
+  chars.extend(@details().text())
+  chars.extend(@piece.chars)
+  chars.extend(checksum(chars).text())
+  chars
+}
+
+// Whether a word begins as a message does. If it then doesn't parse, it's a damaged one.
+pub fn looks_like_message(word: [u8]) -> Bool { split_numbering(word) is not none }
+
+// Returns none unless the word is exactly some message's characters.
+pub fn Message.parse(word: [u8]) -> Message? {
+  claim if result is some(message) { message.chars() == word }
+
+  (part, total, rest) = try split_numbering(word)
+  if part > total or rest.size < 4 * code_size { return none }
+  code = try Code.parse(rest[..code_size])
+  basis = try Code.parse(rest[code_size..2 * code_size])
+  details = (try Code.parse(rest[2 * code_size..3 * code_size])).bits
+  heading = Heading {
+    date: time.Date.from_day_number(try time.DayNumber.of(details / 16 + first_day)),
+    basis: if details / 2 % 2 == 1 { :report(basis) } else { :layout(basis) },
+    left_out: Priority.all.get(details / 4 % 4),
+    total,
+  }
+
+  chars = rest[3 * code_size..rest.size - code_size]
+  message = Message { code, heading, part, piece: Piece { chars, is_continued: details % 2 == 1 } }
+
+  // Spelling it again works out the checksum that the word has to end with.
+  if message.chars() == word { message } else { none }
+}
+
+fn split_numbering(word: [u8]) -> (Count, Count, [u8])? {
+  (numbering, some(rest)) = word.cut(':') else return none
+  (part, some(total)) = numbering.cut('/') else return none
+  (try parse_count(part), try parse_count(total), rest)
+}
+
+pub fn parse_count(digits: [u8]) -> Count? { Count.of(try digits.parse_digits(10)) }
+
+// The day number of 0000-01-01.
+const first_day = -719_528
+
+// From the top: the day, two bits for what was left out, one for the basis and one for the piece.
+fn Message.details(self) -> Code {
+  day = @heading.date.day_number() - first_day
+  left_out = if @heading.left_out is some(priority) { Int(priority.rank) } else { 3 }
+  is_difference = if @heading.basis is :report(_) { 1 } else { 0 }
+  is_continued = if @piece.is_continued { 1 } else { 0 }
+  Code { bits: day * 16 + left_out * 4 + is_difference * 2 + is_continued }
+}
+
+// CRC-30/CDMA, which catches any damage that's within three neighboring characters.
+const crc30 = crc.HighCrc.of(0x2030_b9c7, 30)
+
+fn checksum(chars: [u8]) -> Code {
+  Code { bits: ~crc30.update_raw(0x3fff_ffff, chars) & 0x3fff_ffff }
+}
