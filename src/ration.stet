@@ -1,0 +1,62 @@
+// Chooses which records to send when there isn't room for them all.
+import ./layout { Priority }
+import ./pieces
+
+// A spelled record that's waiting to be sent.
+pub data Item { position: Size, priority: Priority, chars: List<u8> }
+
+// Both lists have the most urgent first.
+pub data Choice { sent: List<Item>, left_out: List<Item> }
+
+pub spec fn total_size(items: [Item]) -> Int { items.sum(item => item.chars.size + 1) }
+
+pub spec fn is_more_urgent(a: Priority, b: Priority) -> Bool {
+  (a is :urgent and b is not :urgent) or (a is :important and b is :routine)
+}
+
+pub fn choose(items: [Item], capacity: Int) -> Choice {
+  require capacity >= 0
+  claim is_permutation(result.sent + result.left_out, items)
+  claim total_size(result.sent) <= capacity
+
+  // No record is sent while a more urgent one is left out.
+  claim every left in result.left_out {
+    every sent in result.sent { not is_more_urgent(left.priority, sent.priority) }
+  }
+
+  // A record is only left out for that reason, or because it doesn't fit in the room that's left.
+  claim every left in result.left_out {
+    is_more_urgent(result.left_out[0].priority, left.priority)
+      or total_size(result.sent) + left.chars.size + 1 > capacity
+  }
+
+  by_priority = items.sorted_by(item => item.priority.rank)
+  var sent = List<Item>(), left_out = List<Item>(), room = capacity
+  for index, item in by_priority {
+    invariant is_permutation(sent + left_out, by_priority[..index])
+    invariant room == capacity - total_size(sent) and room >= 0
+    invariant every earlier in sent + left_out {
+      every later in by_priority[index..] { earlier.priority.rank <= later.priority.rank }
+    }
+
+    invariant every left in left_out { left_out[0].priority.rank <= left.priority.rank }
+    invariant every left in left_out {
+      every kept in sent { not is_more_urgent(left.priority, kept.priority) }
+    }
+
+    invariant every left in left_out {
+      is_more_urgent(left_out[0].priority, left.priority) or left.chars.size + 1 > room
+    }
+
+    must_yield = left_out.first() is some(first) and first.priority != item.priority
+    cost = pieces.cost(item.chars)
+    if must_yield or cost > room {
+      left_out.push(item)
+    } else {
+      sent.push(item)
+      room -= cost
+    }
+  }
+
+  Choice { sent, left_out }
+}
