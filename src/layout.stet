@@ -3,10 +3,13 @@ import ./field { Format, Places }
 import ./problem { each_line, refuse }
 
 // A message's heading and checksum take at least 24 characters, and the longest request takes 30.
-pub const min_limit = 32
+const min_limit = 32
+
+// This keeps the size of a whole set of messages inside an Int.
+const max_limit = 1_000_000_000
 
 // The most characters that a message may have.
-pub type Limit = Int where min_limit <= it
+pub type Limit = Int where min_limit <= it <= max_limit
 
 pub table Priority | rank: u8 {
   urgent           | 0
@@ -43,11 +46,11 @@ pub fn Layout.parse(text: Str) -> Layout {
 }
 
 fn parse_limit(words: [Str]) -> Limit {
-  if words is [_, digits] and digits.to_int() is some(number) and number >= min_limit {
-    return number
+  if words is [_, digits] and digits.to_int() is some(number) and Limit.of(number) is some(limit) {
+    return limit
   }
 
-  refuse("expected 'limit' and a number of characters, which is at least {min_limit}")
+  refuse("expected 'limit' and a number of characters from {min_limit} to {max_limit}")
 }
 
 fn parse_kind(words: [Str], earlier: [Kind]) -> Kind {
