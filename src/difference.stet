@@ -11,11 +11,12 @@ import ./wire { Malformed, Reader, number_chars, put_number, put_text, record_ma
 pub data Entry { position: Int, record: Record }
 
 // A blank record of each kind, in the layout's order, followed by an earlier report's records.
+// A blank doesn't take its kind's priority, since the two ends needn't agree on that.
 pub fn models_of(layout: Layout, earlier: [Record]) -> List<Record> {
   var models = List<Record>()
   for index, kind in layout.kinds {
     values = List.filled(kind.fields.size, Value.blank)
-    models.push(Record { kind: index, priority: kind.priority, values })
+    models.push(Record { kind: index, priority: :routine, values })
   }
 
   models.extend(earlier)
@@ -192,6 +193,15 @@ pub fn decode(chars: [u8], models: [Record]) -> Entry {
   priority = Priority.all[model_and_priority % Priority.all.size]
   values = read_values(input.rest, model.values)
   Entry { position, record: Record { kind: model.kind, priority, values } }
+}
+
+// Spells a record with no model, for a fingerprint.
+pub fn encode_in_full(record: Record) -> List<u8> {
+  var out = List<u8>()
+  put_number(edit out, record.kind)
+  put_number(edit out, record.priority.rank)
+  for value in record.values { put_value(edit out, value, :blank) }
+  out
 }
 
 // ## A report's records

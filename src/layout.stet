@@ -24,6 +24,25 @@ pub data Kind { name: Text, priority: Priority, fields: List<Field> }
 
 pub data Layout { limit: Limit, kinds: List<Kind> }
 
+// All that the two ends have to agree on. The layout's code comes from this text, so rewording it
+// would make every earlier message unreadable.
+pub fn Layout.definition(self) -> Text {
+  var text = ""
+  for kind in @kinds {
+    text.add("record {kind.name}\n")
+    for field in kind.fields {
+      text.add(match field.format {
+        :number(places) => "{field.name} number {places}\n"
+        :time => "{field.name} time\n"
+        :choice(words) => "{field.name} choice {words.join(" ")}\n"
+        :text => "{field.name} text\n"
+      })
+    }
+  }
+
+  text
+}
+
 pub fn Layout.parse(text: Str) -> Layout {
   var limit: Limit? = none, kinds = List<Kind>()
   each_line(text, line => {

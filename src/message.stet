@@ -16,6 +16,12 @@ pub type Count = Int where 1 <= it <= max_count
 // What the records are differences from: just the layout, or an earlier report.
 pub type Basis = layout(Code) | report(Code)
 
+pub fn Basis.code(self) -> Code {
+  match self {
+    :layout(code) | :report(code) => code
+  }
+}
+
 // `left_out` is the priority of the most urgent record that rationing left out.
 pub data Heading { date: time.Date, basis: Basis, left_out: Priority?, total: Count }
 
@@ -26,17 +32,16 @@ pub data Message { code: Code, heading: Heading, part: Count, piece: Piece }
 // The characters that aren't the piece or the two numbers.
 pub const overhead = "/:".size + 4 * code_size
 
-pub fn Message.chars(self) -> List<u8> {
-  claim result.size
-    == overhead + decimal(@part).size + decimal(@heading.total).size + @piece.chars.size
+pub spec fn Message.size(self) -> Int {
+  overhead + decimal(@part).size + decimal(@heading.total).size + @piece.chars.size
+}
 
-  basis = match @heading.basis {
-    :layout(code) | :report(code) => code
-  }
+pub fn Message.chars(self) -> List<u8> {
+  claim result.size == @size()
 
   var chars = "{@part}/{@heading.total}:".into_bytes()
   chars.extend(@code.text())
-  chars.extend(basis.text())
+  chars.extend(@heading.basis.code().text())
   chars.extend(@details().text())
   chars.extend(@piece.chars)
   chars.extend(checksum(chars).text())

@@ -1,9 +1,10 @@
 // Chooses which records to send when there isn't room for them all.
 import ./layout { Priority }
 import ./pieces
+import ./report { Record }
 
 // A spelled record that's waiting to be sent.
-pub data Item { position: Size, priority: Priority, chars: List<u8> }
+pub data Item { position: Size, record: Record, chars: List<u8> }
 
 // Both lists have the most urgent first.
 pub data Choice { sent: List<Item>, left_out: List<Item> }
@@ -21,34 +22,44 @@ pub fn choose(items: [Item], capacity: Int) -> Choice {
 
   // No record is sent while a more urgent one is left out.
   claim every left in result.left_out {
-    every sent in result.sent { not is_more_urgent(left.priority, sent.priority) }
+    every sent in result.sent {
+      not is_more_urgent(left.record.priority, sent.record.priority)
+    }
   }
 
   // A record is only left out for that reason, or because it doesn't fit in the room that's left.
   claim every left in result.left_out {
-    is_more_urgent(result.left_out[0].priority, left.priority)
+    is_more_urgent(result.left_out[0].record.priority, left.record.priority)
       or total_size(result.sent) + left.chars.size + 1 > capacity
   }
 
-  by_priority = items.sorted_by(item => item.priority.rank)
+  by_priority = items.sorted_by(item => item.record.priority.rank)
   var sent = List<Item>(), left_out = List<Item>(), room = capacity
   for index, item in by_priority {
     invariant is_permutation(sent + left_out, by_priority[..index])
     invariant room == capacity - total_size(sent) and room >= 0
     invariant every earlier in sent + left_out {
-      every later in by_priority[index..] { earlier.priority.rank <= later.priority.rank }
-    }
-
-    invariant every left in left_out { left_out[0].priority.rank <= left.priority.rank }
-    invariant every left in left_out {
-      every kept in sent { not is_more_urgent(left.priority, kept.priority) }
+      every later in by_priority[index..] {
+        earlier.record.priority.rank <= later.record.priority.rank
+      }
     }
 
     invariant every left in left_out {
-      is_more_urgent(left_out[0].priority, left.priority) or left.chars.size + 1 > room
+      left_out[0].record.priority.rank <= left.record.priority.rank
     }
 
-    must_yield = left_out.first() is some(first) and first.priority != item.priority
+    invariant every left in left_out {
+      every kept in sent {
+        not is_more_urgent(left.record.priority, kept.record.priority)
+      }
+    }
+
+    invariant every left in left_out {
+      is_more_urgent(left_out[0].record.priority, left.record.priority)
+        or left.chars.size + 1 > room
+    }
+
+    must_yield = left_out.first() is some(first) and first.record.priority != item.record.priority
     cost = pieces.cost(item.chars)
     if must_yield or cost > room {
       left_out.push(item)

@@ -2,7 +2,8 @@
 fn sent_positions(records: [(Priority, Int)], capacity: Int) -> List<Size> {
   var items = List<Item>()
   for position, (priority, cost) in records {
-    items.push(Item { position, priority, chars: List.filled(cost - 1, u8('x')) })
+    record = Record { kind: 0, priority, values: [] }
+    items.push(Item { position, record, chars: List.filled(cost - 1, u8('x')) })
   }
 
   choose(items, capacity).sent.map(item => item.position)

@@ -1,0 +1,66 @@
+// Turns a report into its messages.
+import ./baseline { Baseline }
+import ./capacity { cut_to_fit, most_carried, smaller_is_no_longer }
+import ./code { Code }
+import ./difference { encode_all }
+import ./layout { Layout }
+import ./message { Count, Heading, Message }
+import ./problem { refuse }
+import ./ration { Item, is_more_urgent }
+import ./report { Record, Report }
+
+pub data Packed { code: Code, messages: List<Message>, sent: List<Record>, left_out: List<Record> }
+
+pub fn pack(report: Report, layout: Layout, baseline: Baseline, max_messages: Count) -> Packed {
+  // No message is over the limit, and there are no more than the ration.
+  claim if succeeds {
+    every message in result.messages { message.size() <= layout.limit }
+  }
+
+  claim if succeeds { 1 <= result.messages.size <= max_messages }
+
+  // Each record is either sent or left out, and none is sent while a more urgent one is left out.
+  claim if succeeds {
+    is_permutation(result.sent + result.left_out, report.records)
+  }
+
+  claim if succeeds {
+    every left in result.left_out {
+      every sent in result.sent { not is_more_urgent(left.priority, sent.priority) }
+    }
+  }
+
+  items = items_of(report.records, baseline)
+  choice = ration.choose(items, most_carried(layout.limit, max_messages))
+  if choice.sent.is_empty() and choice.left_out.first() is some(first) {
+    refuse("no {first.record.priority.name} record fits in the ration, so nothing was packed")
+  }
+
+  pieces = cut_to_fit(choice.sent.map(item => item.chars), layout.limit, max_messages)
+    else panic("the records were chosen to fit")
+  heading = Heading {
+    date: report.date,
+    basis: baseline.basis,
+    left_out: choice.left_out.first().map(item => item.record.priority),
+    total: pieces.size,
+  }
+
+  sent = choice.sent.sorted_by(item => item.position).map(item => item.record)
+  code = Baseline.of_report(layout, sent, heading, pieces).basis.code()
+  var messages = List<Message>()
+  for index, piece in pieces {
+    proof smaller_is_no_longer(index + 1, pieces.size)
+    messages.push(Message { code, heading, part: index + 1, piece })
+  }
+
+  Packed { code, messages, sent, left_out: choice.left_out.map(item => item.record) }
+}
+
+fn items_of(records: [Record], baseline: Baseline) -> List<Item> {
+  claim result.map(item => item.record) == records
+
+  spellings = encode_all(records, baseline.models)
+  List.filled_by(records.size, position => {
+    Item { position, record: records[position], chars: spellings[position] }
+  })
+}

@@ -1,0 +1,51 @@
+import ./message { max_count }
+import ./problem { Problem }
+import ./samples { layout_text, report_of, sample_layout }
+
+fn pack_in_full(lines: Str, limit: Int = 160, max_messages: Count = max_count) -> Packed {
+  layout = sample_layout(limit)
+  pack(report_of(lines), layout, Baseline.of_layout(layout), max_messages)
+}
+
+fn pieces_of(packed: Packed) -> List<Text> {
+  packed.messages.map(message => message.piece.chars.utf8_lossy())
+}
+
+const two_remarks = "remark note=tea\nurgent remark note=ice"
+
+test "the most urgent records are in the first messages" {
+  packed = pack_in_full(two_remarks, limit: 32)
+  expect pieces_of(packed) == ["!162ice;", "!082tea;"]
+  expect packed.messages.all(message => message.chars().size == 32)
+  expect packed.messages[0].heading.left_out is none
+}
+
+test "a rationed report's heading says what was left out" {
+  packed = pack_in_full(two_remarks, limit: 32, max_messages: 1)
+  expect pieces_of(packed) == ["!162ice;"]
+  expect packed.left_out == report_of("remark note=tea").records
+  expect packed.messages[0].heading.left_out == :routine
+}
+
+test "a ration isn't spent on a report with every record left out" {
+  expect pack_in_full(
+    "urgent remark note=crevasse\nremark",
+    limit: 32,
+    max_messages: 1,
+  ) fails Problem { message: "no urgent record fits in the ration, so nothing was packed" }
+}
+
+test "a report's code changes with its records, and with how it's cut" {
+  code = pack_in_full(two_remarks).code
+  expect pack_in_full(two_remarks.replace("tea", "tee")).code != code
+  expect pack_in_full(two_remarks, limit: 32).code != code
+}
+
+test "a layout's code changes with its meaning, and not with its limit or its priorities" {
+  basis = Baseline.of_layout(sample_layout()).basis
+  (from, to) =
+    each(("number 4", "number 3"), ("T1 T2", "T2 T1"), ("litres", "gallons"), ("fuel", "oil"))
+  expect Baseline.of_layout(Layout.parse(layout_text().replace(from, to))).basis != basis
+  expect Baseline.of_layout(Layout.parse(layout_text(70).replace("routine", "urgent"))).basis
+    == basis
+}
