@@ -4,6 +4,7 @@ import ./message { Count, Heading, Message }
 import ./pieces { Piece }
 
 pub type Parts { pub readonly code: Code, pub readonly heading: Heading, pieces: Map<Count, Piece> }
+  claim every part, _ in @pieces { part <= @heading.total }
 
 // A conflict has a report's code, but disagrees with a message of it that's already here.
 pub type Arrival = added | repeat | conflict
@@ -47,9 +48,24 @@ pub fn Parts.runs(self) -> List<List<Piece>> {
   runs
 }
 
+spec fn covers(spans: [Span], part: Int) -> Bool {
+  any span in spans { span.first <= part <= span.last }
+}
+
 pub fn Parts.missing(self) -> List<Span> {
+  // It lists every part that hasn't arrived, and no other.
+  claim every part: Count {
+    covers(result, part) == (part <= @heading.total and not @pieces.has(part))
+  }
+
+  arrived = @pieces.keys().sorted()
   var spans = List<Span>(), next = 1
-  for part in @pieces.keys().sorted() {
+  for index, part in arrived {
+    invariant next == if index == 0 { 1 } else { arrived[index - 1] + 1 }
+    invariant every other: Count {
+      covers(spans, other) == (other < next and not arrived.has(other))
+    }
+
     if next < part { spans.push(Span { first: next, last: part - 1 }) }
     next = part + 1
   }
