@@ -48,6 +48,12 @@ pub fn Message.chars(self) -> List<u8> {
   chars
 }
 
+pub fn Message.text(self) -> Text {
+  claim result.size == @size()
+
+  @chars().into_text() else panic("a message is packed as ASCII, or parsed from text")
+}
+
 // Whether a word begins as a message does. If it then doesn't parse, it's a damaged one.
 pub fn looks_like_message(word: [u8]) -> Bool { split_numbering(word) is not none }
 

@@ -90,11 +90,12 @@ pub fn Record.suits(self, layout: Layout) -> Bool {
 // Each record has to suit the layout.
 pub fn Report.lines(self, layout: Layout) -> List<Text> {
   var lines: List<Text> = ["report {@date}"]
-  for record in @records { lines.push(record.line(layout.kinds[record.kind])) }
+  for record in @records { lines.push(record.line(layout)) }
   lines
 }
 
-fn Record.line(self, kind: Kind) -> Text {
+pub fn Record.line(self, layout: Layout) -> Text {
+  kind = layout.kinds[@kind]
   var line = if @priority == kind.priority { "{kind.name}" } else { "{@priority.name} {kind.name}" }
   for index, field in kind.fields {
     if @values[index] is :blank { continue }

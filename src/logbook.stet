@@ -1,0 +1,50 @@
+// What one end remembers between runs. It's saved as the messages themselves, one to a line, so a
+// person can read it, and their checksums guard it too.
+import ./archive { Archive }
+import ./code { Code }
+import ./message { Message }
+import ./problem { each_line, refuse }
+import ./reply { Reply }
+
+// The title keeps either end from using the other's log, or saving over some other file.
+pub table End | title: Str {
+  convoy      | "# traverse convoy log, version 1"
+  base        | "# traverse base log, version 1"
+}
+
+// Only the convoy has an acknowledged report.
+pub data Logbook { end: End, archive: Archive, acknowledged: Code? }
+
+pub fn Logbook.new(end: End) -> Logbook { Logbook { end, archive: Archive(), acknowledged: none } }
+
+pub fn Logbook.parse(text: Str, end: End) -> Logbook {
+  if text.lines().first() is some(title) and title != end.title {
+    refuse("it isn't a {end.name} log")
+  }
+
+  var log = Logbook(end)
+  each_line(text, line => {
+    if Reply.parse(line.words().list()) is some(Reply { code, request: :ack }) {
+      log.acknowledged = code
+      return
+    }
+
+    is_kept = Message.parse(line) is some(message) and log.archive.add(message) is not :conflict
+    if not is_kept { refuse("it's damaged, and it's safe to delete this line") }
+  })
+
+  log
+}
+
+pub fn Logbook.contents(self) -> List<u8> {
+  var contents = "{@end.title}\n".into_bytes()
+  for _, parts in @archive.reports {
+    for message in parts.messages() {
+      contents.extend(message.chars())
+      contents.push('\n')
+    }
+  }
+
+  if @acknowledged is some(code) { contents.extend("ACK {code}\n") }
+  contents
+}
