@@ -1,6 +1,7 @@
 // The command line. This is the only module that reads or writes anything.
 import cli
 import io
+import ./base
 import ./convoy
 import ./layout { Layout }
 import ./logbook { End, Logbook }
@@ -22,6 +23,7 @@ data Options {
 
 type Command =
   | pack(report: cli.File?, PackOptions)  // on the convoy: print the messages for a report
+  | unpack(messages: cli.File?)  // at base: print the report in pasted messages, and a reply
 
 data PackOptions {
   max_messages: Count?,  // use at most N messages, and leave out the least urgent records
@@ -50,6 +52,12 @@ fn run(options: Options) -> u8 {
       report = read_report(file, layout)
       with_log(options.log?.path() else "convoy.log", :convoy, (edit log) => {
         convoy.send(edit log, layout, report, how.max_messages else max_count)
+      })
+    }
+    :unpack(file) => {
+      pasted = read_input(file).utf8_lossy()
+      with_log(options.log?.path() else "base.log", :base, (edit log) => {
+        base.receive(edit log, layout, pasted)
       })
     }
   }

@@ -16,6 +16,10 @@ fn with_tool(scene: fn()) {
   )
 }
 
+fn set_limit(limit: Int) {
+  write_file("layout.txt", example_layout.replace("160", "{limit}"))
+}
+
 fn refused(exit_code: u8, reason: Str) -> CommandResult {
   CommandResult { exit_code, stderr: "traverse: {reason}\n" }
 }
@@ -79,4 +83,90 @@ test "whatever fails, a pack is logged wholly or not at all" with scenarios {
     _ = run_command("pack day1")
     check_all_or_nothing("pack day2")
   })
+}
+
+// A message's report code comes straight after its numbers.
+fn code_in(messages: Str) -> Text { (messages.cut(':').1 else panic("it's a message"))[..5] }
+
+fn acknowledged(report: Str, messages: Str) -> CommandResult {
+  CommandResult { stdout: "{report}# Send this to the convoy:\nACK {code_in(messages)}\n" }
+}
+
+test "messages are picked out of a paste, in any order and however often" with scenarios {
+  with_tool(() => {
+    set_limit(130)
+    sent = run_command("pack day2").stdout
+    [first, second, third] = sent.lines() else panic("it takes three messages")
+    pasted =
+      "From: convoy\r\n{third} Sent by satellite\r\n\r\n18:02\u{a0}{first}\n> {second} {third}"
+    expect run_command("unpack", input: concat([pasted, " ", [0xff]])) == CommandResult {
+      ..acknowledged(day2, sent),
+      stderr: "traverse: lines with no message: 1\n",
+    }
+  })
+}
+
+test "base prints what arrived, asks for the rest, and remembers it" with scenarios {
+  with_tool(() => {
+    set_limit(130)
+    sent = run_command("pack day2").stdout
+    code = code_in(sent)
+    expect run_command("unpack", input: sent.replace("noon", "moon")) == CommandResult {
+      exit_code: 3,
+      stdout: """
+        report 2027-01-08
+        position time=18:00 lat=-72.2530 lon=131.2117 altitude=2885 km=716.9
+        fuel vehicle=T1 litres=801.0 hours=4221.5
+        fuel vehicle=T2 litres=776.5 hours=3888.0
+        fuel vehicle=sled litres=39480.0
+        urgent fault vehicle=T1 state=stopped note="Alternator failed, need a spare"
+        # Incomplete: 2 of 3 messages arrived.
+        # Send this to the convoy:
+        NEED {code} 2\n
+        """,
+      stderr: """
+        traverse: line 2: ignored a damaged message
+        traverse: report {code} of 2027-01-08 is incomplete\n
+        """,
+    }
+
+    expect run_command("unpack", input: sent.lines()[1]) == acknowledged(day2, sent)
+  })
+}
+
+test "base is told when a report was rationed" with scenarios {
+  with_tool(() => {
+    (priority, word) =
+      each(("urgent", "URGENT"), ("important", "important"), ("routine", "routine"))
+    sent = run_command("pack -n 1", input: "{day1}{priority} remark note={"x".repeat(200)}").stdout
+    expect run_command("unpack", input: sent).stdout
+      .contains("# Rationed: at least one {word} record")
+  })
+}
+
+test "base reads nothing with the wrong layout" with scenarios {
+  with_tool(() => {
+    sent = run_command("pack day1").stdout
+    write_file("other", example_layout.replace("number 4", "number 3"))
+    expect run_command("unpack --layout other", input: sent)
+      == refused(3, "report {code_in(sent)} of 2027-01-07 was packed with a different layout")
+    expect run_command("unpack", input: sent) == acknowledged(day1, sent)
+    expect run_command("unpack day1") == refused(1, "there's no message in the input")
+  })
+}
+
+test "two pastes at once are both kept" with scenarios {
+  with_tool(() => {
+    sent = run_command("pack day2").stdout
+    check_concurrent(
+      "unpack",
+      "unpack",
+      first_input: sent.lines()[0],
+      second_input: sent.lines()[1],
+    )
+  })
+}
+
+test "whatever fails, a paste is logged wholly or not at all" with scenarios {
+  with_tool(() => check_all_or_nothing("unpack", input: run_command("pack day2").stdout))
 }
