@@ -9,6 +9,7 @@ import ./unpack { Outcome, unpack }
 
 // The reports are in the order in which they were first seen.
 pub type Archive { pub readonly reports: Map<Code, Parts> }
+  claim every code, parts in @reports { parts.code == code }
 
 pub fn Archive.new() -> Archive { Archive { reports: Map() } }
 
@@ -16,8 +17,16 @@ pub fn Archive.add(edit self, message: Message) -> Arrival {
   @reports.get_or_insert(message.code, Parts(message.code, message.heading)).add(message)
 }
 
+// Whether both reports are here, and the first was seen before the second.
+pub fn Archive.is_before(self, first: Code, second: Code) -> Bool {
+  codes = @reports.keys()
+  codes.find(second) is some(end) and codes[..end].has(first)
+}
+
 // Has an outcome for every report, and each comes after its baseline's.
 pub fn Archive.rebuild(self, layout: Layout) -> Map<Code, Outcome> {
+  claim every code, outcome in result { is_of_report(outcome, code) }
+
   var ready = Deque<Code>(), dependents = Map<Code, List<Code>>()
   for code, parts in @reports {
     match parts.heading.basis {
@@ -43,6 +52,10 @@ pub fn Archive.rebuild(self, layout: Layout) -> Map<Code, Outcome> {
   }
 
   outcomes
+}
+
+spec fn is_of_report(outcome: Outcome, code: Code) -> Bool {
+  if outcome is :whole(_, baseline) { baseline.basis == :report(code) } else { true }
 }
 
 fn unpack_after(earlier: Outcome, parts: Parts, layout: Layout) -> Outcome {

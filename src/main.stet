@@ -24,9 +24,11 @@ data Options {
 type Command =
   | pack(report: cli.File?, PackOptions)  // on the convoy: print the messages for a report
   | unpack(messages: cli.File?)  // at base: print the report in pasted messages, and a reply
+  | reply(replies: cli.File?)  // on the convoy: follow base's reply, and print any messages again
 
 data PackOptions {
   max_messages: Count?,  // use at most N messages, and leave out the least urgent records
+  full: Bool,            // use no differences from an earlier report
 }
 
 Options is cli.Cli { command as "COMMAND" }
@@ -51,7 +53,13 @@ fn run(options: Options) -> u8 {
     :pack(file, how) => {
       report = read_report(file, layout)
       with_log(options.log?.path() else "convoy.log", :convoy, (edit log) => {
-        convoy.send(edit log, layout, report, how.max_messages else max_count)
+        convoy.send(edit log, layout, report, how.max_messages else max_count, how.full)
+      })
+    }
+    :reply(file) => {
+      pasted = read_input(file).utf8_lossy()
+      with_log(options.log?.path() else "convoy.log", :convoy, (edit log) => {
+        convoy.hear(edit log, layout, pasted)
       })
     }
     :unpack(file) => {

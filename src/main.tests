@@ -170,3 +170,104 @@ test "two pastes at once are both kept" with scenarios {
 test "whatever fails, a paste is logged wholly or not at all" with scenarios {
   with_tool(() => check_all_or_nothing("unpack", input: run_command("pack day2").stdout))
 }
+
+// Takes a report to base and its acknowledgement back, and returns the messages.
+fn deliver(report: Str) -> Text {
+  sent = run_command("pack", input: report).stdout
+  received = run_command("unpack", input: sent)
+  expect received == acknowledged(report, sent)
+  expect run_command("reply", input: received.stdout).exit_code == 0
+  sent
+}
+
+// How the next report would be packed, such as "in full".
+fn next_packing(options: Str = "") -> Text {
+  summary = run_command("pack {options}", input: "report 2027-01-09").stderr
+  (summary.cut(',').1 else panic("it's a summary")).trim()
+}
+
+test "differences start once base has acknowledged a report, and are shorter" with scenarios {
+  with_tool(() => {
+    _ = run_command("unpack", input: run_command("pack day1").stdout)
+    expect next_packing() == "in full"
+
+    first = deliver(day1)
+    expect next_packing() == "as differences from {code_in(first)}"
+    expect next_packing("--full") == "in full"
+    expect deliver(day2).size + 50 < run_command("pack day2 --full").stdout.size
+  })
+}
+
+test "a late reply doesn't change the baseline" with scenarios {
+  with_tool(() => {
+    (first, second) = (deliver(day1), deliver(day2))
+    _ = run_command("reply", input: "{each("ACK", "FULL")} {code_in(first)}")
+    expect next_packing() == "as differences from {code_in(second)}"
+  })
+}
+
+test "the convoy repeats just the parts that base asks for, once each" with scenarios {
+  with_tool(() => {
+    set_limit(90)
+    sent = run_command("pack day2").stdout
+    [first, second, third, fourth] = sent.lines() else panic("it takes four messages")
+    request = run_command("unpack", input: second).stdout
+    expect request.ends_with("\nNEED {code_in(sent)} 1,3-4\n")
+    expect run_command("reply", input: request.repeat(2))
+      == CommandResult { stdout: "{first}\n{third}\n{fourth}\n" }
+  })
+}
+
+test "a reply that can't be followed sends nothing" with scenarios {
+  with_tool(() => {
+    code = code_in(run_command("pack day2").stdout)
+    expect run_command("reply", input: "we can't ACK {code}")
+      == refused(1, "no line of the input begins with ACK, NEED or FULL")
+    expect run_command("reply", input: "ACK 00000")
+      == refused(3, "line 1: ignored a reply that's damaged, or for another convoy")
+    expect next_packing() == "in full"
+
+    reason = "those parts of report {code} of 2027-01-08 aren't in the log or are over the limit"
+    expect run_command("reply", input: "NEED {code} 2-999999999")
+      == refused(3, "{reason}, so pack it again")
+    set_limit(159)
+    expect run_command("reply", input: "NEED {code} 1") == refused(3, "{reason}, so pack it again")
+  })
+}
+
+test "a base without the baseline asks for a full report, and doesn't use a similar one"
+    with scenarios {
+  with_tool(() => {
+    first = deliver(day1)
+    second = run_command("pack day2").stdout
+    similar = run_command("pack --log other.log", input: day1.replace("812.5", "812.6")).stdout
+    _ = run_command("unpack --log new.log", input: similar)
+
+    received = run_command("unpack --log new.log", input: second)
+    expect received.exit_code == 3
+    expect received.stdout == "# Send this to the convoy:\nFULL {code_in(second)}\n"
+    expect run_command("reply", input: received.stdout).exit_code == 3
+    expect next_packing() == "in full"
+
+    // The messages were kept, so they can be read if their baseline turns up.
+    expect run_command("unpack --log new.log", input: first).stdout
+      == "{acknowledged(day1, first).stdout}\n{acknowledged(day2, second).stdout}"
+  })
+}
+
+test "the first report after a change of layout is sent in full" with scenarios {
+  with_tool(() => {
+    _ = deliver(day1)
+    write_file("layout.txt", example_layout.replace("T1 T2", "T0 T1 T2"))
+    expect next_packing() == "in full"
+    _ = deliver(day2)
+  })
+}
+
+test "a reply and a pack at once act as if one came first" with scenarios {
+  with_tool(() => {
+    write_file("ack", "ACK {code_in(run_command("pack day1").stdout)}")
+    (first, second) = each(("reply ack", "pack day2"), ("pack day2", "reply ack"))
+    check_concurrent(first, second)
+  })
+}

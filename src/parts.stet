@@ -30,11 +30,13 @@ pub fn Parts.count(self) -> Size { @pieces.size }
 
 pub fn Parts.is_complete(self) -> Bool { @pieces.size == @heading.total }
 
+pub fn Parts.message(self, part: Count) -> Message? {
+  Message { code: @code, heading: @heading, part, piece: try @pieces.get(part) }
+}
+
 // In the order of their numbers.
 pub fn Parts.messages(self) -> List<Message> {
-  @pieces.keys().sorted().map(part => {
-    Message { code: @code, heading: @heading, part, piece: @pieces[part] }
-  })
+  @pieces.keys().sorted().filter_map(part => @message(part))
 }
 
 // The pieces in order, with a new list after each gap.
