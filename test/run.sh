@@ -1,0 +1,77 @@
+#!/bin/sh
+# Takes reports far larger than a real one through the built program, $PROGRAM, and back.
+set -eu
+
+# Runs the program, saves what it prints in the files out and err, and checks its exit code.
+expect_exit() {
+  expected=$1
+  shift
+  code=0
+  "$PROGRAM" "$@" > out 2> err || code=$?
+  if [ "$code" != "$expected" ]; then
+    echo "$*: expected exit code $expected, but got $code: $(head err)"
+    exit 1
+  fi
+}
+
+expect_within_limit() {
+  awk 'length > 160 { print "over the limit: " $0; exit 1 }' "$1"
+}
+
+# Base's output has to be the report, followed by two lines for the acknowledgement.
+expect_report() {
+  sed '$d' out | sed '$d' | cmp - "$1"
+}
+
+write_report() {
+  awk -v day="$1" 'BEGIN {
+    print "report 2027-01-0" day
+    for (i = 0; i < 10000; i++) {
+      printf "fuel drum=D%d litres=%d.5\n", i, 5000 + i * 37 % 1000 - day
+      printf "fault note=\"Seal %d cracked at −40 °C\"\n", i
+    }
+  }' > "day$1"
+}
+
+cat > layout.txt <<END
+limit 160
+record fuel routine
+  drum text
+  litres number 1
+record fault urgent
+  note text
+END
+write_report 1
+write_report 2
+
+# The first day goes in full. Every seventh message is lost, and the rest arrive out of order.
+expect_exit 0 pack day1
+mv out full
+expect_within_limit full
+awk 'NR % 7 != 0' full | sort -r > pasted
+expect_exit 3 unpack pasted
+grep '^NEED' out > request
+expect_within_limit request
+expect_exit 0 reply request
+mv out again
+awk 'NR % 7 == 0' full | cmp - again
+expect_exit 0 unpack again
+expect_report day1
+tail -n 1 out > ack
+expect_exit 0 reply ack
+
+# The second day goes as differences, in less than a third of the messages.
+expect_exit 0 pack day2
+mv out differences
+expect_within_limit differences
+[ $(($(wc -l < differences) * 3)) -lt "$(wc -l < full)" ]
+expect_exit 0 unpack differences
+expect_report day2
+
+# With five messages, only urgent records go.
+expect_exit 3 pack day2 --max-messages 5
+mv out rationed
+[ "$(wc -l < rationed)" -eq 5 ]
+expect_exit 0 unpack rationed
+grep -q '^fault' out
+[ "$(grep -c '^fuel' out)" -eq 0 ]
