@@ -4,13 +4,14 @@ import ./capacity { cut_to_fit, most_carried, smaller_is_no_longer }
 import ./code { Code }
 import ./difference { encode_all }
 import ./layout { Layout }
-import ./message { Count, Heading, Message }
+import ./message { Count, Heading, Message, max_count }
 import ./problem { refuse }
 import ./ration { Item, is_more_urgent }
 import ./report { Record, Report }
 
 pub data Packed { code: Code, messages: List<Message>, sent: List<Record>, left_out: List<Record> }
 
+// A `max_messages` of `max_count` means that there's no ration.
 pub fn pack(report: Report, layout: Layout, baseline: Baseline, max_messages: Count) -> Packed {
   // No message is over the limit, and there are no more than the ration.
   claim if succeeds {
@@ -30,8 +31,15 @@ pub fn pack(report: Report, layout: Layout, baseline: Baseline, max_messages: Co
     }
   }
 
+  // Nothing is left out unless there's a ration.
+  claim if succeeds and max_messages == max_count { result.left_out.is_empty() }
+
   items = items_of(report.records, baseline)
   choice = ration.choose(items, most_carried(layout.limit, max_messages))
+  if max_messages == max_count and not choice.left_out.is_empty() {
+    refuse("the report needs so many messages that their numbers would fill the limit")
+  }
+
   if choice.sent.is_empty() and choice.left_out.first() is some(first) {
     refuse("no {first.record.priority.name} record fits in the ration, so nothing was packed")
   }

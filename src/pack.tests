@@ -1,4 +1,3 @@
-import ./message { max_count }
 import ./problem { Problem }
 import ./samples { layout_text, report_of, sample_layout }
 
@@ -33,6 +32,12 @@ test "a ration isn't spent on a report with every record left out" {
     limit: 32,
     max_messages: 1,
   ) fails Problem { message: "no urgent record fits in the ration, so nothing was packed" }
+}
+
+test "with no ration, a report that's too long for a tight limit is refused and not cut down" {
+  lines = "position\nremark note={"x".repeat(20_000)}"
+  expect pack_in_full(lines, limit: 32) fails Problem { .. }
+  expect pack_in_full(lines, limit: 33).sent.size == 2
 }
 
 test "a report's code changes with its records, and with how it's cut" {
