@@ -107,8 +107,23 @@ pub fn Record.line(self, layout: Layout) -> Text {
 }
 
 fn quote_if_needed(value: Str) -> Text {
-  is_word = not value.is_empty() and value.bytes.all(byte => byte > ' ' and byte != '"')
-  if is_word { value } else { json.quote(value) }
+  needs_quotes =
+    value.is_empty() or value.chars.any(char => char is ' ' | '"' or char.is_unsafe_to_print())
+  if not needs_quotes { return value }
+
+  // JSON leaves some characters alone that could control the terminal at base.
+  var quoted = ""
+  for char in json.quote(value).chars {
+    if char.is_unsafe_to_print() { quoted.add(json_escape(char)) } else { quoted.push_char(char) }
+  }
+
+  quoted
+}
+
+fn json_escape(char: Char) -> Text {
+  if Int(char) <= 0xffff { return "\\u{Int(char).hex(4)}" }
+  offset = Int(char) - 0x1_0000
+  "\\u{(0xd800 + offset / 1024).hex(4)}\\u{(0xdc00 + offset % 1024).hex(4)}"
 }
 
 // Points out the values that aren't in their field's format, since they may be slips.

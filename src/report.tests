@@ -15,6 +15,7 @@ test "a record is printed as it was written" {
     `remark note=""`,
     `remark note="a \"b\" \\ #c=d\n−40 °C "`,
     `remark note=a\b=c`,
+    `remark note="\u001b\u009b\u202e"`,
   )
   expect report_of(line).lines(sample_layout()) == ["report 2027-01-08", line]
 }
@@ -22,6 +23,17 @@ test "a record is printed as it was written" {
 test "a printed report reads back the same" (lines: List<Line>) {
   report = generated_report(lines)
   expect Report.parse(report.lines(sample_layout()).join("\n"), sample_layout()) == report
+}
+
+test "every character that's unsafe to print is escaped, and reads back" {
+  var note = ""
+  for number in u32(0)..=0x10_ffff {
+    if Char.of(number) is some(char) and char.is_unsafe_to_print() { note.push_char(char) }
+  }
+
+  quoted = quote_if_needed(note)
+  expect quoted.bytes.all(byte => byte is ' '..='~')
+  expect report_of("remark note={quoted}").records[0].values == [:text(note)]
 }
 
 test "a value that isn't in its format gets a warning" {
