@@ -14,3 +14,29 @@
 5. A lost, damaged or stray message never puts a wrong record in my report, and base asks for
    exactly the parts that it lacks.
 6. The convoy only sends differences from a report that base has acknowledged.
+
+## Other rules that a user would notice
+- The limit is from 32 to a billion. Each message spends 24 characters on its heading and checksum,
+  or more if there are ten or more messages.
+- Messages use only characters of the basic SMS alphabet. Any other character in a text costs two
+  for each of its UTF-8 bytes.
+- Base prints records in the report's order, with fields in the layout's order. Comments, spacing
+  and needless quotes aren't sent.
+- A record may run on into the next message, and is only printed once all of it has arrived.
+- A message has to be pasted as one unbroken word. Other words around it are ignored.
+- Among records of one priority, earlier ones get the room first, and one that doesn't fit is passed
+  over for a shorter one. If no record can be sent, `pack` refuses, so no message is spent.
+- A rationed report is complete without what was left out, and base is told the highest priority
+  that lost a record. Those records aren't queued: pack the report again to send them.
+- `reply` has no ration. It prints the parts that were asked for, and lower numbers are more urgent.
+- Packing the same report in the same way from the same baseline gives the same messages.
+- The baseline is the latest-packed report that's been acknowledged. A FULL for that report or a
+  later one clears it, and after a change of layout the next report goes in full.
+- The two ends' layouts may differ in limit and priorities, but nothing else. Base keeps messages
+  of another layout, prints no record of them, and sends no reply.
+- A reply has to begin its line, and its case matters. Words after it are ignored.
+- Parts aren't sent again if they're over a limit that has since been lowered.
+- With no ration, a report is refused if its messages' numbers would leave no room under the limit.
+- A log with a damaged line is refused until that line is deleted. Logs only grow, and deleting one
+  costs no more than a report in full, and the earlier messages.
+- Several convoys can share one base log, but a report doesn't say whose it is unless a field does.
