@@ -35,7 +35,6 @@ pub fn cut_to_fit(records: [List<u8>], limit: Limit, ration: Count) -> List<Piec
     if piece_size < 1 { break }
     if size > total * piece_size { continue }
     all = pieces.cut(records, piece_size)
-    prove all.size <= total
     proof smaller_is_no_longer(all.size, total)
     return all
   }

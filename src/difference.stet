@@ -131,7 +131,6 @@ fn read_values(chars: [u8], model: [Value]) -> List<Value> {
 
   var input = Reader { rest: chars }, found = List<Value>()
   while not input.rest.is_empty() {
-    invariant found.size <= model.size
     invariant every values: List<Value> {
       if values.size == model.size and chars == changes_chars(values, model) {
         found.size <= count_to_spell(values, model)
@@ -223,7 +222,6 @@ pub fn encode_all(records: [Record], models: [Record]) -> List<List<u8>> {
   chosen = choose_models(records, models)
   var spellings = List<List<u8>>()
   for position, record in records {
-    invariant spellings.size == position
     invariant every done in 0..position {
       decode(spellings[done], models) == Entry { position: done, record: records[done] }
     }

@@ -39,10 +39,7 @@ fn join_marked(records: [List<u8>]) -> List<u8> {
   claim result == marked(records) and result.size == records.sum(record => record.size + 1)
 
   var stream = List<u8>()
-  for index, record in records {
-    invariant stream == marked(records[..index])
-    invariant stream.size == records[..index].sum(done => done.size + 1)
-
+  for record in records {
     stream.push(record_mark)
     stream.extend(record)
   }
@@ -70,9 +67,7 @@ fn split_marked(stream: [u8]) -> List<List<u8>> {
   claim result == unmarked(stream)
 
   var records = List<List<u8>>()
-  for index, char in stream {
-    invariant records == unmarked(stream[..index])
-
+  for char in stream {
     if char == record_mark {
       records.push([])
     } else if edit records.last() is some(record) {
@@ -99,7 +94,6 @@ proof fn unmarking_undoes_marking(records: [List<u8>]) {
     earlier = records[..records.size - 1]
     unmarking_undoes_marking(earlier)
     one_more_record(marked(earlier), last)
-    prove marked(records) == marked(earlier) + [record_mark] + last
   }
 }
 

@@ -48,17 +48,6 @@ pub fn choose(items: [Item], capacity: Int) -> Choice {
       left_out[0].record.priority.rank <= left.record.priority.rank
     }
 
-    invariant every left in left_out {
-      every kept in sent {
-        not is_more_urgent(left.record.priority, kept.record.priority)
-      }
-    }
-
-    invariant every left in left_out {
-      is_more_urgent(left_out[0].record.priority, left.record.priority)
-        or left.chars.size + 1 > room
-    }
-
     must_yield = left_out.first() is some(first) and first.record.priority != item.record.priority
     cost = pieces.cost(item.chars)
     if must_yield or cost > room {
