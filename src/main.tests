@@ -271,3 +271,16 @@ test "a reply and a pack at once act as if one came first" with scenarios {
     check_concurrent(first, second)
   })
 }
+
+// The two ends can't be updated together in mid-season, and their logs hold messages too.
+test "messages of the first version can still be read" with scenarios {
+  first = "1/1:nuSVX6HJsl0jC0S!00pZ2iaqh1-vZn2lf5x+B!143zxFrdo2!245xjFdth2!34BhrbP!47532"
+    + "Left_track_tensioner_is_weeping_oil,_topped_up_at_noon;!5BpZ2uJR3oGHjC"
+  second = "1/2:Kcuz1nuSVX0jC0l!0F0yXFqYX1XBjX2!56372Alternator_failed,_need_a_spare;!1J0e7-6"
+    + "!2M0m8-6!34BZZZO!4S!6W10q1F7!7E2Sastrugi_up_to_a_metre_high_for_the_last_2AnIK6\n"
+    + "2/2:Kcuz1nuSVX0jC0k0_km._Everyone_is_well.;a10pK"
+  with_tool(() => {
+    expect run_command("unpack", input: first) == acknowledged(day1, first)
+    expect run_command("unpack", input: second) == acknowledged(day2, second)
+  })
+}
