@@ -37,6 +37,7 @@
 - A reply has to begin its line, and its case matters. Words after it are ignored.
 - Parts aren't sent again if they're over a limit that has since been lowered.
 - With no ration, a report is refused if its messages' numbers would leave no room under the limit.
+  A limit of 32 carries 19,998 packed characters, and one of 41 carries a billion.
 - A log with a damaged line is refused until that line is deleted. Logs only grow, and deleting one
   costs no more than a report in full, and the earlier messages.
 - Several convoys can share one base log, but a report doesn't say whose it is unless a field does.

@@ -1,6 +1,7 @@
 import random
 import ./message { Message, max_count }
 import ./pack { pack }
+import ./problem { Problem }
 import ./samples { Line, generated_report, report_of, sample_layout }
 
 type TightLimit = Int where 32 <= it <= 170
@@ -18,6 +19,24 @@ fn baseline_of(report: report.Report) -> Baseline {
   baseline
 }
 
+// Numbered messages within a limit can only carry so much, such as 19,998 characters within 32.
+// A longer report has to be refused, which returns none here, and any other has to be packed.
+fn messages_if_possible(
+  report: report.Report,
+  layout: Layout,
+  baseline: Baseline,
+) -> List<Message>? {
+  size = difference.encode_all(report.records, baseline.models).sum(chars => chars.size + 1)
+  for digits in 1..=9 {
+    if size <= (10.pow(digits) - 1) * (layout.limit - 22 - 2 * digits) {
+      return pack(report, layout, baseline, max_count).messages
+    }
+  }
+
+  expect pack(report, layout, baseline, max_count) fails Problem { .. }
+  none
+}
+
 test "a complete set, in any order, restores every field" (
   earlier: List<Line>,
   today: List<Line>,
@@ -26,7 +45,8 @@ test "a complete set, in any order, restores every field" (
 ) {
   (layout, baseline) = (sample_layout(limit), baseline_of(generated_report(earlier)))
   report = generated_report(today)
-  var messages = pack(report, layout, baseline, max_count).messages, rng = random.new(seed)
+  var messages = messages_if_possible(report, layout, baseline) else return
+  var rng = random.new(seed)
   rng.shuffle(edit messages)
   expect unpack(parts_of(messages), layout, baseline) is :whole(records, _)
     and records == report.records
@@ -40,7 +60,8 @@ test "an incomplete set gives only true records, and lacks just what was lost" (
   (layout, report) = (sample_layout(limit), generated_report(today))
   baseline = Baseline.of_layout(layout)
   var arrived = List<Message>(), lost = List<Int>()
-  for message in pack(report, layout, baseline, max_count).messages {
+  messages = messages_if_possible(report, layout, baseline) else return
+  for message in messages {
     is_lost = (losses >> (message.part % 16)) % 2 == 1
     if is_lost { lost.push(message.part) } else { arrived.push(message) }
   }
