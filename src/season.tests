@@ -3,42 +3,129 @@ import time
 import ./base
 import ./code { Code }
 import ./convoy
+import ./layout { Layout }
 import ./logbook { End, Logbook }
 import ./message { Message, max_count }
 import ./problem { Problem }
-import ./reply { Reply }
-import ./report { Report }
+import ./report { Record, Report }
 import ./samples { Line, generated_report, report_of, sample_layout }
-
-const limit = 60
 
 type Convoy = Int where 0 <= it <= 1
 type Ration = Int where 1 <= it <= 3
 
-// A number picks a message or a reply, counting back from the latest.
+// A number picks a message or a reply, counting back from the latest. On a bad day, its bits say
+// which messages are lost.
 type Step =
   | pack(Convoy, Line, Ration?)
   | deliver(u8)
   | damage(u8, u8)
   | answer(Convoy, u8)
   | good_day(Convoy, Line)
+  | bad_day(Convoy, Line, u8)
   | convoy_loses_log(Convoy)
   | base_loses_log
 
+// A report as it was sent. `kept` lacks the records that the convoy was told were left out.
+data Sent { kept: Report, left_out: List<Record>, earlier: Code?, messages: List<Text> }
+
+// What a convoy should remember: the reports that it has packed, in order, and its baseline.
+data Memory { packed: List<Code> = [], acknowledged: Code? = none }
+
 type Season {
+  layout: Layout = sample_layout(60),
   convoys: List<Logbook> = [Logbook(:convoy), Logbook(:convoy)],
   base: Logbook = Logbook(:base),
   messages: List<Text> = [],
   replies: List<Text> = [],
   days: Int = 0,
 
-  // The lines that each report was written with, less those that the convoy was told were left out.
-  written: Map<Code, List<Text>> = Map(),
+  // The rest is a plain model, which says what each end has to print.
+  sent: Map<Code, Sent> = Map(),
+  arrived: Set<Text> = Set(),
+  memories: List<Memory> = [Memory {}, Memory {}],
 }
 
 fn saved_and_loaded(log: Logbook) -> Logbook { Logbook.parse(log.contents().utf8_lossy(), log.end) }
 
-fn code_of(line: Str) -> Code { (Message.parse(line) else panic("it's a message")).code }
+fn message_of(line: Str) -> Message { Message.parse(line) else panic("it's a message") }
+
+fn code_of(line: Str) -> Code { message_of(line).code }
+
+// ## The model
+
+fn Season.lacking(self, code: Code) -> List<Int> {
+  @sent[code].messages
+    .filter(line => not @arrived.has(line))
+    .map(line => Int(message_of(line).part))
+}
+
+fn Season.has_baseline(self, code: Code) -> Bool {
+  earlier = @sent[code].earlier else return true
+  @lacking(earlier).is_empty() and @has_baseline(earlier)
+}
+
+// Records travel most urgent first, and each begins with a !. One is lost if any character is.
+fn Season.arrived_records(self, code: Code) -> List<Record> {
+  var is_whole = List<Bool>()
+  for line in @sent[code].messages {
+    for char in message_of(line).piece.chars {
+      if char == '!' { is_whole.push(true) }
+      if not @arrived.has(line) { is_whole[is_whole.size - 1] = false }
+    }
+  }
+
+  records = @sent[code].kept.records
+  expect is_whole.size == records.size
+  order = List.filled_by(records.size, at => at).sorted_by(at => records[at].priority.rank)
+  var whole = List<Int>()
+  for index, position in order {
+    if is_whole[index] { whole.push(position) }
+  }
+
+  whole.sorted().map(position => records[position])
+}
+
+// All that base has to print about a report, in the form that `spelled_out` gives.
+fn Season.due(self, code: Code) -> List<Text> {
+  if not @has_baseline(code) { return ["# Send this to the convoy:", "FULL {code}"] }
+  (sent, lacking) = (@sent[code], @lacking(code))
+  var lines = Report { date: sent.kept.date, records: @arrived_records(code) }.lines(@layout)
+  total = sent.messages.size
+  if not lacking.is_empty() {
+    lines.push("# Incomplete: {total - lacking.size} of {total} messages arrived.")
+  }
+
+  if sent.left_out.min_by(record => record.priority.rank) is some(most_urgent) {
+    lines.push("# Rationed: at least one {most_urgent.priority.name}")
+  }
+
+  lines.push("# Send this to the convoy:")
+  if lacking.is_empty() { lines.push("ACK {code}") }
+  for part in lacking { lines.push("NEED {code} {part}") }
+  lines
+}
+
+fn parts_asked_for(request: Str) -> List<Int> {
+  var parts = List<Int>()
+  for span in request.words().list()[2].split(',') {
+    ends = span.split('-').map(number => number.to_int() else panic("it's a number"))
+    for part in ends[0]..=ends[ends.size - 1] { parts.push(part) }
+  }
+
+  parts
+}
+
+// Gives each part of a request its own line, and cuts the word on rationing after its priority.
+fn spelled_out(line: Str) -> List<Text> {
+  words = line.words().list()
+  match words {
+    ["NEED", code, _] => parts_asked_for(line).map(part => "NEED {code} {part}")
+    ["#", "Rationed:", _, _, _, priority, ..] => ["{words[..5].join(" ")} {priority.lower_ascii()}"]
+    else => [line]
+  }
+}
+
+// ## The two ends, checked against the model
 
 // The numbers change every day, so a difference that's applied to the wrong day will show.
 fn Season.next_report(edit self, extra: Line) -> Report {
@@ -57,47 +144,70 @@ fn Season.pack(
   ration: Ration?,
   in_full: Bool,
 ) -> List<Text> {
-  layout = sample_layout(limit)
   @convoys[from] = saved_and_loaded(@convoys[from])
-  output = convoy.send(edit @convoys[from], layout, report, ration else max_count, in_full)
-  expect output.lines.all(line => line.size <= limit)
-  kept = report.lines(layout).filter(line => not output.notes.has("left out: {line}"))
-  if ration is none { expect kept == report.lines(layout) }
-  @written[code_of(output.lines[0])] = kept
+  output = convoy.send(edit @convoys[from], @layout, report, ration else max_count, in_full)
+  expect output.lines.all(line => line.size <= @layout.limit)
+
+  var kept = copy report, left_out = List<Record>()
+  for line in output.notes.filter_map(note => note.strip_prefix("left out: ")) {
+    at = kept.records.find_last_where(record => record.line(@layout) == line)
+    left_out.push(kept.records.remove(at else panic("it was written")))
+  }
+
+  if ration is none { expect kept == report }
+  expect left_out.all(left => kept.records.all(other => other.priority.rank <= left.priority.rank))
+  expect output.needs_attention == left_out.any(record => record.priority is :urgent)
+
+  Message { code, heading, .. } = message_of(output.lines[0])
+  earlier: Code? = if heading.basis is :report(named) { named } else { none }
+  expect earlier == if in_full { none } else { @memories[from].acknowledged }
+  @memories[from].packed.push_unique(code)
+  @sent[code] = Sent { kept, left_out, earlier, messages: output.lines }
   @messages.extend(output.lines)
   output.lines
 }
 
-// Checks all that base prints against what was written, and returns its replies.
-fn Season.deliver(edit self, pasted: Str) -> List<Text> {
+// Checks that base prints just what's due, and returns its replies.
+fn Season.deliver(edit self, pasted: [Text]) -> List<Text> {
   @base = saved_and_loaded(@base)
-  output = base.receive(edit @base, sample_layout(limit), pasted)
-  var shown = List<Text>(), replies = List<Text>()
-  for line in output.lines {
-    reply = Reply.parse(line.words().list()) else {
-      if not line.is_empty() and not line.starts_with("#") { shown.push(line) }
-      continue
-    }
+  output = base.receive(edit @base, @layout, pasted.join("\n"))
 
-    match reply.request {
-      :ack => expect shown == @written[reply.code]
-      :need(_) => expect shown.all(record => @written[reply.code].has(record))
-      :full => expect shown.is_empty()
-    }
+  waiting = @arrived.map(line => code_of(line)).filter(code => not @has_baseline(code))
+  intact = pasted.filter(line => @messages.has(line))
+  @arrived.extend(intact)
+  codes = Set.of(intact.map(line => code_of(line)) + waiting.filter(code => @has_baseline(code)))
+  shown = output.lines.flat_map(line => spelled_out(line)).split_where(line => line.is_empty())
+  expect shown.map(lines => lines.join("\n")).filter(text => text != "").sorted()
+    == codes.map(code => @due(code).join("\n")).sorted()
 
-    shown.clear()
-    replies.push(line)
-  }
-
-  expect shown.is_empty()
+  replies = output.lines.filter(line => line.words().list() is ["ACK" | "NEED" | "FULL", ..])
+  expect replies.all(line => line.size <= @layout.limit)
+  expect output.needs_attention
+    == (intact.size < pasted.size or replies.any(line => not line.starts_with("ACK")))
   @replies.extend(replies)
   replies
 }
 
-fn Season.answer(edit self, to: Convoy, reply: Str) {
-  output = convoy.hear(edit @convoys[to], sample_layout(limit), reply)
-  expect output.lines.all(line => @messages.has(line))
+// Checks that the convoy sends just the parts that a reply asks for, and returns them.
+fn Season.answer(edit self, to: Convoy, reply: Str) -> List<Text> {
+  output = convoy.hear(edit @convoys[to], @layout, reply)
+  words = reply.words().list()
+  var asked = List<Text>()
+  edit memory = @memories[to]
+  if memory.packed.find_where(code => "{code}" == words[1]) is some(at) {
+    code = memory.packed[at]
+    is_late = memory.packed[at + 1..].any(later => memory.acknowledged == later)
+    match words[0] {
+      "NEED" => asked = parts_asked_for(reply).map(part => @sent[code].messages[part - 1])
+      "ACK" if not is_late => memory.acknowledged = code
+      "FULL" if not is_late => memory.acknowledged = none
+      else => {}
+    }
+  }
+
+  expect output.lines == asked
   @messages.extend(output.lines)
+  output.lines
 }
 
 // Whatever went before, a working link gets a report through by the second try.
@@ -105,11 +215,21 @@ fn Season.good_day(edit self, from: Convoy, extra: Line) {
   report = @next_report(extra)
   for in_full in [false, true] {
     sent = @pack(from, report, none, in_full)
-    replies = @deliver(sent.reversed().join("\n"))
-    for reply in replies { @answer(from, reply) }
+    replies = @deliver(sent.reversed())
+    for reply in replies { _ = @answer(from, reply) }
     if replies.has("ACK {code_of(sent[0])}") { return }
     expect not in_full and replies.has("FULL {code_of(sent[0])}")
   }
+}
+
+// Loses some of a report's messages, and then sends again whatever base asks for.
+fn Season.bad_day(edit self, from: Convoy, report: Report, losses: Int) {
+  sent = @pack(from, report, none, false)
+  arrived = sent.filter(line => (losses >> ((message_of(line).part - 1) % 16)) % 2 == 0)
+  if arrived.is_empty() { return }
+  var again = List<Text>()
+  for reply in @deliver(arrived) { again.append(@answer(from, reply)) }
+  if not again.is_empty() { expect @deliver(again).has("ACK {code_of(sent[0])}") }
 }
 
 fn recent(lines: [Text], back: u8) -> Text? {
@@ -122,20 +242,30 @@ fn Season.play(edit self, step: Step) {
       report = @next_report(extra)
       _ = @pack(from, report, ration, false)
     }
-    :deliver(back) => _ = @deliver(recent(@messages, back) else return)
+    :deliver(back) => _ = @deliver([recent(@messages, back) else return])
     :damage(back, place) => {
       line = recent(@messages, back) else return
       at = 10 + place % (line.size - 10)
-      expect @deliver("{line[..at]}{line[at + 1..]}").is_empty()
+      expect @deliver(["{line[..at]}{line[at + 1..]}"]).is_empty()
     }
-    :answer(to, back) => @answer(to, recent(@replies, back) else return)
+    :answer(to, back) => _ = @answer(to, recent(@replies, back) else return)
     :good_day(from, extra) => @good_day(from, extra)
-    :convoy_loses_log(which) => @convoys[which] = Logbook(:convoy)
-    :base_loses_log => @base = Logbook(:base)
+    :bad_day(from, extra, losses) => {
+      report = @next_report(extra)
+      @bad_day(from, report, losses)
+    }
+    :convoy_loses_log(which) => {
+      @convoys[which] = Logbook(:convoy)
+      @memories[which] = Memory {}
+    }
+    :base_loses_log => {
+      @base = Logbook(:base)
+      @arrived.clear()
+    }
   }
 }
 
-test "base only prints what a convoy wrote, and the link always recovers" (
+test "each end prints just what the model says, and the link always recovers" (
   steps: List<Step>,
   extra: Line,
 ) {
@@ -144,6 +274,25 @@ test "base only prints what a convoy wrote, and the link always recovers" (
   for step in steps { season.play(step) }
   season.good_day(0, extra)
   season.good_day(1, extra)
+}
+
+test "whichever messages are lost, base shows each record that arrived and asks for the rest" {
+  // Two records are alike, one spans three messages, and some end just where a message does.
+  report = report_of(
+    "remark note=0123456789abcd\nfuel litres=1\nposition\nfuel litres=1\n"
+      + "urgent remark note=ice\nremark note=tea\nposition time=06:30"
+  )
+  for losses in 0..1 << 7 {
+    var season = Season { layout: sample_layout(32) }
+    season.bad_day(0, report, losses)
+    expect season.sent.values()[0].messages.size == 7
+  }
+}
+
+test "a request that takes several lines brings every missing part" {
+  var season = Season { layout: sample_layout(32) }
+  season.bad_day(0, report_of("remark note=tea\n".repeat(40)), 0b0110_1010_1010_1101)
+  expect season.replies.count(line => line.starts_with("NEED")) > 2
 }
 
 fn send_litres(edit log: Logbook, litres: Int) -> Text {
