@@ -1,6 +1,6 @@
 // Thirty bits, spelled as five digits. Reports and layouts are named by these.
 import sha256
-import ./wire { Reader, digit_char }
+import ./wire { Digit, Reader, digit_char }
 
 pub const code_size = 5
 
@@ -8,9 +8,18 @@ pub type Bits = Int where 0 <= it < 1 << 30
 
 pub data Code { bits: Bits }
 
+// Place 0 is the last digit.
+spec fn Code.digit(self, place: Size) -> Digit { (@bits >> (6 * place)) % 64 }
+
+pub spec fn Code.chars(self) -> List<u8> {
+  claim result.size == code_size
+
+  [4, 3, 2, 1, 0].map(place => digit_char(@digit(place)))
+}
+
 Code is Shown {
   fn text(self) -> Text {
-    claim result.size == code_size
+    claim result.size == code_size and result.bytes == @chars()
 
     var text = ""
     for place in reverse 0..code_size { text.push(digit_char((@bits >> (6 * place)) % 64)) }
@@ -19,9 +28,18 @@ Code is Shown {
 }
 
 pub fn Code.parse(chars: [u8]) -> Code? {
+  claim every code: Code {
+    if chars == code.chars() { result == code }
+  }
+
   if chars.size != code_size { return none }
   var input = Reader { rest: chars }, bits = 0
-  for _ in 0..code_size {
+  for done in 0..code_size {
+    invariant input.rest == chars[done..]
+    invariant every code: Code {
+      if chars == code.chars() { bits == code.bits >> (6 * (code_size - done)) }
+    }
+
     bits = bits * 64 + (input.digit() catch _ { return none })
   }
 

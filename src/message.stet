@@ -36,8 +36,18 @@ pub spec fn Message.size(self) -> Int {
   overhead + decimal(@part).size + decimal(@heading.total).size + @piece.chars.size
 }
 
+// What comes between the numbers and the checksum.
+spec fn Message.body(self) -> List<u8> {
+  @code.chars() + @heading.basis.code().chars() + @details().chars() + @piece.chars
+}
+
+spec fn numbered(part: Count, total: Count, rest: [u8]) -> List<u8> {
+  decimal(part) + "/" + decimal(total) + ":" + rest
+}
+
 pub fn Message.chars(self) -> List<u8> {
   claim result.size == @size()
+  claim result.starts_with(numbered(@part, @heading.total, @body()))
 
   var chars = "{@part}/{@heading.total}:".into_bytes()
   chars.extend(@code.text())
@@ -105,4 +115,37 @@ const crc30 = crc.HighCrc.of(0x2030_b9c7, 30)
 
 fn checksum(chars: [u8]) -> Code {
   Code { bits: ~crc30.update_raw(0x3fff_ffff, chars) & 0x3fff_ffff }
+}
+
+// Every message reads back as it was written.
+pub proof fn message_reads_back(message: Message) {
+  claim Message.parse(message.chars()) == message
+
+  (part, total, word) = (message.part, message.heading.total, message.chars())
+  rest = word[numbered(part, total, []).size..]
+  prove word == numbered(part, total, rest)
+  numbering_reads_back(part, total, rest)
+  prove split_numbering(word) == (part, total, rest)
+  prove rest[..rest.size - code_size] == message.body()
+  prove rest[..code_size] == message.code.chars()
+  prove rest[code_size..2 * code_size] == message.heading.basis.code().chars()
+  prove rest[2 * code_size..3 * code_size] == message.details().chars()
+  prove rest[3 * code_size..rest.size - code_size] == message.piece.chars
+  time.epoch_day_round_trip(message.heading.date)
+  details = message.details().bits
+  prove details / 16 + first_day == message.heading.date.day_number()
+  prove Priority.all.get(details / 4 % 4) == message.heading.left_out
+  prove (details / 2 % 2 == 1) == (message.heading.basis is :report(_))
+  prove (details % 2 == 1) == message.piece.is_continued
+}
+
+proof fn numbering_reads_back(part: Count, total: Count, rest: [u8]) {
+  require numbered(part, total, rest).size <= 1 << 48
+  claim split_numbering(numbered(part, total, rest)) == (part, total, rest)
+
+  number_reads_back(part, 0)
+  number_reads_back(total, 0)
+  numbering = decimal(part) + "/" + decimal(total)
+  prove numbered(part, total, rest).cut(':') == (numbering, some(rest))
+  prove numbering.cut('/') == (decimal(part), some(decimal(total)))
 }
