@@ -12,6 +12,11 @@ test "what's said to be carried fits, and one more character doesn't" {
   expect cut_to_fit([List.filled(most, u8('x'))], limit, ration) is none
 }
 
+test "a tight limit carries no more, however many messages are allowed" {
+  expect cut_to_fit([List.filled(19_997, u8('x'))], 32, max_count)?.size == 9999
+  expect cut_to_fit([List.filled(19_998, u8('x'))], 32, max_count) is none
+}
+
 test "no more messages are used than are needed" {
   expect cut_to_fit([List.filled(135, u8('x'))], 160, max_count)?.size == 1
   expect cut_to_fit([List.filled(136, u8('x'))], 160, max_count)?.size == 2

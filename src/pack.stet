@@ -1,6 +1,6 @@
 // Turns a report into its messages.
 import ./baseline { Baseline }
-import ./capacity { cut_to_fit, most_carried, smaller_is_no_longer }
+import ./capacity { cut_to_fit, fits, most_carried, smaller_is_no_longer }
 import ./code { Code }
 import ./difference { encode_all }
 import ./layout { Layout }
@@ -34,6 +34,24 @@ pub fn pack(report: Report, layout: Layout, baseline: Baseline, max_messages: Co
   // Nothing is left out unless there's a ration.
   claim if succeeds and max_messages == max_count { result.left_out.is_empty() }
 
+  // A report that fits is sent whole.
+  spec spellings = encode_all(report.records, baseline.models)
+  spec all_fit = fits(spellings.sum(chars => chars.size + 1), layout.limit, max_messages)
+  claim all_fit == (succeeds and result.left_out.is_empty())
+
+  // With a ration, it's only refused if none of its most urgent records would fit, even alone.
+  claim if fails and max_messages != max_count {
+    every position, record in report.records {
+      not fits(spellings[position].size + 1, layout.limit, max_messages)
+        or report.records.any(other => is_more_urgent(other.priority, record.priority))
+    }
+  }
+
+  // What's chosen can always be cut to fit.
+  claim before cut_to_fit(chosen, limit, ration) {
+    fits(chosen.sum(chars => chars.size + 1), limit, ration)
+  }
+
   items = items_of(report.records, baseline)
   choice = ration.choose(items, most_carried(layout.limit, max_messages))
   if max_messages == max_count and not choice.left_out.is_empty() {
@@ -53,7 +71,13 @@ pub fn pack(report: Report, layout: Layout, baseline: Baseline, max_messages: Co
     total: pieces.size,
   }
 
-  sent = choice.sent.sorted_by(item => item.position).map(item => item.record)
+  spec chosen = choice
+  in_order = choice.sent.sorted_by(item => item.position)
+  prove is_permutation(in_order + chosen.left_out, items)
+  proof permutation_map(in_order + chosen.left_out, items, item => item.record)
+  sent = in_order.map(item => item.record)
+  left_out = choice.left_out.map(item => item.record)
+  prove is_permutation(sent + left_out, report.records)
   code = Baseline.of_report(layout, sent, heading, pieces).basis.code()
   var messages = List<Message>()
   for index, piece in pieces {
@@ -61,11 +85,12 @@ pub fn pack(report: Report, layout: Layout, baseline: Baseline, max_messages: Co
     messages.push(Message { code, heading, part: index + 1, piece })
   }
 
-  Packed { code, messages, sent, left_out: choice.left_out.map(item => item.record) }
+  Packed { code, messages, sent, left_out }
 }
 
 fn items_of(records: [Record], baseline: Baseline) -> List<Item> {
   claim result.map(item => item.record) == records
+  claim result.map(item => item.chars) == encode_all(records, baseline.models)
 
   spellings = encode_all(records, baseline.models)
   List.filled_by(records.size, position => {

@@ -19,6 +19,7 @@ pub fn choose(items: [Item], capacity: Int) -> Choice {
   require capacity >= 0
   claim is_permutation(result.sent + result.left_out, items)
   claim total_size(result.sent) <= capacity
+  claim result.left_out.is_empty() == (total_size(items) <= capacity)
 
   // No record is sent while a more urgent one is left out.
   claim every left in result.left_out {
@@ -58,5 +59,7 @@ pub fn choose(items: [Item], capacity: Int) -> Choice {
     }
   }
 
+  proof permutation_sum(sent + left_out, items, item => item.chars.size + 1)
+  prove total_size(items) == total_size(sent) + total_size(left_out)
   Choice { sent, left_out }
 }
