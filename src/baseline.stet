@@ -41,6 +41,7 @@ pub fn Baseline.of_report(
   pieces: [Piece],
 ) -> Baseline {
   require pieces.size == heading.total
+  claim result.basis is :report(_)
 
   var context = List<u8>()
   for index, piece in pieces {

@@ -75,6 +75,7 @@ pub fn cut_to_fit(records: [List<u8>], limit: Limit, ration: Count) -> List<Piec
     }
   }
 
+  claim if result is some(all) { pieces.are_cut_from(all, records) }
   claim (result is not none) == fits(records.sum(record => record.size + 1), limit, ration)
 
   size = records.sum(record => pieces.cost(record))

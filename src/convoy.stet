@@ -29,6 +29,21 @@ pub fn send(
     if used.basis is :report(code) { old log.acknowledged == code }
   }
 
+  // The lines are the messages that `pack` made of this report, so its claims are about them.
+  claim before pack(given, given_layout, _, ration) {
+    given == report and given_layout == layout and ration == max_messages
+  }
+
+  claim if succeeds {
+    last pack returned packed
+      and result.lines.size == packed.messages.size
+      and (every index, line in result.lines { line.bytes == packed.messages[index].chars() })
+      and result.needs_attention == (packed.messages[0].heading.left_out == :urgent)
+  }
+
+  // Sending a report doesn't acknowledge it.
+  claim log.acknowledged == old log.acknowledged
+
   earlier = if in_full { none } else { acknowledged_baseline(log, layout) }
   baseline = earlier else Baseline.of_layout(layout)
   packed = pack(report, layout, baseline, max_messages)

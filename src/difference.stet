@@ -172,19 +172,44 @@ fn is_model_for(model: Record, record: Record) -> Bool {
   model.kind == record.kind and model.values.size == record.values.size
 }
 
+spec fn spells_from(chars: [u8], entry: Entry, models: [Record], model: Int) -> Bool {
+  0 <= model < models.size
+    and is_model_for(models[model], entry.record)
+    and entry.position >= 0
+    and chars
+      == number_chars(entry.position)
+        + number_chars(model * Priority.all.size + entry.record.priority.rank)
+        + changes_chars(entry.record.values, models[model].values)
+}
+
+// Whether the characters spell the entry, from any of the models.
+pub spec fn spells(chars: [u8], entry: Entry, models: [Record]) -> Bool {
+  opaque
+
+  claim if result { not chars.has(record_mark) }
+
+  any model in 0..models.size { spells_from(chars, entry, models, model) }
+}
+
 fn encode(position: Size, record: Record, models: [Record], model: Size) -> List<u8> {
   require model < models.size and is_model_for(models[model], record)
   claim decode(result, models) == Entry { position, record }
+  claim spells(result, Entry { position, record }, models)
   claim not result.has(record_mark)
 
   var out = List<u8>()
   put_number(edit out, position)
   put_number(edit out, model * Priority.all.size + record.priority.rank)
   put_values(edit out, record.values, models[model].values)
+  prove spells_from(out, Entry { position, record }, models, model)
   out
 }
 
 pub fn decode(chars: [u8], models: [Record]) -> Entry {
+  claim every entry: Entry {
+    if spells(chars, entry, models) { succeeds and result == entry }
+  }
+
   var input = Reader { rest: chars }
   position = input.number()
   model_and_priority = input.number()
@@ -217,6 +242,10 @@ pub fn encode_all(records: [Record], models: [Record]) -> List<List<u8>> {
     decode(result[position], models) == Entry { position, record }
   }
 
+  claim every position, record in records {
+    spells(result[position], Entry { position, record }, models)
+  }
+
   claim every chars in result { not chars.has(record_mark) }
 
   chosen = choose_models(records, models)
@@ -226,10 +255,40 @@ pub fn encode_all(records: [Record], models: [Record]) -> List<List<u8>> {
       decode(spellings[done], models) == Entry { position: done, record: records[done] }
     }
 
+    invariant every done in 0..position {
+      spells(spellings[done], Entry { position: done, record: records[done] }, models)
+    }
+
     spellings.push(encode(position, record, models, chosen[position]))
   }
 
   spellings
+}
+
+// Each record with its position.
+pub spec fn entries_of(records: [Record]) -> List<Entry> {
+  require records.size <= 1 << 48
+
+  range_list(0, records.size).map(position => Entry { position, record: records[position] })
+}
+
+pub fn in_report_order(take entries: List<Entry>) -> List<Record> {
+  claim is_permutation(result, (old entries).map(entry => entry.record))
+
+  // However a report's entries were shuffled, its records come back as they were.
+  claim every records: List<Record> {
+    if is_permutation(old entries, entries_of(records)) { result == records }
+  }
+
+  entries.sort_by(entry => entry.position)
+  proof permutation_map(entries, old entries, entry => entry.record)
+  prove every records: List<Record> {
+    if is_permutation(old entries, entries_of(records)) { entries == entries_of(records) }
+  } by {
+    permutation_sorted(entries, entries_of(records), (a, b) => a.position < b.position)
+  }
+
+  entries.map(entry => entry.record)
 }
 
 fn choose_models(records: [Record], models: [Record]) -> List<Size> {

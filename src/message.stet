@@ -59,7 +59,7 @@ pub fn Message.chars(self) -> List<u8> {
 }
 
 pub fn Message.text(self) -> Text {
-  claim result.size == @size()
+  claim result.size == @size() and result.bytes == @chars()
 
   @chars().into_text() else panic("a message is packed as ASCII, or parsed from text")
 }

@@ -2,14 +2,54 @@
 import ./baseline { Baseline }
 import ./capacity { cut_to_fit, fits, most_carried, smaller_is_no_longer }
 import ./code { Code }
-import ./difference { encode_all }
-import ./layout { Layout }
+import ./difference { encode_all, entries_of, in_report_order, spells }
+import ./layout { Layout, Priority }
 import ./message { Count, Heading, Message, max_count }
+import ./pieces { Piece, are_cut_from }
 import ./problem { refuse }
-import ./ration { Item, is_more_urgent }
+import ./ration { Choice, Item, is_by_priority, is_more_urgent }
 import ./report { Record, Report }
 
-pub data Packed { code: Code, messages: List<Message>, sent: List<Record>, left_out: List<Record> }
+// `items` are the records that are sent, as they're spelled and in the order in which they travel.
+pub data Packed {
+  code: Code,
+  messages: List<Message>,
+  sent: List<Record>,
+  left_out: List<Record>,
+  items: ProofOnly<List<Item>>,
+}
+
+pub spec fn Packed.pieces(self) -> List<Piece> { @messages.map(message => message.piece) }
+
+// Whether the messages are numbered from 1 to their total, with one code and one heading.
+pub spec fn Packed.is_one_set(self) -> Bool {
+  @messages.size >= 1 and every index, message in @messages {
+    message.code == @code
+      and message.heading == @messages[0].heading
+      and message.heading.total == @messages.size
+      and message.part == index + 1
+  }
+}
+
+// Whether the messages hold the records in `sent` and no others, as differences from the baseline.
+pub spec fn Packed.is_packed_from(self, layout: Layout, baseline: Baseline) -> Bool {
+  opaque
+
+  @is_one_set()
+    and @messages[0].heading.basis == baseline.basis
+    and are_cut_from(@pieces(), @items.map(item => item.chars))
+    and (every item in @items { spells(item.chars, item.entry(), baseline.models) })
+    and @items.size <= 1 << 48
+    and @sent == in_report_order(@items.map(item => item.entry()))
+    and Baseline.of_report(layout, @sent, @messages[0].heading, @pieces()).basis == :report(@code)
+}
+
+// Whether it's the priority of the most urgent record, or none if there's no record.
+pub spec fn is_highest_of(priority: Priority?, records: [Record]) -> Bool {
+  highest = priority else return records.is_empty()
+  records.any(record => record.priority == highest)
+    and not records.any(record => is_more_urgent(record.priority, highest))
+}
 
 // A `max_messages` of `max_count` means that there's no ration.
 pub fn pack(report: Report, layout: Layout, baseline: Baseline, max_messages: Count) -> Packed {
@@ -28,6 +68,26 @@ pub fn pack(report: Report, layout: Layout, baseline: Baseline, max_messages: Co
   claim if succeeds {
     every left in result.left_out {
       every sent in result.sent { not is_more_urgent(left.priority, sent.priority) }
+    }
+  }
+
+  // The messages hold just the records that are said to be sent, with the most urgent first.
+  claim if succeeds {
+    result.is_packed_from(layout, baseline) and is_by_priority(result.items)
+  }
+
+  // Each record keeps its place in the report.
+  claim if succeeds {
+    every item in result.items { report.records.get(item.position) == item.record }
+  }
+
+  claim if succeeds and result.left_out.is_empty() { result.sent == report.records }
+
+  // Each message has the report's date, and names the highest priority that lost a record.
+  claim if succeeds {
+    every message in result.messages {
+      message.heading.date == report.date
+        and is_highest_of(message.heading.left_out, result.left_out)
     }
   }
 
@@ -71,25 +131,51 @@ pub fn pack(report: Report, layout: Layout, baseline: Baseline, max_messages: Co
     total: pieces.size,
   }
 
-  spec chosen = choice
-  in_order = choice.sent.sorted_by(item => item.position)
-  prove is_permutation(in_order + chosen.left_out, items)
-  proof permutation_map(in_order + chosen.left_out, items, item => item.record)
-  sent = in_order.map(item => item.record)
+  sent = in_report_order(choice.sent.map(item => item.entry()))
   left_out = choice.left_out.map(item => item.record)
-  prove is_permutation(sent + left_out, report.records)
+  proof no_record_is_lost(choice, items, report.records, sent)
   code = Baseline.of_report(layout, sent, heading, pieces).basis.code()
+  messages = numbered(code, heading, pieces)
+  prove every item in choice.sent { items.has(item) }
+  Packed { code, messages, sent, left_out, items: proof_only(choice.sent) }
+}
+
+proof fn no_record_is_lost(choice: Choice, items: [Item], records: [Record], sent: [Record]) {
+  require items.map(item => item.entry()) == entries_of(records)
+  require is_permutation(choice.sent + choice.left_out, items)
+  require sent == in_report_order(choice.sent.map(item => item.entry()))
+  claim is_permutation(sent + choice.left_out.map(item => item.record), records)
+  claim if choice.left_out.is_empty() { sent == records }
+
+  permutation_map(choice.sent + choice.left_out, items, item => item.entry())
+  permutation_map(choice.sent + choice.left_out, items, item => item.record)
+  prove items.map(item => item.record) == records
+  prove choice.sent.map(item => item.entry()).map(entry => entry.record)
+    == choice.sent.map(item => item.record)
+}
+
+fn numbered(code: Code, heading: Heading, pieces: [Piece]) -> List<Message> {
+  require pieces.size == heading.total
+  claim result.map(message => message.piece) == pieces
+  claim every index, message in result {
+    message.code == code and message.heading == heading and message.part == index + 1
+  }
+
+  claim every message in result { decimal(message.part).size <= decimal(heading.total).size }
+
   var messages = List<Message>()
   for index, piece in pieces {
     proof smaller_is_no_longer(index + 1, pieces.size)
     messages.push(Message { code, heading, part: index + 1, piece })
   }
 
-  Packed { code, messages, sent, left_out }
+  messages
 }
 
 fn items_of(records: [Record], baseline: Baseline) -> List<Item> {
   claim result.map(item => item.record) == records
+  claim result.map(item => item.entry()) == entries_of(records)
+  claim every item in result { spells(item.chars, item.entry(), baseline.models) }
   claim result.map(item => item.chars) == encode_all(records, baseline.models)
 
   spellings = encode_all(records, baseline.models)

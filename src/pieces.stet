@@ -12,6 +12,19 @@ spec fn marked(records: [List<u8>]) -> List<u8> {
   records.flat_map(record => [record_mark] + record)
 }
 
+pub spec fn stream_of(pieces: [Piece]) -> List<u8> { pieces.flat_map(piece => piece.chars) }
+
+// Whether the pieces are the records and nothing else, and each says truly if a record runs on.
+pub spec fn are_cut_from(pieces: [Piece], records: [List<u8>]) -> Bool {
+  opaque
+
+  stream_of(pieces) == marked(records) and every index, piece in pieces {
+    piece.is_continued
+      == (marked(records).get(stream_of(pieces[..index + 1]).size) is some(next)
+        and next != record_mark)
+  }
+}
+
 // There's always a piece, so that a report with no records can be sent.
 pub fn cut(records: [List<u8>], room: Int) -> List<Piece> {
   require room >= 1
@@ -19,12 +32,17 @@ pub fn cut(records: [List<u8>], room: Int) -> List<Piece> {
   claim result.size == max(records.sum(record => record.size + 1).ceil_div(room), 1)
   claim result.flat_map(piece => piece.chars) == marked(records)
   claim not result[result.size - 1].is_continued
+  claim are_cut_from(result, records)
 
   stream = join_marked(records)
   var pieces = List<Piece>(), at = 0
   while stream.size - at > room {
     invariant at == pieces.size * room and (at < stream.size or at == 0)
     invariant pieces.flat_map(piece => piece.chars) == stream[..at]
+    invariant every index, piece in pieces {
+      piece.is_continued
+        == (stream.get(stream_of(pieces[..index + 1]).size) is some(next) and next != record_mark)
+    }
 
     end = at + room
     pieces.push(Piece { chars: stream[at..end], is_continued: stream[end] != record_mark })

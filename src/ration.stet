@@ -1,10 +1,13 @@
 // Chooses which records to send when there isn't room for them all.
+import ./difference { Entry }
 import ./layout { Priority }
 import ./pieces
 import ./report { Record }
 
 // A spelled record that's waiting to be sent.
 pub data Item { position: Size, record: Record, chars: List<u8> }
+
+pub fn Item.entry(self) -> Entry { Entry { position: @position, record: @record } }
 
 // Both lists have the most urgent first.
 pub data Choice { sent: List<Item>, left_out: List<Item> }
@@ -13,6 +16,14 @@ pub spec fn total_size(items: [Item]) -> Int { items.sum(item => item.chars.size
 
 pub spec fn is_more_urgent(a: Priority, b: Priority) -> Bool {
   (a is :urgent and b is not :urgent) or (a is :important and b is :routine)
+}
+
+pub spec fn is_by_priority(items: [Item]) -> Bool {
+  every later in 0..items.size {
+    every earlier in 0..later {
+      not is_more_urgent(items[later].record.priority, items[earlier].record.priority)
+    }
+  }
 }
 
 pub fn choose(items: [Item], capacity: Int) -> Choice {
@@ -27,6 +38,8 @@ pub fn choose(items: [Item], capacity: Int) -> Choice {
       not is_more_urgent(left.record.priority, sent.record.priority)
     }
   }
+
+  claim is_by_priority(result.sent) and is_by_priority(result.left_out)
 
   // A record is only left out for that reason, or because it doesn't fit in the room that's left.
   claim every left in result.left_out {
@@ -49,8 +62,14 @@ pub fn choose(items: [Item], capacity: Int) -> Choice {
       left_out[0].record.priority.rank <= left.record.priority.rank
     }
 
+    invariant is_by_priority(sent) and is_by_priority(left_out)
+
     must_yield = left_out.first() is some(first) and first.record.priority != item.record.priority
     cost = pieces.cost(item.chars)
+    prove every earlier in sent + left_out {
+      not is_more_urgent(item.record.priority, earlier.record.priority)
+    }
+
     if must_yield or cost > room {
       left_out.push(item)
     } else {

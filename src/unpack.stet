@@ -46,6 +46,5 @@ fn decode_all(spellings: [List<u8>], layout: Layout, models: [Record]) -> List<R
     entries.push(entry)
   }
 
-  entries.sort_by(entry => entry.position)
-  entries.map(entry => entry.record)
+  difference.in_report_order(entries)
 }
