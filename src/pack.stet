@@ -5,6 +5,7 @@ import ./code { Code }
 import ./difference { encode_all, entries_of, in_report_order, spells }
 import ./layout { Layout, Priority }
 import ./message { Count, Heading, Message, max_count }
+import ./parts { Parts }
 import ./pieces { Piece, are_cut_from }
 import ./problem { refuse }
 import ./ration { Choice, Item, is_by_priority, is_more_urgent }
@@ -42,6 +43,13 @@ pub spec fn Packed.is_packed_from(self, layout: Layout, baseline: Baseline) -> B
     and @items.size <= 1 << 48
     and @sent == in_report_order(@items.map(item => item.entry()))
     and Baseline.of_report(layout, @sent, @messages[0].heading, @pieces()).basis == :report(@code)
+}
+
+// Whether the parts are some or all of these messages, and no others.
+pub spec fn Packed.is_source_of(self, parts: Parts) -> Bool {
+  parts.code == @code and @messages.first()?.heading == parts.heading and every message: Message {
+    if parts.holds(message) { @messages.has(message) }
+  }
 }
 
 // Whether it's the priority of the most urgent record, or none if there's no record.

@@ -1,5 +1,7 @@
 // Cuts spelled records into a piece for each message, and finds them again in whichever pieces
 // arrive. A record may run on from one piece to the next, so no room is wasted.
+part proofs/pieces
+
 import ./wire { record_mark }
 
 // `is_continued` says that the piece ends partway through a record.
@@ -65,8 +67,16 @@ fn join_marked(records: [List<u8>]) -> List<u8> {
   stream
 }
 
+pub spec fn records_in(run: [Piece]) -> List<List<u8>> {
+  records = unmarked(stream_of(run))
+  is_cut_short = run.last() is some(last) and last.is_continued and not records.is_empty()
+  if is_cut_short { records[..records.size - 1] } else { records }
+}
+
 // Returns the records that lie wholly within a run of consecutive pieces.
 pub fn whole_records(run: [Piece]) -> List<List<u8>> {
+  claim result == records_in(run)
+
   var records = split_marked(run.flat_map(piece => piece.chars))
   if run.last() is some(last) and last.is_continued { _ = records.pop() }
   records
@@ -94,30 +104,4 @@ fn split_marked(stream: [u8]) -> List<List<u8>> {
   }
 
   records
-}
-
-// All the pieces together give back all the records, however small the pieces are.
-pub proof fn pieces_join_again(records: [List<u8>], room: Int) {
-  require room >= 1 and every record in records { not record.has(record_mark) }
-  claim whole_records(cut(records, room)) == records
-
-  unmarking_undoes_marking(records)
-}
-
-proof fn unmarking_undoes_marking(records: [List<u8>]) {
-  require every record in records { not record.has(record_mark) }
-  claim unmarked(marked(records)) == records
-
-  if records.last() is some(last) {
-    earlier = records[..records.size - 1]
-    unmarking_undoes_marking(earlier)
-    one_more_record(marked(earlier), last)
-  }
-}
-
-proof fn one_more_record(stream: [u8], record: [u8]) {
-  require not record.has(record_mark)
-  claim unmarked(stream + [record_mark] + record) == unmarked(stream) + [record]
-
-  if record.size > 0 { one_more_record(stream, record[..record.size - 1]) }
 }

@@ -1,6 +1,5 @@
 import random
-import ./message { Message, max_count }
-import ./pack { pack }
+import ./message { max_count }
 import ./problem { Problem }
 import ./samples { Line, generated_report, report_of, sample_layout }
 

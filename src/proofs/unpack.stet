@@ -1,0 +1,57 @@
+// Why the parts of a packed report decode as its records.
+part of unpack
+
+spec fn are_readable(items: [Item], layout: Layout, models: [Record]) -> Bool {
+  every item in items {
+    spells(item.chars, item.entry(), models) and item.record.suits(layout)
+  }
+}
+
+spec fn are_among(spellings: [List<u8>], items: [Item]) -> Bool {
+  every chars in spellings { items.any(item => item.chars == chars) }
+}
+
+proof fn items_are_what_was_sent(packed: Packed, layout: Layout, baseline: Baseline) {
+  require is_readable(packed, layout, baseline)
+  claim packed.is_one_set() and are_readable(packed.items, layout, baseline.models)
+  claim packed.sent == in_report_order(packed.items.map(item => item.entry()))
+  claim every item in packed.items { packed.sent.has(item.record) }
+}
+
+proof fn runs_hold_what_was_packed(
+  packed: Packed,
+  layout: Layout,
+  baseline: Baseline,
+  parts: Parts,
+  runs: [List<Piece>],
+) {
+  require is_readable(packed, layout, baseline) and packed.is_source_of(parts)
+  require every run in runs {
+    any first in 1..=parts.heading.total { parts.has_run(run, first) }
+  }
+
+  spec spellings = runs.flat_map(run => records_in(run))
+  claim are_among(spellings, packed.items)
+  claim if runs.size == 1 and runs[0].size == parts.heading.total {
+    runs[0] == packed.pieces() and spellings == packed.items.map(item => item.chars)
+  }
+
+  records = packed.items.map(item => item.chars)
+  prove packed.is_one_set()
+  runs_give_true_records(packed.pieces(), records, 0, 0)
+  prove every run in runs {
+    every first in 1..=parts.heading.total {
+      if parts.has_run(run, first) {
+        run == packed.pieces()[first - 1..first - 1 + run.size]
+          and are_among(records_in(run), packed.items)
+      }
+    }
+  } by {
+    prove every index, piece in run { packed.pieces()[first - 1 + index] == piece } by {
+      message = Message { code: parts.code, heading: parts.heading, part: first + index, piece }
+      prove parts.holds(message)
+    }
+
+    runs_give_true_records(packed.pieces(), records, first - 1, first - 1 + run.size)
+  }
+}
