@@ -13,7 +13,21 @@ pub type Archive { pub readonly reports: Map<Code, Parts> }
 
 pub fn Archive.new() -> Archive { Archive { reports: Map() } }
 
+pub spec fn Archive.holds(self, message: Message) -> Bool {
+  @reports.get(message.code) is some(parts) and parts.holds(message)
+}
+
+pub spec fn Archive.contradicts(self, message: Message) -> Bool {
+  @reports.get(message.code) is some(parts) and parts.contradicts(message)
+}
+
 pub fn Archive.add(edit self, message: Message) -> Arrival {
+  // A message is kept unless it contradicts one that's here, and no other is lost or made up.
+  claim (result is :conflict) == (old self).contradicts(message)
+  claim every other: Message {
+    @holds(other) == ((old self).holds(other) or (other == message and result is not :conflict))
+  }
+
   @reports.get_or_insert(message.code, Parts(message.code, message.heading)).add(message)
 }
 
@@ -23,12 +37,43 @@ pub fn Archive.is_before(self, first: Code, second: Code) -> Bool {
   codes.find(second) is some(end) and codes[..end].has(first)
 }
 
-// Has an outcome for every report, and each comes after its baseline's.
+// Whether the outcome is that of unpacking the parts with the baseline that their heading names.
+pub spec fn is_rebuilt(
+  outcome: Outcome,
+  parts: Parts,
+  layout: Layout,
+  outcomes: Map<Code, Outcome>,
+) -> Bool {
+  match parts.heading.basis {
+    :layout(_) => outcome == unpack(parts, layout, Baseline.of_layout(layout))
+    :report(earlier) => match outcomes.get(earlier) {
+      some(:whole(_, baseline)) => outcome == unpack(parts, layout, baseline)
+      some(:other_layout) => outcome is :other_layout
+      else => outcome is :no_baseline
+    }
+  }
+}
+
+// Each outcome comes after its baseline's.
 pub fn Archive.rebuild(self, layout: Layout) -> Map<Code, Outcome> {
   claim every code, outcome in result { is_of_report(outcome, code) }
 
+  // Every report is read, from the very report that it names, in whatever order they arrived.
+  claim every code: Code { result.has(code) == @reports.has(code) }
+  claim every code, outcome in result { is_rebuilt(outcome, @reports[code], layout, result) }
+
   var ready = Deque<Code>(), dependents = Map<Code, List<Code>>()
   for code, parts in @reports {
+    invariant every other: Code {
+      ready.items().has(other) == (not _rest.has(other) and @is_in_full(other))
+    }
+
+    invariant every earlier: Code {
+      every other: Code {
+        is_listed(dependents, earlier, other) == (not _rest.has(other) and @follows(other, earlier))
+      }
+    }
+
     match parts.heading.basis {
       :layout(_) => ready.push_back(code)
       :report(earlier) => dependents.get_or_insert(earlier, []).push(code)
@@ -38,20 +83,73 @@ pub fn Archive.rebuild(self, layout: Layout) -> Map<Code, Outcome> {
   blank = Baseline.of_layout(layout)
   var outcomes = Map<Code, Outcome>()
   while ready.pop_front() is some(code) {
+    invariant every done, outcome in outcomes {
+      @is_ready(done, outcomes) and is_rebuilt(outcome, @reports[done], layout, outcomes)
+    }
+
+    invariant every waiting in ready.items() { @is_ready(waiting, outcomes) }
+    invariant every other: Code {
+      if @is_ready(other, outcomes) { outcomes.has(other) or ready.items().has(other) }
+    }
+
+    invariant every earlier: Code {
+      every other: Code {
+        is_listed(dependents, earlier, other)
+          == (not outcomes.has(earlier) and @follows(other, earlier))
+      }
+    }
+
+    spec before = outcomes
     parts = @reports[code]
     outcomes[code] = match parts.heading.basis {
       :layout(_) => unpack(parts, layout, blank)
       :report(earlier) => unpack_after(outcomes[earlier], parts, layout)
     }
 
-    for later in dependents.swap_remove(code) else [] { ready.push_back(later) }
+    prove every done, outcome in before { outcomes[done] == outcome }
+    spec (queue, listed) = (ready.items(), dependents.get(code) else [])
+    prove every other: Code { listed.has(other) == is_listed(dependents, code, other) }
+    for index, later in dependents.swap_remove(code) else [] {
+      invariant ready.items() == queue + listed[..index]
+
+      ready.push_back(later)
+    }
   }
 
+  spec reached = outcomes
   for code, _ in @reports {
+    invariant every other: Code {
+      outcomes.get(other)
+        == if reached.has(other) {
+          reached.get(other)
+        } else if @reports.has(other) and not _rest.has(other) {
+          some(:no_baseline)
+        } else {
+          none
+        }
+    }
+
     if not outcomes.has(code) { outcomes[code] = :no_baseline }
   }
 
   outcomes
+}
+
+spec fn Archive.is_in_full(self, code: Code) -> Bool {
+  @reports.get(code) is some(parts) and parts.heading.basis is :layout(_)
+}
+
+spec fn Archive.follows(self, code: Code, earlier: Code) -> Bool {
+  @reports.get(code) is some(parts) and parts.heading.basis == :report(earlier)
+}
+
+spec fn Archive.is_ready(self, code: Code, outcomes: Map<Code, Outcome>) -> Bool {
+  @reports.get(code) is some(parts)
+    and (parts.heading.basis is :layout(_) or outcomes.has(parts.heading.basis.code()))
+}
+
+spec fn is_listed(dependents: Map<Code, List<Code>>, earlier: Code, code: Code) -> Bool {
+  dependents.get(earlier) is some(codes) and codes.has(code)
 }
 
 spec fn is_of_report(outcome: Outcome, code: Code) -> Bool {
