@@ -28,6 +28,8 @@ Code is Shown {
 }
 
 pub fn Code.parse(chars: [u8]) -> Code? {
+  // A code reads back, and nothing else reads as that code.
+  claim if result is some(code) { chars == code.chars() }
   claim every code: Code {
     if chars == code.chars() { result == code }
   }
@@ -35,7 +37,11 @@ pub fn Code.parse(chars: [u8]) -> Code? {
   if chars.size != code_size { return none }
   var input = Reader { rest: chars }, bits = 0
   for done in 0..code_size {
-    invariant input.rest == chars[done..]
+    invariant input.rest == chars[done..] and 0 <= bits < 1 << (6 * done)
+    invariant every at in 0..done {
+      chars[at] == digit_char((bits >> (6 * (done - 1 - at))) % 64)
+    }
+
     invariant every code: Code {
       if chars == code.chars() { bits == code.bits >> (6 * (code_size - done)) }
     }

@@ -18,6 +18,10 @@ pub fn Parts.new(code: Code, heading: Heading) -> Parts { Parts { code, heading,
 
 pub spec fn Parts.has_part(self, part: Count) -> Bool { @pieces.has(part) }
 
+pub spec fn Parts.lacks(self, part: Count) -> Bool {
+  part <= @heading.total and not @has_part(part)
+}
+
 pub spec fn Parts.holds(self, message: Message) -> Bool {
   message.code == @code
     and message.heading == @heading
@@ -107,15 +111,13 @@ pub fn Parts.runs(self) -> List<List<Piece>> {
   runs
 }
 
-spec fn covers(spans: [Span], part: Int) -> Bool {
+pub spec fn covers(spans: [Span], part: Int) -> Bool {
   any span in spans { span.first <= part <= span.last }
 }
 
 pub fn Parts.missing(self) -> List<Span> {
   // It lists every part that hasn't arrived, and no other.
-  claim every part: Count {
-    covers(result, part) == (part <= @heading.total and not @pieces.has(part))
-  }
+  claim every part: Count { covers(result, part) == @lacks(part) }
 
   arrived = @pieces.keys().sorted()
   var spans = List<Span>(), next = 1

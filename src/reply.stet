@@ -1,9 +1,12 @@
 // What base sends back. A reply needs no checksum: a damaged code names no report, and a damaged
 // part number only means asking again.
+part proofs/reply
+
 import ./code { Code }
 import ./layout { Limit }
-import ./message { parse_count }
-import ./parts { Span }
+import ./message { Count, max_count, parse_count }
+import ./parts { Span, covers }
+import ./proofs/words { first_word, is_word }
 
 pub type Request =
   | ack               // Base has the whole report.
@@ -12,10 +15,54 @@ pub type Request =
 
 pub data Reply { code: Code, request: Request }
 
+// ## What a reply's line means
+
+// The first and the last part that an item such as 2 or 4-6 names.
+spec fn span_in(item: [u8]) -> (Int, Int)? {
+  (from, to) = item.cut('-')
+  (first, last) = (try from.parse_digits(10), try (to else from).parse_digits(10))
+  if 1 <= first <= last <= max_count { (first, last) } else { none }
+}
+
+spec fn is_list(numbers: [u8]) -> Bool {
+  every item in numbers.parts(',') { span_in(item) is not none }
+}
+
+spec fn lists(numbers: [u8], part: Count) -> Bool {
+  any item in numbers.parts(',') {
+    span_in(item) is some((first, last)) and first <= part <= last
+  }
+}
+
+pub spec fn is_ack(line: [u8], code: Code) -> Bool { line == "ACK " + code.chars() }
+
+pub spec fn is_full(line: [u8], code: Code) -> Bool { line == "FULL " + code.chars() }
+
+pub spec fn is_need(line: [u8], code: Code) -> Bool {
+  start = "NEED " + code.chars() + " "
+  line.starts_with(start) and is_list(line[start.size..])
+}
+
+pub spec fn asks_for(line: [u8], code: Code, part: Count) -> Bool {
+  is_need(line, code) and lists(line["NEED 00000 ".size..], part)
+}
+
+// ## Writing and reading
+
 // A long request is split into several that each stand alone.
 pub fn Reply.lines(self, limit: Limit) -> List<Text> {
   // No reply is over the limit.
   claim every line in result { line.size <= limit }
+
+  claim if @request is :ack { result is [line] and is_ack(line, @code) }
+  claim if @request is :full { result is [line] and is_full(line, @code) }
+
+  // However a request is split, its lines ask for just its parts.
+  claim if @request is :need(spans) {
+    (every line in result { is_need(line, @code) }) and every part: Count {
+      covers(spans, part) == any line in result { asks_for(line, @code, part) }
+    }
+  }
 
   code = @code.text()
   match @request {
@@ -23,12 +70,31 @@ pub fn Reply.lines(self, limit: Limit) -> List<Text> {
     :full => ["FULL {code}"]
     :need(spans) => {
       var lines = List<Text>()
-      for span in spans {
+      for index, span in spans {
+        invariant every line in lines { is_need(line, @code) }
+        invariant every part: Count {
+          covers(spans[..index], part) == any line in lines { asks_for(line, @code, part) }
+        }
+
         numbers = span_text(span)
+        proof one_span_is_asked_for(@code, numbers, span)
+        proof if lines.last() is some(line) { one_more_is_asked_for(line, @code, numbers, span) }
+        spec before = lines
         if edit lines.last() is some(line) and line.size + 1 + numbers.size <= limit {
           line.add(",{numbers}")
         } else {
           lines.push("NEED {code} {numbers}")
+        }
+
+        prove every part: Count {
+          (any line in lines { asks_for(line, @code, part) })
+            == (span.first <= part <= span.last
+              or any line in before { asks_for(line, @code, part) })
+        } by {
+          prove every at in 0..lines.size - 1 { lines[at] == before[at] }
+          prove asks_for(lines[lines.size - 1], @code, part)
+            == (span.first <= part <= span.last
+              or lines.size == before.size and asks_for(before[before.size - 1], @code, part))
         }
       }
 
@@ -39,7 +105,9 @@ pub fn Reply.lines(self, limit: Limit) -> List<Text> {
 
 fn span_text(span: Span) -> Text {
   claim result.size <= 19
+  claim is_item_for(result, span)
 
+  proof span_reads_back(span)
   if span.first == span.last { "{span.first}" } else { "{span.first}-{span.last}" }
 }
 
@@ -48,6 +116,24 @@ pub fn looks_like_reply(words: [Str]) -> Bool { words is ["ACK" | "NEED" | "FULL
 
 // Ignores any words after the reply, since messengers add their own.
 pub fn Reply.parse(words: [Str]) -> Reply? {
+  claim if result is some(reply) {
+    words.size >= 2 and words[1].bytes == reply.code.chars() and match reply.request {
+      :ack => words[0] == "ACK"
+      :full => words[0] == "FULL"
+      :need(spans) => words[0] == "NEED"
+        and words.size >= 3
+        and every part: Count { covers(spans, part) == lists(words[2], part) }
+    }
+  }
+
+  claim every code: Code {
+    if words.size >= 2 and words[1].bytes == code.chars() {
+      (result?.code == code)
+        == (words[0] is "ACK" | "FULL"
+          or words[0] == "NEED" and words.size >= 3 and is_list(words[2]))
+    }
+  }
+
   request: Request = match words {
     ["ACK", _, ..] => :ack
     ["FULL", _, ..] => :full
@@ -59,8 +145,20 @@ pub fn Reply.parse(words: [Str]) -> Reply? {
 }
 
 fn parse_spans(text: Str) -> List<Span>? {
+  claim (result is not none) == is_list(text)
+  claim if result is some(all) {
+    every part: Count { covers(all, part) == lists(text, part) }
+  }
+
   var spans = List<Span>()
+  spec items = text.parts(',')
   for numbers in text.split(',') {
+    invariant spans.size <= items.size and _rest.remaining() == items[spans.size..]
+    invariant every index, span in spans {
+      span_in(items[index]) == (Int(span.first), Int(span.last))
+    }
+
+    prove numbers.bytes == items[spans.size]
     (from, to) = numbers.cut('-')
     (first, last) = (try parse_count(from), try parse_count(to else from))
     if first > last { return none }
@@ -68,4 +166,18 @@ fn parse_spans(text: Str) -> List<Span>? {
   }
 
   spans
+}
+
+// Each line that base writes is read as the reply that it stands for.
+pub proof fn reply_reads_back(line: Str, code: Code) {
+  spec reply = Reply.parse(line.words().list())
+  claim if is_ack(line, code) { reply == Reply { code, request: :ack } }
+  claim if is_full(line, code) { reply == Reply { code, request: :full } }
+  claim if is_need(line, code) {
+    reply is some(Reply { code: named, request: :need(spans) })
+      and named == code
+      and every part: Count { covers(spans, part) == asks_for(line, code, part) }
+  }
+
+  words_of_reply(line, code)
 }
