@@ -1,12 +1,13 @@
 // The convoy's end of the link.
 import unicode
+import ./archive { Archive }
 import ./baseline { Baseline }
 import ./layout { Layout, Limit }
 import ./logbook { Logbook }
 import ./message { Count }
 import ./output { Output }
 import ./pack { Packed, pack }
-import ./parts { Parts, Span }
+import ./parts { Parts, Span, covers }
 import ./problem { refuse }
 import ./reply { Reply, looks_like_reply }
 import ./report { Report }
@@ -39,6 +40,14 @@ pub fn send(
       and result.lines.size == packed.messages.size
       and (every index, line in result.lines { line.bytes == packed.messages[index].chars() })
       and result.needs_attention == (packed.messages[0].heading.left_out == :urgent)
+  }
+
+  // It refuses nothing that `pack` accepts, unless the log has another report with the same code.
+  claim if fails { pack failed _ or Archive.add returned :conflict }
+
+  // Each message is logged, so that it can be sent again.
+  claim if succeeds {
+    last pack returned packed and every message in packed.messages { log.archive.holds(message) }
   }
 
   // Sending a report doesn't acknowledge it.
@@ -77,6 +86,53 @@ fn summary(packed: Packed, baseline: Baseline) -> Text {
   "report {packed.code} has {records} in {messages}, {manner}"
 }
 
+// ## Replies
+
+spec fn reply_in(line: Str) -> Reply? { Reply.parse(unicode.words(line)) }
+
+spec fn is_text_of(line: Str, parts: Parts, part: Count) -> Bool {
+  parts.message(part) is some(message) and line.bytes == message.chars()
+}
+
+// Whether the line is the message for one of the parts in the spans.
+spec fn is_among(line: Str, parts: Parts, spans: [Span]) -> Bool {
+  any part: Count { covers(spans, part) and is_text_of(line, parts, part) }
+}
+
+spec fn can_send(parts: Parts, spans: [Span], limit: Limit) -> Bool {
+  every part: Count {
+    if covers(spans, part) {
+      parts.message(part) is some(message) and message.size() <= limit
+    }
+  }
+}
+
+spec fn has_all(lines: [Text], parts: Parts, spans: [Span]) -> Bool {
+  every part: Count {
+    if covers(spans, part) {
+      any line in lines { is_text_of(line, parts, part) }
+    }
+  }
+}
+
+// Whether the line is a logged message that the reply asks for.
+spec fn is_asked_for(line: Str, reply: Reply?, archive: Archive) -> Bool {
+  opaque
+
+  reply is some(Reply { code, request: :need(spans) })
+    and archive.reports.get(code) is some(parts)
+    and is_among(line, parts, spans)
+}
+
+// Whether the lines have every message that the reply asks for, if those can all be sent.
+spec fn is_met(reply: Reply?, lines: [Text], archive: Archive, limit: Limit) -> Bool {
+  opaque
+
+  some(Reply { code, request: :need(spans) }) = reply else return true
+  parts = archive.reports.get(code) else return true
+  not can_send(parts, spans, limit) or has_all(lines, parts, spans)
+}
+
 // Acts on each reply that's pasted, and prints any messages that base asks for.
 pub fn hear(edit log: Logbook, layout: Layout, pasted: Str) -> Output {
   // No message that's sent again is over the limit.
@@ -84,22 +140,72 @@ pub fn hear(edit log: Logbook, layout: Layout, pasted: Str) -> Output {
     every line in result.lines { line.size <= layout.limit }
   }
 
+  // It sends just the messages that were asked for, once each.
+  claim if succeeds {
+    every sent in result.lines {
+      any line in pasted.lines() { is_asked_for(sent, reply_in(line), log.archive) }
+    }
+  }
+
+  claim if succeeds {
+    every line in pasted.lines() {
+      is_met(reply_in(line), result.lines, log.archive, layout.limit)
+    }
+  }
+
+  claim if succeeds { result.lines.all_distinct(line => line) }
+
+  // It isn't refused if it has a reply, and only a pasted ACK makes a report the acknowledged one.
+  claim if any line in pasted.lines() { reply_in(line) is not none } { succeeds }
+  claim if log.acknowledged is some(code) and log.acknowledged != old log.acknowledged {
+    any line in pasted.lines() { reply_in(line) == Reply { code, request: :ack } }
+  }
+
+  claim identical(log.archive, old log.archive)
+
   var output = Output {}, has_reply = false
+  spec all = pasted.lines()
   for index, line in pasted.lines() {
     invariant every kept in output.lines { kept.size <= layout.limit }
+    invariant identical(log.archive, old log.archive)
+    invariant every sent in output.lines {
+      any done in 0..index { is_asked_for(sent, reply_in(all[done]), log.archive) }
+    }
 
+    invariant every done in 0..index {
+      is_met(reply_in(all[done]), output.lines, log.archive, layout.limit)
+    }
+
+    invariant has_reply or every done in 0..index { reply_in(all[done]) is none }
+    invariant if log.acknowledged is some(code) and log.acknowledged != old log.acknowledged {
+      any done in 0..index { reply_in(all[done]) == Reply { code, request: :ack } }
+    }
+
+    spec before = output.lines
     words = unicode.words(line)
     if not looks_like_reply(words) { continue }
     has_reply = true
     if Reply.parse(words) is some(reply) and log.archive.reports.has(reply.code) {
       follow(edit log, reply, layout.limit, edit output)
+      prove every done in 0..index {
+        is_met(reply_in(all[done]), output.lines, log.archive, layout.limit)
+      } by {
+        more_lines_meet_it_too(reply_in(all[done]), before, output.lines, log.archive, layout.limit)
+      }
     } else {
       output.warn("line {index + 1}: ignored a reply that's damaged, or for another convoy")
     }
   }
 
   if not has_reply { refuse("no line of the input begins with ACK, NEED or FULL") }
+  spec repeated = output.lines
   output.lines = Set.of(output.lines).keys()  // A request may have been pasted twice.
+  prove every line in all {
+    is_met(reply_in(line), output.lines, log.archive, layout.limit)
+  } by {
+    more_lines_meet_it_too(reply_in(line), repeated, output.lines, log.archive, layout.limit)
+  }
+
   output
 }
 
@@ -110,6 +216,13 @@ fn follow(edit log: Logbook, reply: Reply, limit: Limit, edit output: Output) {
   }
 
   claim every line in output.lines { line.size <= limit or (old output.lines).has(line) }
+  claim identical(log.archive, old log.archive)
+  claim every line in old output.lines { output.lines.has(line) }
+  claim every line in output.lines {
+    (old output.lines).has(line) or is_asked_for(line, reply, log.archive)
+  }
+
+  claim is_met(reply, output.lines, log.archive, limit)
 
   parts = log.archive.reports[reply.code]
   name = "report {reply.code} of {parts.heading.date}"
@@ -139,9 +252,24 @@ fn messages_again(parts: Parts, spans: [Span], limit: Limit) -> List<Text>? {
     every line in all { line.size <= limit }
   }
 
+  claim if can_send(parts, spans, limit) { result is not none }
+  claim if result is some(all) {
+    has_all(all, parts, spans) and every line in all { is_among(line, parts, spans) }
+  }
+
   var lines = List<Text>()
-  for span in spans {
+  for index, span in spans {
+    invariant every line in lines { line.size <= limit and is_among(line, parts, spans) }
+    invariant has_all(lines, parts, spans[..index])
+
     for part in span.first..=span.last {
+      invariant every line in lines { line.size <= limit and is_among(line, parts, spans) }
+      invariant has_all(lines, parts, spans[..index])
+      invariant every done in span.first..part {
+        any line in lines { is_text_of(line, parts, done) }
+      }
+
+      prove covers(spans, part)
       line = (try parts.message(part)).text()
       if line.size > limit { return none }
       lines.push(line)
@@ -149,4 +277,15 @@ fn messages_again(parts: Parts, spans: [Span], limit: Limit) -> List<Text>? {
   }
 
   lines
+}
+
+proof fn more_lines_meet_it_too(
+  reply: Reply?,
+  lines: [Text],
+  more: [Text],
+  archive: Archive,
+  limit: Limit,
+) {
+  require is_met(reply, lines, archive, limit) and every line in lines { more.has(line) }
+  claim is_met(reply, more, archive, limit)
 }

@@ -1,4 +1,10 @@
-fn read(line: Str) -> Reply? { Reply.parse(line.words().list()) }
+import unicode
+
+// The convoy splits a line at any kind of space, but `reply_reads_back` only knows the ASCII ones.
+fn read(line: Str) -> Reply? {
+  expect unicode.words(line) == line.words().list()
+  Reply.parse(unicode.words(line))
+}
 
 test "a reply is read and written again, without what a messenger added" {
   line = each("ACK 0a+Z-", "FULL 0a+Z-", "NEED 0a+Z- 2", "NEED 0a+Z- 1,3-5,999999999")
