@@ -1,6 +1,7 @@
 // The layout that the convoy and base share, so that no name ever has to be sent.
 import ./field { Format, Places }
 import ./problem { each_line, refuse }
+import ./proofs/words { is_word, words_are_words }
 
 // A message's heading and checksum take at least 24 characters, and the longest request takes 30.
 const min_limit = 32
@@ -22,7 +23,24 @@ pub data Field { name: Text, format: Format }
 // A kind of record, such as a position. Its priority is for records that don't give their own.
 pub data Kind { name: Text, priority: Priority, fields: List<Field> }
 
-pub data Layout { limit: Limit, kinds: List<Kind> }
+pub type Layout { pub readonly limit: Limit, pub readonly kinds: List<Kind> }
+  // No word of a report can be taken in two ways.
+  claim are_well_named(@kinds)
+
+pub spec fn is_name(name: [u8]) -> Bool {
+  is_word(name) and not name.has('=') and not name.has('#')
+}
+
+pub spec fn Kind.is_well_named(self) -> Bool {
+  is_name(@name)
+    and Priority.from_name(@name) is none
+    and (every field in @fields { is_name(field.name) })
+    and @fields.all_distinct(field => field.name)
+}
+
+spec fn are_well_named(kinds: [Kind]) -> Bool {
+  (every kind in kinds { kind.is_well_named() }) and kinds.all_distinct(kind => kind.name)
+}
 
 // All that the two ends have to agree on. The layout's code comes from this text, so rewording it
 // would make every earlier message unreadable.
@@ -46,7 +64,10 @@ pub fn Layout.definition(self) -> Text {
 pub fn Layout.parse(text: Str) -> Layout {
   var limit: Limit? = none, kinds = List<Kind>()
   each_line(text, line => {
+    invariant are_well_named(kinds)
+
     words = line.words().list()
+    proof words_are_words(line)
     match words[0] {
       "limit" => {
         if limit is not none { refuse("the limit is given twice") }

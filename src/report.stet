@@ -11,12 +11,32 @@ pub data Record { kind: Size, priority: Priority, values: List<Value> }
 
 pub data Report { date: time.Date, records: List<Record> }
 
+// Whether each value is what reading its own spelling gives. So a number is never kept as text.
+spec fn are_as_read(values: [Value], kind: Kind) -> Bool {
+  values.size == kind.fields.size and every index, field in kind.fields {
+    values[index] is :blank
+      or (field.format.spell(values[index]) is some(text)
+        and field.format.read(text) == values[index])
+  }
+}
+
+pub spec fn Record.is_as_read(self, layout: Layout) -> Bool {
+  @kind < layout.kinds.size and are_as_read(@values, layout.kinds[@kind])
+}
+
 const spaces = ascii_set(" \t")
 const name_ends = ascii_set("= \t")
 
 pub fn Report.parse(text: Str, layout: Layout) -> Report {
+  // Whatever is accepted can be packed, restored and printed.
+  claim if succeeds {
+    every record in result.records { record.is_as_read(layout) and record.suits(layout) }
+  }
+
   var date: time.Date? = none, records = List<Record>()
   each_line(text, line => {
+    invariant every record in records { record.is_as_read(layout) }
+
     if date is none { date = parse_title(line) } else { records.push(parse_record(line, layout)) }
   })
 
@@ -29,6 +49,8 @@ fn parse_title(line: Str) -> time.Date {
 }
 
 fn parse_record(line: Str, layout: Layout) -> Record {
+  claim if succeeds { result.is_as_read(layout) }
+
   var input = scan.new(line)
   var name = next_word(edit input)
   priority = Priority.from_name(name)
@@ -42,8 +64,12 @@ fn parse_record(line: Str, layout: Layout) -> Record {
 }
 
 fn parse_values(edit input: scan.Scanner, kind: Kind) -> List<Value> {
+  claim if succeeds { are_as_read(result, kind) }
+
   var values = List.filled(kind.fields.size, Value.blank)
   while not input.is_at_end() {
+    invariant are_as_read(values, kind)
+
     name = input.eat_until_one_of(name_ends)
     if not input.eat("=") {
       refuse("expected = after '{name}' (a value with spaces needs double quotes)")

@@ -27,3 +27,11 @@ proof fn space_is_skipped(text: [u8]) {
     prove spaced[end + 1..] == text[end..] and spaced[start + 1..end + 1] == text[start..end]
   }
 }
+
+pub proof fn words_are_words(text: [u8]) {
+  claim every word in text.word_list() { is_word(word) }
+  decreases text.size
+
+  start = text.word_start(0)
+  if start < text.size { words_are_words(text[text.word_end(start + 1)..]) }
+}
