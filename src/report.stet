@@ -1,10 +1,13 @@
 // A day's report, and the text that people write and read it as.
+part proofs/report
+
 import json
 import scan
 import time
 import ./field { Value }
 import ./layout { Kind, Layout, Priority }
 import ./problem { each_line, refuse }
+import ./proofs/words { is_word }
 
 // `kind` is a position in the layout, and there's a value for each of that kind's fields.
 pub data Record { kind: Size, priority: Priority, values: List<Value> }
@@ -85,6 +88,12 @@ fn parse_values(edit input: scan.Scanner, kind: Kind) -> List<Value> {
 }
 
 fn next_word(edit input: scan.Scanner) -> Text {
+  claim every token: List<u8> {
+    if (token.is_empty() or is_word(token)) and starts_with_token(old input.rest, token) {
+      result.bytes == token and input.rest.bytes == unindented((old input.rest.bytes)[token.size..])
+    }
+  }
+
   word = "{input.eat_until_one_of(spaces)}"
   input.skip_while(spaces)
   word
@@ -92,17 +101,46 @@ fn next_word(edit input: scan.Scanner) -> Text {
 
 // A value is one word, or a string as in JSON.
 fn next_value(edit input: scan.Scanner) -> Text {
-  start = input.offset()
-  if not input.eat("\"") { return next_word(edit input) }
-  while not input.eat("\"") {
-    _ = input.eat("\\")
-    if input.next() is none { refuse("a quote isn't closed") }
+  claim every token: List<u8> {
+    every value: Text {
+      if stands_for(token, value) and starts_with_token(old input.rest, token) {
+        succeeds
+          and result == value
+          and input.rest.bytes == unindented((old input.rest.bytes)[token.size..])
+      }
+    }
   }
 
-  value = json.try_decode<Text>(input.text_since(start))
-    else refuse(`in quotes, write a backslash as \\ and a tab as \t`)
+  if not input.rest.starts_with("\"") { return next_word(edit input) }
+  prove every token: List<u8> {
+    if quote_end(token, 1) == token.size and input.rest.bytes.starts_with(token) {
+      quote_end(input.rest, 1) == token.size
+    }
+  } by {
+    quote_ends_alike(token, input.rest, 1)
+  }
+
+  quoted = input.rest[..quoted_size(input.rest) else refuse("a quote isn't closed")]
+  _ = input.eat(quoted)
+  value =
+    json.try_decode<Text>(quoted) else refuse(`in quotes, write a backslash as \\ and a tab as \t`)
   if next_word(edit input) != "" { refuse("expected a space after the closing quote") }
   value
+}
+
+// Finds the end of the quotes that the text begins with.
+fn quoted_size(text: [u8]) -> Size? {
+  claim result == quote_end(text, 1)
+
+  var at = 1
+  while text.get(at) is some(char) {
+    invariant at >= 1 and quote_end(text, at) == quote_end(text, 1)
+
+    if char == '"' { return at + 1 }
+    at += if char == '\\' { 2 } else { 1 }
+  }
+
+  none
 }
 
 // Whether the layout has a spelling for everything in the record.
@@ -133,6 +171,8 @@ pub fn Record.line(self, layout: Layout) -> Text {
 }
 
 fn quote_if_needed(value: Str) -> Text {
+  claim stands_for(result, value)
+
   needs_quotes =
     value.is_empty() or value.chars.any(char => char is ' ' | '"' or char.is_unsafe_to_print())
   if not needs_quotes { return value }
@@ -143,6 +183,12 @@ fn quote_if_needed(value: Str) -> Text {
     if char.is_unsafe_to_print() { quoted.add(json_escape(char)) } else { quoted.push_char(char) }
   }
 
+  // No proof reaches into JSON's escapes, so this is checked as it runs.
+  reads_back = quoted.starts_with("\"")
+    and quoted_size(quoted) == quoted.size
+    and not quoted.has('\n')
+    and json.try_decode<Text>(quoted) == value
+  if not reads_back { panic("a quoted value reads back") }
   quoted
 }
 
