@@ -5,7 +5,7 @@ import json
 import scan
 import time
 import ./field { Value }
-import ./layout { Kind, Layout, Priority }
+import ./layout { Field, Kind, Layout, Priority, is_name }
 import ./problem { each_line, refuse }
 import ./proofs/words { is_word }
 
@@ -53,6 +53,19 @@ fn parse_title(line: Str) -> time.Date {
 
 fn parse_record(line: Str, layout: Layout) -> Record {
   claim if succeeds { result.is_as_read(layout) }
+  claim every record: Record {
+    if is_line_of(line, record, layout) and record.is_as_read(layout) {
+      succeeds and result == record
+    }
+  }
+
+  prove every record: Record {
+    if is_line_of(line, record, layout) and record.is_as_read(layout) {
+      begins_with_names(line, record, layout)
+    }
+  } by {
+    line_begins_with_names(line, record, layout)
+  }
 
   var input = scan.new(line)
   var name = next_word(edit input)
@@ -69,19 +82,58 @@ fn parse_record(line: Str, layout: Layout) -> Record {
 fn parse_values(edit input: scan.Scanner, kind: Kind) -> List<Value> {
   claim if succeeds { are_as_read(result, kind) }
 
+  claim every written: List<Value> {
+    if is_rest_of(old input.rest, written, kind, 0) { succeeds and result == written }
+  }
+
   var values = List.filled(kind.fields.size, Value.blank)
+  spec var first = 0
   while not input.is_at_end() {
-    invariant are_as_read(values, kind)
+    invariant are_as_read(values, kind) and 0 <= first <= values.size
+    invariant every written: List<Value> {
+      if is_rest_of(old input.rest, written, kind, 0) {
+        is_rest_of(input.rest, written, kind, first) and are_read_up_to(values, written, first)
+      }
+    }
+
+    spec rest = input.rest
+    prove every written: List<Value> {
+      if is_rest_of(old input.rest, written, kind, 0) {
+        kind.is_well_named() and is_at_field(rest, written, kind, next_given(written, first))
+      }
+    } by {
+      next_field_comes_next(rest, written, kind, first)
+    }
 
     name = input.eat_until_one_of(name_ends)
+    prove every written: List<Value> {
+      if is_rest_of(old input.rest, written, kind, 0) {
+        name == kind.fields[next_given(written, first)].name
+          and input.rest.bytes == rest.bytes[name.size..]
+      }
+    }
+
     if not input.eat("=") {
       refuse("expected = after '{name}' (a value with spaces needs double quotes)")
     }
 
     index = kind.fields.find_where(field => field.name == name)
       else refuse("'{kind.name}' has no field called '{name}'")
+    prove every written: List<Value> {
+      if is_rest_of(old input.rest, written, kind, 0) {
+        index == next_given(written, first) and input.rest.bytes == rest.bytes[name.size + 1..]
+      }
+    }
+
     if values[index] is not :blank { refuse("'{name}' is given twice") }
     values[index] = kind.fields[index].format.read(next_value(edit input))
+    spec first = index + 1
+  }
+
+  prove every written: List<Value> {
+    if is_rest_of(old input.rest, written, kind, 0) { values == written }
+  } by {
+    next_field_comes_next(input.rest, written, kind, first)
   }
 
   values
@@ -159,9 +211,15 @@ pub fn Report.lines(self, layout: Layout) -> List<Text> {
 }
 
 pub fn Record.line(self, layout: Layout) -> Text {
+  claim is_line_of(result, self, layout)
+
   kind = layout.kinds[@kind]
   var line = if @priority == kind.priority { "{kind.name}" } else { "{@priority.name} {kind.name}" }
+  spec whole = line.bytes + fields_chars(@values, kind, 0)
   for index, field in kind.fields {
+    invariant index <= @values.size and line.bytes + fields_chars(@values, kind, index) == whole
+    invariant every done in 0..index { has_token(kind.fields[done], @values[done]) }
+
     if @values[index] is :blank { continue }
     spelling = field.format.spell(@values[index]) else panic("the record suits the layout")
     line.add(" {field.name}={quote_if_needed(spelling)}")

@@ -47,3 +47,149 @@ spec fn is_spaced(rest: [u8]) -> Bool {
 spec fn unindented(rest: [u8]) -> [u8] {
   if rest.is_empty() { rest } else { rest[1..] }
 }
+
+// ## A record
+
+spec fn text_of(field: Field, value: Value) -> Text { field.format.spell(value) else "" }
+
+spec fn token_of(field: Field, value: Value) -> List<u8> {
+  quote_if_needed(text_of(field, value)).bytes
+}
+
+spec fn has_token(field: Field, value: Value) -> Bool {
+  value is :blank or stands_for(token_of(field, value), text_of(field, value))
+}
+
+spec fn have_tokens(values: [Value], kind: Kind) -> Bool {
+  values.size >= kind.fields.size
+    and every index, field in kind.fields { has_token(field, values[index]) }
+}
+
+// The fields from `first` on, each after a space.
+spec fn fields_chars(values: [Value], kind: Kind, first: Int) -> List<u8> {
+  decreases kind.fields.size - first
+
+  field = kind.fields.get(first) else return []
+  value = values.get(first) else return []
+  rest = fields_chars(values, kind, first + 1)
+  if value is :blank { rest } else { " " + field.name + "=" + token_of(field, value) + rest }
+}
+
+// The first field from `first` on that isn't blank.
+spec fn next_given(values: [Value], first: Int) -> Int {
+  require 0 <= first <= values.size
+  decreases values.size - first
+  claim first <= result <= values.size and (result == values.size or values[result] is not :blank)
+  claim every index in first..result { values[index] is :blank }
+
+  if first < values.size and values[first] is :blank {
+    next_given(values, first + 1)
+  } else {
+    first
+  }
+}
+
+proof fn blanks_are_skipped(values: [Value], kind: Kind, first: Int) {
+  require kind.is_well_named() and 0 <= first <= values.size and values.size == kind.fields.size
+  decreases values.size - first
+
+  spec (chars, next) = (fields_chars(values, kind, first), next_given(values, first))
+  claim is_spaced(chars) and chars.is_empty() == (next == values.size)
+  claim if next < values.size {
+    chars
+      == " "
+        + kind.fields[next].name
+        + "="
+        + token_of(kind.fields[next], values[next])
+        + fields_chars(values, kind, next + 1)
+  }
+
+  if next > first { blanks_are_skipped(values, kind, first + 1) }
+}
+
+// Whether the text is what's left of a record's line, once the fields before `first` are read.
+spec fn is_rest_of(text: [u8], values: [Value], kind: Kind, first: Int) -> Bool {
+  opaque
+
+  kind.is_well_named()
+    and are_as_read(values, kind)
+    and have_tokens(values, kind)
+    and 0 <= first <= values.size
+    and text == unindented(fields_chars(values, kind, first))
+}
+
+// Whether the text begins with the field at `index`, and the record's other fields follow.
+spec fn is_at_field(text: [u8], values: [Value], kind: Kind, index: Int) -> Bool {
+  field = kind.fields.get(index) else return false
+  value = values.get(index) else return false
+  (token, start) = (token_of(field, value), field.name + "=")
+  is_name(field.name)
+    and text.starts_with(start)
+    and starts_with_token(text[start.size..], token)
+    and stands_for(token, text_of(field, value))
+    and field.format.read(text_of(field, value)) == value
+    and is_rest_of(unindented(text[start.size..][token.size..]), values, kind, index + 1)
+}
+
+proof fn next_field_comes_next(text: [u8], values: [Value], kind: Kind, first: Int) {
+  require is_rest_of(text, values, kind, first)
+  claim kind.is_well_named() and 0 <= first <= values.size and values.size == kind.fields.size
+  claim text.is_empty() == (next_given(values, first) == values.size)
+  claim text.is_empty() or is_at_field(text, values, kind, next_given(values, first))
+
+  blanks_are_skipped(values, kind, first)
+  next = next_given(values, first)
+  if next < values.size {
+    blanks_are_skipped(values, kind, next + 1)
+    (start, token) = (kind.fields[next].name + "=", token_of(kind.fields[next], values[next]))
+    prove text == start + token + fields_chars(values, kind, next + 1)
+    prove text[start.size..][token.size..] == fields_chars(values, kind, next + 1)
+  }
+}
+
+// Whether the line is the record, as it's printed.
+pub spec fn is_line_of(line: [u8], record: Record, layout: Layout) -> Bool {
+  opaque
+
+  kind = layout.kinds.get(record.kind) else return false
+  unmarked = kind.name + fields_chars(record.values, kind, 0)
+  have_tokens(record.values, kind)
+    and line
+      == if record.priority == kind.priority {
+        unmarked
+      } else {
+        record.priority.name + " " + unmarked
+      }
+}
+
+spec fn begins_with_names(line: [u8], record: Record, layout: Layout) -> Bool {
+  kind = layout.kinds.get(record.kind) else return false
+  marker = record.priority.name.bytes
+  is_marked = record.priority != kind.priority
+  if is_marked and not (is_word(marker) and starts_with_token(line, marker)) { return false }
+  unmarked = if is_marked { unindented(line[marker.size..]) } else { line }
+  kind.is_well_named()
+    and starts_with_token(unmarked, kind.name)
+    and is_rest_of(unindented(unmarked[kind.name.size..]), record.values, kind, 0)
+}
+
+proof fn line_begins_with_names(line: [u8], record: Record, layout: Layout) {
+  require is_line_of(line, record, layout) and record.is_as_read(layout)
+  claim begins_with_names(line, record, layout)
+
+  (kind, marker) = (layout.kinds[record.kind], record.priority.name.bytes)
+  unmarked = kind.name + fields_chars(record.values, kind, 0)
+  blanks_are_skipped(record.values, kind, 0)
+  prove unmarked[kind.name.size..] == fields_chars(record.values, kind, 0)
+  prove is_rest_of(unindented(unmarked[kind.name.size..]), record.values, kind, 0)
+  if record.priority != kind.priority {
+    prove line == marker + " " + unmarked and is_word(marker)
+    prove unindented(line[marker.size..]) == unmarked
+  }
+}
+
+spec fn are_read_up_to(values: [Value], written: [Value], first: Int) -> Bool {
+  values.size == written.size and every index, value in values {
+    value == if index < first { written[index] } else { :blank }
+  }
+}
