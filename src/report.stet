@@ -6,8 +6,8 @@ import scan
 import time
 import ./field { Value }
 import ./layout { Field, Kind, Layout, Priority, is_name }
-import ./problem { each_line, refuse }
-import ./proofs/words { is_word }
+import ./problem { content_lines, is_kept_whole, refuse }
+import ./proofs/words { first_word, is_word }
 
 // `kind` is a position in the layout, and there's a value for each of that kind's fields.
 pub data Record { kind: Size, priority: Priority, values: List<Value> }
@@ -27,6 +27,18 @@ pub spec fn Record.is_as_read(self, layout: Layout) -> Bool {
   @kind < layout.kinds.size and are_as_read(@values, layout.kinds[@kind])
 }
 
+pub spec fn Report.is_as_read(self, layout: Layout) -> Bool {
+  every record in @records { record.is_as_read(layout) }
+}
+
+spec fn title(date: time.Date) -> List<u8> { "report " + time.date_text(date) }
+
+pub spec fn Report.is_printed_as(self, lines: [[u8]], layout: Layout) -> Bool {
+  lines.size == @records.size + 1
+    and lines[0] == title(@date)
+    and every index, record in @records { is_line_of(lines[index + 1], record, layout) }
+}
+
 const spaces = ascii_set(" \t")
 const name_ends = ascii_set("= \t")
 
@@ -36,17 +48,54 @@ pub fn Report.parse(text: Str, layout: Layout) -> Report {
     every record in result.records { record.is_as_read(layout) and record.suits(layout) }
   }
 
-  var date: time.Date? = none, records = List<Record>()
-  each_line(text, line => {
+  claim every report: Report {
+    if report.is_printed_as(text.lines().map(line => line.bytes), layout)
+        and report.is_as_read(layout) {
+      succeeds and result == report
+    }
+  }
+
+  spec all = text.lines().map(line => line.bytes)
+  lines = content_lines(text)
+  prove every report: Report {
+    if report.is_printed_as(all, layout) {
+      lines.size == all.size and every index, line in lines { line.text.bytes == all[index] }
+    }
+  } by {
+    printed_lines_are_kept_whole(report, all, layout)
+  }
+
+  first = lines.first() else refuse("it's empty")
+  date = parse_title(first.text) catch problem { first.blame(problem) }
+  var records = List<Record>()
+  for index, line in lines[1..] {
     invariant every record in records { record.is_as_read(layout) }
+    invariant every report: Report {
+      if report.is_printed_as(all, layout) and report.is_as_read(layout) {
+        records == report.records[..index]
+      }
+    }
 
-    if date is none { date = parse_title(line) } else { records.push(parse_record(line, layout)) }
-  })
+    records.push(parse_record(line.text, layout) catch problem { line.blame(problem) })
+  }
 
-  Report { date: date else refuse("it's empty"), records }
+  Report { date, records }
 }
 
 fn parse_title(line: Str) -> time.Date {
+  claim every date: time.Date {
+    if line.bytes == title(date) { succeeds and result == date }
+  }
+
+  prove every date: time.Date {
+    if line.bytes == title(date) {
+      line.word_list() == ["report", time.date_text(date)]
+        and time.parsed_date(time.date_text(date)) == date
+    }
+  } by {
+    title_reads_back(date)
+  }
+
   if line.words().list() is ["report", day] and time.Date.parse(day) is some(date) { return date }
   refuse("expected a first line such as 'report 2027-01-08'")
 }
@@ -205,8 +254,16 @@ pub fn Record.suits(self, layout: Layout) -> Bool {
 
 // Each record has to suit the layout.
 pub fn Report.lines(self, layout: Layout) -> List<Text> {
+  claim @is_printed_as(result.map(line => line.bytes), layout)
+
   var lines: List<Text> = ["report {@date}"]
-  for record in @records { lines.push(record.line(layout)) }
+  for index, record in @records {
+    invariant lines.size == index + 1 and lines[0].bytes == title(@date)
+    invariant every done in 0..index { is_line_of(lines[done + 1], @records[done], layout) }
+
+    lines.push(record.line(layout))
+  }
+
   lines
 }
 
@@ -271,3 +328,24 @@ pub fn Report.warnings(self, layout: Layout) -> List<Text> {
 
   warnings
 }
+
+// A report that was read from a file is the same report when it's printed and read again.
+pub proof fn printed_report_reads_back(report: Report, layout: Layout, printed: Str) {
+  require report.is_as_read(layout)
+  claim if report.lines(layout) returns lines {
+    if printed.bytes == with_line_ends(lines.map(line => line.bytes)) {
+      Report.parse(printed, layout) == report
+    }
+  }
+
+  if report.lines(layout) returns lines {
+    all = lines.map(line => line.bytes)
+    if printed.bytes == with_line_ends(all) {
+      printed_lines_are_kept_whole(report, all, layout)
+      lines_are_found_again(all)
+      prove printed.lines().map(line => line.bytes) == all
+    }
+  }
+}
+
+spec fn with_line_ends(lines: [[u8]]) -> List<u8> { lines.flat_map(line => line + "\n") }

@@ -193,3 +193,52 @@ spec fn are_read_up_to(values: [Value], written: [Value], first: Int) -> Bool {
     value == if index < first { written[index] } else { :blank }
   }
 }
+
+// ## A report
+
+proof fn title_reads_back(date: time.Date) {
+  claim title(date).word_list() == ["report", time.date_text(date)]
+  claim time.parsed_date(time.date_text(date)) == date
+  claim is_kept_whole(title(date))
+
+  time.date_text_round_trip(date, [])
+  prove is_word(time.date_text(date))
+
+  first_word("report", time.date_text(date))
+  first_word(time.date_text(date), [])
+}
+
+proof fn fields_end_well(values: [Value], kind: Kind, first: Int) {
+  require kind.is_well_named() and have_tokens(values, kind) and first >= 0
+  decreases kind.fields.size - first
+
+  spec chars = fields_chars(values, kind, first)
+  claim not chars.has('\n') and (chars.is_empty() or is_word(chars[chars.size - 1..]))
+
+  if first < kind.fields.size { fields_end_well(values, kind, first + 1) }
+}
+
+proof fn printed_lines_are_kept_whole(report: Report, lines: [[u8]], layout: Layout) {
+  require report.is_printed_as(lines, layout)
+  claim every line in lines { is_kept_whole(line) }
+
+  title_reads_back(report.date)
+  prove every index in 1..lines.size { is_kept_whole(lines[index]) } by {
+    record = report.records[index - 1]
+    prove is_line_of(lines[index], record, layout)
+    fields_end_well(record.values, layout.kinds[record.kind], 0)
+  }
+}
+
+proof fn lines_are_found_again(lines: [[u8]]) {
+  require every line in lines { is_kept_whole(line) }
+  claim with_line_ends(lines).line_list() == lines
+
+  if lines.first() is some(first) {
+    (text, rest) = (with_line_ends(lines), with_line_ends(lines[1..]))
+    lines_are_found_again(lines[1..])
+    prove lines == [first] + lines[1..]
+    prove text == first + "\n" + rest and text.find_or_end('\n') == first.size
+    prove text[..first.size] == first and text[first.size + 1..] == rest
+  }
+}
