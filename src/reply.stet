@@ -47,6 +47,21 @@ pub spec fn asks_for(line: [u8], code: Code, part: Count) -> Bool {
   is_need(line, code) and lists(line["NEED 00000 ".size..], part)
 }
 
+// This is true of every reply, and of no line of a report, even if a record is called NEED.
+pub spec fn could_be_reply(line: [u8]) -> Bool {
+  line.first() is some('A'..='Z') and line.has(' ') and not line.has('=')
+}
+
+pub proof fn replies_stand_out(line: [u8], code: Code) {
+  require is_ack(line, code) or is_full(line, code) or is_need(line, code)
+  claim could_be_reply(line)
+
+  prove not code.chars().has('=')
+
+  if is_need(line, code) { list_is_one_word(line[11..]) }
+  prove line[3] == ' ' or line[4] == ' '
+}
+
 // ## Writing and reading
 
 // A long request is split into several that each stand alone.

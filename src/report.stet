@@ -8,6 +8,7 @@ import ./field { Value }
 import ./layout { Field, Kind, Layout, Priority, is_name }
 import ./problem { content_lines, is_kept_whole, refuse }
 import ./proofs/words { first_word, is_word }
+import ./reply { could_be_reply }
 
 // `kind` is a position in the layout, and there's a value for each of that kind's fields.
 pub data Record { kind: Size, priority: Priority, values: List<Value> }
@@ -255,6 +256,7 @@ pub fn Record.suits(self, layout: Layout) -> Bool {
 // Each record has to suit the layout.
 pub fn Report.lines(self, layout: Layout) -> List<Text> {
   claim @is_printed_as(result.map(line => line.bytes), layout)
+  claim every line in result { not could_be_reply(line) }
 
   var lines: List<Text> = ["report {@date}"]
   for index, record in @records {
@@ -268,13 +270,14 @@ pub fn Report.lines(self, layout: Layout) -> List<Text> {
 }
 
 pub fn Record.line(self, layout: Layout) -> Text {
-  claim is_line_of(result, self, layout)
+  claim is_line_of(result, self, layout) and not could_be_reply(result)
 
   kind = layout.kinds[@kind]
   var line = if @priority == kind.priority { "{kind.name}" } else { "{@priority.name} {kind.name}" }
   spec whole = line.bytes + fields_chars(@values, kind, 0)
   for index, field in kind.fields {
     invariant index <= @values.size and line.bytes + fields_chars(@values, kind, index) == whole
+    invariant not could_be_reply(line) and line.size > 0
     invariant every done in 0..index { has_token(kind.fields[done], @values[done]) }
 
     if @values[index] is :blank { continue }

@@ -63,12 +63,12 @@ proof fn words_of_reply(line: [u8], code: Code) {
 
 proof fn list_is_one_word(numbers: [u8]) {
   require is_list(numbers)
-  claim is_word(numbers)
+  claim is_word(numbers) and not numbers.has('=')
   decreases numbers.size
 
   end = numbers.find_or_end(',')
   prove span_in(numbers.parts(',')[0]) is not none
-  prove is_word(numbers[..end])
+  prove is_word(numbers[..end]) and not numbers[..end].has('=')
   if end < numbers.size {
     prove numbers.parts(',') == [numbers[..end]] + numbers[end + 1..].parts(',')
     list_is_one_word(numbers[end + 1..])
