@@ -28,6 +28,10 @@ pub fn Archive.add(edit self, message: Message) -> Arrival {
     @holds(other) == ((old self).holds(other) or (other == message and result is not :conflict))
   }
 
+  claim every other: Message {
+    if (old self).contradicts(other) { @contradicts(other) }
+  }
+
   @reports.get_or_insert(message.code, Parts(message.code, message.heading)).add(message)
 }
 

@@ -1,5 +1,8 @@
 // Base's end of the link.
+part proofs/base
+
 import unicode
+import ./archive { Archive }
 import ./code { Code }
 import ./layout { Layout, Priority }
 import ./logbook { Logbook }
@@ -41,6 +44,40 @@ spec fn has_reply(lines: [Text], parts: Parts, outcome: Outcome) -> Bool {
   }
 }
 
+// Whether the report is printed in these lines, from `start` on.
+spec fn has_report_at(lines: [Text], start: Int, report: Report, layout: Layout) -> Bool {
+  lines.slice(start, start + report.records.size + 1) is some(own)
+    and report.is_printed_as(own.map(line => line.bytes), layout)
+}
+
+spec fn has_records(lines: [Text], parts: Parts, outcome: Outcome, layout: Layout) -> Bool {
+  :whole(records, _) | :partial(records) = outcome else return true
+  any start in 0..lines.size {
+    has_report_at(lines, start, Report { date: parts.heading.date, records }, layout)
+  }
+}
+
+spec fn is_shown(lines: [Text], parts: Parts, outcome: Outcome, layout: Layout) -> Bool {
+  opaque
+
+  has_records(lines, parts, outcome, layout) and has_reply(lines, parts, outcome)
+}
+
+spec fn is_among_words(message: Message, words: [Str]) -> Bool {
+  any word in words { Message.parse(word) == message }
+}
+
+spec fn is_pasted(message: Message, pasted: Str) -> Bool {
+  any line in pasted.lines() { is_among_words(message, unicode.words(line)) }
+}
+
+spec fn only_gains(before: Archive, after: Archive, pasted: Str) -> Bool {
+  every message: Message {
+    after.holds(message) == before.holds(message)
+      or (after.holds(message) and is_pasted(message, pasted))
+  }
+}
+
 // Keeps the pasted messages, and prints each report that they belong to or have made readable.
 pub fn receive(edit log: Logbook, layout: Layout, pasted: Str) -> Output {
   // Each reply is within the limit, and is the right one. It asks for no part that has arrived.
@@ -54,12 +91,24 @@ pub fn receive(edit log: Logbook, layout: Layout, pasted: Str) -> Output {
     }
   }
 
-  // The report of each pasted message gets its reply, which asks for every part that's missing.
-  claim if succeeds {
-    last keep_messages returned named and every code in named {
-      has_reply(result.lines, log.archive.reports[code], log.archive.rebuild(layout)[code])
+  // Each pasted message is kept, unless it contradicts one that was. Its report is printed, with a
+  // reply that asks for every part that's missing.
+  claim every message: Message {
+    if is_pasted(message, pasted) {
+      succeeds
+        and (log.archive.contradicts(message)
+          or (log.archive.holds(message)
+            and is_shown(
+              result.lines,
+              log.archive.reports[message.code],
+              log.archive.rebuild(layout)[message.code],
+              layout,
+            )))
     }
   }
+
+  // No message is lost from the log, or made up.
+  claim only_gains(old log.archive, log.archive, pasted)
 
   var output = Output {}
   before = log.archive.rebuild(layout)
@@ -78,7 +127,7 @@ pub fn receive(edit log: Logbook, layout: Layout, pasted: Str) -> Output {
 
     invariant every done in by_date[..index] {
       if named.has(done) {
-        has_reply(output.lines, log.archive.reports[done], outcomes[done])
+        is_shown(output.lines, log.archive.reports[done], outcomes[done], layout)
       }
     }
 
@@ -89,10 +138,16 @@ pub fn receive(edit log: Logbook, layout: Layout, pasted: Str) -> Output {
       show(log.archive.reports[code], outcomes[code], layout, edit output)
       prove every done in by_date[..index] {
         if named.has(done) {
-          has_reply(output.lines, log.archive.reports[done], outcomes[done])
+          is_shown(output.lines, log.archive.reports[done], outcomes[done], layout)
         }
       } by {
-        reply_stays(earlier, output.lines, log.archive.reports[done], outcomes[done])
+        what_is_shown_stays(
+          earlier,
+          output.lines,
+          log.archive.reports[done],
+          outcomes[done],
+          layout,
+        )
       }
     }
   }
@@ -100,27 +155,42 @@ pub fn receive(edit log: Logbook, layout: Layout, pasted: Str) -> Output {
   output
 }
 
+// Whether it's kept and its report is to be shown, or it contradicts the log and there's a warning.
+spec fn is_dealt_with(message: Message, log: Logbook, named: Set<Code>, output: Output) -> Bool {
+  opaque
+
+  (log.archive.holds(message) and named.has(message.code))
+    or (log.archive.contradicts(message) and output.needs_attention)
+}
+
 // Returns the codes of the reports that the good messages belong to.
 fn keep_messages(edit log: Logbook, pasted: Str, edit output: Output) -> Set<Code> {
   claim output.lines == old output.lines
-  claim every code in result { log.archive.reports.has(code) }
+  claim every message: Message {
+    if is_pasted(message, pasted) { is_dealt_with(message, log, result, output) }
+  }
+
+  claim only_gains(old log.archive, log.archive, pasted)
 
   var named = Set<Code>(), skipped_lines = List<Text>()
+  spec lines = pasted.lines()
   for index, line in pasted.lines() {
-    words = unicode.words(line).filter(word => looks_like_message(word))
-    if words.is_empty() and not line.is_blank() { skipped_lines.push("{index + 1}") }
-    for word in words {
-      message = Message.parse(word) else {
-        output.warn("line {index + 1}: ignored a damaged message")
-        continue
-      }
-
-      if log.archive.add(message) is :conflict {
-        output.warn("line {index + 1}: ignored a message that contradicts report {message.code}")
-      } else {
-        named.add(message.code)
+    invariant output.lines == old output.lines and only_gains(old log.archive, log.archive, pasted)
+    invariant every message: Message {
+      every done in 0..index {
+        if is_among_words(message, unicode.words(lines[done])) {
+          is_dealt_with(message, log, named, output)
+        }
       }
     }
+
+    words = unicode.words(line).filter(word => looks_like_message(word))
+    prove every message: Message {
+      is_among_words(message, words) == is_among_words(message, unicode.words(line))
+    }
+
+    if words.is_empty() and not line.is_blank() { skipped_lines.push("{index + 1}") }
+    keep_line(edit log, words, index + 1, edit named, edit output)
   }
 
   if not skipped_lines.is_empty() {
@@ -130,9 +200,49 @@ fn keep_messages(edit log: Logbook, pasted: Str, edit output: Output) -> Set<Cod
   named
 }
 
+fn keep_line(
+  edit log: Logbook,
+  words: [Str],
+  number: Int,
+  edit named: Set<Code>,
+  edit output: Output,
+) {
+  claim output.lines == old output.lines
+  claim every other: Message {
+    if is_among_words(other, words) or is_dealt_with(other, old log, old named, old output) {
+      is_dealt_with(other, log, named, output)
+    }
+  }
+
+  claim every other: Message {
+    log.archive.holds(other) == (old log.archive).holds(other)
+      or (log.archive.holds(other) and is_among_words(other, words))
+  }
+
+  for index, word in words {
+    invariant every other: Message {
+      if is_among_words(other, words[..index])
+          or is_dealt_with(other, old log, old named, old output) {
+        is_dealt_with(other, log, named, output)
+      }
+    }
+
+    message = Message.parse(word) else {
+      output.warn("line {number}: ignored a damaged message")
+      continue
+    }
+
+    if log.archive.add(message) is :conflict {
+      output.warn("line {number}: ignored a message that contradicts report {message.code}")
+    } else {
+      named.add(message.code)
+    }
+  }
+}
+
 fn show(parts: Parts, outcome: Outcome, layout: Layout, edit output: Output) {
   claim output.lines.starts_with(old output.lines)
-  claim has_reply(output.lines, parts, outcome)
+  claim is_shown(output.lines, parts, outcome, layout)
   claim every line in output.lines {
     (old output.lines).has(line)
       or not could_be_reply(line)
@@ -140,9 +250,16 @@ fn show(parts: Parts, outcome: Outcome, layout: Layout, edit output: Output) {
   }
 
   if not output.lines.is_empty() { output.lines.push("") }
+  spec start = output.lines.size
   if outcome is :whole(records, _) | :partial(records) {
+    spec own = report_lines(parts, records, layout)
     output.lines.append(report_lines(parts, records, layout))
+    prove output.lines[start..start + records.size + 1] == own[..records.size + 1]
+    prove has_report_at(output.lines, start, Report { date: parts.heading.date, records }, layout)
   }
+
+  spec printed = output.lines
+  prove has_records(printed, parts, outcome, layout)
 
   if trouble(outcome) is some(reason) {
     output.warn("report {parts.code} of {parts.heading.date} {reason}")
@@ -152,9 +269,13 @@ fn show(parts: Parts, outcome: Outcome, layout: Layout, edit output: Output) {
     output.lines.push("# Send this to the convoy:")
     output.lines.append(Reply { code: parts.code, request }.lines(layout.limit))
   }
+
+  proof records_stay(printed, output.lines, parts, outcome, layout)
+  prove has_reply(output.lines, parts, outcome)
 }
 
 fn report_lines(parts: Parts, records: [Record], layout: Layout) -> List<Text> {
+  claim has_report_at(result, 0, Report { date: parts.heading.date, records }, layout)
   claim every line in result { not could_be_reply(line) }
 
   var lines = Report { date: parts.heading.date, records }.lines(layout)
@@ -190,11 +311,4 @@ table rationing(most_urgent_left_out: Priority) -> Str {
   :urgent    => "at least one URGENT record was left out, and any less urgent ones"
   :important => "at least one important record was left out, and any routine ones"
   :routine   => "at least one routine record was left out"
-}
-
-proof fn reply_stays(lines: [Text], more: [Text], parts: Parts, outcome: Outcome) {
-  require has_reply(lines, parts, outcome) and more.starts_with(lines)
-  claim has_reply(more, parts, outcome)
-
-  prove every line in lines { more.has(line) }
 }

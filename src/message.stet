@@ -69,7 +69,7 @@ pub fn looks_like_message(word: [u8]) -> Bool { split_numbering(word) is not non
 
 // Returns none unless the word is exactly some message's characters.
 pub fn Message.parse(word: [u8]) -> Message? {
-  claim if result is some(message) { message.chars() == word }
+  claim if result is some(message) { message.chars() == word and looks_like_message(word) }
 
   (part, total, rest) = try split_numbering(word)
   if part > total or rest.size < 4 * code_size { return none }
