@@ -1,4 +1,4 @@
-import ./message { max_count }
+import ./message { Heading, max_count }
 import ./pack { Packed, pack }
 import ./samples { layout_text, report_of, sample_layout }
 
@@ -54,4 +54,18 @@ test "a report that names itself as its baseline has none" {
   var message = copy chain()[1].messages[0]
   message.heading.basis = :report(message.code)
   expect rebuilt([message], sample_layout())[message.code] is :no_baseline
+}
+
+test "a message with a report's code but another heading is a conflict" {
+  [first, second, ..] = chain()[0].messages else panic("it takes several messages")
+  heading = each(
+    Heading { ..first.heading, total: first.heading.total + 1 },
+    Heading { ..first.heading, left_out: :routine },
+    Heading { ..first.heading, basis: :report(first.heading.basis.code()) },
+  )
+
+  var archive = Archive()
+  expect archive.add(first) == :added
+  expect archive.add(Message { ..second, heading }) == :conflict
+  expect archive.add(second) == :added
 }

@@ -42,6 +42,7 @@ pub fn Baseline.of_report(
 ) -> Baseline {
   require pieces.size == heading.total
   claim result.basis is :report(_)
+  claim result.models.size >= layout.kinds.size and result.models[layout.kinds.size..] == records
 
   var context = List<u8>()
   for index, piece in pieces {

@@ -13,6 +13,8 @@ pub data Entry { position: Int, record: Record }
 // A blank record of each kind, in the layout's order, followed by an earlier report's records.
 // A blank doesn't take its kind's priority, since the two ends needn't agree on that.
 pub fn models_of(layout: Layout, earlier: [Record]) -> List<Record> {
+  claim result.size == layout.kinds.size + earlier.size and result[layout.kinds.size..] == earlier
+
   var models = List<Record>()
   for index, kind in layout.kinds {
     values = List.filled(kind.fields.size, Value.blank)

@@ -32,6 +32,11 @@ pub fn unpack(parts: Parts, layout: Layout, baseline: Baseline) -> Outcome {
   // A report only becomes a baseline once every part is here, and it matches its own code.
   claim if result is :whole(_, next) { parts.is_complete() and next.basis == :report(parts.code) }
 
+  // The records that are printed are the ones that the code was checked against.
+  claim if result is :whole(records, next) {
+    next.models.size >= layout.kinds.size and next.models[layout.kinds.size..] == records
+  }
+
   claim if result is :partial(_) { not parts.is_complete() }
 
   // All of a report's messages give back just the records that were sent, and any fewer give only
