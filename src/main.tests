@@ -284,3 +284,15 @@ test "messages of the first version can still be read" with scenarios {
     expect run_command("unpack", input: second) == acknowledged(day2, second)
   })
 }
+
+test "a record called NEED asks for nothing, though it's in base's output" with scenarios {
+  with_tool(() => {
+    write_file("layout.txt", "limit 60\nrecord NEED urgent\n  item text")
+    report = "report 2027-01-08\nNEED item=\"{"spare track links, ".repeat(4)}\"\n"
+    sent = run_command("pack --log ours", input: report).stdout
+    received = run_command("unpack", input: sent)
+    expect received == acknowledged(report, sent)
+    expect run_command("reply --log ours", input: received.stdout).stdout == ""
+    expect next_packing("--log ours") == "as differences from {code_in(sent)}"
+  })
+}

@@ -1,5 +1,5 @@
 import ./problem { Problem }
-import ./samples { layout_text, report_of, sample_layout }
+import ./samples { Line, generated_report, layout_text, report_of, sample_layout }
 
 fn pack_in_full(lines: Str, limit: Int = 160, max_messages: Count = max_count) -> Packed {
   layout = sample_layout(limit)
@@ -53,4 +53,14 @@ test "a layout's code changes with its meaning, and not with its limit or its pr
   expect Baseline.of_layout(Layout.parse(layout_text().replace(from, to))).basis != basis
   expect Baseline.of_layout(Layout.parse(layout_text(70).replace("routine", "urgent"))).basis
     == basis
+}
+
+test "a message is one word of the basic SMS alphabet" (lines: List<Line>) {
+  layout = sample_layout()
+  packed = pack(generated_report(lines), layout, Baseline.of_layout(layout), max_count)
+  for message in packed.messages {
+    expect message.chars().all(char => {
+      char.is_letter() or char.is_digit() or "!#$%&'()+,-./:;_".has(char)
+    })
+  }
 }

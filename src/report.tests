@@ -15,6 +15,7 @@ test "a record is printed as it was written" {
     `remark note=""`,
     `remark note="a \"b\" \\ #c=d\n−40 °C "`,
     `remark note=a\b=c`,
+    `remark note="ends with \\"`,
     `remark note="\u001b\u009b\u202e"`,
   )
   expect report_of(line).lines(sample_layout()) == ["report 2027-01-08", line]
@@ -48,6 +49,7 @@ fn refusal(text: Str) -> Text {
 
 test "a mistake in a report is named, with its line" {
   expect refusal("# nothing") == "it's empty"
+  expect refusal("# ours\n\nreport 2027-01-08\n\nfool").starts_with("line 5: ")
   expect refusal("report 2027-02-30") == "line 1: expected a first line such as 'report 2027-01-08'"
 
   (line, message) = each(
@@ -56,6 +58,8 @@ test "a mistake in a report is named, with its line" {
     ("fuel litres=1 litres=2", "'litres' is given twice"),
     ("remark note=all well", "expected = after 'well' (a value with spaces needs double quotes)"),
     (`remark note="all well\"`, "a quote isn't closed"),
+    (`remark note="all well\`, "a quote isn't closed"),
+    (`remark note="a\é"`, `in quotes, write a backslash as \\ and a tab as \t`),
     (`remark note="a\z"`, `in quotes, write a backslash as \\ and a tab as \t`),
     (`remark note="a"b`, "expected a space after the closing quote"),
   )
