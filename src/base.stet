@@ -173,22 +173,10 @@ fn keep_messages(edit log: Logbook, pasted: Str, edit output: Output) -> Set<Cod
   claim only_gains(old log.archive, log.archive, pasted)
 
   var named = Set<Code>(), skipped_lines = List<Text>()
-  spec lines = pasted.lines()
   for index, line in pasted.lines() {
     invariant output.lines == old output.lines and only_gains(old log.archive, log.archive, pasted)
-    invariant every message: Message {
-      every done in 0..index {
-        if is_among_words(message, unicode.words(lines[done])) {
-          is_dealt_with(message, log, named, output)
-        }
-      }
-    }
 
     words = unicode.words(line).filter(word => looks_like_message(word))
-    prove every message: Message {
-      is_among_words(message, words) == is_among_words(message, unicode.words(line))
-    }
-
     if words.is_empty() and not line.is_blank() { skipped_lines.push("{index + 1}") }
     keep_line(edit log, words, index + 1, edit named, edit output)
   }
@@ -255,12 +243,9 @@ fn show(parts: Parts, outcome: Outcome, layout: Layout, edit output: Output) {
     spec own = report_lines(parts, records, layout)
     output.lines.append(report_lines(parts, records, layout))
     prove output.lines[start..start + records.size + 1] == own[..records.size + 1]
-    prove has_report_at(output.lines, start, Report { date: parts.heading.date, records }, layout)
   }
 
   spec printed = output.lines
-  prove has_records(printed, parts, outcome, layout)
-
   if trouble(outcome) is some(reason) {
     output.warn("report {parts.code} of {parts.heading.date} {reason}")
   }

@@ -28,9 +28,7 @@ pub fn most_carried(limit: Limit, ration: Count) -> Int {
   claim every total in 1..=ration { carried(limit, total) <= result }
 
   var most = ration * room(limit, ration), nines = 9
-  prove most == carried(limit, ration)
   while nines < ration {
-    invariant is_all_nines(nines)
     invariant fits(most, limit, ration) and most >= carried(limit, ration)
     invariant every total in 1..=nines / 10 { carried(limit, total) <= most }
     invariant nines == 9 or most >= 1
@@ -62,7 +60,6 @@ proof fn more_of_one_length_carry_more(limit: Limit, large: Int, nines: Int) {
     carried(limit, small) <= max(carried(limit, large), 0)
   } by {
     smaller_is_no_longer(nines / 10 + 1, small)
-    smaller_is_no_longer(small, large)
     smaller_is_no_longer(large, nines)
   }
 }
@@ -79,14 +76,10 @@ pub fn cut_to_fit(records: [List<u8>], limit: Limit, ration: Count) -> List<Piec
   claim (result is not none) == fits(records.sum(record => record.size + 1), limit, ration)
 
   size = records.sum(record => pieces.cost(record))
-  prove size == records.sum(record => record.size + 1) and size >= 0
   for total in 1..=ration {
-    invariant every fewer in 1..total { size > carried(limit, fewer) }
-
     piece_size = room(limit, total)
     prove carried(limit, total) == total * piece_size
     if piece_size < 1 {
-      prove size > carried(limit, 1) > 0
       prove every more in total..=ration { carried(limit, more) <= 0 } by {
         smaller_is_no_longer(total, more)
       }

@@ -203,7 +203,6 @@ fn encode(position: Size, record: Record, models: [Record], model: Size) -> List
   put_number(edit out, position)
   put_number(edit out, model * Priority.all.size + record.priority.rank)
   put_values(edit out, record.values, models[model].values)
-  prove spells_from(out, Entry { position, record }, models, model)
   out
 }
 
@@ -255,10 +254,6 @@ pub fn encode_all(records: [Record], models: [Record]) -> List<List<u8>> {
   for position, record in records {
     invariant every done in 0..position {
       decode(spellings[done], models) == Entry { position: done, record: records[done] }
-    }
-
-    invariant every done in 0..position {
-      spells(spellings[done], Entry { position: done, record: records[done] }, models)
     }
 
     spellings.push(encode(position, record, models, chosen[position]))

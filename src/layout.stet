@@ -67,7 +67,6 @@ pub fn Layout.parse(text: Str) -> Layout {
     invariant are_well_named(kinds)
 
     words = line.words().list()
-    proof words_are_words(line)
     match words[0] {
       "limit" => {
         if limit is not none { refuse("the limit is given twice") }

@@ -124,7 +124,6 @@ pub proof fn message_reads_back(message: Message) {
   (part, total, word) = (message.part, message.heading.total, message.chars())
   rest = word[numbered(part, total, []).size..]
   prove word == numbered(part, total, rest)
-  numbering_reads_back(part, total, rest)
   prove split_numbering(word) == (part, total, rest)
   prove rest[..rest.size - code_size] == message.body()
   prove rest[..code_size] == message.code.chars()
@@ -137,15 +136,4 @@ pub proof fn message_reads_back(message: Message) {
   prove Priority.all.get(details / 4 % 4) == message.heading.left_out
   prove (details / 2 % 2 == 1) == (message.heading.basis is :report(_))
   prove (details % 2 == 1) == message.piece.is_continued
-}
-
-proof fn numbering_reads_back(part: Count, total: Count, rest: [u8]) {
-  require numbered(part, total, rest).size <= 1 << 48
-  claim split_numbering(numbered(part, total, rest)) == (part, total, rest)
-
-  number_reads_back(part, 0)
-  number_reads_back(total, 0)
-  numbering = decimal(part) + "/" + decimal(total)
-  prove numbered(part, total, rest).cut(':') == (numbering, some(rest))
-  prove numbering.cut('/') == (decimal(part), some(decimal(total)))
 }

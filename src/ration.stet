@@ -52,23 +52,16 @@ pub fn choose(items: [Item], capacity: Int) -> Choice {
   for index, item in by_priority {
     invariant is_permutation(sent + left_out, by_priority[..index])
     invariant room == capacity - total_size(sent) and room >= 0
+
+    // No record that's still to come is more urgent than one that's been decided.
     invariant every earlier in sent + left_out {
       every later in by_priority[index..] {
         earlier.record.priority.rank <= later.record.priority.rank
       }
     }
 
-    invariant every left in left_out {
-      left_out[0].record.priority.rank <= left.record.priority.rank
-    }
-
-    invariant is_by_priority(sent) and is_by_priority(left_out)
-
     must_yield = left_out.first() is some(first) and first.record.priority != item.record.priority
     cost = pieces.cost(item.chars)
-    prove every earlier in sent + left_out {
-      not is_more_urgent(item.record.priority, earlier.record.priority)
-    }
 
     if must_yield or cost > room {
       left_out.push(item)

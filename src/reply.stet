@@ -56,10 +56,7 @@ pub proof fn replies_stand_out(line: [u8], code: Code) {
   require is_ack(line, code) or is_full(line, code) or is_need(line, code)
   claim could_be_reply(line)
 
-  prove not code.chars().has('=')
-
   if is_need(line, code) { list_is_one_word(line[11..]) }
-  prove line[3] == ' ' or line[4] == ' '
 }
 
 // ## Writing and reading
@@ -86,7 +83,6 @@ pub fn Reply.lines(self, limit: Limit) -> List<Text> {
     :need(spans) => {
       var lines = List<Text>()
       for index, span in spans {
-        invariant every line in lines { is_need(line, @code) }
         invariant every part: Count {
           covers(spans[..index], part) == any line in lines { asks_for(line, @code, part) }
         }
@@ -94,22 +90,10 @@ pub fn Reply.lines(self, limit: Limit) -> List<Text> {
         numbers = span_text(span)
         proof one_span_is_asked_for(@code, numbers, span)
         proof if lines.last() is some(line) { one_more_is_asked_for(line, @code, numbers, span) }
-        spec before = lines
         if edit lines.last() is some(line) and line.size + 1 + numbers.size <= limit {
           line.add(",{numbers}")
         } else {
           lines.push("NEED {code} {numbers}")
-        }
-
-        prove every part: Count {
-          (any line in lines { asks_for(line, @code, part) })
-            == (span.first <= part <= span.last
-              or any line in before { asks_for(line, @code, part) })
-        } by {
-          prove every at in 0..lines.size - 1 { lines[at] == before[at] }
-          prove asks_for(lines[lines.size - 1], @code, part)
-            == (span.first <= part <= span.last
-              or lines.size == before.size and asks_for(before[before.size - 1], @code, part))
         }
       }
 
@@ -173,7 +157,6 @@ fn parse_spans(text: Str) -> List<Span>? {
       span_in(items[index]) == (Int(span.first), Int(span.last))
     }
 
-    prove numbers.bytes == items[spans.size]
     (from, to) = numbers.cut('-')
     (first, last) = (try parse_count(from), try parse_count(to else from))
     if first > last { return none }

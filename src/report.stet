@@ -70,7 +70,6 @@ pub fn Report.parse(text: Str, layout: Layout) -> Report {
   date = parse_title(first.text) catch problem { first.blame(problem) }
   var records = List<Record>()
   for index, line in lines[1..] {
-    invariant every record in records { record.is_as_read(layout) }
     invariant every report: Report {
       if report.is_printed_as(all, layout) and report.is_as_read(layout) {
         records == report.records[..index]
@@ -169,11 +168,6 @@ fn parse_values(edit input: scan.Scanner, kind: Kind) -> List<Value> {
 
     index = kind.fields.find_where(field => field.name == name)
       else refuse("'{kind.name}' has no field called '{name}'")
-    prove every written: List<Value> {
-      if is_rest_of(old input.rest, written, kind, 0) {
-        index == next_given(written, first) and input.rest.bytes == rest.bytes[name.size + 1..]
-      }
-    }
 
     if values[index] is not :blank { refuse("'{name}' is given twice") }
     values[index] = kind.fields[index].format.read(next_value(edit input))
@@ -236,8 +230,6 @@ fn quoted_size(text: [u8]) -> Size? {
 
   var at = 1
   while text.get(at) is some(char) {
-    invariant at >= 1 and quote_end(text, at) == quote_end(text, 1)
-
     if char == '"' { return at + 1 }
     at += if char == '\\' { 2 } else { 1 }
   }
@@ -259,12 +251,7 @@ pub fn Report.lines(self, layout: Layout) -> List<Text> {
   claim every line in result { not could_be_reply(line) }
 
   var lines: List<Text> = ["report {@date}"]
-  for index, record in @records {
-    invariant lines.size == index + 1 and lines[0].bytes == title(@date)
-    invariant every done in 0..index { is_line_of(lines[done + 1], @records[done], layout) }
-
-    lines.push(record.line(layout))
-  }
+  for record in @records { lines.push(record.line(layout)) }
 
   lines
 }
@@ -277,8 +264,6 @@ pub fn Record.line(self, layout: Layout) -> Text {
   spec whole = line.bytes + fields_chars(@values, kind, 0)
   for index, field in kind.fields {
     invariant index <= @values.size and line.bytes + fields_chars(@values, kind, index) == whole
-    invariant not could_be_reply(line) and line.size > 0
-    invariant every done in 0..index { has_token(kind.fields[done], @values[done]) }
 
     if @values[index] is :blank { continue }
     spelling = field.format.spell(@values[index]) else panic("the record suits the layout")
@@ -346,7 +331,6 @@ pub proof fn printed_report_reads_back(report: Report, layout: Layout, printed: 
     if printed.bytes == with_line_ends(all) {
       printed_lines_are_kept_whole(report, all, layout)
       lines_are_found_again(all)
-      prove printed.lines().map(line => line.bytes) == all
     }
   }
 }

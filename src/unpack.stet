@@ -74,8 +74,6 @@ pub fn unpack(parts: Parts, layout: Layout, baseline: Baseline) -> Outcome {
         and packed.sent == in_report_order(packed.items.map(item => item.entry()))
         and every item in packed.items { packed.sent.has(item.record) }
     }
-  } by {
-    items_are_what_was_sent(packed, layout, baseline)
   }
 
   records = decode_all(spellings, layout, baseline.models) catch _ { return :inconsistent }

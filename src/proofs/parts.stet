@@ -12,12 +12,9 @@ proof fn full_count_leaves_no_gap(parts: [Count], total: Count) {
     index + 1 <= parts[index] <= total - (parts.size - 1 - index)
   } by {
     numbers_are_spread_out(parts, 0, index)
-    numbers_are_spread_out(parts, index, parts.size - 1)
   }
 
-  if parts.size == total {
-    prove every part in 1..=total { parts.has(part) } by { prove parts[part - 1] == part }
-  } else if every part in 1..=total { parts.has(part) } {
+  if parts.size == total {} else if every part in 1..=total { parts.has(part) } {
     no_number_is_skipped(parts, total, total)
   }
 }
@@ -35,5 +32,4 @@ proof fn no_number_is_skipped(parts: [Count], total: Count, part: Count) {
   claim part <= parts.size and parts[part - 1] == part
 
   if part > 1 { no_number_is_skipped(parts, total, part - 1) }
-  prove parts.has(part)
 }

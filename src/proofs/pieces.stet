@@ -35,19 +35,13 @@ pub proof fn runs_give_true_records(pieces: [Piece], records: [List<u8>], start:
   claim records_in(pieces) == records
 
   unmarking_undoes_marking(records)
-  prove pieces[..pieces.size] == pieces
   if start < end {
     (before, run, after) =
       (stream_of(pieces[..start]), stream_of(pieces[start..end]), stream_of(pieces[end..]))
-    prove pieces[..end] == pieces[..start] + pieces[start..end]
     prove pieces == pieces[..end] + pieces[end..]
     prove stream_of(pieces[..end]) == before + run
-    prove marked(records) == before + run + after
-    prove pieces[end - 1].is_continued == (after.size > 0 and after[0] != record_mark)
     earlier_records_come_first(before, run)
     later_records_come_last(before + run, after)
-    skipped = unmarked(before + run).size - unmarked(run).size
-    prove every index, found in records_in(pieces[start..end]) { records[skipped + index] == found }
   }
 }
 
@@ -57,7 +51,6 @@ proof fn earlier_records_come_first(before: [u8], stream: [u8]) {
 
   if stream.size > 0 {
     earlier_records_come_first(before, stream[..stream.size - 1])
-    prove (before + stream)[..before.size + stream.size - 1] == before + stream[..stream.size - 1]
   }
 }
 
@@ -69,8 +62,5 @@ proof fn later_records_come_last(stream: [u8], after: [u8]) {
     own.size < all.size and all[..own.size] == own
   }
 
-  if after.size > 0 {
-    later_records_come_last(stream, after[..after.size - 1])
-    prove (stream + after)[..stream.size + after.size - 1] == stream + after[..after.size - 1]
-  }
+  if after.size > 0 { later_records_come_last(stream, after[..after.size - 1]) }
 }

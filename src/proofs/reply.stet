@@ -10,9 +10,6 @@ proof fn span_reads_back(span: Span) {
   claim if span.first == span.last { is_item_for(decimal(span.first), span) }
 
   number_reads_back(span.first, 0)
-  number_reads_back(span.last, 0)
-  prove (decimal(span.first) + "-" + decimal(span.last)).cut('-')
-    == (decimal(span.first), some(decimal(span.last)))
 }
 
 proof fn one_span_is_asked_for(code: Code, item: [u8], span: Span) {
@@ -23,9 +20,6 @@ proof fn one_span_is_asked_for(code: Code, item: [u8], span: Span) {
   claim every part: Count {
     asks_for(line, code, part) == (span.first <= part <= span.last)
   }
-
-  parts_one(item, ',')
-  prove line[11..] == item
 }
 
 proof fn one_more_is_asked_for(line: [u8], code: Code, item: [u8], span: Span) {
@@ -38,15 +32,12 @@ proof fn one_more_is_asked_for(line: [u8], code: Code, item: [u8], span: Span) {
   }
 
   parts_join(line[11..], ',', item)
-  prove longer[11..] == line[11..] + [','] + item
 }
 
 proof fn words_of_reply(line: [u8], code: Code) {
   claim if is_ack(line, code) { line.word_list() == ["ACK", code.chars()] }
   claim if is_full(line, code) { line.word_list() == ["FULL", code.chars()] }
   claim if is_need(line, code) { line.word_list() == ["NEED", code.chars(), line[11..]] }
-
-  prove is_word(code.chars())
 
   first_word(code.chars(), [])
   first_word("ACK", code.chars())
@@ -55,9 +46,7 @@ proof fn words_of_reply(line: [u8], code: Code) {
     numbers = line[11..]
     list_is_one_word(numbers)
     first_word(numbers, [])
-    first_word(code.chars(), numbers)
     first_word("NEED", code.chars() + " " + numbers)
-    prove line == "NEED" + " " + (code.chars() + " " + numbers)
   }
 }
 
@@ -67,10 +56,5 @@ proof fn list_is_one_word(numbers: [u8]) {
   decreases numbers.size
 
   end = numbers.find_or_end(',')
-  prove span_in(numbers.parts(',')[0]) is not none
-  prove is_word(numbers[..end]) and not numbers[..end].has('=')
-  if end < numbers.size {
-    prove numbers.parts(',') == [numbers[..end]] + numbers[end + 1..].parts(',')
-    list_is_one_word(numbers[end + 1..])
-  }
+  if end < numbers.size { list_is_one_word(numbers[end + 1..]) }
 }

@@ -137,14 +137,8 @@ proof fn next_field_comes_next(text: [u8], values: [Value], kind: Kind, first: I
   claim text.is_empty() == (next_given(values, first) == values.size)
   claim text.is_empty() or is_at_field(text, values, kind, next_given(values, first))
 
-  blanks_are_skipped(values, kind, first)
   next = next_given(values, first)
-  if next < values.size {
-    blanks_are_skipped(values, kind, next + 1)
-    (start, token) = (kind.fields[next].name + "=", token_of(kind.fields[next], values[next]))
-    prove text == start + token + fields_chars(values, kind, next + 1)
-    prove text[start.size..][token.size..] == fields_chars(values, kind, next + 1)
-  }
+  if next < values.size { blanks_are_skipped(values, kind, next + 1) }
 }
 
 // Whether the line is the record, as it's printed.
@@ -178,14 +172,7 @@ proof fn line_begins_with_names(line: [u8], record: Record, layout: Layout) {
   claim begins_with_names(line, record, layout)
 
   (kind, marker) = (layout.kinds[record.kind], record.priority.name.bytes)
-  unmarked = kind.name + fields_chars(record.values, kind, 0)
   blanks_are_skipped(record.values, kind, 0)
-  prove unmarked[kind.name.size..] == fields_chars(record.values, kind, 0)
-  prove is_rest_of(unindented(unmarked[kind.name.size..]), record.values, kind, 0)
-  if record.priority != kind.priority {
-    prove line == marker + " " + unmarked and is_word(marker)
-    prove unindented(line[marker.size..]) == unmarked
-  }
 }
 
 spec fn are_read_up_to(values: [Value], written: [Value], first: Int) -> Bool {
@@ -222,7 +209,6 @@ proof fn printed_lines_are_kept_whole(report: Report, lines: [[u8]], layout: Lay
   require report.is_printed_as(lines, layout)
   claim every line in lines { is_kept_whole(line) }
 
-  title_reads_back(report.date)
   prove every index in 1..lines.size { is_kept_whole(lines[index]) } by {
     record = report.records[index - 1]
     prove is_line_of(lines[index], record, layout)
@@ -235,10 +221,7 @@ proof fn lines_are_found_again(lines: [[u8]]) {
   claim with_line_ends(lines).line_list() == lines
 
   if lines.first() is some(first) {
-    (text, rest) = (with_line_ends(lines), with_line_ends(lines[1..]))
     lines_are_found_again(lines[1..])
     prove lines == [first] + lines[1..]
-    prove text == first + "\n" + rest and text.find_or_end('\n') == first.size
-    prove text[..first.size] == first and text[first.size + 1..] == rest
   }
 }

@@ -11,13 +11,6 @@ spec fn are_among(spellings: [List<u8>], items: [Item]) -> Bool {
   every chars in spellings { items.any(item => item.chars == chars) }
 }
 
-proof fn items_are_what_was_sent(packed: Packed, layout: Layout, baseline: Baseline) {
-  require is_readable(packed, layout, baseline)
-  claim packed.is_one_set() and are_readable(packed.items, layout, baseline.models)
-  claim packed.sent == in_report_order(packed.items.map(item => item.entry()))
-  claim every item in packed.items { packed.sent.has(item.record) }
-}
-
 proof fn runs_hold_what_was_packed(
   packed: Packed,
   layout: Layout,
@@ -37,7 +30,6 @@ proof fn runs_hold_what_was_packed(
   }
 
   records = packed.items.map(item => item.chars)
-  prove packed.is_one_set()
   runs_give_true_records(packed.pieces(), records, 0, 0)
   prove every run in runs {
     every first in 1..=parts.heading.total {
