@@ -168,7 +168,6 @@ fn parse_values(edit input: scan.Scanner, kind: Kind) -> List<Value> {
 
     index = kind.fields.find_where(field => field.name == name)
       else refuse("'{kind.name}' has no field called '{name}'")
-
     if values[index] is not :blank { refuse("'{name}' is given twice") }
     values[index] = kind.fields[index].format.read(next_value(edit input))
     spec first = index + 1

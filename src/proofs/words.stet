@@ -9,11 +9,3 @@ pub proof fn first_word(word: [u8], rest: [u8]) {
   claim word.word_list() == [word]
   claim (word + " " + rest).word_list() == [word] + rest.word_list()
 }
-
-pub proof fn words_are_words(text: [u8]) {
-  claim every word in text.word_list() { is_word(word) }
-  decreases text.size
-
-  start = text.word_start(0)
-  if start < text.size { words_are_words(text[text.word_end(start + 1)..]) }
-}
