@@ -155,6 +155,17 @@ test "base reads nothing with the wrong layout" with scenarios {
   })
 }
 
+// The proofs take one layout for both ends.
+test "base may have its own limit and priorities" with scenarios {
+  with_tool(() => {
+    _ = deliver(day1)
+    sent = run_command("pack day2").stdout
+    write_file("own", example_layout.replace("160", "32").replace("fuel important", "fuel routine"))
+    expect run_command("unpack --layout own", input: sent)
+      == acknowledged(day2.replace("\nfuel", "\nimportant fuel"), sent)
+  })
+}
+
 test "two pastes at once are both kept" with scenarios {
   with_tool(() => {
     sent = run_command("pack day2").stdout
