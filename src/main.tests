@@ -217,6 +217,16 @@ test "a late reply doesn't change the baseline" with scenarios {
   })
 }
 
+test "an old ACK doesn't bring back a baseline that base has since lost" with scenarios {
+  with_tool(() => {
+    first = deliver(day1)
+    second = run_command("pack day2").stdout
+    _ = run_command("reply", input: run_command("unpack --log new.log", input: second).stdout)
+    _ = run_command("reply", input: "ACK {code_in(first)}")
+    expect next_packing() == "in full"
+  })
+}
+
 test "the convoy repeats just the parts that base asks for, once each" with scenarios {
   with_tool(() => {
     set_limit(90)
