@@ -161,6 +161,14 @@ pub fn hear(edit log: Logbook, layout: Layout, pasted: Str) -> Output {
     any line in pasted.lines() { reply_in(line) == Reply { code, request: :ack } }
   }
 
+  // The acknowledged report is never older than one that a pasted ACK or FULL names.
+  claim every line in pasted.lines() {
+    if reply_in(line) is some(Reply { code, request: :ack | :full })
+        and log.acknowledged is some(baseline) {
+      not log.archive.is_before(baseline, code)
+    }
+  }
+
   claim identical(log.archive, old log.archive)
 
   var output = Output {}, has_reply = false

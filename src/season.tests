@@ -28,8 +28,8 @@ type Step =
 // A report as it was sent. `kept` lacks the records that the convoy was told were left out.
 data Sent { kept: Report, left_out: List<Record>, earlier: Code?, messages: List<Text> }
 
-// What a convoy should remember: the reports that it has packed, in order, and its baseline.
-data Memory { packed: List<Code> = [], acknowledged: Code? = none }
+// The reports that a convoy has packed, in order, and whether base last said ACK or FULL of each.
+data Memory { packed: List<Code> = [], is_acknowledged: Map<Code, Bool> = Map() }
 
 type Season {
   layout: Layout = sample_layout(60),
@@ -52,6 +52,11 @@ fn message_of(line: Str) -> Message { Message.parse(line) else panic("it's a mes
 fn code_of(line: Str) -> Code { message_of(line).code }
 
 // ## The model
+
+fn Memory.baseline(self) -> Code? {
+  latest = try @packed.last_where(code => @is_acknowledged.has(code))
+  if @is_acknowledged[latest] { latest } else { none }
+}
 
 fn Season.lacking(self, code: Code) -> List<Int> {
   @sent[code].messages
@@ -160,7 +165,7 @@ fn Season.pack(
 
   Message { code, heading, .. } = message_of(output.lines[0])
   earlier: Code? = if heading.basis is :report(named) { named } else { none }
-  expect earlier == if in_full { none } else { @memories[from].acknowledged }
+  expect earlier == if in_full { none } else { @memories[from].baseline() }
   @memories[from].packed.push_unique(code)
   @sent[code] = Sent { kept, left_out, earlier, messages: output.lines }
   @messages.extend(output.lines)
@@ -190,18 +195,16 @@ fn Season.deliver(edit self, pasted: [Text]) -> List<Text> {
 
 // Checks that the convoy sends just the parts that a reply asks for, and returns them.
 fn Season.answer(edit self, to: Convoy, reply: Str) -> List<Text> {
+  @convoys[to] = saved_and_loaded(@convoys[to])
   output = convoy.hear(edit @convoys[to], @layout, reply)
   words = reply.words().list()
   var asked = List<Text>()
   edit memory = @memories[to]
   if memory.packed.find_where(code => "{code}" == words[1]) is some(at) {
     code = memory.packed[at]
-    is_late = memory.packed[at + 1..].any(later => memory.acknowledged == later)
     match words[0] {
       "NEED" => asked = parts_asked_for(reply).map(part => @sent[code].messages[part - 1])
-      "ACK" if not is_late => memory.acknowledged = code
-      "FULL" if not is_late => memory.acknowledged = none
-      else => {}
+      else => memory.is_acknowledged[code] = words[0] == "ACK"
     }
   }
 
@@ -274,6 +277,19 @@ test "each end prints just what the model says, and the link always recovers" (
   for step in steps { season.play(step) }
   season.good_day(0, extra)
   season.good_day(1, extra)
+}
+
+test "in whatever order replies arrive, the one about the latest report decides the baseline" {
+  var season = Season {}, codes = List<Code>()
+  for day in 1..=3 {
+    codes.push(code_of(season.pack(0, report_of("fuel litres={day}"), none, false)[0]))
+  }
+
+  for _ in 0..3 {
+    _ = season.answer(0, "{each("ACK", "FULL")} {codes[each(0..3)]}")
+  }
+
+  _ = season.pack(0, report_of("fuel litres=4"), none, false)
 }
 
 test "whichever messages are lost, base shows each record that arrived and asks for the rest" {
