@@ -30,8 +30,10 @@
   that lost a record. Those records aren't queued: pack the report again to send them.
 - `reply` has no ration. It prints the parts that were asked for, and lower numbers are more urgent.
 - Packing the same report in the same way from the same baseline gives the same messages.
-- The baseline is the latest-packed report that's been acknowledged. A FULL for that report or a
-  later one clears it, and after a change of layout the next report goes in full.
+- Of the reports that have had an ACK or a FULL, the latest-packed decides the baseline. It is the
+  baseline if the last of those pasted for it was an ACK, and otherwise there's none. A report that's
+  packed again into the same messages keeps its first place in that order.
+- After a change of layout, the next report goes in full.
 - The two ends' layouts may differ in limit and priorities, but nothing else. Base keeps messages
   of another layout, prints no record of them, and sends no reply.
 - A reply has to begin its line, and its case matters. Words after it are ignored.

@@ -3,7 +3,7 @@ import unicode
 import ./archive { Archive }
 import ./baseline { Baseline }
 import ./layout { Layout, Limit }
-import ./logbook { Logbook }
+import ./logbook { Logbook, Verdict }
 import ./message { Count }
 import ./output { Output }
 import ./pack { Packed, pack }
@@ -27,7 +27,7 @@ pub fn send(
 
   // Differences are only taken from the acknowledged report.
   claim before pack(_, _, used, _) {
-    if used.basis is :report(code) { old log.acknowledged == code }
+    if used.basis is :report(code) { (old log).acknowledged() == code }
   }
 
   // The lines are the messages that `pack` made of this report, so its claims are about them.
@@ -51,7 +51,7 @@ pub fn send(
   }
 
   // Sending a report doesn't acknowledge it.
-  claim log.acknowledged == old log.acknowledged
+  claim log.verdict == old log.verdict
 
   earlier = if in_full { none } else { acknowledged_baseline(log, layout) }
   baseline = earlier else Baseline.of_layout(layout)
@@ -74,7 +74,7 @@ pub fn send(
 
 // Returns none if there isn't one, or it can't be rebuilt, as after a change of layout.
 fn acknowledged_baseline(log: Logbook, layout: Layout) -> Baseline? {
-  code = try log.acknowledged
+  code = try log.acknowledged()
   outcomes = log.archive.rebuild(layout)
   if outcomes.get(code) is some(:whole(_, baseline)) { baseline } else { none }
 }
@@ -133,6 +133,15 @@ spec fn is_met(reply: Reply?, lines: [Text], archive: Archive, limit: Limit) -> 
   not can_send(parts, spans, limit) or has_all(lines, parts, spans)
 }
 
+// Whether the log's verdict is at least as recent as this reply, if that's an ACK or a FULL.
+spec fn is_heeded(reply: Reply?, log: Logbook) -> Bool {
+  some(Reply { code, request: :ack | :full }) = reply else return true
+  not log.archive.reports.has(code)
+    or (log.verdict is some(latest)
+      and log.archive.reports.has(latest.code)
+      and not log.archive.is_before(latest.code, code))
+}
+
 // Acts on each reply that's pasted, and prints any messages that base asks for.
 pub fn hear(edit log: Logbook, layout: Layout, pasted: Str) -> Output {
   // No message that's sent again is over the limit.
@@ -157,14 +166,14 @@ pub fn hear(edit log: Logbook, layout: Layout, pasted: Str) -> Output {
 
   // It isn't refused if it has a reply, and only a pasted ACK makes a report the acknowledged one.
   claim if any line in pasted.lines() { reply_in(line) is not none } { succeeds }
-  claim if log.acknowledged is some(code) and log.acknowledged != old log.acknowledged {
+  claim if log.acknowledged() is some(code) and log.acknowledged() != (old log).acknowledged() {
     any line in pasted.lines() { reply_in(line) == Reply { code, request: :ack } }
   }
 
   // The acknowledged report is never older than one that a pasted ACK or FULL names.
   claim every line in pasted.lines() {
     if reply_in(line) is some(Reply { code, request: :ack | :full })
-        and log.acknowledged is some(baseline) {
+        and log.acknowledged() is some(baseline) {
       not log.archive.is_before(baseline, code)
     }
   }
@@ -184,8 +193,10 @@ pub fn hear(edit log: Logbook, layout: Layout, pasted: Str) -> Output {
       is_met(reply_in(all[done]), output.lines, log.archive, layout.limit)
     }
 
+    invariant every done in 0..index { is_heeded(reply_in(all[done]), log) }
     invariant has_reply or every done in 0..index { reply_in(all[done]) is none }
-    invariant if log.acknowledged is some(code) and log.acknowledged != old log.acknowledged {
+    invariant if log.acknowledged() is some(code)
+        and log.acknowledged() != (old log).acknowledged() {
       any done in 0..index { reply_in(all[done]) == Reply { code, request: :ack } }
     }
 
@@ -219,7 +230,7 @@ pub fn hear(edit log: Logbook, layout: Layout, pasted: Str) -> Output {
 
 fn follow(edit log: Logbook, reply: Reply, limit: Limit, edit output: Output) {
   // Only an ACK that names a report can make it the acknowledged one.
-  claim if log.acknowledged is some(code) and log.acknowledged != old log.acknowledged {
+  claim if log.acknowledged() is some(code) and log.acknowledged() != (old log).acknowledged() {
     reply.request is :ack and reply.code == code
   }
 
@@ -231,19 +242,22 @@ fn follow(edit log: Logbook, reply: Reply, limit: Limit, edit output: Output) {
   }
 
   claim is_met(reply, output.lines, log.archive, limit)
+  claim every other: Reply? {
+    if other == reply or is_heeded(other, old log) { is_heeded(other, log) }
+  }
 
   parts = log.archive.reports[reply.code]
   name = "report {reply.code} of {parts.heading.date}"
 
   // Replies can be late or repeated, so one about an older report leaves the baseline alone.
-  is_stale = log.acknowledged is some(latest) and log.archive.is_before(reply.code, latest)
+  is_stale = log.verdict is some(latest) and log.archive.is_before(reply.code, latest.code)
   match reply.request {
     :ack => {
-      if not is_stale { log.acknowledged = reply.code }
+      if not is_stale { log.verdict = Verdict { code: reply.code, is_ack: true } }
       output.notes.push("base has {name}")
     }
     :full => {
-      if not is_stale { log.acknowledged = none }
+      if not is_stale { log.verdict = Verdict { code: reply.code, is_ack: false } }
       output.warn("base can't read {name}, so pack it again with --full")
     }
     :need(spans) => if messages_again(parts, spans, limit) is some(lines) {

@@ -12,10 +12,18 @@ pub table End | title: Str {
   base        | "# traverse base log, version 1"
 }
 
-// Only the convoy has an acknowledged report.
-pub data Logbook { end: End, archive: Archive, acknowledged: Code? }
+// Base's ACK or FULL for a report.
+pub data Verdict { code: Code, is_ack: Bool }
 
-pub fn Logbook.new(end: End) -> Logbook { Logbook { end, archive: Archive(), acknowledged: none } }
+// Only the convoy has a verdict. It's for the latest report that has had one.
+pub data Logbook { end: End, archive: Archive, verdict: Verdict? }
+
+pub fn Logbook.new(end: End) -> Logbook { Logbook { end, archive: Archive(), verdict: none } }
+
+// The report that differences may be taken from.
+pub fn Logbook.acknowledged(self) -> Code? {
+  if @verdict is some(Verdict { code, is_ack: true }) { code } else { none }
+}
 
 pub fn Logbook.parse(text: Str, end: End) -> Logbook {
   if text.lines().first() is some(title) and title != end.title {
@@ -24,8 +32,8 @@ pub fn Logbook.parse(text: Str, end: End) -> Logbook {
 
   var log = Logbook(end)
   each_line(text, line => {
-    if Reply.parse(line.words().list()) is some(Reply { code, request: :ack }) {
-      log.acknowledged = code
+    if Reply.parse(line.words().list()) is some(reply) and reply.request is :ack | :full {
+      log.verdict = Verdict { code: reply.code, is_ack: reply.request is :ack }
       return
     }
 
@@ -45,6 +53,9 @@ pub fn Logbook.contents(self) -> List<u8> {
     }
   }
 
-  if @acknowledged is some(code) { contents.extend("ACK {code}\n") }
+  if @verdict is some(Verdict { code, is_ack }) {
+    contents.extend("{if is_ack { "ACK" } else { "FULL" }} {code}\n")
+  }
+
   contents
 }
