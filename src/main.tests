@@ -134,6 +134,17 @@ test "base prints what arrived, asks for the rest, and remembers it" with scenar
   })
 }
 
+test "a message that lost its first character isn't passed over in silence" with scenarios {
+  with_tool(() => {
+    (first, second) = (run_command("pack day1").stdout, run_command("pack day2").stdout)
+    expect run_command("unpack", input: "{first[1..]}{second}") == CommandResult {
+      ..acknowledged(day2, second),
+      exit_code: 3,
+      stderr: "traverse: line 1: ignored a damaged message\n",
+    }
+  })
+}
+
 test "base is told when a report was rationed" with scenarios {
   with_tool(() => {
     (priority, word) =
