@@ -23,7 +23,8 @@
 - Base prints records in the report's order, with fields in the layout's order. Comments, spacing
   and needless quotes aren't sent.
 - A record may run on into the next message, and is only printed once all of it has arrived.
-- A message has to be pasted as one unbroken word. Other words around it are ignored.
+- A message has to be pasted as one unbroken word. Other words around it are ignored, unless they
+  have a message's numbers or heading, which makes them damaged messages.
 - Among records of one priority, earlier ones get the room first, and one that doesn't fit is passed
   over for a shorter one. If no record can be sent, `pack` refuses, so no message is spent.
 - A rationed report is complete without what was left out, and base is told the highest priority

@@ -7,9 +7,10 @@ fn messages_for(lines: [Line]) -> List<Text> {
   convoy.send(edit log, sample_layout(41), generated_report(lines), max_count, false).lines
 }
 
-fn is_reported_as_damaged(pasted: Str) -> Bool {
+// The time comes first because a byte-order mark at the very start of the input is no damage.
+fn is_reported_as_damaged(text: Str) -> Bool {
   var log = Logbook(:base)
-  output = receive(edit log, sample_layout(), pasted) catch _ { return false }
+  output = receive(edit log, sample_layout(), "18:02 {text}") catch _ { return false }
   output.needs_attention and output.notes.has("line 1: ignored a damaged message")
 }
 

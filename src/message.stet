@@ -8,6 +8,7 @@ import time
 import ./code { Code, code_size }
 import ./layout { Priority }
 import ./pieces { Piece }
+import ./wire { record_mark }
 
 // Nine digits let a request for any range of parts fit in the smallest limit.
 pub const max_count = 999_999_999
@@ -64,8 +65,21 @@ pub fn Message.text(self) -> Text {
   @chars().into_text() else panic("a message is packed as ASCII, or parsed from text")
 }
 
-// Whether a word begins as a message does. If it then doesn't parse, it's a damaged one.
-pub fn looks_like_message(word: [u8]) -> Bool { split_numbering(word) is not none }
+// Whether a word has a message's numbers or its heading. If it then doesn't parse, it's damaged.
+pub fn looks_like_message(word: [u8]) -> Bool {
+  split_numbering(word) is not none or has_heading(word)
+}
+
+// Any long word reads as three codes, so they have to follow one of the numbers or precede a
+// record.
+fn has_heading(word: [u8]) -> Bool {
+  has_part = word.cut('/') is (part, some(_)) and parse_count(part) is not none
+  any start in 0..=word.size - 4 * code_size {
+    end = start + 3 * code_size
+    (has_part or word[..start] is [.., '0'..='9', ':'] or word[end] == record_mark)
+      and word[start..end].chunks(code_size).all(chars => Code.parse(chars) is not none)
+  }
+}
 
 // Returns none unless the word is exactly some message's characters.
 pub fn Message.parse(word: [u8]) -> Message? {

@@ -41,3 +41,15 @@ test "other words aren't taken for damaged messages" {
   expect looks_like_message("2/12:0000")
   expect not looks_like_message(each("12:30", "1/2", "https://example.org/1/2:3", "8/1/2027:"))
 }
+
+test "the long words that a messenger adds aren't taken for damaged messages" {
+  word = each(
+    "https://example.org/v1/textmessage?id=08dc1f2e-77aa-4b1c-9d3e-0123456789ab",
+    "IMEI:300234010753370",
+    "mailto:antarctictraverse2027@example.org",
+    "2027-01-08T18:02:33.123456+00:00",
+    "08/01/2027-18:02:33-UTC+08:00",
+    "Congratulations-to-everyone!",
+  )
+  expect not looks_like_message(word)
+}
