@@ -47,6 +47,13 @@ fn refusal(text: Str) -> Text {
   "accepted"
 }
 
+test "half a character is refused, and not sent as some other" {
+  escapes = each(`\ud83d`, `\ude00`, `\ud83dx`, `\ude00\ud83d`)
+  expect refusal("report 2027-01-08\nremark note=\"{escapes}\"")
+    == `line 2: a \u escape gives only half a character`
+  expect report_of(`remark note="\ud83d\ude00 \\ud83d"`).records[0].values == [:text(`😀 \ud83d`)]
+}
+
 test "a mistake in a report is named, with its line" {
   expect refusal("# nothing") == "it's empty"
   expect refusal("# ours\n\nreport 2027-01-08\n\nfool").starts_with("line 5: ")
