@@ -22,6 +22,7 @@
   for each of its UTF-8 bytes.
 - Base prints records in the report's order, with fields in the layout's order. Comments, spacing
   and needless quotes aren't sent.
+- A report is refused if a `\u` escape gives half of a surrogate pair, since no text can hold that.
 - A record may run on into the next message, and is only printed once all of it has arrived.
 - A message has to be pasted as one unbroken word. Other words around it are ignored, unless they
   have a message's numbers or heading, which makes them damaged messages.

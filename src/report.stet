@@ -219,6 +219,7 @@ fn next_value(edit input: scan.Scanner) -> Text {
   _ = input.eat(quoted)
   value =
     json.try_decode<Text>(quoted) else refuse(`in quotes, write a backslash as \\ and a tab as \t`)
+  if json.has_lone_surrogate(quoted) { refuse(`a \u escape gives only half a character`) }
   if next_word(edit input) != "" { refuse("expected a space after the closing quote") }
   value
 }
@@ -290,6 +291,7 @@ fn quote_if_needed(value: Str) -> Text {
     and quoted_size(quoted) == quoted.size
     and not quoted.has('\n')
     and json.try_decode<Text>(quoted) == value
+    and not json.has_lone_surrogate(quoted)
   if not reads_back { panic("a quoted value reads back") }
   quoted
 }

@@ -29,7 +29,11 @@ proof fn quote_ends_alike(token: [u8], text: [u8], at: Int) {
 // A token is a value as it's written, with any quotes.
 spec fn stands_for(token: [u8], value: Text) -> Bool {
   if token.starts_with("\"") {
-    quote_end(token, 1) == token.size and not token.has('\n') and json.means(token, value)
+    quote_end(token, 1) == token.size
+      and not token.has('\n')
+      and json.means(token, value)
+      and token.size <= 1 << 48
+      and not json.has_lone_surrogate(token)
   } else {
     is_word(token) and token == value.bytes
   }
