@@ -155,6 +155,16 @@ test "base is told when a report was rationed" with scenarios {
   })
 }
 
+test "base exits with 3 if an urgent record was left out, and still acknowledges" with scenarios {
+  with_tool(() => {
+    sent = run_command("pack -n 1", input: "{day1}urgent remark note={"x".repeat(200)}").stdout
+    received = run_command("unpack", input: sent)
+    expect received.exit_code == 3 and received.stdout.ends_with("\nACK {code_in(sent)}\n")
+    expect received.stderr
+      == "traverse: report {code_in(sent)} of 2027-01-07 had an urgent record left out\n"
+  })
+}
+
 test "base reads nothing with the wrong layout" with scenarios {
   with_tool(() => {
     sent = run_command("pack day1").stdout
