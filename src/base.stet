@@ -6,7 +6,7 @@ import ./archive { Archive }
 import ./code { Code }
 import ./layout { Layout, Priority }
 import ./logbook { Logbook }
-import ./message { Count, Message, looks_like_message }
+import ./message { Count, Heading, Message, looks_like_message }
 import ./output { Output }
 import ./parts { Parts }
 import ./problem { refuse }
@@ -63,6 +63,10 @@ spec fn is_shown(lines: [Text], parts: Parts, outcome: Outcome, layout: Layout) 
   has_records(lines, parts, outcome, layout) and has_reply(lines, parts, outcome)
 }
 
+spec fn is_all_well(heading: Heading, outcome: Outcome) -> Bool {
+  outcome is :whole(_, _) and heading.left_out != :urgent
+}
+
 spec fn is_among_words(message: Message, words: [Str]) -> Bool {
   any word in words { Message.parse(word) == message }
 }
@@ -104,6 +108,14 @@ pub fn receive(edit log: Logbook, layout: Layout, pasted: Str) -> Output {
               log.archive.rebuild(layout)[message.code],
               layout,
             )))
+    }
+  }
+
+  // All is only well if each pasted message's report is whole, and has all of its urgent records.
+  claim every message: Message {
+    if is_pasted(message, pasted) and succeeds and not result.needs_attention {
+      log.archive.holds(message)
+        and is_all_well(message.heading, log.archive.rebuild(layout)[message.code])
     }
   }
 

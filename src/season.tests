@@ -187,8 +187,11 @@ fn Season.deliver(edit self, pasted: [Text]) -> List<Text> {
 
   replies = output.lines.filter(line => line.words().list() is ["ACK" | "NEED" | "FULL", ..])
   expect replies.all(line => line.size <= @layout.limit)
+  lacks_urgent = codes.any(code => @sent[code].left_out.any(record => record.priority is :urgent))
   expect output.needs_attention
-    == (intact.size < pasted.size or replies.any(line => not line.starts_with("ACK")))
+    == (intact.size < pasted.size
+      or lacks_urgent
+      or replies.any(line => not line.starts_with("ACK")))
   @replies.extend(replies)
   replies
 }

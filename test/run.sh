@@ -68,10 +68,10 @@ expect_within_limit differences
 expect_exit 0 unpack differences
 expect_report day2
 
-# With five messages, only urgent records go.
+# With five messages, only urgent records go, and both ends warn that some were left out.
 expect_exit 3 pack day2 --max-messages 5
 mv out rationed
 [ "$(wc -l < rationed)" -eq 5 ]
-expect_exit 0 unpack rationed
+expect_exit 3 unpack rationed
 grep -q '^fault' out
 [ "$(grep -c '^fuel' out)" -eq 0 ]
