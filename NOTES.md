@@ -29,7 +29,8 @@
 - Among records of one priority, earlier ones get the room first, and one that doesn't fit is passed
   over for a shorter one. If no record can be sent, `pack` refuses, so no message is spent.
 - A rationed report is complete without what was left out, and base is told the highest priority
-  that lost a record. Those records aren't queued: pack the report again to send them.
+  that lost a record. If that's urgent, both ends exit with 3, and base still acknowledges it. Those
+  records aren't queued: pack the report again to send them.
 - `reply` has no ration. It prints the parts that were asked for, and lower numbers are more urgent.
 - Packing the same report in the same way from the same baseline gives the same messages.
 - Of the reports that have had an ACK or a FULL, the latest-packed decides the baseline. It is the

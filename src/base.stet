@@ -127,6 +127,7 @@ pub fn receive(edit log: Logbook, layout: Layout, pasted: Str) -> Output {
   named = keep_messages(edit log, pasted, edit output)
   if named.is_empty() and not output.needs_attention { refuse("there's no message in the input") }
 
+  spec had_warning = output.needs_attention
   outcomes = log.archive.rebuild(layout)
   by_date = outcomes.keys().sorted_by(code => log.archive.reports[code].heading.date)
   for index, code in by_date {
@@ -142,6 +143,13 @@ pub fn receive(edit log: Logbook, layout: Layout, pasted: Str) -> Output {
         is_shown(output.lines, log.archive.reports[done], outcomes[done], layout)
       }
     }
+
+    invariant output.needs_attention
+      or (not had_warning and every done in by_date[..index] {
+        if named.has(done) {
+          is_all_well(log.archive.reports[done].heading, outcomes[done])
+        }
+      })
 
     has_gained_baseline =
       before.get(code) is some(:no_baseline) and outcomes[code] is not :no_baseline
@@ -243,6 +251,8 @@ fn keep_line(
 fn show(parts: Parts, outcome: Outcome, layout: Layout, edit output: Output) {
   claim output.lines.starts_with(old output.lines)
   claim is_shown(output.lines, parts, outcome, layout)
+  claim output.needs_attention
+    == (old output.needs_attention or not is_all_well(parts.heading, outcome))
   claim every line in output.lines {
     (old output.lines).has(line)
       or not could_be_reply(line)
@@ -258,9 +268,9 @@ fn show(parts: Parts, outcome: Outcome, layout: Layout, edit output: Output) {
   }
 
   spec printed = output.lines
-  if trouble(outcome) is some(reason) {
-    output.warn("report {parts.code} of {parts.heading.date} {reason}")
-  }
+  name = "report {parts.code} of {parts.heading.date}"
+  if trouble(outcome) is some(reason) { output.warn("{name} {reason}") }
+  if parts.heading.left_out == :urgent { output.warn("{name} had an urgent record left out") }
 
   if request_for(parts, outcome) is some(request) {
     output.lines.push("# Send this to the convoy:")
