@@ -334,7 +334,8 @@ test "a record called NEED asks for nothing, though it's in base's output" with 
     sent = run_command("pack --log ours", input: report).stdout
     received = run_command("unpack", input: sent)
     expect received == acknowledged(report, sent)
-    expect run_command("reply --log ours", input: received.stdout).stdout == ""
+    expect run_command("reply --log ours", input: received.stdout)
+      == CommandResult { stderr: "traverse: base has report {code_in(sent)} of 2027-01-08\n" }
     expect next_packing("--log ours") == "as differences from {code_in(sent)}"
   })
 }
