@@ -40,8 +40,7 @@
 - The two ends' layouts may differ in limit and priorities, but nothing else. Base keeps messages
   of another layout, prints no record of them, and sends no reply.
 - A reply has to begin its line, and its case matters. Words after it are ignored.
-- If a record is called ACK, NEED or FULL, `reply` warns of a damaged reply at its lines in base's
-  output. It still follows the real reply.
+- A record may be called ACK, NEED or FULL. `reply` skips a line that reads as such a record.
 - Parts aren't sent again if they're over a limit that has since been lowered.
 - With no ration, a report is refused if its messages' numbers would leave no room under the limit.
   A limit of 32 carries 19,998 packed characters, and one of 41 carries a billion.

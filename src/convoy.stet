@@ -10,7 +10,7 @@ import ./pack { Packed, pack }
 import ./parts { Parts, Span, covers }
 import ./problem { refuse }
 import ./reply { Reply, looks_like_reply }
-import ./report { Report }
+import ./report { Report, is_record }
 
 // Packs a report, and keeps its messages in case base asks for them again.
 pub fn send(
@@ -203,8 +203,10 @@ pub fn hear(edit log: Logbook, layout: Layout, pasted: Str) -> Output {
     spec before = output.lines
     words = unicode.words(line)
     if not looks_like_reply(words) { continue }
+    parsed = Reply.parse(words)
+    if parsed is none and is_record(line, layout) { continue }  // A record may be called NEED.
     has_reply = true
-    if Reply.parse(words) is some(reply) and log.archive.reports.has(reply.code) {
+    if parsed is some(reply) and log.archive.reports.has(reply.code) {
       follow(edit log, reply, layout.limit, edit output)
       prove every done in 0..index {
         is_met(reply_in(all[done]), output.lines, log.archive, layout.limit)

@@ -128,6 +128,11 @@ fn parse_record(line: Str, layout: Layout) -> Record {
   Record { kind: index, priority: priority else kind.priority, values }
 }
 
+pub fn is_record(line: Str, layout: Layout) -> Bool {
+  _ = parse_record(line.trim(), layout) catch _ { return false }
+  true
+}
+
 fn parse_values(edit input: scan.Scanner, kind: Kind) -> List<Value> {
   claim if succeeds { are_as_read(result, kind) }
 
