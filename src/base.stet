@@ -63,6 +63,17 @@ spec fn is_shown(lines: [Text], parts: Parts, outcome: Outcome, layout: Layout) 
   has_records(lines, parts, outcome, layout) and has_reply(lines, parts, outcome)
 }
 
+spec fn is_report_line(line: [u8]) -> Bool {
+  line.first() is some(first) and first != '#' and not could_be_reply(line)
+}
+
+spec fn is_from(line: [u8], parts: Parts, outcome: Outcome, layout: Layout) -> Bool {
+  opaque
+
+  :whole(records, _) | :partial(records) = outcome else return false
+  Report { date: parts.heading.date, records }.has_line(line, layout)
+}
+
 spec fn is_all_well(heading: Heading, outcome: Outcome) -> Bool {
   outcome is :whole(_, _) and heading.left_out != :urgent
 }
@@ -111,6 +122,17 @@ pub fn receive(edit log: Logbook, layout: Layout, pasted: Str) -> Output {
     }
   }
 
+  // No record is printed but those of a report that was rebuilt.
+  claim if succeeds {
+    every line in result.lines {
+      if is_report_line(line) {
+        any code, outcome in log.archive.rebuild(layout) {
+          is_from(line, log.archive.reports[code], outcome, layout)
+        }
+      }
+    }
+  }
+
   // All is only well if each pasted message's report is whole, and has all of its urgent records.
   claim every message: Message {
     if is_pasted(message, pasted) and succeeds and not result.needs_attention {
@@ -135,6 +157,14 @@ pub fn receive(edit log: Logbook, layout: Layout, pasted: Str) -> Output {
       if could_be_reply(line) {
         line.size <= layout.limit
           and any shown, outcome in outcomes { is_due(line, log.archive.reports[shown], outcome) }
+      }
+    }
+
+    invariant every line in output.lines {
+      if is_report_line(line) {
+        any shown, outcome in outcomes {
+          is_from(line, log.archive.reports[shown], outcome, layout)
+        }
       }
     }
 
@@ -259,6 +289,12 @@ fn show(parts: Parts, outcome: Outcome, layout: Layout, edit output: Output) {
       or (line.size <= layout.limit and is_due(line, parts, outcome))
   }
 
+  claim every line in output.lines {
+    (old output.lines).has(line)
+      or not is_report_line(line)
+      or is_from(line, parts, outcome, layout)
+  }
+
   if not output.lines.is_empty() { output.lines.push("") }
   spec start = output.lines.size
   if outcome is :whole(records, _) | :partial(records) {
@@ -268,13 +304,24 @@ fn show(parts: Parts, outcome: Outcome, layout: Layout, edit output: Output) {
   }
 
   spec printed = output.lines
+  prove every line in printed {
+    (old output.lines).has(line)
+      or not is_report_line(line)
+      or is_from(line, parts, outcome, layout)
+  }
+
   name = "report {parts.code} of {parts.heading.date}"
   if trouble(outcome) is some(reason) { output.warn("{name} {reason}") }
   if parts.heading.left_out == :urgent { output.warn("{name} had an urgent record left out") }
 
   if request_for(parts, outcome) is some(request) {
     output.lines.push("# Send this to the convoy:")
-    output.lines.append(Reply { code: parts.code, request }.lines(layout.limit))
+    replies = Reply { code: parts.code, request }.lines(layout.limit)
+    prove every line in replies { could_be_reply(line) } by {
+      reply.replies_stand_out(line, parts.code)
+    }
+
+    output.lines.append(replies)
   }
 
   proof records_stay(printed, output.lines, parts, outcome, layout)
@@ -284,6 +331,11 @@ fn show(parts: Parts, outcome: Outcome, layout: Layout, edit output: Output) {
 fn report_lines(parts: Parts, records: [Record], layout: Layout) -> List<Text> {
   claim has_report_at(result, 0, Report { date: parts.heading.date, records }, layout)
   claim every line in result { not could_be_reply(line) }
+  claim every line in result {
+    if is_report_line(line) {
+      Report { date: parts.heading.date, records }.has_line(line, layout)
+    }
+  }
 
   var lines = Report { date: parts.heading.date, records }.lines(layout)
   if not parts.is_complete() {

@@ -48,6 +48,9 @@ fn main() -> u8 {
 }
 
 fn run(options: Options) -> u8 {
+  // So that no other way of printing gets around the claim at the top of this file.
+  claim never uses Console except [io.write_stdout]
+
   layout = read_layout(options.layout?.path() else "layout.txt")
   output = match options.command {
     :pack(file, how) => {

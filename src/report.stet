@@ -40,6 +40,12 @@ pub spec fn Report.is_printed_as(self, lines: [[u8]], layout: Layout) -> Bool {
     and every index, record in @records { is_line_of(lines[index + 1], record, layout) }
 }
 
+pub spec fn Report.has_line(self, line: [u8], layout: Layout) -> Bool {
+  opaque
+
+  line == title(@date) or any record in @records { is_line_of(line, record, layout) }
+}
+
 const spaces = ascii_set(" \t")
 const name_ends = ascii_set("= \t")
 
@@ -254,6 +260,7 @@ pub fn Record.suits(self, layout: Layout) -> Bool {
 pub fn Report.lines(self, layout: Layout) -> List<Text> {
   claim @is_printed_as(result.map(line => line.bytes), layout)
   claim every line in result { not could_be_reply(line) }
+  claim every line in result { @has_line(line, layout) }
 
   var lines: List<Text> = ["report {@date}"]
   for record in @records { lines.push(record.line(layout)) }
