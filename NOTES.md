@@ -5,6 +5,16 @@
   of them are this program's own, and the limit is a line of the layout.
 - If an urgent record is too long for the ration, may routine ones use the room? It's taken that
   they may not, since "routine records are left out before urgent ones".
+- Is a 30-bit code enough for "never applied to the wrong earlier report"? If reports in two convoy
+  logs share one (one pair in a billion), and one's ACK is pasted into the other's log, base can
+  print wrong values until the next report is complete, and then refuses it. Longer codes would
+  make that rarer, but cost room in every message and change the format.
+- Should base ask for a report of which no message arrived intact? It can't name one, so it doesn't.
+  It could point out a date that has no report, if there's meant to be one every day.
+- Should `reply` act on or warn of a reply in mid-line, as in `18:02 NEED Kcuz1 2`? It's taken for
+  chat, so it's skipped in silence if another line begins with a reply.
+- If a day's report is corrected and sent again, should base say which is the later? It prints each
+  as it arrives, since messages don't say when they were packed.
 
 ## Rules that must always hold
 1. A complete set of messages, pasted in any order, gives back every field just as I wrote it.
@@ -18,6 +28,8 @@
 ## Other rules that a user would notice
 - The limit is from 32 to a billion. Each message spends 24 characters on its heading and checksum,
   or more if there are ten or more messages.
+- Lines end with LF or CR LF. A comment is a whole line, so a # after a `choice` is one of its words.
+- A field can't be called `limit` or `record`, nor a record `report` or the name of a priority.
 - Messages use only characters of the basic SMS alphabet. Any other character in a text costs two
   for each of its UTF-8 bytes.
 - Base prints records in the report's order, with fields in the layout's order. Comments, spacing
@@ -46,4 +58,5 @@
   A limit of 32 carries 19,998 packed characters, and one of 41 carries a billion.
 - A log with a damaged line is refused until that line is deleted. Logs only grow, and deleting one
   costs no more than a report in full, and the earlier messages.
+- Comments that are added to a log aren't kept.
 - Several convoys can share one base log, but a report doesn't say whose it is unless a field does.

@@ -12,7 +12,8 @@ Build it with `stet build -o tmp/traverse`, and put that on your PATH.
 | Convoy | `traverse reply [REPLIES]` | Follows base's reply, and prints any messages to send again. |
 
 With no file, each reads standard input. Both ends need the same layout.txt (`--layout`), and each
-keeps its messages in convoy.log or base.log (`--log`).
+keeps its messages in convoy.log or base.log (`--log`). If base's output is lost,
+`traverse unpack base.log` prints every report again.
 
 ## Try it
 
@@ -73,13 +74,13 @@ Nothing is ever rounded. A value that isn't in its field's format, such as `litr
 | Rule | Proved | Only tested, or checked as it runs |
 |-|-|-|
 | Every field is restored exactly | A value is spelled again as it was written. Given the same baseline, unpacking all of the messages that `pack` made gives back just the records that it sent, and that's the whole report, in order, unless the heading says that some were left out. A message reads back as it was written. Base keeps each pasted message that doesn't contradict its log, in any order, and prints the report that it rebuilt. A printed report reads back as the same report. | Tested: reading a report that's spaced, ordered or quoted in some other way, that a message is one word of the SMS alphabet, saving and loading the log, and ends whose limits or priorities differ. Checked on every call: that a quoted value decodes again before it's printed, and that a complete report matches its code. |
-| No message is over the limit | This holds for each line of `pack` and `reply`, and each reply that `unpack` prints. | The limit may have been lowered, so a message that's sent again is checked against it each time. |
-| A difference is never applied to the wrong report | It's only applied to records whose fingerprint is the code that its message names. A report only becomes a baseline when it's complete, and its records match its code. Base reads each report from the one that it names, whichever arrived first. | Tested: that different reports and layouts get different codes. A code is 30 bits of SHA-256, so one pair in a billion shares one, and a log refuses the second. |
-| Routine records are left out first | The lines that `pack` prints hold just the chosen records, most urgent first, and keep to the ration. No record is sent while a more urgent one is left out, and each heading names the highest priority that lost a record. With no ration, nothing is left out. | Tested: which records of one priority get the room, the convoy's list of what was left out, and base's "Rationed" line. |
-| A report that fits is sent | If its shortened records fit in the ration, they're all sent, unless the log has another report with its code. With a ration, it's otherwise only refused if none of its most urgent records would fit alone. | Tested: that records come out short, and that no more messages are used than are needed. |
-| Loss and damage never make a wrong record | Any of a report's messages give only records that were sent. Base's NEED lines ask for every part that's missing from a pasted report that it can read, and for no part that has arrived. It only prints an ACK for a report that it has wholly rebuilt. | Tested: the CRC-30 checksums, base's "Incomplete" line, and that an incomplete report shows each record that wholly arrived, once and in order. |
+| No message is over the limit | This holds for each line of `pack` and `reply`, and each reply that `unpack` prints. | Tested: reading the limit from the layout. It may have been lowered, so a message that's sent again is checked against it each time. |
+| A difference is never applied to the wrong report | It's only applied to records whose fingerprint is the code that its message names. A report only becomes a baseline when it's complete, and its records match its code. Base reads each report from the one that it names, whichever arrived first. | Tested: that different reports and layouts get different codes. A code is 30 bits of SHA-256, so one pair in a billion shares one, and a log refuses the second. If two convoy logs have one each, and the first's ACK is pasted into the second's, an incomplete report can show wrong values. A complete one is refused. |
+| Routine records are left out first | The lines that `pack` prints hold just the chosen records, most urgent first, and keep to the ration. No record is sent while a more urgent one is left out, and each heading names the highest priority that lost a record. With no ration, nothing is left out. | Tested: reading priorities from the layout, which records of one priority get the room, the convoy's list of what was left out, and base's "Rationed" line. |
+| A report that fits is sent | If its shortened records fit in the ration, with room for each part number to be as long as the total, they're all sent, unless the log has another report with its code. With a ration, it's otherwise only refused if none of its most urgent records would fit alone. | Tested: that records come out short, and that no more messages are used than are needed. |
+| Loss and damage never make a wrong record | Given the same baseline, any of a report's messages give only records that were sent. Each record that base prints is from a report that it rebuilt. Base's NEED lines ask for every part that's missing from a pasted report that it can read, and for no part that has arrived. It only prints an ACK for a report that it has wholly rebuilt. It asks for attention unless each pasted report is whole, with no urgent record left out. | Tested: the CRC-30 checksums, that a damaged message gets a warning, base's "Incomplete" line, and that an incomplete report shows each record that wholly arrived, once and in order. |
 | The convoy sends just what base asks for | A reply reads back as it was written. `reply` prints only logged messages that a pasted request names, once each. It prints all that a request names, if they're all logged and within the limit. | Tested: that splitting a reply at any kind of space, as the convoy does, gives the same words as the proof's split at ASCII spaces. |
-| Differences follow an acknowledgement | The convoy only takes differences from the report that its log marks as acknowledged. Packing leaves that mark alone, and the only reply that sets it is an ACK that names the report. No message or reply is printed before the log is saved. | Tested: that the latest acknowledged report is used, late replies, runs at the same time, crashes and power cuts. |
+| Differences follow an acknowledgement | The convoy only takes differences from the report that its log marks as acknowledged. Packing leaves that mark alone, and the only reply that sets it is an ACK that names the report. The mark is never left on a report that's older than one that an ACK or FULL in the paste names. No message or reply is printed before the log is saved. | Tested: that an acknowledged report is used at all, late replies in later runs, runs at the same time, crashes and power cuts. |
 
 The proofs cover one run of one end, for calls that return, so they don't rule out a panic. The log
 that joins the runs is only tested, and so is src/main's passing of files and options to each

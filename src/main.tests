@@ -297,6 +297,14 @@ test "a base without the baseline asks for a full report, and doesn't use a simi
   })
 }
 
+test "pasting base's log prints every report in it again" with scenarios {
+  with_tool(() => {
+    (first, second) = (deliver(day1), deliver(day2))
+    expect run_command("unpack base.log").stdout
+      == "{acknowledged(day1, first).stdout}\n{acknowledged(day2, second).stdout}"
+  })
+}
+
 test "the first report after a change of layout is sent in full" with scenarios {
   with_tool(() => {
     _ = deliver(day1)
