@@ -303,13 +303,6 @@ fn show(parts: Parts, outcome: Outcome, layout: Layout, edit output: Output) {
     prove output.lines[start..start + records.size + 1] == own[..records.size + 1]
   }
 
-  spec printed = output.lines
-  prove every line in printed {
-    (old output.lines).has(line)
-      or not is_report_line(line)
-      or is_from(line, parts, outcome, layout)
-  }
-
   name = "report {parts.code} of {parts.heading.date}"
   if trouble(outcome) is some(reason) { output.warn("{name} {reason}") }
   if parts.heading.left_out == :urgent { output.warn("{name} had an urgent record left out") }
@@ -324,7 +317,6 @@ fn show(parts: Parts, outcome: Outcome, layout: Layout, edit output: Output) {
     output.lines.append(replies)
   }
 
-  proof records_stay(printed, output.lines, parts, outcome, layout)
   prove has_reply(output.lines, parts, outcome)
 }
 

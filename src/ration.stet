@@ -72,6 +72,5 @@ pub fn choose(items: [Item], capacity: Int) -> Choice {
   }
 
   proof permutation_sum(sent + left_out, items, item => item.chars.size + 1)
-  prove total_size(items) == total_size(sent) + total_size(left_out)
   Choice { sent, left_out }
 }

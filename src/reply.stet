@@ -83,6 +83,7 @@ pub fn Reply.lines(self, limit: Limit) -> List<Text> {
     :need(spans) => {
       var lines = List<Text>()
       for index, span in spans {
+        // The lines so far ask for just the spans so far.
         invariant every part: Count {
           covers(spans[..index], part) == any line in lines { asks_for(line, @code, part) }
         }

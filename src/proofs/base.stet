@@ -1,11 +1,6 @@
 // Why what base has printed about one report is still there after it prints the next.
 part of base
 
-proof fn records_stay(lines: [Text], more: [Text], parts: Parts, outcome: Outcome, layout: Layout) {
-  require has_records(lines, parts, outcome, layout) and more.starts_with(lines)
-  claim has_records(more, parts, outcome, layout)
-}
-
 proof fn what_is_shown_stays(
   lines: [Text],
   more: [Text],

@@ -38,7 +38,6 @@ pub proof fn runs_give_true_records(pieces: [Piece], records: [List<u8>], start:
   if start < end {
     (before, run, after) =
       (stream_of(pieces[..start]), stream_of(pieces[start..end]), stream_of(pieces[end..]))
-    prove pieces == pieces[..end] + pieces[end..]
     prove stream_of(pieces[..end]) == before + run
     earlier_records_come_first(before, run)
     later_records_come_last(before + run, after)

@@ -8,8 +8,6 @@ spec fn is_item_for(item: [u8], span: Span) -> Bool {
 proof fn span_reads_back(span: Span) {
   claim is_item_for(decimal(span.first) + "-" + decimal(span.last), span)
   claim if span.first == span.last { is_item_for(decimal(span.first), span) }
-
-  number_reads_back(span.first, 0)
 }
 
 proof fn one_span_is_asked_for(code: Code, item: [u8], span: Span) {

@@ -215,7 +215,6 @@ proof fn printed_lines_are_kept_whole(report: Report, lines: [[u8]], layout: Lay
 
   prove every index in 1..lines.size { is_kept_whole(lines[index]) } by {
     record = report.records[index - 1]
-    prove is_line_of(lines[index], record, layout)
     fields_end_well(record.values, layout.kinds[record.kind], 0)
   }
 }
