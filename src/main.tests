@@ -347,3 +347,83 @@ test "a record called NEED asks for nothing, though it's in base's output" with 
     expect next_packing("--log ours") == "as differences from {code_in(sent)}"
   })
 }
+
+// Base has acknowledged day1 as nuSVX, and day2 has gone as Kcuz1. Returns day2's messages.
+fn await_reply() -> Text {
+  _ = deliver(day1)
+  run_command("pack day2").stdout
+}
+
+const base_has_day1 = "traverse: base has report nuSVX of 2027-01-07\n"
+
+fn stray_on_line(number: Int) -> Text {
+  "line {number}: didn't follow a reply about report Kcuz1. "
+    + "If base meant it, paste it at the start of a line, with ACK, NEED or FULL in capitals\n"
+}
+
+test "a stray reply gets a warning, sends nothing and changes no baseline" with scenarios {
+  with_tool(() => {
+    _ = await_reply()
+    log = read_file("convoy.log")
+    pasted = each(
+      "ACK nuSVX\n18:02 NEED Kcuz1 2\n",
+      "ACK nuSVX NEED Kcuz1 2\n",
+      "ACK nuSVX\nBase: FULL Kcuz1\n",
+      "ACK nuSVX\nNeed Kcuz1 2\n",
+      "ACK nuSVX\nBase:\"FULL  Kcuz1\".\n",
+    )
+
+    expect run_command("reply", input: pasted) == CommandResult {
+      exit_code: 3,
+      stderr: "{base_has_day1}traverse: {stray_on_line(pasted.lines().size)}",
+    }
+
+    expect read_file("convoy.log") == log
+  })
+}
+
+test "a proper reply is followed beside a stray one, even one that repeats it" with scenarios {
+  with_tool(() => {
+    _ = await_reply()
+    stray = each("No ACK Kcuz1 until that comes", "> NEED Kcuz1 2")
+    expect run_command("reply", input: "NEED Kcuz1 2\n{stray}\n") == CommandResult {
+      exit_code: 3,
+      stdout: "2/2:Kcuz1nuSVX0jC0k0_km._Everyone_is_well.;a10pK\n",
+      stderr: "traverse: {stray_on_line(2)}",
+    }
+
+    day3 = """
+      report 2027-01-09
+      position time=18:00 lat=-73.0112 lon=129.8840 altitude=2990 km=811.0
+      fuel vehicle=T1 litres=795.5 hours=4231.0
+      """
+    expect run_command("pack", input: day3).stdout
+      == "1/1:GWGKynuSVX0jC0+!0F0uxTkWx1pHdy3!1J0sAzCfbAbT\n"
+  })
+}
+
+test "a record, other chat and a quoted message get no warning" with scenarios {
+  with_tool(() => {
+    sent = await_reply()
+    pasted = """
+      report 2027-01-08
+      remark note="We had ACK nuSVX twice"
+      # Incomplete: 1 of 2 messages arrived.
+      # Send this to the convoy:
+      NEED Kcuz1 2
+      We need fresh figures. Are the tanks FULL today?
+      > {sent.lines()[0]}
+      """
+    expect run_command("reply", input: pasted) == CommandResult { stdout: "{sent.lines()[1]}\n" }
+  })
+}
+
+test "a paste whose only reply is stray is refused, and that one is pointed out" with scenarios {
+  with_tool(() => {
+    _ = await_reply()
+    expect run_command("reply", input: "18:02 NEED Kcuz1 2\n") == CommandResult {
+      exit_code: 1,
+      stderr: "traverse: no line of the input begins with ACK, NEED or FULL\n{stray_on_line(1)}",
+    }
+  })
+}
