@@ -2,6 +2,7 @@
 import unicode
 import ./archive { Archive }
 import ./baseline { Baseline }
+import ./code { Code }
 import ./layout { Layout, Limit }
 import ./logbook { Logbook, Verdict }
 import ./message { Count }
@@ -9,7 +10,7 @@ import ./output { Output }
 import ./pack { Packed, pack }
 import ./parts { Parts, Span, covers }
 import ./problem { refuse }
-import ./reply { Reply, looks_like_reply }
+import ./reply { Reply, has_stray, looks_like_reply }
 import ./report { Report, is_record }
 
 // Packs a report, and keeps its messages in case base asks for them again.
@@ -142,6 +143,30 @@ spec fn is_heeded(reply: Reply?, log: Logbook) -> Bool {
       and not log.archive.is_before(latest.code, code))
 }
 
+spec fn holds_stray(line: Str, archive: Archive, layout: Layout) -> Bool {
+  not is_record(line, layout) and any code: Code {
+    archive.reports.has(code) and has_stray(unicode.words(line), code)
+  }
+}
+
+// Whether the line begins with a reply, which may be damaged.
+spec fn begins_with_reply(line: Str, layout: Layout) -> Bool {
+  reply_in(line) is not none
+    or (unicode.words(line) is ["ACK" | "NEED" | "FULL", ..] and not is_record(line, layout))
+}
+
+// Whether the line leaves the crew nothing to do but send what's printed.
+spec fn is_all_well(line: Str, archive: Archive, layout: Layout) -> Bool {
+  if holds_stray(line, archive, layout) { return false }
+  reply = reply_in(line) else return not begins_with_reply(line, layout)
+  parts = archive.reports.get(reply.code) else return false
+  match reply.request {
+    :ack => true
+    :need(spans) => can_send(parts, spans, layout.limit)
+    :full => false
+  }
+}
+
 // Acts on each reply that's pasted, and prints any messages that base asks for.
 pub fn hear(edit log: Logbook, layout: Layout, pasted: Str) -> Output {
   // No message that's sent again is over the limit.
@@ -177,6 +202,16 @@ pub fn hear(edit log: Logbook, layout: Layout, pasted: Str) -> Output {
       not log.archive.is_before(baseline, code)
     }
   }
+
+  // It asks for attention just when some line needs it, as one with a stray reply does.
+  claim if succeeds {
+    result.needs_attention
+      == any line in pasted.lines() { not is_all_well(line, log.archive, layout) }
+  }
+
+  // Only an ACK or a FULL that begins its line changes the baseline.
+  claim log.verdict == old log.verdict
+    or any line in pasted.lines() { reply_in(line) is some(Reply { request: :ack | :full, .. }) }
 
   claim identical(log.archive, old log.archive)
 

@@ -1,7 +1,7 @@
 import ./base
-import ./message { max_count }
+import ./message { Message, max_count }
 import ./problem { Problem }
-import ./samples { Line, generated_report, layout_text }
+import ./samples { Line, generated_report, layout_text, report_of, sample_layout }
 
 test "the records in base's output are never taken for replies" (lines: List<Line>) {
   names = each(("ACK", "NEED", "FULL"), ("NEED", "FULL", "ACK"), ("FULL", "ACK", "NEED"))
@@ -16,4 +16,128 @@ test "the records in base's output are never taken for replies" (lines: List<Lin
   expect hear(edit log, layout, records) fails Problem { .. }
   expected = hear(edit log, layout, replies)
   expect hear(edit log, layout, printed) == expected
+}
+
+// ## Stray replies
+
+// A log of two reports, with the code of each and then that of another convoy's.
+data Trip { log: Logbook, codes: List<Text>, messages: List<Text> }
+
+fn Trip.new() -> Trip {
+  var log = Logbook(:convoy), messages = List<Text>()
+  for day in 1..=2 {
+    report = report_of("fuel litres={day}")
+    messages.append(send(edit log, sample_layout(), report, max_count, false).lines)
+  }
+
+  Trip { log, codes: log.archive.reports.map((code, _) => "{code}") + ["0a+Z-"], messages }
+}
+
+const keywords: List<Text> = ["ACK", "NEED", "FULL"]
+const gaps: List<Text> = [" ", "  ", "\t", "\u{a0}", "\r", "\u{b} \u{3000}", "", "_"]
+
+type OneOfThree = Int where 0 <= it < 3
+type Gap = Int where 0 <= it < 8
+
+// Something like a reply. The bits of `small` say which of the keyword's letters are small.
+data Mention { keyword: OneOfThree, small: u8?, gap: Gap, code: OneOfThree }
+type Scrap = mention(Mention) | numbers | gap(Gap) | line_end | chat(Text) | message
+
+fn Trip.spell(self, scraps: [Scrap]) -> Text {
+  var text = ""
+  for scrap in scraps {
+    match scrap {
+      :mention(Mention { keyword, small, gap, code }) => {
+        for at, letter in keywords[keyword].bytes {
+          is_small = small is some(bits) and (bits >> at) % 2 == 1
+          text.push(if is_small { letter.lower_ascii() } else { letter })
+        }
+
+        text.add("{gaps[gap]}{@codes[code]}")
+      }
+      :numbers => text.add(" 1 ")
+      :gap(gap) => text.add(gaps[gap])
+      :line_end => text.add("\n")
+      :chat(chat) => text.add(chat)
+      :message => text.add(@messages[0])
+    }
+  }
+
+  text
+}
+
+// The codes of a line's stray replies. This goes by characters, where the program goes by words.
+fn Trip.strays(self, line: Str) -> List<Text> {
+  var found = List<Text>()
+  for at in 0..line.size {
+    keyword =
+      keywords.first_where(word => line.bytes[at..].upper_ascii().starts_with(word)) else continue
+    if line[at..].starts_with(keyword) and unicode.trim(line[..at]).is_empty() { continue }
+    (gap, rest) = unicode.split_prefix_where(line[at + keyword.size..], char => char.is_space())
+    if not gap.is_empty() {
+      found.extend(@codes[..2].filter(code => rest.starts_with(code)))
+    }
+  }
+
+  found
+}
+
+// Leaves out all but the reply that a line begins with. A damaged one stays damaged.
+fn first_reply(line: Str) -> Text {
+  words = unicode.words(line)
+  if Reply.parse(words) is some(reply) { return reply.lines(160)[0] }
+  if looks_like_reply(words) { "ACK" } else { "" }
+}
+
+test "each stray reply gets a warning and does nothing else, and other chat gets none" (
+  scraps: List<Scrap>,
+) {
+  trip = Trip()
+  pasted = "ACK {trip.codes[0]}{each(" ", "\n")}{trip.spell(scraps)}"
+  var log = copy trip.log, tidy_log = copy trip.log, warnings = List<Text>()
+  output = hear(edit log, sample_layout(), pasted)
+  tidy = hear(edit tidy_log, sample_layout(), pasted.lines().map(first_reply).join("\n"))
+  for index, line in pasted.lines() {
+    for code in trip.strays(line) {
+      warnings.push("line {index + 1}: didn't follow a reply about report {code}")
+    }
+  }
+
+  expect output.lines == tidy.lines and log.contents() == tidy_log.contents()
+  expect output.notes.filter(note => tidy.notes.has(note)) == tidy.notes
+  expect output.notes.filter(note => not tidy.notes.has(note)).map(note => "{note.cut('.').0}")
+    == warnings
+  expect output.needs_attention == (tidy.needs_attention or not warnings.is_empty())
+}
+
+test "base's output holds no stray reply, whatever its records say" (scraps: List<Scrap>) {
+  var trip = Trip(), station = Logbook(:base)
+  report = generated_report([
+    Line { priority: :urgent, content: :remark(trip.spell(scraps)) },
+    Line { priority: :routine, content: :remark("ack\u{a0}{trip.codes[0]}") },
+  ])
+
+  sent = send(edit trip.log, sample_layout(), report, max_count, false).lines
+  arrived = sent[..each(sent.size, max(sent.size - 1, 1))]
+  printed = base.receive(edit station, sample_layout(), arrived.join("\n"))
+  output = hear(edit trip.log, sample_layout(), (printed.lines + printed.notes).join("\n"))
+  expect not output.needs_attention
+}
+
+test "a request isn't stray if its code ends in a keyword and its numbers spell a code" {
+  var log = Logbook(:convoy), station = Logbook(:base)
+  report = report_of("remark note={"x".repeat(90)}")
+  layout = sample_layout(32)
+  packed = pack(report, layout, Baseline.of_layout(layout), max_count).messages
+  for name in ["10-12", "stack"] {
+    code = Code.parse(name) else panic("it's a code")
+    for message in packed { _ = log.archive.add(Message { ..message, code }) }
+  }
+
+  arrived = log.archive.reports.values()[1].messages().filter(sent => sent.part is not 10..=12)
+  printed = base.receive(edit station, layout, arrived.map(sent => sent.text()).join("\n")).lines
+  expect printed.has("NEED stack 10-12")
+  output = hear(edit log, layout, printed.join("\n"))
+  expect output.lines.size == 3 and not output.needs_attention
+  expect hear(edit log, layout, "ACK stack 10-12").needs_attention
 }

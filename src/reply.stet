@@ -59,6 +59,27 @@ pub proof fn replies_stand_out(line: [u8], code: Code) {
   if is_need(line, code) { list_is_one_word(line[11..]) }
 }
 
+spec fn is_keyword_in_any_case(letters: [u8]) -> Bool {
+  letters.equals_no_case_ascii("ACK")
+    or letters.equals_no_case_ascii("NEED")
+    or letters.equals_no_case_ascii("FULL")
+}
+
+// Whether the word at this position is the code or the numbers of a reply that begins its line.
+spec fn is_in_first_reply(words: [Str], at: Int) -> Bool {
+  (at == 1 and words is ["ACK" | "NEED" | "FULL", ..])
+    or (at == 2 and Reply.parse(words) is some(Reply { request: :need(_), .. }))
+}
+
+// Whether a line's words have a reply about this report that doesn't begin the line in capitals.
+pub spec fn has_stray(words: [Str], code: Code) -> Bool {
+  any at in 1..words.size {
+    (any start in 0..words[at - 1].size { is_keyword_in_any_case(words[at - 1].bytes[start..]) })
+      and words[at].bytes.starts_with(code.chars())
+      and not is_in_first_reply(words, at)
+  }
+}
+
 // ## Writing and reading
 
 // A long request is split into several that each stand alone.
