@@ -11,8 +11,9 @@
   make that rarer, but cost room in every message and change the format.
 - Should base ask for a report of which no message arrived intact? It can't name one, so it doesn't.
   It could point out a date that has no report, if there's meant to be one every day.
-- Should `reply` act on or warn of a reply in mid-line, as in `18:02 NEED Kcuz1 2`? It's taken for
-  chat, so it's skipped in silence if another line begins with a reply.
+- Should base's output be free of warnings even if the convoy has since changed its layout? An old
+  record such as `remark note="We had ACK nuSVX"` may no longer read as a record. It then can't be
+  told from a stray reply, so it gets the warning.
 - If a day's report is corrected and sent again, should base say which is the later? It prints each
   as it arrives, since messages don't say when they were packed.
 
@@ -24,6 +25,9 @@
 5. A lost, damaged or stray message never puts a wrong record in my report, and base asks for
    exactly the parts that it lacks.
 6. The convoy only sends differences from a report that base has acknowledged.
+7. If I paste a stray reply, `reply` never exits with 0.
+8. Nothing but a proper ACK from base makes a report the baseline.
+9. Base's own output, pasted whole, never gets a warning of a stray reply.
 
 ## Other rules that a user would notice
 - The limit is from 32 to a billion. Each message spends 24 characters on its heading and checksum,
@@ -51,7 +55,11 @@
 - After a change of layout, the next report goes in full.
 - The two ends' layouts may differ in limit and priorities, but nothing else. Base keeps messages
   of another layout, prints no record of them, and sends no reply.
-- A reply has to begin its line, and its case matters. Words after it are ignored.
+- A proper reply may be indented. Words after it are ignored, unless they hold a stray reply.
+- A reply that begins its line in capitals but can't be read, such as `ACK Kcuz1.`, is called
+  damaged and not stray.
+- A proper request's own code and numbers are never a stray reply, even in `NEED stack 10-12`.
+- A paste that's refused for having no proper reply still gets a warning for each stray one.
 - A record may be called ACK, NEED or FULL. `reply` skips a line that reads as such a record.
 - Parts aren't sent again if they're over a limit that has since been lowered.
 - With no ration, a report is refused if its messages' numbers would leave no room under the limit.

@@ -39,9 +39,16 @@ With a ration of one message, the routine remark is left out:
 | `NEED Kcuz1 2,4-6` | Send these parts again. |
 | `FULL Kcuz1` | Base can't read it, usually for lack of the earlier report. Pack it again with `--full`. |
 
+`reply` only follows a reply that begins its line, in capitals. Anywhere else, or in small letters,
+ACK, NEED or FULL followed by spaces and the code of a logged report is a *stray reply*, as in
+`18:02 NEED Kcuz1 2` or `Need Kcuz1 2`. It might be chat, such as `No ACK Kcuz1 yet`, so it gets a
+warning and isn't followed. If base meant it, paste it again at the start of a line, with its first
+word in capitals. A record never holds a stray reply, so base's whole output can be pasted. A paste
+in which no line begins with a reply is refused.
+
 The exit code is 0 if all is well, 1 if the input was refused, 2 for a wrong option or a file that
-can't be used, and 3 if something needs attention, such as a missing part, a damaged message or an
-urgent record that was left out.
+can't be used, and 3 if something needs attention, such as a missing part, a damaged message, a
+stray reply or an urgent record that was left out.
 
 ## Layouts and reports
 
@@ -80,6 +87,7 @@ Nothing is ever rounded. A value that isn't in its field's format, such as `litr
 | A report that fits is sent | If its shortened records fit in the ration, with room for each part number to be as long as the total, they're all sent, unless the log has another report with its code. With a ration, it's otherwise only refused if none of its most urgent records would fit alone. | Tested: that records come out short, and that no more messages are used than are needed. |
 | Loss and damage never make a wrong record | Given the same baseline, any of a report's messages give only records that were sent. Each record that base prints is from a report that it rebuilt. Base's NEED lines ask for every part that's missing from a pasted report that it can read, and for no part that has arrived. It only prints an ACK for a report that it has wholly rebuilt. It asks for attention unless each pasted report is whole, with no urgent record left out. | Tested: the CRC-30 checksums, that a damaged message gets a warning, base's "Incomplete" line, and that an incomplete report shows each record that wholly arrived, once and in order. |
 | The convoy sends just what base asks for | A reply reads back as it was written. `reply` prints only logged messages that a pasted request names, once each. It prints all that a request names, if they're all logged and within the limit. | Tested: that splitting a reply at any kind of space, as the convoy does, gives the same words as the proof's split at ASCII spaces. |
+| No reply is passed over in silence | A paste is refused just when no line begins with a reply, whole or damaged. Otherwise `reply` asks for attention just when there's a stray reply, a FULL, or a reply that it can't follow. Only an ACK or FULL that begins its line changes the baseline. | Tested: splitting a line into words, telling whether it's a record, each warning's line number and code, and that base's own output holds no stray reply. |
 | Differences follow an acknowledgement | The convoy only takes differences from the report that its log marks as acknowledged. Packing leaves that mark alone, and the only reply that sets it is an ACK that names the report. The mark is never left on a report that's older than one that an ACK or FULL in the paste names. No message or reply is printed before the log is saved. | Tested: that an acknowledged report is used at all, late replies in later runs, runs at the same time, crashes and power cuts. |
 
 The proofs cover one run of one end, for calls that return, so they don't rule out a panic. The log

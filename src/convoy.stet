@@ -10,7 +10,7 @@ import ./output { Output }
 import ./pack { Packed, pack }
 import ./parts { Parts, Span, covers }
 import ./problem { refuse }
-import ./reply { Reply, has_stray, looks_like_reply }
+import ./reply { Reply, has_stray, looks_like_reply, stray_codes }
 import ./report { Report, is_record }
 
 // Packs a report, and keeps its messages in case base asks for them again.
@@ -155,16 +155,19 @@ spec fn begins_with_reply(line: Str, layout: Layout) -> Bool {
     or (unicode.words(line) is ["ACK" | "NEED" | "FULL", ..] and not is_record(line, layout))
 }
 
-// Whether the line leaves the crew nothing to do but send what's printed.
-spec fn is_all_well(line: Str, archive: Archive, layout: Layout) -> Bool {
-  if holds_stray(line, archive, layout) { return false }
-  reply = reply_in(line) else return not begins_with_reply(line, layout)
+// Whether the reply leaves the crew nothing to do but send what's printed.
+spec fn is_all_well(reply: Reply, archive: Archive, limit: Limit) -> Bool {
   parts = archive.reports.get(reply.code) else return false
   match reply.request {
     :ack => true
-    :need(spans) => can_send(parts, spans, layout.limit)
+    :need(spans) => can_send(parts, spans, limit)
     :full => false
   }
+}
+
+spec fn begins_well(line: Str, archive: Archive, layout: Layout) -> Bool {
+  reply = reply_in(line) else return not begins_with_reply(line, layout)
+  is_all_well(reply, archive, layout.limit)
 }
 
 // Acts on each reply that's pasted, and prints any messages that base asks for.
@@ -203,10 +206,14 @@ pub fn hear(edit log: Logbook, layout: Layout, pasted: Str) -> Output {
     }
   }
 
+  // It's refused just when no line begins with a reply.
+  claim succeeds == any line in pasted.lines() { begins_with_reply(line, layout) }
+
   // It asks for attention just when some line needs it, as one with a stray reply does.
   claim if succeeds {
-    result.needs_attention
-      == any line in pasted.lines() { not is_all_well(line, log.archive, layout) }
+    result.needs_attention == any line in pasted.lines() {
+      holds_stray(line, log.archive, layout) or not begins_well(line, log.archive, layout)
+    }
   }
 
   // Only an ACK or a FULL that begins its line changes the baseline.
@@ -229,7 +236,13 @@ pub fn hear(edit log: Logbook, layout: Layout, pasted: Str) -> Output {
     }
 
     invariant every done in 0..index { is_heeded(reply_in(all[done]), log) }
-    invariant has_reply or every done in 0..index { reply_in(all[done]) is none }
+    invariant has_reply == any done in 0..index { begins_with_reply(all[done], layout) }
+    invariant output.needs_attention
+      == any done in 0..index { not begins_well(all[done], log.archive, layout) }
+    invariant log.verdict == old log.verdict or any done in 0..index {
+      reply_in(all[done]) is some(Reply { request: :ack | :full, .. })
+    }
+
     invariant if log.acknowledged() is some(code)
         and log.acknowledged() != (old log).acknowledged() {
       any done in 0..index { reply_in(all[done]) == Reply { code, request: :ack } }
@@ -253,7 +266,12 @@ pub fn hear(edit log: Logbook, layout: Layout, pasted: Str) -> Output {
     }
   }
 
-  if not has_reply { refuse("no line of the input begins with ACK, NEED or FULL") }
+  warn_of_strays(pasted, log.archive, layout, edit output)
+  if not has_reply {
+    warnings = output.notes.map(note => "\n{note}").join("")
+    refuse("no line of the input begins with ACK, NEED or FULL{warnings}")
+  }
+
   spec repeated = output.lines
   output.lines = Set.of(output.lines).keys()  // A request may have been pasted twice.
   prove every line in all {
@@ -263,6 +281,38 @@ pub fn hear(edit log: Logbook, layout: Layout, pasted: Str) -> Output {
   }
 
   output
+}
+
+// A stray reply is never followed, since it may be chat such as `No ACK Kcuz1 yet`.
+fn warn_of_strays(pasted: Str, archive: Archive, layout: Layout, edit output: Output) {
+  claim output.lines == old output.lines
+  claim output.needs_attention
+    == (old output.needs_attention
+      or any line in pasted.lines() { holds_stray(line, archive, layout) })
+
+  spec all = pasted.lines()
+  for index, line in pasted.lines() {
+    invariant output.needs_attention
+      == (old output.needs_attention
+        or any done in 0..index { holds_stray(all[done], archive, layout) })
+
+    spec had_warning = output.needs_attention
+    for warned, code in strays_in(line, archive, layout) {
+      invariant output.needs_attention == (had_warning or warned > 0)
+
+      output.warn(
+        "line {index + 1}: didn't follow a reply about report {code}. "
+          + "If base meant it, paste it at the start of a line, with ACK, NEED or FULL in capitals"
+      )
+    }
+  }
+}
+
+fn strays_in(line: Str, archive: Archive, layout: Layout) -> List<Code> {
+  claim result.is_empty() == not holds_stray(line, archive, layout)
+
+  codes = stray_codes(unicode.words(line)).filter(code => archive.reports.has(code))
+  if codes.is_empty() or is_record(line, layout) { [] } else { codes }
 }
 
 fn follow(edit log: Logbook, reply: Reply, limit: Limit, edit output: Output) {
@@ -282,6 +332,10 @@ fn follow(edit log: Logbook, reply: Reply, limit: Limit, edit output: Output) {
   claim every other: Reply? {
     if other == reply or is_heeded(other, old log) { is_heeded(other, log) }
   }
+
+  claim reply.request is :ack | :full or log.verdict == old log.verdict
+  claim output.needs_attention
+    == (old output.needs_attention or not is_all_well(reply, log.archive, limit))
 
   parts = log.archive.reports[reply.code]
   name = "report {reply.code} of {parts.heading.date}"
@@ -311,7 +365,7 @@ fn messages_again(parts: Parts, spans: [Span], limit: Limit) -> List<Text>? {
     every line in all { line.size <= limit }
   }
 
-  claim if can_send(parts, spans, limit) { result is not none }
+  claim (result is not none) == can_send(parts, spans, limit)
   claim if result is some(all) {
     has_all(all, parts, spans) and every line in all { is_among(line, parts, spans) }
   }
@@ -319,13 +373,17 @@ fn messages_again(parts: Parts, spans: [Span], limit: Limit) -> List<Text>? {
   var lines = List<Text>()
   for index, span in spans {
     invariant every line in lines { line.size <= limit and is_among(line, parts, spans) }
-    invariant has_all(lines, parts, spans[..index])
+    invariant has_all(lines, parts, spans[..index]) and can_send(parts, spans[..index], limit)
 
     for part in span.first..=span.last {
       invariant every line in lines { line.size <= limit and is_among(line, parts, spans) }
       invariant has_all(lines, parts, spans[..index])
       invariant every done in span.first..part {
         any line in lines { is_text_of(line, parts, done) }
+      }
+
+      invariant every done in span.first..part {
+        parts.message(done) is some(message) and message.size() <= limit
       }
 
       prove covers(spans, part)

@@ -264,7 +264,9 @@ test "a reply that can't be followed sends nothing" with scenarios {
   with_tool(() => {
     code = code_in(run_command("pack day2").stdout)
     expect run_command("reply", input: "we can't ACK {code}")
-      == refused(1, "no line of the input begins with ACK, NEED or FULL")
+      == CommandResult { exit_code: 1, stderr: "{no_reply}{stray_on_line(1, code)}" }
+    expect run_command("reply", input: "we can't ACK it")
+      == CommandResult { exit_code: 1, stderr: no_reply }
     expect run_command("reply", input: "ACK 00000")
       == refused(3, "line 1: ignored a reply that's damaged, or for another convoy")
     expect next_packing() == "in full"
@@ -354,10 +356,11 @@ fn await_reply() -> Text {
   run_command("pack day2").stdout
 }
 
+const no_reply = "traverse: no line of the input begins with ACK, NEED or FULL\n"
 const base_has_day1 = "traverse: base has report nuSVX of 2027-01-07\n"
 
-fn stray_on_line(number: Int) -> Text {
-  "line {number}: didn't follow a reply about report Kcuz1. "
+fn stray_on_line(number: Int, code: Str = "Kcuz1") -> Text {
+  "line {number}: didn't follow a reply about report {code}. "
     + "If base meant it, paste it at the start of a line, with ACK, NEED or FULL in capitals\n"
 }
 
@@ -421,9 +424,7 @@ test "a record, other chat and a quoted message get no warning" with scenarios {
 test "a paste whose only reply is stray is refused, and that one is pointed out" with scenarios {
   with_tool(() => {
     _ = await_reply()
-    expect run_command("reply", input: "18:02 NEED Kcuz1 2\n") == CommandResult {
-      exit_code: 1,
-      stderr: "traverse: no line of the input begins with ACK, NEED or FULL\n{stray_on_line(1)}",
-    }
+    expect run_command("reply", input: "18:02 NEED Kcuz1 2\n")
+      == CommandResult { exit_code: 1, stderr: "{no_reply}{stray_on_line(1)}" }
   })
 }

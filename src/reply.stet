@@ -2,7 +2,7 @@
 // part number only means asking again.
 part proofs/reply
 
-import ./code { Code }
+import ./code { Code, code_size }
 import ./layout { Limit }
 import ./message { Count, max_count, parse_count }
 import ./parts { Span, covers }
@@ -186,6 +186,30 @@ fn parse_spans(text: Str) -> List<Span>? {
   }
 
   spans
+}
+
+// The code of each reply among a line's words, but for one that begins the line in capitals.
+pub fn stray_codes(words: [Str]) -> List<Code> {
+  claim every code: Code { result.has(code) == has_stray(words, code) }
+
+  // The first reply's own words are passed over, or `NEED stack 10-12` would hold `ack 10-12`.
+  is_request = Reply.parse(words) is some(Reply { request: :need(_), .. })
+  first = if is_request { 3 } else if looks_like_reply(words) { 2 } else { 1 }
+  var codes = List<Code>()
+  for at in first..words.size {
+    if ends_with_keyword(words[at - 1])
+        and Code.parse(words[at].bytes.first_items(code_size)) is some(code) {
+      codes.push(code)
+    }
+  }
+
+  codes
+}
+
+fn ends_with_keyword(word: [u8]) -> Bool {
+  ["ACK", "NEED", "FULL"].any(
+    keyword => word.last_items(keyword.size).equals_no_case_ascii(keyword)
+  )
 }
 
 // Each line that base writes is read as the reply that it stands for.
