@@ -1,21 +1,9 @@
 # Notes
 
 ## Open questions
-- SPEC.md gives no format for records, layouts, messages or replies, and no character limit. All
-  of them are this program's own, and the limit is a line of the layout.
-- If an urgent record is too long for the ration, may routine ones use the room? It's taken that
-  they may not, since "routine records are left out before urgent ones".
-- Is a 30-bit code enough for "never applied to the wrong earlier report"? If reports in two convoy
-  logs share one (one pair in a billion), and one's ACK is pasted into the other's log, base can
-  print wrong values until the next report is complete, and then refuses it. Longer codes would
-  make that rarer, but cost room in every message and change the format.
-- Should base ask for a report of which no message arrived intact? It can't name one, so it doesn't.
-  It could point out a date that has no report, if there's meant to be one every day.
 - Should base's output be free of warnings even if the convoy has since changed its layout? An old
   record such as `remark note="We had ACK nuSVX"` may no longer read as a record. It then can't be
   told from a stray reply, so it gets the warning.
-- If a day's report is corrected and sent again, should base say which is the later? It prints each
-  as it arrives, since messages don't say when they were packed.
 
 ## Rules that must always hold
 1. A complete set of messages, pasted in any order, gives back every field just as I wrote it.
@@ -43,7 +31,8 @@
 - A message has to be pasted as one unbroken word. Other words around it are ignored, unless they
   have a message's numbers or heading, which makes them damaged messages.
 - Among records of one priority, earlier ones get the room first, and one that doesn't fit is passed
-  over for a shorter one. If no record can be sent, `pack` refuses, so no message is spent.
+  over for a shorter one. Less urgent records may not use the room that it leaves. If no record can
+  be sent, `pack` refuses, so no message is spent.
 - A rationed report is complete without what was left out, and base is told the highest priority
   that lost a record. If that's urgent, both ends exit with 3, and base still acknowledges it. Those
   records aren't queued: pack the report again to send them.

@@ -50,6 +50,16 @@ The exit code is 0 if all is well, 1 if the input was refused, 2 for a wrong opt
 can't be used, and 3 if something needs attention, such as a missing part, a damaged message, a
 stray reply or an urgent record that was left out.
 
+## No reply, and corrections
+
+Base doesn't ask for a report of which no message arrived intact, since it can't name one. If you
+get no reply, run the same `traverse pack` on the same report again, and send all that it prints.
+That's safe even if it was only the reply that was lost: base prints the report and replies again.
+
+If a report is corrected and sent again, base prints both reports for that date, and doesn't say
+which is the correction. The order in which they're printed is no guide, so say so in a record, such
+as a remark.
+
 ## Layouts and reports
 
 A layout gives the limit in characters, and each kind of record with its priority (`urgent`,

@@ -428,3 +428,25 @@ test "a paste whose only reply is stray is refused, and that one is pointed out"
       == CommandResult { exit_code: 1, stderr: "{no_reply}{stray_on_line(1)}" }
   })
 }
+
+test "a report that had no reply gets through when it's packed again" with scenarios {
+  with_tool(() => {
+    sent = run_command("pack day1").stdout
+    (did_arrive, has_moved_on) = (each(false, true), each(false, true))
+    pasted = if did_arrive { sent } else { sent.replace("noon", "moon") }
+    expect run_command("unpack", input: pasted).stdout.is_empty() == not did_arrive
+    if has_moved_on { _ = deliver(day2) }
+    _ = deliver(day1)
+  })
+}
+
+test "base prints both reports for one date, and marks neither as the correction" with scenarios {
+  with_tool(() => {
+    corrected = day1.replace("812.5", "821.5")
+    first = run_command("pack day1").stdout
+    second = run_command("pack", input: corrected).stdout
+    expect run_command("unpack", input: "{second}{first}") == CommandResult {
+      stdout: "{acknowledged(corrected, second).stdout}\n{acknowledged(day1, first).stdout}",
+    }
+  })
+}
