@@ -68,6 +68,13 @@ expect_within_limit differences
 expect_exit 0 unpack differences
 expect_report day2
 
+# Base's whole output gets no warning, but a stray reply at the end of it does.
+mv out received
+expect_exit 0 reply received
+sed 's/^/18:02 /' ack >> received
+expect_exit 3 reply received
+grep -q "^traverse: line 20004: didn't follow" err
+
 # With five messages, only urgent records go, and both ends warn that some were left out.
 expect_exit 3 pack day2 --max-messages 5
 mv out rationed
