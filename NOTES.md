@@ -1,9 +1,12 @@
 # Notes
 
 ## Open questions
-- Should base's output be free of warnings even if the convoy has since changed its layout? An old
-  record such as `remark note="We had ACK nuSVX"` may no longer read as a record. It then can't be
-  told from a stray reply, so it gets the warning.
+- Is a report still the same one after the layout's priorities change? It's taken to be, so that
+  repacking a file queues nothing twice. Its waiting records keep the priority they had, so `pack`
+  may call one urgent that `queue` lists as routine.
+- Should a correction take the place of the report that it corrects? It's another report, even if
+  only a priority was written differently, so the first one's records still wait and are still sent.
+  `--drop` can only give up both reports' records.
 
 ## Rules that must always hold
 1. A complete set of messages, pasted in any order, gives back every field just as I wrote it.
@@ -15,7 +18,12 @@
 6. The convoy only sends differences from a report that base has acknowledged.
 7. If I paste a stray reply, `reply` never exits with 0.
 8. Nothing but a proper ACK from base makes a report the baseline.
-9. Base's own output, pasted whole, never gets a warning of a stray reply.
+9. While the layouts agree, base's own output, pasted whole, never gets a warning of a stray reply.
+10. A record that a ration left out waits until base acknowledges messages that carried it, or I
+    drop it.
+11. A late record reaches base exactly as I wrote it, under its own report's date.
+12. When catching up, no record is sent while a more urgent one, late or not, is left out by the
+    ration.
 
 ## Other rules that a user would notice
 - The limit is from 32 to a billion. Each message spends 24 characters on its heading and checksum,
@@ -32,10 +40,20 @@
   have a message's numbers or heading, which makes them damaged messages.
 - Among records of one priority, earlier ones get the room first, and one that doesn't fit is passed
   over for a shorter one. Less urgent records may not use the room that it leaves. If no record can
-  be sent, `pack` refuses, so no message is spent.
+  be sent, `pack` refuses, so no message is spent and nothing is queued.
 - A rationed report is complete without what was left out, and base is told the highest priority
-  that lost a record. If that's urgent, both ends exit with 3, and base still acknowledges it. Those
-  records aren't queued: pack the report again to send them.
+  that lost a record. If that's urgent, both ends exit with 3, and base still acknowledges it.
+- A record that base has already acknowledged doesn't begin to wait when a ration leaves it out.
+- A report stays the same one when the layout's kinds or fields are added to, reordered or given
+  other formats. `queue` prints fields in today's order, or in the old one if it can't read them.
+- A report's place among those of its date comes from its first packing, with or without a ration.
+- `pack` counts the records that wait once it's done, including those that it has just sent. It does
+  so when it refuses too, unless it couldn't read the layout, the report or the log.
+- `pack` names each of the report's own records that it leaves out, but only the urgent late ones.
+- Catching up with a report that has no records is refused if there are late ones and none fits.
+- Base isn't told the priority of a late record that was left out, so that never makes it exit with 3.
+- Late records are differences from the baseline, but never become part of one.
+- A base that hasn't been updated can't read late records, and answers FULL.
 - `reply` has no ration. It prints the parts that were asked for, and lower numbers are more urgent.
 - Packing the same report in the same way from the same baseline gives the same messages.
 - Of the reports that have had an ACK or a FULL, the latest-packed decides the baseline. It is the
@@ -53,7 +71,7 @@
 - Parts aren't sent again if they're over a limit that has since been lowered.
 - With no ration, a report is refused if its messages' numbers would leave no room under the limit.
   A limit of 32 carries 19,998 packed characters, and one of 41 carries a billion.
-- A log with a damaged line is refused until that line is deleted. Logs only grow, and deleting one
-  costs no more than a report in full, and the earlier messages.
+- A log with a damaged line is refused until that line is deleted. Deleting a log costs a report in
+  full, the earlier messages and any waiting records.
 - Comments that are added to a log aren't kept.
 - Several convoys can share one base log, but a report doesn't say whose it is unless a field does.
