@@ -10,10 +10,11 @@ import ./output { Output }
 import ./pack { Packed, pack }
 import ./parts { Parts, Span, covers }
 import ./problem { refuse }
+import ./queue { Place, Queue, Waiting }
 import ./reply { Reply, has_stray, looks_like_reply, stray_codes }
 import ./report { Report, is_record }
 
-// Packs a report, and keeps its messages in case base asks for them again.
+// Packs a report, keeps its messages in case base asks for them again, and queues what's left out.
 pub fn send(
   edit log: Logbook,
   layout: Layout,
@@ -56,16 +57,26 @@ pub fn send(
 
   earlier = if in_full { none } else { acknowledged_baseline(log, layout) }
   baseline = earlier else Baseline.of_layout(layout)
-  packed = pack(report, layout, baseline, max_messages)
+  origin = log.queue.register(report, layout)
+  packed = pack(report, layout, baseline, max_messages) catch problem {
+    refuse_to_pack(problem.message, log.queue)
+  }
+
   for message in packed.messages {
     if log.archive.add(message) is :conflict {
-      refuse("by chance an earlier report has the same code, so change or reorder any record")
+      reason = "by chance an earlier report has the same code, so change or reorder any record"
+      refuse_to_pack(reason, log.queue)
     }
+  }
+
+  for item in packed.unsent {
+    log.queue.hold(Place { origin, position: item.position }, Waiting.of(item.record, layout))
   }
 
   var notes = report.warnings(layout)
   for record in packed.left_out { notes.push("left out: {record.line(layout)}") }
   notes.push(summary(packed, baseline))
+  if count_waiting(log.queue) is some(count) { notes.push(count) }
   Output {
     lines: packed.messages.map(message => message.text()),
     notes,
@@ -85,6 +96,26 @@ fn summary(packed: Packed, baseline: Baseline) -> Text {
   messages = packed.messages.size.with_noun("message", "messages")
   manner = if baseline.basis is :report(code) { "as differences from {code}" } else { "in full" }
   "report {packed.code} has {records} in {messages}, {manner}"
+}
+
+fn count_waiting(queue: Queue) -> Text? {
+  if queue.waiting.is_empty() { return none }
+  "{queue.waiting.size.with_noun("record is", "records are")} waiting"
+}
+
+fn refuse_to_pack(reason: Str, queue: Queue) -> never {
+  refuse(if count_waiting(queue) is some(count) { "{reason}\n{count}" } else { reason })
+}
+
+// ## The queue
+
+pub fn list_waiting(queue: Queue, layout: Layout) -> Output {
+  claim result.needs_attention == any _, record in queue.waiting { record.priority is :urgent }
+
+  Output {
+    lines: queue.lines(queue.places(), layout),
+    needs_attention: queue.waiting.any((_, record) => record.priority is :urgent),
+  }
 }
 
 // ## Replies

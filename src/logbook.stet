@@ -1,9 +1,10 @@
 // What one end remembers between runs. It's saved as the messages themselves, one to a line, so a
-// person can read it, and their checksums guard it too.
+// person can read it, and their checksums guard it too. The convoy's queue comes after them.
 import ./archive { Archive }
 import ./code { Code }
 import ./message { Message }
 import ./problem { each_line, refuse }
+import ./queue { Queue, is_queue_line }
 import ./reply { Reply }
 
 // The title keeps either end from using the other's log, or saving over some other file.
@@ -15,10 +16,12 @@ pub table End | title: Str {
 // Base's ACK or FULL for a report.
 pub data Verdict { code: Code, is_ack: Bool }
 
-// Only the convoy has a verdict. It's for the latest report that has had one.
-pub data Logbook { end: End, archive: Archive, verdict: Verdict? }
+// Only the convoy uses the queue, or has a verdict. That's for the latest report that has had one.
+pub data Logbook { end: End, archive: Archive, queue: Queue, verdict: Verdict? }
 
-pub fn Logbook.new(end: End) -> Logbook { Logbook { end, archive: Archive(), verdict: none } }
+pub fn Logbook.new(end: End) -> Logbook {
+  Logbook { end, archive: Archive(), queue: Queue(), verdict: none }
+}
 
 // The report that differences may be taken from.
 pub fn Logbook.acknowledged(self) -> Code? {
@@ -34,6 +37,14 @@ pub fn Logbook.parse(text: Str, end: End) -> Logbook {
   each_line(text, line => {
     if Reply.parse(line.words().list()) is some(reply) and reply.request is :ack | :full {
       log.verdict = Verdict { code: reply.code, is_ack: reply.request is :ack }
+      return
+    }
+
+    if is_queue_line(line) {
+      log.queue.read_log_line(line) catch _ {
+        refuse("it's damaged, so delete this line, and pack any report that it names again")
+      }
+
       return
     }
 
@@ -53,6 +64,7 @@ pub fn Logbook.contents(self) -> List<u8> {
     }
   }
 
+  for line in @queue.log_lines() { contents.extend("{line}\n") }
   if @verdict is some(Verdict { code, is_ack }) {
     contents.extend("{if is_ack { "ACK" } else { "FULL" }} {code}\n")
   }

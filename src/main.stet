@@ -25,6 +25,7 @@ type Command =
   | pack(report: cli.File?, PackOptions)  // on the convoy: print the messages for a report
   | unpack(messages: cli.File?)  // at base: print the report in pasted messages, and a reply
   | reply(replies: cli.File?)  // on the convoy: follow base's reply, and print any messages again
+  | queue  // on the convoy: print the records that rations left out, which are still waiting
 
 data PackOptions {
   max_messages: Count?,  // use at most N messages, and leave out the least urgent records
@@ -65,6 +66,9 @@ fn run(options: Options) -> u8 {
         convoy.hear(edit log, layout, pasted)
       })
     }
+    :queue => with_log(options.log?.path() else "convoy.log", :convoy, (edit log) => {
+      convoy.list_waiting(log.queue, layout)
+    })
     :unpack(file) => {
       pasted = read_input(file).utf8_lossy()
       with_log(options.log?.path() else "base.log", :base, (edit log) => {

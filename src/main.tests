@@ -20,6 +20,8 @@ fn set_limit(limit: Int) {
   write_file("layout.txt", example_layout.replace("160", "{limit}"))
 }
 
+fn convoy_log() -> Text { read_file("convoy.log") else panic("there's a log") }
+
 fn refused(exit_code: u8, reason: Str) -> CommandResult {
   CommandResult { exit_code, stderr: "traverse: {reason}\n" }
 }
@@ -28,8 +30,11 @@ test "packing a report twice gives the same messages, and logs them once" with s
   with_tool(() => {
     first = run_command("pack day1")
     expect first.exit_code == 0 and first.stdout.lines().size == 1
+    log = convoy_log()
     expect run_command("pack", input: day1) == first
-    expect read_file("convoy.log") == "{End.convoy.title}\n{first.stdout}"
+    expect convoy_log() == log
+    expect log.lines().filter(line => not line.starts_with("queue "))
+      == "{End.convoy.title}\n{first.stdout}".lines()
   })
 }
 
@@ -449,4 +454,110 @@ test "base prints both reports for one date, and marks neither as the correction
       stdout: "{acknowledged(corrected, second).stdout}\n{acknowledged(day1, first).stdout}",
     }
   })
+}
+
+// ## The queue
+
+const stuck = "urgent fault vehicle=T3 state=stopped note=\"Broke through a snow bridge and is "
+  + "resting on its blade. The driver is unhurt. We need both other tractors and the long cable to "
+  + "winch it out.\"\n"
+
+const flagged = "remark note=\"Flagged a crevasse\"\n"
+
+const day0 = "report 2027-01-06\n{flagged}"
+  + "position time=18:00 lat=-70.7012 lon=134.4410 altitude=2505 km=508.2\n"
+  + "{stuck}{flagged}fuel litres=unknown vehicle=T3\n"
+
+const day0_waiting = "report 2027-01-06\nroutine {flagged}{stuck}routine {flagged}"
+  + "important fuel vehicle=T3 litres=unknown\n"
+
+const tensioner = "fault vehicle=T2 state=watching "
+  + "note=\"Left track tensioner is weeping oil, topped up at noon\"\n"
+
+const drifting = "weather time=18:00 temp=-34.0 wind=18 sky=drifting\n"
+
+const sastrugi =
+  "remark note=\"Sastrugi up to a metre high for the last 20 km. Everyone is well.\"\n"
+
+const day2_waiting = "report 2027-01-08\nimportant {tensioner}routine {drifting}routine {sastrugi}"
+
+fn waiting() -> Text { run_command("queue").stdout }
+
+test "what a ration leaves out waits, with the oldest date first, and only once" with scenarios {
+  with_tool(() => {
+    expect run_command("queue") == CommandResult {}
+    expect not run_command("pack day1").stderr.contains("waiting")
+
+    later = run_command("pack day2 -n 1")
+    expect later.exit_code == 0 and later.stderr.ends_with("traverse: 3 records are waiting\n")
+    expect later.stdout
+      == "1/1:rsO9+6HJsl0jC0a!00pZ2ccZi1jtYm2jq5bWE!56372Alternator_failed,_need"
+        + "_a_spare;!143tqFnko2!245jbFZ+h2!34BZZZOKXLaA\n"
+    expect run_command("queue") == CommandResult { stdout: day2_waiting }
+
+    earlier = run_command("pack -n 1", input: day0)
+    expect earlier.exit_code == 3 and earlier.stderr.ends_with(" 7 records are waiting\n")
+    expect earlier.stdout == "1/1:N4Rpy6HJsl0jC00!10pZ2gyah1tvXo2ry4tz9bUMJu\n"
+
+    again = run_command("pack {each("", "-n 1")}", input: day0.replace("fuel ", "important fuel  "))
+    expect again.stderr.ends_with(" 7 records are waiting\n")
+    expect run_command("queue")
+      == CommandResult { exit_code: 3, stdout: day0_waiting + day2_waiting }
+  })
+}
+
+test "reports of one date wait apart, in the order in which they were first packed" with scenarios {
+  with_tool(() => {
+    _ = run_command("pack day2")
+    _ = run_command("pack -n 1", input: day2.replace("20 km", "30 km"))
+    _ = run_command("pack day2 -n 1")
+    expect waiting() == day2_waiting + day2_waiting.replace("20 km", "30 km")
+  })
+}
+
+test "a pack that's refused queues nothing, and still says what's waiting" with scenarios {
+  with_tool(() => {
+    _ = run_command("pack day2 -n 1")
+    expect run_command("pack -n 1", input: "report 2027-01-06\n{stuck}") == refused(
+      1,
+      "no urgent record fits in the ration, so nothing was packed\n3 records are waiting",
+    )
+    expect waiting() == day2_waiting
+  })
+}
+
+test "a record keeps its priority and its values through a change of layout" with scenarios {
+  with_tool(() => {
+    _ = run_command("pack day2 -n 1")
+    changed = example_layout
+      .replace("fault important", "fault routine")
+      .replace("temp      number 1\n  wind      number", "wind text\n  temp number 2")
+    write_file("layout.txt", changed)
+    reordered = day2_waiting.replace("temp=-34.0 wind=18", "wind=18 temp=-34.0")
+    expect waiting() == reordered
+    _ = run_command("pack day2 -n 1")
+    expect waiting() == reordered
+
+    write_file("layout.txt", "limit 160\nrecord remark urgent\nnote text")
+    expect run_command("queue") == CommandResult { stdout: day2_waiting }
+  })
+}
+
+test "a waiting record that's damaged in the log is never used" with scenarios {
+  with_tool(() => {
+    _ = run_command("pack day2 -n 1")
+    write_file("convoy.log", convoy_log().replace("wind=18", "wind=13"))
+    expect run_command("queue") == refused(
+      1,
+      "convoy.log: line 5: it's damaged, so delete this line, and pack any report that it names again",
+    )
+  })
+}
+
+test "two rationed packs at once both queue their records" with scenarios {
+  with_tool(() => check_concurrent("pack -n 1", "pack day2 -n 1", first_input: day0))
+}
+
+test "whatever fails, no rationed pack is logged without its waiting records" with scenarios {
+  with_tool(() => check_all_or_nothing("pack day2 -n 1"))
 }

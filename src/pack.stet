@@ -12,12 +12,14 @@ import ./ration { Choice, Item, is_by_priority, is_more_urgent }
 import ./report { Record, Report }
 
 // `items` are the records that are sent, as they're spelled and in the order in which they travel.
+// `unsent` are the others.
 pub data Packed {
   code: Code,
   messages: List<Message>,
   sent: List<Record>,
   left_out: List<Record>,
-  items: ProofOnly<List<Item>>,
+  items: List<Item>,
+  unsent: List<Item>,
 }
 
 pub spec fn Packed.pieces(self) -> List<Piece> { @messages.map(message => message.piece) }
@@ -145,7 +147,7 @@ pub fn pack(report: Report, layout: Layout, baseline: Baseline, max_messages: Co
   code = Baseline.of_report(layout, sent, heading, pieces).basis.code()
   messages = numbered(code, heading, pieces)
   prove every item in choice.sent { items.has(item) }
-  Packed { code, messages, sent, left_out, items: proof_only(choice.sent) }
+  Packed { code, messages, sent, left_out, items: choice.sent, unsent: choice.left_out }
 }
 
 proof fn no_record_is_lost(choice: Choice, items: [Item], records: [Record], sent: [Record]) {

@@ -106,7 +106,7 @@ fn parse_title(line: Str) -> time.Date {
   refuse("expected a first line such as 'report 2027-01-08'")
 }
 
-fn parse_record(line: Str, layout: Layout) -> Record {
+pub fn parse_record(line: Str, layout: Layout) -> Record {
   claim if succeeds { result.is_as_read(layout) }
   claim every record: Record {
     if is_line_of(line, record, layout) and record.is_as_read(layout) {

@@ -1,0 +1,89 @@
+// The records that rations have left out, which wait on the convoy until base has them.
+part queue_log
+
+import time
+import ./code { Code }
+import ./identity { Identity }
+import ./layout { Layout, Priority }
+import ./report { Record, Report, parse_record }
+
+// Names a report. `number` counts the reports of its date that were first packed before it.
+pub data Origin { date: time.Date, number: Size }
+
+// Names one record of a report, so that equal records are told apart.
+pub data Place { origin: Origin, position: Size }
+
+// The queue's order.
+pub fn Place.rank(self) -> (time.Date, Size, Size) { (@origin.date, @origin.number, @position) }
+
+// A record waits as text, so that it outlives a change of layout. `text` has no priority in front.
+pub data Waiting { priority: Priority, text: Text }
+
+pub fn Waiting.of(record: Record, layout: Layout) -> Waiting {
+  // It reads back exactly, with the priority that it had.
+  claim if record.is_as_read(layout) { result.record(layout) == record }
+
+  unmarked = Record { ..record, priority: layout.kinds[record.kind].priority }
+  Waiting { priority: record.priority, text: unmarked.line(layout) }
+}
+
+// Returns none if the layout can't read it.
+pub fn Waiting.record(self, layout: Layout) -> Record? {
+  claim if result is some(record) { record.priority == @priority and record.suits(layout) }
+
+  unmarked = parse_record(@text, layout) catch _ { return none }
+  Record { ..unmarked, priority: @priority }
+}
+
+pub fn Waiting.line(self, layout: Layout) -> Text {
+  current = if @record(layout) is some(record) { Waiting.of(record, layout) } else { self }
+  "{@priority.name} {current.text}"
+}
+
+pub type Queue {
+  // Every report that has been packed. It has no identity if that line of the log was deleted.
+  reports: Map<Origin, Identity?>,
+  pub readonly waiting: Map<Place, Waiting>,
+}
+
+pub fn Queue.new() -> Queue { Queue { reports: Map(), waiting: Map() } }
+
+// Finds the report among those packed before, or else adds it.
+pub fn Queue.register(edit self, report: Report, layout: Layout) -> Origin {
+  claim result.date == report.date
+
+  identity = Identity.of(report.records, layout)
+  var number: Size = 0
+  for origin, known in @reports {
+    if origin.date != report.date { continue }
+    if known is some(other) and other.matches(identity) { return origin }
+    number = max(number, origin.number + 1)
+  }
+
+  origin = Origin { date: report.date, number }
+  @reports[origin] = identity
+  origin
+}
+
+// Has a record wait, unless it does already.
+pub fn Queue.hold(edit self, place: Place, take record: Waiting) {
+  if not @waiting.has(place) { @waiting[place] = record }
+}
+
+// The places of the waiting records, in the queue's order.
+pub fn Queue.places(self) -> List<Place> {
+  claim every place: Place { result.has(place) == @waiting.has(place) }
+
+  @waiting.keys().sorted_by(place => place.rank())
+}
+
+// Lists some waiting records, each under its report's date.
+pub fn Queue.lines(self, places: [Place], layout: Layout) -> List<Text> {
+  var lines = List<Text>()
+  for group in places.chunks_by(place => place.origin) {
+    lines.push("report {group[0].origin.date}")
+    for place in group { lines.push(@waiting[place].line(layout)) }
+  }
+
+  lines
+}

@@ -1,0 +1,59 @@
+// The queue's lines in the convoy's log. Each stands alone, so that a damaged one can be deleted.
+//
+//     queue report DATE NUMBER DIGEST PRIORITIES checksum
+//     queue waiting DATE NUMBER POSITION PRIORITY RECORD checksum
+part of queue
+
+pub fn is_queue_line(line: Str) -> Bool { line.starts_with("queue ") }
+
+pub fn Queue.log_lines(self) -> List<Text> {
+  var lines = List<Text>()
+  for origin, known in @reports {
+    Identity { digest, priorities } = known else continue
+    lines.push(sealed("queue report {origin.words()} {digest} {priorities}"))
+  }
+
+  for Place { origin, position }, Waiting { priority, text } in @waiting {
+    lines.push(sealed("queue waiting {origin.words()} {position} {priority.name} {text}"))
+  }
+
+  lines
+}
+
+fn Origin.words(self) -> Text { "{@date} {@number}" }
+
+fn sealed(body: Str) -> Text { "{body} {Code.of_contents(body)}" }
+
+// The line isn't one that `log_lines` writes.
+pub data Damaged {}
+
+pub fn Queue.read_log_line(edit self, line: Str) {
+  body = line.cut_last(' ').0
+  if sealed(body) != line { fail Damaged {} }
+  words = body.split(' ').list()
+  match words[1..] {
+    ["report", date, number, digest, priorities] => {
+      origin = @read_origin(date, number)
+      @reports[origin] = Identity { digest, priorities }
+    }
+    ["waiting", date, number, position, priority, _, ..] => {
+      place = Place { origin: @read_origin(date, number), position: read_size(position) }
+      @waiting[place] = Waiting {
+        priority: Priority.from_name(priority) else fail Damaged {},
+        text: words[6..].join(" "),
+      }
+    }
+    else => fail Damaged {}
+  }
+}
+
+// A number that any line uses is never given to another report.
+fn Queue.read_origin(edit self, date: Str, number: Str) -> Origin {
+  origin = Origin { date: time.Date.parse(date) else fail Damaged {}, number: read_size(number) }
+  _ = @reports.get_or_insert(origin, none)
+  origin
+}
+
+fn read_size(digits: Str) -> Size {
+  Size.of(digits.parse_digits(10) else fail Damaged {}) else fail Damaged {}
+}
