@@ -69,6 +69,10 @@ pub fn send(
     }
   }
 
+  for item in packed.items {
+    log.queue.carry(packed.code, Place { origin, position: item.position })
+  }
+
   for item in packed.unsent {
     log.queue.hold(Place { origin, position: item.position }, Waiting.of(item.record, layout))
   }
@@ -376,6 +380,7 @@ fn follow(edit log: Logbook, reply: Reply, limit: Limit, edit output: Output) {
   match reply.request {
     :ack => {
       if not is_stale { log.verdict = Verdict { code: reply.code, is_ack: true } }
+      log.queue.acknowledge(reply.code)
       output.notes.push("base has {name}")
     }
     :full => {

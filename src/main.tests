@@ -561,3 +561,60 @@ test "two rationed packs at once both queue their records" with scenarios {
 test "whatever fails, no rationed pack is logged without its waiting records" with scenarios {
   with_tool(() => check_all_or_nothing("pack day2 -n 1"))
 }
+
+fn acknowledge(messages: Str) {
+  expect run_command("reply", input: "ACK {code_in(messages)}").exit_code == 0
+}
+
+test "a record waits until there's a proper ACK of messages that carried it" with scenarios {
+  with_tool(() => {
+    rationed = run_command("pack day2 -n 1").stdout
+    whole = run_command("pack day2").stdout
+    code = code_in(whole)
+    _ = run_command("reply", input: "NEED {code} 1-2\nFULL {code}\nNo ACK {code}\nACK {code}.")
+    acknowledge(rationed)
+    acknowledge(run_command("pack", input: "{day2}{flagged}").stdout)
+    acknowledge(run_command("pack", input: day2.replace("01-08", "01-09")).stdout)
+    expect waiting() == day2_waiting
+
+    // It counts however late it comes, and whatever the layout is by then.
+    write_file("layout.txt", each(example_layout, "limit 160\nrecord camp routine"))
+    acknowledge(whole)
+    expect run_command("queue") == CommandResult {}
+  })
+}
+
+test "a record that base has acknowledged never waits again" with scenarios {
+  with_tool(() => {
+    if each(false, true) { _ = run_command("pack day2 -n 1") }
+    sent = deliver(day2)
+    _ = run_command("reply", input: "FULL {code_in(sent)}")
+    again = run_command("pack day2 -n 1")
+    expect again.stderr.contains("left out: {sastrugi}") and not again.stderr.contains("waiting")
+    expect waiting() == ""
+  })
+}
+
+test "messages that two reports share are acknowledged for both" with scenarios {
+  with_tool(() => {
+    corrected = day2.replace("20 km", "30 km")
+    sent = run_command("pack day2 -n 1").stdout
+    expect run_command("pack -n 1", input: corrected).stdout == sent
+    set_limit(90)
+    for report in [day2, corrected[..]] { _ = run_command("pack -n 1", input: report) }
+    expect waiting().count("fuel") == 6
+    acknowledge(sent)
+    expect waiting() == day2_waiting + day2_waiting.replace("20 km", "30 km")
+  })
+}
+
+test "whichever of the queue's lines is deleted, no report is taken for another" with scenarios {
+  with_tool(() => {
+    _ = deliver(day2.replace("20 km", "30 km"))
+    start = "queue {each("report", "carried", "acknowledged")}"
+    kept = convoy_log().lines().filter(line => not line.starts_with(start)).join("\n")
+    write_file("convoy.log", kept)
+    _ = run_command("pack day2 -n 1 --full")
+    expect waiting() == day2_waiting
+  })
+}

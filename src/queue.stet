@@ -44,9 +44,24 @@ pub type Queue {
   // Every report that has been packed. It has no identity if that line of the log was deleted.
   reports: Map<Origin, Identity?>,
   pub readonly waiting: Map<Place, Waiting>,
+
+  // The positions of a report's records that went in the messages with a code.
+  pub readonly carried: Map<(Code, Origin), Set<Size>>,
+  pub readonly acknowledged: Set<Code>,
 }
 
-pub fn Queue.new() -> Queue { Queue { reports: Map(), waiting: Map() } }
+pub fn Queue.new() -> Queue {
+  Queue { reports: Map(), waiting: Map(), carried: Map(), acknowledged: Set() }
+}
+
+pub fn Queue.carries(self, code: Code, place: Place) -> Bool {
+  @carried.get((code, place.origin)) is some(positions) and positions.has(place.position)
+}
+
+// Whether base has acknowledged any messages that carried the record.
+pub fn Queue.is_delivered(self, place: Place) -> Bool {
+  @acknowledged.any(code => @carries(code, place))
+}
 
 // Finds the report among those packed before, or else adds it.
 pub fn Queue.register(edit self, report: Report, layout: Layout) -> Origin {
@@ -65,9 +80,19 @@ pub fn Queue.register(edit self, report: Report, layout: Layout) -> Origin {
   origin
 }
 
-// Has a record wait, unless it does already.
+pub fn Queue.carry(edit self, code: Code, place: Place) {
+  @carried.get_or_insert((code, place.origin), Set()).add(place.position)
+}
+
+// Has a record wait, unless it does already or base has it.
 pub fn Queue.hold(edit self, place: Place, take record: Waiting) {
-  if not @waiting.has(place) { @waiting[place] = record }
+  if not @waiting.has(place) and not @is_delivered(place) { @waiting[place] = record }
+}
+
+pub fn Queue.acknowledge(edit self, code: Code) {
+  @acknowledged.add(code)
+  delivered = Set.of(@waiting.keys().filter(place => @carries(code, place)))
+  @waiting.retain((place, _) => not delivered.has(place))
 }
 
 // The places of the waiting records, in the queue's order.

@@ -2,6 +2,8 @@
 //
 //     queue report DATE NUMBER DIGEST PRIORITIES checksum
 //     queue waiting DATE NUMBER POSITION PRIORITY RECORD checksum
+//     queue carried DATE NUMBER CODE POSITIONS checksum
+//     queue acknowledged CODE checksum
 part of queue
 
 pub fn is_queue_line(line: Str) -> Bool { line.starts_with("queue ") }
@@ -17,6 +19,12 @@ pub fn Queue.log_lines(self) -> List<Text> {
     lines.push(sealed("queue waiting {origin.words()} {position} {priority.name} {text}"))
   }
 
+  for (code, origin), positions in @carried {
+    numbers = positions.map(position => "{position}").join(",")
+    lines.push(sealed("queue carried {origin.words()} {code} {numbers}"))
+  }
+
+  for code in @acknowledged { lines.push(sealed("queue acknowledged {code}")) }
   lines
 }
 
@@ -43,6 +51,13 @@ pub fn Queue.read_log_line(edit self, line: Str) {
         text: words[6..].join(" "),
       }
     }
+    ["carried", date, number, name, positions] => {
+      (origin, code) = (@read_origin(date, number), read_code(name))
+      for position in positions.split(',') {
+        @carry(code, Place { origin, position: read_size(position) })
+      }
+    }
+    ["acknowledged", name] => @acknowledged.add(read_code(name))
     else => fail Damaged {}
   }
 }
@@ -53,6 +68,8 @@ fn Queue.read_origin(edit self, date: Str, number: Str) -> Origin {
   _ = @reports.get_or_insert(origin, none)
   origin
 }
+
+fn read_code(name: Str) -> Code { Code.parse(name) else fail Damaged {} }
 
 fn read_size(digits: Str) -> Size {
   Size.of(digits.parse_digits(10) else fail Damaged {}) else fail Damaged {}
