@@ -1,4 +1,5 @@
 // The convoy's end of the link.
+import time
 import unicode
 import ./archive { Archive }
 import ./baseline { Baseline }
@@ -120,6 +121,15 @@ pub fn list_waiting(queue: Queue, layout: Layout) -> Output {
     lines: queue.lines(queue.places(), layout),
     needs_attention: queue.waiting.any((_, record) => record.priority is :urgent),
   }
+}
+
+// Gives up a date's waiting records, and prints them.
+pub fn drop_waiting(edit queue: Queue, layout: Layout, date: time.Date) -> Output {
+  dropped = queue.places().filter(place => place.origin.date == date)
+  if dropped.is_empty() { refuse("no record of {date} is waiting") }
+  output = Output { lines: queue.lines(dropped, layout) }
+  queue.drop_date(date)
+  output
 }
 
 // ## Replies

@@ -1,6 +1,7 @@
 // The command line. This is the only module that reads or writes anything.
 import cli
 import io
+import time
 import ./base
 import ./convoy
 import ./layout { Layout }
@@ -25,15 +26,20 @@ type Command =
   | pack(report: cli.File?, PackOptions)  // on the convoy: print the messages for a report
   | unpack(messages: cli.File?)  // at base: print the report in pasted messages, and a reply
   | reply(replies: cli.File?)  // on the convoy: follow base's reply, and print any messages again
-  | queue  // on the convoy: print the records that rations left out, which are still waiting
+  | queue(QueueOptions)  // on the convoy: print the records that are waiting to be sent
 
 data PackOptions {
   max_messages: Count?,  // use at most N messages, and leave out the least urgent records
   full: Bool,            // use no differences from an earlier report
 }
 
+data QueueOptions {
+  drop: time.Date?,  // give up the waiting records of this date
+}
+
 Options is cli.Cli { command as "COMMAND" }
 PackOptions is cli.Cli { max_messages as "-n --max-messages N" }
+QueueOptions is cli.Cli { drop as "--drop DATE" }
 
 fn main() -> u8 {
   options = cli.read<Options>("traverse") catch e { return cli.report(e) }
@@ -66,8 +72,9 @@ fn run(options: Options) -> u8 {
         convoy.hear(edit log, layout, pasted)
       })
     }
-    :queue => with_log(options.log?.path() else "convoy.log", :convoy, (edit log) => {
-      convoy.list_waiting(log.queue, layout)
+    :queue(how) => with_log(options.log?.path() else "convoy.log", :convoy, (edit log) => {
+      date = how.drop else return convoy.list_waiting(log.queue, layout)
+      convoy.drop_waiting(edit log.queue, layout, date)
     })
     :unpack(file) => {
       pasted = read_input(file).utf8_lossy()

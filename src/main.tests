@@ -618,3 +618,21 @@ test "whichever of the queue's lines is deleted, no report is taken for another"
     expect waiting() == day2_waiting
   })
 }
+
+test "dropping gives up one date's records, and repacking queues them again" with scenarios {
+  with_tool(() => {
+    _ = run_command("pack day2 -n 1")
+    _ = run_command("pack -n 1", input: day0)
+    expect run_command("queue --drop 2027-01-06") == CommandResult { stdout: day0_waiting }
+    expect run_command("queue --drop 2027-01-06")
+      == refused(1, "no record of 2027-01-06 is waiting")
+    expect run_command("queue --drop 2027-02-30").exit_code == 2
+    expect run_command("queue") == CommandResult { stdout: day2_waiting }
+
+    _ = run_command("pack -n 1", input: day0)
+    _ = run_command("pack -n 1", input: day2.replace("20 km", "30 km"))
+    expect run_command("queue --drop 2027-01-08")
+      == CommandResult { stdout: day2_waiting + day2_waiting.replace("20 km", "30 km") }
+    expect waiting() == day0_waiting
+  })
+}

@@ -95,6 +95,10 @@ pub fn Queue.acknowledge(edit self, code: Code) {
   @waiting.retain((place, _) => not delivered.has(place))
 }
 
+pub fn Queue.drop_date(edit self, date: time.Date) {
+  @waiting.retain((place, _) => place.origin.date != date)
+}
+
 // The places of the waiting records, in the queue's order.
 pub fn Queue.places(self) -> List<Place> {
   claim every place: Place { result.has(place) == @waiting.has(place) }
