@@ -7,6 +7,7 @@ import ./code { Code }
 import ./layout { Layout, Limit }
 import ./logbook { Logbook, Verdict }
 import ./message { Count }
+import ./old_log
 import ./output { Output }
 import ./pack { Packed, pack }
 import ./parts { Parts, Span, covers }
@@ -68,6 +69,10 @@ pub fn send(
       reason = "by chance an earlier report has the same code, so change or reorder any record"
       refuse_to_pack(reason, log.queue)
     }
+  }
+
+  for (code, position) in old_log.carried_before(report, log.archive, log.queue, layout) {
+    log.queue.carry(code, Place { origin, position })
   }
 
   for item in packed.items {

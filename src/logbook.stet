@@ -3,6 +3,7 @@
 import ./archive { Archive }
 import ./code { Code }
 import ./message { Message }
+import ./old_log
 import ./problem { each_line, refuse }
 import ./queue { Queue, is_queue_line }
 import ./reply { Reply }
@@ -51,6 +52,10 @@ pub fn Logbook.parse(text: Str, end: End) -> Logbook {
     is_kept = Message.parse(line) is some(message) and log.archive.add(message) is not :conflict
     if not is_kept { refuse("it's damaged, and it's safe to delete this line") }
   })
+
+  if end is :convoy and log.queue.acknowledged.is_empty() {
+    for code in old_log.acknowledged_codes(log) { log.queue.acknowledge(code) }
+  }
 
   log
 }

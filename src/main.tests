@@ -636,3 +636,39 @@ test "dropping gives up one date's records, and repacking queues them again" wit
     expect waiting() == day0_waiting
   })
 }
+
+// Leaves the log as it would have been written before there was a queue.
+fn make_log_old() {
+  lines = convoy_log().lines().filter(line => not line.starts_with("queue ")).join("\n")
+  write_file("convoy.log", "{lines}\n")
+}
+
+test "an old log opens with nothing waiting, and an ACK of its messages counts" with scenarios {
+  with_tool(() => {
+    (rationed, whole) = (run_command("pack day2 -n 1").stdout, run_command("pack day2").stdout)
+    others = [day2.replace(sastrugi, ""), day2.replace("801.0", "810.0"), "{day2}{flagged}"].map(
+      report => run_command("pack", input: report).stdout
+    )
+    make_log_old()
+    expect run_command("queue") == CommandResult {}
+
+    set_limit(90)
+    _ = run_command("pack day2 -n 1")
+    for other in others { acknowledge(other) }
+    expect waiting().count("fuel") == 3
+    acknowledge(rationed)
+    expect waiting() == day2_waiting
+    acknowledge(whole)
+    expect waiting() == ""
+  })
+}
+
+test "a record that an old log shows to be acknowledged doesn't wait" with scenarios {
+  with_tool(() => {
+    _ = deliver(day2)
+    if each(false, true) { _ = deliver(day1) }
+    make_log_old()
+    expect run_command("pack day2 -n 1 --full").stderr.contains("left out: {sastrugi}")
+    expect waiting() == ""
+  })
+}

@@ -1,0 +1,59 @@
+// A log from before the queue doesn't say which records its messages carried, or list the ones that
+// base acknowledged. This works that out, so that an ACK of those messages counts like any other.
+import ./layout { Layout }
+import ./logbook { Logbook }
+import ./archive { Archive }
+import ./code { Code }
+import ./parts { Parts }
+import ./pieces { whole_records }
+import ./queue { Queue }
+import ./report { Report }
+import ./unpack { Outcome }
+import ./wire { Reader }
+
+// Any report that differences were taken from had been acknowledged.
+pub fn acknowledged_codes(log: Logbook) -> List<Code> {
+  var codes = List<Code>()
+  for _, parts in log.archive.reports {
+    if parts.heading.basis is :report(code) { codes.push(code) }
+  }
+
+  if log.acknowledged() is some(code) { codes.push(code) }
+  codes
+}
+
+// The code and position of each of the report's records in messages that the queue doesn't know.
+pub fn carried_before(
+  report: Report,
+  archive: Archive,
+  queue: Queue,
+  layout: Layout,
+) -> List<(Code, Size)> {
+  known = Set.of(queue.carried.map(((code, _), _) => code))
+  unknown = archive.reports.filter(
+    (code, parts) => parts.heading.date == report.date and not known.has(code)
+  )
+  if unknown.is_empty() { return [] }
+
+  outcomes = archive.rebuild(layout)
+  var carried = List<(Code, Size)>()
+  for code, parts in unknown {
+    for position in positions_in(report, parts, outcomes[code]) { carried.push((code, position)) }
+  }
+
+  carried
+}
+
+// Returns no positions unless the messages could have been packed from this report.
+fn positions_in(report: Report, parts: Parts, outcome: Outcome) -> List<Size> {
+  :whole(records, _) = outcome else return []
+  positions = whole_records(parts.runs()[0]).filter_map(chars => position_of(chars)).sorted()
+  is_match = positions.filter_map(position => copy report.records.get(position)) == records
+    and (records.size == report.records.size) == (parts.heading.left_out is none)
+  if is_match { positions } else { [] }
+}
+
+fn position_of(spelling: [u8]) -> Size? {
+  var input = Reader { rest: spelling }
+  Size.of(input.number() catch _ { return none })
+}
