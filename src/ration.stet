@@ -2,10 +2,11 @@
 import ./difference { Entry }
 import ./layout { Priority }
 import ./pieces
+import ./queue { Origin }
 import ./report { Record }
 
-// A spelled record that's waiting to be sent.
-pub data Item { position: Size, record: Record, chars: List<u8> }
+// A spelled record that's ready to be sent. Only a late one has an origin.
+pub data Item { origin: Origin? = none, position: Size, record: Record, chars: List<u8> }
 
 pub fn Item.entry(self) -> Entry { Entry { position: @position, record: @record } }
 

@@ -8,6 +8,10 @@
 pub const record_mark: u8 = '!'
 const text_end: u8 = ';'
 
+// One of these begins a late record. Neither is a digit, as the start of any other record is.
+pub const all_mark: u8 = ')'
+pub const more_mark: u8 = '('
+
 // The characters aren't anything that a writer produces.
 pub data Malformed {}
 

@@ -1,0 +1,103 @@
+// A late record travels in another report's messages. It's spelled like that report's own records,
+// after a label that says whose it is:
+//
+//     mark days number    (without the spaces)
+//
+// `days` counts back from the messages' date, and `number` tells apart the reports of one date.
+// Each record has the whole label, so it can be read whichever other messages are lost.
+import time
+import ./difference { spells }
+import ./queue { Origin, Place }
+import ./ration { Item }
+import ./report { Record, Report }
+import ./wire { Malformed, Reader, all_mark, more_mark, number_chars, put_number }
+
+fn days_back(origin: Origin, today: time.Date) -> Int {
+  wire.zigzag(today.day_number() - origin.date.day_number())
+}
+
+spec fn origin_chars(origin: Origin, today: time.Date) -> List<u8> {
+  claim not result.has(wire.record_mark)
+
+  number_chars(days_back(origin, today)) + number_chars(origin.number)
+}
+
+// Whether the item's characters spell it, in messages that are dated `today`.
+pub spec fn is_spelled(item: Item, today: time.Date, models: [Record]) -> Bool {
+  opaque
+
+  claim if result { not item.chars.has(wire.record_mark) }
+
+  origin = item.origin else return spells(item.chars, item.entry(), models)
+  label = origin_chars(origin, today)
+  (item.chars.first() == all_mark or item.chars.first() == more_mark)
+    and item.chars[1..].starts_with(label)
+    and spells(item.chars[1..][label.size..], item.entry(), models)
+}
+
+pub fn labeled(spelling: [u8], origin: Origin, today: time.Date) -> List<u8> {
+  claim result == [more_mark] + origin_chars(origin, today) + spelling
+
+  var chars: List<u8> = [more_mark]
+  put_number(edit chars, days_back(origin, today))
+  put_number(edit chars, origin.number)
+  chars.extend(spelling)
+  chars
+}
+
+// Whether a late record's mark says that the messages carry all of its report's waiting records.
+pub fn says_all(item: Item) -> Bool { item.chars.first() == all_mark }
+
+// Reads a record, whether it's late or not.
+pub fn decode(chars: [u8], today: time.Date, models: [Record]) -> Item {
+  claim every item: Item {
+    if is_spelled(item, today, models) and item.chars == chars { succeeds and result == item }
+  }
+
+  var input = Reader { rest: chars }, origin: Origin? = none
+  if chars.first() == all_mark or chars.first() == more_mark {
+    input.rest = chars[1..]
+    origin = read_origin(edit input, today)
+  }
+
+  entry = difference.decode(input.rest, models)
+  position = Size.of(entry.position) else fail Malformed {}
+  Item { origin, position, record: entry.record, chars }
+}
+
+fn read_origin(edit input: Reader, today: time.Date) -> Origin {
+  claim every origin: Origin {
+    if (old input.rest).starts_with(origin_chars(origin, today)) {
+      succeeds and result == origin and old input.rest == origin_chars(origin, today) + input.rest
+    }
+  }
+
+  days = wire.unzigzag(input.number())
+  day = time.DayNumber.of(today.day_number() - days) else fail Malformed {}
+  number = Size.of(input.number()) else fail Malformed {}
+  Origin { date: time.Date.from_day_number(day), number }
+}
+
+// The late records of one report.
+pub data LateReport { origin: Origin, records: List<Record>, is_all: Bool }
+
+pub fn LateReport.report(self) -> Report { Report { date: @origin.date, records: @records } }
+
+// Gathers the late records among the items, in the queue's order.
+pub fn late_reports(items: [Item]) -> List<LateReport> {
+  var reports = List<LateReport>()
+  for item in items.filter(item => item.origin is not none).sorted_by(queue_rank) {
+    origin = item.origin else panic("it's late")
+    if edit reports.last() is some(last) and last.origin == origin {
+      last.records.push(item.record)
+    } else {
+      reports.push(LateReport { origin, records: [item.record], is_all: says_all(item) })
+    }
+  }
+
+  reports
+}
+
+fn queue_rank(item: Item) -> (time.Date, Size, Size) {
+  Place { origin: item.origin else panic("it's late"), position: item.position }.rank()
+}
