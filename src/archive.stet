@@ -51,7 +51,7 @@ pub spec fn is_rebuilt(
   match parts.heading.basis {
     :layout(_) => outcome == unpack(parts, layout, Baseline.of_layout(layout))
     :report(earlier) => match outcomes.get(earlier) {
-      some(:whole(_, baseline)) => outcome == unpack(parts, layout, baseline)
+      some(:whole(_, _, baseline)) => outcome == unpack(parts, layout, baseline)
       some(:other_layout) => outcome is :other_layout
       else => outcome is :no_baseline
     }
@@ -157,13 +157,13 @@ spec fn is_listed(dependents: Map<Code, List<Code>>, earlier: Code, code: Code) 
 }
 
 spec fn is_of_report(outcome: Outcome, code: Code) -> Bool {
-  if outcome is :whole(_, baseline) { baseline.basis == :report(code) } else { true }
+  if outcome is :whole(_, _, baseline) { baseline.basis == :report(code) } else { true }
 }
 
 fn unpack_after(earlier: Outcome, parts: Parts, layout: Layout) -> Outcome {
   match earlier {
-    :whole(_, baseline) => unpack(parts, layout, baseline)
+    :whole(_, _, baseline) => unpack(parts, layout, baseline)
     :other_layout => :other_layout
-    :partial(_) | :no_baseline | :inconsistent => :no_baseline
+    :partial(_, _) | :no_baseline | :inconsistent => :no_baseline
   }
 }

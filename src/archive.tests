@@ -16,7 +16,7 @@ fn chain() -> List<Packed> {
     packed = pack(report_of(day), layout, baseline, max_count)
     for message in packed.messages { _ = archive.add(message) }
     outcomes = archive.rebuild(layout)
-    :whole(_, next) = outcomes[packed.code] else panic("every part is there")
+    :whole(_, _, next) = outcomes[packed.code] else panic("every part is there")
     baseline = next
     all.push(packed)
   }
@@ -33,7 +33,7 @@ fn rebuilt(messages: [Message], layout: Layout) -> Map<Code, Outcome> {
 test "a chain of differences is rebuilt though it arrives backward" {
   outcomes = rebuilt(chain().flat_map(day => day.messages).reversed(), sample_layout())
   for index, day in chain() {
-    expect outcomes[day.code] is :whole(records, _) and records == report_of(days[index]).records
+    expect outcomes[day.code] is :whole(records, _, _) and records == report_of(days[index]).records
   }
 }
 

@@ -19,8 +19,8 @@ spec fn is_due(line: [u8], parts: Parts, outcome: Outcome) -> Bool {
   opaque
 
   match outcome {
-    :whole(_, _) => is_ack(line, parts.code)
-    :partial(_) => is_need(line, parts.code) and every part: Count {
+    :whole(_, _, _) => is_ack(line, parts.code)
+    :partial(_, _) => is_need(line, parts.code) and every part: Count {
       if asks_for(line, parts.code, part) { parts.lacks(part) }
     }
     :no_baseline | :inconsistent => is_full(line, parts.code)
@@ -33,8 +33,8 @@ spec fn has_reply(lines: [Text], parts: Parts, outcome: Outcome) -> Bool {
   opaque
 
   match outcome {
-    :whole(_, _) => any line in lines { is_ack(line, parts.code) }
-    :partial(_) => every part: Count {
+    :whole(_, _, _) => any line in lines { is_ack(line, parts.code) }
+    :partial(_, _) => every part: Count {
       if parts.lacks(part) {
         any line in lines { asks_for(line, parts.code, part) }
       }
@@ -51,7 +51,7 @@ spec fn has_report_at(lines: [Text], start: Int, report: Report, layout: Layout)
 }
 
 spec fn has_records(lines: [Text], parts: Parts, outcome: Outcome, layout: Layout) -> Bool {
-  :whole(records, _) | :partial(records) = outcome else return true
+  :whole(records, _, _) | :partial(records, _) = outcome else return true
   any start in 0..lines.size {
     has_report_at(lines, start, Report { date: parts.heading.date, records }, layout)
   }
@@ -70,12 +70,12 @@ spec fn is_report_line(line: [u8]) -> Bool {
 spec fn is_from(line: [u8], parts: Parts, outcome: Outcome, layout: Layout) -> Bool {
   opaque
 
-  :whole(records, _) | :partial(records) = outcome else return false
+  :whole(records, _, _) | :partial(records, _) = outcome else return false
   Report { date: parts.heading.date, records }.has_line(line, layout)
 }
 
 spec fn is_all_well(heading: Heading, outcome: Outcome) -> Bool {
-  outcome is :whole(_, _) and heading.left_out != :urgent
+  outcome is :whole(_, _, _) and heading.left_out != :urgent
 }
 
 spec fn is_among_words(message: Message, words: [Str]) -> Bool {
@@ -297,7 +297,7 @@ fn show(parts: Parts, outcome: Outcome, layout: Layout, edit output: Output) {
 
   if not output.lines.is_empty() { output.lines.push("") }
   spec start = output.lines.size
-  if outcome is :whole(records, _) | :partial(records) {
+  if outcome is :whole(records, _, _) | :partial(records, _) {
     spec own = report_lines(parts, records, layout)
     output.lines.append(report_lines(parts, records, layout))
     prove output.lines[start..start + records.size + 1] == own[..records.size + 1]
@@ -340,22 +340,22 @@ fn report_lines(parts: Parts, records: [Record], layout: Layout) -> List<Text> {
 
 fn request_for(parts: Parts, outcome: Outcome) -> Request? {
   // Base acknowledges a report when it has rebuilt the whole of it, and at no other time.
-  claim (result is some(:ack)) == (outcome is :whole(_, _))
+  claim (result is some(:ack)) == (outcome is :whole(_, _, _))
 
   match outcome {
-    :whole(_, _) => :ack
-    :partial(_) => :need(parts.missing())
+    :whole(_, _, _) => :ack
+    :partial(_, _) => :need(parts.missing())
     :no_baseline | :inconsistent => :full
     :other_layout => none  // Sending it again wouldn't help.
   }
 }
 
 table trouble(outcome: Outcome) -> Str? {
-  :whole(_, _)  => none
-  :partial(_)   => "is incomplete"
-  :no_baseline  => "can't be read without an earlier report that this log lacks"
-  :other_layout => "was packed with a different layout"
-  :inconsistent => "doesn't match its code, so delete its lines from the log"
+  :whole(_, _, _) => none
+  :partial(_, _)  => "is incomplete"
+  :no_baseline    => "can't be read without an earlier report that this log lacks"
+  :other_layout   => "was packed with a different layout"
+  :inconsistent   => "doesn't match its code, so delete its lines from the log"
 }
 
 table rationing(most_urgent_left_out: Priority) -> Str {

@@ -1,13 +1,15 @@
 // What differences are taken from, tied to the code that messages name it by.
 import ./code { Code }
 import ./difference { encode_in_full, models_of }
+import ./late { LateReport }
 import ./layout { Layout }
 import ./message { Basis, Heading, Message }
 import ./pieces { Piece }
 import ./report { Record }
 import ./wire { record_mark }
 
-// `context` is the rest of what the code covers: the layout's definition, or a report's messages.
+// `context` is the rest of what the code covers: the layout's definition, or a report's messages
+// and the late records in them.
 pub type Baseline {
   pub readonly basis: Basis,
   pub readonly models: List<Record>,
@@ -37,6 +39,7 @@ pub fn Baseline.of_layout(layout: Layout) -> Baseline {
 pub fn Baseline.of_report(
   layout: Layout,
   records: [Record],
+  late: [LateReport],
   heading: Heading,
   pieces: [Piece],
 ) -> Baseline {
@@ -49,6 +52,13 @@ pub fn Baseline.of_report(
     unnamed = Message { code: Code { bits: 0 }, heading, part: index + 1, piece }
     context.extend(unnamed.chars())
     context.push(' ')
+  }
+
+  for other in late {
+    for record in other.records {
+      context.push(record_mark)
+      context.extend(encode_in_full(record))
+    }
   }
 
   models = models_of(layout, records)

@@ -98,7 +98,7 @@ pub fn send(
 fn acknowledged_baseline(log: Logbook, layout: Layout) -> Baseline? {
   code = try log.acknowledged()
   outcomes = log.archive.rebuild(layout)
-  if outcomes.get(code) is some(:whole(_, baseline)) { baseline } else { none }
+  if outcomes.get(code) is some(:whole(_, _, baseline)) { baseline } else { none }
 }
 
 fn summary(packed: Packed, baseline: Baseline) -> Text {

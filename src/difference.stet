@@ -249,14 +249,21 @@ pub fn encode_all(records: [Record], models: [Record]) -> List<List<u8>> {
 
   claim every chars in result { not chars.has(record_mark) }
 
+  encode_at(List.filled_by(records.size, position => position), records, models)
+}
+
+// The same, for records that may be from several reports, and so come with their positions.
+pub fn encode_at(positions: [Size], records: [Record], models: [Record]) -> List<List<u8>> {
+  require positions.size == records.size
+  claim result.size == records.size
+  claim every index, record in records {
+    spells(result[index], Entry { position: positions[index], record }, models)
+  }
+
   chosen = choose_models(records, models)
   var spellings = List<List<u8>>()
-  for position, record in records {
-    invariant every done in 0..position {
-      decode(spellings[done], models) == Entry { position: done, record: records[done] }
-    }
-
-    spellings.push(encode(position, record, models, chosen[position]))
+  for index, record in records {
+    spellings.push(encode(positions[index], record, models, chosen[index]))
   }
 
   spellings

@@ -6,8 +6,8 @@
 // `days` counts back from the messages' date, and `number` tells apart the reports of one date.
 // Each record has the whole label, so it can be read whichever other messages are lost.
 import time
-import ./difference { spells }
-import ./queue { Origin, Place }
+import ./difference { encode_at, in_report_order, spells }
+import ./queue { Late, Origin, Place }
 import ./ration { Item }
 import ./report { Record, Report }
 import ./wire { Malformed, Reader, all_mark, more_mark, number_chars, put_number }
@@ -35,7 +35,19 @@ pub spec fn is_spelled(item: Item, today: time.Date, models: [Record]) -> Bool {
     and spells(item.chars[1..][label.size..], item.entry(), models)
 }
 
-pub fn labeled(spelling: [u8], origin: Origin, today: time.Date) -> List<u8> {
+// Spells late records. Each says that there's more to come, until `mark_finished` says otherwise.
+pub fn late_items(records: [Late], today: time.Date, models: [Record]) -> List<Item> {
+  positions = records.map(late => late.place.position)
+  spellings = encode_at(positions, records.map(late => late.record), models)
+  var items = List<Item>()
+  for index, Late { place: Place { origin, position }, record } in records {
+    items.push(Item { origin, position, record, chars: labeled(spellings[index], origin, today) })
+  }
+
+  items
+}
+
+fn labeled(spelling: [u8], origin: Origin, today: time.Date) -> List<u8> {
   claim result == [more_mark] + origin_chars(origin, today) + spelling
 
   var chars: List<u8> = [more_mark]
@@ -47,6 +59,16 @@ pub fn labeled(spelling: [u8], origin: Origin, today: time.Date) -> List<u8> {
 
 // Whether a late record's mark says that the messages carry all of its report's waiting records.
 pub fn says_all(item: Item) -> Bool { item.chars.first() == all_mark }
+
+// Changes the marks of all but the unfinished reports. That takes no room, so it can wait until the
+// ration has been shared out.
+pub fn mark_finished(take items: List<Item>, unfinished: Set<Origin>) -> List<Item> {
+  for edit item in items {
+    if item.origin is some(origin) and not unfinished.has(origin) { item.chars[0] = all_mark }
+  }
+
+  items
+}
 
 // Reads a record, whether it's late or not.
 pub fn decode(chars: [u8], today: time.Date, models: [Record]) -> Item {
@@ -76,6 +98,11 @@ fn read_origin(edit input: Reader, today: time.Date) -> Origin {
   day = time.DayNumber.of(today.day_number() - days) else fail Malformed {}
   number = Size.of(input.number()) else fail Malformed {}
   Origin { date: time.Date.from_day_number(day), number }
+}
+
+// The records among the items that aren't late, in their report's order.
+pub fn own_records(items: [Item]) -> List<Record> {
+  in_report_order(items.filter(item => item.origin is none).map(item => item.entry()))
 }
 
 // The late records of one report.

@@ -46,7 +46,7 @@ pub fn carried_before(
 
 // Returns no positions unless the messages could have been packed from this report.
 fn positions_in(report: Report, parts: Parts, outcome: Outcome) -> List<Size> {
-  :whole(records, _) = outcome else return []
+  :whole(records, _, _) = outcome else return []
   positions = whole_records(parts.runs()[0]).filter_map(chars => position_of(chars)).sorted()
   is_match = positions.filter_map(position => copy report.records.get(position)) == records
     and (records.size == report.records.size) == (parts.heading.left_out is none)

@@ -3,21 +3,26 @@ import ./baseline { Baseline }
 import ./capacity { cut_to_fit, fits, most_carried, smaller_is_no_longer }
 import ./code { Code }
 import ./difference { encode_all, entries_of, in_report_order, spells }
+import ./late {
+  LateReport, is_spelled, late_items, late_reports, mark_finished, own_records, says_all,
+}
 import ./layout { Layout, Priority }
 import ./message { Count, Heading, Message, max_count }
 import ./parts { Parts }
 import ./pieces { Piece, are_cut_from }
 import ./problem { refuse }
+import ./queue { Backlog }
 import ./ration { Choice, Item, is_by_priority, is_more_urgent }
 import ./report { Record, Report }
 
-// `items` are the records that are sent, as they're spelled and in the order in which they travel.
-// `unsent` are the others.
+// `sent` and `left_out` are the report's own records. `items` are all that are sent, late or not,
+// as they're spelled and in the order in which they travel, and `unsent` are all the others.
 pub data Packed {
   code: Code,
   messages: List<Message>,
   sent: List<Record>,
   left_out: List<Record>,
+  late: List<LateReport>,
   items: List<Item>,
   unsent: List<Item>,
 }
@@ -34,17 +39,20 @@ pub spec fn Packed.is_one_set(self) -> Bool {
   }
 }
 
-// Whether the messages hold the records in `sent` and no others, as differences from the baseline.
+// Whether the messages hold just the records in `sent` and `late`, as differences from the
+// baseline.
 pub spec fn Packed.is_packed_from(self, layout: Layout, baseline: Baseline) -> Bool {
   opaque
 
   @is_one_set()
     and @messages[0].heading.basis == baseline.basis
     and are_cut_from(@pieces(), @items.map(item => item.chars))
-    and (every item in @items { spells(item.chars, item.entry(), baseline.models) })
+    and (every item in @items { is_spelled(item, @messages[0].heading.date, baseline.models) })
     and @items.size <= 1 << 48
-    and @sent == in_report_order(@items.map(item => item.entry()))
-    and Baseline.of_report(layout, @sent, @messages[0].heading, @pieces()).basis == :report(@code)
+    and @sent == own_records(@items)
+    and @late == late_reports(@items)
+    and Baseline.of_report(layout, @sent, @late, @messages[0].heading, @pieces()).basis
+      == :report(@code)
 }
 
 // Whether the parts are some or all of these messages, and no others.
@@ -62,7 +70,13 @@ pub spec fn is_highest_of(priority: Priority?, records: [Record]) -> Bool {
 }
 
 // A `max_messages` of `max_count` means that there's no ration.
-pub fn pack(report: Report, layout: Layout, baseline: Baseline, max_messages: Count) -> Packed {
+pub fn pack(
+  report: Report,
+  layout: Layout,
+  baseline: Baseline,
+  max_messages: Count,
+  backlog: Backlog = Backlog {},
+) -> Packed {
   // No message is over the limit, and there are no more than the ration.
   claim if succeeds {
     every message in result.messages { message.size() <= layout.limit }
@@ -122,7 +136,9 @@ pub fn pack(report: Report, layout: Layout, baseline: Baseline, max_messages: Co
     fits(chosen.sum(chars => chars.size + 1), limit, ration)
   }
 
-  items = items_of(report.records, baseline)
+  // Within a priority, the room goes to the records in this order.
+  items =
+    items_of(report.records, baseline) + late_items(backlog.readable, report.date, baseline.models)
   choice = ration.choose(items, most_carried(layout.limit, max_messages))
   if max_messages == max_count and not choice.left_out.is_empty() {
     refuse("the report needs so many messages that their numbers would fill the limit")
@@ -132,22 +148,25 @@ pub fn pack(report: Report, layout: Layout, baseline: Baseline, max_messages: Co
     refuse("no {first.record.priority.name} record fits in the ration, so nothing was packed")
   }
 
-  pieces = cut_to_fit(choice.sent.map(item => item.chars), layout.limit, max_messages)
+  prove every item in choice.sent { items.has(item) }
+  proof no_record_is_lost(choice, items, report.records, own_records(choice.sent))
+  unfinished =
+    choice.left_out.filter_map(item => item.origin) + backlog.unreadable.map(place => place.origin)
+  chosen = mark_finished(choice.sent, Set.of(unfinished))
+  left_out = choice.left_out.filter(item => item.origin is none).map(item => item.record)
+  pieces = cut_to_fit(chosen.map(item => item.chars), layout.limit, max_messages)
     else panic("the records were chosen to fit")
   heading = Heading {
     date: report.date,
     basis: baseline.basis,
-    left_out: choice.left_out.first().map(item => item.record.priority),
+    left_out: left_out.min_by(record => record.priority.rank)?.priority,
     total: pieces.size,
   }
 
-  sent = in_report_order(choice.sent.map(item => item.entry()))
-  left_out = choice.left_out.map(item => item.record)
-  proof no_record_is_lost(choice, items, report.records, sent)
-  code = Baseline.of_report(layout, sent, heading, pieces).basis.code()
+  (sent, late) = (own_records(chosen), late_reports(chosen))
+  code = Baseline.of_report(layout, sent, late, heading, pieces).basis.code()
   messages = numbered(code, heading, pieces)
-  prove every item in choice.sent { items.has(item) }
-  Packed { code, messages, sent, left_out, items: choice.sent, unsent: choice.left_out }
+  Packed { code, messages, sent, left_out, late, items: chosen, unsent: choice.left_out }
 }
 
 proof fn no_record_is_lost(choice: Choice, items: [Item], records: [Record], sent: [Record]) {

@@ -1,5 +1,5 @@
 import ./problem { Problem }
-import ./samples { Line, generated_report, layout_text, report_of, sample_layout }
+import ./samples { Line, backlog_of, generated_report, layout_text, report_of, sample_layout }
 
 fn pack_in_full(lines: Str, limit: Int = 160, max_messages: Count = max_count) -> Packed {
   layout = sample_layout(limit)
@@ -63,4 +63,29 @@ test "a message is one word of the basic SMS alphabet" (lines: List<Line>) {
       char.is_letter() or char.is_digit() or "!#$%&'()+,-./:;_".has(char)
     })
   }
+}
+
+fn catch_up(own: Str, waiting: [Str], max_messages: Count) -> Packed {
+  (layout, backlog) = (sample_layout(35), backlog_of(waiting.map(lines => report_of(lines))))
+  pack(report_of(own), layout, Baseline.of_layout(layout), max_messages, backlog)
+}
+
+test "late records are rationed in one list, after the report's own of their priority" {
+  waiting = ["remark note=tea\nimportant remark note=oil", "important remark note=ice"]
+  expect pieces_of(catch_up("remark note=supper", waiting, 4))
+    == ["!)40172oil;", "!)20072ice;", "!082supper;", "!)40082tea;"]
+
+  // The heading only tells of the report's own records.
+  three = catch_up("remark note=supper", waiting, 3)
+  expect pieces_of(three) == ["!(40172oil;", "!)20072ice;", "!082supper;"]
+  expect three.messages[0].heading.left_out is none
+  one = catch_up("remark note=supper", waiting, 1)
+  expect pieces_of(one) == ["!(40172oil;"] and one.messages[0].heading.left_out == :routine
+}
+
+test "catching up is only refused if no record can be sent, late or not" {
+  (long, short) = ("urgent remark note=crevasse", "urgent remark note=ice")
+  expect pieces_of(catch_up(long, [short], 1)) == ["!)20062ice;"]
+  expect pieces_of(catch_up(short, [long], 1)) == ["!062ice;"]
+  expect catch_up(each("remark", ""), [long], 1) fails Problem { .. }
 }

@@ -40,6 +40,11 @@ pub fn Waiting.line(self, layout: Layout) -> Text {
   "{@priority.name} {current.text}"
 }
 
+pub data Late { place: Place, record: Record }
+
+// What's waiting, in the queue's order: the records that the layout can read, and the others.
+pub data Backlog { readable: List<Late> = [], unreadable: List<Place> = [] }
+
 pub type Queue {
   // Every report that has been packed. It has no identity if that line of the log was deleted.
   reports: Map<Origin, Identity?>,

@@ -2,13 +2,18 @@
 import ./difference { Entry }
 import ./layout { Priority }
 import ./pieces
-import ./queue { Origin }
+import ./queue { Origin, Place }
 import ./report { Record }
 
 // A spelled record that's ready to be sent. Only a late one has an origin.
 pub data Item { origin: Origin? = none, position: Size, record: Record, chars: List<u8> }
 
 pub fn Item.entry(self) -> Entry { Entry { position: @position, record: @record } }
+
+// `own` is the report that's being packed.
+pub fn Item.place(self, own: Origin) -> Place {
+  Place { origin: @origin else own, position: @position }
+}
 
 // Both lists have the most urgent first.
 pub data Choice { sent: List<Item>, left_out: List<Item> }

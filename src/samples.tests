@@ -1,6 +1,8 @@
 // A small layout, and generated reports for it, which the other tests share.
 import json
+import time
 import ./layout { Layout, Priority }
+import ./queue { Backlog, Late, Origin, Place }
 import ./report { Report }
 
 pub fn layout_text(limit: Int = 160) -> Text {
@@ -21,6 +23,20 @@ pub fn sample_layout(limit: Int = 160) -> Layout { Layout.parse(layout_text(limi
 
 pub fn report_of(lines: Str) -> Report {
   Report.parse("report 2027-01-08\n{lines}", sample_layout())
+}
+
+// Has every record of some reports wait. They're from the days up to 2027-01-07.
+pub fn backlog_of(reports: [Report]) -> Backlog {
+  var backlog = Backlog {}
+  for index, report in reports {
+    date = time.Date.from_day_number(report.date.day_number() - reports.size + index)
+    for position, record in report.records {
+      place = Place { origin: Origin { date, number: 0 }, position }
+      backlog.readable.push(Late { place, record })
+    }
+  }
+
+  backlog
 }
 
 pub type Content = position(u8, u16) | fuel(Bool, Int) | odd_fuel(Text) | remark(Text) | empty

@@ -1,8 +1,10 @@
 // Rebuilds a report from whichever of its messages have arrived.
 part proofs/unpack
 
+import time
 import ./baseline { Baseline, fingerprint }
-import ./difference { Entry, in_report_order, spells }
+import ./difference
+import ./late { LateReport, decode, is_spelled, late_reports, own_records }
 import ./layout { Layout }
 import ./message { Count, Message }
 import ./pack { Packed, pack }
@@ -13,8 +15,8 @@ import ./report { Record, Report }
 import ./wire { Malformed }
 
 pub type Outcome =
-  | whole(List<Record>, Baseline)  // Later reports may be differences from this one.
-  | partial(List<Record>)
+  | whole(List<Record>, List<LateReport>, Baseline)  // Later reports may be differences from this.
+  | partial(List<Record>, List<LateReport>)
   | other_layout
   | no_baseline
   | inconsistent  // The checksums are right, but the messages don't make up the report they name.
@@ -30,23 +32,25 @@ pub fn unpack(parts: Parts, layout: Layout, baseline: Baseline) -> Outcome {
   }
 
   // A report only becomes a baseline once every part is here, and it matches its own code.
-  claim if result is :whole(_, next) { parts.is_complete() and next.basis == :report(parts.code) }
+  claim if result is :whole(_, _, next) {
+    parts.is_complete() and next.basis == :report(parts.code)
+  }
 
   // The records that are printed are the ones that the code was checked against.
-  claim if result is :whole(records, next) {
+  claim if result is :whole(records, _, next) {
     next.models.size >= layout.kinds.size and next.models[layout.kinds.size..] == records
   }
 
-  claim if result is :partial(_) { not parts.is_complete() }
+  claim if result is :partial(_, _) { not parts.is_complete() }
 
   // All of a report's messages give back just the records that were sent, and any fewer give only
   // some of those.
   claim every packed: Packed {
     if is_readable(packed, layout, baseline) and packed.is_source_of(parts) {
       if parts.is_complete() {
-        result is :whole(records, _) and records == packed.sent
+        result is :whole(records, _, _) and records == packed.sent
       } else {
-        result is :partial(records) and every record in records { packed.sent.has(record) }
+        result is :partial(records, _) and every record in records { packed.sent.has(record) }
       }
     }
   }
@@ -70,16 +74,20 @@ pub fn unpack(parts: Parts, layout: Layout, baseline: Baseline) -> Outcome {
   prove every packed: Packed {
     if is_readable(packed, layout, baseline) {
       packed.is_one_set()
-        and are_readable(packed.items, layout, baseline.models)
-        and packed.sent == in_report_order(packed.items.map(item => item.entry()))
-        and every item in packed.items { packed.sent.has(item.record) }
+        and are_readable(packed.items, packed.messages[0].heading.date, layout, baseline.models)
+        and packed.sent == own_records(packed.items)
+        and packed.late == late_reports(packed.items)
     }
   }
 
-  records = decode_all(spellings, layout, baseline.models) catch _ { return :inconsistent }
-  if not parts.is_complete() { return :partial(records) }
-  next = Baseline.of_report(layout, records, parts.heading, runs[0])
-  if next.basis == :report(parts.code) { :whole(records, next) } else { :inconsistent }
+  items = decode_all(spellings, parts.heading.date, layout, baseline.models) catch _ {
+    return :inconsistent
+  }
+
+  (records, late) = (own_records(items), late_reports(items))
+  if not parts.is_complete() { return :partial(records, late) }
+  next = Baseline.of_report(layout, records, late, parts.heading, runs[0])
+  if next.basis == :report(parts.code) { :whole(records, late, next) } else { :inconsistent }
 }
 
 // If a report fits and all its messages arrive, every field of every record comes back.
@@ -94,7 +102,7 @@ pub proof fn unpacking_undoes_packing(
   claim if pack(report, layout, baseline, max_messages) returns packed {
     if every message: Message { parts.holds(message) == packed.messages.has(message) } {
       parts.heading.date == report.date
-        and unpack(parts, layout, baseline) is :whole(records, _)
+        and unpack(parts, layout, baseline) is :whole(records, _, _)
         and records == packed.sent
         and (records == report.records or parts.heading.left_out is not none)
     }
@@ -112,39 +120,39 @@ pub proof fn unpacking_undoes_packing(
   }
 }
 
-// Returns the records in the order that they had in the report.
-fn decode_all(spellings: [List<u8>], layout: Layout, models: [Record]) -> List<Record> {
+fn decode_all(
+  spellings: [List<u8>],
+  date: time.Date,
+  layout: Layout,
+  models: [Record],
+) -> List<Item> {
   claim every items: List<Item> {
-    if are_readable(items, layout, models) and are_among(spellings, items) {
-      succeeds and every record in result { items.any(item => item.record == record) }
+    if are_readable(items, date, layout, models) and are_among(spellings, items) {
+      succeeds and every item in result { items.has(item) }
     }
   }
 
   claim every items: List<Item> {
-    if are_readable(items, layout, models) and spellings == items.map(item => item.chars) {
-      succeeds and result == in_report_order(items.map(item => item.entry()))
+    if are_readable(items, date, layout, models) and spellings == items.map(item => item.chars) {
+      succeeds and result == items
     }
   }
 
-  var entries = List<Entry>()
+  var found = List<Item>()
   for index, chars in spellings {
-    invariant entries.size == index
-    invariant every done, entry in entries {
-      every spelled: Entry {
-        if spells(spellings[done], spelled, models) { entry == spelled }
+    invariant found.size == index
+    invariant every done, item in found {
+      every spelled: Item {
+        if is_spelled(spelled, date, models) and spelled.chars == spellings[done] {
+          item == spelled
+        }
       }
     }
 
-    entry = difference.decode(chars, models)
-    if not entry.record.suits(layout) { fail Malformed {} }
-    entries.push(entry)
+    item = decode(chars, date, models)
+    if not item.record.suits(layout) { fail Malformed {} }
+    found.push(item)
   }
 
-  prove every items: List<Item> {
-    if are_readable(items, layout, models) and spellings == items.map(item => item.chars) {
-      entries == items.map(item => item.entry())
-    }
-  }
-
-  in_report_order(entries)
+  found
 }

@@ -1,7 +1,7 @@
 import random
 import ./message { max_count }
 import ./problem { Problem }
-import ./samples { Line, generated_report, report_of, sample_layout }
+import ./samples { Line, backlog_of, generated_report, report_of, sample_layout }
 
 type TightLimit = Int where 32 <= it <= 170
 
@@ -14,7 +14,7 @@ fn parts_of(messages: [Message]) -> Parts {
 fn baseline_of(report: report.Report) -> Baseline {
   (layout, blank) = (sample_layout(), Baseline.of_layout(sample_layout()))
   parts = parts_of(pack(report, layout, blank, max_count).messages)
-  :whole(_, baseline) = unpack(parts, layout, blank) else panic("every part is there")
+  :whole(_, _, baseline) = unpack(parts, layout, blank) else panic("every part is there")
   baseline
 }
 
@@ -47,7 +47,7 @@ test "a complete set, in any order, restores every field" (
   var messages = messages_if_possible(report, layout, baseline) else return
   var rng = random.new(seed)
   rng.shuffle(edit messages)
-  expect unpack(parts_of(messages), layout, baseline) is :whole(records, _)
+  expect unpack(parts_of(messages), layout, baseline) is :whole(records, _, _)
     and records == report.records
 }
 
@@ -66,7 +66,7 @@ test "an incomplete set gives only true records, and lacks just what was lost" (
   }
 
   if arrived.is_empty() or lost.is_empty() { return }
-  :partial(records) = unpack(parts_of(arrived), layout, baseline) else panic("parts were lost")
+  :partial(records, _) = unpack(parts_of(arrived), layout, baseline) else panic("parts were lost")
   var next = 0
   for record in records {
     next += (report.records[next..].find(record) else panic("a record is wrong or out of order"))
@@ -86,14 +86,14 @@ test "the records on either side of a lost message are recovered" {
   report = report_of("remark note=a\nremark note=0123456789\nremark note=b")
   var messages = pack(report, layout, blank, max_count).messages
   _ = messages.remove(1)
-  expect unpack(parts_of(messages), layout, blank) is :partial(records)
+  expect unpack(parts_of(messages), layout, blank) is :partial(records, _)
     and records == report_of("remark note=a\nremark note=b").records
 }
 
 test "a difference isn't applied to another report of the same day" {
   (layout, right) = (sample_layout(), baseline_of(report_of("fuel litres=800")))
   parts = parts_of(pack(report_of("fuel litres=799"), layout, right, max_count).messages)
-  expect unpack(parts, layout, right) is :whole(_, _)
+  expect unpack(parts, layout, right) is :whole(_, _, _)
   expect unpack(parts, layout, baseline_of(report_of("fuel litres=801"))) is :no_baseline
   expect unpack(parts, layout, Baseline.of_layout(layout)) is :no_baseline
 }
@@ -110,4 +110,20 @@ test "damage that gets past a checksum never makes a whole report" (at: u8, char
   var parts = parts_of([original])
   expect parts.add(damaged) == :conflict
   expect parts.add(original) == :repeat
+}
+
+test "late records come back exactly, under their own reports" (
+  earlier: List<Line>,
+  today: List<Line>,
+  waiting: List<List<Line>>,
+) {
+  (layout, baseline) = (sample_layout(), baseline_of(generated_report(earlier)))
+  reports = waiting.filter(lines => not lines.is_empty()).map(lines => generated_report(lines))
+  (report, backlog) = (generated_report(today), backlog_of(reports))
+  messages = pack(report, layout, baseline, max_count, backlog).messages
+  :whole(records, late, _) = unpack(parts_of(messages), layout, baseline) else panic("it's whole")
+  expect records == report.records
+  expect late.map(other => other.records) == reports.map(other => other.records)
+  expect late.flat_map(other => other.records.map(_ => other.origin))
+    == backlog.readable.map(record => record.place.origin)
 }

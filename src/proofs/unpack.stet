@@ -1,10 +1,8 @@
 // Why the parts of a packed report decode as its records.
 part of unpack
 
-spec fn are_readable(items: [Item], layout: Layout, models: [Record]) -> Bool {
-  every item in items {
-    spells(item.chars, item.entry(), models) and item.record.suits(layout)
-  }
+spec fn are_readable(items: [Item], date: time.Date, layout: Layout, models: [Record]) -> Bool {
+  every item in items { is_spelled(item, date, models) and item.record.suits(layout) }
 }
 
 spec fn are_among(spellings: [List<u8>], items: [Item]) -> Bool {
