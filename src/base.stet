@@ -4,6 +4,7 @@ part proofs/base
 import unicode
 import ./archive { Archive }
 import ./code { Code }
+import ./late { LateReport }
 import ./layout { Layout, Priority }
 import ./logbook { Logbook }
 import ./message { Count, Heading, Message, looks_like_message }
@@ -297,10 +298,11 @@ fn show(parts: Parts, outcome: Outcome, layout: Layout, edit output: Output) {
 
   if not output.lines.is_empty() { output.lines.push("") }
   spec start = output.lines.size
-  if outcome is :whole(records, _, _) | :partial(records, _) {
+  if outcome is :whole(records, late, _) | :partial(records, late) {
     spec own = report_lines(parts, records, layout)
     output.lines.append(report_lines(parts, records, layout))
     prove output.lines[start..start + records.size + 1] == own[..records.size + 1]
+    output.lines.append(late_lines(late, parts.is_complete(), layout))
   }
 
   name = "report {parts.code} of {parts.heading.date}"
@@ -335,6 +337,17 @@ fn report_lines(parts: Parts, records: [Record], layout: Layout) -> List<Text> {
   }
 
   if parts.heading.left_out is some(priority) { lines.push("# Rationed: {rationing(priority)}.") }
+  lines
+}
+
+fn late_lines(late: [LateReport], is_complete: Bool, layout: Layout) -> List<Text> {
+  var lines = List<Text>()
+  for other in late {
+    lines.append(other.report().lines(layout))
+    is_all = is_complete and other.is_all
+    lines.push(if is_all { "# Late: that is all." } else { "# Late: more to come." })
+  }
+
   lines
 }
 

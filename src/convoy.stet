@@ -12,7 +12,7 @@ import ./output { Output }
 import ./pack { Packed, pack }
 import ./parts { Parts, Span, covers }
 import ./problem { refuse }
-import ./queue { Place, Queue, Waiting }
+import ./queue { Backlog, Origin, Place, Queue, Waiting }
 import ./reply { Reply, has_stray, looks_like_reply, stray_codes }
 import ./report { Report, is_record }
 
@@ -23,6 +23,7 @@ pub fn send(
   report: Report,
   max_messages: Count,
   in_full: Bool,
+  catch_up: Bool = false,
 ) -> Output {
   // No line that's to be sent is over the limit, and there are no more than the ration.
   claim if succeeds {
@@ -30,12 +31,12 @@ pub fn send(
   }
 
   // Differences are only taken from the acknowledged report.
-  claim before pack(_, _, used, _) {
+  claim before pack(_, _, used, _, _) {
     if used.basis is :report(code) { (old log).acknowledged() == code }
   }
 
   // The lines are the messages that `pack` made of this report, so its claims are about them.
-  claim before pack(given, given_layout, _, ration) {
+  claim before pack(given, given_layout, _, ration, _) {
     given == report and given_layout == layout and ration == max_messages
   }
 
@@ -60,7 +61,8 @@ pub fn send(
   earlier = if in_full { none } else { acknowledged_baseline(log, layout) }
   baseline = earlier else Baseline.of_layout(layout)
   origin = log.queue.register(report, layout)
-  packed = pack(report, layout, baseline, max_messages) catch problem {
+  backlog = if catch_up { log.queue.backlog(origin, layout) } else { Backlog {} }
+  packed = pack(report, layout, baseline, max_messages, backlog) catch problem {
     refuse_to_pack(problem.message, log.queue)
   }
 
@@ -71,26 +73,23 @@ pub fn send(
     }
   }
 
+  for item in packed.items { log.queue.carry(packed.code, item.place(origin)) }
   for (code, position) in old_log.carried_before(report, log.archive, log.queue, layout) {
     log.queue.carry(code, Place { origin, position })
   }
 
-  for item in packed.items {
-    log.queue.carry(packed.code, Place { origin, position: item.position })
-  }
-
   for item in packed.unsent {
-    log.queue.hold(Place { origin, position: item.position }, Waiting.of(item.record, layout))
+    log.queue.hold(item.place(origin), Waiting.of(item.record, layout))
   }
 
-  var notes = report.warnings(layout)
-  for record in packed.left_out { notes.push("left out: {record.line(layout)}") }
+  var notes = report.warnings(layout) + unsent_notes(packed, backlog, log.queue, layout)
   notes.push(summary(packed, baseline))
   if count_waiting(log.queue) is some(count) { notes.push(count) }
   Output {
     lines: packed.messages.map(message => message.text()),
     notes,
-    needs_attention: packed.left_out.any(record => record.priority is :urgent),
+    needs_attention: packed.unsent.any(item => item.record.priority is :urgent)
+      or not backlog.unreadable.is_empty(),
   }
 }
 
@@ -101,8 +100,27 @@ fn acknowledged_baseline(log: Logbook, layout: Layout) -> Baseline? {
   if outcomes.get(code) is some(:whole(_, _, baseline)) { baseline } else { none }
 }
 
+// A backlog may be long, so only those of its records that need attention are named.
+fn unsent_notes(packed: Packed, backlog: Backlog, queue: Queue, layout: Layout) -> List<Text> {
+  var notes = packed.left_out.map(record => "left out: {record.line(layout)}")
+  for item in packed.unsent {
+    if item.origin is some(origin) and item.record.priority is :urgent {
+      notes.push("left out an urgent record of {origin.date}: {item.record.line(layout)}")
+    }
+  }
+
+  for place in backlog.unreadable {
+    line = queue.waiting[place].line(layout)
+    notes.push("the layout can't read a waiting record of {place.origin.date}: {line}")
+  }
+
+  notes
+}
+
 fn summary(packed: Packed, baseline: Baseline) -> Text {
-  records = packed.sent.size.with_noun("record", "records")
+  var records = packed.sent.size.with_noun("record", "records")
+  late = packed.late.sum(other => other.records.size)
+  if late > 0 { records.add(" and {late.with_noun("late record")}") }
   messages = packed.messages.size.with_noun("message", "messages")
   manner = if baseline.basis is :report(code) { "as differences from {code}" } else { "in full" }
   "report {packed.code} has {records} in {messages}, {manner}"

@@ -31,6 +31,7 @@ type Command =
 data PackOptions {
   max_messages: Count?,  // use at most N messages, and leave out the least urgent records
   full: Bool,            // use no differences from an earlier report
+  catch_up: Bool,        // send other reports' waiting records too
 }
 
 data QueueOptions {
@@ -63,7 +64,14 @@ fn run(options: Options) -> u8 {
     :pack(file, how) => {
       report = read_report(file, layout)
       with_log(options.log?.path() else "convoy.log", :convoy, (edit log) => {
-        convoy.send(edit log, layout, report, how.max_messages else max_count, how.full)
+        convoy.send(
+          edit log,
+          layout,
+          report,
+          how.max_messages else max_count,
+          how.full,
+          how.catch_up,
+        )
       })
     }
     :reply(file) => {

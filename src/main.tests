@@ -400,12 +400,12 @@ test "a proper reply is followed beside a stray one, even one that repeats it" w
       stderr: "traverse: {stray_on_line(2)}",
     }
 
-    day3 = """
+    next = """
       report 2027-01-09
       position time=18:00 lat=-73.0112 lon=129.8840 altitude=2990 km=811.0
       fuel vehicle=T1 litres=795.5 hours=4231.0
       """
-    expect run_command("pack", input: day3).stdout
+    expect run_command("pack", input: next).stdout
       == "1/1:GWGKynuSVX0jC0+!0F0uxTkWx1pHdy3!1J0sAzCfbAbT\n"
   })
 }
@@ -669,6 +669,135 @@ test "a record that an old log shows to be acknowledged doesn't wait" with scena
     if each(false, true) { _ = deliver(day1) }
     make_log_old()
     expect run_command("pack day2 -n 1 --full").stderr.contains("left out: {sastrugi}")
+    expect waiting() == ""
+  })
+}
+
+// ## Catching up
+
+const day3 = "report 2027-01-09\nposition km=811.0\n"
+const that_is_all = "# Late: that is all.\n"
+const more_to_come = "# Late: more to come.\n"
+
+test "a late record goes with the next report, and base prints it under its own date"
+    with scenarios {
+  with_tool(() => {
+    _ = deliver(day1)
+    _ = run_command("pack day2 -n 1")
+    sent = run_command("pack --catch-up", input: day3)
+    expect sent.exit_code == 0 and sent.stdout.lines().size == 1
+    expect sent.stderr == """
+      traverse: report {code_in(sent.stdout)} has 1 record and 1 late record in 1 message, as differences from nuSVX
+      traverse: 1 record is waiting\n
+      """
+
+    received = run_command("unpack", input: sent.stdout)
+    expect received == acknowledged("{day3}report 2027-01-08\n{sastrugi}{that_is_all}", sent.stdout)
+    expect waiting() == "report 2027-01-08\nroutine {sastrugi}"
+    expect run_command("reply", input: received.stdout).exit_code == 0
+    expect waiting() == ""
+  })
+}
+
+test "a report's own waiting records are never late ones" with scenarios {
+  with_tool(() => {
+    _ = run_command("pack day2 -n 1")
+    sent = run_command("pack day2 -n 2 --catch-up")
+    expect sent.exit_code == 0
+    expect sent.stdout
+      == "1/2:n6Oks6HJsl0jC0j!00pZ2ccZi1jtYm2jq5bWE!56372Alternator_failed,_need_a_"
+        + "spare;!143tqFnko2!245jbFZ+h2!34BZZZO!47532Left_track_tensioner_is_weeping_oil,_topKRyFo\n"
+        + "2/2:n6Oks6HJsl0jC0iped_up_at_noon;!6BpZ2gLd17!7E2Sastrugi_up_to_a_metre_high_for_the_last_"
+        + "20_km._Everyone_is_well.;IxbSe\n"
+    expect run_command("queue") == CommandResult { stdout: day2_waiting }
+    acknowledge(sent.stdout)
+    expect run_command("queue") == CommandResult {}
+  })
+}
+
+test "without the option, what's waiting changes no message or exit code" with scenarios {
+  with_tool(() => {
+    before = run_command("pack day1")
+    _ = run_command("pack -n 1", input: day0)
+    expect run_command("pack day1")
+      == CommandResult { ..before, stderr: "{before.stderr}traverse: 4 records are waiting\n" }
+  })
+}
+
+test "a late urgent record that doesn't fit holds back less urgent ones" with scenarios {
+  with_tool(() => {
+    _ = run_command("pack -n 1", input: day0)
+    (extra, rationed) =
+      each(("", ""), (flagged, "# Rationed: at least one routine record was left out.\n"))
+    sent = run_command("pack --catch-up -n 1", input: "{day3}{extra}")
+    expect sent.exit_code == 3
+    expect sent.stderr.contains("left out an urgent record of 2027-01-06: {stuck}")
+    expect run_command("unpack", input: sent.stdout)
+      == acknowledged("{day3}{rationed}", sent.stdout)
+  })
+}
+
+test "there's more to come while the ration leaves out any of a report's records" with scenarios {
+  with_tool(() => {
+    _ = run_command("pack day2 -n 1")
+    sent = run_command("pack --catch-up -n 1", input: day3).stdout
+    expect run_command("unpack", input: sent)
+      == acknowledged("{day3}report 2027-01-08\n{tensioner}{drifting}{more_to_come}", sent)
+    acknowledge(sent)
+    expect waiting() == "report 2027-01-08\nroutine {sastrugi}"
+  })
+}
+
+test "there's more to come until every message has arrived" with scenarios {
+  with_tool(() => {
+    _ = run_command("pack day2 -n 1")
+    sent = run_command("pack --catch-up", input: day3).stdout
+    request = run_command("unpack", input: sent.lines()[0]).stdout
+    expect request
+      == "{day3}# Incomplete: 1 of 2 messages arrived.\n"
+        + "report 2027-01-08\n{tensioner}{drifting}{more_to_come}"
+        + "# Send this to the convoy:\nNEED {code_in(sent)} 2\n"
+    expect run_command("unpack", input: run_command("reply", input: request).stdout)
+      == acknowledged("{day3}report 2027-01-08\n{tensioner}{drifting}{sastrugi}{that_is_all}", sent)
+  })
+}
+
+test "a waiting record that the layout can't read stays, and holds nothing back" with scenarios {
+  with_tool(() => {
+    _ = run_command("pack day2 -n 1")
+    changed = example_layout.replace("record fault", "record damage").replace("clear cloudy", "")
+    write_file("layout.txt", changed.replace("temp      number 1", "temp number"))
+    expect run_command("pack", input: day3).exit_code == 0
+    sent = run_command("pack --catch-up -n 1", input: day3)
+    expect sent.exit_code == 3
+    expect sent.stderr.contains("can't read a waiting record of 2027-01-08: important {tensioner}")
+    expect run_command("unpack", input: sent.stdout)
+      == acknowledged("{day3}report 2027-01-08\n{drifting}{sastrugi}{more_to_come}", sent.stdout)
+    acknowledge(sent.stdout)
+    expect waiting() == "report 2027-01-08\nimportant {tensioner}"
+  })
+}
+
+test "a repeated ACK of one late record isn't taken for its equal's" with scenarios {
+  with_tool(() => {
+    set_limit(32)
+    for altitude in 1..=2 {
+      _ = run_command(
+        "pack -n 1",
+        input: "report 2027-01-08\nposition altitude={altitude}\n{sastrugi}{sastrugi}",
+      )
+    }
+
+    set_limit(160)
+    var sent = List<Text>()
+    for left in reverse 1..=4 {
+      latest = run_command("pack --catch-up --full -n 1", input: day3).stdout
+      for earlier in sent { acknowledge(earlier) }
+      expect waiting().count(sastrugi) == left
+      acknowledge(latest)
+      sent.push(latest)
+    }
+
     expect waiting() == ""
   })
 }

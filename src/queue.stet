@@ -111,6 +111,21 @@ pub fn Queue.places(self) -> List<Place> {
   @waiting.keys().sorted_by(place => place.rank())
 }
 
+// What's waiting of every report but one.
+pub fn Queue.backlog(self, own: Origin, layout: Layout) -> Backlog {
+  var backlog = Backlog {}
+  for place in @places() {
+    if place.origin == own { continue }
+    if @waiting[place].record(layout) is some(record) {
+      backlog.readable.push(Late { place, record })
+    } else {
+      backlog.unreadable.push(place)
+    }
+  }
+
+  backlog
+}
+
 // Lists some waiting records, each under its report's date.
 pub fn Queue.lines(self, places: [Place], layout: Layout) -> List<Text> {
   var lines = List<Text>()
