@@ -82,3 +82,29 @@ mv out rationed
 expect_exit 3 unpack rationed
 grep -q '^fault' out
 [ "$(grep -c '^fuel' out)" -eq 0 ]
+
+# Base has acknowledged all of that day, so none of it waits. Nearly all of a new day does.
+expect_exit 0 queue
+[ ! -s out ]
+write_report 3
+expect_exit 3 pack day3 --max-messages 5
+mv out rationed
+expect_exit 3 unpack rationed
+grep '^fault' out > on_time
+expect_exit 3 queue
+sed -E 's/^(urgent|routine) //' out > waiting
+sort day3 > sorted
+sort on_time waiting | cmp - sorted
+
+# The rest of it goes late, with the next day.
+write_report 4
+expect_exit 0 pack day4 --catch-up
+mv out caught_up
+expect_within_limit caught_up
+expect_exit 0 unpack caught_up
+echo '# Late: that is all.' | cat day4 waiting - > both
+expect_report both
+mv out received
+expect_exit 0 reply received
+expect_exit 0 queue
+[ ! -s out ]

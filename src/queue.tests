@@ -1,0 +1,187 @@
+// Plays traverses with tight rations, and compares both ends with a plain model of the queue.
+import ./base
+import ./convoy
+import ./logbook { Logbook }
+import ./message { max_count }
+import ./output { Output }
+import ./problem { Problem }
+import ./samples { Line, generated_report, layout_text, sample_layout }
+
+// There are two reports for each of three dates.
+type Which = Int where 0 <= it < 6
+type Ration = Int where 1 <= it <= 3
+
+data Packing { which: Which, ration: Ration?, in_full: Bool, catch_up: Bool }
+
+// A reply's number picks any of the packings so far.
+type Step = pack(Packing) | ack(u8) | full(u8) | drop(Which) | change_layout
+
+// A record as it was written. No two have the same text.
+data Written { which: Which, priority: Priority, text: Text }
+
+fn date_of(which: Which) -> time.Date { time.Date.from_day_number(20_000 + which / 2) }
+
+fn written(which: Which) -> List<Written> {
+  List.filled_by(5, at => {
+    field = if (which + at) % 4 == 0 { "fuel litres" } else { "remark note" }
+    text = "{field}=r{which}{at}{"x".repeat((which * 7 + at * 11) % 26)}"
+    Written { which, priority: Priority.all[(which + at * at + at / 3) % 3], text }
+  })
+}
+
+type Traverse {
+  has_fuel: Bool = true,
+  convoy: Logbook = Logbook(:convoy),
+  base: Logbook = Logbook(:base),
+
+  // The model. `packings` has the code of each, with the records that base printed for it.
+  first_packed: List<Which> = [],
+  packings: List<(Text, List<Written>)> = [],
+  waiting: List<Written> = [],
+  delivered: List<Written> = [],
+}
+
+fn Traverse.layout(self) -> Layout {
+  Layout.parse(layout_text(64).replace("fuel", if @has_fuel { "fuel" } else { "oil" }))
+}
+
+fn Traverse.can_read(self, record: Written) -> Bool {
+  @has_fuel or not record.text.starts_with("fuel")
+}
+
+// Each report's waiting records, in the queue's order.
+fn Traverse.groups(self) -> List<List<Written>> {
+  @first_packed
+    .sorted_by(which => date_of(which))
+    .map(which => written(which).filter(record => @waiting.has(record)))
+    .filter(group => not group.is_empty())
+}
+
+fn listed(group: [Written]) -> List<Text> {
+  ["report {date_of(group[0].which)}"] + group.map(record => "{record.priority.name} {record.text}")
+}
+
+fn printed(which: Which, records: [Written]) -> List<Text> {
+  ["report {date_of(which)}"] + records.map(record => {
+    usual: Priority = if record.text.starts_with("fuel") { :important } else { :routine }
+    if record.priority == usual { record.text } else { "{record.priority.name} {record.text}" }
+  })
+}
+
+// While the layout can't read the report, an empty one of its date is packed in its place.
+fn Traverse.pack(edit self, how: Packing) {
+  layout = @layout()
+  own = written(how.which).filter(_ => @has_fuel)
+  late = @groups().filter(group => how.catch_up and not own.has(group[0]))
+  report = Report.parse(printed(how.which, own).join("\n"), layout)
+  output =
+    convoy.send(edit @convoy, layout, report, how.ration else max_count, how.in_full, how.catch_up)
+  received = base.receive(edit @base, layout, output.lines.reversed().join("\n")).lines
+
+  offered = own + late.flat_map(group => group)
+  sent = offered.filter(record => received.any(line => line.ends_with(record.text)))
+  left_out = offered.filter(record => @can_read(record) and not sent.has(record))
+  expect left_out.all(left => sent.all(record => record.priority.rank <= left.priority.rank))
+  expect how.ration is not none or left_out.is_empty()
+  expect output.needs_attention
+    == (left_out.any(record => record.priority is :urgent)
+      or not offered.all(record => @can_read(record)))
+
+  code = received[received.size - 1].strip_prefix("ACK ") else panic("base has every message")
+  expect received[..received.size - 2].filter(line => not line.starts_with("# Rationed"))
+    == due(how.which, own, late, sent)
+  expect received.any(line => line.starts_with("# Rationed")) == own.any(left => left_out.has(left))
+
+  if @has_fuel { @first_packed.push_unique(how.which) }
+  @packings.push((code, sent))
+  for record in left_out {
+    if not @delivered.has(record) { @waiting.push_unique(record) }
+  }
+
+  expect output.notes
+      .filter(note => note.ends_with(" waiting"))
+      .map(note => note.cut(' ').0.to_int())
+    == if @waiting.is_empty() { [] } else { [some(@waiting.size)] }
+}
+
+// What base has to print before its reply, but for any line about rationing.
+fn due(which: Which, own: [Written], late: [List<Written>], sent: [Written]) -> List<Text> {
+  var lines = printed(which, own.filter(record => sent.has(record)))
+  for group in late {
+    arrived = group.filter(record => sent.has(record))
+    if arrived.is_empty() { continue }
+    lines.append(printed(group[0].which, arrived))
+    lines.push(if arrived == group { "# Late: that is all." } else { "# Late: more to come." })
+  }
+
+  lines
+}
+
+fn Traverse.reply(edit self, keyword: Str, pick: u8) {
+  if @packings.is_empty() { return }
+  (layout, (code, carried)) = (@layout(), @packings[pick % @packings.size])
+  _ = convoy.hear(edit @convoy, layout, "{keyword} {code}")
+  if keyword == "ACK" {
+    @delivered.extend(carried)
+    @waiting.retain(record => not carried.has(record))
+  }
+}
+
+fn Traverse.give_up(edit self, date: time.Date) {
+  layout = @layout()
+  lines =
+    @groups().filter(group => date_of(group[0].which) == date).flat_map(group => listed(group))
+  if lines.is_empty() {
+    expect convoy.drop_waiting(edit @convoy.queue, layout, date) fails Problem { .. }
+  } else {
+    expect convoy.drop_waiting(edit @convoy.queue, layout, date) == Output { lines }
+  }
+
+  @waiting.retain(record => date_of(record.which) != date)
+}
+
+fn Traverse.play(edit self, step: Step) {
+  match step {
+    :pack(how) => @pack(how)
+    :ack(pick) => @reply("ACK", pick)
+    :full(pick) => @reply("FULL", pick)
+    :drop(which) => @give_up(date_of(which))
+    :change_layout => @has_fuel = not @has_fuel
+  }
+
+  @convoy = Logbook.parse(@convoy.contents().utf8_lossy(), :convoy)
+  expect convoy.list_waiting(@convoy.queue, @layout()) == Output {
+    lines: @groups().flat_map(group => listed(group)),
+    needs_attention: @waiting.any(record => record.priority is :urgent),
+  }
+}
+
+test "the queue and base's output follow the model, and catching up empties the queue" (
+  days: List<(Packing, Step)>,
+) {
+  var traverse = Traverse {}
+  for (how, step) in days {
+    traverse.play(:pack(how))
+    traverse.play(step)
+  }
+
+  traverse.has_fuel = true
+  traverse.play(:pack(Packing { which: 0, ration: none, in_full: false, catch_up: true }))
+  traverse.packings.reverse()
+  traverse.play(:ack(0))
+  expect traverse.waiting.is_empty()
+}
+
+test "any waiting record comes back from the log exactly" (lines: List<Line>) {
+  (layout, report) = (sample_layout(), generated_report(lines))
+  var log = Logbook(:convoy)
+  origin = log.queue.register(report, layout)
+  for position, record in report.records {
+    log.queue.hold(Place { origin, position }, Waiting.of(record, layout))
+  }
+
+  loaded = Logbook.parse(log.contents().utf8_lossy(), :convoy).queue
+  expect loaded == log.queue
+  expect loaded.backlog(Origin { ..origin, number: 1 }, layout).readable.map(late => late.record)
+    == report.records
+}
