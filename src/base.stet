@@ -51,11 +51,16 @@ spec fn has_report_at(lines: [Text], start: Int, report: Report, layout: Layout)
     and report.is_printed_as(own.map(line => line.bytes), layout)
 }
 
+spec fn has_report(lines: [Text], report: Report, layout: Layout) -> Bool {
+  opaque
+
+  any start in 0..lines.size { has_report_at(lines, start, report, layout) }
+}
+
 spec fn has_records(lines: [Text], parts: Parts, outcome: Outcome, layout: Layout) -> Bool {
-  :whole(records, _, _) | :partial(records, _) = outcome else return true
-  any start in 0..lines.size {
-    has_report_at(lines, start, Report { date: parts.heading.date, records }, layout)
-  }
+  :whole(records, late, _) | :partial(records, late) = outcome else return true
+  has_report(lines, Report { date: parts.heading.date, records }, layout)
+    and every other in late { has_report(lines, other.report(), layout) }
 }
 
 spec fn is_shown(lines: [Text], parts: Parts, outcome: Outcome, layout: Layout) -> Bool {
@@ -71,8 +76,9 @@ spec fn is_report_line(line: [u8]) -> Bool {
 spec fn is_from(line: [u8], parts: Parts, outcome: Outcome, layout: Layout) -> Bool {
   opaque
 
-  :whole(records, _, _) | :partial(records, _) = outcome else return false
+  :whole(records, late, _) | :partial(records, late) = outcome else return false
   Report { date: parts.heading.date, records }.has_line(line, layout)
+    or any other in late { other.report().has_line(line, layout) }
 }
 
 spec fn is_all_well(heading: Heading, outcome: Outcome) -> Bool {
@@ -297,13 +303,9 @@ fn show(parts: Parts, outcome: Outcome, layout: Layout, edit output: Output) {
   }
 
   if not output.lines.is_empty() { output.lines.push("") }
-  spec start = output.lines.size
-  if outcome is :whole(records, late, _) | :partial(records, late) {
-    spec own = report_lines(parts, records, layout)
-    output.lines.append(report_lines(parts, records, layout))
-    prove output.lines[start..start + records.size + 1] == own[..records.size + 1]
-    output.lines.append(late_lines(late, parts.is_complete(), layout))
-  }
+  spec earlier = output.lines
+  printed = record_lines(parts, outcome, layout)
+  output.lines.extend(printed)
 
   name = "report {parts.code} of {parts.heading.date}"
   if trouble(outcome) is some(reason) { output.warn("{name} {reason}") }
@@ -320,6 +322,24 @@ fn show(parts: Parts, outcome: Outcome, layout: Layout, edit output: Output) {
   }
 
   prove has_reply(output.lines, parts, outcome)
+  proof records_stay(earlier, printed, output.lines, parts, outcome, layout)
+}
+
+fn record_lines(parts: Parts, outcome: Outcome, layout: Layout) -> List<Text> {
+  claim has_records(result, parts, outcome, layout)
+  claim every line in result { not could_be_reply(line) }
+  claim every line in result {
+    if is_report_line(line) { is_from(line, parts, outcome, layout) }
+  }
+
+  :whole(records, late, _) | :partial(records, late) = outcome else return []
+  var lines = report_lines(parts, records, layout)
+  spec own = lines
+  others = late_lines(late, parts.is_complete(), layout)
+  lines.extend(others)
+  proof reports_stay([], own, lines, layout)
+  proof reports_stay(own, others, lines, layout)
+  lines
 }
 
 fn report_lines(parts: Parts, records: [Record], layout: Layout) -> List<Text> {
@@ -341,11 +361,27 @@ fn report_lines(parts: Parts, records: [Record], layout: Layout) -> List<Text> {
 }
 
 fn late_lines(late: [LateReport], is_complete: Bool, layout: Layout) -> List<Text> {
+  claim every other in late { has_report(result, other.report(), layout) }
+  claim every line in result { not could_be_reply(line) }
+  claim every line in result {
+    if is_report_line(line) {
+      any other in late { other.report().has_line(line, layout) }
+    }
+  }
+
   var lines = List<Text>()
-  for other in late {
-    lines.append(other.report().lines(layout))
+  for index, other in late {
+    invariant every done in late[..index] { has_report(lines, done.report(), layout) }
+
+    spec earlier = lines
+    printed = other.report().lines(layout)
+    prove has_report_at(printed, 0, other.report(), layout)
+      and has_report(printed, other.report(), layout)
+    lines.extend(printed)
     is_all = is_complete and other.is_all
     lines.push(if is_all { "# Late: that is all." } else { "# Late: more to come." })
+    proof reports_stay([], earlier, lines, layout)
+    proof reports_stay(earlier, printed, lines, layout)
   }
 
   lines

@@ -44,8 +44,33 @@ pub fn send(
     last pack returned packed
       and result.lines.size == packed.messages.size
       and (every index, line in result.lines { line.bytes == packed.messages[index].chars() })
-      and result.needs_attention == (packed.messages[0].heading.left_out == :urgent)
   }
+
+  // The late records are the queue's, and there are none unless it's catching up.
+  claim before pack(_, _, _, _, given) {
+    if catch_up {
+      last Queue.backlog returned waiting and given == waiting
+    } else {
+      given == Backlog {}
+    }
+  }
+
+  // It asks for attention just when an urgent record is left out, or a late one can't be read.
+  claim if succeeds {
+    last pack returned packed
+      and result.needs_attention
+        == (packed.unsent.any(item => item.record.priority is :urgent)
+          or (last Queue.backlog returned waiting and not waiting.unreadable.is_empty()))
+  }
+
+  // What's left out waits, unless base has it. Whatever was waiting still is, even if it's sent.
+  claim if succeeds {
+    last pack returned packed and last Queue.register returned own and every item in packed.unsent {
+      log.queue.waiting.has(item.place(own)) or log.queue.is_delivered(item.place(own))
+    }
+  }
+
+  claim every place, record in old log.queue.waiting { log.queue.waiting.get(place) == record }
 
   // It refuses nothing that `pack` accepts, unless the log has another report with the same code.
   claim if fails { pack failed _ or Archive.add returned :conflict }
@@ -61,6 +86,10 @@ pub fn send(
   earlier = if in_full { none } else { acknowledged_baseline(log, layout) }
   baseline = earlier else Baseline.of_layout(layout)
   origin = log.queue.register(report, layout)
+  for (code, position) in old_log.carried_before(report, log.archive, log.queue, layout) {
+    log.queue.carry(code, Place { origin, position })
+  }
+
   backlog = if catch_up { log.queue.backlog(origin, layout) } else { Backlog {} }
   packed = pack(report, layout, baseline, max_messages, backlog) catch problem {
     refuse_to_pack(problem.message, log.queue)
@@ -73,15 +102,7 @@ pub fn send(
     }
   }
 
-  for item in packed.items { log.queue.carry(packed.code, item.place(origin)) }
-  for (code, position) in old_log.carried_before(report, log.archive, log.queue, layout) {
-    log.queue.carry(code, Place { origin, position })
-  }
-
-  for item in packed.unsent {
-    log.queue.hold(item.place(origin), Waiting.of(item.record, layout))
-  }
-
+  queue_unsent(edit log.queue, packed, origin, layout)
   var notes = report.warnings(layout) + unsent_notes(packed, backlog, log.queue, layout)
   notes.push(summary(packed, baseline))
   if count_waiting(log.queue) is some(count) { notes.push(count) }
@@ -91,6 +112,46 @@ pub fn send(
     needs_attention: packed.unsent.any(item => item.record.priority is :urgent)
       or not backlog.unreadable.is_empty(),
   }
+}
+
+// Notes which records the messages carry, and has the others wait.
+fn queue_unsent(edit queue: Queue, packed: Packed, own: Origin, layout: Layout) {
+  claim every code: Code {
+    every place: Place {
+      queue.carries(code, place)
+        == ((old queue).carries(code, place)
+          or (code == packed.code and any item in packed.items { item.place(own) == place }))
+    }
+  }
+
+  claim every item in packed.unsent {
+    queue.waiting.has(item.place(own)) or queue.is_delivered(item.place(own))
+  }
+
+  claim every place, record in old queue.waiting { queue.waiting.get(place) == record }
+
+  // A record only begins to wait if it was left out, and base has never acknowledged it.
+  claim every place, record in queue.waiting {
+    (old queue.waiting).has(place)
+      or (not queue.is_delivered(place) and any item in packed.unsent {
+        item.place(own) == place and record == Waiting.of(item.record, layout)
+      })
+  }
+
+  for index, item in packed.items {
+    invariant every code: Code {
+      every place: Place {
+        queue.carries(code, place)
+          == ((old queue).carries(code, place)
+            or (code == packed.code
+              and any done in packed.items[..index] { done.place(own) == place }))
+      }
+    }
+
+    queue.carry(packed.code, item.place(own))
+  }
+
+  for item in packed.unsent { queue.hold(item.place(own), Waiting.of(item.record, layout)) }
 }
 
 // Returns none if there isn't one, or it can't be rebuilt, as after a change of layout.
@@ -148,6 +209,12 @@ pub fn list_waiting(queue: Queue, layout: Layout) -> Output {
 
 // Gives up a date's waiting records, and prints them.
 pub fn drop_waiting(edit queue: Queue, layout: Layout, date: time.Date) -> Output {
+  claim succeeds == any place, _ in old queue.waiting { place.origin.date == date }
+  claim every place: Place {
+    queue.waiting.get(place)
+      == if place.origin.date == date { none } else { (old queue.waiting).get(place) }
+  }
+
   dropped = queue.places().filter(place => place.origin.date == date)
   if dropped.is_empty() { refuse("no record of {date} is waiting") }
   output = Output { lines: queue.lines(dropped, layout) }
@@ -238,6 +305,13 @@ spec fn begins_well(line: Str, archive: Archive, layout: Layout) -> Bool {
   is_all_well(reply, archive, layout.limit)
 }
 
+// Whether the reply is an ACK of logged messages that carried the record.
+spec fn is_receipt(reply: Reply?, place: Place, log: Logbook) -> Bool {
+  reply is some(Reply { code, request: :ack })
+    and log.archive.reports.has(code)
+    and log.queue.carries(code, place)
+}
+
 // Acts on each reply that's pasted, and prints any messages that base asks for.
 pub fn hear(edit log: Logbook, layout: Layout, pasted: Str) -> Output {
   // No message that's sent again is over the limit.
@@ -288,6 +362,16 @@ pub fn hear(edit log: Logbook, layout: Layout, pasted: Str) -> Output {
   claim log.verdict == old log.verdict
     or any line in pasted.lines() { reply_in(line) is some(Reply { request: :ack | :full, .. }) }
 
+  // A record stops waiting just when a line begins with an ACK of messages that carried it.
+  claim every place: Place {
+    log.queue.waiting.get(place)
+      == if any line in pasted.lines() { is_receipt(reply_in(line), place, old log) } {
+        none
+      } else {
+        (old log.queue.waiting).get(place)
+      }
+  }
+
   claim identical(log.archive, old log.archive)
 
   var output = Output {}, has_reply = false
@@ -314,6 +398,16 @@ pub fn hear(edit log: Logbook, layout: Layout, pasted: Str) -> Output {
     invariant if log.acknowledged() is some(code)
         and log.acknowledged() != (old log).acknowledged() {
       any done in 0..index { reply_in(all[done]) == Reply { code, request: :ack } }
+    }
+
+    invariant identical(log.queue.carried, old log.queue.carried)
+    invariant every place: Place {
+      log.queue.waiting.get(place)
+        == if any done in 0..index { is_receipt(reply_in(all[done]), place, old log) } {
+          none
+        } else {
+          (old log.queue.waiting).get(place)
+        }
     }
 
     spec before = output.lines
@@ -404,6 +498,12 @@ fn follow(edit log: Logbook, reply: Reply, limit: Limit, edit output: Output) {
   claim reply.request is :ack | :full or log.verdict == old log.verdict
   claim output.needs_attention
     == (old output.needs_attention or not is_all_well(reply, log.archive, limit))
+
+  claim identical(log.queue.carried, old log.queue.carried)
+  claim every place: Place {
+    log.queue.waiting.get(place)
+      == if is_receipt(reply, place, old log) { none } else { (old log.queue.waiting).get(place) }
+  }
 
   parts = log.archive.reports[reply.code]
   name = "report {reply.code} of {parts.heading.date}"

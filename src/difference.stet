@@ -189,6 +189,9 @@ pub spec fn spells(chars: [u8], entry: Entry, models: [Record]) -> Bool {
   opaque
 
   claim if result { not chars.has(record_mark) }
+  claim if result {
+    chars.first() != wire.all_mark and chars.first() != wire.more_mark
+  }
 
   any model in 0..models.size { spells_from(chars, entry, models, model) }
 }

@@ -35,8 +35,19 @@ pub spec fn is_spelled(item: Item, today: time.Date, models: [Record]) -> Bool {
     and spells(item.chars[1..][label.size..], item.entry(), models)
 }
 
+pub spec fn is_item_of(item: Item, late: Late) -> Bool {
+  item.origin == late.place.origin
+    and item.position == late.place.position
+    and item.record == late.record
+}
+
 // Spells late records. Each says that there's more to come, until `mark_finished` says otherwise.
 pub fn late_items(records: [Late], today: time.Date, models: [Record]) -> List<Item> {
+  claim result.size == records.size
+  claim every index, item in result {
+    is_item_of(item, records[index]) and is_spelled(item, today, models) and not says_all(item)
+  }
+
   positions = records.map(late => late.place.position)
   spellings = encode_at(positions, records.map(late => late.record), models)
   var items = List<Item>()
@@ -60,9 +71,21 @@ fn labeled(spelling: [u8], origin: Origin, today: time.Date) -> List<u8> {
 // Whether a late record's mark says that the messages carry all of its report's waiting records.
 pub fn says_all(item: Item) -> Bool { item.chars.first() == all_mark }
 
+pub spec fn is_marked(item: Item, unmarked: Item, unfinished: Set<Origin>) -> Bool {
+  if unmarked.origin is some(origin) and not unfinished.has(origin) {
+    unmarked.chars.size >= 1
+      and item == Item { ..unmarked, chars: unmarked.chars.with_item_at(0, all_mark) }
+  } else {
+    item == unmarked
+  }
+}
+
 // Changes the marks of all but the unfinished reports. That takes no room, so it can wait until the
 // ration has been shared out.
 pub fn mark_finished(take items: List<Item>, unfinished: Set<Origin>) -> List<Item> {
+  claim result.size == (old items).size
+  claim every index, item in result { is_marked(item, (old items)[index], unfinished) }
+
   for edit item in items {
     if item.origin is some(origin) and not unfinished.has(origin) { item.chars[0] = all_mark }
   }
@@ -102,6 +125,8 @@ fn read_origin(edit input: Reader, today: time.Date) -> Origin {
 
 // The records among the items that aren't late, in their report's order.
 pub fn own_records(items: [Item]) -> List<Record> {
+  claim every record: Record { result.has(record) == has_item(items, none, record) }
+
   in_report_order(items.filter(item => item.origin is none).map(item => item.entry()))
 }
 
@@ -110,10 +135,44 @@ pub data LateReport { origin: Origin, records: List<Record>, is_all: Bool }
 
 pub fn LateReport.report(self) -> Report { Report { date: @origin.date, records: @records } }
 
+pub spec fn has_late(reports: [LateReport], origin: Origin, record: Record) -> Bool {
+  any other in reports { other.origin == origin and other.records.has(record) }
+}
+
+pub spec fn has_item(items: [Item], origin: Origin?, record: Record) -> Bool {
+  any item in items { item.origin == origin and item.record == record }
+}
+
 // Gathers the late records among the items, in the queue's order.
 pub fn late_reports(items: [Item]) -> List<LateReport> {
+  // Each is under its own report, and no other record is.
+  claim every origin: Origin {
+    every record: Record {
+      has_late(result, origin, record) == has_item(items, origin, record)
+    }
+  }
+
+  claim every other in result {
+    any item in items {
+      item.origin == other.origin and says_all(item) == other.is_all
+    }
+  }
+
+  in_order = items.filter(item => item.origin is not none).sorted_by(queue_rank)
   var reports = List<LateReport>()
-  for item in items.filter(item => item.origin is not none).sorted_by(queue_rank) {
+  for index, item in in_order {
+    invariant every other: Origin {
+      every record: Record {
+        has_late(reports, other, record) == has_item(in_order[..index], other, record)
+      }
+    }
+
+    invariant every other in reports {
+      any done in items {
+        done.origin == other.origin and says_all(done) == other.is_all
+      }
+    }
+
     origin = item.origin else panic("it's late")
     if edit reports.last() is some(last) and last.origin == origin {
       last.records.push(item.record)

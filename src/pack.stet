@@ -1,18 +1,22 @@
 // Turns a report into its messages.
+part proofs/pack
+
+import time
 import ./baseline { Baseline }
 import ./capacity { cut_to_fit, fits, most_carried, smaller_is_no_longer }
 import ./code { Code }
 import ./difference { encode_all, entries_of, in_report_order, spells }
 import ./late {
-  LateReport, is_spelled, late_items, late_reports, mark_finished, own_records, says_all,
+  LateReport, is_item_of, is_marked, is_spelled, late_items, late_reports, mark_finished,
+  own_records, says_all,
 }
 import ./layout { Layout, Priority }
 import ./message { Count, Heading, Message, max_count }
 import ./parts { Parts }
 import ./pieces { Piece, are_cut_from }
 import ./problem { refuse }
-import ./queue { Backlog }
-import ./ration { Choice, Item, is_by_priority, is_more_urgent }
+import ./queue { Backlog, Origin }
+import ./ration { Choice, Item, is_by_priority, is_more_urgent, total_size }
 import ./report { Record, Report }
 
 // `sent` and `left_out` are the report's own records. `items` are all that are sent, late or not,
@@ -69,6 +73,27 @@ pub spec fn is_highest_of(priority: Priority?, records: [Record]) -> Bool {
     and not records.any(record => is_more_urgent(record.priority, highest))
 }
 
+spec fn own_items(items: [Item]) -> List<Item> { items.filter(item => item.origin is none) }
+
+// Whether the items are the records of the report and the backlog, and no others.
+pub spec fn are_all_of(items: [Item], report: Report, backlog: Backlog) -> Bool {
+  opaque
+
+  (every item in items {
+    if item.origin is none {
+      report.records.get(item.position) == item.record
+    } else {
+      any late in backlog.readable { is_item_of(item, late) }
+    }
+  })
+    and (every position in 0..report.records.size {
+      any item in items { item.origin is none and item.position == position }
+    })
+    and every late in backlog.readable {
+      any item in items { is_item_of(item, late) }
+    }
+}
+
 // A `max_messages` of `max_count` means that there's no ration.
 pub fn pack(
   report: Report,
@@ -84,14 +109,24 @@ pub fn pack(
 
   claim if succeeds { 1 <= result.messages.size <= max_messages }
 
-  // Each record is either sent or left out, and none is sent while a more urgent one is left out.
+  // Each record is either sent or left out, and keeps its place in its own report.
   claim if succeeds {
     is_permutation(result.sent + result.left_out, report.records)
   }
 
+  claim if succeeds { are_all_of(result.items + result.unsent, report, backlog) }
   claim if succeeds {
-    every left in result.left_out {
-      every sent in result.sent { not is_more_urgent(left.priority, sent.priority) }
+    result.left_out == own_items(result.unsent).map(item => item.record)
+  }
+
+  claim if succeeds and result.left_out.is_empty() { result.sent == report.records }
+
+  // No record is sent while a more urgent one is left out, whether either is late or not.
+  claim if succeeds {
+    every left in result.unsent {
+      every sent in result.items {
+        not is_more_urgent(left.record.priority, sent.record.priority)
+      }
     }
   }
 
@@ -100,14 +135,8 @@ pub fn pack(
     result.is_packed_from(layout, baseline) and is_by_priority(result.items)
   }
 
-  // Each record keeps its place in the report.
-  claim if succeeds {
-    every item in result.items { report.records.get(item.position) == item.record }
-  }
-
-  claim if succeeds and result.left_out.is_empty() { result.sent == report.records }
-
-  // Each message has the report's date, and names the highest priority that lost a record.
+  // Each message has the report's date, and names the highest priority that lost one of its
+  // records.
   claim if succeeds {
     every message in result.messages {
       message.heading.date == report.date
@@ -115,19 +144,30 @@ pub fn pack(
     }
   }
 
+  // A late record says "that is all" just when none of its report's is left out or unreadable.
+  claim if succeeds {
+    every item in result.items {
+      if item.origin is some(origin) {
+        says_all(item)
+          != (result.unsent.any(left => left.origin == origin)
+            or backlog.unreadable.any(place => place.origin == origin))
+      }
+    }
+  }
+
   // Nothing is left out unless there's a ration.
-  claim if succeeds and max_messages == max_count { result.left_out.is_empty() }
+  claim if succeeds and max_messages == max_count { result.unsent.is_empty() }
 
-  // A report that fits is sent whole.
-  spec spellings = encode_all(report.records, baseline.models)
-  spec all_fit = fits(spellings.sum(chars => chars.size + 1), layout.limit, max_messages)
-  claim all_fit == (succeeds and result.left_out.is_empty())
+  // If the records fit, they're all sent.
+  spec offered = all_items(report, backlog, baseline)
+  claim fits(total_size(offered), layout.limit, max_messages)
+    == (succeeds and result.unsent.is_empty())
 
-  // With a ration, it's only refused if none of its most urgent records would fit, even alone.
+  // With a ration, it's only refused if none of the most urgent records would fit, even alone.
   claim if fails and max_messages != max_count {
-    every position, record in report.records {
-      not fits(spellings[position].size + 1, layout.limit, max_messages)
-        or report.records.any(other => is_more_urgent(other.priority, record.priority))
+    every item in offered {
+      not fits(item.chars.size + 1, layout.limit, max_messages)
+        or offered.any(other => is_more_urgent(other.record.priority, item.record.priority))
     }
   }
 
@@ -136,9 +176,7 @@ pub fn pack(
     fits(chosen.sum(chars => chars.size + 1), limit, ration)
   }
 
-  // Within a priority, the room goes to the records in this order.
-  items =
-    items_of(report.records, baseline) + late_items(backlog.readable, report.date, baseline.models)
+  items = all_items(report, backlog, baseline)
   choice = ration.choose(items, most_carried(layout.limit, max_messages))
   if max_messages == max_count and not choice.left_out.is_empty() {
     refuse("the report needs so many messages that their numbers would fill the limit")
@@ -150,9 +188,17 @@ pub fn pack(
 
   prove every item in choice.sent { items.has(item) }
   proof no_record_is_lost(choice, items, report.records, own_records(choice.sent))
-  unfinished =
-    choice.left_out.filter_map(item => item.origin) + backlog.unreadable.map(place => place.origin)
-  chosen = mark_finished(choice.sent, Set.of(unfinished))
+  unfinished = unfinished_reports(choice.left_out, backlog)
+  spec (unmarked, unsent) = (choice.sent, choice.left_out)
+  chosen = mark_finished(choice.sent, unfinished)
+  proof marks_change_nothing_else(chosen, unmarked, unfinished, report.date, baseline.models)
+  proof marked_are_all_there(chosen, unmarked, unfinished, unsent, items, report, backlog)
+  prove every index, item in chosen {
+    if item.origin is some(origin) {
+      not says_all(unmarked[index]) and says_all(item) != unfinished.has(origin)
+    }
+  }
+
   left_out = choice.left_out.filter(item => item.origin is none).map(item => item.record)
   pieces = cut_to_fit(chosen.map(item => item.chars), layout.limit, max_messages)
     else panic("the records were chosen to fit")
@@ -169,18 +215,15 @@ pub fn pack(
   Packed { code, messages, sent, left_out, late, items: chosen, unsent: choice.left_out }
 }
 
-proof fn no_record_is_lost(choice: Choice, items: [Item], records: [Record], sent: [Record]) {
-  require items.map(item => item.entry()) == entries_of(records)
-  require is_permutation(choice.sent + choice.left_out, items)
-  require sent == in_report_order(choice.sent.map(item => item.entry()))
-  claim is_permutation(sent + choice.left_out.map(item => item.record), records)
-  claim if choice.left_out.is_empty() { sent == records }
+// The reports that have waiting records which aren't being sent.
+fn unfinished_reports(unsent: [Item], backlog: Backlog) -> Set<Origin> {
+  claim every origin: Origin {
+    result.has(origin)
+      == (unsent.any(left => left.origin == origin)
+        or backlog.unreadable.any(place => place.origin == origin))
+  }
 
-  permutation_map(choice.sent + choice.left_out, items, item => item.entry())
-  permutation_map(choice.sent + choice.left_out, items, item => item.record)
-  prove items.map(item => item.record) == records
-  prove choice.sent.map(item => item.entry()).map(entry => entry.record)
-    == choice.sent.map(item => item.record)
+  Set.of(unsent.filter_map(item => item.origin) + backlog.unreadable.map(place => place.origin))
 }
 
 fn numbered(code: Code, heading: Heading, pieces: [Piece]) -> List<Message> {
@@ -201,10 +244,38 @@ fn numbered(code: Code, heading: Heading, pieces: [Piece]) -> List<Message> {
   messages
 }
 
+// Within a priority, the room goes to the records in this order.
+fn all_items(report: Report, backlog: Backlog, baseline: Baseline) -> List<Item> {
+  claim are_all_of(result, report, backlog)
+  claim own_items(result).map(item => item.entry()) == entries_of(report.records)
+  claim own_items(result).map(item => item.chars) == encode_all(report.records, baseline.models)
+  claim result.size == report.records.size + backlog.readable.size
+  claim every item in result {
+    is_spelled(item, report.date, baseline.models) and not says_all(item)
+  }
+
+  own = items_of(report.records, baseline)
+  late = late_items(backlog.readable, report.date, baseline.models)
+  prove own_items(own) == own and own_items(late).is_empty()
+  prove own_items(own + late) == own
+  prove every position in 0..report.records.size {
+    own[position].position == position and (own + late).has(own[position])
+  }
+
+  prove every index, record in backlog.readable {
+    is_item_of(late[index], record) and (own + late).has(late[index])
+  }
+
+  own + late
+}
+
 fn items_of(records: [Record], baseline: Baseline) -> List<Item> {
   claim result.map(item => item.record) == records
   claim result.map(item => item.entry()) == entries_of(records)
-  claim every item in result { spells(item.chars, item.entry(), baseline.models) }
+  claim every item in result {
+    item.origin is none and spells(item.chars, item.entry(), baseline.models)
+  }
+
   claim result.map(item => item.chars) == encode_all(records, baseline.models)
 
   spellings = encode_all(records, baseline.models)

@@ -45,6 +45,10 @@ pub data Late { place: Place, record: Record }
 // What's waiting, in the queue's order: the records that the layout can read, and the others.
 pub data Backlog { readable: List<Late> = [], unreadable: List<Place> = [] }
 
+pub spec fn Backlog.has(self, place: Place) -> Bool {
+  @unreadable.has(place) or any late in @readable { late.place == place }
+}
+
 pub type Queue {
   // Every report that has been packed. It has no identity if that line of the log was deleted.
   reports: Map<Origin, Identity?>,
@@ -86,6 +90,13 @@ pub fn Queue.register(edit self, report: Report, layout: Layout) -> Origin {
 }
 
 pub fn Queue.carry(edit self, code: Code, place: Place) {
+  claim every other_code: Code {
+    every other: Place {
+      @carries(other_code, other)
+        == ((old self).carries(other_code, other) or (other_code == code and other == place))
+    }
+  }
+
   @carried.get_or_insert((code, place.origin), Set()).add(place.position)
 }
 
@@ -95,6 +106,10 @@ pub fn Queue.hold(edit self, place: Place, take record: Waiting) {
 }
 
 pub fn Queue.acknowledge(edit self, code: Code) {
+  claim every place: Place {
+    @waiting.get(place) == if @carries(code, place) { none } else { (old @waiting).get(place) }
+  }
+
   @acknowledged.add(code)
   delivered = Set.of(@waiting.keys().filter(place => @carries(code, place)))
   @waiting.retain((place, _) => not delivered.has(place))
@@ -111,10 +126,26 @@ pub fn Queue.places(self) -> List<Place> {
   @waiting.keys().sorted_by(place => place.rank())
 }
 
+spec fn Queue.reads_as(self, place: Place, record: Record?, layout: Layout) -> Bool {
+  @waiting.get(place) is some(waiting) and waiting.record(layout) == record
+}
+
 // What's waiting of every report but one.
 pub fn Queue.backlog(self, own: Origin, layout: Layout) -> Backlog {
+  claim every place: Place {
+    result.has(place) == (@waiting.has(place) and place.origin != own)
+  }
+
+  claim every late in result.readable { @reads_as(late.place, late.record, layout) }
+  claim every place in result.unreadable { @reads_as(place, none, layout) }
+
   var backlog = Backlog {}
-  for place in @places() {
+  places = @places()
+  for index, place in places {
+    invariant every other: Place {
+      backlog.has(other) == (places[..index].has(other) and other.origin != own)
+    }
+
     if place.origin == own { continue }
     if @waiting[place].record(layout) is some(record) {
       backlog.readable.push(Late { place, record })

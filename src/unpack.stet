@@ -4,12 +4,13 @@ part proofs/unpack
 import time
 import ./baseline { Baseline, fingerprint }
 import ./difference
-import ./late { LateReport, decode, is_spelled, late_reports, own_records }
+import ./late { LateReport, decode, has_late, is_spelled, late_reports, own_records }
 import ./layout { Layout }
 import ./message { Count, Message }
 import ./pack { Packed, pack }
 import ./parts { Parts }
 import ./pieces { Piece, records_in, runs_give_true_records, whole_records }
+import ./queue { Backlog, Origin }
 import ./ration { Item }
 import ./report { Record, Report }
 import ./wire { Malformed }
@@ -22,7 +23,8 @@ pub type Outcome =
   | inconsistent  // The checksums are right, but the messages don't make up the report they name.
 
 pub spec fn is_readable(packed: Packed, layout: Layout, baseline: Baseline) -> Bool {
-  packed.is_packed_from(layout, baseline) and every record in packed.sent { record.suits(layout) }
+  packed.is_packed_from(layout, baseline)
+    and every item in packed.items { item.record.suits(layout) }
 }
 
 pub fn unpack(parts: Parts, layout: Layout, baseline: Baseline) -> Outcome {
@@ -48,9 +50,15 @@ pub fn unpack(parts: Parts, layout: Layout, baseline: Baseline) -> Outcome {
   claim every packed: Packed {
     if is_readable(packed, layout, baseline) and packed.is_source_of(parts) {
       if parts.is_complete() {
-        result is :whole(records, _, _) and records == packed.sent
+        result is :whole(records, late, _) and records == packed.sent and late == packed.late
       } else {
-        result is :partial(records, _) and every record in records { packed.sent.has(record) }
+        result is :partial(records, late)
+          and (every record in records { packed.sent.has(record) })
+          and every origin: Origin {
+            every record: Record {
+              if has_late(late, origin, record) { has_late(packed.late, origin, record) }
+            }
+          }
       }
     }
   }
@@ -96,19 +104,22 @@ pub proof fn unpacking_undoes_packing(
   layout: Layout,
   baseline: Baseline,
   max_messages: Count,
+  backlog: Backlog,
   parts: Parts,
 ) {
   require every record in report.records { record.suits(layout) }
-  claim if pack(report, layout, baseline, max_messages) returns packed {
+  require every late in backlog.readable { late.record.suits(layout) }
+  claim if pack(report, layout, baseline, max_messages, backlog) returns packed {
     if every message: Message { parts.holds(message) == packed.messages.has(message) } {
       parts.heading.date == report.date
-        and unpack(parts, layout, baseline) is :whole(records, _, _)
+        and unpack(parts, layout, baseline) is :whole(records, late, _)
         and records == packed.sent
+        and late == packed.late
         and (records == report.records or parts.heading.left_out is not none)
     }
   }
 
-  if pack(report, layout, baseline, max_messages) returns packed {
+  if pack(report, layout, baseline, max_messages, backlog) returns packed {
     if every message: Message { parts.holds(message) == packed.messages.has(message) } {
       prove packed.is_one_set() and parts.holds(packed.messages[0])
       prove every part in 1..=parts.heading.total { parts.has_part(part) } by {

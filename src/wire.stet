@@ -57,6 +57,7 @@ pub fn Reader.digit(edit self) -> Digit { digit_of_char(@char()) else fail Malfo
 // Each digit holds five bits, lowest first, and has 32 added if another follows.
 pub spec fn number_chars(number: Int) -> List<u8> {
   claim result.size >= 1 and not result.has(record_mark)
+  claim result[0] != all_mark and result[0] != more_mark
 
   if number < 32 { return [digit_char(max(number, 0))] }
   [digit_char(number % 32 + 32)] + number_chars(number / 32)
