@@ -6,7 +6,7 @@
 // `days` counts back from the messages' date, and `number` tells apart the reports of one date.
 // Each record has the whole label, so it can be read whichever other messages are lost.
 import time
-import ./difference { encode_at, in_report_order, spells }
+import ./difference { Entry, encode_at, in_report_order, spells }
 import ./queue { Late, Origin, Place }
 import ./ration { Item }
 import ./report { Record, Report }
@@ -123,11 +123,23 @@ fn read_origin(edit input: Reader, today: time.Date) -> Origin {
   Origin { date: time.Date.from_day_number(day), number }
 }
 
-// The records among the items that aren't late, in their report's order.
-pub fn own_records(items: [Item]) -> List<Record> {
-  claim every record: Record { result.has(record) == has_item(items, none, record) }
+pub spec fn own_items(items: [Item]) -> List<Item> { items.filter(item => item.origin is none) }
 
-  in_report_order(items.filter(item => item.origin is none).map(item => item.entry()))
+// The records among the items that aren't late, in their report's order.
+pub fn own_records(take items: List<Item>) -> List<Record> {
+  claim every record: Record { result.has(record) == has_item(old items, none, record) }
+  claim result == in_report_order(own_items(old items).map(item => item.entry()))
+
+  var entries = List<Entry>()
+  for index, item in take items {
+    invariant entries == own_items((old items)[..index]).map(done => done.entry())
+
+    if item.origin is none {
+      entries.push(Entry { position: item.position, record: item.record })
+    }
+  }
+
+  in_report_order(entries)
 }
 
 // The late records of one report.

@@ -7,7 +7,7 @@ import ./capacity { cut_to_fit, fits, most_carried, smaller_is_no_longer }
 import ./code { Code }
 import ./difference { encode_all, entries_of, in_report_order, spells }
 import ./late {
-  LateReport, is_item_of, is_marked, is_spelled, late_items, late_reports, mark_finished,
+  LateReport, is_item_of, is_marked, is_spelled, late_items, late_reports, mark_finished, own_items,
   own_records, says_all,
 }
 import ./layout { Layout, Priority }
@@ -72,8 +72,6 @@ pub spec fn is_highest_of(priority: Priority?, records: [Record]) -> Bool {
   records.any(record => record.priority == highest)
     and not records.any(record => is_more_urgent(record.priority, highest))
 }
-
-spec fn own_items(items: [Item]) -> List<Item> { items.filter(item => item.origin is none) }
 
 // Whether the items are the records of the report and the backlog, and no others.
 pub spec fn are_all_of(items: [Item], report: Report, backlog: Backlog) -> Bool {

@@ -92,7 +92,8 @@ pub fn unpack(parts: Parts, layout: Layout, baseline: Baseline) -> Outcome {
     return :inconsistent
   }
 
-  (records, late) = (own_records(items), late_reports(items))
+  late = late_reports(items)
+  records = own_records(items)
   if not parts.is_complete() { return :partial(records, late) }
   next = Baseline.of_report(layout, records, late, parts.heading, runs[0])
   if next.basis == :report(parts.code) { :whole(records, late, next) } else { :inconsistent }
