@@ -51,9 +51,10 @@
   so when it refuses too, unless it couldn't read the layout, the report or the log.
 - `pack` names each of the report's own records that it leaves out, but only the urgent late ones.
 - Catching up with a report that has no records is refused if there are late ones and none fits.
-- Base isn't told the priority of a late record that was left out, so that never makes it exit with 3.
+- Base isn't told the priority of a late record that was left out, and doesn't exit with 3 for it.
 - Late records are differences from the baseline, but never become part of one.
-- A base that hasn't been updated can't read late records, and answers FULL.
+- An ACK of messages from before the queue counts for any report of their date that they could have
+  been packed from, if the layout and priorities are unchanged when that report is packed again.
 - `reply` has no ration. It prints the parts that were asked for, and lower numbers are more urgent.
 - Packing the same report in the same way from the same baseline gives the same messages.
 - Of the reports that have had an ACK or a FULL, the latest-packed decides the baseline. It is the

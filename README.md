@@ -7,12 +7,13 @@ Build it with `stet build -o tmp/traverse`, and put that on your PATH.
 
 | Where | Command | What it does |
 |-|-|-|
-| Convoy | `traverse pack [REPORT]` | Prints the messages, one to a line. `-n 2` rations them to two, and `--full` uses no differences. |
+| Convoy | `traverse pack [REPORT]` | Prints the messages, one to a line. `-n 2` rations them to two, `--full` uses no differences, and `--catch-up` sends waiting records too. |
 | Base | `traverse unpack [MESSAGES]` | Reads pasted messages in any order, and prints the report and a reply. |
 | Convoy | `traverse reply [REPLIES]` | Follows base's reply, and prints any messages to send again. |
+| Convoy | `traverse queue` | Prints the records that rations left out, which are still waiting. `--drop DATE` gives up that date's. |
 
-With no file, each reads standard input. Both ends need the same layout.txt (`--layout`), and each
-keeps its messages in convoy.log or base.log (`--log`). If base's output is lost,
+With no file, the first three read standard input. Both ends need the same layout.txt (`--layout`),
+and each keeps its messages in convoy.log or base.log (`--log`). If base's output is lost,
 `traverse unpack base.log` prints every report again.
 
 ## Try it
@@ -33,6 +34,11 @@ With a ration of one message, the routine remark is left out:
 
     traverse pack day2.txt -n 1
 
+It waits, and can go with a later report:
+
+    traverse queue
+    printf 'report 2027-01-09\nposition km=811.0\n' | traverse pack --catch-up | traverse unpack
+
 | Base's reply | Meaning |
 |-|-|
 | `ACK Kcuz1` | Base has all of report Kcuz1, so the next can be differences from it. |
@@ -43,12 +49,31 @@ With a ration of one message, the routine remark is left out:
 ACK, NEED or FULL followed by spaces and the code of a logged report is a *stray reply*, as in
 `18:02 NEED Kcuz1 2` or `Need Kcuz1 2`. It might be chat, such as `No ACK Kcuz1 yet`, so it gets a
 warning and isn't followed. If base meant it, paste it again at the start of a line, with its first
-word in capitals. A record never holds a stray reply, so base's whole output can be pasted. A paste
-in which no line begins with a reply is refused.
+word in capitals. A record never holds a stray reply, so base's whole output can be pasted while the
+two layouts agree. A paste in which no line begins with a reply is refused.
 
 The exit code is 0 if all is well, 1 if the input was refused, 2 for a wrong option or a file that
 can't be used, and 3 if something needs attention, such as a missing part, a damaged message, a
-stray reply or an urgent record that was left out.
+stray reply or an urgent record that was left out. `queue` exits with 3 if an urgent record waits.
+
+## Waiting and late records
+
+A record that a ration leaves out waits in convoy.log, with the priority that it had, until `reply`
+follows an ACK of any messages that carried it, or you drop it. Sending it isn't enough. Every
+`pack` says how many are waiting. Packing a report again queues nothing twice, but a corrected
+report is another report, and the first one's records go on waiting.
+
+`pack --catch-up` sends other reports' waiting records as *late records*, in this report's messages
+and out of its ration. The most urgent go first, late or not. Within a priority, this report's
+records get the room first, and then the oldest. So an urgent record that's too long for the ration
+holds back all less urgent ones: allow more messages, pack without `--catch-up`, or drop it. One
+that a changed layout can't read holds nothing back. It gets a warning, and the exit code is 3.
+
+Base prints late records after the report, under their own report's date. Each group ends with
+`# Late: that is all.`, or with `# Late: more to come.` if a message is missing or some of that
+report's waiting records weren't sent. Update base before catching up, since an older program
+answers late records with FULL. Don't go back to an older program on the convoy, which would call
+the queue's lines in the log damaged.
 
 ## No reply, and corrections
 
@@ -93,22 +118,25 @@ Nothing is ever rounded. A value that isn't in its field's format, such as `litr
 | Every field is restored exactly | A value is spelled again as it was written. Given the same baseline, unpacking all of the messages that `pack` made gives back just the records that it sent, and that's the whole report, in order, unless the heading says that some were left out. A message reads back as it was written. Base keeps each pasted message that doesn't contradict its log, in any order, and prints the report that it rebuilt. A printed report reads back as the same report. | Tested: reading a report that's spaced, ordered or quoted in some other way, that a message is one word of the SMS alphabet, saving and loading the log, and ends whose limits or priorities differ. Checked on every call: that a quoted value decodes again before it's printed, and that a complete report matches its code. |
 | No message is over the limit | This holds for each line of `pack` and `reply`, and each reply that `unpack` prints. | Tested: reading the limit from the layout. It may have been lowered, so a message that's sent again is checked against it each time. |
 | A difference is never applied to the wrong report | It's only applied to records whose fingerprint is the code that its message names. A report only becomes a baseline when it's complete, and its records match its code. Base reads each report from the one that it names, whichever arrived first. | Tested: that different reports and layouts get different codes. A code is 30 bits of SHA-256, so one pair in a billion shares one, and a log refuses the second. If two convoy logs have one each, and the first's ACK is pasted into the second's, an incomplete report can show wrong values. A complete one is refused. |
-| Routine records are left out first | The lines that `pack` prints hold just the chosen records, most urgent first, and keep to the ration. No record is sent while a more urgent one is left out, and each heading names the highest priority that lost a record. With no ration, nothing is left out. | Tested: reading priorities from the layout, which records of one priority get the room, the convoy's list of what was left out, and base's "Rationed" line. |
-| A report that fits is sent | If its shortened records fit in the ration, with room for each part number to be as long as the total, they're all sent, unless the log has another report with its code. With a ration, it's otherwise only refused if none of its most urgent records would fit alone. | Tested: that records come out short, and that no more messages are used than are needed. |
-| Loss and damage never make a wrong record | Given the same baseline, any of a report's messages give only records that were sent. Each record that base prints is from a report that it rebuilt. Base's NEED lines ask for every part that's missing from a pasted report that it can read, and for no part that has arrived. It only prints an ACK for a report that it has wholly rebuilt. It asks for attention unless each pasted report is whole, with no urgent record left out. | Tested: the CRC-30 checksums, that a damaged message gets a warning, base's "Incomplete" line, and that an incomplete report shows each record that wholly arrived, once and in order. |
+| Routine records are left out first | The lines that `pack` prints hold just the chosen records, most urgent first, and keep to the ration. No record is sent while a more urgent one, late or not, is left out by the ration, and each heading names the highest priority that lost one of the report's own records. With no ration, nothing is left out. | Tested: reading priorities from the layout, which records of one priority get the room, the convoy's list of what was left out, and base's "Rationed" line. |
+| A report that fits is sent | If its shortened records and any late ones fit in the ration, with room for each part number to be as long as the total, they're all sent, unless the log has another report with its code. With a ration, it's otherwise only refused if none of the most urgent records, late or not, would fit alone. | Tested: that records come out short, and that no more messages are used than are needed. |
+| Loss and damage never make a wrong record | Given the same baseline, any of a report's messages give only records that were sent. Each record that base prints is from a report that it rebuilt, or came late with one. Base's NEED lines ask for every part that's missing from a pasted report that it can read, and for no part that has arrived. It only prints an ACK for a report that it has wholly rebuilt. It asks for attention unless each pasted report is whole, with no urgent record left out. | Tested: the CRC-30 checksums, that a damaged message gets a warning, base's "Incomplete" line, and that an incomplete report shows each record that wholly arrived, once and in order. |
 | The convoy sends just what base asks for | A reply reads back as it was written. `reply` prints only logged messages that a pasted request names, once each. It prints all that a request names, if they're all logged and within the limit. | Tested: that splitting a reply at any kind of space, as the convoy does, gives the same words as the proof's split at ASCII spaces. |
 | No reply is passed over in silence | A paste is refused just when no line begins with a reply, whole or damaged. Otherwise `reply` asks for attention just when there's a stray reply, a FULL, or a reply that it can't follow. Only an ACK or FULL that begins its line changes the baseline. | Tested: splitting a line into words, telling whether it's a record, each warning's line number and code, and that base's own output holds no stray reply. |
+| A record that's left out waits | After `pack`, each record that it left out is waiting, unless the log has it in acknowledged messages, and whatever was waiting still is, unchanged. New messages are noted as carrying just their own records. `reply` ends a wait just when a line begins with an ACK of logged messages that are noted as carrying that record. `--drop` removes just its date's records, and refuses just when there are none. `queue` asks for attention just when an urgent record waits. | Tested: telling whether two reports are one, that an acknowledged record never waits again, working out what an old log's messages carried, what `queue` prints, and the count that `pack` gives. |
+| A late record arrives as written, under its own date | Under the same layout, a waiting record reads back exactly. Catching up offers the ration each readable waiting record of the other reports, and no other late one. Given the same baseline, all of the messages give back just the late records that were sent, each under its own report, and fewer give only some of those. Base prints them under that report's date. The messages say "that is all" just when none of that report's waiting records was left out or unreadable. | Tested: reading a waiting record under a changed layout, the order of late records, that equal ones each arrive, and base's "Late" lines. |
 | Differences follow an acknowledgement | The convoy only takes differences from the report that its log marks as acknowledged. Packing leaves that mark alone, and the only reply that sets it is an ACK that names the report. The mark is never left on a report that's older than one that an ACK or FULL in the paste names. No message or reply is printed before the log is saved. | Tested: that an acknowledged report is used at all, late replies in later runs, runs at the same time, crashes and power cuts. |
 
 The proofs cover one run of one end, for calls that return, so they don't rule out a panic. The log
 that joins the runs is only tested, and so is src/main's passing of files and options to each
 command and of its lines to the terminal. src/season.tests plays whole seasons over a bad link, and
-compares base's output and the convoy's repeats with a plain model.
+compares base's output and the convoy's repeats with a plain model. src/queue.tests does the same
+for waiting and late records.
 
 The checksums and codes guard against accidents. Messages aren't secret or signed.
 
 ## The code
 
-`pack` goes through src/report, difference, ration, pieces and message, and the top of each file
-describes its part of the format. src/convoy and src/base are the two ends. Claims are at the top
-of their functions, and the longer proofs are in src/proofs.
+`pack` goes through src/report, difference, late, ration, pieces and message, and the top of each
+file describes its part of the format. src/convoy and src/base are the two ends, and src/queue has
+what's waiting. Claims are at the top of their functions, and the longer proofs are in src/proofs.
