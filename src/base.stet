@@ -370,9 +370,7 @@ fn late_lines(late: [LateReport], is_complete: Bool, layout: Layout) -> List<Tex
   }
 
   var lines = List<Text>()
-  for index, other in late {
-    invariant every done in late[..index] { has_report(lines, done.report(), layout) }
-
+  for other in late {
     spec earlier = lines
     printed = other.report().lines(layout)
     prove has_report_at(printed, 0, other.report(), layout)

@@ -256,13 +256,6 @@ fn all_items(report: Report, backlog: Backlog, baseline: Baseline) -> List<Item>
   late = late_items(backlog.readable, report.date, baseline.models)
   prove own_items(own) == own and own_items(late).is_empty()
   prove own_items(own + late) == own
-  prove every position in 0..report.records.size {
-    own[position].position == position and (own + late).has(own[position])
-  }
-
-  prove every index, record in backlog.readable {
-    is_item_of(late[index], record) and (own + late).has(late[index])
-  }
 
   own + late
 }

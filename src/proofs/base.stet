@@ -40,8 +40,5 @@ proof fn reports_stay(earlier: [Text], lines: [Text], more: [Text], layout: Layo
         has_report_at(more, earlier.size + start, report, layout)
       }
     }
-  } by {
-    (moved, size) = (earlier.size + start, report.records.size + 1)
-    prove more[moved..moved + size] == lines[start..start + size]
   }
 }

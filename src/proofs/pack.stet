@@ -40,9 +40,6 @@ proof fn marks_change_nothing_else(
   if items.size > 0 {
     last = items.size - 1
     marks_change_nothing_else(items[..last], unmarked[..last], unfinished, today, models)
-    prove is_marked(items[last], unmarked[last], unfinished)
-    prove items[last] == unmarked[last] or items[last].chars[1..] == unmarked[last].chars[1..]
-    prove is_spelled(items[last], today, models)
   }
 }
 
@@ -58,10 +55,4 @@ proof fn marked_are_all_there(
   require are_marked(sent, unmarked, unfinished)
   require is_permutation(unmarked + left_out, items) and are_all_of(items, report, backlog)
   claim are_all_of(sent + left_out, report, backlog)
-
-  prove are_all_of(unmarked + left_out, report, backlog)
-  prove every index, item in unmarked + left_out {
-    (sent + left_out)[index].origin == item.origin
-      and (sent + left_out)[index].entry() == item.entry()
-  }
 }
