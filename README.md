@@ -123,7 +123,7 @@ Nothing is ever rounded. A value that isn't in its field's format, such as `litr
 | Loss and damage never make a wrong record | Given the same baseline, any of a report's messages give only records that were sent. Each record that base prints is from a report that it rebuilt, or came late with one. Base's NEED lines ask for every part that's missing from a pasted report that it can read, and for no part that has arrived. It only prints an ACK for a report that it has wholly rebuilt. It asks for attention unless each pasted report is whole, with no urgent record left out. | Tested: the CRC-30 checksums, that a damaged message gets a warning, base's "Incomplete" line, and that an incomplete report shows each record that wholly arrived, once and in order. |
 | The convoy sends just what base asks for | A reply reads back as it was written. `reply` prints only logged messages that a pasted request names, once each. It prints all that a request names, if they're all logged and within the limit. | Tested: that splitting a reply at any kind of space, as the convoy does, gives the same words as the proof's split at ASCII spaces. |
 | No reply is passed over in silence | A paste is refused just when no line begins with a reply, whole or damaged. Otherwise `reply` asks for attention just when there's a stray reply, a FULL, or a reply that it can't follow. Only an ACK or FULL that begins its line changes the baseline. | Tested: splitting a line into words, telling whether it's a record, each warning's line number and code, and that base's own output holds no stray reply. |
-| A record that's left out waits | After `pack`, each record that it left out is waiting, unless the log has it in acknowledged messages, and whatever was waiting still is, unchanged. New messages are noted as carrying just their own records. `reply` ends a wait just when a line begins with an ACK of logged messages that are noted as carrying that record. `--drop` removes just its date's records, and refuses just when there are none. `queue` asks for attention just when an urgent record waits. | Tested: telling whether two reports are one, that an acknowledged record never waits again, working out what an old log's messages carried, what `queue` prints, and the count that `pack` gives. |
+| A record that's left out waits | After `pack`, each record that it left out is waiting, unless the log has it in acknowledged messages, and whatever was waiting still is, unchanged. New messages are noted as carrying just the records that they hold. `reply` ends a wait just when a line begins with an ACK of logged messages that are noted as carrying that record. `--drop` removes just its date's records, and refuses just when there are none. `queue` asks for attention just when an urgent record waits. | Tested: telling whether two reports are one, that an acknowledged record never waits again, working out what an old log's messages carried, what `queue` prints, and the count that `pack` gives. |
 | A late record arrives as written, under its own date | Under the same layout, a waiting record reads back exactly. Catching up offers the ration each readable waiting record of the other reports, and no other late one. Given the same baseline, all of the messages give back just the late records that were sent, each under its own report, and fewer give only some of those. Base prints them under that report's date. The messages say "that is all" just when none of that report's waiting records was left out or unreadable. | Tested: reading a waiting record under a changed layout, the order of late records, that equal ones each arrive, and base's "Late" lines. |
 | Differences follow an acknowledgement | The convoy only takes differences from the report that its log marks as acknowledged. Packing leaves that mark alone, and the only reply that sets it is an ACK that names the report. The mark is never left on a report that's older than one that an ACK or FULL in the paste names. No message or reply is printed before the log is saved. | Tested: that an acknowledged report is used at all, late replies in later runs, runs at the same time, crashes and power cuts. |
 

@@ -55,12 +55,25 @@ pub fn send(
     }
   }
 
+  claim before Queue.backlog(_, excluded, _) {
+    last Queue.register returned own and excluded == own
+  }
+
   // It asks for attention just when an urgent record is left out, or a late one can't be read.
   claim if succeeds {
     last pack returned packed
       and result.needs_attention
         == (packed.unsent.any(item => item.record.priority is :urgent)
           or (last Queue.backlog returned waiting and not waiting.unreadable.is_empty()))
+  }
+
+  // The queue is told of these messages, as this report's, so `queue_unsent`'s claims hold of them.
+  claim if succeeds { queue_unsent returned _ }
+  claim before queue_unsent(_, given, given_origin, _) {
+    last pack returned packed
+      and last Queue.register returned own
+      and given == packed
+      and given_origin == own
   }
 
   // What's left out waits, unless base has it. Whatever was waiting still is, even if it's sent.
@@ -95,7 +108,9 @@ pub fn send(
     refuse_to_pack(problem.message, log.queue)
   }
 
-  for message in packed.messages {
+  for index, message in packed.messages {
+    invariant every done in packed.messages[..index] { log.archive.holds(done) }
+
     if log.archive.add(message) is :conflict {
       reason = "by chance an earlier report has the same code, so change or reorder any record"
       refuse_to_pack(reason, log.queue)
