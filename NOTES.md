@@ -1,12 +1,10 @@
 # Notes
 
 ## Open questions
-- Is a report still the same one after the layout's priorities change? It's taken to be, so that
-  repacking a file queues nothing twice. Its waiting records keep the priority they had, so `pack`
-  may call one urgent that `queue` lists as routine.
-- Should a correction take the place of the report that it corrects? It's another report, even if
-  only a priority was written differently, so the first one's records still wait and are still sent.
-  `--drop` can only give up both reports' records.
+- Which messages does an ACK by date stand for, if that date was packed into more than one set, as
+  after a correction, another ration or `--full`? The date can't say which set base has, and a wrong
+  guess would break rules 6 and 10. So it isn't followed, even if one set has already had an ACK or
+  a FULL, and its warning lists the codes to ask base about.
 
 ## Rules that must always hold
 1. A complete set of messages, pasted in any order, gives back every field just as I wrote it.
@@ -24,6 +22,8 @@
 11. A late record reaches base exactly as I wrote it, under its own report's date.
 12. When catching up, no record is sent while a more urgent one, late or not, is left out by the
     ration.
+13. An ACK by date has just the effect of the ACK by code that it stands for.
+14. If I paste an ACK by date that isn't followed, `reply` never exits with 0.
 
 ## Other rules that a user would notice
 - The limit is from 32 to a billion. Each message spends 24 characters on its heading and checksum,
@@ -46,6 +46,10 @@
 - A record that base has already acknowledged doesn't begin to wait when a ration leaves it out.
 - A report stays the same one when the layout's kinds or fields are added to, reordered or given
   other formats. `queue` prints fields in today's order, or in the old one if it can't read them.
+- A report stays the same one when the layout's priorities change. Its waiting records keep the
+  priority they had, so `pack` may call one urgent that `queue` lists as routine.
+- A correction takes no report's place, even if only a priority was written differently. `--drop`
+  can only give up both reports' records.
 - A report's place among those of its date comes from its first packing, with or without a ration.
 - `pack` counts the records that wait once it's done, including those that it has just sent. It does
   so when it refuses too, unless it couldn't read the layout, the report or the log.
@@ -65,7 +69,10 @@
   of another layout, prints no record of them, and sends no reply.
 - A proper reply may be indented. Words after it are ignored, unless they hold a stray reply.
 - A reply that begins its line in capitals but can't be read, such as `ACK Kcuz1.`, is called
-  damaged and not stray.
+  damaged and not stray. So is `ACK 2027-01-07.` or `ACK 2027-02-30`, whose warning gives the date.
+- ACK and a date that no logged report has is only chat, unless it begins its line in capitals.
+- Messages that were deleted from the log may still be the ones that base has. So an ACK by date
+  isn't followed if the log notes that such messages carried a record of that date.
 - A proper request's own code and numbers are never a stray reply, even in `NEED stack 10-12`.
 - A paste that's refused for having no proper reply still gets a warning for each stray one.
 - A record may be called ACK, NEED or FULL. `reply` skips a line that reads as such a record.
