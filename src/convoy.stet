@@ -13,7 +13,7 @@ import ./pack { Packed, pack }
 import ./parts { Parts, Span, covers }
 import ./problem { refuse }
 import ./queue { Backlog, Origin, Place, Queue, Waiting }
-import ./reply { Reply, has_stray, looks_like_reply, stray_codes }
+import ./reply { Reply, acknowledged_date, has_stray, looks_like_reply, stray_codes }
 import ./report { Report, is_record }
 
 // Packs a report, keeps its messages in case base asks for them again, and queues what's left out.
@@ -239,7 +239,13 @@ pub fn drop_waiting(edit queue: Queue, layout: Layout, date: time.Date) -> Outpu
 
 // ## Replies
 
-spec fn reply_in(line: Str) -> Reply? { Reply.parse(unicode.words(line)) }
+spec fn date_in(line: Str) -> time.Date? { acknowledged_date(unicode.words(line)) }
+
+// The reply that a line stands for. An ACK by date stands for that of the date's only code.
+spec fn reply_in(line: Str, log: Logbook) -> Reply? {
+  date = date_in(line) else return Reply.parse(unicode.words(line))
+  if log.codes_dated(date) is [code] { Reply { code, request: :ack } } else { none }
+}
 
 spec fn is_text_of(line: Str, parts: Parts, part: Count) -> Bool {
   parts.message(part) is some(message) and line.bytes == message.chars()
@@ -301,7 +307,8 @@ spec fn holds_stray(line: Str, archive: Archive, layout: Layout) -> Bool {
 
 // Whether the line begins with a reply, which may be damaged.
 spec fn begins_with_reply(line: Str, layout: Layout) -> Bool {
-  reply_in(line) is not none
+  Reply.parse(unicode.words(line)) is not none
+    or date_in(line) is not none
     or (unicode.words(line) is ["ACK" | "NEED" | "FULL", ..] and not is_record(line, layout))
 }
 
@@ -315,9 +322,9 @@ spec fn is_all_well(reply: Reply, archive: Archive, limit: Limit) -> Bool {
   }
 }
 
-spec fn begins_well(line: Str, archive: Archive, layout: Layout) -> Bool {
-  reply = reply_in(line) else return not begins_with_reply(line, layout)
-  is_all_well(reply, archive, layout.limit)
+spec fn begins_well(line: Str, log: Logbook, layout: Layout) -> Bool {
+  reply = reply_in(line, log) else return not begins_with_reply(line, layout)
+  is_all_well(reply, log.archive, layout.limit)
 }
 
 // Whether the reply is an ACK of logged messages that carried the record.
@@ -337,27 +344,27 @@ pub fn hear(edit log: Logbook, layout: Layout, pasted: Str) -> Output {
   // It sends just the messages that were asked for, once each.
   claim if succeeds {
     every sent in result.lines {
-      any line in pasted.lines() { is_asked_for(sent, reply_in(line), log.archive) }
+      any line in pasted.lines() { is_asked_for(sent, reply_in(line, old log), log.archive) }
     }
   }
 
   claim if succeeds {
     every line in pasted.lines() {
-      is_met(reply_in(line), result.lines, log.archive, layout.limit)
+      is_met(reply_in(line, old log), result.lines, log.archive, layout.limit)
     }
   }
 
   claim if succeeds { result.lines.all_distinct(line => line) }
 
   // It isn't refused if it has a reply, and only a pasted ACK makes a report the acknowledged one.
-  claim if any line in pasted.lines() { reply_in(line) is not none } { succeeds }
+  claim if any line in pasted.lines() { reply_in(line, old log) is not none } { succeeds }
   claim if log.acknowledged() is some(code) and log.acknowledged() != (old log).acknowledged() {
-    any line in pasted.lines() { reply_in(line) == Reply { code, request: :ack } }
+    any line in pasted.lines() { reply_in(line, old log) == Reply { code, request: :ack } }
   }
 
   // The acknowledged report is never older than one that a pasted ACK or FULL names.
   claim every line in pasted.lines() {
-    if reply_in(line) is some(Reply { code, request: :ack | :full })
+    if reply_in(line, old log) is some(Reply { code, request: :ack | :full })
         and log.acknowledged() is some(baseline) {
       not log.archive.is_before(baseline, code)
     }
@@ -369,18 +376,19 @@ pub fn hear(edit log: Logbook, layout: Layout, pasted: Str) -> Output {
   // It asks for attention just when some line needs it, as one with a stray reply does.
   claim if succeeds {
     result.needs_attention == any line in pasted.lines() {
-      holds_stray(line, log.archive, layout) or not begins_well(line, log.archive, layout)
+      holds_stray(line, log.archive, layout) or not begins_well(line, old log, layout)
     }
   }
 
   // Only an ACK or a FULL that begins its line changes the baseline.
-  claim log.verdict == old log.verdict
-    or any line in pasted.lines() { reply_in(line) is some(Reply { request: :ack | :full, .. }) }
+  claim log.verdict == old log.verdict or any line in pasted.lines() {
+    reply_in(line, old log) is some(Reply { request: :ack | :full, .. })
+  }
 
   // A record stops waiting just when a line begins with an ACK of messages that carried it.
   claim every place: Place {
     log.queue.waiting.get(place)
-      == if any line in pasted.lines() { is_receipt(reply_in(line), place, old log) } {
+      == if any line in pasted.lines() { is_receipt(reply_in(line, old log), place, old log) } {
         none
       } else {
         (old log.queue.waiting).get(place)
@@ -395,30 +403,34 @@ pub fn hear(edit log: Logbook, layout: Layout, pasted: Str) -> Output {
     invariant every kept in output.lines { kept.size <= layout.limit }
     invariant identical(log.archive, old log.archive)
     invariant every sent in output.lines {
-      any done in 0..index { is_asked_for(sent, reply_in(all[done]), log.archive) }
+      any done in 0..index {
+        is_asked_for(sent, reply_in(all[done], old log), log.archive)
+      }
     }
 
     invariant every done in 0..index {
-      is_met(reply_in(all[done]), output.lines, log.archive, layout.limit)
+      is_met(reply_in(all[done], old log), output.lines, log.archive, layout.limit)
     }
 
-    invariant every done in 0..index { is_heeded(reply_in(all[done]), log) }
+    invariant every done in 0..index { is_heeded(reply_in(all[done], old log), log) }
     invariant has_reply == any done in 0..index { begins_with_reply(all[done], layout) }
     invariant output.needs_attention
-      == any done in 0..index { not begins_well(all[done], log.archive, layout) }
+      == any done in 0..index { not begins_well(all[done], old log, layout) }
     invariant log.verdict == old log.verdict or any done in 0..index {
-      reply_in(all[done]) is some(Reply { request: :ack | :full, .. })
+      reply_in(all[done], old log) is some(Reply { request: :ack | :full, .. })
     }
 
     invariant if log.acknowledged() is some(code)
         and log.acknowledged() != (old log).acknowledged() {
-      any done in 0..index { reply_in(all[done]) == Reply { code, request: :ack } }
+      any done in 0..index {
+        reply_in(all[done], old log) == Reply { code, request: :ack }
+      }
     }
 
     invariant identical(log.queue.carried, old log.queue.carried)
     invariant every place: Place {
       log.queue.waiting.get(place)
-        == if any done in 0..index { is_receipt(reply_in(all[done]), place, old log) } {
+        == if any done in 0..index { is_receipt(reply_in(all[done], old log), place, old log) } {
           none
         } else {
           (old log.queue.waiting).get(place)
@@ -428,18 +440,27 @@ pub fn hear(edit log: Logbook, layout: Layout, pasted: Str) -> Output {
     spec before = output.lines
     words = unicode.words(line)
     if not looks_like_reply(words) { continue }
-    parsed = Reply.parse(words)
-    if parsed is none and is_record(line, layout) { continue }  // A record may be called NEED.
+    date = acknowledged_date(words)
+    parsed = if date is some(day) { ack_by_date(day, log) } else { Reply.parse(words) }
+
+    // A record may be called NEED.
+    if parsed is none and date is none and is_record(line, layout) { continue }
     has_reply = true
     if parsed is some(reply) and log.archive.reports.has(reply.code) {
       follow(edit log, reply, layout.limit, edit output)
       prove every done in 0..index {
-        is_met(reply_in(all[done]), output.lines, log.archive, layout.limit)
+        is_met(reply_in(all[done], old log), output.lines, log.archive, layout.limit)
       } by {
-        more_lines_meet_it_too(reply_in(all[done]), before, output.lines, log.archive, layout.limit)
+        more_lines_meet_it_too(
+          reply_in(all[done], old log),
+          before,
+          output.lines,
+          log.archive,
+          layout.limit,
+        )
       }
     } else {
-      output.warn("line {index + 1}: ignored a reply that's damaged, or for another convoy")
+      output.warn("line {index + 1}: {why_ignored(words, log)}")
     }
   }
 
@@ -452,12 +473,35 @@ pub fn hear(edit log: Logbook, layout: Layout, pasted: Str) -> Output {
   spec repeated = output.lines
   output.lines = Set.of(output.lines).keys()  // A request may have been pasted twice.
   prove every line in all {
-    is_met(reply_in(line), output.lines, log.archive, layout.limit)
+    is_met(reply_in(line, old log), output.lines, log.archive, layout.limit)
   } by {
-    more_lines_meet_it_too(reply_in(line), repeated, output.lines, log.archive, layout.limit)
+    more_lines_meet_it_too(
+      reply_in(line, old log),
+      repeated,
+      output.lines,
+      log.archive,
+      layout.limit,
+    )
   }
 
   output
+}
+
+// If a date has several codes, base may have any one of them, and a guess could lose records.
+fn ack_by_date(date: time.Date, log: Logbook) -> Reply? {
+  if log.codes_dated(date) is [code] { Reply { code, request: :ack } } else { none }
+}
+
+fn why_ignored(words: [Str], log: Logbook) -> Text {
+  date =
+    acknowledged_date(words) else return "ignored a reply that's damaged, or for another convoy"
+
+  codes = log.codes_dated(date).map(code => "{code}")
+  if codes.size > 1 {
+    "ignored an ACK of {date}, which could mean report {codes.join(" or ")}, so ask base for the code"
+  } else {
+    "ignored an ACK of {date}, since the log has no report of that date"
+  }
 }
 
 // A stray reply is never followed, since it may be chat such as `No ACK Kcuz1 yet`.

@@ -323,7 +323,8 @@ test "the first report after a change of layout is sent in full" with scenarios 
 
 test "a reply and a pack at once act as if one came first" with scenarios {
   with_tool(() => {
-    write_file("ack", "ACK {code_in(run_command("pack day1").stdout)}")
+    code = code_in(run_command("pack day1").stdout)
+    write_file("ack", "ACK {each(code[..], "2027-01-07")}")
     (first, second) = each(("reply ack", "pack day2"), ("pack day2", "reply ack"))
     check_concurrent(first, second)
   })
@@ -799,5 +800,102 @@ test "a repeated ACK of one late record isn't taken for its equal's" with scenar
     }
 
     expect waiting() == ""
+  })
+}
+
+// ## An ACK by date
+
+test "an ACK by date sets the baseline, and ends the wait of what that date's messages carried"
+    with scenarios {
+  with_tool(() => {
+    _ = run_command("pack day1")
+    expect run_command("reply", input: "  ACK 2027-01-07 by radio\n")
+      == CommandResult { stderr: base_has_day1 }
+    expect run_command("pack day2 -n 1").stdout
+      == "1/1:uRZZenuSVX0jC0g!0F0yXFqYX1XBjX2!56372Alternator_failed,_need_a_spare;!1J0e7-6"
+        + "!2M0m8-6!34BZZZO!4S!6W10q1F7rzTKH\n"
+    late = run_command("pack --catch-up", input: day3).stdout
+    expect late
+      == "1/1:CALgjnuSVX0jC0+!000000-wF!)207E2Sastrugi_up_to_a_metre_high_for_the_last_20_km."
+        + "_Everyone_is_well.;pA1ps\n"
+
+    // The remark is of the eighth, but it went with the ninth.
+    pasted = "ACK 2027-01-08\nACK 2027-01-10\nNEED CALgj 1\n"
+    expect run_command("reply", input: pasted) == CommandResult {
+      exit_code: 3,
+      stdout: late,
+      stderr: "traverse: base has report uRZZe of 2027-01-08\n"
+        + "traverse: line 2: {not_logged("2027-01-10")}\n",
+    }
+
+    expect run_command("queue") == CommandResult { stdout: "report 2027-01-08\nroutine {sastrugi}" }
+    expect run_command("reply", input: "ACK 2027-01-09\n")
+      == CommandResult { stderr: "traverse: base has report CALgj of 2027-01-09\n" }
+    expect run_command("queue") == CommandResult {}
+  })
+}
+
+fn not_logged(date: Str) -> Text {
+  "ignored an ACK of {date}, since the log has no report of that date"
+}
+
+fn unclear(date: Str, first: Str, second: Str) -> Text {
+  "ignored an ACK of {date}, which could mean report {code_in(first)} or {code_in(second)}, "
+    + "so ask base for the code"
+}
+
+// Checks that a reply gets this warning, and does nothing else.
+fn expect_ignored(reply: Str, warning: Str) {
+  log = convoy_log()
+  expect run_command("reply", input: reply) == refused(3, "line 1: {warning}")
+  expect convoy_log() == log
+}
+
+test "an ACK of a date with no report changes nothing" with scenarios {
+  with_tool(() => {
+    _ = run_command("pack day2 -n 1")
+    date = each("2027-01-07", "2027-01-09", "2026-01-08", "0000-01-01", "9999-12-31")
+    expect_ignored("ACK {date}", not_logged(date))
+  })
+}
+
+test "a late ACK by date doesn't change the baseline" with scenarios {
+  with_tool(() => {
+    (_, second) = (deliver(day1), deliver(day2))
+    expect run_command("reply", input: "ACK 2027-01-07") == CommandResult { stderr: base_has_day1 }
+    expect next_packing() == "as differences from {code_in(second)}"
+  })
+}
+
+test "an ACK by date isn't followed if base could have either of two packings" with scenarios {
+  with_tool(() => {
+    _ = deliver(day1)
+    first = run_command("pack day2 -n 1").stdout
+    earlier_reply = each("", "ACK", "FULL")
+    _ = run_command("reply", input: "{earlier_reply} {code_in(first)}")
+    (options, report) = each(("", day2), ("--full -n 1", day2), ("", day2.replace("801", "810")))
+    second = run_command("pack {options}", input: report).stdout
+    expect_ignored("ACK 2027-01-08", unclear("2027-01-08", first, second))
+    acknowledge(second)
+  })
+}
+
+test "an ACK by date is followed after packing the same messages again, or in an old log"
+    with scenarios {
+  with_tool(() => {
+    for _ in 0..2 { _ = run_command("pack day1") }
+    if each(false, true) { make_log_old() }
+    expect run_command("reply", input: "ACK 2027-01-07") == CommandResult { stderr: base_has_day1 }
+    expect next_packing() == "as differences from nuSVX"
+  })
+}
+
+test "NEED and FULL don't take a date" with scenarios {
+  with_tool(() => {
+    _ = deliver(day1)
+    expect_ignored(
+      each("NEED 2027-01-07 1", "FULL 2027-01-07"),
+      "ignored a reply that's damaged, or for another convoy",
+    )
   })
 }

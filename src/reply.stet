@@ -2,6 +2,7 @@
 // part number only means asking again.
 part proofs/reply
 
+import time
 import ./code { Code, code_size }
 import ./layout { Limit }
 import ./message { Count, max_count, parse_count }
@@ -163,6 +164,12 @@ pub fn Reply.parse(words: [Str]) -> Reply? {
   }
 
   Reply { code: try Code.parse(words[1]), request }
+}
+
+// The date of a line such as `ACK 2027-01-07`, which the crew types when base acknowledges by
+// radio.
+pub fn acknowledged_date(words: [Str]) -> time.Date? {
+  if words is ["ACK", day, ..] { time.Date.parse(day) } else { none }
 }
 
 fn parse_spans(text: Str) -> List<Span>? {
