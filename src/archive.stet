@@ -1,5 +1,6 @@
 // Every message that one end has sent or received. Reports are never stored: both ends rebuild them
 // from the messages by the same code, and check each against its code, whenever they need one.
+import time
 import ./baseline { Baseline }
 import ./code { Code }
 import ./layout { Layout }
@@ -39,6 +40,11 @@ pub fn Archive.add(edit self, message: Message) -> Arrival {
 pub fn Archive.is_before(self, first: Code, second: Code) -> Bool {
   codes = @reports.keys()
   codes.find(second) is some(end) and codes[..end].has(first)
+}
+
+// The codes of a date's reports. Each different packing of a report has its own.
+pub fn Archive.codes_dated(self, date: time.Date) -> List<Code> {
+  @reports.keys().filter(code => @reports[code].heading.date == date)
 }
 
 // Whether the outcome is that of unpacking the parts with the baseline that their heading names.

@@ -13,7 +13,9 @@ import ./pack { Packed, pack }
 import ./parts { Parts, Span, covers }
 import ./problem { refuse }
 import ./queue { Backlog, Origin, Place, Queue, Waiting }
-import ./reply { Reply, acknowledged_date, has_stray, looks_like_reply, stray_codes }
+import ./reply {
+  Reply, acknowledged_date, has_stray, has_stray_date, looks_like_reply, stray_codes, stray_dates,
+}
 import ./report { Report, is_record }
 
 // Packs a report, keeps its messages in case base asks for them again, and queues what's left out.
@@ -244,7 +246,7 @@ spec fn date_in(line: Str) -> time.Date? { acknowledged_date(unicode.words(line)
 // The reply that a line stands for. An ACK by date stands for that of the date's only code.
 spec fn reply_in(line: Str, log: Logbook) -> Reply? {
   date = date_in(line) else return Reply.parse(unicode.words(line))
-  if log.codes_dated(date) is [code] { Reply { code, request: :ack } } else { none }
+  if log.archive.codes_dated(date) is [code] { Reply { code, request: :ack } } else { none }
 }
 
 spec fn is_text_of(line: Str, parts: Parts, part: Count) -> Bool {
@@ -300,8 +302,8 @@ spec fn is_heeded(reply: Reply?, log: Logbook) -> Bool {
 }
 
 spec fn holds_stray(line: Str, archive: Archive, layout: Layout) -> Bool {
-  not is_record(line, layout) and any code: Code {
-    archive.reports.has(code) and has_stray(unicode.words(line), code)
+  not is_record(line, layout) and any code, parts in archive.reports {
+    has_stray(unicode.words(line), code) or has_stray_date(unicode.words(line), parts.heading.date)
   }
 }
 
@@ -489,14 +491,14 @@ pub fn hear(edit log: Logbook, layout: Layout, pasted: Str) -> Output {
 
 // If a date has several codes, base may have any one of them, and a guess could lose records.
 fn ack_by_date(date: time.Date, log: Logbook) -> Reply? {
-  if log.codes_dated(date) is [code] { Reply { code, request: :ack } } else { none }
+  if log.archive.codes_dated(date) is [code] { Reply { code, request: :ack } } else { none }
 }
 
 fn why_ignored(words: [Str], log: Logbook) -> Text {
   date =
     acknowledged_date(words) else return "ignored a reply that's damaged, or for another convoy"
 
-  codes = log.codes_dated(date).map(code => "{code}")
+  codes = log.archive.codes_dated(date).map(code => "{code}")
   if codes.size > 1 {
     "ignored an ACK of {date}, which could mean report {codes.join(" or ")}, so ask base for the code"
   } else {
@@ -518,22 +520,26 @@ fn warn_of_strays(pasted: Str, archive: Archive, layout: Layout, edit output: Ou
         or any done in 0..index { holds_stray(all[done], archive, layout) })
 
     spec had_warning = output.needs_attention
-    for warned, code in strays_in(line, archive, layout) {
+    for warned, name in strays_in(line, archive, layout) {
       invariant output.needs_attention == (had_warning or warned > 0)
 
       output.warn(
-        "line {index + 1}: didn't follow a reply about report {code}. "
+        "line {index + 1}: didn't follow a reply about report {name}. "
           + "If base meant it, paste it at the start of a line, with ACK, NEED or FULL in capitals"
       )
     }
   }
 }
 
-fn strays_in(line: Str, archive: Archive, layout: Layout) -> List<Code> {
+// The code or the date that each of a line's stray replies gives.
+fn strays_in(line: Str, archive: Archive, layout: Layout) -> List<Text> {
   claim result.is_empty() == not holds_stray(line, archive, layout)
 
-  codes = stray_codes(unicode.words(line)).filter(code => archive.reports.has(code))
-  if codes.is_empty() or is_record(line, layout) { [] } else { codes }
+  words = unicode.words(line)
+  codes = stray_codes(words).filter(code => archive.reports.has(code))
+  dates = stray_dates(words).filter(date => not archive.codes_dated(date).is_empty())
+  if (codes.is_empty() and dates.is_empty()) or is_record(line, layout) { return [] }
+  codes.map(code => "{code}") + dates.map(date => "{date}")
 }
 
 fn follow(edit log: Logbook, reply: Reply, limit: Limit, edit output: Output) {

@@ -23,6 +23,9 @@ test "the records in base's output are never taken for replies" (lines: List<Lin
 // A log of two reports, with the code of each and then that of another convoy's.
 data Trip { log: Logbook, codes: List<Text>, messages: List<Text> }
 
+// The date of both reports, and then one that has none.
+const dates: List<Text> = ["2027-01-08", "2027-01-09"]
+
 fn Trip.new() -> Trip {
   var log = Logbook(:convoy), messages = List<Text>()
   for day in 1..=2 {
@@ -37,23 +40,29 @@ const keywords: List<Text> = ["ACK", "NEED", "FULL"]
 const gaps: List<Text> = [" ", "  ", "\t", "\u{a0}", "\r", "\u{b} \u{3000}", "", "_"]
 
 type OneOfThree = Int where 0 <= it < 3
+type OneOfTwo = Int where 0 <= it < 2
 type Gap = Int where 0 <= it < 8
 
 // Something like a reply. The bits of `small` say which of the keyword's letters are small.
-data Mention { keyword: OneOfThree, small: u8?, gap: Gap, code: OneOfThree }
+data Mention { keyword: OneOfThree, small: u8?, gap: Gap, name: Name }
+type Name = code(OneOfThree) | date(OneOfTwo)
 type Scrap = mention(Mention) | numbers | gap(Gap) | line_end | chat(Text) | message
 
 fn Trip.spell(self, scraps: [Scrap]) -> Text {
   var text = ""
   for scrap in scraps {
     match scrap {
-      :mention(Mention { keyword, small, gap, code }) => {
+      :mention(Mention { keyword, small, gap, name }) => {
         for at, letter in keywords[keyword].bytes {
           is_small = small is some(bits) and (bits >> at) % 2 == 1
           text.push(if is_small { letter.lower_ascii() } else { letter })
         }
 
-        text.add("{gaps[gap]}{@codes[code]}")
+        text.add(gaps[gap])
+        text.add(match name {
+          :code(which) => @codes[which]
+          :date(which) => dates[which]
+        })
       }
       :numbers => text.add(" 1 ")
       :gap(gap) => text.add(gaps[gap])
@@ -66,9 +75,10 @@ fn Trip.spell(self, scraps: [Scrap]) -> Text {
   text
 }
 
-// The codes of a line's stray replies. This goes by characters, where the program goes by words.
+// The codes of a line's stray replies, and then their dates. This goes by characters, where the
+// program goes by words.
 fn Trip.strays(self, line: Str) -> List<Text> {
-  var found = List<Text>()
+  var found = List<Text>(), dated = List<Text>()
   for at in 0..line.size {
     keyword =
       keywords.first_where(word => line.bytes[at..].upper_ascii().starts_with(word)) else continue
@@ -76,16 +86,18 @@ fn Trip.strays(self, line: Str) -> List<Text> {
     (gap, rest) = unicode.split_prefix_where(line[at + keyword.size..], char => char.is_space())
     if not gap.is_empty() {
       found.extend(@codes[..2].filter(code => rest.starts_with(code)))
+      if keyword == "ACK" and rest.starts_with(dates[0]) { dated.push(dates[0]) }
     }
   }
 
-  found
+  found + dated
 }
 
 // Leaves out all but the reply that a line begins with. A damaged one stays damaged.
 fn first_reply(line: Str) -> Text {
   words = unicode.words(line)
   if Reply.parse(words) is some(reply) { return reply.lines(160)[0] }
+  if words is ["ACK", day, ..] and dates.has(day) { return "ACK {day}" }
   if looks_like_reply(words) { "ACK" } else { "" }
 }
 
@@ -115,6 +127,7 @@ test "base's output holds no stray reply, whatever its records say" (scraps: Lis
   report = generated_report([
     Line { priority: :urgent, content: :remark(trip.spell(scraps)) },
     Line { priority: :routine, content: :remark("ack\u{a0}{trip.codes[0]}") },
+    Line { priority: :routine, content: :remark("ack\u{a0}{dates[0]}") },
   ])
 
   sent = send(edit trip.log, sample_layout(), report, max_count, false).lines

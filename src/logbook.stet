@@ -1,6 +1,5 @@
 // What one end remembers between runs. It's saved as the messages themselves, one to a line, so a
 // person can read it, and their checksums guard it too. The convoy's queue comes after them.
-import time
 import ./archive { Archive }
 import ./code { Code }
 import ./message { Message }
@@ -28,11 +27,6 @@ pub fn Logbook.new(end: End) -> Logbook {
 // The report that differences may be taken from.
 pub fn Logbook.acknowledged(self) -> Code? {
   if @verdict is some(Verdict { code, is_ack: true }) { code } else { none }
-}
-
-// The codes that a date could stand for. Each different packing of a report has its own.
-pub fn Logbook.codes_dated(self, date: time.Date) -> List<Code> {
-  @archive.reports.keys().filter(code => @archive.reports[code].heading.date == date)
 }
 
 pub fn Logbook.parse(text: Str, end: End) -> Logbook {

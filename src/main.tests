@@ -820,12 +820,13 @@ test "an ACK by date sets the baseline, and ends the wait of what that date's me
         + "_Everyone_is_well.;pA1ps\n"
 
     // The remark is of the eighth, but it went with the ninth.
-    pasted = "ACK 2027-01-08\nACK 2027-01-10\nNEED CALgj 1\n"
+    pasted = "ACK 2027-01-08\nACK 2027-01-10\nNo ACK 2027-01-09 yet\nNEED CALgj 1\n"
     expect run_command("reply", input: pasted) == CommandResult {
       exit_code: 3,
       stdout: late,
       stderr: "traverse: base has report uRZZe of 2027-01-08\n"
-        + "traverse: line 2: {not_logged("2027-01-10")}\n",
+        + "traverse: line 2: {not_logged("2027-01-10")}\n"
+        + "traverse: {stray_on_line(3, "2027-01-09")}",
     }
 
     expect run_command("queue") == CommandResult { stdout: "report 2027-01-08\nroutine {sastrugi}" }
@@ -897,5 +898,37 @@ test "NEED and FULL don't take a date" with scenarios {
       each("NEED 2027-01-07 1", "FULL 2027-01-07"),
       "ignored a reply that's damaged, or for another convoy",
     )
+  })
+}
+
+test "a stray ACK by date gets a warning with its date, and isn't followed" with scenarios {
+  with_tool(() => {
+    _ = await_reply()
+    if each(false, true) { _ = run_command("pack day2 --full") }
+    log = convoy_log()
+    stray = each("No ACK 2027-01-08 yet", "Ack 2027-01-08", "Base:\"ACK  2027-01-08\".")
+    expect run_command("reply", input: stray)
+      == CommandResult { exit_code: 1, stderr: "{no_reply}{stray_on_line(1, "2027-01-08")}" }
+    expect run_command("reply", input: "ACK 2027-01-07 {stray}") == CommandResult {
+      exit_code: 3,
+      stderr: "{base_has_day1}traverse: {stray_on_line(1, "2027-01-08")}",
+    }
+
+    expect convoy_log() == log
+  })
+}
+
+test "a date in a record, or in chat that's no ACK of a logged report, gets no warning"
+    with scenarios {
+  with_tool(() => {
+    _ = await_reply()
+    chat = each(
+      "remark note=\"We had ACK 2027-01-08 twice\"",
+      "We NEED 2027-01-08 in FULL 2027-01-08",
+      "No ACK 2027-01-09 yet",
+    )
+
+    expect run_command("reply", input: "ACK 2027-01-07\n{chat}")
+      == CommandResult { stderr: base_has_day1 }
   })
 }

@@ -16,6 +16,8 @@ pub type Request =
 
 pub data Reply { code: Code, request: Request }
 
+const date_size = "YYYY-MM-DD".size
+
 // ## What a reply's line means
 
 // The first and the last part that an item such as 2 or 4-6 names.
@@ -77,6 +79,17 @@ pub spec fn has_stray(words: [Str], code: Code) -> Bool {
   any at in 1..words.size {
     (any start in 0..words[at - 1].size { is_keyword_in_any_case(words[at - 1].bytes[start..]) })
       and words[at].bytes.starts_with(code.chars())
+      and not is_in_first_reply(words, at)
+  }
+}
+
+// The same, for an ACK by this date.
+pub spec fn has_stray_date(words: [Str], date: time.Date) -> Bool {
+  any at in 1..words.size {
+    (any start in 0..words[at - 1].size {
+      words[at - 1].bytes[start..].equals_no_case_ascii("ACK")
+    })
+      and time.parsed_date(words[at].bytes.first_items(date_size)) == date
       and not is_in_first_reply(words, at)
   }
 }
@@ -199,12 +212,9 @@ fn parse_spans(text: Str) -> List<Span>? {
 pub fn stray_codes(words: [Str]) -> List<Code> {
   claim every code: Code { result.has(code) == has_stray(words, code) }
 
-  // The first reply's own words are passed over, or `NEED stack 10-12` would hold `ack 10-12`.
-  is_request = Reply.parse(words) is some(Reply { request: :need(_), .. })
-  first = if is_request { 3 } else if looks_like_reply(words) { 2 } else { 1 }
   var codes = List<Code>()
-  for at in first..words.size {
-    if ends_with_keyword(words[at - 1])
+  for at in stray_start(words)..words.size {
+    if ["ACK", "NEED", "FULL"].any(keyword => ends_with_keyword(words[at - 1], keyword))
         and Code.parse(words[at].bytes.first_items(code_size)) is some(code) {
       codes.push(code)
     }
@@ -213,10 +223,29 @@ pub fn stray_codes(words: [Str]) -> List<Code> {
   codes
 }
 
-fn ends_with_keyword(word: [u8]) -> Bool {
-  ["ACK", "NEED", "FULL"].any(
-    keyword => word.last_items(keyword.size).equals_no_case_ascii(keyword)
-  )
+// The same, for each ACK by date.
+pub fn stray_dates(words: [Str]) -> List<time.Date> {
+  claim every date: time.Date { result.has(date) == has_stray_date(words, date) }
+
+  var dates = List<time.Date>()
+  for at in stray_start(words)..words.size {
+    if ends_with_keyword(words[at - 1], "ACK")
+        and time.Date.parse(words[at].bytes.first_items(date_size)) is some(date) {
+      dates.push(date)
+    }
+  }
+
+  dates
+}
+
+// The first reply's own words are passed over, or `NEED stack 10-12` would hold `ack 10-12`.
+fn stray_start(words: [Str]) -> Size {
+  is_request = Reply.parse(words) is some(Reply { request: :need(_), .. })
+  if is_request { 3 } else if looks_like_reply(words) { 2 } else { 1 }
+}
+
+fn ends_with_keyword(word: [u8], keyword: [u8]) -> Bool {
+  word.last_items(keyword.size).equals_no_case_ascii(keyword)
 }
 
 // Each line that base writes is read as the reply that it stands for.
