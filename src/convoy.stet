@@ -14,7 +14,8 @@ import ./parts { Parts, Span, covers }
 import ./problem { refuse }
 import ./queue { Backlog, Origin, Place, Queue, Waiting }
 import ./reply {
-  Reply, acknowledged_date, has_stray, has_stray_date, looks_like_reply, stray_codes, stray_dates,
+  Reply, acknowledged_date, has_stray, has_stray_date, looks_like_date, looks_like_reply,
+  stray_codes, stray_dates,
 }
 import ./report { Report, is_record }
 
@@ -495,8 +496,13 @@ fn ack_by_date(date: time.Date, log: Logbook) -> Reply? {
 }
 
 fn why_ignored(words: [Str], log: Logbook) -> Text {
-  date =
-    acknowledged_date(words) else return "ignored a reply that's damaged, or for another convoy"
+  date = acknowledged_date(words) else {
+    if words is ["ACK", day, ..] and looks_like_date(day) {
+      return "ignored a reply that's damaged, since '{day}' isn't a date as a report writes it"
+    }
+
+    return "ignored a reply that's damaged, or for another convoy"
+  }
 
   codes = log.archive.codes_dated(date).map(code => "{code}")
   if codes.size > 1 {

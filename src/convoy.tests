@@ -97,7 +97,7 @@ fn Trip.strays(self, line: Str) -> List<Text> {
 fn first_reply(line: Str) -> Text {
   words = unicode.words(line)
   if Reply.parse(words) is some(reply) { return reply.lines(160)[0] }
-  if words is ["ACK", day, ..] and dates.has(day) { return "ACK {day}" }
+  if words is ["ACK", day, ..] { return "ACK {day}" }
   if looks_like_reply(words) { "ACK" } else { "" }
 }
 

@@ -860,6 +860,20 @@ test "an ACK of a date with no report changes nothing" with scenarios {
   })
 }
 
+test "an ACK of a date that can't be read changes nothing, and its warning quotes it"
+    with scenarios {
+  with_tool(() => {
+    _ = run_command("pack day1")
+    day = each("2027-01-07.", "2027-01-070", "2027-1-7", "2027-02-30")
+    expect_ignored(
+      "ACK {day} by radio",
+      "ignored a reply that's damaged, since '{day}' isn't a date as a report writes it",
+    )
+
+    expect_ignored("ACK 2027-", "ignored a reply that's damaged, or for another convoy")
+  })
+}
+
 test "a late ACK by date doesn't change the baseline" with scenarios {
   with_tool(() => {
     (_, second) = (deliver(day1), deliver(day2))

@@ -185,6 +185,11 @@ pub fn acknowledged_date(words: [Str]) -> time.Date? {
   if words is ["ACK", day, ..] { time.Date.parse(day) } else { none }
 }
 
+// Whether a word begins as a date does, and is too long to be a code such as 2027-.
+pub fn looks_like_date(word: [u8]) -> Bool {
+  word.size > code_size and word[..4].all(char => char.is_digit()) and word[4] == '-'
+}
+
 fn parse_spans(text: Str) -> List<Span>? {
   claim (result is not none) == is_list(text)
   claim if result is some(all) {
