@@ -247,7 +247,7 @@ spec fn date_in(line: Str) -> time.Date? { acknowledged_date(unicode.words(line)
 // The reply that a line stands for. An ACK by date stands for that of the date's only code.
 spec fn reply_in(line: Str, log: Logbook) -> Reply? {
   date = date_in(line) else return Reply.parse(unicode.words(line))
-  if log.archive.codes_dated(date) is [code] { Reply { code, request: :ack } } else { none }
+  if log.codes_meant_by(date) is [code] { Reply { code, request: :ack } } else { none }
 }
 
 spec fn is_text_of(line: Str, parts: Parts, part: Count) -> Bool {
@@ -492,7 +492,7 @@ pub fn hear(edit log: Logbook, layout: Layout, pasted: Str) -> Output {
 
 // If a date has several codes, base may have any one of them, and a guess could lose records.
 fn ack_by_date(date: time.Date, log: Logbook) -> Reply? {
-  if log.archive.codes_dated(date) is [code] { Reply { code, request: :ack } } else { none }
+  if log.codes_meant_by(date) is [code] { Reply { code, request: :ack } } else { none }
 }
 
 fn why_ignored(words: [Str], log: Logbook) -> Text {
@@ -504,12 +504,12 @@ fn why_ignored(words: [Str], log: Logbook) -> Text {
     return "ignored a reply that's damaged, or for another convoy"
   }
 
-  codes = log.archive.codes_dated(date).map(code => "{code}")
-  if codes.size > 1 {
-    "ignored an ACK of {date}, which could mean report {codes.join(" or ")}, so ask base for the code"
-  } else {
-    "ignored an ACK of {date}, since the log has no report of that date"
+  if log.archive.codes_dated(date).is_empty() {
+    return "ignored an ACK of {date}, since the log has no report of that date"
   }
+
+  codes = log.codes_meant_by(date).map(code => "{code}").join(" or ")
+  "ignored an ACK of {date}, which could mean report {codes}, so ask base for the code"
 }
 
 // A stray reply is never followed, since it may be chat such as `No ACK Kcuz1 yet`.

@@ -1,5 +1,6 @@
 // What one end remembers between runs. It's saved as the messages themselves, one to a line, so a
 // person can read it, and their checksums guard it too. The convoy's queue comes after them.
+import time
 import ./archive { Archive }
 import ./code { Code }
 import ./message { Message }
@@ -27,6 +28,17 @@ pub fn Logbook.new(end: End) -> Logbook {
 // The report that differences may be taken from.
 pub fn Logbook.acknowledged(self) -> Code? {
   if @verdict is some(Verdict { code, is_ack: true }) { code } else { none }
+}
+
+// The codes that base could mean by a date. It may have messages that were since deleted from the
+// log, and the only sign of their date is the records that the queue says they carried.
+pub fn Logbook.codes_meant_by(self, date: time.Date) -> List<Code> {
+  var codes = @archive.codes_dated(date)
+  for (code, origin), _ in @queue.carried {
+    if origin.date == date and not @archive.reports.has(code) { codes.push_unique(code) }
+  }
+
+  codes
 }
 
 pub fn Logbook.parse(text: Str, end: End) -> Logbook {

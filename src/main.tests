@@ -895,6 +895,22 @@ test "an ACK by date isn't followed if base could have either of two packings" w
   })
 }
 
+test "an ACK by date isn't followed if base could have messages that were deleted from the log"
+    with scenarios {
+  with_tool(() => {
+    rationed = run_command("pack day2 -n 1").stdout
+    write_file("convoy.log", convoy_log().replace(rationed, ""))
+    expect_ignored("ACK 2027-01-08", not_logged("2027-01-08"))
+
+    whole = run_command("pack day2").stdout
+    expect_ignored("ACK 2027-01-08", unclear("2027-01-08", whole, rationed))
+    expect waiting() == day2_waiting
+
+    _ = run_command("pack day1")
+    expect run_command("reply", input: "ACK 2027-01-07").exit_code == 0
+  })
+}
+
 test "an ACK by date is followed after packing the same messages again, or in an old log"
     with scenarios {
   with_tool(() => {
