@@ -154,3 +154,37 @@ test "a request isn't stray if its code ends in a keyword and its numbers spell 
   expect output.lines.size == 3 and not output.needs_attention
   expect hear(edit log, layout, "ACK stack 10-12").needs_attention
 }
+
+// ## An ACK by date
+
+test "in any paste, an ACK by date does just what the ACK by code would" (
+  lines: List<(OneOfThree, OneOfThree, Bool)>,
+) {
+  layout = sample_layout(60)
+  var log = Logbook(:convoy)
+  for day in [8, 6, 7] {
+    text = "report 2027-01-0{day}\nposition lat=-75.000{day}\nremark note={"x".repeat(day * 5)}"
+    _ = send(
+      edit log,
+      layout,
+      Report.parse(text, layout),
+      if day == 7 { 9 } else { 1 },
+      false,
+      true,
+    )
+  }
+
+  expect log.queue.waiting.size == 2
+  var with_dates = "ACK 00000", with_codes = "ACK 00000"
+  for (keyword, which, by_date) in lines {
+    parts = log.archive.reports.values()[which]
+    is_dated = by_date and keywords[keyword] == "ACK"
+    name = if is_dated { "{parts.heading.date}" } else { "{parts.code}" }
+    with_dates.add("\n {keywords[keyword]} {name} 1")
+    with_codes.add("\n {keywords[keyword]} {parts.code} 1")
+  }
+
+  var other = copy log
+  expect hear(edit log, layout, with_dates) == hear(edit other, layout, with_codes)
+  expect log.contents() == other.contents()
+}

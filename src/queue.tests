@@ -14,7 +14,7 @@ type Ration = Int where 1 <= it <= 3
 data Packing { which: Which, ration: Ration?, in_full: Bool, catch_up: Bool }
 
 // A reply's number picks any of the packings so far.
-type Step = pack(Packing) | ack(u8) | full(u8) | drop(Which) | change_layout
+type Step = pack(Packing) | ack(u8) | ack_date(Which) | full(u8) | drop(Which) | change_layout
 
 // A record as it was written. No two have the same text.
 data Written { which: Which, priority: Priority, text: Text }
@@ -37,6 +37,7 @@ type Traverse {
   // The model. `packings` has the code of each, with the records that base printed for it.
   first_packed: List<Which> = [],
   packings: List<(Text, List<Written>)> = [],
+  dated: Set<(time.Date, Text)> = Set(),
   waiting: List<Written> = [],
   delivered: List<Written> = [],
 }
@@ -94,6 +95,7 @@ fn Traverse.pack(edit self, how: Packing) {
 
   if @has_fuel { @first_packed.push_unique(how.which) }
   @packings.push((code, sent))
+  @dated.add((date_of(how.which), code))
   for record in left_out {
     if not @delivered.has(record) { @waiting.push_unique(record) }
   }
@@ -121,10 +123,30 @@ fn Traverse.reply(edit self, keyword: Str, pick: u8) {
   if @packings.is_empty() { return }
   (layout, (code, carried)) = (@layout(), @packings[pick % @packings.size])
   _ = convoy.hear(edit @convoy, layout, "{keyword} {code}")
-  if keyword == "ACK" {
-    @delivered.extend(carried)
-    @waiting.retain(record => not carried.has(record))
+  if keyword == "ACK" { @deliver(carried) }
+}
+
+// It does just what the ACK by code would, if the date has one code, and otherwise nothing.
+fn Traverse.ack_date(edit self, date: time.Date) {
+  layout = @layout()
+  var by_code = copy @convoy
+  output = convoy.hear(edit @convoy, layout, "ACK {date}")
+  if @dated.keys().filter(((day, _)) => day == date) is [(_, code)] {
+    expect output == convoy.hear(edit by_code, layout, "ACK {code}")
+    for (other, carried) in copy @packings {
+      if other == code { @deliver(carried) }
+    }
+  } else {
+    expect output.needs_attention and output.lines.is_empty()
+    expect output.notes is [warning] and warning.contains("{date}")
   }
+
+  expect @convoy.contents() == by_code.contents()
+}
+
+fn Traverse.deliver(edit self, carried: [Written]) {
+  @delivered.extend(carried)
+  @waiting.retain(record => not carried.has(record))
 }
 
 fn Traverse.give_up(edit self, date: time.Date) {
@@ -144,6 +166,7 @@ fn Traverse.play(edit self, step: Step) {
   match step {
     :pack(how) => @pack(how)
     :ack(pick) => @reply("ACK", pick)
+    :ack_date(which) => @ack_date(date_of(which))
     :full(pick) => @reply("FULL", pick)
     :drop(which) => @give_up(date_of(which))
     :change_layout => @has_fuel = not @has_fuel

@@ -20,6 +20,7 @@ type Step =
   | deliver(u8)
   | damage(u8, u8)
   | answer(Convoy, u8)
+  | radio_call(Convoy, u8)
   | good_day(Convoy, Line)
   | bad_day(Convoy, Line, u8)
   | convoy_loses_log(Convoy)
@@ -216,6 +217,16 @@ fn Season.answer(edit self, to: Convoy, reply: Str) -> List<Text> {
   output.lines
 }
 
+// Base gives the date of a report in place of its ACK's code. That's enough if the convoy has
+// packed just one set of messages for that date.
+fn Season.radio_call(edit self, to: Convoy, date: time.Date) {
+  @convoys[to] = saved_and_loaded(@convoys[to])
+  output = convoy.hear(edit @convoys[to], @layout, "ACK {date}")
+  codes = @memories[to].packed.filter(code => @sent[code].kept.date == date)
+  expect output.lines.is_empty() and output.needs_attention == (codes.size != 1)
+  if codes is [code] { @memories[to].is_acknowledged[code] = true }
+}
+
 // Whatever went before, a working link gets a report through by the second try.
 fn Season.good_day(edit self, from: Convoy, extra: Line) {
   report = @next_report(extra)
@@ -255,6 +266,11 @@ fn Season.play(edit self, step: Step) {
       expect @deliver(["{line[..at]}{line[at + 1..]}"]).is_empty()
     }
     :answer(to, back) => _ = @answer(to, recent(@replies, back) else return)
+    :radio_call(to, back) => {
+      ack = recent(@replies.filter(reply => reply.starts_with("ACK")), back) else return
+      date = @sent[Code.parse(ack[4..]) else panic("it's a code")].kept.date
+      @radio_call(to, date)
+    }
     :good_day(from, extra) => @good_day(from, extra)
     :bad_day(from, extra, losses) => {
       report = @next_report(extra)

@@ -105,6 +105,13 @@ expect_exit 0 unpack caught_up
 echo '# Late: that is all.' | cat day4 waiting - > both
 expect_report both
 mv out received
+cp convoy.log radio.log
 expect_exit 0 reply received
 expect_exit 0 queue
 [ ! -s out ]
+
+# An ACK by date leaves just the same log. The second day was packed twice, so it needs its code.
+printf 'ACK 2027-01-02\nACK 2027-01-04\n' > call
+expect_exit 3 reply call --log radio.log
+grep -q '^traverse: line 1: ignored an ACK of 2027-01-02, which could mean' err
+cmp radio.log convoy.log
