@@ -42,8 +42,15 @@ pub fn Archive.is_before(self, first: Code, second: Code) -> Bool {
   codes.find(second) is some(end) and codes[..end].has(first)
 }
 
+pub spec fn Archive.is_dated(self, code: Code, date: time.Date) -> Bool {
+  @reports.get(code) is some(parts) and parts.heading.date == date
+}
+
 // The codes of a date's reports. Each different packing of a report has its own.
 pub fn Archive.codes_dated(self, date: time.Date) -> List<Code> {
+  claim every code: Code { result.has(code) == @is_dated(code, date) }
+  claim result.all_distinct(code => code)
+
   @reports.keys().filter(code => @reports[code].heading.date == date)
 }
 

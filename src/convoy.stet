@@ -337,6 +337,50 @@ spec fn is_receipt(reply: Reply?, place: Place, log: Logbook) -> Bool {
     and log.queue.carries(code, place)
 }
 
+// Whether the report is logged with this date, and base could mean no other by it.
+spec fn is_only_one_of(date: time.Date, code: Code, log: Logbook) -> Bool {
+  opaque
+
+  log.archive.is_dated(code, date) and every other: Code {
+    if log.could_mean(date, other) { other == code }
+  }
+}
+
+spec fn surely_acknowledges(line: Str, code: Code, log: Logbook) -> Bool {
+  opaque
+
+  unicode.words(line) is ["ACK", name, ..]
+    and (name.bytes == code.chars()
+      or (time.parsed_date(name) is some(date) and is_only_one_of(date, code, log)))
+}
+
+// An ACK by date stands for the ACK of a logged report just when base could mean no other.
+pub proof fn an_ack_is_never_a_guess(line: Str, log: Logbook) {
+  claim if date_in(line) is some(date) {
+    every code: Code {
+      is_only_one_of(date, code, log)
+        == (reply_in(line, log) == Reply { code, request: :ack } and log.archive.reports.has(code))
+    }
+  }
+
+  claim if reply_in(line, log) is some(Reply { code, request: :ack })
+      and log.archive.reports.has(code) {
+    surely_acknowledges(line, code, log)
+  }
+
+  if date_in(line) is some(date) {
+    codes = log.codes_meant_by(date)
+    prove every code in codes { log.could_mean(date, code) }
+    prove if codes.size > 1 {
+      codes[0] != codes[1] and log.could_mean(date, codes[0]) and log.could_mean(date, codes[1])
+    }
+
+    prove every code: Code {
+      if is_only_one_of(date, code, log) { codes.has(code) and codes.size == 1 }
+    }
+  }
+}
+
 // Acts on each reply that's pasted, and prints any messages that base asks for.
 pub fn hear(edit log: Logbook, layout: Layout, pasted: Str) -> Output {
   // No message that's sent again is over the limit.
@@ -398,6 +442,30 @@ pub fn hear(edit log: Logbook, layout: Layout, pasted: Str) -> Output {
       }
   }
 
+  // An ACK by date asks for attention, unless it stands for the ACK of that date's only report.
+  claim every line in pasted.lines() {
+    if date_in(line) is some(date) {
+      succeeds
+        and (result.needs_attention
+          or (reply_in(line, old log) is some(Reply { code, request: :ack })
+            and is_only_one_of(date, code, old log)))
+    }
+  }
+
+  // No record stops waiting on a guess about which messages base has.
+  claim every place, _ in old log.queue.waiting {
+    log.queue.waiting.has(place) or any line in pasted.lines() {
+      reply_in(line, old log) is some(reply)
+        and surely_acknowledges(line, reply.code, old log)
+        and (old log).queue.carries(reply.code, place)
+    }
+  }
+
+  // Nor does a guess make a report the baseline.
+  claim if log.acknowledged() is some(code) and log.acknowledged() != (old log).acknowledged() {
+    any line in pasted.lines() { surely_acknowledges(line, code, old log) }
+  }
+
   claim identical(log.archive, old log.archive)
 
   var output = Output {}, has_reply = false
@@ -425,7 +493,7 @@ pub fn hear(edit log: Logbook, layout: Layout, pasted: Str) -> Output {
 
     invariant if log.acknowledged() is some(code)
         and log.acknowledged() != (old log).acknowledged() {
-      any done in 0..index {
+      log.archive.reports.has(code) and any done in 0..index {
         reply_in(all[done], old log) == Reply { code, request: :ack }
       }
     }
@@ -465,6 +533,16 @@ pub fn hear(edit log: Logbook, layout: Layout, pasted: Str) -> Output {
     } else {
       output.warn("line {index + 1}: {why_ignored(words, log)}")
     }
+  }
+
+  prove every line in all {
+    if reply_in(line, old log) is some(Reply { code, request: :ack })
+        and log.archive.reports.has(code) {
+      surely_acknowledges(line, code, old log)
+        and (if date_in(line) is some(date) { is_only_one_of(date, code, old log) })
+    }
+  } by {
+    an_ack_is_never_a_guess(line, old log)
   }
 
   warn_of_strays(pasted, log.archive, layout, edit output)
@@ -544,6 +622,10 @@ fn strays_in(line: Str, archive: Archive, layout: Layout) -> List<Text> {
   words = unicode.words(line)
   codes = stray_codes(words).filter(code => archive.reports.has(code))
   dates = stray_dates(words).filter(date => not archive.codes_dated(date).is_empty())
+  prove if dates.first() is some(date) {
+    archive.is_dated(archive.codes_dated(date)[0], date) and has_stray_date(words, date)
+  }
+
   if (codes.is_empty() and dates.is_empty()) or is_record(line, layout) { return [] }
   codes.map(code => "{code}") + dates.map(date => "{date}")
 }

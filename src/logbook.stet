@@ -6,7 +6,7 @@ import ./code { Code }
 import ./message { Message }
 import ./old_log
 import ./problem { each_line, refuse }
-import ./queue { Queue, is_queue_line }
+import ./queue { Origin, Queue, is_queue_line }
 import ./reply { Reply }
 
 // The title keeps either end from using the other's log, or saving over some other file.
@@ -30,11 +30,33 @@ pub fn Logbook.acknowledged(self) -> Code? {
   if @verdict is some(Verdict { code, is_ack: true }) { code } else { none }
 }
 
-// The codes that base could mean by a date. It may have messages that were since deleted from the
-// log, and the only sign of their date is the records that the queue says they carried.
+// Base may have messages that were since deleted from the log, and the only sign of their date is
+// the records that the queue says they carried.
+pub spec fn Logbook.could_mean(self, date: time.Date, code: Code) -> Bool {
+  @archive.is_dated(code, date)
+    or (not @archive.reports.has(code)
+      and any origin: Origin { origin.date == date and @queue.carried.has((code, origin)) })
+}
+
+// The codes that base could mean by a date.
 pub fn Logbook.codes_meant_by(self, date: time.Date) -> List<Code> {
+  claim every code: Code { result.has(code) == @could_mean(date, code) }
+  claim result.all_distinct(code => code)
+
   var codes = @archive.codes_dated(date)
   for (code, origin), _ in @queue.carried {
+    invariant codes.all_distinct(other => other)
+    invariant every other in codes { @could_mean(date, other) }
+    invariant every other: Code {
+      if @archive.is_dated(other, date) { codes.has(other) }
+    }
+
+    invariant every (other, done), _ in @queue.carried {
+      if not _rest.has((other, done)) and done.date == date and not @archive.reports.has(other) {
+        codes.has(other)
+      }
+    }
+
     if origin.date == date and not @archive.reports.has(code) { codes.push_unique(code) }
   }
 

@@ -182,6 +182,10 @@ pub fn Reply.parse(words: [Str]) -> Reply? {
 // The date of a line such as `ACK 2027-01-07`, which the crew types when base acknowledges by
 // radio.
 pub fn acknowledged_date(words: [Str]) -> time.Date? {
+  claim every date: time.Date {
+    (result == date) == (words is ["ACK", day, ..] and time.parsed_date(day) == date)
+  }
+
   if words is ["ACK", day, ..] { time.Date.parse(day) } else { none }
 }
 
