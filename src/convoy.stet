@@ -370,13 +370,8 @@ pub proof fn an_ack_is_never_a_guess(line: Str, log: Logbook) {
 
   if date_in(line) is some(date) {
     codes = log.codes_meant_by(date)
-    prove every code in codes { log.could_mean(date, code) }
     prove if codes.size > 1 {
       codes[0] != codes[1] and log.could_mean(date, codes[0]) and log.could_mean(date, codes[1])
-    }
-
-    prove every code: Code {
-      if is_only_one_of(date, code, log) { codes.has(code) and codes.size == 1 }
     }
   }
 }

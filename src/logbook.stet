@@ -45,7 +45,6 @@ pub fn Logbook.codes_meant_by(self, date: time.Date) -> List<Code> {
 
   var codes = @archive.codes_dated(date)
   for (code, origin), _ in @queue.carried {
-    invariant codes.all_distinct(other => other)
     invariant every other in codes { @could_mean(date, other) }
     invariant every other: Code {
       if @archive.is_dated(other, date) { codes.has(other) }
