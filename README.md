@@ -42,6 +42,7 @@ It waits, and can go with a later report:
 | Base's reply | Meaning |
 |-|-|
 | `ACK Kcuz1` | Base has all of report Kcuz1, so the next can be differences from it. |
+| `ACK 2027-01-08` | The same, for what you packed for that date. Type it when base acknowledges by radio. |
 | `NEED Kcuz1 2,4-6` | Send these parts again. |
 | `FULL Kcuz1` | Base can't read it, usually for lack of the earlier report. Pack it again with `--full`. |
 
@@ -51,6 +52,14 @@ ACK, NEED or FULL followed by spaces and the code of a logged report is a *stray
 warning and isn't followed. If base meant it, paste it again at the start of a line, with its first
 word in capitals. A record never holds a stray reply, so base's whole output can be pasted while the
 two layouts agree. A paste in which no line begins with a reply is refused.
+
+An *ACK by date* gives the date of the report that you packed, and not that of any late records that
+went with it. Like an ACK by code, it's stray if the date is a logged report's and it doesn't begin
+its line in capitals. NEED and FULL only take a code. If the log has no report of that date, nothing
+changes, and you get a warning and the exit code 3. So you do if the date was packed into more than
+one set of messages, as after a correction, another ration, a new baseline or `--full`. The date
+can't say which set base has, so the warning lists their codes: ask base which, and ACK that. Nor
+does a date say which convoy base meant, or tell of messages in a log that you've deleted.
 
 The exit code is 0 if all is well, 1 if the input was refused, 2 for a wrong option or a file that
 can't be used, and 3 if something needs attention, such as a missing part, a damaged message, a
@@ -122,10 +131,11 @@ Nothing is ever rounded. A value that isn't in its field's format, such as `litr
 | A report that fits is sent | If its shortened records and any late ones fit in the ration, with room for each part number to be as long as the total, they're all sent, unless the log has another report with its code. With a ration, it's otherwise only refused if none of the most urgent records, late or not, would fit alone. | Tested: that records come out short, and that no more messages are used than are needed. |
 | Loss and damage never make a wrong record | Given the same baseline, any of a report's messages give only records that were sent. Each record that base prints is from a report that it rebuilt, or came late with one. Base's NEED lines ask for every part that's missing from a pasted report that it can read, and for no part that has arrived. It only prints an ACK for a report that it has wholly rebuilt. It asks for attention unless each pasted report is whole, with no urgent record left out. | Tested: the CRC-30 checksums, that a damaged message gets a warning, base's "Incomplete" line, and that an incomplete report shows each record that wholly arrived, once and in order. |
 | The convoy sends just what base asks for | A reply reads back as it was written. `reply` prints only logged messages that a pasted request names, once each. It prints all that a request names, if they're all logged and within the limit. | Tested: that splitting a reply at any kind of space, as the convoy does, gives the same words as the proof's split at ASCII spaces. |
-| No reply is passed over in silence | A paste is refused just when no line begins with a reply, whole or damaged. Otherwise `reply` asks for attention just when there's a stray reply, a FULL, or a reply that it can't follow. Only an ACK or FULL that begins its line changes the baseline. | Tested: splitting a line into words, telling whether it's a record, each warning's line number and code, and that base's own output holds no stray reply. |
+| No reply is passed over in silence | A paste is refused just when no line begins with a reply, whole or damaged. Otherwise `reply` asks for attention just when there's a stray reply, a FULL, or a reply that it can't follow. Only an ACK or FULL that begins its line changes the baseline. | Tested: splitting a line into words, telling whether it's a record, each warning's line number and code or date, and that base's own output holds no stray reply. |
+| An ACK by date is the ACK that it stands for | It stands for a logged report's ACK just when that report has the date, the log has no other of that date, and it notes no deleted messages as carrying that date's records. All that this table proves of an ACK then holds of it. Any other ACK by date that begins its line asks for attention, and neither sets the baseline nor ends a wait. | Tested: that it leaves exactly the same log and prints exactly the same as the ACK by code, and that a warning gives the date and the codes. |
 | A record that's left out waits | After `pack`, each record that it left out is waiting, unless the log has it in acknowledged messages, and whatever was waiting still is, unchanged. New messages are noted as carrying just the records that they hold. `reply` ends a wait just when a line begins with an ACK of logged messages that are noted as carrying that record. `--drop` removes just its date's records, and refuses just when there are none. `queue` asks for attention just when an urgent record waits. | Tested: telling whether two reports are one, that an acknowledged record never waits again, working out what an old log's messages carried, what `queue` prints, and the count that `pack` gives. |
 | A late record arrives as written, under its own date | Under the same layout, a waiting record reads back exactly. Catching up offers the ration each readable waiting record of the other reports, and no other late one. Given the same baseline, all of the messages give back just the late records that were sent, each under its own report, and fewer give only some of those. Base prints them under that report's date. The messages say "that is all" just when none of that report's waiting records was left out or unreadable. | Tested: reading a waiting record under a changed layout, the order of late records, that equal ones each arrive, and base's "Late" lines. |
-| Differences follow an acknowledgement | The convoy only takes differences from the report that its log marks as acknowledged. Packing leaves that mark alone, and the only reply that sets it is an ACK that names the report. The mark is never left on a report that's older than one that an ACK or FULL in the paste names. No message or reply is printed before the log is saved. | Tested: that an acknowledged report is used at all, late replies in later runs, runs at the same time, crashes and power cuts. |
+| Differences follow an acknowledgement | The convoy only takes differences from the report that its log marks as acknowledged. Packing leaves that mark alone, and the only reply that sets it is an ACK that names the report, by its code or its date. The mark is never left on a report that's older than one that an ACK or FULL in the paste names. No message or reply is printed before the log is saved. | Tested: that an acknowledged report is used at all, late replies in later runs, runs at the same time, crashes and power cuts. |
 
 The proofs cover one run of one end, for calls that return, so they don't rule out a panic. The log
 that joins the runs is only tested, and so is src/main's passing of files and options to each
