@@ -5,6 +5,8 @@
   after a correction, another ration or `--full`? The date can't say which set base has, and a wrong
   guess would break rules 6 and 10. So it isn't followed, even if one set has already had an ACK or
   a FULL, and its warning lists the codes to ask base about.
+- Does rule 14 cover `No ACK 2027-01-10 yet` when no logged report has that date? It's taken to be
+  chat, as it would be with an unknown code, so it gets no warning.
 
 ## Rules that must always hold
 1. A complete set of messages, pasted in any order, gives back every field just as I wrote it.
@@ -70,7 +72,6 @@
 - A proper reply may be indented. Words after it are ignored, unless they hold a stray reply.
 - A reply that begins its line in capitals but can't be read, such as `ACK Kcuz1.`, is called
   damaged and not stray. So is `ACK 2027-01-07.` or `ACK 2027-02-30`, whose warning gives the date.
-- ACK and a date that no logged report has is only chat, unless it begins its line in capitals.
 - Messages that were deleted from the log may still be the ones that base has. So an ACK by date
   isn't followed if the log notes that such messages carried a record of that date.
 - A proper request's own code and numbers are never a stray reply, even in `NEED stack 10-12`.

@@ -56,10 +56,10 @@ two layouts agree. A paste in which no line begins with a reply is refused.
 An *ACK by date* gives the date of the report that you packed, and not that of any late records that
 went with it. Like an ACK by code, it's stray if the date is a logged report's and it doesn't begin
 its line in capitals. NEED and FULL only take a code. If the log has no report of that date, nothing
-changes, and you get a warning and the exit code 3. So you do if the date was packed into more than
-one set of messages, as after a correction, another ration, a new baseline or `--full`. The date
-can't say which set base has, so the warning lists their codes: ask base which, and ACK that. Nor
-does a date say which convoy base meant, or tell of messages in a log that you've deleted.
+changes, and you get a warning and the exit code 3. The same happens if the date was packed into
+more than one set of messages, as after a correction, another ration, a new baseline or `--full`.
+The date can't say which set base has, so the warning lists their codes: ask base which, and ACK
+that. Use the code too if base might mean another convoy's report, or one in a log that you deleted.
 
 The exit code is 0 if all is well, 1 if the input was refused, 2 for a wrong option or a file that
 can't be used, and 3 if something needs attention, such as a missing part, a damaged message, a
