@@ -63,7 +63,8 @@ that. Use the code too if base might mean another convoy's report, or one in a l
 
 The exit code is 0 if all is well, 1 if the input was refused, 2 for a wrong option or a file that
 can't be used, and 3 if something needs attention, such as a missing part, a damaged message, a
-stray reply or an urgent record that was left out. `queue` exits with 3 if an urgent record waits.
+stray reply or an urgent record that was left out. Without `--drop`, `queue` exits with 3 if an
+urgent record waits.
 
 ## Waiting and late records
 
@@ -122,26 +123,32 @@ Nothing is ever rounded. A value that isn't in its field's format, such as `litr
 
 ## How sure it is
 
+The *baseline* is the earlier report that differences are taken from. A *heading* is the start of
+each message, which gives its report's date and baseline. To *ask for attention* is to exit with 3.
+
 | Rule | Proved | Only tested, or checked as it runs |
 |-|-|-|
-| Every field is restored exactly | A value is spelled again as it was written. Given the same baseline, unpacking all of the messages that `pack` made gives back just the records that it sent, and that's the whole report, in order, unless the heading says that some were left out. A message reads back as it was written. Base keeps each pasted message that doesn't contradict its log, in any order, and prints the report that it rebuilt. A printed report reads back as the same report. | Tested: reading a report that's spaced, ordered or quoted in some other way, that a message is one word of the SMS alphabet, saving and loading the log, and ends whose limits or priorities differ. Checked on every call: that a quoted value decodes again before it's printed, and that a complete report matches its code. |
+| Every field is restored exactly | A value is spelled again as it was written. If both ends have the same baseline, all of a report's messages give back just the records that were sent. That's the whole report, in order, unless the heading says that some were left out. A message reads back as it was written. Base keeps each pasted message that doesn't contradict its log, in any order, and prints the report that it rebuilt. A printed report reads back as the same report. | Tested: reading a report that's spaced, ordered or quoted in some other way, that a message is one word of the SMS alphabet, saving and loading the log, and ends whose limits or priorities differ. Checked on every call: that a quoted value decodes again before it's printed, and that a complete report matches its code. |
 | No message is over the limit | This holds for each line of `pack` and `reply`, and each reply that `unpack` prints. | Tested: reading the limit from the layout. It may have been lowered, so a message that's sent again is checked against it each time. |
-| A difference is never applied to the wrong report | It's only applied to records whose fingerprint is the code that its message names. A report only becomes a baseline when it's complete, and its records match its code. Base reads each report from the one that it names, whichever arrived first. | Tested: that different reports and layouts get different codes. A code is 30 bits of SHA-256, so one pair in a billion shares one, and a log refuses the second. If two convoy logs have one each, and the first's ACK is pasted into the second's, an incomplete report can show wrong values. A complete one is refused. |
+| A difference is never applied to the wrong report | It's only applied to records that match the baseline's code in its message. A report only becomes a baseline when it's complete, and its records match its code. Base reads each report from the one that it names, whichever arrived first. | Tested: that different reports and layouts get different codes. A code is 30 bits of SHA-256, so one pair in a billion shares one, and a log refuses the second. If two convoy logs have one each, and the first's ACK is pasted into the second's, an incomplete report can show wrong values. A complete one is refused. |
 | Routine records are left out first | The lines that `pack` prints hold just the chosen records, most urgent first, and keep to the ration. No record is sent while a more urgent one, late or not, is left out by the ration, and each heading names the highest priority that lost one of the report's own records. With no ration, nothing is left out. | Tested: reading priorities from the layout, which records of one priority get the room, the convoy's list of what was left out, and base's "Rationed" line. |
-| A report that fits is sent | If its shortened records and any late ones fit in the ration, with room for each part number to be as long as the total, they're all sent, unless the log has another report with its code. With a ration, it's otherwise only refused if none of the most urgent records, late or not, would fit alone. | Tested: that records come out short, and that no more messages are used than are needed. |
-| Loss and damage never make a wrong record | Given the same baseline, any of a report's messages give only records that were sent. Each record that base prints is from a report that it rebuilt, or came late with one. Base's NEED lines ask for every part that's missing from a pasted report that it can read, and for no part that has arrived. It only prints an ACK for a report that it has wholly rebuilt. It asks for attention unless each pasted report is whole, with no urgent record left out. | Tested: the CRC-30 checksums, that a damaged message gets a warning, base's "Incomplete" line, and that an incomplete report shows each record that wholly arrived, once and in order. |
+| A report that fits is sent | If its shortened records and any late ones fit in the ration, they're all sent. (Each message keeps room for the longest part number.) If a ration is too small for them, it's only refused when none of the most urgent records, late or not, would fit alone. It's also refused if the log has another report with its code. | Tested: that records come out short, and that no more messages are used than are needed. |
+| Loss and damage never make a wrong record | Given the same baseline, any of a report's messages give only records that were sent. Each record that base prints is from a report that it rebuilt, or came late with one. Base's NEED lines ask for every part that's missing from a pasted report that it can read, and for no part that has arrived. It only prints an ACK for a report that it has wholly rebuilt. It asks for attention unless each pasted report is whole, with none of its own urgent records left out. That doesn't cover late records. | Tested: the CRC-30 checksums, that a damaged message gets a warning, base's "Incomplete" line, and that an incomplete report shows each record that wholly arrived, once and in order. |
 | The convoy sends just what base asks for | A reply reads back as it was written. `reply` prints only logged messages that a pasted request names, once each. It prints all that a request names, if they're all logged and within the limit. | Tested: that splitting a reply at any kind of space, as the convoy does, gives the same words as the proof's split at ASCII spaces. |
-| No reply is passed over in silence | A paste is refused just when no line begins with a reply, whole or damaged. Otherwise `reply` asks for attention just when there's a stray reply, a FULL, or a reply that it can't follow. Only an ACK or FULL that begins its line changes the baseline. | Tested: splitting a line into words, telling whether it's a record, each warning's line number and code or date, and that base's own output holds no stray reply. |
-| An ACK by date is the ACK that it stands for | It stands for a logged report's ACK just when that report has the date, the log has no other of that date, and it notes no deleted messages as carrying that date's records. All that this table proves of an ACK then holds of it. Any other ACK by date that begins its line asks for attention, and neither sets the baseline nor ends a wait. | Tested: that it leaves exactly the same log and prints exactly the same as the ACK by code, and that a warning gives the date and the codes. |
-| A record that's left out waits | After `pack`, each record that it left out is waiting, unless the log has it in acknowledged messages, and whatever was waiting still is, unchanged. New messages are noted as carrying just the records that they hold. `reply` ends a wait just when a line begins with an ACK of logged messages that are noted as carrying that record. `--drop` removes just its date's records, and refuses just when there are none. `queue` asks for attention just when an urgent record waits. | Tested: telling whether two reports are one, that an acknowledged record never waits again, working out what an old log's messages carried, what `queue` prints, and the count that `pack` gives. |
-| A late record arrives as written, under its own date | Under the same layout, a waiting record reads back exactly. Catching up offers the ration each readable waiting record of the other reports, and no other late one. Given the same baseline, all of the messages give back just the late records that were sent, each under its own report, and fewer give only some of those. Base prints them under that report's date. The messages say "that is all" just when none of that report's waiting records was left out or unreadable. | Tested: reading a waiting record under a changed layout, the order of late records, that equal ones each arrive, and base's "Late" lines. |
-| Differences follow an acknowledgement | The convoy only takes differences from the report that its log marks as acknowledged. Packing leaves that mark alone, and the only reply that sets it is an ACK that names the report, by its code or its date. The mark is never left on a report that's older than one that an ACK or FULL in the paste names. No message or reply is printed before the log is saved. | Tested: that an acknowledged report is used at all, late replies in later runs, runs at the same time, crashes and power cuts. |
+| No reply is passed over in silence | A paste is refused just when no line begins with a reply, whole or damaged. Otherwise `reply` asks for attention just when there's a stray reply, a FULL, or a line that begins with a reply that it can't follow. So it doesn't for a slip that looks like chat, such as `ACK: 2027-01-08`, or `ack` with a date that isn't in the log. Only an ACK or FULL that begins its line changes the baseline. | Tested: splitting a line into words, telling whether it's a record, each warning's line number and code or date, and that base's own output holds no stray reply. |
+| An ACK by date is the ACK that it stands for | It's followed just when the log has exactly one set of messages of that date, and no sign of a deleted set that carried that date's records. All that this table proves of an ACK then holds of it. Otherwise, a line that begins with `ACK` and a date asks for attention, and neither sets the baseline nor ends a wait. | Tested: that it leaves exactly the same log and prints exactly the same as the ACK by code, and that a warning gives the date and the codes. |
+| A record that's left out waits | After `pack`, each record that it left out is waiting, unless the log says that base has it. Whatever was waiting still is, unchanged. The log notes just which records the new messages carry, and `reply` ends a record's wait just when it follows an ACK of messages that carry it. `--drop` removes just its date's records, and refuses just when there are none. Without `--drop`, `queue` asks for attention just when an urgent record waits. | Tested: telling whether two reports are one, that the log says base has a record just when it was acknowledged, working out what an old log's messages carried, what `queue` prints, and the count that `pack` gives. |
+| A late record arrives as written, under its own date | Under the same layout, a waiting record reads back exactly. Catching up tries to send every waiting record of the other reports that the layout can read, and no other late one. Given the same baseline, all of the messages give back just the late records that were sent, each under its own report, and fewer give only some of those. Base prints them under that report's date. The messages say "that is all" just when none of that report's waiting records was left out or unreadable. | Tested: reading a waiting record under a changed layout, the order of late records, that equal ones each arrive, and base's "Late" lines. |
+| Differences follow an acknowledgement | The convoy only takes differences from the baseline in its log. Packing never changes the baseline, and only an ACK of a report's code or date makes that report the baseline. After a paste with an ACK or FULL of a logged report, no older report is the baseline. No message or reply is printed before the log is saved. | Tested: that an ACK does set the baseline and `pack` uses it, that a FULL of the baseline clears it, that "older" means packed earlier, late replies in later runs, runs at the same time, crashes and power cuts. |
 
-The proofs cover one run of one end, for calls that return, so they don't rule out a panic. The log
-that joins the runs is only tested, and so is src/main's passing of files and options to each
-command and of its lines to the terminal. src/season.tests plays whole seasons over a bad link, and
-compares base's output and the convoy's repeats with a plain model. src/queue.tests does the same
-for waiting and late records.
+Each proof covers one run at one end, and none rules out a crash. Keeping the log between runs is
+only tested, and so are reading files and options, printing, and setting the exit code.
+src/season.tests plays whole seasons over a bad link, and compares base's output and the convoy's
+repeats with a plain model. src/queue.tests does the same for waiting and late records.
+
+The proofs take the log as they find it. If convoy.log has lost a line, even a damaged one that you
+were told to delete, a waiting record can be lost or sent twice, and an ACK by date can be followed
+for the wrong messages. So ACK by code after that. REVIEWS.md has the cases.
 
 The checksums and codes guard against accidents. Messages aren't secret or signed.
 
