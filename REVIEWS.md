@@ -73,3 +73,79 @@ Each of these was seen, and looks deliberate.
    `reply` and `queue` exit with 0, and `--catch-up` doesn't send it. The crew has to remember.
 6. **Base isn't told that an urgent late record was left out.** If none of that report's late
    records fits, base prints no "Late" line at all, and exits with 0.
+
+## 2027-01-08, a second look
+
+Two more bugs were found, and the first needs no damage to a log. The program hasn't changed since
+the review above, so its bugs and gaps still stand.
+
+What was tried, on the built program, where that review hadn't looked:
+- 600 random seasons against a separate model of the queue. Some changed the layout's priorities,
+  formats, order, fields or limit on the way, and others began with the program from before the
+  queue. All agreed with the model. Corrections were tried by hand.
+- Every Unicode character in a text, escaped and raw, through the queue and as late records.
+- 1,500 days of catching up, each with an ACK by date. No run that was timed took half a second.
+- 200 runs killed at random moments, and a save that failed. The log was always the old or the new.
+- Wrong and repeated options, damage to other parts of the log, and two reports with the same code.
+
+### Bug 3: after a change of priority in the layout, records wait twice and reach base twice
+In a copy of example/, the crew corrects a report to make its weather urgent, and then makes
+weather urgent in the layout too. No reply has come, so they pack the correction again.
+
+    sed 's/^weather/urgent weather/' day2.txt > fixed
+    traverse pack day2.txt > lost
+    traverse pack fixed -n 1 > lost                                # LCfqg, and 2 records wait
+    sed -i 's/weather routine/weather urgent/' layout.txt
+    traverse pack fixed -n 1 | traverse unpack | traverse reply    # LCfqg again
+    echo 'report 2027-01-09' | traverse pack --catch-up | traverse unpack
+
+**Right:** the same 2 records wait, and base prints each once, as happens if the layout is left
+alone or day2.txt was never packed. README.md says that packing a report again queues nothing twice.
+TICKET.md and NOTES.md say that a report stays the same one when the layout's priorities change.
+
+**Seen:** `4 records are waiting`. Base prints the fault and the remark twice, as two reports of
+2027-01-08, and exits with 0. Catching up takes three messages in place of two.
+
+If the fifth command has no `-n 1`, base acknowledges all eight records, but `queue` still lists the
+fault and the remark. Their wait should have ended, since the acknowledged messages carried them.
+
+### Bug 4: a waiting record's damaged line is called safe to delete, and the record is lost
+Like bugs 1 and 2, this follows the program's advice on a damaged log. In a copy of example/:
+
+    traverse pack day2.txt -n 1 | traverse unpack | traverse reply   # 3 records wait
+    sed -i '4s/queue/qveue/' convoy.log                              # damage the fault's line
+    traverse queue                                                   # "it's safe to delete this line"
+    sed -i 4d convoy.log
+    traverse queue
+
+**Right:** the advice that's given for damage further along that line, "delete this line, and pack
+any report that it names again". By rule 10, the fault waits until it's acknowledged or dropped.
+
+**Seen:** only the weather and the remark wait, and `queue` exits with 0. Base never had the fault,
+and the crew has been told that nothing was at risk.
+
+The advice also fails for the log's first line. If that's damaged, the program says "it isn't a
+convoy log", and still does once it's deleted. NOTES.md says that deleting a damaged line is enough.
+
+### More gaps for the owner to decide
+Each of these was seen, and looks deliberate.
+
+7. **A value that was corrected can reach base after its correction.** Pack day2.txt with `-n 1`,
+   change T2's fault to `state=stopped`, and have the whole correction acknowledged. The next
+   `--catch-up` makes base print `fault vehicle=T2 state=watching` under the 8th, with "that is
+   all" and no sign that it's out of date. The crew has to know to `--drop` it first.
+8. **Any change to the layout's fields makes all of base's earlier reports unreadable.** Add one
+   field, and `traverse unpack base.log` prints no report, though README.md says that it prints
+   every one. It warns, and `--layout` with the old file works, but nothing says to keep that file.
+9. **Base doesn't come back to a report that it couldn't finish.** If its NEED is lost, it never
+   asks again, and the missing records don't wait on the convoy. If a report came before base's
+   layout was updated, it isn't printed afterwards until it's pasted again. Base warns only at the
+   first paste, and the next day goes through at both ends with no word of it.
+10. **Base can't tell a repeated late record from a new one.** If the ACK of a catch-up is lost, the
+    next day's prints the same late records again, unmarked. Two equal records would look the same.
+11. **`NEED n6Oks 1 2` and `NEED n6Oks 1 - 2` send only part 1,** with the exit code 0. They could
+    be typed from a radio call. Likewise, `queue --drop` given twice drops only the last date.
+12. **Two convoys' reports with the same code jam the second at a shared base.** Reports of
+    2027-01-08 with just `position km=1605.0` and `position km=10943.0` are both RZD7b. Base warns
+    that the second contradicts the first, and sends no reply. Packing it again, as README.md
+    advises, gives the same message. Nothing wrong is printed, and it's one pair in a billion.
