@@ -962,3 +962,31 @@ test "a date in a record, or in chat that's no ACK of a logged report, gets no w
       == CommandResult { stderr: base_has_day1 }
   })
 }
+
+// ## Mending a damaged log
+
+const delete_and_repack =
+  "it's damaged, so delete this line, and pack any report that it names again"
+
+fn delete_line(number: Int) {
+  var lines = convoy_log().lines().map(line => "{line}\n")
+  _ = lines.remove(number - 1)
+  write_file("convoy.log", lines.join(""))
+}
+
+test "a waiting record's line isn't called safe to delete if its first word is damaged"
+    with scenarios {
+  with_tool(() => {
+    acknowledge(run_command("pack day2 -n 1").stdout)
+    start = "{each("qveue", "#ueue")} waiting 2027-01-08 0 4"
+    damaged = convoy_log().replace("queue waiting 2027-01-08 0 4", start)
+    write_file("convoy.log", damaged)
+    refusal = run_command("queue")
+    expect refusal.exit_code == 1 and refusal.stdout == "" and convoy_log() == damaged
+    expect refusal.stderr.lines()[0] == "traverse: convoy.log: line 4: {delete_and_repack}"
+
+    delete_line(4)
+    _ = run_command("pack day2 -n 1 --full")
+    expect waiting() == day2_waiting
+  })
+}
