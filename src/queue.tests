@@ -208,3 +208,90 @@ test "any waiting record comes back from the log exactly" (lines: List<Line>) {
   expect loaded.backlog(Origin { ..origin, number: 1 }, layout).readable.map(late => late.record)
     == report.records
 }
+
+// ## A damaged log
+
+fn played(days: [(Packing, Step)]) -> Traverse {
+  var traverse = Traverse {}
+  for (how, step) in days {
+    traverse.play(:pack(how))
+    traverse.play(step)
+  }
+
+  traverse.has_fuel = true
+  traverse
+}
+
+fn rationed(which: Which, catch_up: Bool = false) -> Packing {
+  Packing { which, ration: 1, in_full: false, catch_up }
+}
+
+// Packs a report without consulting the model, and returns the records that it sends.
+fn Traverse.repack(edit self, how: Packing) -> List<Written> {
+  (layout, own) = (@layout(), written(how.which))
+  report = Report.parse(printed(how.which, own).join("\n"), layout)
+  output =
+    convoy.send(edit @convoy, layout, report, how.ration else max_count, how.in_full, how.catch_up)
+  own.filter(record => not output.notes.any(note => note.ends_with(record.text)))
+}
+
+// Does just what each refusal of the log says, and returns the dates that are to be packed again.
+fn Traverse.mend(edit self, damaged: Str) -> Set<time.Date> {
+  var lines = damaged.lines().map(line => "{line}\n"), dates = Set<time.Date>()
+  loop {
+    @convoy = Logbook.parse(lines.join(""), :convoy) catch problem {
+      number = problem.message.cut(':').0.trim_prefix("line ").to_int() else panic("it has a line")
+      line = lines.remove(number - 1)
+      if problem.message.contains("again") {
+        words = "{line} {problem.message}".replace(",", "").words().map(word => "{word}")
+        dates.extend(words.filter_map(word => time.Date.parse(word)))
+      }
+
+      continue
+    }
+
+    return dates
+  }
+}
+
+// Damages the log and mends it. Each record that was waiting then has to be waiting, or just sent.
+fn expect_none_lost(take traverse: Traverse, at: Size, size: Size, scrap: Str) {
+  log = traverse.convoy.contents()
+  dates = traverse.mend(concat([log[..at], scrap, log[at + size..]]).utf8_lossy())
+  var sent = List<Written>()
+  for which in copy traverse.first_packed {
+    if dates.has(date_of(which)) { sent.append(traverse.repack(rationed(which))) }
+  }
+
+  still_waiting = traverse.convoy.queue.waiting.map((_, record) => record.text)
+  expect traverse.waiting.all(record => still_waiting.has(record.text) or sent.has(record))
+}
+
+const first_line_size = "# traverse convoy log, version 1\n".size
+
+test "whichever character of the log is damaged, following the advice loses no waiting record" {
+  traverse = played([(rationed(0), :ack(0)), (rationed(2, true), :full(1))])
+  scrap = each("", "#", "3", " ", "\n")
+  for at in first_line_size..traverse.convoy.contents().size {
+    expect_none_lost(traverse, at, 1, scrap)
+  }
+}
+
+// Nothing can be said of a line that's wholly gone, so the damage takes at most 16 characters.
+type Span = Int where 0 <= it <= 16
+
+test "however a line of the log is damaged, following the advice loses no waiting record" (
+  packings: (Packing, Packing),
+  step: Step,
+  column: u8,
+  size: Span,
+  scrap: Text,
+) {
+  traverse = played([(packings.0, step), (packings.1, step)])
+  var start = first_line_size
+  for line in traverse.convoy.contents().utf8_lossy().lines()[1..] {
+    skipped = column % line.size
+    expect_none_lost(traverse, start + skipped, min(size, line.size - skipped), scrap)
+    start += line.size + 1
+  }
+}
