@@ -26,6 +26,7 @@
     ration.
 13. An ACK by date has just the effect of the ACK by code that it stands for.
 14. If I paste an ACK by date that isn't followed, `reply` never exits with 0.
+15. If I mend a damaged line as I'm told to, no waiting record is silently lost.
 
 ## Other rules that a user would notice
 - The limit is from 32 to a billion. Each message spends 24 characters on its heading and checksum,
@@ -82,5 +83,8 @@
   A limit of 32 carries 19,998 packed characters, and one of 41 carries a billion.
 - A log with a damaged line is refused until that line is deleted. Deleting a log costs a report in
   full, the earlier messages and any waiting records.
-- Comments that are added to a log aren't kept.
+- A damaged line is only called safe to delete at base, or if it's one word that looks like a
+  message, above a queue that has lost no report's line.
+- Comments that are added to a log aren't kept. On the convoy, one is called damaged if it could be
+  what's left of a queue line, as when it has a date followed by a number.
 - Several convoys can share one base log, but a report doesn't say whose it is unless a field does.

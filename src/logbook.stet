@@ -3,10 +3,11 @@
 import time
 import ./archive { Archive }
 import ./code { Code }
-import ./message { Message }
+import ./losses
+import ./message { Message, looks_like_message }
 import ./old_log
-import ./problem { each_line, refuse }
-import ./queue { Origin, Queue, is_queue_line }
+import ./problem { refuse }
+import ./queue { Origin, Queue, has_trace_of_queue, is_queue_line }
 import ./reply { Reply }
 
 // The title keeps either end from using the other's log, or saving over some other file.
@@ -67,30 +68,59 @@ pub fn Logbook.parse(text: Str, end: End) -> Logbook {
     refuse("it isn't a {end.name} log")
   }
 
-  var log = Logbook(end)
-  each_line(text, line => {
-    if Reply.parse(line.words().list()) is some(reply) and reply.request is :ack | :full {
-      log.verdict = Verdict { code: reply.code, is_ack: reply.request is :ack }
-      return
-    }
-
-    if is_queue_line(line) {
-      log.queue.read_log_line(line) catch _ {
-        refuse("it's damaged, so delete this line, and pack any report that it names again")
-      }
-
-      return
-    }
-
-    is_kept = Message.parse(line) is some(message) and log.archive.add(message) is not :conflict
-    if not is_kept { refuse("it's damaged, and it's safe to delete this line") }
-  })
+  // The lines after a damaged one are read too, since they show what it may have held.
+  var log = Logbook(end), first_damaged: Size? = none
+  lines = text.lines()
+  for index, line in lines {
+    if not log.read_line(line.trim()) and first_damaged is none { first_damaged = index }
+  }
 
   if end is :convoy and log.queue.acknowledged.is_empty() {
     for code in old_log.acknowledged_codes(log) { log.queue.acknowledge(code) }
   }
 
-  log
+  at = first_damaged else return log
+  is_cut_short = at == lines.size - 1 and not text.ends_with("\n")
+  if end is :base or (not is_cut_short and log.held_only_a_message(lines[at], lines[..at])) {
+    refuse("line {at + 1}: it's damaged, and it's safe to delete this line")
+  }
+
+  refuse("line {at + 1}: {log.advice_to_pack_again()}")
+}
+
+// Returns false if the line is damaged.
+fn Logbook.read_line(edit self, line: Str) -> Bool {
+  if line.is_empty() { return true }
+  if line.starts_with("#") { return @end is :base or not has_trace_of_queue(line) }
+  if is_queue_line(line) {
+    @queue.read_log_line(line) catch _ { return false }
+    return true
+  }
+
+  words = line.words().list()
+  if words.size == 2 and Reply.parse(words) is some(reply) {
+    @verdict = Verdict { code: reply.code, is_ack: reply.request is :ack }
+    return true
+  }
+
+  Message.parse(line) is some(message) and @archive.add(message) is not :conflict
+}
+
+// A message is one word, and comes before the queue. Damage that ran on from it into the queue
+// would have taken a `queue report` line, since those come first.
+fn Logbook.held_only_a_message(self, damaged: Str, lines_above: [Str]) -> Bool {
+  damaged.words().list() is [word]
+    and looks_like_message(word)
+    and not lines_above.any(line => is_queue_line(line))
+    and @queue.report_sizes().all((_, size) => size is not none)
+}
+
+// The line's own date may be what's damaged, so this gives the dates that the other lines point to.
+fn Logbook.advice_to_pack_again(self) -> Text {
+  advice = "it's damaged, so delete this line, and pack any report that it names again"
+  dates = losses.dates_to_pack_again(self).map(date => "{date}")
+  if dates.is_empty() { return advice }
+  "{advice}\nwhatever it names, pack the reports of these dates again: {dates.join(", ")}"
 }
 
 pub fn Logbook.contents(self) -> List<u8> {

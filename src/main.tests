@@ -548,10 +548,8 @@ test "a waiting record that's damaged in the log is never used" with scenarios {
   with_tool(() => {
     _ = run_command("pack day2 -n 1")
     write_file("convoy.log", convoy_log().replace("wind=18", "wind=13"))
-    expect run_command("queue") == refused(
-      1,
-      "convoy.log: line 5: it's damaged, so delete this line, and pack any report that it names again",
-    )
+    expect run_command("queue")
+      == refused(1, "convoy.log: line 5: {delete_and_repack}\n{repack_the_eighth}")
   })
 }
 
@@ -968,6 +966,8 @@ test "a date in a record, or in chat that's no ACK of a logged report, gets no w
 const delete_and_repack =
   "it's damaged, so delete this line, and pack any report that it names again"
 
+const repack_the_eighth = "whatever it names, pack the reports of these dates again: 2027-01-08"
+
 fn delete_line(number: Int) {
   var lines = convoy_log().lines().map(line => "{line}\n")
   _ = lines.remove(number - 1)
@@ -981,12 +981,45 @@ test "a waiting record's line isn't called safe to delete if its first word is d
     start = "{each("qveue", "#ueue")} waiting 2027-01-08 0 4"
     damaged = convoy_log().replace("queue waiting 2027-01-08 0 4", start)
     write_file("convoy.log", damaged)
-    refusal = run_command("queue")
-    expect refusal.exit_code == 1 and refusal.stdout == "" and convoy_log() == damaged
-    expect refusal.stderr.lines()[0] == "traverse: convoy.log: line 4: {delete_and_repack}"
+    expect run_command("queue")
+      == refused(1, "convoy.log: line 4: {delete_and_repack}\n{repack_the_eighth}")
+    expect convoy_log() == damaged
 
     delete_line(4)
     _ = run_command("pack day2 -n 1 --full")
     expect waiting() == day2_waiting
+  })
+}
+
+test "a line is only safe to delete if it held just a message, or is base's" with scenarios {
+  with_tool(() => {
+    _ = run_command("unpack", input: run_command("pack day2 -n 1").stdout)
+    log = convoy_log()
+    safe = "line 2: it's damaged, and it's safe to delete this line"
+    write_file("convoy.log", log.replace("spare", "spire"))
+    expect run_command("queue") == refused(1, "convoy.log: {safe}")
+    write_file("base.log", "{End.base.title}\nqveue waiting 2027-01-08 0\n")
+    expect run_command("unpack day1") == refused(1, "base.log: {safe}")
+
+    (before, some(after)) = log.cut_text("spare") else panic("it's in the message")
+    write_file(
+      "convoy.log",
+      each(
+        log.replace("\nqueue report", "queue report"),
+        "{before}{after.cut_text("uiiiiUrr ").1 else panic("it's in the report's line")}",
+        "{before}",
+        log.replace("queue waiting 2027-01-08 0 4", "ACK rsO9+"),
+      ),
+    )
+    expect run_command("queue").stderr.contains(delete_and_repack)
+  })
+}
+
+test "a comment in the log is passed over" with scenarios {
+  with_tool(() => {
+    _ = run_command("pack day2 -n 1")
+    comment = each("#", "#checked", "# the queue report of 2027-01-08 was sent again later")
+    write_file("convoy.log", "{convoy_log()}{comment}\n")
+    expect run_command("queue") == CommandResult { stdout: day2_waiting }
   })
 }

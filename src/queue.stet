@@ -72,6 +72,11 @@ pub fn Queue.is_delivered(self, place: Place) -> Bool {
   @acknowledged.any(code => @carries(code, place))
 }
 
+// How many records each report has, unless its `queue report` line was deleted.
+pub fn Queue.report_sizes(self) -> Map<Origin, Size?> {
+  Map.of_pairs(@reports.map((origin, known) => (origin, known?.priorities.size)))
+}
+
 // Finds the report among those packed before, or else adds it.
 pub fn Queue.register(edit self, report: Report, layout: Layout) -> Origin {
   claim result.date == report.date

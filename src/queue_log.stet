@@ -8,6 +8,18 @@ part of queue
 
 pub fn is_queue_line(line: Str) -> Bool { line.starts_with("queue ") }
 
+// Whether some text has what's left of one of these lines: a report's date and number, a record's
+// fields and a checksum, or an acknowledged code and its checksum.
+pub fn has_trace_of_queue(text: Str) -> Bool {
+  words = text.words().list()
+  [.., previous, last] = words else return false
+  (any at in 1..words.size {
+    time.Date.parse(words[at - 1]) is not none and words[at].parse_digits(10) is not none
+  })
+    or (text.has('=') and Code.parse(last) is not none)
+    or sealed("queue acknowledged {previous}").ends_with(" {last}")
+}
+
 pub fn Queue.log_lines(self) -> List<Text> {
   var lines = List<Text>()
   for origin, known in @reports {
