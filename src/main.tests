@@ -1023,3 +1023,22 @@ test "a comment in the log is passed over" with scenarios {
     expect run_command("queue") == CommandResult { stdout: day2_waiting }
   })
 }
+
+test "a log whose first line is damaged or gone is refused with the line to type back"
+    with scenarios {
+  with_tool(() => {
+    _ = run_command("unpack", input: run_command("pack day2 -n 1").stdout)
+    (name, command) = each(("convoy", "queue"), ("base", "unpack convoy.log"))
+    (path, title) = ("{name}.log", "# traverse {name} log, version 1")
+    expected = run_command(command)
+    rest = (read_file(path) else panic("there's a log")).trim_prefix("{title}\n")
+    damaged = "{each("", "# traverse lxg, version 1\n")}{rest}"
+    write_file(path, damaged)
+    refusal = run_command(command)
+    expect refusal.exit_code == 1 and refusal.stdout == "" and read_file(path) == damaged
+    expect refusal.stderr.contains("it isn't a {name} log") and refusal.stderr.contains(title)
+
+    write_file(path, "{title}\n{damaged}")
+    expect run_command(command) == expected
+  })
+}
