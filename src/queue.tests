@@ -240,6 +240,11 @@ fn Traverse.mend(edit self, damaged: Str) -> Set<time.Date> {
   var lines = damaged.lines().map(line => "{line}\n"), dates = Set<time.Date>()
   loop {
     @convoy = Logbook.parse(lines.join(""), :convoy) catch problem {
+      if problem.message.cut('#').1 is some(title) {
+        lines.insert(0, "#{title}\n")
+        continue
+      }
+
       number = problem.message.cut(':').0.trim_prefix("line ").to_int() else panic("it has a line")
       line = lines.remove(number - 1)
       if problem.message.contains("again") {
@@ -267,14 +272,10 @@ fn expect_none_lost(take traverse: Traverse, at: Size, size: Size, scrap: Str) {
   expect traverse.waiting.all(record => still_waiting.has(record.text) or sent.has(record))
 }
 
-const first_line_size = "# traverse convoy log, version 1\n".size
-
 test "whichever character of the log is damaged, following the advice loses no waiting record" {
   traverse = played([(rationed(0), :ack(0)), (rationed(2, true), :full(1))])
   scrap = each("", "#", "3", " ", "\n")
-  for at in first_line_size..traverse.convoy.contents().size {
-    expect_none_lost(traverse, at, 1, scrap)
-  }
+  for at in 0..traverse.convoy.contents().size { expect_none_lost(traverse, at, 1, scrap) }
 }
 
 // Nothing can be said of a line that's wholly gone, so the damage takes at most 16 characters.
@@ -288,8 +289,8 @@ test "however a line of the log is damaged, following the advice loses no waitin
   scrap: Text,
 ) {
   traverse = played([(packings.0, step), (packings.1, step)])
-  var start = first_line_size
-  for line in traverse.convoy.contents().utf8_lossy().lines()[1..] {
+  var start = 0
+  for line in traverse.convoy.contents().utf8_lossy().lines() {
     skipped = column % line.size
     expect_none_lost(traverse, start + skipped, min(size, line.size - skipped), scrap)
     start += line.size + 1
