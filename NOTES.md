@@ -81,8 +81,8 @@
 - Parts aren't sent again if they're over a limit that has since been lowered.
 - With no ration, a report is refused if its messages' numbers would leave no room under the limit.
   A limit of 32 carries 19,998 packed characters, and one of 41 carries a billion.
-- A log with a damaged line is refused until that line is deleted. Deleting a log costs a report in
-  full, the earlier messages and any waiting records.
+- A log with a damaged line is refused until that line is deleted, or for its first line, typed
+  back. Deleting a log costs a report in full, the earlier messages and any waiting records.
 - A damaged line is only called safe to delete at base, or if it's one word that looks like a
   message, above a queue that has lost no report's line.
 - Comments that are added to a log aren't kept. On the convoy, one is called damaged if it could be

@@ -65,7 +65,7 @@ pub fn Logbook.codes_meant_by(self, date: time.Date) -> List<Code> {
 
 pub fn Logbook.parse(text: Str, end: End) -> Logbook {
   if text.lines().first() is some(title) and title != end.title {
-    refuse("it isn't a {end.name} log")
+    refuse("it isn't a {end.name} log. If it is, add this line above all the others:\n{end.title}")
   }
 
   // The lines after a damaged one are read too, since they show what it may have held.

@@ -68,7 +68,10 @@ test "bad input is refused, and nothing is logged" with scenarios {
 
 test "a damaged log, or a file that isn't one, is never saved over" with scenarios {
   with_tool(() => {
-    expect run_command("pack day1 --log day1") == refused(1, "day1: it isn't a convoy log")
+    expect run_command("pack day1 --log day1") == refused(
+      1,
+      "day1: it isn't a convoy log. If it is, add this line above all the others:\n{End.convoy.title}",
+    )
     expect read_file("day1") == day1
 
     damaged = "{End.convoy.title}\n{run_command("pack day1").stdout.replace("noon", "moon")}"
