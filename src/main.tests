@@ -1045,3 +1045,30 @@ test "a log whose first line is damaged or gone is refused with the line to type
     expect run_command(command) == expected
   })
 }
+
+fn maybe_deleted(date: Str) -> Text {
+  "ignored an ACK of {date}, which could mean messages that were deleted from the log, "
+    + "so ask base for the code"
+}
+
+test "an ACK by date isn't followed if a deleted set of that date held just a late record"
+    with scenarios {
+  with_tool(() => {
+    eighth = "report 2027-01-08\nposition km=716.9\nurgent remark note={1.zero_pad(126)}\n"
+    fault = "fault vehicle=T2 state=limping\n"
+    ninth = "report 2027-01-09\n{fault}"
+    acknowledge(run_command("pack -n 1", input: eighth).stdout)
+    expect code_in(run_command("pack --catch-up -n 1", input: ninth).stdout) == "bMvIG"
+    second = run_command("pack", input: ninth).stdout
+    delete_line(3)
+
+    expect_ignored("ACK 2027-01-09", maybe_deleted("2027-01-09"))
+    expect waiting().ends_with("report 2027-01-09\nimportant {fault}")
+
+    // The fault only waits because of the deleted set, so that can't be another date's.
+    _ = run_command("pack day1")
+    expect run_command("reply", input: "ACK 2027-01-07").exit_code == 0
+    acknowledge(second)
+    expect not waiting().contains(fault)
+  })
+}
