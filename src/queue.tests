@@ -38,6 +38,7 @@ type Traverse {
   first_packed: List<Which> = [],
   packings: List<(Text, List<Written>)> = [],
   dated: Set<(time.Date, Text)> = Set(),
+  of_empty_reports: Set<Text> = Set(),
   waiting: List<Written> = [],
   delivered: List<Written> = [],
 }
@@ -93,7 +94,7 @@ fn Traverse.pack(edit self, how: Packing) {
     == due(how.which, own, late, sent)
   expect received.any(line => line.starts_with("# Rationed")) == own.any(left => left_out.has(left))
 
-  if @has_fuel { @first_packed.push_unique(how.which) }
+  if @has_fuel { @first_packed.push_unique(how.which) } else { @of_empty_reports.add(code) }
   @packings.push((code, sent))
   @dated.add((date_of(how.which), code))
   for record in left_out {
@@ -294,5 +295,47 @@ test "however a line of the log is damaged, following the advice loses no waitin
     skipped = column % line.size
     expect_none_lost(traverse, start + skipped, min(size, line.size - skipped), scrap)
     start += line.size + 1
+  }
+}
+
+// Packing an empty report a second time may add nothing to the log but its message.
+fn Traverse.may_leave_no_sign(self, code: Text, logged: Text) -> Bool {
+  @of_empty_reports.has(code)
+    and @of_empty_reports.has(logged)
+    and @packings.any(((other, sent)) => other == code and sent.is_empty())
+}
+
+// Deletes some sets' messages. An ACK of a date may then only be followed if it had just one set.
+fn expect_no_guess(traverse: Traverse, deleted: [Text]) {
+  lines = traverse.convoy.contents().utf8_lossy().lines().map(line => "{line}\n")
+  mended = lines.filter(line => not deleted.any(code => line.contains(":{code}"))).join("")
+  for (date, logged) in traverse.dated {
+    var log = Logbook.parse(mended, :convoy)
+    output = convoy.hear(edit log, traverse.layout(), "ACK {date}")
+    if output.needs_attention {
+      expect log.contents().utf8_lossy() == mended and output.notes[0].contains("{date}")
+    } else if not deleted.has(logged) {
+      expect traverse.dated.all(((day, code)) => {
+        day != date or code == logged or traverse.may_leave_no_sign(code, logged)
+      })
+    }
+  }
+}
+
+test "whichever messages are deleted, an ACK by date is only followed for a date's only set" (
+  which: Which,
+  packings: (Packing, Packing, Packing),
+  steps: (Step, Step, Step, Step),
+) {
+  traverse = played([
+    (rationed(which), steps.0),
+    (packings.0, steps.1),
+    (packings.1, steps.2),
+    (packings.2, steps.3),
+  ])
+
+  codes = traverse.packings.map(((code, _)) => code)
+  for first in codes {
+    for second in codes { expect_no_guess(traverse, [first, second]) }
   }
 }
