@@ -74,7 +74,8 @@
 - A reply that begins its line in capitals but can't be read, such as `ACK Kcuz1.`, is called
   damaged and not stray. So is `ACK 2027-01-07.` or `ACK 2027-02-30`, whose warning gives the date.
 - Messages that were deleted from the log may still be the ones that base has. So an ACK by date
-  isn't followed if the log notes that such messages carried a record of that date.
+  isn't followed if the log notes that such messages carried a record of that date, even if it shows
+  that they were packed for another.
 - A proper request's own code and numbers are never a stray reply, even in `NEED stack 10-12`.
 - A paste that's refused for having no proper reply still gets a warning for each stray one.
 - A record may be called ACK, NEED or FULL. `reply` skips a line that reads as such a record.

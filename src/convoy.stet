@@ -6,6 +6,7 @@ import ./baseline { Baseline }
 import ./code { Code }
 import ./layout { Layout, Limit }
 import ./logbook { Logbook, Verdict }
+import ./losses { DeletedSets }
 import ./message { Count }
 import ./old_log
 import ./output { Output }
@@ -247,6 +248,7 @@ spec fn date_in(line: Str) -> time.Date? { acknowledged_date(unicode.words(line)
 // The reply that a line stands for. An ACK by date stands for that of the date's only code.
 spec fn reply_in(line: Str, log: Logbook) -> Reply? {
   date = date_in(line) else return Reply.parse(unicode.words(line))
+  if DeletedSets.of(log).may_be_of(date) { return none }
   if log.codes_meant_by(date) is [code] { Reply { code, request: :ack } } else { none }
 }
 
@@ -341,9 +343,11 @@ spec fn is_receipt(reply: Reply?, place: Place, log: Logbook) -> Bool {
 spec fn is_only_one_of(date: time.Date, code: Code, log: Logbook) -> Bool {
   opaque
 
-  log.archive.is_dated(code, date) and every other: Code {
-    if log.could_mean(date, other) { other == code }
-  }
+  log.archive.is_dated(code, date)
+    and not DeletedSets.of(log).may_be_of(date)
+    and every other: Code {
+      if log.could_mean(date, other) { other == code }
+    }
 }
 
 spec fn surely_acknowledges(line: Str, code: Code, log: Logbook) -> Bool {
@@ -463,6 +467,8 @@ pub fn hear(edit log: Logbook, layout: Layout, pasted: Str) -> Output {
 
   claim identical(log.archive, old log.archive)
 
+  // This comes first, since an ACK may end the wait that's the only sign of a deleted set's date.
+  deleted = DeletedSets.of(log)
   var output = Output {}, has_reply = false
   spec all = pasted.lines()
   for index, line in pasted.lines() {
@@ -507,7 +513,7 @@ pub fn hear(edit log: Logbook, layout: Layout, pasted: Str) -> Output {
     words = unicode.words(line)
     if not looks_like_reply(words) { continue }
     date = acknowledged_date(words)
-    parsed = if date is some(day) { ack_by_date(day, log) } else { Reply.parse(words) }
+    parsed = if date is some(day) { ack_by_date(day, log, deleted) } else { Reply.parse(words) }
 
     // A record may be called NEED.
     if parsed is none and date is none and is_record(line, layout) { continue }
@@ -564,7 +570,8 @@ pub fn hear(edit log: Logbook, layout: Layout, pasted: Str) -> Output {
 }
 
 // If a date has several codes, base may have any one of them, and a guess could lose records.
-fn ack_by_date(date: time.Date, log: Logbook) -> Reply? {
+fn ack_by_date(date: time.Date, log: Logbook, deleted: DeletedSets) -> Reply? {
+  if deleted.may_be_of(date) { return none }
   if log.codes_meant_by(date) is [code] { Reply { code, request: :ack } } else { none }
 }
 
@@ -581,8 +588,14 @@ fn why_ignored(words: [Str], log: Logbook) -> Text {
     return "ignored an ACK of {date}, since the log has no report of that date"
   }
 
-  codes = log.codes_meant_by(date).map(code => "{code}").join(" or ")
-  "ignored an ACK of {date}, which could mean report {codes}, so ask base for the code"
+  codes = log.codes_meant_by(date).map(code => "{code}")
+  meant = if codes.size > 1 {
+    "report {codes.join(" or ")}"
+  } else {
+    "messages that were deleted from the log"
+  }
+
+  "ignored an ACK of {date}, which could mean {meant}, so ask base for the code"
 }
 
 // A stray reply is never followed, since it may be chat such as `No ACK Kcuz1 yet`.

@@ -31,8 +31,8 @@ pub fn Logbook.acknowledged(self) -> Code? {
   if @verdict is some(Verdict { code, is_ack: true }) { code } else { none }
 }
 
-// Base may have messages that were since deleted from the log, and the only sign of their date is
-// the records that the queue says they carried.
+// Base may have messages that were since deleted from the log, and may know them by the date of any
+// record that they carried. `DeletedSets` says which dates they may have been packed for.
 pub spec fn Logbook.could_mean(self, date: time.Date, code: Code) -> Bool {
   @archive.is_dated(code, date)
     or (not @archive.reports.has(code)

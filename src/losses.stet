@@ -2,7 +2,10 @@
 import time
 import ./code { Code }
 import ./logbook { Logbook }
+import ./parts { Parts }
+import ./pieces { whole_records }
 import ./queue { Place }
+import ./wire { all_mark, more_mark }
 
 // The logged sets of messages of a date from which a ration left something out.
 fn rationed_sets(log: Logbook, date: time.Date) -> List<Code> {
@@ -27,4 +30,68 @@ pub fn dates_to_pack_again(log: Logbook) -> List<time.Date> {
   }
 
   dates.keys().sorted()
+}
+
+// The dates that are known to have lost a set of messages, and whether a lost set has no known
+// date.
+pub data DeletedSets { dates: Set<time.Date>, has_undated: Bool }
+
+pub fn DeletedSets.may_be_of(self, date: time.Date) -> Bool { @has_undated or @dates.has(date) }
+
+// The records that a deleted set carried don't give its date, since they may all have been late.
+pub fn DeletedSets.of(log: Logbook) -> DeletedSets {
+  codes = named_codes(log).filter(code => not log.archive.reports.has(code))
+  var suspects = log.queue.waiting.keys()
+  for (code, origin), positions in log.queue.carried {
+    if codes.has(code) {
+      suspects.append(positions.map(position => Place { origin, position }))
+    }
+  }
+
+  // If no logged set left such a record out, a deleted set of its own date left it out or sent it.
+  var dates = Set<time.Date>()
+  for group in suspects.chunks_by(place => place.origin.date) {
+    date = group[0].origin.date
+    sets = rationed_sets(log, date)
+    if group.any(place => sets.all(code => log.queue.carries(code, place))) { dates.add(date) }
+  }
+
+  // Each of those dates accounts for one of the codes. An empty report's set may have left none.
+  has_undated = codes.size > dates.size
+  DeletedSets { dates: dates.union(dates_of_reports_with_no_set(log)), has_undated }
+}
+
+fn named_codes(log: Logbook) -> Set<Code> {
+  var codes = Set.of(log.queue.carried.map(((code, _), _) => code)).union(log.queue.acknowledged)
+  for _, parts in log.archive.reports {
+    if parts.heading.basis is :report(code) { codes.add(code) }
+  }
+
+  if log.verdict is some(verdict) { codes.add(verdict.code) }
+  codes
+}
+
+fn dates_of_reports_with_no_set(log: Logbook) -> Set<time.Date> {
+  sizes = log.queue.report_sizes()
+  var dates = Set<time.Date>()
+  for origin, size in sizes {
+    // A set that carried nothing of its date could be any report's, if both or neither are empty.
+    has_set = log.archive.codes_dated(origin.date).any(code => {
+      log.queue.carried.has((code, origin))
+        or (is_of_empty_report(log.archive.reports[code]) == (size == 0)
+          and not sizes.any(
+            (other, _) => other.date == origin.date and log.queue.carried.has((code, other))
+          ))
+    })
+
+    if not has_set { dates.add(origin.date) }
+  }
+
+  dates
+}
+
+fn is_of_empty_report(parts: Parts) -> Bool {
+  parts.heading.left_out is none and parts.runs().all(run => {
+    whole_records(run).all(chars => chars.first() == all_mark or chars.first() == more_mark)
+  })
 }

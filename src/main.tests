@@ -1072,3 +1072,18 @@ test "an ACK by date isn't followed if a deleted set of that date held just a la
     expect not waiting().contains(fault)
   })
 }
+
+test "no ACK by date is followed if a deleted set could have been packed for any date"
+    with scenarios {
+  with_tool(() => {
+    _ = run_command("pack day2 -n 1")
+    late = run_command("pack --catch-up -n 1", input: "report 2027-01-09").stdout
+    first = run_command("pack day1").stdout
+    write_file("convoy.log", convoy_log().replace(late, ""))
+    expect_ignored("ACK 2027-01-07", maybe_deleted("2027-01-07"))
+    acknowledge(first)
+
+    expect run_command("pack --catch-up -n 1 --full", input: "report 2027-01-09").stdout == late
+    expect run_command("reply", input: "ACK 2027-01-07").exit_code == 0
+  })
+}
