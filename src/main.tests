@@ -1087,3 +1087,27 @@ test "no ACK by date is followed if a deleted set could have been packed for any
     expect run_command("reply", input: "ACK 2027-01-07").exit_code == 0
   })
 }
+
+// ## Packing a report again
+
+fn set_weather(priority: Str) {
+  write_file("layout.txt", example_layout.replace("weather routine", "weather {priority}"))
+}
+
+test "a correction of a priority stays its own report when the layout comes to agree with it"
+    with scenarios {
+  with_tool(() => {
+    fixed = day2.replace("\nweather", "\nurgent weather")
+    both = "report 2027-01-08\nimportant {tensioner}routine {sastrugi}"
+    _ = run_command("pack day2")
+    sent = run_command("pack -n 1", input: fixed).stdout
+    expect waiting() == both
+
+    set_weather("urgent")
+    again = run_command("pack -n 1", input: fixed)
+    expect again.stdout == sent and again.stderr.ends_with(" 2 records are waiting\n")
+    expect waiting() == both
+    acknowledge(run_command("pack", input: fixed).stdout)
+    expect waiting() == ""
+  })
+}
