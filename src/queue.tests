@@ -2,7 +2,7 @@
 import ./base
 import ./convoy
 import ./logbook { Logbook }
-import ./message { max_count }
+import ./message { Count, max_count }
 import ./output { Output }
 import ./problem { Problem }
 import ./samples { Line, generated_report, layout_text, sample_layout }
@@ -338,4 +338,58 @@ test "whichever messages are deleted, an ACK by date is only followed for a date
   for first in codes {
     for second in codes { expect_no_guess(traverse, [first, second]) }
   }
+}
+
+// ## Packing a report again
+
+// One of some reports that differ only in the priorities written in front of two of their records,
+// and the priorities that the layout gives to those records' kinds when it's packed.
+data Version { written: (Priority?, Priority?), usual: (Priority, Priority) }
+
+fn pack_version(edit log: Logbook, version: Version, ration: Count = 1) {
+  layout = Layout.parse(
+    layout_text(40)
+      .replace("fuel important", "fuel {version.usual.0.name}")
+      .replace("remark routine", "remark {version.usual.1.name}")
+  )
+
+  (first, second) = (version.written.0?.name else "", version.written.1?.name else "")
+  long = "x".repeat(40)
+  text = "report 2027-01-08\nposition\n{first} fuel litres={long}\n{second} remark note={long}"
+  _ = convoy.send(edit log, layout, Report.parse(text, layout), ration, false)
+  log = Logbook.parse(log.contents().utf8_lossy(), :convoy)
+}
+
+test "whatever the layout's priorities have become, packing a report again queues nothing" (
+  versions: List<Version>,
+  usual: (Priority, Priority),
+) {
+  var log = Logbook(:convoy)
+  for version in versions { pack_version(edit log, version) }
+  waiting = copy log.queue.waiting
+  for version in versions {
+    pack_version(edit log, Version { ..version, usual })
+    expect log.queue.waiting == waiting
+  }
+}
+
+test "under any later layout, an ACK of a whole report ends the wait of just its own records" (
+  first: Version,
+  correction: (Priority?, Priority?),
+  usual: (Priority, Priority),
+) {
+  var log = Logbook(:convoy)
+  versions = [first, Version { ..first, written: correction }]
+  for version in versions { pack_version(edit log, version) }
+  which = each(0, 1)
+  own = log.queue.places()[which * (log.queue.waiting.size - 1)].origin
+  others = log.queue.waiting.filter((place, _) => place.origin != own)
+
+  pack_version(edit log, Version { ..versions[which], usual }, max_count)
+  _ = convoy.hear(
+    edit log,
+    sample_layout(),
+    "ACK {log.archive.reports.keys().last() else panic("it was packed")}",
+  )
+  expect log.queue.waiting == others
 }
