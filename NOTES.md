@@ -27,6 +27,7 @@
 13. An ACK by date has just the effect of the ACK by code that it stands for.
 14. If I paste an ACK by date that isn't followed, `reply` never exits with 0.
 15. If I mend a damaged line as I'm told to, no waiting record is silently lost.
+16. Packing a report again never makes a record wait twice.
 
 ## Other rules that a user would notice
 - The limit is from 32 to a billion. Each message spends 24 characters on its heading and checksum,
@@ -53,6 +54,9 @@
   priority they had, so `pack` may call one urgent that `queue` lists as routine.
 - A correction takes no report's place, even if only a priority was written differently. `--drop`
   can only give up both reports' records.
+- If the layout's priorities come to make a report and its correction equal, the priorities that are
+  written in the text say which one is being packed. If they're equal when the correction is first
+  packed, they're one report for good.
 - A report's place among those of its date comes from its first packing, with or without a ration.
 - `pack` counts the records that wait once it's done, including those that it has just sent. It does
   so when it refuses too, unless it couldn't read the layout, the report or the log.

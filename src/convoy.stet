@@ -21,6 +21,7 @@ import ./reply {
 import ./report { Report, is_record }
 
 // Packs a report, keeps its messages in case base asks for them again, and queues what's left out.
+// `marked` has the positions of the records that the report's text writes a priority for.
 pub fn send(
   edit log: Logbook,
   layout: Layout,
@@ -28,6 +29,7 @@ pub fn send(
   max_messages: Count,
   in_full: Bool,
   catch_up: Bool = false,
+  marked: Set<Size> = Set(),
 ) -> Output {
   // No line that's to be sent is over the limit, and there are no more than the ration.
   claim if succeeds {
@@ -102,7 +104,7 @@ pub fn send(
 
   earlier = if in_full { none } else { acknowledged_baseline(log, layout) }
   baseline = earlier else Baseline.of_layout(layout)
-  origin = log.queue.register(report, layout)
+  origin = log.queue.register(report, layout, marked)
   for (code, position) in old_log.carried_before(report, log.archive, log.queue, layout) {
     log.queue.carry(code, Place { origin, position })
   }

@@ -34,3 +34,17 @@ pub fn Identity.matches(self, other: Identity) -> Bool {
       and (own.lower_ascii() == theirs.lower_ascii() or (own is 'a'..='z' and theirs is 'a'..='z'))
   }
 }
+
+// Whether `later` could be the very same text under another layout. A priority that was written
+// stays as it is, and one that overrode the layout's must have been written. `marked` has the
+// positions of the records that `later` writes a priority for.
+pub fn Identity.could_be_written_as(self, later: Identity, marked: Set<Size>) -> Bool {
+  @matches(later) and every index, own in @priorities.bytes {
+    theirs = later.priorities[index]
+    if marked.has(index) or theirs is 'A'..='Z' {
+      own.lower_ascii() == theirs.lower_ascii()
+    } else {
+      own is 'a'..='z'
+    }
+  }
+}

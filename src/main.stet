@@ -9,7 +9,7 @@ import ./logbook { End, Logbook }
 import ./message { Count, max_count }
 import ./output { Output }
 import ./problem { Problem, refuse }
-import ./report { Report }
+import ./report { Report, marked_positions }
 
 // Nothing is printed until the log is saved, so base never acknowledges a report that it hasn't
 // kept, and the convoy never sends one that it couldn't repeat.
@@ -62,7 +62,7 @@ fn run(options: Options) -> u8 {
   layout = read_layout(options.layout?.path() else "layout.txt")
   output = match options.command {
     :pack(file, how) => {
-      report = read_report(file, layout)
+      (report, marked) = read_report(file, layout)
       with_log(options.log?.path() else "convoy.log", :convoy, (edit log) => {
         convoy.send(
           edit log,
@@ -71,6 +71,7 @@ fn run(options: Options) -> u8 {
           how.max_messages else max_count,
           how.full,
           how.catch_up,
+          marked,
         )
       })
     }
@@ -104,9 +105,10 @@ fn read_layout(path: Path) -> Layout {
 
 fn read_input(file: cli.File?) -> List<u8> { io.reader_or_stdin(file?.path()).read_all() }
 
-fn read_report(file: cli.File?, layout: Layout) -> Report {
+fn read_report(file: cli.File?, layout: Layout) -> (Report, Set<Size>) {
   text = read_input(file).into_text() else refuse("the report isn't UTF-8 text")
-  Report.parse(text, layout) catch problem { refuse("the report: {problem.message}") }
+  report = Report.parse(text, layout) catch problem { refuse("the report: {problem.message}") }
+  (report, marked_positions(text))
 }
 
 // Other runs wait their turn, and the log stays as it was if `change` fails.

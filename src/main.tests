@@ -1094,6 +1094,19 @@ fn set_weather(priority: Str) {
   write_file("layout.txt", example_layout.replace("weather routine", "weather {priority}"))
 }
 
+test "a report stays apart from its correction when the layout comes to agree with that"
+    with scenarios {
+  with_tool(() => {
+    fixed = day2.replace("\nweather", "\n# Corrected\n\n  urgent\tweather")
+    _ = run_command("pack day2 -n 1")
+    _ = run_command("pack", input: fixed)
+    set_weather("urgent")
+    _ = run_command("pack day2 -n 1")
+    acknowledge(run_command("pack", input: fixed).stdout)
+    expect waiting() == day2_waiting
+  })
+}
+
 test "a correction of a priority stays its own report when the layout comes to agree with it"
     with scenarios {
   with_tool(() => {

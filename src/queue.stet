@@ -50,8 +50,12 @@ pub spec fn Backlog.has(self, place: Place) -> Bool {
 }
 
 pub type Queue {
-  // Every report that has been packed. It has no identity if that line of the log was deleted.
-  reports: Map<Origin, Identity?>,
+  // Every report that has been packed.
+  origins: Set<Origin>,
+
+  // What they were packed as, oldest first. A report has no identity if that line of the log was
+  // deleted, and several if it was written with other priorities that came to the same thing.
+  identities: Set<(Origin, Identity)>,
   pub readonly waiting: Map<Place, Waiting>,
 
   // The positions of a report's records that went in the messages with a code.
@@ -60,7 +64,7 @@ pub type Queue {
 }
 
 pub fn Queue.new() -> Queue {
-  Queue { reports: Map(), waiting: Map(), carried: Map(), acknowledged: Set() }
+  Queue { origins: Set(), identities: Set(), waiting: Map(), carried: Map(), acknowledged: Set() }
 }
 
 pub fn Queue.carries(self, code: Code, place: Place) -> Bool {
@@ -74,24 +78,53 @@ pub fn Queue.is_delivered(self, place: Place) -> Bool {
 
 // How many records each report has, unless its `queue report` line was deleted.
 pub fn Queue.report_sizes(self) -> Map<Origin, Size?> {
-  Map.of_pairs(@reports.map((origin, known) => (origin, known?.priorities.size)))
+  var sizes = Map<Origin, Size?>()
+  for origin in @origins { sizes[origin] = none }
+  for (origin, identity) in @identities { sizes[origin] = identity.priorities.size }
+  sizes
 }
 
-// Finds the report among those packed before, or else adds it.
-pub fn Queue.register(edit self, report: Report, layout: Layout) -> Origin {
+// Finds the report among those packed before, or else adds it. `marked` has the positions of the
+// records that its text writes a priority for.
+pub fn Queue.register(
+  edit self,
+  report: Report,
+  layout: Layout,
+  marked: Set<Size> = Set(),
+) -> Origin {
   claim result.date == report.date
 
+  // A change of layout can make two reports equal, and then only their texts tell them apart. Each
+  // text leaves an identity that it fits, so it finds the same report ever after.
   identity = Identity.of(report.records, layout)
-  var number: Size = 0
-  for origin, known in @reports {
-    if origin.date != report.date { continue }
-    if known is some(other) and other.matches(identity) { return origin }
-    number = max(number, origin.number + 1)
+  if @first_known(report.date, known => known.could_be_written_as(identity, marked))
+      is some(origin) {
+    return origin
   }
 
-  origin = Origin { date: report.date, number }
-  @reports[origin] = identity
+  origin = @first_known(report.date, known => known.matches(identity)) else @new_origin(report.date)
+  @identities.add((origin, identity))
   origin
+}
+
+fn Queue.first_known(self, date: time.Date, is_it: fn(Identity) -> Bool) -> Origin? {
+  claim if result is some(origin) { origin.date == date }
+
+  for (origin, identity) in @identities {
+    if origin.date == date and is_it(identity) { return origin }
+  }
+
+  none
+}
+
+fn Queue.new_origin(edit self, date: time.Date) -> Origin {
+  var number: Size = 0
+  for origin in @origins {
+    if origin.date == date { number = max(number, origin.number + 1) }
+  }
+
+  @origins.add(Origin { date, number })
+  Origin { date, number }
 }
 
 pub fn Queue.carry(edit self, code: Code, place: Place) {

@@ -5,6 +5,7 @@ import ./logbook { Logbook }
 import ./message { Count, max_count }
 import ./output { Output }
 import ./problem { Problem }
+import ./report { marked_positions }
 import ./samples { Line, generated_report, layout_text, sample_layout }
 
 // There are two reports for each of three dates.
@@ -356,7 +357,8 @@ fn pack_version(edit log: Logbook, version: Version, ration: Count = 1) {
   (first, second) = (version.written.0?.name else "", version.written.1?.name else "")
   long = "x".repeat(40)
   text = "report 2027-01-08\nposition\n{first} fuel litres={long}\n{second} remark note={long}"
-  _ = convoy.send(edit log, layout, Report.parse(text, layout), ration, false)
+  report = Report.parse(text, layout)
+  _ = convoy.send(edit log, layout, report, ration, false, marked: marked_positions(text))
   log = Logbook.parse(log.contents().utf8_lossy(), :convoy)
 }
 

@@ -22,8 +22,7 @@ pub fn has_trace_of_queue(text: Str) -> Bool {
 
 pub fn Queue.log_lines(self) -> List<Text> {
   var lines = List<Text>()
-  for origin, known in @reports {
-    Identity { digest, priorities } = known else continue
+  for (origin, Identity { digest, priorities }) in @identities {
     lines.push(sealed("queue report {origin.words()} {digest} {priorities}"))
   }
 
@@ -54,7 +53,7 @@ pub fn Queue.read_log_line(edit self, line: Str) {
   match words[1..] {
     ["report", date, number, digest, priorities] => {
       origin = @read_origin(date, number)
-      @reports[origin] = Identity { digest, priorities }
+      @identities.add((origin, Identity { digest, priorities }))
     }
     ["waiting", date, number, position, priority, _, ..] => {
       place = Place { origin: @read_origin(date, number), position: read_size(position) }
@@ -77,7 +76,7 @@ pub fn Queue.read_log_line(edit self, line: Str) {
 // A number that any line uses is never given to another report.
 fn Queue.read_origin(edit self, date: Str, number: Str) -> Origin {
   origin = Origin { date: time.Date.parse(date) else fail Damaged {}, number: read_size(number) }
-  _ = @reports.get_or_insert(origin, none)
+  @origins.add(origin)
   origin
 }
 

@@ -134,6 +134,20 @@ pub fn parse_record(line: Str, layout: Layout) -> Record {
   Record { kind: index, priority: priority else kind.priority, values }
 }
 
+// The positions of the records that a report's text writes a priority for, even if it's the
+// layout's.
+pub fn marked_positions(text: Str) -> Set<Size> {
+  var positions = Set<Size>()
+  for index, line in content_lines(text) {
+    var input = scan.new(line.text)
+    if index > 0 and Priority.from_name(next_word(edit input)) is not none {
+      positions.add(index - 1)
+    }
+  }
+
+  positions
+}
+
 pub fn is_record(line: Str, layout: Layout) -> Bool {
   _ = parse_record(line.trim(), layout) catch _ { return false }
   true
