@@ -1124,3 +1124,24 @@ test "a correction of a priority stays its own report when the layout comes to a
     expect waiting() == ""
   })
 }
+
+fn delete_report_lines() {
+  kept = convoy_log().lines().filter(line => not line.starts_with("queue report"))
+  write_file("convoy.log", "{kept.join("\n")}\n")
+}
+
+test "a report whose line was deleted from the log is the same one when it's packed again"
+    with scenarios {
+  with_tool(() => {
+    sent = run_command("pack day2 -n 1").stdout
+    acknowledge(sent)
+    delete_report_lines()
+    again = run_command("pack day2 -n 1 --full")
+    expect again.stdout == sent and again.stderr.ends_with(" 3 records are waiting\n")
+    expect waiting() == day2_waiting
+
+    late = run_command("pack --catch-up --full", input: day3).stdout
+    expect run_command("unpack", input: late)
+      == acknowledged("{day3}report 2027-01-08\n{tensioner}{drifting}{sastrugi}{that_is_all}", late)
+  })
+}
