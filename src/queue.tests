@@ -32,6 +32,7 @@ fn written(which: Which) -> List<Written> {
 
 type Traverse {
   has_fuel: Bool = true,
+  has_new_field: Bool = false,
   convoy: Logbook = Logbook(:convoy),
   base: Logbook = Logbook(:base),
 
@@ -45,7 +46,8 @@ type Traverse {
 }
 
 fn Traverse.layout(self) -> Layout {
-  Layout.parse(layout_text(64).replace("fuel", if @has_fuel { "fuel" } else { "oil" }))
+  text = layout_text(64).replace("fuel", if @has_fuel { "fuel" } else { "oil" })
+  Layout.parse(if @has_new_field { "{text}\n  author text" } else { text })
 }
 
 fn Traverse.can_read(self, record: Written) -> Bool {
@@ -394,4 +396,31 @@ test "under any later layout, an ACK of a whole report ends the wait of just its
     "ACK {log.archive.reports.keys().last() else panic("it was packed")}",
   )
   expect log.queue.waiting == others
+}
+
+test "whichever line of the log is lost, packing again leaves each record waiting just once" (
+  packings: (Packing, Packing, Packing),
+  steps: (Step, Step, Step),
+  again: Packing,
+  has_new_field: Bool,
+) {
+  before = played([(packings.0, steps.0), (packings.1, steps.1), (packings.2, steps.2)])
+  lines = before.convoy.contents().utf8_lossy().lines().map(line => "{line}\n")
+
+  // Two lines go together if the damage took the end of the first.
+  count = each(1, 2)
+  for at in 1..=lines.size - count {
+    var traverse = copy before, sent = List<Written>()
+    traverse.has_new_field = has_new_field
+    traverse.convoy = Logbook.parse((lines[..at] + lines[at + count..]).join(""), :convoy)
+
+    // The first of these may be another report of the same date, which hasn't been packed before.
+    reports = [again.which] + before.first_packed
+    for which in reports { sent.append(traverse.repack(Packing { ..again, which })) }
+    texts = traverse.convoy.queue.waiting.map((_, record) => record.text)
+    for record in reports.flat_map(which => written(which)) {
+      copies = texts.count(text => text == record.text)
+      expect copies == 1 or (copies == 0 and (sent + before.delivered).has(record))
+    }
+  }
 }
