@@ -88,6 +88,9 @@
   A limit of 32 carries 19,998 packed characters, and one of 41 carries a billion.
 - A log with a damaged line is refused until that line is deleted, or for its first line, typed
   back. Deleting a log costs a report in full, the earlier messages and any waiting records.
+- A report whose `queue report` line was deleted is known again by its waiting records and by the
+  messages that the layout can read. A record that can't be compared may wait again, though base
+  acknowledged it.
 - A damaged line is only called safe to delete at base, or if it's one word that looks like a
   message, above a queue that has lost no report's line.
 - Comments that are added to a log aren't kept. On the convoy, one is called damaged if it could be

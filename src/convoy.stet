@@ -104,7 +104,7 @@ pub fn send(
 
   earlier = if in_full { none } else { acknowledged_baseline(log, layout) }
   baseline = earlier else Baseline.of_layout(layout)
-  origin = log.queue.register(report, layout, marked)
+  origin = log.queue.register(report, layout, log.archive, marked)
   for (code, position) in old_log.carried_before(report, log.archive, log.queue, layout) {
     log.queue.carry(code, Place { origin, position })
   }

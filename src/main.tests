@@ -1145,3 +1145,32 @@ test "a report whose line was deleted from the log is the same one when it's pac
       == acknowledged("{day3}report 2027-01-08\n{tensioner}{drifting}{sastrugi}{that_is_all}", late)
   })
 }
+
+test "a correction isn't taken for a report whose line was deleted" with scenarios {
+  with_tool(() => {
+    acknowledge(run_command("pack day2 -n 1").stdout)
+    delete_report_lines()
+    correction = each(
+      day2.replace("801.0", "810.0"),
+      day2.replace("20 km", "30 km"),
+      day2.replace(sastrugi, ""),
+      day2.replace("\nremark", "\nimportant remark"),
+      "{day2}{flagged}",
+    )
+
+    acknowledge(run_command("pack", input: correction).stdout)
+    _ = run_command("pack day2 -n 1 --full")
+    expect waiting() == day2_waiting
+  })
+}
+
+test "an ACK of messages that can't be compared doesn't count for a report whose line was deleted"
+    with scenarios {
+  with_tool(() => {
+    acknowledge(run_command("pack day2 -n 1").stdout)
+    delete_report_lines()
+    write_file("layout.txt", "{example_layout.replace("160", "90")}  author text\n")
+    _ = run_command("pack -n 1", input: day2.replace("801.0", "810.0"))
+    expect waiting().contains("litres=810.0") and waiting().count(sastrugi) == 1
+  })
+}

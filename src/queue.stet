@@ -1,11 +1,13 @@
 // The records that rations have left out, which wait on the convoy until base has them.
-part queue_log
+part queue_log, queue_recovery
 
 import time
+import ./archive { Archive }
 import ./code { Code }
 import ./identity { Identity }
 import ./layout { Layout, Priority }
 import ./report { Record, Report, parse_record }
+import ./unpack { Outcome }
 
 // Names a report. `number` counts the reports of its date that were first packed before it.
 pub data Origin { date: time.Date, number: Size }
@@ -90,7 +92,8 @@ pub fn Queue.register(
   edit self,
   report: Report,
   layout: Layout,
-  marked: Set<Size> = Set(),
+  archive: Archive,
+  marked: Set<Size>,
 ) -> Origin {
   claim result.date == report.date
 
@@ -102,7 +105,9 @@ pub fn Queue.register(
     return origin
   }
 
-  origin = @first_known(report.date, known => known.matches(identity)) else @new_origin(report.date)
+  origin = @reclaim(report, layout, archive)
+    else @first_known(report.date, known => known.matches(identity))
+    else @new_origin(report.date)
   @identities.add((origin, identity))
   origin
 }

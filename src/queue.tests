@@ -202,7 +202,7 @@ test "the queue and base's output follow the model, and catching up empties the 
 test "any waiting record comes back from the log exactly" (lines: List<Line>) {
   (layout, report) = (sample_layout(), generated_report(lines))
   var log = Logbook(:convoy)
-  origin = log.queue.register(report, layout)
+  origin = log.queue.register(report, layout, log.archive, Set())
   for position, record in report.records {
     log.queue.hold(Place { origin, position }, Waiting.of(record, layout))
   }

@@ -1,0 +1,103 @@
+// Recognizes a report whose `queue report` line was deleted, by what the log still has of its
+// records: those that wait, and those in messages that today's layout can read.
+part of queue
+
+// A record of such a report. It's none if it waits, and the layout can't read it.
+data Remnant { position: Size, record: Record? }
+
+fn Queue.reclaim(edit self, report: Report, layout: Layout, archive: Archive) -> Origin? {
+  claim if result is some(origin) { origin.date == report.date }
+
+  sizes = @report_sizes()
+  unnamed = @origins.keys().filter(origin => origin.date == report.date and sizes[origin] is none)
+  if unnamed.is_empty() { return none }
+
+  outcomes = archive.rebuild(layout)
+  var candidates = List<(Origin, List<Remnant>)>()
+  for origin in unnamed {
+    remnants = @remnants(origin, outcomes, layout)
+    if not remnants.is_empty()
+        and remnants.all(remnant => remnant.is_in(report, layout))
+        and @could_have_size(origin, report.records.size, archive) {
+      candidates.push((origin, remnants))
+    }
+  }
+
+  // Several only fit if they differ in their priorities, so take the nearest.
+  (origin, remnants) = try candidates.max_by(((_, found)) => {
+    found.all(remnant => remnant.record == report.records[remnant.position])
+  })
+
+  @set_aside_unconfirmed(origin, Set.of(remnants.map(remnant => remnant.position)))
+  origin
+}
+
+// A priority that's left to the layout may have changed with it.
+fn Remnant.is_in(self, report: Report, layout: Layout) -> Bool {
+  @record is some(earlier)
+    and report.records.get(@position) is some(record)
+    and (record.kind, record.values) == (earlier.kind, earlier.values)
+    and (record.priority == earlier.priority
+      or record.priority == layout.kinds[record.kind].priority)
+}
+
+fn Queue.remnants(
+  self,
+  origin: Origin,
+  outcomes: Map<Code, Outcome>,
+  layout: Layout,
+) -> List<Remnant> {
+  var remnants = List<Remnant>()
+  for place, waiting in @waiting {
+    if place.origin == origin {
+      remnants.push(Remnant { position: place.position, record: waiting.record(layout) })
+    }
+  }
+
+  for (code, other), positions in @carried {
+    if other != origin { continue }
+    some(:whole(own, late, _)) = outcomes.get(code) else continue
+    records = late.first_where(group => group.origin == origin)?.records else own
+    if records.size != positions.size { continue }  // Some were set aside.
+    for index, position in positions.keys().sorted() {
+      remnants.push(Remnant { position, record: records[index] })
+    }
+  }
+
+  remnants
+}
+
+// Packing has each record wait or notes that it was carried, so that counts a report's records,
+// unless the log shows that some of them have since been dropped or lost.
+fn Queue.could_have_size(self, origin: Origin, size: Size, archive: Archive) -> Bool {
+  waiting = @waiting.filter((place, _) => place.origin == origin)
+  var noted = Set.of(waiting.map((place, _) => place.position)), has_lost_some = false
+  for (code, other), positions in @carried {
+    if other != origin { continue }
+    noted.add_all(positions)
+    if archive.reports.get(code)?.heading.left_out is some(priority)
+        and not waiting.any(
+          (place, record) => record.priority == priority and not @carries(code, place)
+        ) {
+      has_lost_some = true
+    }
+  }
+
+  has_gap = noted.any(position => position >= noted.size)
+  noted.all(position => position < size) and (size == noted.size or has_gap or has_lost_some)
+}
+
+// The report may be a correction of a record that couldn't be compared, and an ACK of the old value
+// mustn't count for the new one. So the notes that such records were carried go to another number.
+fn Queue.set_aside_unconfirmed(edit self, origin: Origin, confirmed: Set<Size>) {
+  doubtful =
+    @carried.filter(((_, other), positions) => other == origin and not confirmed.has_all(positions))
+  if doubtful.is_empty() { return }
+  spare = @new_origin(origin.date)
+  for (code, _), positions in doubtful {
+    @carried[(code, spare)] = positions.difference(confirmed)
+    @carried[(code, origin)].retain_all(confirmed)
+  }
+
+  @carried.retain((_, positions) => not positions.is_empty())
+}
