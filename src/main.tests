@@ -1174,3 +1174,49 @@ test "an ACK of messages that can't be compared doesn't count for a report whose
     expect waiting().contains("litres=810.0") and waiting().count(sastrugi) == 1
   })
 }
+
+// ## Words after a reply
+
+fn passed_over(word: Str) -> Text {
+  "traverse: line 1: didn't follow '{word}' after the reply. "
+    + "If base meant it, paste it in a reply of its own\n"
+}
+
+test "a part or a report that comes after a reply gets a warning, and isn't followed"
+    with scenarios {
+  with_tool(() => {
+    _ = run_command("pack day1")
+    _ = run_command("pack day2")
+    (reply, rest, word) = each(
+      ("NEED n6Oks 1", "2", "2"),
+      ("NEED n6Oks 1", "- 2", "2"),
+      ("NEED n6Oks 1", "and 2.", "2."),
+      ("ACK 2027-01-07", "and 2027-01-08", "2027-01-08"),
+      ("ACK nuSVX", "2027-01-08, over", "2027-01-08,"),
+      ("ACK 2027-01-07", "n6Oks", "n6Oks"),
+    )
+
+    write_file("alone.log", convoy_log())
+    alone = run_command("reply --log alone.log", input: reply)
+    expect alone.exit_code == 0
+    expect run_command("reply", input: "{reply} {rest}")
+      == CommandResult { ..alone, exit_code: 3, stderr: "{alone.stderr}{passed_over(word)}" }
+    expect read_file("alone.log") == convoy_log()
+  })
+}
+
+test "a time, or the acknowledged report's own code or date, may come after a reply"
+    with scenarios {
+  with_tool(() => {
+    _ = run_command("pack day1")
+    _ = run_command("pack day2")
+    reply = each(
+      "NEED n6Oks 2 by 18:00",
+      "NEED n6Oks 2 for T2 - é2",
+      "ACK nuSVX 2027-01-07",
+      "ACK 2027-01-07 nuSVX. 2 2027-01-09",
+    )
+
+    expect run_command("reply", input: reply).exit_code == 0
+  })
+}
