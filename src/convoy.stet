@@ -15,7 +15,7 @@ import ./parts { Parts, Span, covers }
 import ./problem { refuse }
 import ./queue { Backlog, Origin, Place, Queue, Waiting }
 import ./reply {
-  Reply, acknowledged_date, has_stray, has_stray_date, looks_like_date, looks_like_reply,
+  Reply, acknowledged_date, date_size, has_stray, has_stray_date, looks_like_date, looks_like_reply,
   stray_codes, stray_dates,
 }
 import ./report { Report, is_record }
@@ -319,6 +319,32 @@ spec fn begins_with_reply(line: Str, layout: Layout) -> Bool {
     or (unicode.words(line) is ["ACK" | "NEED" | "FULL", ..] and not is_record(line, layout))
 }
 
+spec fn could_be_parts(word: Str) -> Bool {
+  word.char_list().any(char => unicode.is_digit(char))
+    and not word.char_list().any(char => unicode.is_letter(char) or char == ':')
+}
+
+// Whether the word begins with a logged code or date, other than those of the report `own`.
+spec fn names_another(word: Str, own: Code?, archive: Archive) -> Bool {
+  any code, parts in archive.reports {
+    (word.bytes.starts_with(code.chars()) and own != code)
+      or (time.parsed_date(word.bytes.first_items(date_size)) == parts.heading.date
+        and not (own is some(acknowledged) and archive.is_dated(acknowledged, parts.heading.date)))
+  }
+}
+
+// Whether a word after the reply may be more of what base said.
+spec fn has_more(words: [Str], reply: Reply?, archive: Archive) -> Bool {
+  opaque
+
+  if reply is some(Reply { request: :need(_), .. }) {
+    any at in 3..words.size { could_be_parts(words[at]) }
+  } else {
+    words is ["ACK", ..]
+      and any at in 2..words.size { names_another(words[at], reply?.code, archive) }
+  }
+}
+
 // Whether the reply leaves the crew nothing to do but send what's printed.
 spec fn is_all_well(reply: Reply, archive: Archive, limit: Limit) -> Bool {
   parts = archive.reports.get(reply.code) else return false
@@ -332,6 +358,7 @@ spec fn is_all_well(reply: Reply, archive: Archive, limit: Limit) -> Bool {
 spec fn begins_well(line: Str, log: Logbook, layout: Layout) -> Bool {
   reply = reply_in(line, log) else return not begins_with_reply(line, layout)
   is_all_well(reply, log.archive, layout.limit)
+    and not has_more(unicode.words(line), reply, log.archive)
 }
 
 // Whether the reply is an ACK of logged messages that carried the record.

@@ -101,6 +101,29 @@ fn first_reply(line: Str) -> Text {
   if looks_like_reply(words) { "ACK" } else { "" }
 }
 
+// The words after a line's reply that have to get a warning.
+fn later_words(line: Str, log: Logbook) -> List<Text> {
+  words = unicode.words(line).map(word => "{word}")
+  if Reply.parse(unicode.words(line)) is some(Reply { request: :need(_), .. }) {
+    return words[3..].filter(word => {
+      word.chars.any(unicode.is_digit)
+        and not word.chars.any(unicode.is_letter)
+        and not word.has(':')
+    })
+  }
+
+  if words.size < 2 or words[0] != "ACK" { return [] }
+  reports = log.archive.reports.map((code, parts) => ["{code}", "{parts.heading.date}"].list())
+  meant = reports.filter(names => names.has(words[1]))
+  others = reports.flat_map(names => names).filter(name => not (meant is [own] and own.has(name)))
+  words[2..].filter(word => others.any(name => word.starts_with(name)))
+}
+
+fn passed_over(line_number: Int, word: Str) -> Text {
+  "line {line_number}: didn't follow '{word}' after the reply. "
+    + "If base meant it, paste it in a reply of its own"
+}
+
 test "each stray reply gets a warning and does nothing else, and other chat gets none" (
   scraps: List<Scrap>,
 ) {
@@ -109,7 +132,9 @@ test "each stray reply gets a warning and does nothing else, and other chat gets
   var log = copy trip.log, tidy_log = copy trip.log, warnings = List<Text>()
   output = hear(edit log, sample_layout(), pasted)
   tidy = hear(edit tidy_log, sample_layout(), pasted.lines().map(first_reply).join("\n"))
+  var later = List<Text>()
   for index, line in pasted.lines() {
+    for word in later_words(line, trip.log) { later.push(passed_over(index + 1, word)) }
     for code in trip.strays(line) {
       warnings.push("line {index + 1}: didn't follow a reply about report {code}")
     }
@@ -117,9 +142,10 @@ test "each stray reply gets a warning and does nothing else, and other chat gets
 
   expect output.lines == tidy.lines and log.contents() == tidy_log.contents()
   expect output.notes.filter(note => tidy.notes.has(note)) == tidy.notes
-  expect output.notes.filter(note => not tidy.notes.has(note)).map(note => "{note.cut('.').0}")
-    == warnings
-  expect output.needs_attention == (tidy.needs_attention or not warnings.is_empty())
+  added = output.notes.filter(note => not tidy.notes.has(note))
+  expect added.first_items(later.size) == later
+  expect added[later.size..].map(note => "{note.cut('.').0}") == warnings
+  expect output.needs_attention == (tidy.needs_attention or not added.is_empty())
 }
 
 test "base's output holds no stray reply, whatever its records say" (scraps: List<Scrap>) {
@@ -187,4 +213,39 @@ test "in any paste, an ACK by date does just what the ACK by code would" (
   var other = copy log
   expect hear(edit log, layout, with_dates) == hear(edit other, layout, with_codes)
   expect log.contents() == other.contents()
+}
+
+// ## Words after a reply
+
+type Later = code(OneOfThree) | date(OneOfThree) | number(u8) | time | chat(Text)
+
+test "the words after a reply change nothing, and each that base may have meant gets a warning" (
+  later: List<(Later, Gap)>,
+) {
+  layout = sample_layout()
+  var log = Logbook(:convoy), rest = ""
+  for text in ["2027-01-07", "2027-01-08\nfuel", "2027-01-08"] {
+    _ = send(edit log, layout, Report.parse("report {text}", layout), max_count, false)
+  }
+
+  codes = log.archive.reports.keys()
+  for (word, gap) in later {
+    rest.add(match word {
+      :code(which) => "{codes[which]}"
+      :date(which) => "2027-01-0{7 + which}"
+      :number(number) => "{number}"
+      :time => "18:00"
+      :chat(chat) => chat.replace("\n", " ")
+    })
+
+    rest.add(gaps[gap])
+  }
+
+  reply = each("NEED {codes[0]} 1", "ACK {codes[0]}", "ACK {codes[1]}", "ACK 2027-01-07")
+  var other = copy log
+  (output, alone) = (hear(edit log, layout, "{reply} {rest}"), hear(edit other, layout, reply))
+  warnings = later_words("{reply} {rest}", log).map(word => passed_over(1, word))
+  expect output.lines == alone.lines and log.contents() == other.contents()
+  expect output.notes.filter(note => not note.contains("a reply about")) == alone.notes + warnings
+  expect output.needs_attention == (output.notes != alone.notes)
 }

@@ -16,7 +16,7 @@ pub type Request =
 
 pub data Reply { code: Code, request: Request }
 
-const date_size = "YYYY-MM-DD".size
+pub const date_size = "YYYY-MM-DD".size
 
 // ## What a reply's line means
 
