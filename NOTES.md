@@ -74,7 +74,9 @@
 - After a change of layout, the next report goes in full.
 - The two ends' layouts may differ in limit and priorities, but nothing else. Base keeps messages
   of another layout, prints no record of them, and sends no reply.
-- A proper reply may be indented. Words after it are ignored, unless they hold a stray reply.
+- A proper reply may be indented. Words after it are never followed. Their digits and letters may be
+  of any script, and one word may get a warning both as a later word and as a stray reply.
+- After an ACK that isn't followed, every word that begins with a logged code or date gets a warning.
 - A reply that begins its line in capitals but can't be read, such as `ACK Kcuz1.`, is called
   damaged and not stray. So is `ACK 2027-01-07.` or `ACK 2027-02-30`, whose warning gives the date.
 - Messages that were deleted from the log may still be the ones that base has. So an ACK by date

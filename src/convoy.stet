@@ -3,7 +3,7 @@ import time
 import unicode
 import ./archive { Archive }
 import ./baseline { Baseline }
-import ./code { Code }
+import ./code { Code, code_size }
 import ./layout { Layout, Limit }
 import ./logbook { Logbook, Verdict }
 import ./losses { DeletedSets }
@@ -320,8 +320,8 @@ spec fn begins_with_reply(line: Str, layout: Layout) -> Bool {
 }
 
 spec fn could_be_parts(word: Str) -> Bool {
-  word.char_list().any(char => unicode.is_digit(char))
-    and not word.char_list().any(char => unicode.is_letter(char) or char == ':')
+  (any char in word.char_list() { unicode.is_digit(char) })
+    and every char in word.char_list() { not unicode.is_letter(char) and char != ':' }
 }
 
 // Whether the word begins with a logged code or date, other than those of the report `own`.
@@ -563,6 +563,8 @@ pub fn hear(edit log: Logbook, layout: Layout, pasted: Str) -> Output {
     } else {
       output.warn("line {index + 1}: {why_ignored(words, log)}")
     }
+
+    warn_of_later_words(index + 1, words, parsed, log.archive, edit output)
   }
 
   prove every line in all {
@@ -625,6 +627,61 @@ fn why_ignored(words: [Str], log: Logbook) -> Text {
   }
 
   "ignored an ACK of {date}, which could mean {meant}, so ask base for the code"
+}
+
+// Words after a reply are never followed, since a messenger adds its own.
+fn warn_of_later_words(
+  line_number: Int,
+  words: [Str],
+  reply: Reply?,
+  archive: Archive,
+  edit output: Output,
+) {
+  claim output.lines == old output.lines
+  claim output.needs_attention == (old output.needs_attention or has_more(words, reply, archive))
+
+  for warned, word in later_words(words, reply, archive) {
+    invariant output.needs_attention == (old output.needs_attention or warned > 0)
+
+    output.warn(
+      "line {line_number}: didn't follow '{word}' after the reply. "
+        + "If base meant it, paste it in a reply of its own"
+    )
+  }
+}
+
+fn later_words(words: [Str], reply: Reply?, archive: Archive) -> List<Str> {
+  claim result.is_empty() == not has_more(words, reply, archive)
+
+  if reply is some(Reply { request: :need(_), .. }) {
+    return words[3..].filter(word => is_bare_number(word))
+  }
+
+  if words is not ["ACK", _, ..] { return [] }
+  words[2..].filter(word => begins_with_another(word, reply?.code, archive))
+}
+
+fn is_bare_number(word: Str) -> Bool {
+  claim result == could_be_parts(word)
+
+  chars = word.char_list()
+  chars.any(char => unicode.is_digit(char))
+    and not chars.any(char => unicode.is_letter(char) or char == ':')
+}
+
+fn begins_with_another(word: Str, own: Code?, archive: Archive) -> Bool {
+  claim result == names_another(word, own, archive)
+
+  if Code.parse(word.bytes.first_items(code_size)) is some(code)
+      and archive.reports.has(code)
+      and own != code {
+    return true
+  }
+
+  date = time.Date.parse(word.bytes.first_items(date_size)) else return false
+  codes = archive.codes_dated(date)
+  prove if codes.first() is some(code) { archive.is_dated(code, date) }
+  not codes.is_empty() and not (own is some(acknowledged) and codes.has(acknowledged))
 }
 
 // A stray reply is never followed, since it may be chat such as `No ACK Kcuz1 yet`.

@@ -102,7 +102,7 @@ fn first_reply(line: Str) -> Text {
 }
 
 // The words after a line's reply that have to get a warning.
-fn later_words(line: Str, log: Logbook) -> List<Text> {
+fn due_a_warning(line: Str, log: Logbook) -> List<Text> {
   words = unicode.words(line).map(word => "{word}")
   if Reply.parse(unicode.words(line)) is some(Reply { request: :need(_), .. }) {
     return words[3..].filter(word => {
@@ -134,7 +134,7 @@ test "each stray reply gets a warning and does nothing else, and other chat gets
   tidy = hear(edit tidy_log, sample_layout(), pasted.lines().map(first_reply).join("\n"))
   var later = List<Text>()
   for index, line in pasted.lines() {
-    for word in later_words(line, trip.log) { later.push(passed_over(index + 1, word)) }
+    for word in due_a_warning(line, trip.log) { later.push(passed_over(index + 1, word)) }
     for code in trip.strays(line) {
       warnings.push("line {index + 1}: didn't follow a reply about report {code}")
     }
@@ -244,7 +244,7 @@ test "the words after a reply change nothing, and each that base may have meant 
   reply = each("NEED {codes[0]} 1", "ACK {codes[0]}", "ACK {codes[1]}", "ACK 2027-01-07")
   var other = copy log
   (output, alone) = (hear(edit log, layout, "{reply} {rest}"), hear(edit other, layout, reply))
-  warnings = later_words("{reply} {rest}", log).map(word => passed_over(1, word))
+  warnings = due_a_warning("{reply} {rest}", log).map(word => passed_over(1, word))
   expect output.lines == alone.lines and log.contents() == other.contents()
   expect output.notes.filter(note => not note.contains("a reply about")) == alone.notes + warnings
   expect output.needs_attention == (output.notes != alone.notes)

@@ -385,9 +385,10 @@ test "a stray reply gets a warning, sends nothing and changes no baseline" with 
       "ACK nuSVX\nBase:\"FULL  Kcuz1\".\n",
     )
 
+    later = if pasted.lines().size == 1 { passed_over("Kcuz1") } else { "" }
     expect run_command("reply", input: pasted) == CommandResult {
       exit_code: 3,
-      stderr: "{base_has_day1}traverse: {stray_on_line(pasted.lines().size)}",
+      stderr: "{base_has_day1}{later}traverse: {stray_on_line(pasted.lines().size)}",
     }
 
     expect read_file("convoy.log") == log
@@ -940,9 +941,10 @@ test "a stray ACK by date gets a warning with its date, and isn't followed" with
     stray = each("No ACK 2027-01-08 yet", "Ack 2027-01-08", "Base:\"ACK  2027-01-08\".")
     expect run_command("reply", input: stray)
       == CommandResult { exit_code: 1, stderr: "{no_reply}{stray_on_line(1, "2027-01-08")}" }
+    word = stray.words().first_where(word => word.starts_with("2027")) else panic("it has a date")
     expect run_command("reply", input: "ACK 2027-01-07 {stray}") == CommandResult {
       exit_code: 3,
-      stderr: "{base_has_day1}traverse: {stray_on_line(1, "2027-01-08")}",
+      stderr: "{base_has_day1}{passed_over(word)}traverse: {stray_on_line(1, "2027-01-08")}",
     }
 
     expect convoy_log() == log
