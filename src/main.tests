@@ -996,6 +996,19 @@ test "a waiting record's line isn't called safe to delete if its first word is d
   })
 }
 
+test "a record whose line was deleted waits again, even if packing its report again sends it"
+    with scenarios {
+  with_tool(() => {
+    acknowledge(run_command("pack day2 -n 1").stdout)
+    delete_line(4)
+    sent = run_command("pack day2 {each("", "-n 1")}")
+    expect not sent.stderr.contains("left out: {tensioner}")
+    expect waiting().starts_with("report 2027-01-08\nimportant {tensioner}")
+    acknowledge(sent.stdout)
+    expect not waiting().contains(tensioner)
+  })
+}
+
 test "a line is only safe to delete if it held just a message, or is base's" with scenarios {
   with_tool(() => {
     _ = run_command("unpack", input: run_command("pack day2 -n 1").stdout)

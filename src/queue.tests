@@ -343,6 +343,26 @@ test "whichever messages are deleted, an ACK by date is only followed for a date
   }
 }
 
+test "if a ration's other records still wait, one whose line is lost waits again once it's packed" (
+  which: Which,
+  steps: (Step, Step),
+  again: Packing,
+) {
+  before = played([(rationed(which), steps.0), (rationed((which + 1) % 6, true), steps.1)])
+  own = before.waiting.filter(record => record.which == which)
+
+  // After another packing of the report, a drop between the two could have left the same log.
+  if own.size < 2 or steps is (:pack(_), _) | (_, :pack(_)) { return }
+  lines = before.convoy.contents().utf8_lossy().lines().map(line => "{line}\n")
+  for record in own {
+    var traverse = copy before
+    kept = lines.filter(line => not line.contains(" {record.text} "))
+    traverse.convoy = Logbook.parse(kept.join(""), :convoy)
+    _ = traverse.repack(Packing { ..again, which })
+    expect traverse.convoy.queue.waiting.any((_, waiting) => waiting.text == record.text)
+  }
+}
+
 // ## Packing a report again
 
 // One of some reports that differ only in the priorities written in front of two of their records,
