@@ -109,6 +109,7 @@ pub fn send(
     log.queue.carry(code, Place { origin, position })
   }
 
+  lost = losses.lost_positions(log, origin, report.records.size)
   backlog = if catch_up { log.queue.backlog(origin, layout) } else { Backlog {} }
   packed = pack(report, layout, baseline, max_messages, backlog) catch problem {
     refuse_to_pack(problem.message, log.queue)
@@ -123,6 +124,7 @@ pub fn send(
     }
   }
 
+  queue_again(edit log.queue, lost, report, origin, layout)
   queue_unsent(edit log.queue, packed, origin, layout)
   var notes = report.warnings(layout) + unsent_notes(packed, backlog, log.queue, layout)
   notes.push(summary(packed, baseline))
@@ -132,6 +134,21 @@ pub fn send(
     notes,
     needs_attention: packed.unsent.any(item => item.record.priority is :urgent)
       or not backlog.unreadable.is_empty(),
+  }
+}
+
+// Has the records whose lines were deleted from the log wait again, even if they're being sent.
+fn queue_again(
+  edit queue: Queue,
+  positions: [Size],
+  report: Report,
+  origin: Origin,
+  layout: Layout,
+) {
+  claim every place, record in old queue.waiting { queue.waiting.get(place) == record }
+
+  for position in positions {
+    queue.hold(Place { origin, position }, Waiting.of(report.records[position], layout))
   }
 }
 

@@ -120,7 +120,7 @@ fn Logbook.advice_to_pack_again(self) -> Text {
   advice = "it's damaged, so delete this line, and pack any report that it names again"
   dates = losses.dates_to_pack_again(self).map(date => "{date}")
   if dates.is_empty() { return advice }
-  "{advice}\nwhatever it names, pack the reports of these dates again: {dates.join(", ")}"
+  "{advice}\nwhatever it names, pack these dates' reports again until base has them: {dates.join(", ")}"
 }
 
 pub fn Logbook.contents(self) -> List<u8> {

@@ -4,7 +4,7 @@ import ./code { Code }
 import ./logbook { Logbook }
 import ./parts { Parts }
 import ./pieces { whole_records }
-import ./queue { Place }
+import ./queue { Origin, Place }
 import ./wire { all_mark, more_mark }
 
 // The logged sets of messages of a date from which a ration left something out.
@@ -30,6 +30,29 @@ pub fn dates_to_pack_again(log: Logbook) -> List<time.Date> {
   }
 
   dates.keys().sorted()
+}
+
+// The positions of a report's records that should wait and don't. A ration's records are only ever
+// dropped together, so while one of them waits, so should the rest, unless base has them.
+pub fn lost_positions(log: Logbook, origin: Origin, size: Size) -> List<Size> {
+  sets = rationed_sets(log, origin.date)
+
+  // For each waiting record, the sets that could be the one that made it wait.
+  var causes = Set<List<Code>>()
+  for place, _ in log.queue.waiting {
+    if place.origin == origin {
+      causes.add(sets.filter(code => not log.queue.carries(code, place)))
+    }
+  }
+
+  List.filled_by(size, position => Size(position)).filter(position => {
+    place = Place { origin, position }
+    not log.queue.waiting.has(place)
+      and causes.any(
+        cause => not cause.is_empty() and not cause.any(code => log.queue.carries(code, place))
+      )
+      and not log.queue.is_delivered(place)
+  })
 }
 
 // The dates that are known to have lost a set of messages, and whether a lost set has no known

@@ -971,7 +971,8 @@ test "a date in a record, or in chat that's no ACK of a logged report, gets no w
 const delete_and_repack =
   "it's damaged, so delete this line, and pack any report that it names again"
 
-const repack_the_eighth = "whatever it names, pack the reports of these dates again: 2027-01-08"
+const repack_the_eighth =
+  "whatever it names, pack these dates' reports again until base has them: 2027-01-08"
 
 fn delete_line(number: Int) {
   var lines = convoy_log().lines().map(line => "{line}\n")
