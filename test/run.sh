@@ -96,6 +96,19 @@ sed -E 's/^(urgent|routine) //' out > waiting
 sort day3 > sorted
 sort on_time waiting | cmp - sorted
 
+# The same records wait once that day's line and one of theirs are damaged, and mended as advised.
+mv out listed
+sed -e '/^queue report 2027-01-03/s/q/#/' -e '/^queue waiting .* drum=D77 /s/ue/v/' convoy.log > bad.log
+for damage in '^#ueue' '^qvue'; do
+  expect_exit 1 queue --log bad.log
+  grep -q 'again until base has them: 2027-01-03$' err
+  grep -v "$damage" bad.log > mended.log
+  mv mended.log bad.log
+done
+expect_exit 0 pack day3 --log bad.log
+expect_exit 3 queue --log bad.log
+cmp out listed
+
 # The rest of it goes late, with the next day.
 write_report 4
 expect_exit 0 pack day4 --catch-up
@@ -115,3 +128,8 @@ printf 'ACK 2027-01-02\nACK 2027-01-04\n' > call
 expect_exit 3 reply call --log radio.log
 grep -q '^traverse: line 1: ignored an ACK of 2027-01-02, which could mean' err
 cmp radio.log convoy.log
+
+# Each of very many words after a reply gets its warning.
+awk 'BEGIN { printf "ACK 2027-01-04"; for (i = 0; i < 20000; i++) printf " and 2027-01-01" }' > call
+expect_exit 3 reply call
+[ "$(grep -c "didn't follow '2027-01-01'" err)" -eq 20000 ]
