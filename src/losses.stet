@@ -7,23 +7,44 @@ import ./pieces { whole_records }
 import ./queue { Origin, Place }
 import ./wire { all_mark, more_mark }
 
-// The logged sets of messages of a date from which a ration left something out.
-fn rationed_sets(log: Logbook, date: time.Date) -> List<Code> {
-  log.archive.codes_dated(date)
-    .filter(code => log.archive.reports[code].heading.left_out is not none)
+// The codes of each date's logged sets of messages.
+fn sets_by_date(log: Logbook, is_wanted: fn(Parts) -> Bool) -> Map<time.Date, List<Code>> {
+  var sets = Map<time.Date, List<Code>>()
+  for code, parts in log.archive.reports {
+    if is_wanted(parts) { sets.get_or_insert(parts.heading.date, []).push(code) }
+  }
+
+  sets
 }
 
-// The dates of the reports that the queue may have lost a part of. A record that was dropped looks
-// just like one whose line is gone.
+// The logged sets of messages from which a ration left something out.
+data Rationed { sets: Map<time.Date, List<Code>> }
+
+fn Rationed.of(log: Logbook) -> Rationed {
+  Rationed { sets: sets_by_date(log, parts => parts.heading.left_out is not none) }
+}
+
+// Those that may have left this record out.
+fn Rationed.without(self, place: Place, log: Logbook) -> List<Code> {
+  codes = @sets.get(place.origin.date) else return []
+  codes.filter(code => not log.queue.carries(code, place))
+}
+
+// ## Lost records
+
+fn is_unaccounted_for(place: Place, log: Logbook) -> Bool {
+  not log.queue.waiting.has(place) and not log.queue.is_delivered(place)
+}
+
+// The dates of the reports that the queue may have lost a part of. That includes those with a
+// dropped record, which looks just like one whose line is gone.
 pub fn dates_to_pack_again(log: Logbook) -> List<time.Date> {
+  rationed = Rationed.of(log)
   var dates = Set<time.Date>()
   for origin, size in log.queue.report_sizes() {
-    sets = rationed_sets(log, origin.date)
     is_whole = size is some(count) and every position in 0..count {
       place = Place { origin, position }
-      sets.all(code => log.queue.carries(code, place))
-        or log.queue.waiting.has(place)
-        or log.queue.is_delivered(place)
+      rationed.without(place, log).is_empty() or not is_unaccounted_for(place, log)
     }
 
     if not is_whole { dates.add(origin.date) }
@@ -35,27 +56,25 @@ pub fn dates_to_pack_again(log: Logbook) -> List<time.Date> {
 // The positions of a report's records that should wait and don't. A ration's records are only ever
 // dropped together, so while one of them waits, so should the rest, unless base has them.
 pub fn lost_positions(log: Logbook, origin: Origin, size: Size) -> List<Size> {
-  sets = rationed_sets(log, origin.date)
+  rationed = Rationed.of(log)
 
   // For each waiting record, the sets that could be the one that made it wait.
   var causes = Set<List<Code>>()
   for place, _ in log.queue.waiting {
-    if place.origin == origin {
-      causes.add(sets.filter(code => not log.queue.carries(code, place)))
-    }
+    if place.origin == origin { causes.add(rationed.without(place, log)) }
   }
 
+  causes.retain(codes => not codes.is_empty())
   List.filled_by(size, position => Size(position)).filter(position => {
     place = Place { origin, position }
-    not log.queue.waiting.has(place)
-      and causes.any(
-        cause => not cause.is_empty() and not cause.any(code => log.queue.carries(code, place))
-      )
-      and not log.queue.is_delivered(place)
+    causes.any(codes => not codes.any(code => log.queue.carries(code, place)))
+      and is_unaccounted_for(place, log)
   })
 }
 
-// The dates that are known to have lost a set of messages, and whether a lost set has no known
+// ## Lost messages
+
+// The dates that are known to have lost a set of messages, and whether any lost set has no known
 // date.
 pub data DeletedSets { dates: Set<time.Date>, has_undated: Bool }
 
@@ -64,22 +83,21 @@ pub fn DeletedSets.may_be_of(self, date: time.Date) -> Bool { @has_undated or @d
 // The records that a deleted set carried don't give its date, since they may all have been late.
 pub fn DeletedSets.of(log: Logbook) -> DeletedSets {
   codes = named_codes(log).filter(code => not log.archive.reports.has(code))
-  var suspects = log.queue.waiting.keys()
+  var places = log.queue.waiting.keys()
   for (code, origin), positions in log.queue.carried {
     if codes.has(code) {
-      suspects.append(positions.map(position => Place { origin, position }))
+      places.append(positions.map(position => Place { origin, position }))
     }
   }
 
   // If no logged set left such a record out, a deleted set of its own date left it out or sent it.
-  var dates = Set<time.Date>()
-  for group in suspects.chunks_by(place => place.origin.date) {
-    date = group[0].origin.date
-    sets = rationed_sets(log, date)
-    if group.any(place => sets.all(code => log.queue.carries(code, place))) { dates.add(date) }
-  }
+  rationed = Rationed.of(log)
+  dates = Set.of(
+    places.filter(place => rationed.without(place, log).is_empty()).map(place => place.origin.date)
+  )
 
-  // Each of those dates accounts for one of the codes. An empty report's set may have left none.
+  // Each of those dates accounts for one of the codes. A report with no set may not, since an empty
+  // one's set leaves no code behind.
   has_undated = codes.size > dates.size
   DeletedSets { dates: dates.union(dates_of_reports_with_no_set(log)), has_undated }
 }
@@ -95,16 +113,15 @@ fn named_codes(log: Logbook) -> Set<Code> {
 }
 
 fn dates_of_reports_with_no_set(log: Logbook) -> Set<time.Date> {
-  sizes = log.queue.report_sizes()
+  sets = sets_by_date(log, _ => true)
+  carried_dates = Set.of(log.queue.carried.map(((code, origin), _) => (code, origin.date)))
   var dates = Set<time.Date>()
-  for origin, size in sizes {
+  for origin, size in log.queue.report_sizes() {
     // A set that carried nothing of its date could be any report's, if both or neither are empty.
-    has_set = log.archive.codes_dated(origin.date).any(code => {
+    has_set = sets.get(origin.date) is some(codes) and codes.any(code => {
       log.queue.carried.has((code, origin))
-        or (is_of_empty_report(log.archive.reports[code]) == (size == 0)
-          and not sizes.any(
-            (other, _) => other.date == origin.date and log.queue.carried.has((code, other))
-          ))
+        or (not carried_dates.has((code, origin.date))
+          and is_of_empty_report(log.archive.reports[code]) == (size == 0))
     })
 
     if not has_set { dates.add(origin.date) }
