@@ -1,12 +1,7 @@
 # Notes
 
 ## Open questions
-- Which messages does an ACK by date stand for, if that date was packed into more than one set, as
-  after a correction, another ration or `--full`? The date can't say which set base has, and a wrong
-  guess would break rules 6 and 10. So it isn't followed, even if one set has already had an ACK or
-  a FULL, and its warning lists the codes to ask base about.
-- Does rule 14 cover `No ACK 2027-01-10 yet` when no logged report has that date? It's taken to be
-  chat, as it would be with an unknown code, so it gets no warning.
+None.
 
 ## Rules that must always hold
 1. A complete set of messages, pasted in any order, gives back every field just as I wrote it.
@@ -25,7 +20,8 @@
 12. When catching up, no record is sent while a more urgent one, late or not, is left out by the
     ration.
 13. An ACK by date has just the effect of the ACK by code that it stands for.
-14. If I paste an ACK by date that isn't followed, `reply` never exits with 0.
+14. If I paste an ACK by date that isn't followed, `reply` never exits with 0. An ACK of a date that
+    no logged report has is chat, unless it begins its line in capitals.
 15. If I mend a damaged line as I'm told to, no waiting record is silently lost.
 16. Packing a report again never makes a record wait twice.
 

@@ -53,6 +53,12 @@ warning and isn't followed. If base meant it, paste it again at the start of a l
 word in capitals. A record never holds a stray reply, so base's whole output can be pasted while the
 two layouts agree. A paste in which no line begins with a reply is refused.
 
+Only the first reply on a line is followed, so write `NEED Kcuz1 1,2`, and give each ACK its own
+line. A later word gets a warning and the exit code 3 if it comes after a NEED's parts and has a
+digit but no letter or colon, as in `NEED Kcuz1 1 and 2`, or if it comes after an ACK and begins
+with a logged code or date other than that report's own. Other words can't be told from chat, so
+`NEED Kcuz1 1 and two` and `ACK 2027-01-07 and 8` are half followed with no warning.
+
 An *ACK by date* gives the date of the report that you packed, and not that of any late records that
 went with it. Like an ACK by code, it's stray if the date is a logged report's and it doesn't begin
 its line in capitals. NEED and FULL only take a code. If the log has no report of that date, nothing
@@ -60,6 +66,7 @@ changes, and you get a warning and the exit code 3. The same happens if the date
 more than one set of messages, as after a correction, another ration, a new baseline or `--full`.
 The date can't say which set base has, so the warning lists their codes: ask base which, and ACK
 that. Use the code too if base might mean another convoy's report, or one in a log that you deleted.
+An ACK of a date that no logged report has is chat, unless it begins its line in capitals.
 
 The exit code is 0 if all is well, 1 if the input was refused, 2 for a wrong option or a file that
 can't be used, and 3 if something needs attention, such as a missing part, a damaged message, a
@@ -94,6 +101,35 @@ That's safe even if it was only the reply that was lost: base prints the report 
 If a report is corrected and sent again, base prints both reports for that date, and doesn't say
 which is the correction. The order in which they're printed is no guide, so say so in a record, such
 as a remark.
+
+## A damaged log
+
+A log with a damaged line is refused and left as it is, and the refusal says how to mend it. If the
+first line is wrong, add the one that's quoted above all the others. Otherwise delete the damaged
+line. If it might have held part of the queue, you're also told to pack any report that it names
+again. Its date may be what's damaged, so the refusal lists the dates that the other lines point to.
+Packing again queues nothing twice, and records whose lines were lost wait again or are sent.
+
+If the log shows that a set of messages was deleted, an ACK by date isn't followed unless the log
+also shows that the set was packed for another date. An ACK by code works as before.
+
+The log can't settle everything:
+- A line that's wholly gone, or has become a comment with nothing of the queue left in it, isn't
+  noticed. Nor is a log that's cut at the end of a line.
+- A record whose line is gone can look like one that you dropped, unless another that its ration
+  left out still waits. So the refusal may list a date that you dropped. And if packing again sends
+  such a record, it may not wait, so keep packing that report until base acknowledges it.
+- A deleted set can't always be dated, as when it held only late records, or when two sets of one
+  date are gone. Then no ACK by date is followed from that log, unless you pack the same messages
+  again. Use codes.
+- A deleted set may leave no sign, if it was one of two packings of a report with no records, if its
+  `queue carried` lines are gone too, or if it's from before the queue. An ACK by date could then be
+  followed for the wrong messages.
+- A report whose `queue report` line is gone is known by the records that the log still has. A
+  correction is taken for it if it only leaves a priority to the layout, or only changes records that
+  are gone too or that today's layout can't read. No record is lost by that, but one that base has
+  may be sent again. If its last record's line is gone as well, the report can look like a
+  correction that adds a record, and then its other records wait twice.
 
 ## Layouts and reports
 
@@ -135,9 +171,9 @@ each message, which gives its report's date and baseline. To *ask for attention*
 | A report that fits is sent | If its shortened records and any late ones fit in the ration, they're all sent. (Each message keeps room for the longest part number.) If a ration is too small for them, it's only refused when none of the most urgent records, late or not, would fit alone. It's also refused if the log has another report with its code. | Tested: that records come out short, and that no more messages are used than are needed. |
 | Loss and damage never make a wrong record | Given the same baseline, any of a report's messages give only records that were sent. Each record that base prints is from a report that it rebuilt, or came late with one. Base's NEED lines ask for every part that's missing from a pasted report that it can read, and for no part that has arrived. It only prints an ACK for a report that it has wholly rebuilt. It asks for attention unless each pasted report is whole, with none of its own urgent records left out. That doesn't cover late records. | Tested: the CRC-30 checksums, that a damaged message gets a warning, base's "Incomplete" line, and that an incomplete report shows each record that wholly arrived, once and in order. |
 | The convoy sends just what base asks for | A reply reads back as it was written. `reply` prints only logged messages that a pasted request names, once each. It prints all that a request names, if they're all logged and within the limit. | Tested: that splitting a reply at any kind of space, as the convoy does, gives the same words as the proof's split at ASCII spaces. |
-| No reply is passed over in silence | A paste is refused just when no line begins with a reply, whole or damaged. Otherwise `reply` asks for attention just when there's a stray reply, a FULL, or a line that begins with a reply that it can't follow. So it doesn't for a slip that looks like chat, such as `ACK: 2027-01-08`, or `ack` with a date that isn't in the log. Only an ACK or FULL that begins its line changes the baseline. | Tested: splitting a line into words, telling whether it's a record, each warning's line number and code or date, and that base's own output holds no stray reply. |
-| An ACK by date is the ACK that it stands for | It's followed just when the log has exactly one set of messages of that date, and no sign of a deleted set that carried that date's records. All that this table proves of an ACK then holds of it. Otherwise, a line that begins with `ACK` and a date asks for attention, and neither sets the baseline nor ends a wait. | Tested: that it leaves exactly the same log and prints exactly the same as the ACK by code, and that a warning gives the date and the codes. |
-| A record that's left out waits | After `pack`, each record that it left out is waiting, unless the log says that base has it. Whatever was waiting still is, unchanged. The log notes just which records the new messages carry, and `reply` ends a record's wait just when it follows an ACK of messages that carry it. `--drop` removes just its date's records, and refuses just when there are none. Without `--drop`, `queue` asks for attention just when an urgent record waits. | Tested: telling whether two reports are one, that the log says base has a record just when it was acknowledged, working out what an old log's messages carried, what `queue` prints, and the count that `pack` gives. |
+| No reply is passed over in silence | A paste is refused just when no line begins with a reply, whole or damaged. Otherwise `reply` asks for attention just when there's a stray reply, a FULL, a line that begins with a reply that it can't follow, or a later word that may be another part or report. So it doesn't for a slip that looks like chat, such as `ACK: 2027-01-08`, or `ack` with a date that isn't in the log. Only an ACK or FULL that begins its line changes the baseline. | Tested: splitting a line into words, telling whether it's a record, each warning's line number and code, date or word, and that base's own output holds no stray reply. |
+| An ACK by date is the ACK that it stands for | It's followed just when the log has exactly one set of messages of that date, no deleted set carried that date's records, and the search for deleted sets has ruled that date out. All that this table proves of an ACK then holds of it. Otherwise, a line that begins with `ACK` and a date asks for attention, and neither sets the baseline nor ends a wait. | Tested: the search for deleted sets and their dates, that it leaves exactly the same log and prints exactly the same as the ACK by code, and that a warning gives the date and the codes. |
+| A record that's left out waits | After `pack`, each record that it left out is waiting, unless the log says that base has it. Whatever was waiting still is, unchanged. The log notes just which records the new messages carry, and `reply` ends a record's wait just when it follows an ACK of messages that carry it. `--drop` removes just its date's records, and refuses just when there are none. Without `--drop`, `queue` asks for attention just when an urgent record waits. | Tested: telling whether two reports are one, so that packing again queues nothing twice, that the log says base has a record just when it was acknowledged, working out what an old log's messages carried, what `queue` prints, and the count that `pack` gives. |
 | A late record arrives as written, under its own date | Under the same layout, a waiting record reads back exactly. Catching up tries to send every waiting record of the other reports that the layout can read, and no other late one. Given the same baseline, all of the messages give back just the late records that were sent, each under its own report, and fewer give only some of those. Base prints them under that report's date. The messages say "that is all" just when none of that report's waiting records was left out or unreadable. | Tested: reading a waiting record under a changed layout, the order of late records, that equal ones each arrive, and base's "Late" lines. |
 | Differences follow an acknowledgement | The convoy only takes differences from the baseline in its log. Packing never changes the baseline, and only an ACK of a report's code or date makes that report the baseline. After a paste with an ACK or FULL of a logged report, no older report is the baseline. No message or reply is printed before the log is saved. | Tested: that an ACK does set the baseline and `pack` uses it, that a FULL of the baseline clears it, that "older" means packed earlier, late replies in later runs, runs at the same time, crashes and power cuts. |
 
@@ -146,9 +182,8 @@ only tested, and so are reading files and options, printing, and setting the exi
 src/season.tests plays whole seasons over a bad link, and compares base's output and the convoy's
 repeats with a plain model. src/queue.tests does the same for waiting and late records.
 
-The proofs take the log as they find it. If convoy.log has lost a line, even a damaged one that you
-were told to delete, a waiting record can be lost or sent twice, and an ACK by date can be followed
-for the wrong messages. So ACK by code after that. REVIEWS.md has the cases.
+The proofs take the log as they find it. What happens after damage is only tested: src/queue.tests
+damages and deletes lines, follows the advice, and looks for lost or doubled records.
 
 The checksums and codes guard against accidents. Messages aren't secret or signed.
 
@@ -156,4 +191,5 @@ The checksums and codes guard against accidents. Messages aren't secret or signe
 
 `pack` goes through src/report, difference, late, ration, pieces and message, and the top of each
 file describes its part of the format. src/convoy and src/base are the two ends, and src/queue has
-what's waiting. Claims are at the top of their functions, and the longer proofs are in src/proofs.
+what's waiting. src/losses and src/queue_recovery work out what a mended log has lost. Claims are at
+the top of their functions, and the longer proofs are in src/proofs.

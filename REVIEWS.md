@@ -1,5 +1,8 @@
 # Reviews
 
+Each review describes the program as it was then. Bugs 1 to 4 have since been fixed, and so have the
+second date in gap 1 and the NEEDs in gap 11.
+
 ## 2027-01-08, after ACK by date
 
 Two bugs were found. Both begin with a damaged convoy.log, and follow the program's own advice on
