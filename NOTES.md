@@ -4,26 +4,25 @@
 None.
 
 ## Rules that must always hold
-1. A complete set of messages, pasted in any order, gives back every field just as I wrote it.
+1. A complete set of messages, pasted in any order, gives back every field just as I wrote it. That
+   goes for a late record too, which comes under its own report's date.
 2. No message is longer than the limit, whichever way it's going.
 3. A difference is never applied to the wrong earlier report.
-4. When messages are rationed, no record is sent while a more urgent one is left out.
+4. No record is sent while the ration leaves out a more urgent one, whether either is late or not.
 5. A lost, damaged or stray message never puts a wrong record in my report, and base asks for
    exactly the parts that it lacks.
-6. The convoy only sends differences from a report that base has acknowledged.
-7. If I paste a stray reply, `reply` never exits with 0.
-8. Nothing but a proper ACK from base makes a report the baseline.
-9. While the layouts agree, base's own output, pasted whole, never gets a warning of a stray reply.
-10. A record that a ration left out waits until base acknowledges messages that carried it, or I
-    drop it.
-11. A late record reaches base exactly as I wrote it, under its own report's date.
-12. When catching up, no record is sent while a more urgent one, late or not, is left out by the
-    ration.
-13. An ACK by date has just the effect of the ACK by code that it stands for.
-14. If I paste an ACK by date that isn't followed, `reply` never exits with 0. An ACK of a date that
-    no logged report has is chat, unless it begins its line in capitals.
-15. If I mend a damaged line as I'm told to, no waiting record is silently lost.
-16. Packing a report again never makes a record wait twice.
+6. The convoy only sends differences from its baseline, and nothing but a proper ACK from base makes
+   a report the baseline.
+7. If I paste a stray reply, or an ACK by date that isn't followed, `reply` never exits with 0. An
+   ACK of a date that no logged report has is chat, unless it begins its line in capitals.
+8. While the layouts agree, base's own output, pasted whole, never gets a warning of a stray reply.
+9. A record that a ration left out waits until base acknowledges messages that carried it, or I
+   drop it.
+10. An ACK by date has just the effect of the ACK by code that it stands for.
+11. If I mend a damaged line as I'm told to, no waiting record is silently lost, within the limits
+    under "A damaged log" in README.md.
+12. Packing a report again never makes a record wait twice, within the limits under "A damaged log"
+    in README.md.
 
 ## Other rules that a user would notice
 - The limit is from 32 to a billion. Each message spends 24 characters on its heading and checksum,
