@@ -335,13 +335,11 @@ test "a reply and a pack at once act as if one came first" with scenarios {
 
 // The two ends can't be updated together in mid-season, and their logs hold messages too.
 test "messages of the first version can still be read" with scenarios {
-  first = "1/1:nuSVX6HJsl0jC0S!00pZ2iaqh1-vZn2lf5x+B!143zxFrdo2!245xjFdth2!34BhrbP!47532"
-    + "Left_track_tensioner_is_weeping_oil,_topped_up_at_noon;!5BpZ2uJR3oGHjC"
   second = "1/2:Kcuz1nuSVX0jC0l!0F0yXFqYX1XBjX2!56372Alternator_failed,_need_a_spare;!1J0e7-6"
     + "!2M0m8-6!34BZZZO!4S!6W10q1F7!7E2Sastrugi_up_to_a_metre_high_for_the_last_2AnIK6\n"
     + "2/2:Kcuz1nuSVX0jC0k0_km._Everyone_is_well.;a10pK"
   with_tool(() => {
-    expect run_command("unpack", input: first) == acknowledged(day1, first)
+    expect run_command("unpack", input: day1_in_full) == acknowledged(day1, day1_in_full)
     expect run_command("unpack", input: second) == acknowledged(day2, second)
   })
 }
@@ -495,9 +493,7 @@ test "what a ration leaves out waits, with the oldest date first, and only once"
 
     later = run_command("pack day2 -n 1")
     expect later.exit_code == 0 and later.stderr.ends_with("traverse: 3 records are waiting\n")
-    expect later.stdout
-      == "1/1:rsO9+6HJsl0jC0a!00pZ2ccZi1jtYm2jq5bWE!56372Alternator_failed,_need"
-        + "_a_spare;!143tqFnko2!245jbFZ+h2!34BZZZOKXLaA\n"
+    expect later.stdout == day2_rationed
     expect run_command("queue") == CommandResult { stdout: day2_waiting }
 
     earlier = run_command("pack -n 1", input: day0)
@@ -707,11 +703,7 @@ test "a report's own waiting records are never late ones" with scenarios {
     _ = run_command("pack day2 -n 1")
     sent = run_command("pack day2 -n 2 --catch-up")
     expect sent.exit_code == 0
-    expect sent.stdout
-      == "1/2:n6Oks6HJsl0jC0j!00pZ2ccZi1jtYm2jq5bWE!56372Alternator_failed,_need_a_"
-        + "spare;!143tqFnko2!245jbFZ+h2!34BZZZO!47532Left_track_tensioner_is_weeping_oil,_topKRyFo\n"
-        + "2/2:n6Oks6HJsl0jC0iped_up_at_noon;!6BpZ2gLd17!7E2Sastrugi_up_to_a_metre_high_for_the_last_"
-        + "20_km._Everyone_is_well.;IxbSe\n"
+    expect sent.stdout == day2_first_half + day2_second_half
     expect run_command("queue") == CommandResult { stdout: day2_waiting }
     acknowledge(sent.stdout)
     expect run_command("queue") == CommandResult {}
@@ -813,13 +805,9 @@ test "an ACK by date sets the baseline, and ends the wait of what that date's me
     _ = run_command("pack day1")
     expect run_command("reply", input: "  ACK 2027-01-07 by radio\n")
       == CommandResult { stderr: base_has_day1 }
-    expect run_command("pack day2 -n 1").stdout
-      == "1/1:uRZZenuSVX0jC0g!0F0yXFqYX1XBjX2!56372Alternator_failed,_need_a_spare;!1J0e7-6"
-        + "!2M0m8-6!34BZZZO!4S!6W10q1F7rzTKH\n"
+    expect run_command("pack day2 -n 1").stdout == day2_rationed_differences
     late = run_command("pack --catch-up", input: day3).stdout
-    expect late
-      == "1/1:CALgjnuSVX0jC0+!000000-wF!)207E2Sastrugi_up_to_a_metre_high_for_the_last_20_km."
-        + "_Everyone_is_well.;pA1ps\n"
+    expect late == day3_catching_up
 
     // The remark is of the eighth, but it went with the ninth.
     pasted = "ACK 2027-01-08\nACK 2027-01-10\nNo ACK 2027-01-09 yet\nNEED CALgj 1\n"
@@ -1234,5 +1222,97 @@ test "a time, or the acknowledged report's own code or date, may come after a re
     )
 
     expect run_command("reply", input: reply).exit_code == 0
+  })
+}
+
+// ## Messages that are pinned
+
+const day1_in_full = "1/1:nuSVX6HJsl0jC0S!00pZ2iaqh1-vZn2lf5x+B!143zxFrdo2!245xjFdth2!34BhrbP!47532"
+  + "Left_track_tensioner_is_weeping_oil,_topped_up_at_noon;!5BpZ2uJR3oGHjC\n"
+
+const day2_first_half = "1/2:n6Oks6HJsl0jC0j!00pZ2ccZi1jtYm2jq5bWE!56372Alternator_failed,_need_a_"
+  + "spare;!143tqFnko2!245jbFZ+h2!34BZZZO!47532Left_track_tensioner_is_weeping_oil,_topKRyFo\n"
+
+const day2_second_half = "2/2:n6Oks6HJsl0jC0iped_up_at_noon;!6BpZ2gLd17!7E2Sastrugi_up_to_a_metre_"
+  + "high_for_the_last_20_km._Everyone_is_well.;IxbSe\n"
+
+const day2_rationed = "1/1:rsO9+6HJsl0jC0a!00pZ2ccZi1jtYm2jq5bWE!56372Alternator_failed,_need_a_"
+  + "spare;!143tqFnko2!245jbFZ+h2!34BZZZOKXLaA\n"
+
+// These two are differences from day1.
+const day2_rationed_differences = "1/1:uRZZenuSVX0jC0g!0F0yXFqYX1XBjX2!56372Alternator_failed,_need"
+  + "_a_spare;!1J0e7-6!2M0m8-6!34BZZZO!4S!6W10q1F7rzTKH\n"
+
+const day3_catching_up = "1/1:CALgjnuSVX0jC0+!000000-wF!)207E2Sastrugi_up_to_a_metre_high_for_the_"
+  + "last_20_km._Everyone_is_well.;pA1ps\n"
+
+test "base reads a report's last message alone, and the rest when its first comes" with scenarios {
+  with_tool(() => {
+    pasted = "From: convoy\r\n18:02 {day2_second_half.trim()} Sent by satellite\r\n"
+    expect run_command("unpack", input: pasted) == CommandResult {
+      exit_code: 3,
+      stdout: "report 2027-01-08\n{drifting}{sastrugi}# Incomplete: 1 of 2 messages arrived.\n"
+        + "# Send this to the convoy:\nNEED n6Oks 1\n",
+      stderr: "traverse: lines with no message: 1\n"
+        + "traverse: report n6Oks of 2027-01-08 is incomplete\n",
+    }
+
+    expect run_command("unpack", input: "> {day2_second_half}{day2_first_half}")
+      == acknowledged(day2, day2_first_half)
+  })
+}
+
+test "late records that came before their baseline are printed once it arrives" with scenarios {
+  with_tool(() => {
+    expect run_command("unpack", input: day3_catching_up) == CommandResult {
+      exit_code: 3,
+      stdout: "# Send this to the convoy:\nFULL CALgj\n",
+      stderr: "traverse: report CALgj of 2027-01-09 can't be read without an earlier report that "
+        + "this log lacks\n",
+    }
+
+    late = acknowledged("{day3}report 2027-01-08\n{sastrugi}{that_is_all}", day3_catching_up)
+    expect run_command("unpack", input: day1_in_full)
+      == CommandResult { stdout: "{acknowledged(day1, day1_in_full).stdout}\n{late.stdout}" }
+  })
+}
+
+test "a rationed report is acknowledged beside another's damaged message" with scenarios {
+  with_tool(() => {
+    sent = day2.replace(tensioner, "").replace(drifting, "").replace(sastrugi, "")
+    note = "# Rationed: at least one important record was left out, and any routine ones.\n"
+    pasted = day1_in_full.replace("noon", "moon") + day2_rationed
+    expect run_command("unpack", input: pasted) == CommandResult {
+      ..acknowledged(sent + note, day2_rationed),
+      exit_code: 3,
+      stderr: "traverse: line 1: ignored a damaged message\n",
+    }
+  })
+}
+
+test "a value that isn't in its field's format is packed as text, with a warning" with scenarios {
+  with_tool(() => {
+    report = "report 2027-01-10\n# From the cab\nfuel litres=unknown vehicle=T3\n"
+      + "weather temp=-41 sky=whiteout\nurgent remark note=\"\\u221241 \\u00b0C, heater dead!\"\n"
+    expect run_command("pack", input: report) == CommandResult {
+      stdout: "1/1:gYEGw6HJsl0jC1C!2C2&Y%8%I41_&2%mC,_heater_dead#X;!0472unknown;!1B02-41;09DFU0E\n",
+      stderr: """
+        traverse: fuel litres=unknown isn't a number with 1 decimal place, so it's kept as text
+        traverse: weather temp=-41 isn't a number with 1 decimal place, so it's kept as text
+        traverse: report gYEGw has 3 records in 1 message, in full\n
+        """,
+    }
+  })
+}
+
+test "only what an old log's acknowledged ration left out waits when it's packed again"
+    with scenarios {
+  with_tool(() => {
+    messages = day1_in_full + day2_rationed_differences
+    write_file("convoy.log", "{End.convoy.title}\n{messages}ACK uRZZe\n")
+    again = run_command("pack day2 -n 1 --full")
+    expect again.exit_code == 0 and again.stdout == day2_rationed
+    expect again.stderr.ends_with("traverse: 1 record is waiting\n")
+    expect_ignored("ACK 2027-01-08", unclear("2027-01-08", day2_rationed_differences, again.stdout))
   })
 }
