@@ -3,7 +3,9 @@ import cli
 import io
 import time
 import ./base
-import ./convoy
+import ./convoy/hear { hear }
+import ./convoy/queue_command { drop_waiting, list_waiting }
+import ./convoy/send { send }
 import ./layout { Layout }
 import ./logbook { End, Logbook }
 import ./message { Count, max_count }
@@ -64,7 +66,7 @@ fn run(options: Options) -> u8 {
     :pack(file, how) => {
       (report, marked) = read_report(file, layout)
       with_log(options.log?.path() else "convoy.log", :convoy, (edit log) => {
-        convoy.send(
+        send(
           edit log,
           layout,
           report,
@@ -78,12 +80,12 @@ fn run(options: Options) -> u8 {
     :reply(file) => {
       pasted = read_input(file).utf8_lossy()
       with_log(options.log?.path() else "convoy.log", :convoy, (edit log) => {
-        convoy.hear(edit log, layout, pasted)
+        hear(edit log, layout, pasted)
       })
     }
     :queue(how) => with_log(options.log?.path() else "convoy.log", :convoy, (edit log) => {
-      date = how.drop else return convoy.list_waiting(log.queue, layout)
-      convoy.drop_waiting(edit log.queue, layout, date)
+      date = how.drop else return list_waiting(log.queue, layout)
+      drop_waiting(edit log.queue, layout, date)
     })
     :unpack(file) => {
       pasted = read_input(file).utf8_lossy()

@@ -1,6 +1,8 @@
 // Plays traverses with tight rations, and compares both ends with a plain model of the queue.
 import ./base
-import ./convoy
+import ./convoy/hear { hear }
+import ./convoy/queue_command { drop_waiting, list_waiting }
+import ./convoy/send { send }
 import ./logbook { Logbook }
 import ./message { Count, max_count }
 import ./output { Output }
@@ -79,8 +81,7 @@ fn Traverse.pack(edit self, how: Packing) {
   own = written(how.which).filter(_ => @has_fuel)
   late = @groups().filter(group => how.catch_up and not own.has(group[0]))
   report = Report.parse(printed(how.which, own).join("\n"), layout)
-  output =
-    convoy.send(edit @convoy, layout, report, how.ration else max_count, how.in_full, how.catch_up)
+  output = send(edit @convoy, layout, report, how.ration else max_count, how.in_full, how.catch_up)
   received = base.receive(edit @base, layout, output.lines.reversed().join("\n")).lines
 
   offered = own + late.flat_map(group => group)
@@ -126,7 +127,7 @@ fn due(which: Which, own: [Written], late: [List<Written>], sent: [Written]) -> 
 fn Traverse.reply(edit self, keyword: Str, pick: u8) {
   if @packings.is_empty() { return }
   (layout, (code, carried)) = (@layout(), @packings[pick % @packings.size])
-  _ = convoy.hear(edit @convoy, layout, "{keyword} {code}")
+  _ = hear(edit @convoy, layout, "{keyword} {code}")
   if keyword == "ACK" { @deliver(carried) }
 }
 
@@ -134,9 +135,9 @@ fn Traverse.reply(edit self, keyword: Str, pick: u8) {
 fn Traverse.ack_date(edit self, date: time.Date) {
   layout = @layout()
   var by_code = copy @convoy
-  output = convoy.hear(edit @convoy, layout, "ACK {date}")
+  output = hear(edit @convoy, layout, "ACK {date}")
   if @dated.keys().filter(((day, _)) => day == date) is [(_, code)] {
-    expect output == convoy.hear(edit by_code, layout, "ACK {code}")
+    expect output == hear(edit by_code, layout, "ACK {code}")
     for (other, carried) in copy @packings {
       if other == code { @deliver(carried) }
     }
@@ -158,9 +159,9 @@ fn Traverse.give_up(edit self, date: time.Date) {
   lines =
     @groups().filter(group => date_of(group[0].which) == date).flat_map(group => listed(group))
   if lines.is_empty() {
-    expect convoy.drop_waiting(edit @convoy.queue, layout, date) fails Problem { .. }
+    expect drop_waiting(edit @convoy.queue, layout, date) fails Problem { .. }
   } else {
-    expect convoy.drop_waiting(edit @convoy.queue, layout, date) == Output { lines }
+    expect drop_waiting(edit @convoy.queue, layout, date) == Output { lines }
   }
 
   @waiting.retain(record => date_of(record.which) != date)
@@ -177,7 +178,7 @@ fn Traverse.play(edit self, step: Step) {
   }
 
   @convoy = Logbook.parse(@convoy.contents().utf8_lossy(), :convoy)
-  expect convoy.list_waiting(@convoy.queue, @layout()) == Output {
+  expect list_waiting(@convoy.queue, @layout()) == Output {
     lines: @groups().flat_map(group => listed(group)),
     needs_attention: @waiting.any(record => record.priority is :urgent),
   }
@@ -234,8 +235,7 @@ fn rationed(which: Which, catch_up: Bool = false) -> Packing {
 fn Traverse.repack(edit self, how: Packing) -> List<Written> {
   (layout, own) = (@layout(), written(how.which))
   report = Report.parse(printed(how.which, own).join("\n"), layout)
-  output =
-    convoy.send(edit @convoy, layout, report, how.ration else max_count, how.in_full, how.catch_up)
+  output = send(edit @convoy, layout, report, how.ration else max_count, how.in_full, how.catch_up)
   own.filter(record => not output.notes.any(note => note.ends_with(record.text)))
 }
 
@@ -314,7 +314,7 @@ fn expect_no_guess(traverse: Traverse, deleted: [Text]) {
   mended = lines.filter(line => not deleted.any(code => line.contains(":{code}"))).join("")
   for (date, logged) in traverse.dated {
     var log = Logbook.parse(mended, :convoy)
-    output = convoy.hear(edit log, traverse.layout(), "ACK {date}")
+    output = hear(edit log, traverse.layout(), "ACK {date}")
     if output.needs_attention {
       expect log.contents().utf8_lossy() == mended and output.notes[0].contains("{date}")
     } else if not deleted.has(logged) {
@@ -380,7 +380,7 @@ fn pack_version(edit log: Logbook, version: Version, ration: Count = 1) {
   long = "x".repeat(40)
   text = "report 2027-01-08\nposition\n{first} fuel litres={long}\n{second} remark note={long}"
   report = Report.parse(text, layout)
-  _ = convoy.send(edit log, layout, report, ration, false, marked: marked_positions(text))
+  _ = send(edit log, layout, report, ration, false, marked: marked_positions(text))
   log = Logbook.parse(log.contents().utf8_lossy(), :convoy)
 }
 
@@ -410,7 +410,7 @@ test "under any later layout, an ACK of a whole report ends the wait of just its
   others = log.queue.waiting.filter((place, _) => place.origin != own)
 
   pack_version(edit log, Version { ..versions[which], usual }, max_count)
-  _ = convoy.hear(
+  _ = hear(
     edit log,
     sample_layout(),
     "ACK {log.archive.reports.keys().last() else panic("it was packed")}",

@@ -2,9 +2,10 @@
 import time
 import ./base
 import ./code { Code }
-import ./convoy
+import ./convoy/hear { hear }
+import ./convoy/send { send }
 import ./layout { Layout }
-import ./logbook { End, Logbook }
+import ./logbook { Logbook }
 import ./message { Message, max_count }
 import ./problem { Problem }
 import ./report { Record, Report }
@@ -151,7 +152,7 @@ fn Season.pack(
   in_full: Bool,
 ) -> List<Text> {
   @convoys[from] = saved_and_loaded(@convoys[from])
-  output = convoy.send(edit @convoys[from], @layout, report, ration else max_count, in_full)
+  output = send(edit @convoys[from], @layout, report, ration else max_count, in_full)
   expect output.lines.all(line => line.size <= @layout.limit)
 
   var kept = copy report, left_out = List<Record>()
@@ -200,7 +201,7 @@ fn Season.deliver(edit self, pasted: [Text]) -> List<Text> {
 // Checks that the convoy sends just the parts that a reply asks for, and returns them.
 fn Season.answer(edit self, to: Convoy, reply: Str) -> List<Text> {
   @convoys[to] = saved_and_loaded(@convoys[to])
-  output = convoy.hear(edit @convoys[to], @layout, reply)
+  output = hear(edit @convoys[to], @layout, reply)
   words = reply.words().list()
   var asked = List<Text>()
   edit memory = @memories[to]
@@ -221,7 +222,7 @@ fn Season.answer(edit self, to: Convoy, reply: Str) -> List<Text> {
 // packed just one set of messages for that date.
 fn Season.radio_call(edit self, to: Convoy, date: time.Date) {
   @convoys[to] = saved_and_loaded(@convoys[to])
-  output = convoy.hear(edit @convoys[to], @layout, "ACK {date}")
+  output = hear(edit @convoys[to], @layout, "ACK {date}")
   codes = @memories[to].packed.filter(code => @sent[code].kept.date == date)
   expect output.lines.is_empty() and output.needs_attention == (codes.size != 1)
   if codes is [code] { @memories[to].is_acknowledged[code] = true }
@@ -331,13 +332,7 @@ test "a request that takes several lines brings every missing part" {
 }
 
 fn send_litres(edit log: Logbook, litres: Int) -> Text {
-  convoy.send(
-    edit log,
-    sample_layout(),
-    report_of("fuel litres={litres}"),
-    max_count,
-    false,
-  ).lines[0]
+  send(edit log, sample_layout(), report_of("fuel litres={litres}"), max_count, false).lines[0]
 }
 
 test "two reports that share a code by chance are never confused" {
@@ -352,7 +347,7 @@ test "two reports that share a code by chance are never confused" {
   expect ignored.lines.is_empty() and ignored.needs_attention
 
   // Even if the first one's ACK goes to the wrong convoy, base won't accept the result.
-  _ = convoy.hear(edit other, sample_layout(), "ACK {code_of(first)}")
+  _ = hear(edit other, sample_layout(), "ACK {code_of(first)}")
   next = send_litres(edit other, 15150)
   expect base.receive(edit station, sample_layout(), next).lines
     == ["# Send this to the convoy:", "FULL {code_of(next)}"]

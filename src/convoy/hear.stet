@@ -1,266 +1,21 @@
-// The convoy's end of the link.
+// The `reply` command.
 import time
 import unicode
-import ./archive { Archive }
-import ./baseline { Baseline }
-import ./code { Code, code_size }
-import ./layout { Layout, Limit }
-import ./logbook { Logbook, Verdict }
-import ./losses { DeletedSets }
-import ./message { Count }
-import ./old_log
-import ./output { Output }
-import ./pack { Packed, pack }
-import ./parts { Parts, Span, covers }
-import ./problem { refuse }
-import ./queue { Backlog, Origin, Place, Queue, Waiting }
-import ./reply {
+import ../archive { Archive }
+import ../code { Code, code_size }
+import ../layout { Layout, Limit }
+import ../logbook { Logbook, Verdict }
+import ../losses { DeletedSets }
+import ../message { Count }
+import ../output { Output }
+import ../parts { Parts, Span, covers }
+import ../problem { refuse }
+import ../queue { Place }
+import ../reply {
   Reply, acknowledged_date, date_size, has_stray, has_stray_date, looks_like_date, looks_like_reply,
   stray_codes, stray_dates,
 }
-import ./report { Report, is_record }
-
-// Packs a report, keeps its messages in case base asks for them again, and queues what's left out.
-// `marked` has the positions of the records that the report's text writes a priority for.
-pub fn send(
-  edit log: Logbook,
-  layout: Layout,
-  report: Report,
-  max_messages: Count,
-  in_full: Bool,
-  catch_up: Bool = false,
-  marked: Set<Size> = Set(),
-) -> Output {
-  // No line that's to be sent is over the limit, and there are no more than the ration.
-  claim if succeeds {
-    result.lines.size <= max_messages and every line in result.lines { line.size <= layout.limit }
-  }
-
-  // Differences are only taken from the acknowledged report.
-  claim before pack(_, _, used, _, _) {
-    if used.basis is :report(code) { (old log).acknowledged() == code }
-  }
-
-  // The lines are the messages that `pack` made of this report, so its claims are about them.
-  claim before pack(given, given_layout, _, ration, _) {
-    given == report and given_layout == layout and ration == max_messages
-  }
-
-  claim if succeeds {
-    last pack returned packed
-      and result.lines.size == packed.messages.size
-      and (every index, line in result.lines { line.bytes == packed.messages[index].chars() })
-  }
-
-  // The late records are the queue's, and there are none unless it's catching up.
-  claim before pack(_, _, _, _, given) {
-    if catch_up {
-      last Queue.backlog returned waiting and given == waiting
-    } else {
-      given == Backlog {}
-    }
-  }
-
-  claim before Queue.backlog(_, excluded, _) {
-    last Queue.register returned own and excluded == own
-  }
-
-  // It asks for attention just when an urgent record is left out, or a late one can't be read.
-  claim if succeeds {
-    last pack returned packed
-      and result.needs_attention
-        == (packed.unsent.any(item => item.record.priority is :urgent)
-          or (last Queue.backlog returned waiting and not waiting.unreadable.is_empty()))
-  }
-
-  // The queue is told of these messages, as this report's, so `queue_unsent`'s claims hold of them.
-  claim if succeeds { queue_unsent returned _ }
-  claim before queue_unsent(_, given, given_origin, _) {
-    last pack returned packed
-      and last Queue.register returned own
-      and given == packed
-      and given_origin == own
-  }
-
-  // What's left out waits, unless base has it. Whatever was waiting still is, even if it's sent.
-  claim if succeeds {
-    last pack returned packed and last Queue.register returned own and every item in packed.unsent {
-      log.queue.waiting.has(item.place(own)) or log.queue.is_delivered(item.place(own))
-    }
-  }
-
-  claim every place, record in old log.queue.waiting { log.queue.waiting.get(place) == record }
-
-  // It refuses nothing that `pack` accepts, unless the log has another report with the same code.
-  claim if fails { pack failed _ or Archive.add returned :conflict }
-
-  // Each message is logged, so that it can be sent again.
-  claim if succeeds {
-    last pack returned packed and every message in packed.messages { log.archive.holds(message) }
-  }
-
-  // Sending a report doesn't acknowledge it.
-  claim log.verdict == old log.verdict
-
-  earlier = if in_full { none } else { acknowledged_baseline(log, layout) }
-  baseline = earlier else Baseline.of_layout(layout)
-  origin = log.queue.register(report, layout, log.archive, marked)
-  for (code, position) in old_log.carried_before(report, log.archive, log.queue, layout) {
-    log.queue.carry(code, Place { origin, position })
-  }
-
-  lost = losses.lost_positions(log, origin, report.records.size)
-  backlog = if catch_up { log.queue.backlog(origin, layout) } else { Backlog {} }
-  packed = pack(report, layout, baseline, max_messages, backlog) catch problem {
-    refuse_to_pack(problem.message, log.queue)
-  }
-
-  for index, message in packed.messages {
-    invariant every done in packed.messages[..index] { log.archive.holds(done) }
-
-    if log.archive.add(message) is :conflict {
-      reason = "by chance an earlier report has the same code, so change or reorder any record"
-      refuse_to_pack(reason, log.queue)
-    }
-  }
-
-  queue_again(edit log.queue, lost, report, origin, layout)
-  queue_unsent(edit log.queue, packed, origin, layout)
-  var notes = report.warnings(layout) + unsent_notes(packed, backlog, log.queue, layout)
-  notes.push(summary(packed, baseline))
-  if count_waiting(log.queue) is some(count) { notes.push(count) }
-  Output {
-    lines: packed.messages.map(message => message.text()),
-    notes,
-    needs_attention: packed.unsent.any(item => item.record.priority is :urgent)
-      or not backlog.unreadable.is_empty(),
-  }
-}
-
-// Has the records whose lines were deleted from the log wait again, even if they're being sent.
-fn queue_again(
-  edit queue: Queue,
-  positions: [Size],
-  report: Report,
-  origin: Origin,
-  layout: Layout,
-) {
-  claim every place, record in old queue.waiting { queue.waiting.get(place) == record }
-
-  for position in positions {
-    queue.hold(Place { origin, position }, Waiting.of(report.records[position], layout))
-  }
-}
-
-// Notes which records the messages carry, and has the others wait.
-fn queue_unsent(edit queue: Queue, packed: Packed, own: Origin, layout: Layout) {
-  claim every code: Code {
-    every place: Place {
-      queue.carries(code, place)
-        == ((old queue).carries(code, place)
-          or (code == packed.code and any item in packed.items { item.place(own) == place }))
-    }
-  }
-
-  claim every item in packed.unsent {
-    queue.waiting.has(item.place(own)) or queue.is_delivered(item.place(own))
-  }
-
-  claim every place, record in old queue.waiting { queue.waiting.get(place) == record }
-
-  // A record only begins to wait if it was left out, and base has never acknowledged it.
-  claim every place, record in queue.waiting {
-    (old queue.waiting).has(place)
-      or (not queue.is_delivered(place) and any item in packed.unsent {
-        item.place(own) == place and record == Waiting.of(item.record, layout)
-      })
-  }
-
-  for index, item in packed.items {
-    invariant every code: Code {
-      every place: Place {
-        queue.carries(code, place)
-          == ((old queue).carries(code, place)
-            or (code == packed.code
-              and any done in packed.items[..index] { done.place(own) == place }))
-      }
-    }
-
-    queue.carry(packed.code, item.place(own))
-  }
-
-  for item in packed.unsent { queue.hold(item.place(own), Waiting.of(item.record, layout)) }
-}
-
-// Returns none if there isn't one, or it can't be rebuilt, as after a change of layout.
-fn acknowledged_baseline(log: Logbook, layout: Layout) -> Baseline? {
-  code = try log.acknowledged()
-  outcomes = log.archive.rebuild(layout)
-  if outcomes.get(code) is some(:whole(_, _, baseline)) { baseline } else { none }
-}
-
-// A backlog may be long, so only those of its records that need attention are named.
-fn unsent_notes(packed: Packed, backlog: Backlog, queue: Queue, layout: Layout) -> List<Text> {
-  var notes = packed.left_out.map(record => "left out: {record.line(layout)}")
-  for item in packed.unsent {
-    if item.origin is some(origin) and item.record.priority is :urgent {
-      notes.push("left out an urgent record of {origin.date}: {item.record.line(layout)}")
-    }
-  }
-
-  for place in backlog.unreadable {
-    line = queue.waiting[place].line(layout)
-    notes.push("the layout can't read a waiting record of {place.origin.date}: {line}")
-  }
-
-  notes
-}
-
-fn summary(packed: Packed, baseline: Baseline) -> Text {
-  var records = packed.sent.size.with_noun("record", "records")
-  late = packed.late.sum(other => other.records.size)
-  if late > 0 { records.add(" and {late.with_noun("late record")}") }
-  messages = packed.messages.size.with_noun("message", "messages")
-  manner = if baseline.basis is :report(code) { "as differences from {code}" } else { "in full" }
-  "report {packed.code} has {records} in {messages}, {manner}"
-}
-
-fn count_waiting(queue: Queue) -> Text? {
-  if queue.waiting.is_empty() { return none }
-  "{queue.waiting.size.with_noun("record is", "records are")} waiting"
-}
-
-fn refuse_to_pack(reason: Str, queue: Queue) -> never {
-  refuse(if count_waiting(queue) is some(count) { "{reason}\n{count}" } else { reason })
-}
-
-// ## The queue
-
-pub fn list_waiting(queue: Queue, layout: Layout) -> Output {
-  claim result.needs_attention == any _, record in queue.waiting { record.priority is :urgent }
-
-  Output {
-    lines: queue.lines(queue.places(), layout),
-    needs_attention: queue.waiting.any((_, record) => record.priority is :urgent),
-  }
-}
-
-// Gives up a date's waiting records, and prints them.
-pub fn drop_waiting(edit queue: Queue, layout: Layout, date: time.Date) -> Output {
-  claim succeeds == any place, _ in old queue.waiting { place.origin.date == date }
-  claim every place: Place {
-    queue.waiting.get(place)
-      == if place.origin.date == date { none } else { (old queue.waiting).get(place) }
-  }
-
-  dropped = queue.places().filter(place => place.origin.date == date)
-  if dropped.is_empty() { refuse("no record of {date} is waiting") }
-  output = Output { lines: queue.lines(dropped, layout) }
-  queue.drop_date(date)
-  output
-}
-
-// ## Replies
+import ../report { is_record }
 
 spec fn date_in(line: Str) -> time.Date? { acknowledged_date(unicode.words(line)) }
 

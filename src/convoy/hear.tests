@@ -1,7 +1,11 @@
-import ./base
-import ./message { Message, max_count }
-import ./problem { Problem }
-import ./samples { Line, generated_report, layout_text, report_of, sample_layout }
+import ../base
+import ../baseline { Baseline }
+import ../message { Message, max_count }
+import ../pack { pack }
+import ../problem { Problem }
+import ../report { Report }
+import ../samples { Line, generated_report, layout_text, report_of, sample_layout }
+import ./send { send }
 
 test "the records in base's output are never taken for replies" (lines: List<Line>) {
   names = each(("ACK", "NEED", "FULL"), ("NEED", "FULL", "ACK"), ("FULL", "ACK", "NEED"))
