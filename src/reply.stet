@@ -16,8 +16,6 @@ pub type Request =
 
 pub data Reply { code: Code, request: Request }
 
-pub const date_size = "YYYY-MM-DD".size
-
 // ## What a reply's line means
 
 // The first and the last part that an item such as 2 or 4-6 names.
@@ -60,38 +58,6 @@ pub proof fn replies_stand_out(line: [u8], code: Code) {
   claim could_be_reply(line)
 
   if is_need(line, code) { list_is_one_word(line[11..]) }
-}
-
-spec fn is_keyword_in_any_case(letters: [u8]) -> Bool {
-  letters.equals_no_case_ascii("ACK")
-    or letters.equals_no_case_ascii("NEED")
-    or letters.equals_no_case_ascii("FULL")
-}
-
-// Whether the word at this position is the code or the numbers of a reply that begins its line.
-spec fn is_in_first_reply(words: [Str], at: Int) -> Bool {
-  (at == 1 and words is ["ACK" | "NEED" | "FULL", ..])
-    or (at == 2 and Reply.parse(words) is some(Reply { request: :need(_), .. }))
-}
-
-// Whether a line's words have a reply about this report that doesn't begin the line in capitals.
-pub spec fn has_stray(words: [Str], code: Code) -> Bool {
-  any at in 1..words.size {
-    (any start in 0..words[at - 1].size { is_keyword_in_any_case(words[at - 1].bytes[start..]) })
-      and words[at].bytes.starts_with(code.chars())
-      and not is_in_first_reply(words, at)
-  }
-}
-
-// The same, for an ACK by this date.
-pub spec fn has_stray_date(words: [Str], date: time.Date) -> Bool {
-  any at in 1..words.size {
-    (any start in 0..words[at - 1].size {
-      words[at - 1].bytes[start..].equals_no_case_ascii("ACK")
-    })
-      and time.parsed_date(words[at].bytes.first_items(date_size)) == date
-      and not is_in_first_reply(words, at)
-  }
 }
 
 // ## Writing and reading
@@ -215,46 +181,6 @@ fn parse_spans(text: Str) -> List<Span>? {
   }
 
   spans
-}
-
-// The code of each reply among a line's words, but for one that begins the line in capitals.
-pub fn stray_codes(words: [Str]) -> List<Code> {
-  claim every code: Code { result.has(code) == has_stray(words, code) }
-
-  var codes = List<Code>()
-  for at in stray_start(words)..words.size {
-    if ["ACK", "NEED", "FULL"].any(keyword => ends_with_keyword(words[at - 1], keyword))
-        and Code.parse(words[at].bytes.first_items(code_size)) is some(code) {
-      codes.push(code)
-    }
-  }
-
-  codes
-}
-
-// The same, for each ACK by date.
-pub fn stray_dates(words: [Str]) -> List<time.Date> {
-  claim every date: time.Date { result.has(date) == has_stray_date(words, date) }
-
-  var dates = List<time.Date>()
-  for at in stray_start(words)..words.size {
-    if ends_with_keyword(words[at - 1], "ACK")
-        and time.Date.parse(words[at].bytes.first_items(date_size)) is some(date) {
-      dates.push(date)
-    }
-  }
-
-  dates
-}
-
-// The first reply's own words are passed over, or `NEED stack 10-12` would hold `ack 10-12`.
-fn stray_start(words: [Str]) -> Size {
-  is_request = Reply.parse(words) is some(Reply { request: :need(_), .. })
-  if is_request { 3 } else if looks_like_reply(words) { 2 } else { 1 }
-}
-
-fn ends_with_keyword(word: [u8], keyword: [u8]) -> Bool {
-  word.last_items(keyword.size).equals_no_case_ascii(keyword)
 }
 
 // Each line that base writes is read as the reply that it stands for.

@@ -2,7 +2,7 @@
 import time
 import unicode
 import ../archive { Archive }
-import ../code { Code, code_size }
+import ../code { Code }
 import ../layout { Layout, Limit }
 import ../logbook { Logbook, Verdict }
 import ../losses { DeletedSets }
@@ -11,11 +11,9 @@ import ../output { Output }
 import ../parts { Parts, Span, covers }
 import ../problem { refuse }
 import ../queue { Place }
-import ../reply {
-  Reply, acknowledged_date, date_size, has_stray, has_stray_date, looks_like_date, looks_like_reply,
-  stray_codes, stray_dates,
-}
+import ../reply { Reply, acknowledged_date, looks_like_date, looks_like_reply }
 import ../report { is_record }
+import ./unfollowed { has_more, holds_stray, warn_of_later_words, warn_of_strays }
 
 spec fn date_in(line: Str) -> time.Date? { acknowledged_date(unicode.words(line)) }
 
@@ -78,43 +76,11 @@ spec fn is_heeded(reply: Reply?, log: Logbook) -> Bool {
       and not log.archive.is_before(latest.code, code))
 }
 
-spec fn holds_stray(line: Str, archive: Archive, layout: Layout) -> Bool {
-  not is_record(line, layout) and any code, parts in archive.reports {
-    has_stray(unicode.words(line), code) or has_stray_date(unicode.words(line), parts.heading.date)
-  }
-}
-
 // Whether the line begins with a reply, which may be damaged.
 spec fn begins_with_reply(line: Str, layout: Layout) -> Bool {
   Reply.parse(unicode.words(line)) is not none
     or date_in(line) is not none
     or (unicode.words(line) is ["ACK" | "NEED" | "FULL", ..] and not is_record(line, layout))
-}
-
-spec fn could_be_parts(word: Str) -> Bool {
-  (any char in word.char_list() { unicode.is_digit(char) })
-    and every char in word.char_list() { not unicode.is_letter(char) and char != ':' }
-}
-
-// Whether the word begins with a logged code or date, other than those of the report `own`.
-spec fn names_another(word: Str, own: Code?, archive: Archive) -> Bool {
-  any code, parts in archive.reports {
-    (word.bytes.starts_with(code.chars()) and own != code)
-      or (time.parsed_date(word.bytes.first_items(date_size)) == parts.heading.date
-        and not (own is some(acknowledged) and archive.is_dated(acknowledged, parts.heading.date)))
-  }
-}
-
-// Whether a word after the reply may be more of what base said.
-spec fn has_more(words: [Str], reply: Reply?, archive: Archive) -> Bool {
-  opaque
-
-  if reply is some(Reply { request: :need(_), .. }) {
-    any at in 3..words.size { could_be_parts(words[at]) }
-  } else {
-    words is ["ACK", ..]
-      and any at in 2..words.size { names_another(words[at], reply?.code, archive) }
-  }
 }
 
 // Whether the reply leaves the crew nothing to do but send what's printed.
@@ -399,101 +365,6 @@ fn why_ignored(words: [Str], log: Logbook) -> Text {
   }
 
   "ignored an ACK of {date}, which could mean {meant}, so ask base for the code"
-}
-
-// Words after a reply are never followed, since a messenger adds its own.
-fn warn_of_later_words(
-  line_number: Int,
-  words: [Str],
-  reply: Reply?,
-  archive: Archive,
-  edit output: Output,
-) {
-  claim output.lines == old output.lines
-  claim output.needs_attention == (old output.needs_attention or has_more(words, reply, archive))
-
-  for warned, word in later_words(words, reply, archive) {
-    invariant output.needs_attention == (old output.needs_attention or warned > 0)
-
-    output.warn(
-      "line {line_number}: didn't follow '{word}' after the reply. "
-        + "If base meant it, paste it in a reply of its own"
-    )
-  }
-}
-
-fn later_words(words: [Str], reply: Reply?, archive: Archive) -> List<Str> {
-  claim result.is_empty() == not has_more(words, reply, archive)
-
-  if reply is some(Reply { request: :need(_), .. }) {
-    return words[3..].filter(word => is_bare_number(word))
-  }
-
-  if words is not ["ACK", _, ..] { return [] }
-  words[2..].filter(word => begins_with_another(word, reply?.code, archive))
-}
-
-fn is_bare_number(word: Str) -> Bool {
-  claim result == could_be_parts(word)
-
-  chars = word.char_list()
-  chars.any(char => unicode.is_digit(char))
-    and not chars.any(char => unicode.is_letter(char) or char == ':')
-}
-
-fn begins_with_another(word: Str, own: Code?, archive: Archive) -> Bool {
-  claim result == names_another(word, own, archive)
-
-  if Code.parse(word.bytes.first_items(code_size)) is some(code)
-      and archive.reports.has(code)
-      and own != code {
-    return true
-  }
-
-  date = time.Date.parse(word.bytes.first_items(date_size)) else return false
-  codes = archive.codes_dated(date)
-  prove if codes.first() is some(code) { archive.is_dated(code, date) }
-  not codes.is_empty() and not (own is some(acknowledged) and codes.has(acknowledged))
-}
-
-// A stray reply is never followed, since it may be chat such as `No ACK Kcuz1 yet`.
-fn warn_of_strays(pasted: Str, archive: Archive, layout: Layout, edit output: Output) {
-  claim output.lines == old output.lines
-  claim output.needs_attention
-    == (old output.needs_attention
-      or any line in pasted.lines() { holds_stray(line, archive, layout) })
-
-  spec all = pasted.lines()
-  for index, line in pasted.lines() {
-    invariant output.needs_attention
-      == (old output.needs_attention
-        or any done in 0..index { holds_stray(all[done], archive, layout) })
-
-    spec had_warning = output.needs_attention
-    for warned, name in strays_in(line, archive, layout) {
-      invariant output.needs_attention == (had_warning or warned > 0)
-
-      output.warn(
-        "line {index + 1}: didn't follow a reply about report {name}. "
-          + "If base meant it, paste it at the start of a line, with ACK, NEED or FULL in capitals"
-      )
-    }
-  }
-}
-
-// The code or the date that each of a line's stray replies gives.
-fn strays_in(line: Str, archive: Archive, layout: Layout) -> List<Text> {
-  claim result.is_empty() == not holds_stray(line, archive, layout)
-
-  words = unicode.words(line)
-  codes = stray_codes(words).filter(code => archive.reports.has(code))
-  dates = stray_dates(words).filter(date => not archive.codes_dated(date).is_empty())
-  prove if dates.first() is some(date) {
-    archive.is_dated(archive.codes_dated(date)[0], date) and has_stray_date(words, date)
-  }
-
-  if (codes.is_empty() and dates.is_empty()) or is_record(line, layout) { return [] }
-  codes.map(code => "{code}") + dates.map(date => "{date}")
 }
 
 fn follow(edit log: Logbook, reply: Reply, limit: Limit, edit output: Output) {
