@@ -3,7 +3,7 @@
 part proofs/reply
 
 import time
-import ./code { Code, code_size }
+import ./code { Code }
 import ./layout { Limit }
 import ./message { Count, max_count, parse_count }
 import ./parts { Span, covers }
@@ -153,11 +153,6 @@ pub fn acknowledged_date(words: [Str]) -> time.Date? {
   }
 
   if words is ["ACK", day, ..] { time.Date.parse(day) } else { none }
-}
-
-// Whether a word begins as a date does, and is too long to be a code such as 2027-.
-pub fn looks_like_date(word: [u8]) -> Bool {
-  word.size > code_size and word[..4].all(char => char.is_digit()) and word[4] == '-'
 }
 
 fn parse_spans(text: Str) -> List<Span>? {

@@ -11,9 +11,10 @@ import ../output { Output }
 import ../parts { Parts, Span, covers }
 import ../problem { refuse }
 import ../queue { Place }
-import ../reply { Reply, acknowledged_date, looks_like_date, looks_like_reply }
+import ../reply { Reply, acknowledged_date, looks_like_reply }
 import ../report { is_record }
 import ./unfollowed { has_more, holds_stray, warn_of_later_words, warn_of_strays }
+import ./wording
 
 spec fn date_in(line: Str) -> time.Date? { acknowledged_date(unicode.words(line)) }
 
@@ -299,7 +300,7 @@ pub fn hear(edit log: Logbook, layout: Layout, pasted: Str) -> Output {
         )
       }
     } else {
-      output.warn("line {index + 1}: {why_ignored(words, log)}")
+      output.warn(wording.ignored(index + 1, words, log))
     }
 
     warn_of_later_words(index + 1, words, parsed, log.archive, edit output)
@@ -316,10 +317,7 @@ pub fn hear(edit log: Logbook, layout: Layout, pasted: Str) -> Output {
   }
 
   warn_of_strays(pasted, log.archive, layout, edit output)
-  if not has_reply {
-    warnings = output.notes.map(note => "\n{note}").join("")
-    refuse("no line of the input begins with ACK, NEED or FULL{warnings}")
-  }
+  if not has_reply { refuse(wording.no_reply(output.notes)) }
 
   spec repeated = output.lines
   output.lines = Set.of(output.lines).keys()  // A request may have been pasted twice.
@@ -342,29 +340,6 @@ pub fn hear(edit log: Logbook, layout: Layout, pasted: Str) -> Output {
 fn ack_by_date(date: time.Date, log: Logbook, deleted: DeletedSets) -> Reply? {
   if deleted.may_be_of(date) { return none }
   if log.codes_meant_by(date) is [code] { Reply { code, request: :ack } } else { none }
-}
-
-fn why_ignored(words: [Str], log: Logbook) -> Text {
-  date = acknowledged_date(words) else {
-    if words is ["ACK", day, ..] and looks_like_date(day) {
-      return "ignored a reply that's damaged, since '{day}' isn't a date as a report writes it"
-    }
-
-    return "ignored a reply that's damaged, or for another convoy"
-  }
-
-  if log.archive.codes_dated(date).is_empty() {
-    return "ignored an ACK of {date}, since the log has no report of that date"
-  }
-
-  codes = log.codes_meant_by(date).map(code => "{code}")
-  meant = if codes.size > 1 {
-    "report {codes.join(" or ")}"
-  } else {
-    "messages that were deleted from the log"
-  }
-
-  "ignored an ACK of {date}, which could mean {meant}, so ask base for the code"
 }
 
 fn follow(edit log: Logbook, reply: Reply, limit: Limit, edit output: Output) {
@@ -396,7 +371,6 @@ fn follow(edit log: Logbook, reply: Reply, limit: Limit, edit output: Output) {
   }
 
   parts = log.archive.reports[reply.code]
-  name = "report {reply.code} of {parts.heading.date}"
 
   // Replies can be late or repeated, so one about an older report leaves the baseline alone.
   is_stale = log.verdict is some(latest) and log.archive.is_before(reply.code, latest.code)
@@ -404,16 +378,16 @@ fn follow(edit log: Logbook, reply: Reply, limit: Limit, edit output: Output) {
     :ack => {
       if not is_stale { log.verdict = Verdict { code: reply.code, is_ack: true } }
       log.queue.acknowledge(reply.code)
-      output.notes.push("base has {name}")
+      output.notes.push(wording.acknowledged(parts))
     }
     :full => {
       if not is_stale { log.verdict = Verdict { code: reply.code, is_ack: false } }
-      output.warn("base can't read {name}, so pack it again with --full")
+      output.warn(wording.unreadable(parts))
     }
     :need(spans) => if messages_again(parts, spans, limit) is some(lines) {
       output.lines.append(lines)
     } else {
-      output.warn("those parts of {name} aren't in the log or are over the limit, so pack it again")
+      output.warn(wording.not_sent_again(parts))
     }
   }
 }

@@ -12,6 +12,7 @@ import ../pack { Packed, pack }
 import ../problem { refuse }
 import ../queue { Backlog, Origin, Place, Queue, Waiting }
 import ../report { Report }
+import ./wording
 
 // Packs a report, keeps its messages in case base asks for them again, and queues what's left out.
 // `marked` has the positions of the records that the report's text writes a priority for.
@@ -105,26 +106,23 @@ pub fn send(
   lost = losses.lost_positions(log, origin, report.records.size)
   backlog = if catch_up { log.queue.backlog(origin, layout) } else { Backlog {} }
   packed = pack(report, layout, baseline, max_messages, backlog) catch problem {
-    refuse_to_pack(problem.message, log.queue)
+    refuse(wording.not_packed(problem.message, log.queue))
   }
 
   for index, message in packed.messages {
     invariant every done in packed.messages[..index] { log.archive.holds(done) }
 
     if log.archive.add(message) is :conflict {
-      reason = "by chance an earlier report has the same code, so change or reorder any record"
-      refuse_to_pack(reason, log.queue)
+      refuse(wording.not_packed(wording.same_code, log.queue))
     }
   }
 
   queue_again(edit log.queue, lost, report, origin, layout)
   queue_unsent(edit log.queue, packed, origin, layout)
-  var notes = report.warnings(layout) + unsent_notes(packed, backlog, log.queue, layout)
-  notes.push(summary(packed, baseline))
-  if count_waiting(log.queue) is some(count) { notes.push(count) }
   Output {
     lines: packed.messages.map(message => message.text()),
-    notes,
+    notes: report.warnings(layout)
+      + wording.pack_notes(packed, baseline, backlog, log.queue, layout),
     needs_attention: packed.unsent.any(item => item.record.priority is :urgent)
       or not backlog.unreadable.is_empty(),
   }
@@ -190,39 +188,4 @@ fn acknowledged_baseline(log: Logbook, layout: Layout) -> Baseline? {
   code = try log.acknowledged()
   outcomes = log.archive.rebuild(layout)
   if outcomes.get(code) is some(:whole(_, _, baseline)) { baseline } else { none }
-}
-
-// A backlog may be long, so only those of its records that need attention are named.
-fn unsent_notes(packed: Packed, backlog: Backlog, queue: Queue, layout: Layout) -> List<Text> {
-  var notes = packed.left_out.map(record => "left out: {record.line(layout)}")
-  for item in packed.unsent {
-    if item.origin is some(origin) and item.record.priority is :urgent {
-      notes.push("left out an urgent record of {origin.date}: {item.record.line(layout)}")
-    }
-  }
-
-  for place in backlog.unreadable {
-    line = queue.waiting[place].line(layout)
-    notes.push("the layout can't read a waiting record of {place.origin.date}: {line}")
-  }
-
-  notes
-}
-
-fn summary(packed: Packed, baseline: Baseline) -> Text {
-  var records = packed.sent.size.with_noun("record", "records")
-  late = packed.late.sum(other => other.records.size)
-  if late > 0 { records.add(" and {late.with_noun("late record")}") }
-  messages = packed.messages.size.with_noun("message", "messages")
-  manner = if baseline.basis is :report(code) { "as differences from {code}" } else { "in full" }
-  "report {packed.code} has {records} in {messages}, {manner}"
-}
-
-fn count_waiting(queue: Queue) -> Text? {
-  if queue.waiting.is_empty() { return none }
-  "{queue.waiting.size.with_noun("record is", "records are")} waiting"
-}
-
-fn refuse_to_pack(reason: Str, queue: Queue) -> never {
-  refuse(if count_waiting(queue) is some(count) { "{reason}\n{count}" } else { reason })
 }

@@ -8,6 +8,7 @@ import ../layout { Layout }
 import ../output { Output }
 import ../reply { Reply, looks_like_reply }
 import ../report { is_record }
+import ./wording
 
 const date_size = "YYYY-MM-DD".size
 
@@ -68,10 +69,7 @@ pub fn warn_of_strays(pasted: Str, archive: Archive, layout: Layout, edit output
     for warned, name in strays_in(line, archive, layout) {
       invariant output.needs_attention == (had_warning or warned > 0)
 
-      output.warn(
-        "line {index + 1}: didn't follow a reply about report {name}. "
-          + "If base meant it, paste it at the start of a line, with ACK, NEED or FULL in capitals"
-      )
+      output.warn(wording.stray(index + 1, name))
     }
   }
 }
@@ -173,10 +171,7 @@ pub fn warn_of_later_words(
   for warned, word in later_words(words, reply, archive) {
     invariant output.needs_attention == (old output.needs_attention or warned > 0)
 
-    output.warn(
-      "line {line_number}: didn't follow '{word}' after the reply. "
-        + "If base meant it, paste it in a reply of its own"
-    )
+    output.warn(wording.later_word(line_number, word))
   }
 }
 
