@@ -1,4 +1,6 @@
 // The `reply` command.
+part hear_proofs, hear_rules
+
 import time
 import unicode
 import ../archive { Archive }
@@ -15,138 +17,6 @@ import ../reply { Reply, acknowledged_date, looks_like_reply }
 import ../report { is_record }
 import ./unfollowed { has_more, holds_stray, warn_of_later_words, warn_of_strays }
 import ./wording
-
-spec fn date_in(line: Str) -> time.Date? { acknowledged_date(unicode.words(line)) }
-
-// The reply that a line stands for. An ACK by date stands for that of the date's only code.
-spec fn reply_in(line: Str, log: Logbook) -> Reply? {
-  date = date_in(line) else return Reply.parse(unicode.words(line))
-  if DeletedSets.of(log).may_be_of(date) { return none }
-  if log.codes_meant_by(date) is [code] { Reply { code, request: :ack } } else { none }
-}
-
-spec fn is_text_of(line: Str, parts: Parts, part: Count) -> Bool {
-  parts.message(part) is some(message) and line.bytes == message.chars()
-}
-
-// Whether the line is the message for one of the parts in the spans.
-spec fn is_among(line: Str, parts: Parts, spans: [Span]) -> Bool {
-  any part: Count { covers(spans, part) and is_text_of(line, parts, part) }
-}
-
-spec fn can_send(parts: Parts, spans: [Span], limit: Limit) -> Bool {
-  every part: Count {
-    if covers(spans, part) {
-      parts.message(part) is some(message) and message.size() <= limit
-    }
-  }
-}
-
-spec fn has_all(lines: [Text], parts: Parts, spans: [Span]) -> Bool {
-  every part: Count {
-    if covers(spans, part) {
-      any line in lines { is_text_of(line, parts, part) }
-    }
-  }
-}
-
-// Whether the line is a logged message that the reply asks for.
-spec fn is_asked_for(line: Str, reply: Reply?, archive: Archive) -> Bool {
-  opaque
-
-  reply is some(Reply { code, request: :need(spans) })
-    and archive.reports.get(code) is some(parts)
-    and is_among(line, parts, spans)
-}
-
-// Whether the lines have every message that the reply asks for, if those can all be sent.
-spec fn is_met(reply: Reply?, lines: [Text], archive: Archive, limit: Limit) -> Bool {
-  opaque
-
-  some(Reply { code, request: :need(spans) }) = reply else return true
-  parts = archive.reports.get(code) else return true
-  not can_send(parts, spans, limit) or has_all(lines, parts, spans)
-}
-
-// Whether the log's verdict is at least as recent as this reply, if that's an ACK or a FULL.
-spec fn is_heeded(reply: Reply?, log: Logbook) -> Bool {
-  some(Reply { code, request: :ack | :full }) = reply else return true
-  not log.archive.reports.has(code)
-    or (log.verdict is some(latest)
-      and log.archive.reports.has(latest.code)
-      and not log.archive.is_before(latest.code, code))
-}
-
-// Whether the line begins with a reply, which may be damaged.
-spec fn begins_with_reply(line: Str, layout: Layout) -> Bool {
-  Reply.parse(unicode.words(line)) is not none
-    or date_in(line) is not none
-    or (unicode.words(line) is ["ACK" | "NEED" | "FULL", ..] and not is_record(line, layout))
-}
-
-// Whether the reply leaves the crew nothing to do but send what's printed.
-spec fn is_all_well(reply: Reply, archive: Archive, limit: Limit) -> Bool {
-  parts = archive.reports.get(reply.code) else return false
-  match reply.request {
-    :ack => true
-    :need(spans) => can_send(parts, spans, limit)
-    :full => false
-  }
-}
-
-spec fn begins_well(line: Str, log: Logbook, layout: Layout) -> Bool {
-  reply = reply_in(line, log) else return not begins_with_reply(line, layout)
-  is_all_well(reply, log.archive, layout.limit)
-    and not has_more(unicode.words(line), reply, log.archive)
-}
-
-// Whether the reply is an ACK of logged messages that carried the record.
-spec fn is_receipt(reply: Reply?, place: Place, log: Logbook) -> Bool {
-  reply is some(Reply { code, request: :ack })
-    and log.archive.reports.has(code)
-    and log.queue.carries(code, place)
-}
-
-// Whether the report is logged with this date, and base could mean no other by it.
-spec fn is_only_one_of(date: time.Date, code: Code, log: Logbook) -> Bool {
-  opaque
-
-  log.archive.is_dated(code, date)
-    and not DeletedSets.of(log).may_be_of(date)
-    and every other: Code {
-      if log.could_mean(date, other) { other == code }
-    }
-}
-
-spec fn surely_acknowledges(line: Str, code: Code, log: Logbook) -> Bool {
-  opaque
-
-  unicode.words(line) is ["ACK", name, ..]
-    and (name.bytes == code.chars()
-      or (time.parsed_date(name) is some(date) and is_only_one_of(date, code, log)))
-}
-
-// An ACK by date stands for the ACK of a logged report just when base could mean no other.
-pub proof fn an_ack_is_never_a_guess(line: Str, log: Logbook) {
-  claim if date_in(line) is some(date) {
-    every code: Code {
-      is_only_one_of(date, code, log)
-        == (reply_in(line, log) == Reply { code, request: :ack } and log.archive.reports.has(code))
-    }
-  }
-
-  claim if reply_in(line, log) is some(Reply { code, request: :ack })
-      and log.archive.reports.has(code) {
-    surely_acknowledges(line, code, log)
-  }
-
-  if date_in(line) is some(date) {
-    codes = log.codes_meant_by(date)
-    prove if codes.size > 1 {
-      codes[0] != codes[1] and log.could_mean(date, codes[0]) and log.could_mean(date, codes[1])
-    }
-  }
-}
 
 // Acts on each reply that's pasted, and prints any messages that base asks for.
 pub fn hear(edit log: Logbook, layout: Layout, pasted: Str) -> Output {
@@ -427,15 +297,4 @@ fn messages_again(parts: Parts, spans: [Span], limit: Limit) -> List<Text>? {
   }
 
   lines
-}
-
-proof fn more_lines_meet_it_too(
-  reply: Reply?,
-  lines: [Text],
-  more: [Text],
-  archive: Archive,
-  limit: Limit,
-) {
-  require is_met(reply, lines, archive, limit) and every line in lines { more.has(line) }
-  claim is_met(reply, more, archive, limit)
 }
