@@ -105,105 +105,57 @@ pub fn hear(edit log: Logbook, layout: Layout, pasted: Str) -> Output {
 
   claim identical(log.archive, old log.archive)
 
+  proof no_line_is_a_guess(pasted.lines(), log)
+  var (output, has_reply) = hear_lines(edit log, layout, pasted.lines())
+  warn_of_strays(pasted, log.archive, layout, edit output)
+  if not has_reply { refuse(wording.no_reply(output.notes)) }
+  Output { ..output, lines: once_each(output.lines) }
+}
+
+// Acts on the reply that each line begins with. The Bool says whether any line has one.
+fn hear_lines(edit log: Logbook, layout: Layout, lines: [Str]) -> (Output, Bool) {
+  claim result.1 == any line in lines { begins_with_reply(line, layout) }
+  claim result.0.needs_attention == any line in lines { not begins_well(line, old log, layout) }
+  claim are_heard(lines, lines.size, old log, log, result.0.lines, layout.limit)
+
   // This comes first, since an ACK may end the wait that's the only sign of a deleted set's date.
   deleted = DeletedSets.of(log)
   var output = Output {}, has_reply = false
-  spec all = pasted.lines()
-  for index, line in pasted.lines() {
-    invariant every kept in output.lines { kept.size <= layout.limit }
-    invariant identical(log.archive, old log.archive)
-    invariant every sent in output.lines {
-      any done in 0..index {
-        is_asked_for(sent, reply_in(all[done], old log), log.archive)
-      }
-    }
-
-    invariant every done in 0..index {
-      is_met(reply_in(all[done], old log), output.lines, log.archive, layout.limit)
-    }
-
-    invariant every done in 0..index { is_heeded(reply_in(all[done], old log), log) }
-    invariant has_reply == any done in 0..index { begins_with_reply(all[done], layout) }
+  for index, line in lines {
+    invariant has_reply == any at in 0..index { begins_with_reply(lines[at], layout) }
     invariant output.needs_attention
-      == any done in 0..index { not begins_well(all[done], old log, layout) }
-    invariant log.verdict == old log.verdict or any done in 0..index {
-      reply_in(all[done], old log) is some(Reply { request: :ack | :full, .. })
-    }
+      == any at in 0..index { not begins_well(lines[at], old log, layout) }
+    invariant are_heard(lines, index, old log, log, output.lines, layout.limit)
 
-    invariant if log.acknowledged() is some(code)
-        and log.acknowledged() != (old log).acknowledged() {
-      log.archive.reports.has(code) and any done in 0..index {
-        reply_in(all[done], old log) == Reply { code, request: :ack }
-      }
-    }
-
-    invariant identical(log.queue.carried, old log.queue.carried)
-    invariant every place: Place {
-      log.queue.waiting.get(place)
-        == if any done in 0..index { is_receipt(reply_in(all[done], old log), place, old log) } {
-          none
-        } else {
-          (old log.queue.waiting).get(place)
-        }
-    }
-
-    spec before = output.lines
     words = unicode.words(line)
     if not looks_like_reply(words) { continue }
     date = acknowledged_date(words)
-    parsed = if date is some(day) { ack_by_date(day, log, deleted) } else { Reply.parse(words) }
+    meant = if date is some(day) { ack_by_date(day, log, deleted) } else { Reply.parse(words) }
+    prove meant == reply_in(line, old log)
 
     // A record may be called NEED.
-    if parsed is none and date is none and is_record(line, layout) { continue }
+    if meant is none and date is none and is_record(line, layout) { continue }
     has_reply = true
-    if parsed is some(reply) and log.archive.reports.has(reply.code) {
+    if meant is some(reply) and log.archive.reports.has(reply.code) {
       follow(edit log, reply, layout.limit, edit output)
-      prove every done in 0..index {
-        is_met(reply_in(all[done], old log), output.lines, log.archive, layout.limit)
-      } by {
-        more_lines_meet_it_too(
-          reply_in(all[done], old log),
-          before,
-          output.lines,
-          log.archive,
-          layout.limit,
-        )
-      }
     } else {
       output.warn(wording.ignored(index + 1, words, log))
     }
 
-    warn_of_later_words(index + 1, words, parsed, log.archive, edit output)
+    warn_of_later_words(index + 1, words, meant, log.archive, edit output)
   }
 
-  prove every line in all {
-    if reply_in(line, old log) is some(Reply { code, request: :ack })
-        and log.archive.reports.has(code) {
-      surely_acknowledges(line, code, old log)
-        and (if date_in(line) is some(date) { is_only_one_of(date, code, old log) })
-    }
-  } by {
-    an_ack_is_never_a_guess(line, old log)
-  }
+  (output, has_reply)
+}
 
-  warn_of_strays(pasted, log.archive, layout, edit output)
-  if not has_reply { refuse(wording.no_reply(output.notes)) }
+// A request may have been pasted twice.
+fn once_each(lines: [Text]) -> List<Text> {
+  claim result.all_distinct(line => line) and every line in result { lines.has(line) }
+  claim meets_as_much(result, lines)
 
-  spec repeated = output.lines
-  output.lines = Set.of(output.lines).keys()  // A request may have been pasted twice.
-  prove every line in all {
-    is_met(reply_in(line, old log), output.lines, log.archive, layout.limit)
-  } by {
-    more_lines_meet_it_too(
-      reply_in(line, old log),
-      repeated,
-      output.lines,
-      log.archive,
-      layout.limit,
-    )
-  }
-
-  output
+  distinct = Set.of(lines).keys()
+  proof more_lines_meet_as_much(distinct, lines)
+  distinct
 }
 
 // If a date has several codes, base may have any one of them, and a guess could lose records.
@@ -226,6 +178,10 @@ fn follow(edit log: Logbook, reply: Reply, limit: Limit, edit output: Output) {
   }
 
   claim is_met(reply, output.lines, log.archive, limit)
+  claim meets_as_much(output.lines, old output.lines) by {
+    more_lines_meet_as_much(output.lines, old output.lines)
+  }
+
   claim every other: Reply? {
     if other == reply or is_heeded(other, old log) { is_heeded(other, log) }
   }
