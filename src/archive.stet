@@ -54,6 +54,16 @@ pub fn Archive.codes_dated(self, date: time.Date) -> List<Code> {
   @reports.keys().filter(code => @reports[code].heading.date == date)
 }
 
+// The code that each set of differences names as its baseline, whether that's here or not.
+pub fn Archive.baseline_codes(self) -> List<Code> {
+  var codes = List<Code>()
+  for _, parts in @reports {
+    if parts.heading.basis is :report(code) { codes.push(code) }
+  }
+
+  codes
+}
+
 // Whether the outcome is that of unpacking the parts with the baseline that their heading names.
 pub spec fn is_rebuilt(
   outcome: Outcome,

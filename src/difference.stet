@@ -223,6 +223,12 @@ pub fn decode(chars: [u8], models: [Record]) -> Entry {
   Entry { position, record: Record { kind: model.kind, priority, values } }
 }
 
+// Reads just the position, which needs no models.
+pub fn position_of(spelling: [u8]) -> Size? {
+  var input = Reader { rest: spelling }
+  Size.of(input.number() catch _ { return none })
+}
+
 // Spells a record with no model, for a fingerprint.
 pub fn encode_in_full(record: Record) -> List<u8> {
   var out = List<u8>()

@@ -93,6 +93,9 @@ pub fn mark_finished(take items: List<Item>, unfinished: Set<Origin>) -> List<It
   items
 }
 
+// Whether a spelled record begins with a label.
+pub fn is_late(chars: [u8]) -> Bool { chars.first() == all_mark or chars.first() == more_mark }
+
 // Reads a record, whether it's late or not.
 pub fn decode(chars: [u8], today: time.Date, models: [Record]) -> Item {
   claim every item: Item {
@@ -100,7 +103,7 @@ pub fn decode(chars: [u8], today: time.Date, models: [Record]) -> Item {
   }
 
   var input = Reader { rest: chars }, origin: Origin? = none
-  if chars.first() == all_mark or chars.first() == more_mark {
+  if is_late(chars) {
     input.rest = chars[1..]
     origin = read_origin(edit input, today)
   }

@@ -1,11 +1,11 @@
 // What the rest of the convoy's log shows of the lines that it has lost.
 import time
 import ./code { Code }
+import ./late { is_late }
 import ./logbook { Logbook }
 import ./parts { Parts }
 import ./pieces { whole_records }
 import ./queue { Origin, Place }
-import ./wire { all_mark, more_mark }
 
 // The codes of each date's logged sets of messages.
 fn sets_by_date(log: Logbook, is_wanted: fn(Parts) -> Bool) -> Map<time.Date, List<Code>> {
@@ -104,10 +104,7 @@ pub fn DeletedSets.of(log: Logbook) -> DeletedSets {
 
 fn named_codes(log: Logbook) -> Set<Code> {
   var codes = Set.of(log.queue.carried.map(((code, _), _) => code)).union(log.queue.acknowledged)
-  for _, parts in log.archive.reports {
-    if parts.heading.basis is :report(code) { codes.add(code) }
-  }
-
+  codes.extend(log.archive.baseline_codes())
   if log.verdict is some(verdict) { codes.add(verdict.code) }
   codes
 }
@@ -131,7 +128,6 @@ fn dates_of_reports_with_no_set(log: Logbook) -> Set<time.Date> {
 }
 
 fn is_of_empty_report(parts: Parts) -> Bool {
-  parts.heading.left_out is none and parts.runs().all(run => {
-    whole_records(run).all(chars => chars.first() == all_mark or chars.first() == more_mark)
-  })
+  parts.heading.left_out is none
+    and parts.runs().all(run => whole_records(run).all(chars => is_late(chars)))
 }

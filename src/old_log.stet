@@ -1,23 +1,19 @@
 // A log from before the queue doesn't say which records its messages carried, or list the ones that
 // base acknowledged. This works that out, so that an ACK of those messages counts like any other.
-import ./layout { Layout }
-import ./logbook { Logbook }
 import ./archive { Archive }
 import ./code { Code }
+import ./difference { position_of }
+import ./layout { Layout }
+import ./logbook { Logbook }
 import ./parts { Parts }
 import ./pieces { whole_records }
 import ./queue { Queue }
 import ./report { Report }
 import ./unpack { Outcome }
-import ./wire { Reader }
 
 // Any report that differences were taken from had been acknowledged.
 pub fn acknowledged_codes(log: Logbook) -> List<Code> {
-  var codes = List<Code>()
-  for _, parts in log.archive.reports {
-    if parts.heading.basis is :report(code) { codes.push(code) }
-  }
-
+  var codes = log.archive.baseline_codes()
   if log.acknowledged() is some(code) { codes.push(code) }
   codes
 }
@@ -51,9 +47,4 @@ fn positions_in(report: Report, parts: Parts, outcome: Outcome) -> List<Size> {
   is_match = positions.filter_map(position => copy report.records.get(position)) == records
     and (records.size == report.records.size) == (parts.heading.left_out is none)
   if is_match { positions } else { [] }
-}
-
-fn position_of(spelling: [u8]) -> Size? {
-  var input = Reader { rest: spelling }
-  Size.of(input.number() catch _ { return none })
 }
