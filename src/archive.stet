@@ -54,6 +54,16 @@ pub fn Archive.codes_dated(self, date: time.Date) -> List<Code> {
   @reports.keys().filter(code => @reports[code].heading.date == date)
 }
 
+// The same for every date at once, with just the sets that are wanted.
+pub fn Archive.codes_by_date(self, is_wanted: fn(Parts) -> Bool) -> Map<time.Date, List<Code>> {
+  var codes = Map<time.Date, List<Code>>()
+  for code, parts in @reports {
+    if is_wanted(parts) { codes.get_or_insert(parts.heading.date, []).push(code) }
+  }
+
+  codes
+}
+
 // The code that each set of differences names as its baseline, whether that's here or not.
 pub fn Archive.baseline_codes(self) -> List<Code> {
   var codes = List<Code>()

@@ -3,11 +3,11 @@
 import time
 import ./archive { Archive }
 import ./code { Code }
-import ./losses
-import ./message { Message, looks_like_message }
-import ./old_log
+import ./message { Message }
 import ./problem { refuse }
 import ./queue { Origin, Queue, has_trace_of_queue, is_queue_line }
+import ./recovery/damaged_line
+import ./recovery/old_log
 import ./reply { Reply }
 
 // The title keeps either end from using the other's log, or saving over some other file.
@@ -70,22 +70,13 @@ pub fn Logbook.parse(text: Str, end: End) -> Logbook {
 
   // The lines after a damaged one are read too, since they show what it may have held.
   var log = Logbook(end), first_damaged: Size? = none
-  lines = text.lines()
-  for index, line in lines {
+  for index, line in text.lines() {
     if not log.read_line(line.trim()) and first_damaged is none { first_damaged = index }
   }
 
-  if end is :convoy and log.queue.acknowledged.is_empty() {
-    for code in old_log.acknowledged_codes(log) { log.queue.acknowledge(code) }
-  }
-
+  if end is :convoy { old_log.restore_acknowledgements(edit log) }
   at = first_damaged else return log
-  is_cut_short = at == lines.size - 1 and not text.ends_with("\n")
-  if end is :base or (not is_cut_short and log.held_only_a_message(lines[at], lines[..at])) {
-    refuse("line {at + 1}: it's damaged, and it's safe to delete this line")
-  }
-
-  refuse("line {at + 1}: {log.advice_to_pack_again()}")
+  refuse("line {at + 1}: {damaged_line.advice(text, at, log)}")
 }
 
 // Returns false if the line is damaged.
@@ -104,23 +95,6 @@ fn Logbook.read_line(edit self, line: Str) -> Bool {
   }
 
   Message.parse(line) is some(message) and @archive.add(message) is not :conflict
-}
-
-// A message is one word, and comes before the queue. Damage that ran on from it into the queue
-// would have taken a `queue report` line, since those come first.
-fn Logbook.held_only_a_message(self, damaged: Str, lines_above: [Str]) -> Bool {
-  damaged.words().list() is [word]
-    and looks_like_message(word)
-    and not lines_above.any(line => is_queue_line(line))
-    and @queue.report_sizes().all((_, size) => size is not none)
-}
-
-// The line's own date may be what's damaged, so this gives the dates that the other lines point to.
-fn Logbook.advice_to_pack_again(self) -> Text {
-  advice = "it's damaged, so delete this line, and pack any report that it names again"
-  dates = losses.dates_to_pack_again(self).map(date => "{date}")
-  if dates.is_empty() { return advice }
-  "{advice}\nwhatever it names, pack these dates' reports again until base has them: {dates.join(", ")}"
 }
 
 pub fn Logbook.contents(self) -> List<u8> {

@@ -1,13 +1,13 @@
 // The records that rations have left out, which wait on the convoy until base has them.
-part queue_log, queue_recovery
+part queue_log
 
 import time
 import ./archive { Archive }
 import ./code { Code }
 import ./identity { Identity }
 import ./layout { Layout, Priority }
+import ./recovery/deleted_reports
 import ./report { Record, Report, parse_record }
-import ./unpack { Outcome }
 
 // Names a report. `number` counts the reports of its date that were first packed before it.
 pub data Origin { date: time.Date, number: Size }
@@ -105,7 +105,7 @@ pub fn Queue.register(
     return origin
   }
 
-  origin = @reclaim(report, layout, archive)
+  origin = deleted_reports.reclaim(edit self, report, layout, archive)
     else @first_known(report.date, known => known.matches(identity))
     else @new_origin(report.date)
   @identities.add((origin, identity))
@@ -141,6 +141,21 @@ pub fn Queue.carry(edit self, code: Code, place: Place) {
   }
 
   @carried.get_or_insert((code, place.origin), Set()).add(place.position)
+}
+
+// Moves the notes that a report's records were carried to a spare number, but for the confirmed
+// ones. An ACK of those messages then no longer counts for the others.
+pub fn Queue.set_aside_unconfirmed(edit self, origin: Origin, confirmed: Set<Size>) {
+  doubtful =
+    @carried.filter(((_, other), positions) => other == origin and not confirmed.has_all(positions))
+  if doubtful.is_empty() { return }
+  spare = @new_origin(origin.date)
+  for (code, _), positions in doubtful {
+    @carried[(code, spare)] = positions.difference(confirmed)
+    @carried[(code, origin)].retain_all(confirmed)
+  }
+
+  @carried.retain((_, positions) => not positions.is_empty())
 }
 
 // Has a record wait, unless it does already or base has it.

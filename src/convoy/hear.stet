@@ -7,12 +7,12 @@ import ../archive { Archive }
 import ../code { Code }
 import ../layout { Layout, Limit }
 import ../logbook { Logbook, Verdict }
-import ../losses { DeletedSets }
 import ../message { Count }
 import ../output { Output }
 import ../parts { Parts, Span, covers }
 import ../problem { refuse }
 import ../queue { Place }
+import ../recovery/deleted_sets { DeletedSets }
 import ../reply { Reply, acknowledged_date, looks_like_reply }
 import ../report { is_record }
 import ./unfollowed { has_more, holds_stray, warn_of_later_words, warn_of_strays }

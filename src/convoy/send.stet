@@ -4,13 +4,13 @@ import ../baseline { Baseline }
 import ../code { Code }
 import ../layout { Layout }
 import ../logbook { Logbook }
-import ../losses
 import ../message { Count }
-import ../old_log
 import ../output { Output }
 import ../pack { Packed, pack }
 import ../problem { refuse }
 import ../queue { Backlog, Origin, Place, Queue, Waiting }
+import ../recovery/deleted_records
+import ../recovery/old_log
 import ../report { Report }
 import ./wording
 
@@ -103,7 +103,7 @@ pub fn send(
     log.queue.carry(code, Place { origin, position })
   }
 
-  lost = losses.lost_positions(log, origin, report.records.size)
+  lost = deleted_records.lost_positions(log, origin, report.records.size)
   backlog = if catch_up { log.queue.backlog(origin, layout) } else { Backlog {} }
   packed = pack(report, layout, baseline, max_messages, backlog) catch problem {
     refuse(wording.not_packed(problem.message, log.queue))

@@ -1,21 +1,21 @@
 // A log from before the queue doesn't say which records its messages carried, or list the ones that
 // base acknowledged. This works that out, so that an ACK of those messages counts like any other.
-import ./archive { Archive }
-import ./code { Code }
-import ./difference { position_of }
-import ./layout { Layout }
-import ./logbook { Logbook }
-import ./parts { Parts }
-import ./pieces { whole_records }
-import ./queue { Queue }
-import ./report { Report }
-import ./unpack { Outcome }
+import ../archive { Archive }
+import ../code { Code }
+import ../difference { position_of }
+import ../layout { Layout }
+import ../logbook { Logbook }
+import ../parts { Parts }
+import ../pieces { whole_records }
+import ../queue { Queue }
+import ../report { Report }
+import ../unpack { Outcome }
 
-// Any report that differences were taken from had been acknowledged.
-pub fn acknowledged_codes(log: Logbook) -> List<Code> {
-  var codes = log.archive.baseline_codes()
-  if log.acknowledged() is some(code) { codes.push(code) }
-  codes
+// Any report that differences were taken from had been acknowledged, and so has the baseline.
+pub fn restore_acknowledgements(edit log: Logbook) {
+  if not log.queue.acknowledged.is_empty() { return }
+  for code in log.archive.baseline_codes() { log.queue.acknowledge(code) }
+  if log.acknowledged() is some(code) { log.queue.acknowledge(code) }
 }
 
 // The code and position of each of the report's records in messages that the queue doesn't know.

@@ -1,24 +1,31 @@
 // Recognizes a report whose `queue report` line was deleted, by what the log still has of its
 // records: those that wait, and those in messages that today's layout can read.
-part of queue
+import ../archive { Archive }
+import ../code { Code }
+import ../layout { Layout }
+import ../queue { Origin, Queue }
+import ../report { Record, Report }
+import ../unpack { Outcome }
 
 // A record of such a report. It's none if it waits, and the layout can't read it.
 data Remnant { position: Size, record: Record? }
 
-fn Queue.reclaim(edit self, report: Report, layout: Layout, archive: Archive) -> Origin? {
+// Returns the report's origin in the queue, if it's one whose line was deleted.
+pub fn reclaim(edit queue: Queue, report: Report, layout: Layout, archive: Archive) -> Origin? {
   claim if result is some(origin) { origin.date == report.date }
 
-  sizes = @report_sizes()
-  unnamed = @origins.keys().filter(origin => origin.date == report.date and sizes[origin] is none)
+  unnamed = queue.report_sizes()
+    .filter((origin, size) => origin.date == report.date and size is none)
+    .keys()
   if unnamed.is_empty() { return none }
 
   outcomes = archive.rebuild(layout)
   var candidates = List<(Origin, List<Remnant>)>()
   for origin in unnamed {
-    remnants = @remnants(origin, outcomes, layout)
+    remnants = remnants_of(origin, queue, outcomes, layout)
     if not remnants.is_empty()
         and remnants.all(remnant => remnant.is_in(report, layout))
-        and @could_have_size(origin, report.records.size, archive) {
+        and could_have_size(origin, report.records.size, queue, archive) {
       candidates.push((origin, remnants))
     }
   }
@@ -28,7 +35,9 @@ fn Queue.reclaim(edit self, report: Report, layout: Layout, archive: Archive) ->
     found.all(remnant => remnant.record == report.records[remnant.position])
   })
 
-  @set_aside_unconfirmed(origin, Set.of(remnants.map(remnant => remnant.position)))
+  // The report may be a correction of a record that couldn't be compared, and an ACK of the old
+  // value mustn't count for the new one.
+  queue.set_aside_unconfirmed(origin, Set.of(remnants.map(remnant => remnant.position)))
   origin
 }
 
@@ -41,20 +50,20 @@ fn Remnant.is_in(self, report: Report, layout: Layout) -> Bool {
       or record.priority == layout.kinds[record.kind].priority)
 }
 
-fn Queue.remnants(
-  self,
+fn remnants_of(
   origin: Origin,
+  queue: Queue,
   outcomes: Map<Code, Outcome>,
   layout: Layout,
 ) -> List<Remnant> {
   var remnants = List<Remnant>()
-  for place, waiting in @waiting {
+  for place, waiting in queue.waiting {
     if place.origin == origin {
       remnants.push(Remnant { position: place.position, record: waiting.record(layout) })
     }
   }
 
-  for (code, other), positions in @carried {
+  for (code, other), positions in queue.carried {
     if other != origin { continue }
     some(:whole(own, late, _)) = outcomes.get(code) else continue
     records = late.first_where(group => group.origin == origin)?.records else own
@@ -69,15 +78,15 @@ fn Queue.remnants(
 
 // Packing has each record wait or notes that it was carried, so that counts a report's records,
 // unless the log shows that some of them have since been dropped or lost.
-fn Queue.could_have_size(self, origin: Origin, size: Size, archive: Archive) -> Bool {
-  waiting = @waiting.filter((place, _) => place.origin == origin)
+fn could_have_size(origin: Origin, size: Size, queue: Queue, archive: Archive) -> Bool {
+  waiting = queue.waiting.filter((place, _) => place.origin == origin)
   var noted = Set.of(waiting.map((place, _) => place.position)), has_lost_some = false
-  for (code, other), positions in @carried {
+  for (code, other), positions in queue.carried {
     if other != origin { continue }
     noted.add_all(positions)
     if archive.reports.get(code)?.heading.left_out is some(priority)
         and not waiting.any(
-          (place, record) => record.priority == priority and not @carries(code, place)
+          (place, record) => record.priority == priority and not queue.carries(code, place)
         ) {
       has_lost_some = true
     }
@@ -85,19 +94,4 @@ fn Queue.could_have_size(self, origin: Origin, size: Size, archive: Archive) -> 
 
   has_gap = noted.any(position => position >= noted.size)
   noted.all(position => position < size) and (size == noted.size or has_gap or has_lost_some)
-}
-
-// The report may be a correction of a record that couldn't be compared, and an ACK of the old value
-// mustn't count for the new one. So the notes that such records were carried go to another number.
-fn Queue.set_aside_unconfirmed(edit self, origin: Origin, confirmed: Set<Size>) {
-  doubtful =
-    @carried.filter(((_, other), positions) => other == origin and not confirmed.has_all(positions))
-  if doubtful.is_empty() { return }
-  spare = @new_origin(origin.date)
-  for (code, _), positions in doubtful {
-    @carried[(code, spare)] = positions.difference(confirmed)
-    @carried[(code, origin)].retain_all(confirmed)
-  }
-
-  @carried.retain((_, positions) => not positions.is_empty())
 }
