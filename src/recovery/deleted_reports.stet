@@ -76,22 +76,40 @@ fn remnants_of(
   remnants
 }
 
-// Packing has each record wait or notes that it was carried, so that counts a report's records,
-// unless the log shows that some of them have since been dropped or lost.
+// Packing has each record wait or notes that it was carried. So the positions that are noted count
+// the report's records, unless the log shows that some have since been dropped or lost.
 fn could_have_size(origin: Origin, size: Size, queue: Queue, archive: Archive) -> Bool {
-  waiting = queue.waiting.filter((place, _) => place.origin == origin)
-  var noted = Set.of(waiting.map((place, _) => place.position)), has_lost_some = false
-  for (code, other), positions in queue.carried {
-    if other != origin { continue }
-    noted.add_all(positions)
-    if archive.reports.get(code)?.heading.left_out is some(priority)
-        and not waiting.any(
-          (place, record) => record.priority == priority and not queue.carries(code, place)
-        ) {
-      has_lost_some = true
-    }
+  noted = noted_positions(origin, queue)
+  has_gap = noted.any(position => position >= noted.size)
+  if has_gap or lacks_what_was_left_out(origin, queue, archive) {
+    noted.all(position => position < size)
+  } else {
+    size == noted.size
+  }
+}
+
+fn noted_positions(origin: Origin, queue: Queue) -> Set<Size> {
+  var noted = Set<Size>()
+  for place, _ in queue.waiting {
+    if place.origin == origin { noted.add(place.position) }
   }
 
-  has_gap = noted.any(position => position >= noted.size)
-  noted.all(position => position < size) and (size == noted.size or has_gap or has_lost_some)
+  for (_, other), positions in queue.carried {
+    if other == origin { noted.add_all(positions) }
+  }
+
+  noted
+}
+
+// Whether a set that carried some of the report says that it left out a record of some priority,
+// and no waiting record could be that one.
+fn lacks_what_was_left_out(origin: Origin, queue: Queue, archive: Archive) -> Bool {
+  waiting = queue.waiting.filter((place, _) => place.origin == origin)
+  queue.carried.any(((code, other), _) => {
+    other == origin
+      and archive.reports.get(code)?.heading.left_out is some(priority)
+      and not waiting.any(
+        (place, record) => record.priority == priority and not queue.carries(code, place)
+      )
+  })
 }

@@ -15,28 +15,35 @@ pub data DeletedSets { dates: Set<time.Date>, has_undated: Bool }
 
 pub fn DeletedSets.may_be_of(self, date: time.Date) -> Bool { @has_undated or @dates.has(date) }
 
-// The records that a deleted set carried don't give its date, since they may all have been late.
 pub fn DeletedSets.of(log: Logbook) -> DeletedSets {
   codes = named_codes(log).filter(code => not log.archive.reports.has(code))
+  dates = dates_of_unexplained_records(codes, log)
+
+  // A set has just one date, so each of these dates accounts for a different one of the codes. Any
+  // code beyond those could be of any date.
+  has_undated = codes.size > dates.size
+
+  // These dates aren't counted above, since an empty report's set leaves no code behind.
+  DeletedSets { dates: dates.union(dates_of_reports_with_no_set(log)), has_undated }
+}
+
+// A record that waits was left out by a set of its own date. One that a deleted set carried was
+// either left out like that, and then sent late, or else the deleted set was of its date. So in
+// each case, if no logged set could have left the record out, its date has lost a set.
+fn dates_of_unexplained_records(deleted: Set<Code>, log: Logbook) -> Set<time.Date> {
   var places = log.queue.waiting.keys()
   for (code, origin), positions in log.queue.carried {
-    if codes.has(code) {
+    if deleted.has(code) {
       places.append(positions.map(position => Place { origin, position }))
     }
   }
 
-  // If no logged set left such a record out, a deleted set of its own date left it out or sent it.
   rationed = Rationed.of(log)
-  dates = Set.of(
-    places.filter(place => rationed.without(place, log).is_empty()).map(place => place.origin.date)
-  )
-
-  // Each of those dates accounts for one of the codes. A report with no set may not, since an empty
-  // one's set leaves no code behind.
-  has_undated = codes.size > dates.size
-  DeletedSets { dates: dates.union(dates_of_reports_with_no_set(log)), has_undated }
+  unexplained = places.filter(place => rationed.without(place, log).is_empty())
+  Set.of(unexplained.map(place => place.origin.date))
 }
 
+// Every code that the log mentions, other than as a message's own.
 fn named_codes(log: Logbook) -> Set<Code> {
   var codes = Set.of(log.queue.carried.map(((code, _), _) => code)).union(log.queue.acknowledged)
   codes.extend(log.archive.baseline_codes())
@@ -44,6 +51,7 @@ fn named_codes(log: Logbook) -> Set<Code> {
   codes
 }
 
+// Each report in the queue was packed into at least one set.
 fn dates_of_reports_with_no_set(log: Logbook) -> Set<time.Date> {
   sets = log.archive.codes_by_date(_ => true)
   carried_dates = Set.of(log.queue.carried.map(((code, origin), _) => (code, origin.date)))
