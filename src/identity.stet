@@ -1,15 +1,17 @@
 // Tells whether a report has been packed before, even under another layout.
 import codec
 import sha256
-import ./layout { Layout }
+import ./layout { Layout, Priority }
 import ./report { Record }
 
-// `digest` covers the records' names and values. `priorities` has the first letter of each record's
-// priority, as a capital if it overrides the layout's.
-pub data Identity { digest: Text, priorities: Text }
+// `digest` covers the records' names and values, and there's a priority for each record.
+pub data Identity { digest: Text, priorities: List<RecordPriority> }
+
+// The priority that a record was packed with, and whether its layout gave another at the time.
+pub data RecordPriority { priority: Priority, overrides_layout: Bool }
 
 pub fn Identity.of(records: [Record], layout: Layout) -> Identity {
-  var hash = sha256.Sha256(), priorities = ""
+  var hash = sha256.Sha256(), priorities = List<RecordPriority>()
   for record in records {
     kind = layout.kinds[record.kind]
     var values = List<Text>()
@@ -20,18 +22,20 @@ pub fn Identity.of(records: [Record], layout: Layout) -> Identity {
 
     values.sort()
     hash.add("{kind.name}{values.join("")}\n")
-    letter = record.priority.name[..1]
-    priorities.add(if record.priority == kind.priority { letter } else { letter.upper_ascii() })
+    overrides_layout = record.priority != kind.priority
+    priorities.push(RecordPriority { priority: record.priority, overrides_layout })
   }
 
   Identity { digest: codec.hex(hash.digest()), priorities }
 }
 
+pub fn Identity.record_count(self) -> Size { @priorities.size }
+
 // Priorities may differ where both reports left them to the layout, since that may have changed.
 pub fn Identity.matches(self, other: Identity) -> Bool {
-  @digest == other.digest and every index, own in @priorities.bytes {
+  @digest == other.digest and every index, own in @priorities {
     other.priorities.get(index) is some(theirs)
-      and (own.lower_ascii() == theirs.lower_ascii() or (own is 'a'..='z' and theirs is 'a'..='z'))
+      and (own.priority == theirs.priority or not (own.overrides_layout or theirs.overrides_layout))
   }
 }
 
@@ -39,12 +43,12 @@ pub fn Identity.matches(self, other: Identity) -> Bool {
 // stays as it is, and one that overrode the layout's must have been written. `marked` has the
 // positions of the records that `later` writes a priority for.
 pub fn Identity.could_be_written_as(self, later: Identity, marked: Set<Size>) -> Bool {
-  @matches(later) and every index, own in @priorities.bytes {
+  @matches(later) and every index, own in @priorities {
     theirs = later.priorities[index]
-    if marked.has(index) or theirs is 'A'..='Z' {
-      own.lower_ascii() == theirs.lower_ascii()
+    if marked.has(index) or theirs.overrides_layout {
+      own.priority == theirs.priority
     } else {
-      own is 'a'..='z'
+      not own.overrides_layout
     }
   }
 }

@@ -4,7 +4,7 @@ part queue_log
 import time
 import ./archive { Archive }
 import ./code { Code }
-import ./identity { Identity }
+import ./identity { Identity, RecordPriority }
 import ./layout { Layout, Priority }
 import ./recovery/deleted_reports
 import ./report { Record, Report, parse_record }
@@ -82,7 +82,7 @@ pub fn Queue.is_delivered(self, place: Place) -> Bool {
 pub fn Queue.report_sizes(self) -> Map<Origin, Size?> {
   var sizes = Map<Origin, Size?>()
   for origin in @origins { sizes[origin] = none }
-  for (origin, identity) in @identities { sizes[origin] = identity.priorities.size }
+  for (origin, identity) in @identities { sizes[origin] = identity.record_count() }
   sizes
 }
 

@@ -8,7 +8,7 @@ import ./message { Count, max_count }
 import ./output { Output }
 import ./problem { Problem }
 import ./report { marked_positions }
-import ./samples { Line, generated_report, layout_text, sample_layout }
+import ./samples { Line, generated_report, layout_text, report_of, sample_layout }
 
 // There are two reports for each of three dates.
 type Which = Int where 0 <= it < 6
@@ -212,6 +212,15 @@ test "any waiting record comes back from the log exactly" (lines: List<Line>) {
   expect loaded == log.queue
   expect loaded.backlog(Origin { ..origin, number: 1 }, layout).readable.map(late => late.record)
     == report.records
+}
+
+// Logs hold these letters, so they can't change.
+test "a report's line has a letter for each priority, which is a capital for an override" {
+  records = "position\nurgent fuel\nfuel\nimportant remark\nroutine remark\nroutine position"
+  var log = Logbook(:convoy)
+  _ = log.queue.register(report_of(records), sample_layout(), log.archive, Set())
+  expect log.queue.log_lines()[0].words().list()[5] == "uUiIrR"
+  expect Logbook.parse(log.contents().utf8_lossy(), :convoy).queue == log.queue
 }
 
 // ## A damaged log

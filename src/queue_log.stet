@@ -23,7 +23,7 @@ pub fn has_trace_of_queue(text: Str) -> Bool {
 pub fn Queue.log_lines(self) -> List<Text> {
   var lines = List<Text>()
   for (origin, Identity { digest, priorities }) in @identities {
-    lines.push(sealed("queue report {origin.words()} {digest} {priorities}"))
+    lines.push(sealed("queue report {origin.words()} {digest} {priority_letters(priorities)}"))
   }
 
   for Place { origin, position }, Waiting { priority, text } in @waiting {
@@ -41,6 +41,16 @@ pub fn Queue.log_lines(self) -> List<Text> {
 
 fn Origin.words(self) -> Text { "{@date} {@number}" }
 
+// Each record has its priority's first letter, as a capital if it overrides the layout's.
+fn priority_letters(priorities: [RecordPriority]) -> Text {
+  var letters = ""
+  for RecordPriority { priority, overrides_layout } in priorities {
+    letters.push(if overrides_layout { priority.name[0].upper_ascii() } else { priority.name[0] })
+  }
+
+  letters
+}
+
 fn sealed(body: Str) -> Text { "{body} {Code.of_contents(body)}" }
 
 // The line isn't one that `log_lines` writes.
@@ -51,9 +61,9 @@ pub fn Queue.read_log_line(edit self, line: Str) {
   if sealed(body) != line { fail Damaged {} }
   words = body.split(' ').list()
   match words[1..] {
-    ["report", date, number, digest, priorities] => {
+    ["report", date, number, digest, letters] => {
       origin = @read_origin(date, number)
-      @identities.add((origin, Identity { digest, priorities }))
+      @identities.add((origin, Identity { digest, priorities: read_priorities(letters) }))
     }
     ["waiting", date, number, position, priority, _, ..] => {
       place = Place { origin: @read_origin(date, number), position: read_size(position) }
@@ -78,6 +88,17 @@ fn Queue.read_origin(edit self, date: Str, number: Str) -> Origin {
   origin = Origin { date: time.Date.parse(date) else fail Damaged {}, number: read_size(number) }
   @origins.add(origin)
   origin
+}
+
+fn read_priorities(letters: Str) -> List<RecordPriority> {
+  var priorities = List<RecordPriority>()
+  for letter in letters.bytes {
+    priority = Priority.all.first_where(other => other.name[0] == letter.lower_ascii())
+      else fail Damaged {}
+    priorities.push(RecordPriority { priority, overrides_layout: letter is 'A'..='Z' })
+  }
+
+  priorities
 }
 
 fn read_code(name: Str) -> Code { Code.parse(name) else fail Damaged {} }
