@@ -1,10 +1,9 @@
-import ./convoy/send { send }
-import ./message { max_count }
-import ./samples { Line, generated_report, sample_layout }
+import ./convoy/send { SendOptions, send }
+import ./samples { Line, as_draft, generated_report, sample_layout }
 
 fn messages_for(lines: [Line]) -> List<Text> {
   var log = Logbook(:convoy)
-  send(edit log, sample_layout(41), generated_report(lines), max_count, false).lines
+  send(edit log, sample_layout(41), as_draft(generated_report(lines)), SendOptions {}).lines
 }
 
 // The time comes first because a byte-order mark at the very start of the input is no damage.

@@ -40,13 +40,12 @@ pub fn Identity.matches(self, other: Identity) -> Bool {
 }
 
 // Whether `later` could be the very same text under another layout. A priority that was written
-// stays as it is, and one that overrode the layout's must have been written. `marked` has the
+// stays as it is, and one that overrode the layout's must have been written. `written` has the
 // positions of the records that `later` writes a priority for.
-pub fn Identity.could_be_written_as(self, later: Identity, marked: Set<Size>) -> Bool {
+pub fn Identity.could_be_written_as(self, later: Identity, written: Set<Size>) -> Bool {
   @matches(later) and every index, own in @priorities {
-    theirs = later.priorities[index]
-    if marked.has(index) or theirs.overrides_layout {
-      own.priority == theirs.priority
+    if written.has(index) {
+      own.priority == later.priorities[index].priority
     } else {
       not own.overrides_layout
     }

@@ -1,9 +1,9 @@
-import ./report { Report }
+import ./report { Draft }
 import ./samples { Line, generated_report, layout_text, sample_layout }
 
 fn identity_of(lines: Str, layout_text: Str) -> Identity {
   layout = Layout.parse(layout_text)
-  Identity.of(Report.parse("report 2027-01-08\n{lines}", layout).records, layout)
+  Identity.of(Draft.parse("report 2027-01-08\n{lines}", layout).report.records, layout)
 }
 
 const written = "fuel vehicle=T2 litres=80\nurgent fuel\nroutine remark note=tea"

@@ -5,13 +5,13 @@ import time
 import ./base
 import ./convoy/hear { hear }
 import ./convoy/queue_command { drop_waiting, list_waiting }
-import ./convoy/send { send }
+import ./convoy/send { SendOptions, send }
 import ./layout { Layout }
 import ./logbook { End, Logbook }
 import ./message { Count, max_count }
 import ./output { Output }
 import ./problem { Problem, refuse }
-import ./report { Report, marked_positions }
+import ./report { Draft }
 
 // Nothing is printed until the log is saved, so base never acknowledges a report that it hasn't
 // kept, and the convoy never sends one that it couldn't repeat.
@@ -64,18 +64,18 @@ fn run(options: Options) -> u8 {
   layout = read_layout(options.layout?.path() else "layout.txt")
   output = match options.command {
     :pack(file, how) => {
-      (report, marked) = read_report(file, layout)
-      with_log(options.log?.path() else "convoy.log", :convoy, (edit log) => {
-        send(
-          edit log,
-          layout,
-          report,
-          how.max_messages else max_count,
-          how.full,
-          how.catch_up,
-          marked,
-        )
-      })
+      draft = read_report(file, layout)
+      sending = SendOptions {
+        max_messages: how.max_messages else max_count,
+        in_full: how.full,
+        catch_up: how.catch_up,
+      }
+
+      with_log(
+        options.log?.path() else "convoy.log",
+        :convoy,
+        (edit log) => send(edit log, layout, draft, sending),
+      )
     }
     :reply(file) => {
       pasted = read_input(file).utf8_lossy()
@@ -107,10 +107,9 @@ fn read_layout(path: Path) -> Layout {
 
 fn read_input(file: cli.File?) -> List<u8> { io.reader_or_stdin(file?.path()).read_all() }
 
-fn read_report(file: cli.File?, layout: Layout) -> (Report, Set<Size>) {
+fn read_report(file: cli.File?, layout: Layout) -> Draft {
   text = read_input(file).into_text() else refuse("the report isn't UTF-8 text")
-  report = Report.parse(text, layout) catch problem { refuse("the report: {problem.message}") }
-  (report, marked_positions(text))
+  Draft.parse(text, layout) catch problem { refuse("the report: {problem.message}") }
 }
 
 // Other runs wait their turn, and the log stays as it was if `change` fails.

@@ -7,7 +7,7 @@ import ./code { Code }
 import ./identity { Identity, RecordPriority }
 import ./layout { Layout, Priority }
 import ./recovery/deleted_reports
-import ./report { Record, Report, parse_record }
+import ./report { Draft, Record, parse_record }
 
 // Names a report. `number` counts the reports of its date that were first packed before it.
 pub data Origin { date: time.Date, number: Size }
@@ -33,8 +33,8 @@ pub fn Waiting.of(record: Record, layout: Layout) -> Waiting {
 pub fn Waiting.record(self, layout: Layout) -> Record? {
   claim if result is some(record) { record.priority == @priority and record.suits(layout) }
 
-  unmarked = parse_record(@text, layout) catch _ { return none }
-  Record { ..unmarked, priority: @priority }
+  line = parse_record(@text, layout) catch _ { return none }
+  Record { ..line.record, priority: @priority }
 }
 
 pub fn Waiting.line(self, layout: Layout) -> Text {
@@ -86,21 +86,16 @@ pub fn Queue.report_sizes(self) -> Map<Origin, Size?> {
   sizes
 }
 
-// Finds the report among those packed before, or else adds it. `marked` has the positions of the
-// records that its text writes a priority for.
-pub fn Queue.register(
-  edit self,
-  report: Report,
-  layout: Layout,
-  archive: Archive,
-  marked: Set<Size>,
-) -> Origin {
-  claim result.date == report.date
+// Finds the report among those packed before, or else adds it.
+pub fn Queue.register(edit self, draft: Draft, layout: Layout, archive: Archive) -> Origin {
+  claim result.date == draft.report.date
+
+  Draft { report, written_priorities } = draft
 
   // A change of layout can make two reports equal, and then only their texts tell them apart. Each
   // text leaves an identity that it fits, so it finds the same report ever after.
   identity = Identity.of(report.records, layout)
-  if @first_known(report.date, known => known.could_be_written_as(identity, marked))
+  if @first_known(report.date, known => known.could_be_written_as(identity, written_priorities))
       is some(origin) {
     return origin
   }

@@ -2,19 +2,22 @@
 import ./base
 import ./convoy/hear { hear }
 import ./convoy/queue_command { drop_waiting, list_waiting }
-import ./convoy/send { send }
+import ./convoy/send { SendOptions, send }
 import ./logbook { Logbook }
 import ./message { Count, max_count }
 import ./output { Output }
 import ./problem { Problem }
-import ./report { marked_positions }
-import ./samples { Line, generated_report, layout_text, report_of, sample_layout }
+import ./samples { Line, as_draft, draft_of, generated_report, layout_text, sample_layout }
 
 // There are two reports for each of three dates.
 type Which = Int where 0 <= it < 6
 type Ration = Int where 1 <= it <= 3
 
 data Packing { which: Which, ration: Ration?, in_full: Bool, catch_up: Bool }
+
+fn Packing.options(self) -> SendOptions {
+  SendOptions { max_messages: @ration else max_count, in_full: @in_full, catch_up: @catch_up }
+}
 
 // A reply's number picks any of the packings so far.
 type Step = pack(Packing) | ack(u8) | ack_date(Which) | full(u8) | drop(Which) | change_layout
@@ -80,8 +83,8 @@ fn Traverse.pack(edit self, how: Packing) {
   layout = @layout()
   own = written(how.which).filter(_ => @has_fuel)
   late = @groups().filter(group => how.catch_up and not own.has(group[0]))
-  report = Report.parse(printed(how.which, own).join("\n"), layout)
-  output = send(edit @convoy, layout, report, how.ration else max_count, how.in_full, how.catch_up)
+  draft = Draft.parse(printed(how.which, own).join("\n"), layout)
+  output = send(edit @convoy, layout, draft, how.options())
   received = base.receive(edit @base, layout, output.lines.reversed().join("\n")).lines
 
   offered = own + late.flat_map(group => group)
@@ -203,7 +206,7 @@ test "the queue and base's output follow the model, and catching up empties the 
 test "any waiting record comes back from the log exactly" (lines: List<Line>) {
   (layout, report) = (sample_layout(), generated_report(lines))
   var log = Logbook(:convoy)
-  origin = log.queue.register(report, layout, log.archive, Set())
+  origin = log.queue.register(as_draft(report), layout, log.archive)
   for position, record in report.records {
     log.queue.hold(Place { origin, position }, Waiting.of(record, layout))
   }
@@ -218,7 +221,7 @@ test "any waiting record comes back from the log exactly" (lines: List<Line>) {
 test "a report's line has a letter for each priority, which is a capital for an override" {
   records = "position\nurgent fuel\nfuel\nimportant remark\nroutine remark\nroutine position"
   var log = Logbook(:convoy)
-  _ = log.queue.register(report_of(records), sample_layout(), log.archive, Set())
+  _ = log.queue.register(draft_of(records), sample_layout(), log.archive)
   expect log.queue.log_lines()[0].words().list()[5] == "uUiIrR"
   expect Logbook.parse(log.contents().utf8_lossy(), :convoy).queue == log.queue
 }
@@ -243,8 +246,8 @@ fn rationed(which: Which, catch_up: Bool = false) -> Packing {
 // Packs a report without consulting the model, and returns the records that it sends.
 fn Traverse.repack(edit self, how: Packing) -> List<Written> {
   (layout, own) = (@layout(), written(how.which))
-  report = Report.parse(printed(how.which, own).join("\n"), layout)
-  output = send(edit @convoy, layout, report, how.ration else max_count, how.in_full, how.catch_up)
+  draft = Draft.parse(printed(how.which, own).join("\n"), layout)
+  output = send(edit @convoy, layout, draft, how.options())
   own.filter(record => not output.notes.any(note => note.ends_with(record.text)))
 }
 
@@ -388,8 +391,8 @@ fn pack_version(edit log: Logbook, version: Version, ration: Count = 1) {
   (first, second) = (version.written.0?.name else "", version.written.1?.name else "")
   long = "x".repeat(40)
   text = "report 2027-01-08\nposition\n{first} fuel litres={long}\n{second} remark note={long}"
-  report = Report.parse(text, layout)
-  _ = send(edit log, layout, report, ration, false, marked: marked_positions(text))
+  draft = Draft.parse(text, layout)
+  _ = send(edit log, layout, draft, SendOptions { max_messages: ration })
   log = Logbook.parse(log.contents().utf8_lossy(), :convoy)
 }
 

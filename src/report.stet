@@ -15,6 +15,12 @@ pub data Record { kind: Size, priority: Priority, values: List<Value> }
 
 pub data Report { date: time.Date, records: List<Record> }
 
+// A report as it was read from its text. `written_priorities` has the positions of the records that
+// had a priority in front, even if it was the layout's.
+pub type Draft { pub readonly report: Report, pub readonly written_priorities: Set<Size> }
+
+pub data RecordLine { record: Record, has_written_priority: Bool }
+
 // Whether each value is what reading its own spelling gives. So a number is never kept as text.
 spec fn are_as_read(values: [Value], kind: Kind) -> Bool {
   values.size == kind.fields.size and every index, field in kind.fields {
@@ -49,16 +55,16 @@ pub spec fn Report.has_line(self, line: [u8], layout: Layout) -> Bool {
 const spaces = ascii_set(" \t")
 const name_ends = ascii_set("= \t")
 
-pub fn Report.parse(text: Str, layout: Layout) -> Report {
+pub fn Draft.parse(text: Str, layout: Layout) -> Draft {
   // Whatever is accepted can be packed, restored and printed.
   claim if succeeds {
-    every record in result.records { record.is_as_read(layout) and record.suits(layout) }
+    every record in result.report.records { record.is_as_read(layout) and record.suits(layout) }
   }
 
   claim every report: Report {
     if report.is_printed_as(text.lines().map(line => line.bytes), layout)
         and report.is_as_read(layout) {
-      succeeds and result == report
+      succeeds and result.report == report
     }
   }
 
@@ -74,7 +80,7 @@ pub fn Report.parse(text: Str, layout: Layout) -> Report {
 
   first = lines.first() else refuse("it's empty")
   date = parse_title(first.text) catch problem { first.blame(problem) }
-  var records = List<Record>()
+  var records = List<Record>(), written_priorities = Set<Size>()
   for index, line in lines[1..] {
     invariant every report: Report {
       if report.is_printed_as(all, layout) and report.is_as_read(layout) {
@@ -82,10 +88,12 @@ pub fn Report.parse(text: Str, layout: Layout) -> Report {
       }
     }
 
-    records.push(parse_record(line.text, layout) catch problem { line.blame(problem) })
+    parsed = parse_record(line.text, layout) catch problem { line.blame(problem) }
+    if parsed.has_written_priority { written_priorities.add(index) }
+    records.push(parsed.record)
   }
 
-  Report { date, records }
+  Draft { report: Report { date, records }, written_priorities }
 }
 
 fn parse_title(line: Str) -> time.Date {
@@ -106,11 +114,11 @@ fn parse_title(line: Str) -> time.Date {
   refuse("expected a first line such as 'report 2027-01-08'")
 }
 
-pub fn parse_record(line: Str, layout: Layout) -> Record {
-  claim if succeeds { result.is_as_read(layout) }
+pub fn parse_record(line: Str, layout: Layout) -> RecordLine {
+  claim if succeeds { result.record.is_as_read(layout) }
   claim every record: Record {
     if is_line_of(line, record, layout) and record.is_as_read(layout) {
-      succeeds and result == record
+      succeeds and result.record == record
     }
   }
 
@@ -131,21 +139,8 @@ pub fn parse_record(line: Str, layout: Layout) -> Record {
     else refuse("the layout has no record called '{name}'")
   kind = layout.kinds[index]
   values = parse_values(edit input, kind)
-  Record { kind: index, priority: priority else kind.priority, values }
-}
-
-// The positions of the records that a report's text writes a priority for, even if it's the
-// layout's.
-pub fn marked_positions(text: Str) -> Set<Size> {
-  var positions = Set<Size>()
-  for index, line in content_lines(text) {
-    var input = scan.new(line.text)
-    if index > 0 and Priority.from_name(next_word(edit input)) is not none {
-      positions.add(index - 1)
-    }
-  }
-
-  positions
+  record = Record { kind: index, priority: priority else kind.priority, values }
+  RecordLine { record, has_written_priority: priority is not none }
 }
 
 pub fn is_record(line: Str, layout: Layout) -> Bool {
@@ -349,7 +344,7 @@ pub proof fn printed_report_reads_back(report: Report, layout: Layout, printed: 
   require report.is_as_read(layout)
   claim if report.lines(layout) returns lines {
     if printed.bytes == with_line_ends(lines.map(line => line.bytes)) {
-      Report.parse(printed, layout) == report
+      Draft.parse(printed, layout).report == report
     }
   }
 

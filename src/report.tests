@@ -1,10 +1,15 @@
-import ./samples { Line, generated_report, report_of, sample_layout }
+import ./samples { Line, draft_of, generated_report, report_of, sample_layout }
 
 test "fields may come in any order, or be left out" {
   expect report_of("fuel  litres=80\tvehicle=T2\nurgent remark").records == [
     Record { kind: 1, priority: :important, values: [:number(1), :number(80)] },
     Record { kind: 2, priority: :urgent, values: [:blank] },
   ]
+}
+
+test "a draft knows which records had a priority written, even if it's the layout's" {
+  lines = "fuel\n# urgent fuel\n\n  important\tfuel\nremark note=urgent\nurgent remark"
+  expect draft_of(lines).written_priorities == Set.of([1, 3])
 }
 
 test "a record is printed as it was written" {
@@ -23,7 +28,7 @@ test "a record is printed as it was written" {
 
 test "a printed report reads back the same" (lines: List<Line>) {
   report = generated_report(lines)
-  expect Report.parse(report.lines(sample_layout()).join("\n"), sample_layout()) == report
+  expect Draft.parse(report.lines(sample_layout()).join("\n"), sample_layout()).report == report
 }
 
 test "every character that's unsafe to print is escaped, and reads back" {
@@ -43,7 +48,7 @@ test "a value that isn't in its format gets a warning" {
 }
 
 fn refusal(text: Str) -> Text {
-  _ = Report.parse(text, sample_layout()) catch problem { return problem.message }
+  _ = Draft.parse(text, sample_layout()) catch problem { return problem.message }
   "accepted"
 }
 

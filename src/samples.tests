@@ -3,7 +3,7 @@ import json
 import time
 import ./layout { Layout, Priority }
 import ./queue { Backlog, Late, Origin, Place }
-import ./report { Report }
+import ./report { Draft, Report }
 
 pub fn layout_text(limit: Int = 160) -> Text {
   """
@@ -21,8 +21,13 @@ pub fn layout_text(limit: Int = 160) -> Text {
 
 pub fn sample_layout(limit: Int = 160) -> Layout { Layout.parse(layout_text(limit)) }
 
-pub fn report_of(lines: Str) -> Report {
-  Report.parse("report 2027-01-08\n{lines}", sample_layout())
+pub fn draft_of(lines: Str) -> Draft { Draft.parse("report 2027-01-08\n{lines}", sample_layout()) }
+
+pub fn report_of(lines: Str) -> Report { draft_of(lines).report }
+
+// The report as it would be read if it were written just as base prints it.
+pub fn as_draft(report: Report, layout: Layout = sample_layout()) -> Draft {
+  Draft.parse(report.lines(layout).join("\n"), layout)
 }
 
 // Has every record of some reports wait. They're from the days up to 2027-01-07.

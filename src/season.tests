@@ -3,13 +3,13 @@ import time
 import ./base
 import ./code { Code }
 import ./convoy/hear { hear }
-import ./convoy/send { send }
+import ./convoy/send { SendOptions, send }
 import ./layout { Layout }
 import ./logbook { Logbook }
 import ./message { Message, max_count }
 import ./problem { Problem }
 import ./report { Record, Report }
-import ./samples { Line, generated_report, report_of, sample_layout }
+import ./samples { Line, as_draft, draft_of, generated_report, report_of, sample_layout }
 
 type Convoy = Int where 0 <= it <= 1
 type Ration = Int where 1 <= it <= 3
@@ -152,7 +152,8 @@ fn Season.pack(
   in_full: Bool,
 ) -> List<Text> {
   @convoys[from] = saved_and_loaded(@convoys[from])
-  output = send(edit @convoys[from], @layout, report, ration else max_count, in_full)
+  options = SendOptions { max_messages: ration else max_count, in_full }
+  output = send(edit @convoys[from], @layout, as_draft(report), options)
   expect output.lines.all(line => line.size <= @layout.limit)
 
   var kept = copy report, left_out = List<Record>()
@@ -332,7 +333,7 @@ test "a request that takes several lines brings every missing part" {
 }
 
 fn send_litres(edit log: Logbook, litres: Int) -> Text {
-  send(edit log, sample_layout(), report_of("fuel litres={litres}"), max_count, false).lines[0]
+  send(edit log, sample_layout(), draft_of("fuel litres={litres}"), SendOptions {}).lines[0]
 }
 
 test "two reports that share a code by chance are never confused" {

@@ -1,9 +1,8 @@
 import ../base
-import ../message { max_count }
 import ../problem { Problem }
-import ../report { Report }
-import ../samples { Line, generated_report, layout_text, sample_layout }
-import ./send { send }
+import ../report { Draft }
+import ../samples { Line, as_draft, generated_report, layout_text, sample_layout }
+import ./send { SendOptions, send }
 
 test "the records in base's output are never taken for replies" (lines: List<Line>) {
   names = each(("ACK", "NEED", "FULL"), ("NEED", "FULL", "ACK"), ("FULL", "ACK", "NEED"))
@@ -12,7 +11,7 @@ test "the records in base's output are never taken for replies" (lines: List<Lin
   )
 
   var log = Logbook(:convoy), station = Logbook(:base)
-  sent = send(edit log, layout, generated_report(lines), max_count, false)
+  sent = send(edit log, layout, as_draft(generated_report(lines), layout), SendOptions {})
   printed = base.receive(edit station, layout, sent.lines[0]).lines.join("\n")
   (records, some(replies)) = printed.cut_text("\n# Send this") else panic("base replies")
   expect hear(edit log, layout, records) fails Problem { .. }
@@ -30,14 +29,8 @@ test "in any paste, an ACK by date does just what the ACK by code would" (
   var log = Logbook(:convoy)
   for day in [8, 6, 7] {
     text = "report 2027-01-0{day}\nposition lat=-75.000{day}\nremark note={"x".repeat(day * 5)}"
-    _ = send(
-      edit log,
-      layout,
-      Report.parse(text, layout),
-      if day == 7 { 9 } else { 1 },
-      false,
-      true,
-    )
+    options = SendOptions { max_messages: if day == 7 { 9 } else { 1 }, catch_up: true }
+    _ = send(edit log, layout, Draft.parse(text, layout), options)
   }
 
   expect log.queue.waiting.size == 2

@@ -4,30 +4,29 @@ import ../baseline { Baseline }
 import ../code { Code }
 import ../layout { Layout }
 import ../logbook { Logbook }
-import ../message { Count }
+import ../message { Count, max_count }
 import ../output { Output }
 import ../pack { Packed, pack }
 import ../problem { refuse }
 import ../queue { Backlog, Origin, Place, Queue, Waiting }
 import ../recovery/deleted_records
 import ../recovery/old_log
-import ../report { Report }
+import ../report { Draft, Report }
 import ./wording
 
-// Packs a report, keeps its messages in case base asks for them again, and queues what's left out.
-// `marked` has the positions of the records that the report's text writes a priority for.
-pub fn send(
-  edit log: Logbook,
-  layout: Layout,
-  report: Report,
-  max_messages: Count,
-  in_full: Bool,
+// By default there's no ration, differences are used if there's a baseline, and nothing goes late.
+pub data SendOptions {
+  max_messages: Count = max_count,
+  in_full: Bool = false,
   catch_up: Bool = false,
-  marked: Set<Size> = Set(),
-) -> Output {
+}
+
+// Packs a report, keeps its messages in case base asks for them again, and queues what's left out.
+pub fn send(edit log: Logbook, layout: Layout, draft: Draft, options: SendOptions) -> Output {
   // No line that's to be sent is over the limit, and there are no more than the ration.
   claim if succeeds {
-    result.lines.size <= max_messages and every line in result.lines { line.size <= layout.limit }
+    result.lines.size <= options.max_messages
+      and every line in result.lines { line.size <= layout.limit }
   }
 
   // Differences are only taken from the acknowledged report.
@@ -37,7 +36,7 @@ pub fn send(
 
   // The lines are the messages that `pack` made of this report, so its claims are about them.
   claim before pack(given, given_layout, _, ration, _) {
-    given == report and given_layout == layout and ration == max_messages
+    given == draft.report and given_layout == layout and ration == options.max_messages
   }
 
   claim if succeeds {
@@ -48,7 +47,7 @@ pub fn send(
 
   // The late records are the queue's, and there are none unless it's catching up.
   claim before pack(_, _, _, _, given) {
-    if catch_up {
+    if options.catch_up {
       last Queue.backlog returned waiting and given == waiting
     } else {
       given == Backlog {}
@@ -96,16 +95,17 @@ pub fn send(
   // Sending a report doesn't acknowledge it.
   claim log.verdict == old log.verdict
 
-  earlier = if in_full { none } else { acknowledged_baseline(log, layout) }
+  report = draft.report
+  earlier = if options.in_full { none } else { acknowledged_baseline(log, layout) }
   baseline = earlier else Baseline.of_layout(layout)
-  origin = log.queue.register(report, layout, log.archive, marked)
+  origin = log.queue.register(draft, layout, log.archive)
   for (code, position) in old_log.carried_before(report, log.archive, log.queue, layout) {
     log.queue.carry(code, Place { origin, position })
   }
 
   lost = deleted_records.lost_positions(log, origin, report.records.size)
-  backlog = if catch_up { log.queue.backlog(origin, layout) } else { Backlog {} }
-  packed = pack(report, layout, baseline, max_messages, backlog) catch problem {
+  backlog = if options.catch_up { log.queue.backlog(origin, layout) } else { Backlog {} }
+  packed = pack(report, layout, baseline, options.max_messages, backlog) catch problem {
     refuse(wording.not_packed(problem.message, log.queue))
   }
 

@@ -3,10 +3,10 @@ import ../baseline { Baseline }
 import ../logbook { Logbook }
 import ../message { Message, max_count }
 import ../pack { pack }
-import ../report { Report }
-import ../samples { Line, generated_report, report_of, sample_layout }
+import ../report { Draft }
+import ../samples { Line, as_draft, draft_of, generated_report, report_of, sample_layout }
 import ./hear { hear }
-import ./send { send }
+import ./send { SendOptions, send }
 
 // ## Stray replies
 
@@ -19,8 +19,8 @@ const dates: List<Text> = ["2027-01-08", "2027-01-09"]
 fn Trip.new() -> Trip {
   var log = Logbook(:convoy), messages = List<Text>()
   for day in 1..=2 {
-    report = report_of("fuel litres={day}")
-    messages.append(send(edit log, sample_layout(), report, max_count, false).lines)
+    draft = draft_of("fuel litres={day}")
+    messages.append(send(edit log, sample_layout(), draft, SendOptions {}).lines)
   }
 
   Trip { log, codes: log.archive.reports.map((code, _) => "{code}") + ["0a+Z-"], messages }
@@ -146,7 +146,7 @@ test "base's output holds no stray reply, whatever its records say" (scraps: Lis
     Line { priority: :routine, content: :remark("ack\u{a0}{dates[0]}") },
   ])
 
-  sent = send(edit trip.log, sample_layout(), report, max_count, false).lines
+  sent = send(edit trip.log, sample_layout(), as_draft(report), SendOptions {}).lines
   arrived = sent[..each(sent.size, max(sent.size - 1, 1))]
   printed = base.receive(edit station, sample_layout(), arrived.join("\n"))
   output = hear(edit trip.log, sample_layout(), (printed.lines + printed.notes).join("\n"))
@@ -181,7 +181,7 @@ test "the words after a reply change nothing, and each that base may have meant 
   layout = sample_layout()
   var log = Logbook(:convoy), rest = ""
   for text in ["2027-01-07", "2027-01-08\nfuel", "2027-01-08"] {
-    _ = send(edit log, layout, Report.parse("report {text}", layout), max_count, false)
+    _ = send(edit log, layout, Draft.parse("report {text}", layout), SendOptions {})
   }
 
   codes = log.archive.reports.keys()
