@@ -2,6 +2,7 @@
 import server/scenarios {
   CommandResult, check_all_or_nothing, check_concurrent, read_file, run_command, write_file,
 }
+import ./samples { passed_over }
 
 const example_layout: Str = embed "../example/layout.txt"
 const day1: Str = embed "../example/day1.txt"
@@ -21,6 +22,20 @@ fn set_limit(limit: Int) {
 }
 
 fn convoy_log() -> Text { read_file("convoy.log") else panic("there's a log") }
+
+// Deletes each line of the convoy's log that begins like this.
+fn delete_lines(start: Str) {
+  kept = convoy_log().lines().filter(line => not line.starts_with(start))
+  write_file("convoy.log", "{kept.join("\n")}\n")
+}
+
+// Leaves the log as it would have been written before there was a queue.
+fn make_log_old() { delete_lines("queue ") }
+
+// A run that goes ahead, and has nothing to print but a warning.
+fn warned(warning: Str) -> CommandResult {
+  CommandResult { exit_code: 3, stderr: "traverse: {warning}\n" }
+}
 
 fn refused(exit_code: u8, reason: Str) -> CommandResult {
   CommandResult { exit_code, stderr: "traverse: {reason}\n" }
@@ -178,7 +193,7 @@ test "base reads nothing with the wrong layout" with scenarios {
     sent = run_command("pack day1").stdout
     write_file("other", example_layout.replace("number 4", "number 3"))
     expect run_command("unpack --layout other", input: sent)
-      == refused(3, "report {code_in(sent)} of 2027-01-07 was packed with a different layout")
+      == warned("report {code_in(sent)} of 2027-01-07 was packed with a different layout")
     expect run_command("unpack", input: sent) == acknowledged(day1, sent)
     expect run_command("unpack day1") == refused(1, "there's no message in the input")
   })
@@ -276,14 +291,14 @@ test "a reply that can't be followed sends nothing" with scenarios {
     expect run_command("reply", input: "we can't ACK it")
       == CommandResult { exit_code: 1, stderr: no_reply }
     expect run_command("reply", input: "ACK 00000")
-      == refused(3, "line 1: ignored a reply that's damaged, or for another convoy")
+      == warned("line 1: ignored a reply that's damaged, or for another convoy")
     expect next_packing() == "in full"
 
     reason = "those parts of report {code} of 2027-01-08 aren't in the log or are over the limit"
     expect run_command("reply", input: "NEED {code} 2-999999999")
-      == refused(3, "{reason}, so pack it again")
+      == warned("{reason}, so pack it again")
     set_limit(159)
-    expect run_command("reply", input: "NEED {code} 1") == refused(3, "{reason}, so pack it again")
+    expect run_command("reply", input: "NEED {code} 1") == warned("{reason}, so pack it again")
   })
 }
 
@@ -383,7 +398,7 @@ test "a stray reply gets a warning, sends nothing and changes no baseline" with 
       "ACK nuSVX\nBase:\"FULL  Kcuz1\".\n",
     )
 
-    later = if pasted.lines().size == 1 { passed_over("Kcuz1") } else { "" }
+    later = if pasted.lines().size == 1 { "traverse: {passed_over(1, "Kcuz1")}\n" } else { "" }
     expect run_command("reply", input: pasted) == CommandResult {
       exit_code: 3,
       stderr: "{base_has_day1}{later}traverse: {stray_on_line(pasted.lines().size)}",
@@ -610,9 +625,7 @@ test "messages that two reports share are acknowledged for both" with scenarios 
 test "whichever of the queue's lines is deleted, no report is taken for another" with scenarios {
   with_tool(() => {
     _ = deliver(day2.replace("20 km", "30 km"))
-    start = "queue {each("report", "carried", "acknowledged")}"
-    kept = convoy_log().lines().filter(line => not line.starts_with(start)).join("\n")
-    write_file("convoy.log", kept)
+    delete_lines("queue {each("report", "carried", "acknowledged")}")
     _ = run_command("pack day2 -n 1 --full")
     expect waiting() == day2_waiting
   })
@@ -634,12 +647,6 @@ test "dropping gives up one date's records, and repacking queues them again" wit
       == CommandResult { stdout: day2_waiting + day2_waiting.replace("20 km", "30 km") }
     expect waiting() == day0_waiting
   })
-}
-
-// Leaves the log as it would have been written before there was a queue.
-fn make_log_old() {
-  lines = convoy_log().lines().filter(line => not line.starts_with("queue ")).join("\n")
-  write_file("convoy.log", "{lines}\n")
 }
 
 test "an old log opens with nothing waiting, and an ACK of its messages counts" with scenarios {
@@ -838,7 +845,7 @@ fn unclear(date: Str, first: Str, second: Str) -> Text {
 // Checks that a reply gets this warning, and does nothing else.
 fn expect_ignored(reply: Str, warning: Str) {
   log = convoy_log()
-  expect run_command("reply", input: reply) == refused(3, "line 1: {warning}")
+  expect run_command("reply", input: reply) == warned("line 1: {warning}")
   expect convoy_log() == log
 }
 
@@ -932,7 +939,7 @@ test "a stray ACK by date gets a warning with its date, and isn't followed" with
     word = stray.words().first_where(word => word.starts_with("2027")) else panic("it has a date")
     expect run_command("reply", input: "ACK 2027-01-07 {stray}") == CommandResult {
       exit_code: 3,
-      stderr: "{base_has_day1}{passed_over(word)}traverse: {stray_on_line(1, "2027-01-08")}",
+      stderr: "{base_has_day1}traverse: {passed_over(1, word)}\ntraverse: {stray_on_line(1, "2027-01-08")}",
     }
 
     expect convoy_log() == log
@@ -1019,6 +1026,14 @@ test "a line is only safe to delete if it held just a message, or is base's" wit
       ),
     )
     expect run_command("queue").stderr.contains(delete_and_repack)
+  })
+}
+
+test "a log's last line needs no line end" with scenarios {
+  with_tool(() => {
+    _ = run_command("pack day2 -n 1")
+    write_file("convoy.log", convoy_log().trim_end())
+    expect run_command("queue") == CommandResult { stdout: day2_waiting }
   })
 }
 
@@ -1129,17 +1144,12 @@ test "a correction of a priority stays its own report when the layout comes to a
   })
 }
 
-fn delete_report_lines() {
-  kept = convoy_log().lines().filter(line => not line.starts_with("queue report"))
-  write_file("convoy.log", "{kept.join("\n")}\n")
-}
-
 test "a report whose line was deleted from the log is the same one when it's packed again"
     with scenarios {
   with_tool(() => {
     sent = run_command("pack day2 -n 1").stdout
     acknowledge(sent)
-    delete_report_lines()
+    delete_lines("queue report")
     again = run_command("pack day2 -n 1 --full")
     expect again.stdout == sent and again.stderr.ends_with(" 3 records are waiting\n")
     expect waiting() == day2_waiting
@@ -1153,7 +1163,7 @@ test "a report whose line was deleted from the log is the same one when it's pac
 test "a correction isn't taken for a report whose line was deleted" with scenarios {
   with_tool(() => {
     acknowledge(run_command("pack day2 -n 1").stdout)
-    delete_report_lines()
+    delete_lines("queue report")
     correction = each(
       day2.replace("801.0", "810.0"),
       day2.replace("20 km", "30 km"),
@@ -1172,7 +1182,7 @@ test "an ACK of messages that can't be compared doesn't count for a report whose
     with scenarios {
   with_tool(() => {
     acknowledge(run_command("pack day2 -n 1").stdout)
-    delete_report_lines()
+    delete_lines("queue report")
     write_file("layout.txt", "{example_layout.replace("160", "90")}  author text\n")
     _ = run_command("pack -n 1", input: day2.replace("801.0", "810.0"))
     expect waiting().contains("litres=810.0") and waiting().count(sastrugi) == 1
@@ -1180,11 +1190,6 @@ test "an ACK of messages that can't be compared doesn't count for a report whose
 }
 
 // ## Words after a reply
-
-fn passed_over(word: Str) -> Text {
-  "traverse: line 1: didn't follow '{word}' after the reply. "
-    + "If base meant it, paste it in a reply of its own\n"
-}
 
 test "a part or a report that comes after a reply gets a warning, and isn't followed"
     with scenarios {
@@ -1203,8 +1208,12 @@ test "a part or a report that comes after a reply gets a warning, and isn't foll
     write_file("alone.log", convoy_log())
     alone = run_command("reply --log alone.log", input: reply)
     expect alone.exit_code == 0
-    expect run_command("reply", input: "{reply} {rest}")
-      == CommandResult { ..alone, exit_code: 3, stderr: "{alone.stderr}{passed_over(word)}" }
+    expect run_command("reply", input: "{reply} {rest}") == CommandResult {
+      ..alone,
+      exit_code: 3,
+      stderr: "{alone.stderr}traverse: {passed_over(1, word)}\n",
+    }
+
     expect read_file("alone.log") == convoy_log()
   })
 }

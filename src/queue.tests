@@ -7,17 +7,15 @@ import ./logbook { Logbook }
 import ./message { Count, max_count }
 import ./output { Output }
 import ./problem { Problem }
-import ./samples { Line, as_draft, draft_of, generated_report, layout_text, sample_layout }
+import ./samples {
+  Line, as_draft, draft_of, generated_report, layout_text, sample_layout, saved_and_loaded,
+}
 
 // There are two reports for each of three dates.
 type Which = Int where 0 <= it < 6
 type Ration = Int where 1 <= it <= 3
 
 data Packing { which: Which, ration: Ration?, in_full: Bool, catch_up: Bool }
-
-fn Packing.options(self) -> SendOptions {
-  SendOptions { max_messages: @ration else max_count, in_full: @in_full, catch_up: @catch_up }
-}
 
 // A reply's number picks any of the packings so far.
 type Step = pack(Packing) | ack(u8) | ack_date(Which) | full(u8) | drop(Which) | change_layout
@@ -78,13 +76,25 @@ fn printed(which: Which, records: [Written]) -> List<Text> {
   })
 }
 
+// Has the convoy pack a report of these records, and tells the model nothing.
+fn Traverse.send(edit self, own: [Written], how: Packing) -> Output {
+  layout = @layout()
+  draft = Draft.parse(printed(how.which, own).join("\n"), layout)
+  options = SendOptions {
+    max_messages: how.ration else max_count,
+    in_full: how.in_full,
+    catch_up: how.catch_up,
+  }
+
+  send(edit @convoy, layout, draft, options)
+}
+
 // While the layout can't read the report, an empty one of its date is packed in its place.
 fn Traverse.pack(edit self, how: Packing) {
   layout = @layout()
   own = written(how.which).filter(_ => @has_fuel)
   late = @groups().filter(group => how.catch_up and not own.has(group[0]))
-  draft = Draft.parse(printed(how.which, own).join("\n"), layout)
-  output = send(edit @convoy, layout, draft, how.options())
+  output = @send(own, how)
   received = base.receive(edit @base, layout, output.lines.reversed().join("\n")).lines
 
   offered = own + late.flat_map(group => group)
@@ -180,16 +190,15 @@ fn Traverse.play(edit self, step: Step) {
     :change_layout => @has_fuel = not @has_fuel
   }
 
-  @convoy = Logbook.parse(@convoy.contents().utf8_lossy(), :convoy)
+  @convoy = saved_and_loaded(@convoy)
   expect list_waiting(@convoy.queue, @layout()) == Output {
     lines: @groups().flat_map(group => listed(group)),
     needs_attention: @waiting.any(record => record.priority is :urgent),
   }
 }
 
-test "the queue and base's output follow the model, and catching up empties the queue" (
-  days: List<(Packing, Step)>,
-) {
+// Ends with a layout that can read every record.
+fn played(days: [(Packing, Step)]) -> Traverse {
   var traverse = Traverse {}
   for (how, step) in days {
     traverse.play(:pack(how))
@@ -197,6 +206,13 @@ test "the queue and base's output follow the model, and catching up empties the 
   }
 
   traverse.has_fuel = true
+  traverse
+}
+
+test "the queue and base's output follow the model, and catching up empties the queue" (
+  days: List<(Packing, Step)>,
+) {
+  var traverse = played(days)
   traverse.play(:pack(Packing { which: 0, ration: none, in_full: false, catch_up: true }))
   traverse.packings.reverse()
   traverse.play(:ack(0))
@@ -211,7 +227,7 @@ test "any waiting record comes back from the log exactly" (lines: List<Line>) {
     log.queue.hold(Place { origin, position }, Waiting.of(record, layout))
   }
 
-  loaded = Logbook.parse(log.contents().utf8_lossy(), :convoy).queue
+  loaded = saved_and_loaded(log).queue
   expect loaded == log.queue
   expect loaded.backlog(Origin { ..origin, number: 1 }, layout).readable.map(late => late.record)
     == report.records
@@ -223,31 +239,24 @@ test "a report's line has a letter for each priority, which is a capital for an 
   var log = Logbook(:convoy)
   _ = log.queue.register(draft_of(records), sample_layout(), log.archive)
   expect log.queue.log_lines()[0].words().list()[5] == "uUiIrR"
-  expect Logbook.parse(log.contents().utf8_lossy(), :convoy).queue == log.queue
+  expect saved_and_loaded(log).queue == log.queue
 }
 
 // ## A damaged log
-
-fn played(days: [(Packing, Step)]) -> Traverse {
-  var traverse = Traverse {}
-  for (how, step) in days {
-    traverse.play(:pack(how))
-    traverse.play(step)
-  }
-
-  traverse.has_fuel = true
-  traverse
-}
 
 fn rationed(which: Which, catch_up: Bool = false) -> Packing {
   Packing { which, ration: 1, in_full: false, catch_up }
 }
 
+// Each has its line end.
+fn Traverse.log_lines(self) -> List<Text> {
+  @convoy.contents().utf8_lossy().lines().map(line => "{line}\n")
+}
+
 // Packs a report without consulting the model, and returns the records that it sends.
 fn Traverse.repack(edit self, how: Packing) -> List<Written> {
-  (layout, own) = (@layout(), written(how.which))
-  draft = Draft.parse(printed(how.which, own).join("\n"), layout)
-  output = send(edit @convoy, layout, draft, how.options())
+  own = written(how.which)
+  output = @send(own, how)
   own.filter(record => not output.notes.any(note => note.ends_with(record.text)))
 }
 
@@ -322,7 +331,7 @@ fn Traverse.may_leave_no_sign(self, code: Text, logged: Text) -> Bool {
 
 // Deletes some sets' messages. An ACK of a date may then only be followed if it had just one set.
 fn expect_no_guess(traverse: Traverse, deleted: [Text]) {
-  lines = traverse.convoy.contents().utf8_lossy().lines().map(line => "{line}\n")
+  lines = traverse.log_lines()
   mended = lines.filter(line => not deleted.any(code => line.contains(":{code}"))).join("")
   for (date, logged) in traverse.dated {
     var log = Logbook.parse(mended, :convoy)
@@ -365,7 +374,7 @@ test "if a ration's other records still wait, one whose line is lost waits again
 
   // After another packing of the report, a drop between the two could have left the same log.
   if own.size < 2 or steps is (:pack(_), _) | (_, :pack(_)) { return }
-  lines = before.convoy.contents().utf8_lossy().lines().map(line => "{line}\n")
+  lines = before.log_lines()
   for record in own {
     var traverse = copy before
     kept = lines.filter(line => not line.contains(" {record.text} "))
@@ -393,7 +402,7 @@ fn pack_version(edit log: Logbook, version: Version, ration: Count = 1) {
   text = "report 2027-01-08\nposition\n{first} fuel litres={long}\n{second} remark note={long}"
   draft = Draft.parse(text, layout)
   _ = send(edit log, layout, draft, SendOptions { max_messages: ration })
-  log = Logbook.parse(log.contents().utf8_lossy(), :convoy)
+  log = saved_and_loaded(log)
 }
 
 test "whatever the layout's priorities have become, packing a report again queues nothing" (
@@ -437,7 +446,7 @@ test "whichever line of the log is lost, packing again leaves each record waitin
   has_new_field: Bool,
 ) {
   before = played([(packings.0, steps.0), (packings.1, steps.1), (packings.2, steps.2)])
-  lines = before.convoy.contents().utf8_lossy().lines().map(line => "{line}\n")
+  lines = before.log_lines()
 
   // Two lines go together if the damage took the end of the first.
   count = each(1, 2)

@@ -1,7 +1,8 @@
-// A small layout, and generated reports for it, which the other tests share.
+// What the other tests share: a small layout, generated reports for it, and a few helpers.
 import json
 import time
 import ./layout { Layout, Priority }
+import ./logbook { Logbook }
 import ./queue { Backlog, Late, Origin, Place }
 import ./report { Draft, Report }
 
@@ -60,4 +61,14 @@ fn spelled(content: Content) -> Text {
     :remark(note) => "remark note={json.quote(note)}"
     :empty => "position"
   }
+}
+
+pub fn saved_and_loaded(log: Logbook) -> Logbook {
+  Logbook.parse(log.contents().utf8_lossy(), log.end)
+}
+
+// The warning for a word after a reply.
+pub fn passed_over(line_number: Int, word: Str) -> Text {
+  "line {line_number}: didn't follow '{word}' after the reply. "
+    + "If base meant it, paste it in a reply of its own"
 }

@@ -9,7 +9,9 @@ import ./logbook { Logbook }
 import ./message { Message, max_count }
 import ./problem { Problem }
 import ./report { Record, Report }
-import ./samples { Line, as_draft, draft_of, generated_report, report_of, sample_layout }
+import ./samples {
+  Line, as_draft, draft_of, generated_report, report_of, sample_layout, saved_and_loaded,
+}
 
 type Convoy = Int where 0 <= it <= 1
 type Ration = Int where 1 <= it <= 3
@@ -46,8 +48,6 @@ type Season {
   arrived: Set<Text> = Set(),
   memories: List<Memory> = [Memory {}, Memory {}],
 }
-
-fn saved_and_loaded(log: Logbook) -> Logbook { Logbook.parse(log.contents().utf8_lossy(), log.end) }
 
 fn message_of(line: Str) -> Message { Message.parse(line) else panic("it's a message") }
 

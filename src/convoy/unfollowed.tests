@@ -4,7 +4,9 @@ import ../logbook { Logbook }
 import ../message { Message, max_count }
 import ../pack { pack }
 import ../report { Draft }
-import ../samples { Line, as_draft, draft_of, generated_report, report_of, sample_layout }
+import ../samples {
+  Line, as_draft, draft_of, generated_report, passed_over, report_of, sample_layout,
+}
 import ./hear { hear }
 import ./send { SendOptions, send }
 
@@ -107,11 +109,6 @@ fn due_a_warning(line: Str, log: Logbook) -> List<Text> {
   meant = reports.filter(names => names.has(words[1]))
   others = reports.flat_map(names => names).filter(name => not (meant is [own] and own.has(name)))
   words[2..].filter(word => others.any(name => word.starts_with(name)))
-}
-
-fn passed_over(line_number: Int, word: Str) -> Text {
-  "line {line_number}: didn't follow '{word}' after the reply. "
-    + "If base meant it, paste it in a reply of its own"
 }
 
 test "each stray reply gets a warning and does nothing else, and other chat gets none" (
