@@ -3,42 +3,15 @@ import server/scenarios {
   CommandResult, check_all_or_nothing, check_concurrent, read_file, run_command, write_file,
 }
 import ./samples { passed_over }
-
-const example_layout: Str = embed "../example/layout.txt"
-const day1: Str = embed "../example/day1.txt"
-const day2: Str = embed "../example/day2.txt"
-
-fn with_tool(scene: fn()) {
-  scenarios.run(
-    main,
-    autostart: false,
-    files: [("layout.txt", example_layout), ("day1", day1), ("day2", day2)],
-    scene,
-  )
+import ./scenes/days {
+  day0, day0_waiting, day1, day1_in_full, day2, day2_first_half, day2_rationed,
+  day2_rationed_differences, day2_second_half, day2_waiting, day3, day3_catching_up, drifting,
+  example_layout, flagged, more_to_come, sastrugi, stuck, tensioner, that_is_all,
 }
-
-fn set_limit(limit: Int) {
-  write_file("layout.txt", example_layout.replace("160", "{limit}"))
-}
-
-fn convoy_log() -> Text { read_file("convoy.log") else panic("there's a log") }
-
-// Deletes each line of the convoy's log that begins like this.
-fn delete_lines(start: Str) {
-  kept = convoy_log().lines().filter(line => not line.starts_with(start))
-  write_file("convoy.log", "{kept.join("\n")}\n")
-}
-
-// Leaves the log as it would have been written before there was a queue.
-fn make_log_old() { delete_lines("queue ") }
-
-// A run that goes ahead, and has nothing to print but a warning.
-fn warned(warning: Str) -> CommandResult {
-  CommandResult { exit_code: 3, stderr: "traverse: {warning}\n" }
-}
-
-fn refused(exit_code: u8, reason: Str) -> CommandResult {
-  CommandResult { exit_code, stderr: "traverse: {reason}\n" }
+import ./scenes/tool {
+  acknowledge, acknowledged, await_reply, base_has_day1, code_in, convoy_log, delete_lines, deliver,
+  expect_ignored, make_log_old, next_packing, no_reply, not_logged, refused, set_limit,
+  stray_on_line, unclear, waiting, warned, with_tool,
 }
 
 test "packing a report twice gives the same messages, and logs them once" with scenarios {
@@ -106,13 +79,6 @@ test "whatever fails, a pack is logged wholly or not at all" with scenarios {
     _ = run_command("pack day1")
     check_all_or_nothing("pack day2")
   })
-}
-
-// A message's report code comes straight after its numbers.
-fn code_in(messages: Str) -> Text { (messages.cut(':').1 else panic("it's a message"))[..5] }
-
-fn acknowledged(report: Str, messages: Str) -> CommandResult {
-  CommandResult { stdout: "{report}# Send this to the convoy:\nACK {code_in(messages)}\n" }
 }
 
 test "messages are picked out of a paste, in any order and however often" with scenarios {
@@ -224,21 +190,6 @@ test "two pastes at once are both kept" with scenarios {
 
 test "whatever fails, a paste is logged wholly or not at all" with scenarios {
   with_tool(() => check_all_or_nothing("unpack", input: run_command("pack day2").stdout))
-}
-
-// Takes a report to base and its acknowledgement back, and returns the messages.
-fn deliver(report: Str) -> Text {
-  sent = run_command("pack", input: report).stdout
-  received = run_command("unpack", input: sent)
-  expect received == acknowledged(report, sent)
-  expect run_command("reply", input: received.stdout).exit_code == 0
-  sent
-}
-
-// How the next report would be packed, such as "in full".
-fn next_packing(options: Str = "") -> Text {
-  summary = run_command("pack {options}", input: "report 2027-01-09").stderr
-  (summary.cut(',').1 else panic("it's a summary")).trim()
 }
 
 test "differences start once base has acknowledged a report, and are shorter" with scenarios {
@@ -372,20 +323,6 @@ test "a record called NEED asks for nothing, though it's in base's output" with 
   })
 }
 
-// Base has acknowledged day1 as nuSVX, and day2 has gone as Kcuz1. Returns day2's messages.
-fn await_reply() -> Text {
-  _ = deliver(day1)
-  run_command("pack day2").stdout
-}
-
-const no_reply = "traverse: no line of the input begins with ACK, NEED or FULL\n"
-const base_has_day1 = "traverse: base has report nuSVX of 2027-01-07\n"
-
-fn stray_on_line(number: Int, code: Str = "Kcuz1") -> Text {
-  "line {number}: didn't follow a reply about report {code}. "
-    + "If base meant it, paste it at the start of a line, with ACK, NEED or FULL in capitals\n"
-}
-
 test "a stray reply gets a warning, sends nothing and changes no baseline" with scenarios {
   with_tool(() => {
     _ = await_reply()
@@ -474,33 +411,6 @@ test "base prints both reports for one date, and marks neither as the correction
   })
 }
 
-// ## The queue
-
-const stuck = "urgent fault vehicle=T3 state=stopped note=\"Broke through a snow bridge and is "
-  + "resting on its blade. The driver is unhurt. We need both other tractors and the long cable to "
-  + "winch it out.\"\n"
-
-const flagged = "remark note=\"Flagged a crevasse\"\n"
-
-const day0 = "report 2027-01-06\n{flagged}"
-  + "position time=18:00 lat=-70.7012 lon=134.4410 altitude=2505 km=508.2\n"
-  + "{stuck}{flagged}fuel litres=unknown vehicle=T3\n"
-
-const day0_waiting = "report 2027-01-06\nroutine {flagged}{stuck}routine {flagged}"
-  + "important fuel vehicle=T3 litres=unknown\n"
-
-const tensioner = "fault vehicle=T2 state=watching "
-  + "note=\"Left track tensioner is weeping oil, topped up at noon\"\n"
-
-const drifting = "weather time=18:00 temp=-34.0 wind=18 sky=drifting\n"
-
-const sastrugi =
-  "remark note=\"Sastrugi up to a metre high for the last 20 km. Everyone is well.\"\n"
-
-const day2_waiting = "report 2027-01-08\nimportant {tensioner}routine {drifting}routine {sastrugi}"
-
-fn waiting() -> Text { run_command("queue").stdout }
-
 test "what a ration leaves out waits, with the oldest date first, and only once" with scenarios {
   with_tool(() => {
     expect run_command("queue") == CommandResult {}
@@ -574,10 +484,6 @@ test "two rationed packs at once both queue their records" with scenarios {
 
 test "whatever fails, no rationed pack is logged without its waiting records" with scenarios {
   with_tool(() => check_all_or_nothing("pack day2 -n 1"))
-}
-
-fn acknowledge(messages: Str) {
-  expect run_command("reply", input: "ACK {code_in(messages)}").exit_code == 0
 }
 
 test "a record waits until there's a proper ACK of messages that carried it" with scenarios {
@@ -678,12 +584,6 @@ test "a record that an old log shows to be acknowledged doesn't wait" with scena
     expect waiting() == ""
   })
 }
-
-// ## Catching up
-
-const day3 = "report 2027-01-09\nposition km=811.0\n"
-const that_is_all = "# Late: that is all.\n"
-const more_to_come = "# Late: more to come.\n"
 
 test "a late record goes with the next report, and base prints it under its own date"
     with scenarios {
@@ -804,8 +704,6 @@ test "a repeated ACK of one late record isn't taken for its equal's" with scenar
   })
 }
 
-// ## An ACK by date
-
 test "an ACK by date sets the baseline, and ends the wait of what that date's messages carried"
     with scenarios {
   with_tool(() => {
@@ -831,22 +729,6 @@ test "an ACK by date sets the baseline, and ends the wait of what that date's me
       == CommandResult { stderr: "traverse: base has report CALgj of 2027-01-09\n" }
     expect run_command("queue") == CommandResult {}
   })
-}
-
-fn not_logged(date: Str) -> Text {
-  "ignored an ACK of {date}, since the log has no report of that date"
-}
-
-fn unclear(date: Str, first: Str, second: Str) -> Text {
-  "ignored an ACK of {date}, which could mean report {code_in(first)} or {code_in(second)}, "
-    + "so ask base for the code"
-}
-
-// Checks that a reply gets this warning, and does nothing else.
-fn expect_ignored(reply: Str, warning: Str) {
-  log = convoy_log()
-  expect run_command("reply", input: reply) == warned("line 1: {warning}")
-  expect convoy_log() == log
 }
 
 test "an ACK of a date with no report changes nothing" with scenarios {
@@ -960,8 +842,6 @@ test "a date in a record, or in chat that's no ACK of a logged report, gets no w
       == CommandResult { stderr: base_has_day1 }
   })
 }
-
-// ## Mending a damaged log
 
 const delete_and_repack =
   "it's damaged, so delete this line, and pack any report that it names again"
@@ -1107,8 +987,6 @@ test "no ACK by date is followed if a deleted set could have been packed for any
   })
 }
 
-// ## Packing a report again
-
 fn set_weather(priority: Str) {
   write_file("layout.txt", example_layout.replace("weather routine", "weather {priority}"))
 }
@@ -1189,8 +1067,6 @@ test "an ACK of messages that can't be compared doesn't count for a report whose
   })
 }
 
-// ## Words after a reply
-
 test "a part or a report that comes after a reply gets a warning, and isn't followed"
     with scenarios {
   with_tool(() => {
@@ -1233,27 +1109,6 @@ test "a time, or the acknowledged report's own code or date, may come after a re
     expect run_command("reply", input: reply).exit_code == 0
   })
 }
-
-// ## Messages that are pinned
-
-const day1_in_full = "1/1:nuSVX6HJsl0jC0S!00pZ2iaqh1-vZn2lf5x+B!143zxFrdo2!245xjFdth2!34BhrbP!47532"
-  + "Left_track_tensioner_is_weeping_oil,_topped_up_at_noon;!5BpZ2uJR3oGHjC\n"
-
-const day2_first_half = "1/2:n6Oks6HJsl0jC0j!00pZ2ccZi1jtYm2jq5bWE!56372Alternator_failed,_need_a_"
-  + "spare;!143tqFnko2!245jbFZ+h2!34BZZZO!47532Left_track_tensioner_is_weeping_oil,_topKRyFo\n"
-
-const day2_second_half = "2/2:n6Oks6HJsl0jC0iped_up_at_noon;!6BpZ2gLd17!7E2Sastrugi_up_to_a_metre_"
-  + "high_for_the_last_20_km._Everyone_is_well.;IxbSe\n"
-
-const day2_rationed = "1/1:rsO9+6HJsl0jC0a!00pZ2ccZi1jtYm2jq5bWE!56372Alternator_failed,_need_a_"
-  + "spare;!143tqFnko2!245jbFZ+h2!34BZZZOKXLaA\n"
-
-// These two are differences from day1.
-const day2_rationed_differences = "1/1:uRZZenuSVX0jC0g!0F0yXFqYX1XBjX2!56372Alternator_failed,_need"
-  + "_a_spare;!1J0e7-6!2M0m8-6!34BZZZO!4S!6W10q1F7rzTKH\n"
-
-const day3_catching_up = "1/1:CALgjnuSVX0jC0+!000000-wF!)207E2Sastrugi_up_to_a_metre_high_for_the_"
-  + "last_20_km._Everyone_is_well.;pA1ps\n"
 
 test "base reads a report's last message alone, and the rest when its first comes" with scenarios {
   with_tool(() => {
