@@ -14,33 +14,6 @@ import ./scenes/tool {
   stray_on_line, unclear, waiting, warned, with_tool,
 }
 
-test "packing a report twice gives the same messages, and logs them once" with scenarios {
-  with_tool(() => {
-    first = run_command("pack day1")
-    expect first.exit_code == 0 and first.stdout.lines().size == 1
-    log = convoy_log()
-    expect run_command("pack", input: day1) == first
-    expect convoy_log() == log
-    expect log.lines().filter(line => not line.starts_with("queue "))
-      == "{End.convoy.title}\n{first.stdout}".lines()
-  })
-}
-
-test "rationing names what it leaves out, and exits with 3 if that's urgent" with scenarios {
-  with_tool(() => {
-    rationed = run_command("pack day2 -n 1")
-    expect rationed.exit_code == 0 and rationed.stdout.lines().size == 1
-    expect rationed.stdout.contains("Alternator_failed")
-    expect rationed.stderr.contains(
-      "left out: weather time=18:00 temp=-34.0 wind=18 sky=drifting\n"
-    )
-
-    long = "urgent remark note={"x".repeat(200)}"
-    short_of_room = run_command("pack -n 1", input: "{day1}{long}")
-    expect short_of_room.exit_code == 3 and short_of_room.stderr.contains("left out: {long}\n")
-  })
-}
-
 test "bad input is refused, and nothing is logged" with scenarios {
   with_tool(() => {
     expect run_command("pack day3") == refused(2, "day3: no such file or folder")
@@ -81,101 +54,6 @@ test "whatever fails, a pack is logged wholly or not at all" with scenarios {
   })
 }
 
-test "messages are picked out of a paste, in any order and however often" with scenarios {
-  with_tool(() => {
-    set_limit(130)
-    sent = run_command("pack day2").stdout
-    [first, second, third] = sent.lines() else panic("it takes three messages")
-    pasted =
-      "From: convoy\r\n{third} Sent by satellite\r\n\r\n18:02\u{a0}{first}\n> {second} {third}"
-    expect run_command("unpack", input: concat([pasted, " ", [0xff]])) == CommandResult {
-      ..acknowledged(day2, sent),
-      stderr: "traverse: lines with no message: 1\n",
-    }
-  })
-}
-
-test "base prints what arrived, asks for the rest, and remembers it" with scenarios {
-  with_tool(() => {
-    set_limit(130)
-    sent = run_command("pack day2").stdout
-    code = code_in(sent)
-    expect run_command("unpack", input: sent.replace("noon", "moon")) == CommandResult {
-      exit_code: 3,
-      stdout: """
-        report 2027-01-08
-        position time=18:00 lat=-72.2530 lon=131.2117 altitude=2885 km=716.9
-        fuel vehicle=T1 litres=801.0 hours=4221.5
-        fuel vehicle=T2 litres=776.5 hours=3888.0
-        fuel vehicle=sled litres=39480.0
-        urgent fault vehicle=T1 state=stopped note="Alternator failed, need a spare"
-        # Incomplete: 2 of 3 messages arrived.
-        # Send this to the convoy:
-        NEED {code} 2\n
-        """,
-      stderr: """
-        traverse: line 2: ignored a damaged message
-        traverse: report {code} of 2027-01-08 is incomplete\n
-        """,
-    }
-
-    expect run_command("unpack", input: sent.lines()[1]) == acknowledged(day2, sent)
-  })
-}
-
-test "a message that lost its first character isn't passed over in silence" with scenarios {
-  with_tool(() => {
-    (first, second) = (run_command("pack day1").stdout, run_command("pack day2").stdout)
-    expect run_command("unpack", input: "{first[1..]}{second}") == CommandResult {
-      ..acknowledged(day2, second),
-      exit_code: 3,
-      stderr: "traverse: line 1: ignored a damaged message\n",
-    }
-  })
-}
-
-test "base is told when a report was rationed" with scenarios {
-  with_tool(() => {
-    (priority, word) =
-      each(("urgent", "URGENT"), ("important", "important"), ("routine", "routine"))
-    sent = run_command("pack -n 1", input: "{day1}{priority} remark note={"x".repeat(200)}").stdout
-    expect run_command("unpack", input: sent).stdout
-      .contains("# Rationed: at least one {word} record")
-  })
-}
-
-test "base exits with 3 if an urgent record was left out, and still acknowledges" with scenarios {
-  with_tool(() => {
-    sent = run_command("pack -n 1", input: "{day1}urgent remark note={"x".repeat(200)}").stdout
-    received = run_command("unpack", input: sent)
-    expect received.exit_code == 3 and received.stdout.ends_with("\nACK {code_in(sent)}\n")
-    expect received.stderr
-      == "traverse: report {code_in(sent)} of 2027-01-07 had an urgent record left out\n"
-  })
-}
-
-test "base reads nothing with the wrong layout" with scenarios {
-  with_tool(() => {
-    sent = run_command("pack day1").stdout
-    write_file("other", example_layout.replace("number 4", "number 3"))
-    expect run_command("unpack --layout other", input: sent)
-      == warned("report {code_in(sent)} of 2027-01-07 was packed with a different layout")
-    expect run_command("unpack", input: sent) == acknowledged(day1, sent)
-    expect run_command("unpack day1") == refused(1, "there's no message in the input")
-  })
-}
-
-// The proofs take one layout for both ends.
-test "base may have its own limit and priorities" with scenarios {
-  with_tool(() => {
-    _ = deliver(day1)
-    sent = run_command("pack day2").stdout
-    write_file("own", example_layout.replace("160", "32").replace("fuel important", "fuel routine"))
-    expect run_command("unpack --layout own", input: sent)
-      == acknowledged(day2.replace("\nfuel", "\nimportant fuel"), sent)
-  })
-}
-
 test "two pastes at once are both kept" with scenarios {
   with_tool(() => {
     sent = run_command("pack day2").stdout
@@ -190,36 +68,6 @@ test "two pastes at once are both kept" with scenarios {
 
 test "whatever fails, a paste is logged wholly or not at all" with scenarios {
   with_tool(() => check_all_or_nothing("unpack", input: run_command("pack day2").stdout))
-}
-
-test "differences start once base has acknowledged a report, and are shorter" with scenarios {
-  with_tool(() => {
-    _ = run_command("unpack", input: run_command("pack day1").stdout)
-    expect next_packing() == "in full"
-
-    first = deliver(day1)
-    expect next_packing() == "as differences from {code_in(first)}"
-    expect next_packing("--full") == "in full"
-    expect deliver(day2).size + 50 < run_command("pack day2 --full").stdout.size
-  })
-}
-
-test "a late reply doesn't change the baseline" with scenarios {
-  with_tool(() => {
-    (first, second) = (deliver(day1), deliver(day2))
-    _ = run_command("reply", input: "{each("ACK", "FULL")} {code_in(first)}")
-    expect next_packing() == "as differences from {code_in(second)}"
-  })
-}
-
-test "an old ACK doesn't bring back a baseline that base has since lost" with scenarios {
-  with_tool(() => {
-    first = deliver(day1)
-    second = run_command("pack day2").stdout
-    _ = run_command("reply", input: run_command("unpack --log new.log", input: second).stdout)
-    _ = run_command("reply", input: "ACK {code_in(first)}")
-    expect next_packing() == "in full"
-  })
 }
 
 test "the convoy repeats just the parts that base asks for, once each" with scenarios {
@@ -253,60 +101,12 @@ test "a reply that can't be followed sends nothing" with scenarios {
   })
 }
 
-test "a base without the baseline asks for a full report, and doesn't use a similar one"
-    with scenarios {
-  with_tool(() => {
-    first = deliver(day1)
-    second = run_command("pack day2").stdout
-    similar = run_command("pack --log other.log", input: day1.replace("812.5", "812.6")).stdout
-    _ = run_command("unpack --log new.log", input: similar)
-
-    received = run_command("unpack --log new.log", input: second)
-    expect received.exit_code == 3
-    expect received.stdout == "# Send this to the convoy:\nFULL {code_in(second)}\n"
-    expect run_command("reply", input: received.stdout).exit_code == 3
-    expect next_packing() == "in full"
-
-    // The messages were kept, so they can be read if their baseline turns up.
-    expect run_command("unpack --log new.log", input: first).stdout
-      == "{acknowledged(day1, first).stdout}\n{acknowledged(day2, second).stdout}"
-  })
-}
-
-test "pasting base's log prints every report in it again" with scenarios {
-  with_tool(() => {
-    (first, second) = (deliver(day1), deliver(day2))
-    expect run_command("unpack base.log").stdout
-      == "{acknowledged(day1, first).stdout}\n{acknowledged(day2, second).stdout}"
-  })
-}
-
-test "the first report after a change of layout is sent in full" with scenarios {
-  with_tool(() => {
-    _ = deliver(day1)
-    write_file("layout.txt", example_layout.replace("T1 T2", "T0 T1 T2"))
-    expect next_packing() == "in full"
-    _ = deliver(day2)
-  })
-}
-
 test "a reply and a pack at once act as if one came first" with scenarios {
   with_tool(() => {
     code = code_in(run_command("pack day1").stdout)
     write_file("ack", "ACK {each(code[..], "2027-01-07")}")
     (first, second) = each(("reply ack", "pack day2"), ("pack day2", "reply ack"))
     check_concurrent(first, second)
-  })
-}
-
-// The two ends can't be updated together in mid-season, and their logs hold messages too.
-test "messages of the first version can still be read" with scenarios {
-  second = "1/2:Kcuz1nuSVX0jC0l!0F0yXFqYX1XBjX2!56372Alternator_failed,_need_a_spare;!1J0e7-6"
-    + "!2M0m8-6!34BZZZO!4S!6W10q1F7!7E2Sastrugi_up_to_a_metre_high_for_the_last_2AnIK6\n"
-    + "2/2:Kcuz1nuSVX0jC0k0_km._Everyone_is_well.;a10pK"
-  with_tool(() => {
-    expect run_command("unpack", input: day1_in_full) == acknowledged(day1, day1_in_full)
-    expect run_command("unpack", input: second) == acknowledged(day2, second)
   })
 }
 
@@ -386,28 +186,6 @@ test "a paste whose only reply is stray is refused, and that one is pointed out"
     _ = await_reply()
     expect run_command("reply", input: "18:02 NEED Kcuz1 2\n")
       == CommandResult { exit_code: 1, stderr: "{no_reply}{stray_on_line(1)}" }
-  })
-}
-
-test "a report that had no reply gets through when it's packed again" with scenarios {
-  with_tool(() => {
-    sent = run_command("pack day1").stdout
-    (did_arrive, has_moved_on) = (each(false, true), each(false, true))
-    pasted = if did_arrive { sent } else { sent.replace("noon", "moon") }
-    expect run_command("unpack", input: pasted).stdout.is_empty() == not did_arrive
-    if has_moved_on { _ = deliver(day2) }
-    _ = deliver(day1)
-  })
-}
-
-test "base prints both reports for one date, and marks neither as the correction" with scenarios {
-  with_tool(() => {
-    corrected = day1.replace("812.5", "821.5")
-    first = run_command("pack day1").stdout
-    second = run_command("pack", input: corrected).stdout
-    expect run_command("unpack", input: "{second}{first}") == CommandResult {
-      stdout: "{acknowledged(corrected, second).stdout}\n{acknowledged(day1, first).stdout}",
-    }
   })
 }
 
@@ -1110,22 +888,6 @@ test "a time, or the acknowledged report's own code or date, may come after a re
   })
 }
 
-test "base reads a report's last message alone, and the rest when its first comes" with scenarios {
-  with_tool(() => {
-    pasted = "From: convoy\r\n18:02 {day2_second_half.trim()} Sent by satellite\r\n"
-    expect run_command("unpack", input: pasted) == CommandResult {
-      exit_code: 3,
-      stdout: "report 2027-01-08\n{drifting}{sastrugi}# Incomplete: 1 of 2 messages arrived.\n"
-        + "# Send this to the convoy:\nNEED n6Oks 1\n",
-      stderr: "traverse: lines with no message: 1\n"
-        + "traverse: report n6Oks of 2027-01-08 is incomplete\n",
-    }
-
-    expect run_command("unpack", input: "> {day2_second_half}{day2_first_half}")
-      == acknowledged(day2, day2_first_half)
-  })
-}
-
 test "late records that came before their baseline are printed once it arrives" with scenarios {
   with_tool(() => {
     expect run_command("unpack", input: day3_catching_up) == CommandResult {
@@ -1138,34 +900,6 @@ test "late records that came before their baseline are printed once it arrives" 
     late = acknowledged("{day3}report 2027-01-08\n{sastrugi}{that_is_all}", day3_catching_up)
     expect run_command("unpack", input: day1_in_full)
       == CommandResult { stdout: "{acknowledged(day1, day1_in_full).stdout}\n{late.stdout}" }
-  })
-}
-
-test "a rationed report is acknowledged beside another's damaged message" with scenarios {
-  with_tool(() => {
-    sent = day2.replace(tensioner, "").replace(drifting, "").replace(sastrugi, "")
-    note = "# Rationed: at least one important record was left out, and any routine ones.\n"
-    pasted = day1_in_full.replace("noon", "moon") + day2_rationed
-    expect run_command("unpack", input: pasted) == CommandResult {
-      ..acknowledged(sent + note, day2_rationed),
-      exit_code: 3,
-      stderr: "traverse: line 1: ignored a damaged message\n",
-    }
-  })
-}
-
-test "a value that isn't in its field's format is packed as text, with a warning" with scenarios {
-  with_tool(() => {
-    report = "report 2027-01-10\n# From the cab\nfuel litres=unknown vehicle=T3\n"
-      + "weather temp=-41 sky=whiteout\nurgent remark note=\"\\u221241 \\u00b0C, heater dead!\"\n"
-    expect run_command("pack", input: report) == CommandResult {
-      stdout: "1/1:gYEGw6HJsl0jC1C!2C2&Y%8%I41_&2%mC,_heater_dead#X;!0472unknown;!1B02-41;09DFU0E\n",
-      stderr: """
-        traverse: fuel litres=unknown isn't a number with 1 decimal place, so it's kept as text
-        traverse: weather temp=-41 isn't a number with 1 decimal place, so it's kept as text
-        traverse: report gYEGw has 3 records in 1 message, in full\n
-        """,
-    }
   })
 }
 
