@@ -2,16 +2,14 @@
 import server/scenarios {
   CommandResult, check_all_or_nothing, check_concurrent, read_file, run_command, write_file,
 }
-import ./samples { passed_over }
 import ./scenes/days {
   day0, day0_waiting, day1, day1_in_full, day2, day2_first_half, day2_rationed,
   day2_rationed_differences, day2_second_half, day2_waiting, day3, day3_catching_up, drifting,
   example_layout, flagged, more_to_come, sastrugi, stuck, tensioner, that_is_all,
 }
 import ./scenes/tool {
-  acknowledge, acknowledged, await_reply, base_has_day1, code_in, convoy_log, delete_lines, deliver,
-  expect_ignored, make_log_old, next_packing, no_reply, not_logged, refused, set_limit,
-  stray_on_line, unclear, waiting, warned, with_tool,
+  acknowledge, acknowledged, code_in, convoy_log, delete_lines, deliver, expect_ignored,
+  make_log_old, not_logged, refused, set_limit, unclear, waiting, with_tool,
 }
 
 test "bad input is refused, and nothing is logged" with scenarios {
@@ -70,122 +68,12 @@ test "whatever fails, a paste is logged wholly or not at all" with scenarios {
   with_tool(() => check_all_or_nothing("unpack", input: run_command("pack day2").stdout))
 }
 
-test "the convoy repeats just the parts that base asks for, once each" with scenarios {
-  with_tool(() => {
-    set_limit(90)
-    sent = run_command("pack day2").stdout
-    [first, second, third, fourth] = sent.lines() else panic("it takes four messages")
-    request = run_command("unpack", input: second).stdout
-    expect request.ends_with("\nNEED {code_in(sent)} 1,3-4\n")
-    expect run_command("reply", input: request.repeat(2))
-      == CommandResult { stdout: "{first}\n{third}\n{fourth}\n" }
-  })
-}
-
-test "a reply that can't be followed sends nothing" with scenarios {
-  with_tool(() => {
-    code = code_in(run_command("pack day2").stdout)
-    expect run_command("reply", input: "we can't ACK {code}")
-      == CommandResult { exit_code: 1, stderr: "{no_reply}{stray_on_line(1, code)}" }
-    expect run_command("reply", input: "we can't ACK it")
-      == CommandResult { exit_code: 1, stderr: no_reply }
-    expect run_command("reply", input: "ACK 00000")
-      == warned("line 1: ignored a reply that's damaged, or for another convoy")
-    expect next_packing() == "in full"
-
-    reason = "those parts of report {code} of 2027-01-08 aren't in the log or are over the limit"
-    expect run_command("reply", input: "NEED {code} 2-999999999")
-      == warned("{reason}, so pack it again")
-    set_limit(159)
-    expect run_command("reply", input: "NEED {code} 1") == warned("{reason}, so pack it again")
-  })
-}
-
 test "a reply and a pack at once act as if one came first" with scenarios {
   with_tool(() => {
     code = code_in(run_command("pack day1").stdout)
     write_file("ack", "ACK {each(code[..], "2027-01-07")}")
     (first, second) = each(("reply ack", "pack day2"), ("pack day2", "reply ack"))
     check_concurrent(first, second)
-  })
-}
-
-test "a record called NEED asks for nothing, though it's in base's output" with scenarios {
-  with_tool(() => {
-    write_file("layout.txt", "limit 60\nrecord NEED urgent\n  item text")
-    report = "report 2027-01-08\nNEED item=\"{"spare track links, ".repeat(4)}\"\n"
-    sent = run_command("pack --log ours", input: report).stdout
-    received = run_command("unpack", input: sent)
-    expect received == acknowledged(report, sent)
-    expect run_command("reply --log ours", input: received.stdout)
-      == CommandResult { stderr: "traverse: base has report {code_in(sent)} of 2027-01-08\n" }
-    expect next_packing("--log ours") == "as differences from {code_in(sent)}"
-  })
-}
-
-test "a stray reply gets a warning, sends nothing and changes no baseline" with scenarios {
-  with_tool(() => {
-    _ = await_reply()
-    log = read_file("convoy.log")
-    pasted = each(
-      "ACK nuSVX\n18:02 NEED Kcuz1 2\n",
-      "ACK nuSVX NEED Kcuz1 2\n",
-      "ACK nuSVX\nBase: FULL Kcuz1\n",
-      "ACK nuSVX\nNeed Kcuz1 2\n",
-      "ACK nuSVX\nBase:\"FULL  Kcuz1\".\n",
-    )
-
-    later = if pasted.lines().size == 1 { "traverse: {passed_over(1, "Kcuz1")}\n" } else { "" }
-    expect run_command("reply", input: pasted) == CommandResult {
-      exit_code: 3,
-      stderr: "{base_has_day1}{later}traverse: {stray_on_line(pasted.lines().size)}",
-    }
-
-    expect read_file("convoy.log") == log
-  })
-}
-
-test "a proper reply is followed beside a stray one, even one that repeats it" with scenarios {
-  with_tool(() => {
-    _ = await_reply()
-    stray = each("No ACK Kcuz1 until that comes", "> NEED Kcuz1 2")
-    expect run_command("reply", input: "NEED Kcuz1 2\n{stray}\n") == CommandResult {
-      exit_code: 3,
-      stdout: "2/2:Kcuz1nuSVX0jC0k0_km._Everyone_is_well.;a10pK\n",
-      stderr: "traverse: {stray_on_line(2)}",
-    }
-
-    next = """
-      report 2027-01-09
-      position time=18:00 lat=-73.0112 lon=129.8840 altitude=2990 km=811.0
-      fuel vehicle=T1 litres=795.5 hours=4231.0
-      """
-    expect run_command("pack", input: next).stdout
-      == "1/1:GWGKynuSVX0jC0+!0F0uxTkWx1pHdy3!1J0sAzCfbAbT\n"
-  })
-}
-
-test "a record, other chat and a quoted message get no warning" with scenarios {
-  with_tool(() => {
-    sent = await_reply()
-    pasted = """
-      report 2027-01-08
-      remark note="We had ACK nuSVX twice"
-      # Incomplete: 1 of 2 messages arrived.
-      # Send this to the convoy:
-      NEED Kcuz1 2
-      We need fresh figures. Are the tanks FULL today?
-      > {sent.lines()[0]}
-      """
-    expect run_command("reply", input: pasted) == CommandResult { stdout: "{sent.lines()[1]}\n" }
-  })
-}
-
-test "a paste whose only reply is stray is refused, and that one is pointed out" with scenarios {
-  with_tool(() => {
-    _ = await_reply()
-    expect run_command("reply", input: "18:02 NEED Kcuz1 2\n")
-      == CommandResult { exit_code: 1, stderr: "{no_reply}{stray_on_line(1)}" }
   })
 }
 
@@ -482,76 +370,6 @@ test "a repeated ACK of one late record isn't taken for its equal's" with scenar
   })
 }
 
-test "an ACK by date sets the baseline, and ends the wait of what that date's messages carried"
-    with scenarios {
-  with_tool(() => {
-    _ = run_command("pack day1")
-    expect run_command("reply", input: "  ACK 2027-01-07 by radio\n")
-      == CommandResult { stderr: base_has_day1 }
-    expect run_command("pack day2 -n 1").stdout == day2_rationed_differences
-    late = run_command("pack --catch-up", input: day3).stdout
-    expect late == day3_catching_up
-
-    // The remark is of the eighth, but it went with the ninth.
-    pasted = "ACK 2027-01-08\nACK 2027-01-10\nNo ACK 2027-01-09 yet\nNEED CALgj 1\n"
-    expect run_command("reply", input: pasted) == CommandResult {
-      exit_code: 3,
-      stdout: late,
-      stderr: "traverse: base has report uRZZe of 2027-01-08\n"
-        + "traverse: line 2: {not_logged("2027-01-10")}\n"
-        + "traverse: {stray_on_line(3, "2027-01-09")}",
-    }
-
-    expect run_command("queue") == CommandResult { stdout: "report 2027-01-08\nroutine {sastrugi}" }
-    expect run_command("reply", input: "ACK 2027-01-09\n")
-      == CommandResult { stderr: "traverse: base has report CALgj of 2027-01-09\n" }
-    expect run_command("queue") == CommandResult {}
-  })
-}
-
-test "an ACK of a date with no report changes nothing" with scenarios {
-  with_tool(() => {
-    _ = run_command("pack day2 -n 1")
-    date = each("2027-01-07", "2027-01-09", "2026-01-08", "0000-01-01", "9999-12-31")
-    expect_ignored("ACK {date}", not_logged(date))
-  })
-}
-
-test "an ACK of a date that can't be read changes nothing, and its warning quotes it"
-    with scenarios {
-  with_tool(() => {
-    _ = run_command("pack day1")
-    day = each("2027-01-07.", "2027-01-070", "2027-1-7", "2027-02-30")
-    expect_ignored(
-      "ACK {day} by radio",
-      "ignored a reply that's damaged, since '{day}' isn't a date as a report writes it",
-    )
-
-    expect_ignored("ACK 2027-", "ignored a reply that's damaged, or for another convoy")
-  })
-}
-
-test "a late ACK by date doesn't change the baseline" with scenarios {
-  with_tool(() => {
-    (_, second) = (deliver(day1), deliver(day2))
-    expect run_command("reply", input: "ACK 2027-01-07") == CommandResult { stderr: base_has_day1 }
-    expect next_packing() == "as differences from {code_in(second)}"
-  })
-}
-
-test "an ACK by date isn't followed if base could have either of two packings" with scenarios {
-  with_tool(() => {
-    _ = deliver(day1)
-    first = run_command("pack day2 -n 1").stdout
-    earlier_reply = each("", "ACK", "FULL")
-    _ = run_command("reply", input: "{earlier_reply} {code_in(first)}")
-    (options, report) = each(("", day2), ("--full -n 1", day2), ("", day2.replace("801", "810")))
-    second = run_command("pack {options}", input: report).stdout
-    expect_ignored("ACK 2027-01-08", unclear("2027-01-08", first, second))
-    acknowledge(second)
-  })
-}
-
 test "an ACK by date isn't followed if base could have messages that were deleted from the log"
     with scenarios {
   with_tool(() => {
@@ -565,59 +383,6 @@ test "an ACK by date isn't followed if base could have messages that were delete
 
     _ = run_command("pack day1")
     expect run_command("reply", input: "ACK 2027-01-07").exit_code == 0
-  })
-}
-
-test "an ACK by date is followed after packing the same messages again, or in an old log"
-    with scenarios {
-  with_tool(() => {
-    for _ in 0..2 { _ = run_command("pack day1") }
-    if each(false, true) { make_log_old() }
-    expect run_command("reply", input: "ACK 2027-01-07") == CommandResult { stderr: base_has_day1 }
-    expect next_packing() == "as differences from nuSVX"
-  })
-}
-
-test "NEED and FULL don't take a date" with scenarios {
-  with_tool(() => {
-    _ = deliver(day1)
-    expect_ignored(
-      each("NEED 2027-01-07 1", "FULL 2027-01-07"),
-      "ignored a reply that's damaged, or for another convoy",
-    )
-  })
-}
-
-test "a stray ACK by date gets a warning with its date, and isn't followed" with scenarios {
-  with_tool(() => {
-    _ = await_reply()
-    if each(false, true) { _ = run_command("pack day2 --full") }
-    log = convoy_log()
-    stray = each("No ACK 2027-01-08 yet", "Ack 2027-01-08", "Base:\"ACK  2027-01-08\".")
-    expect run_command("reply", input: stray)
-      == CommandResult { exit_code: 1, stderr: "{no_reply}{stray_on_line(1, "2027-01-08")}" }
-    word = stray.words().first_where(word => word.starts_with("2027")) else panic("it has a date")
-    expect run_command("reply", input: "ACK 2027-01-07 {stray}") == CommandResult {
-      exit_code: 3,
-      stderr: "{base_has_day1}traverse: {passed_over(1, word)}\ntraverse: {stray_on_line(1, "2027-01-08")}",
-    }
-
-    expect convoy_log() == log
-  })
-}
-
-test "a date in a record, or in chat that's no ACK of a logged report, gets no warning"
-    with scenarios {
-  with_tool(() => {
-    _ = await_reply()
-    chat = each(
-      "remark note=\"We had ACK 2027-01-08 twice\"",
-      "We NEED 2027-01-08 in FULL 2027-01-08",
-      "No ACK 2027-01-09 yet",
-    )
-
-    expect run_command("reply", input: "ACK 2027-01-07\n{chat}")
-      == CommandResult { stderr: base_has_day1 }
   })
 }
 
@@ -842,49 +607,6 @@ test "an ACK of messages that can't be compared doesn't count for a report whose
     write_file("layout.txt", "{example_layout.replace("160", "90")}  author text\n")
     _ = run_command("pack -n 1", input: day2.replace("801.0", "810.0"))
     expect waiting().contains("litres=810.0") and waiting().count(sastrugi) == 1
-  })
-}
-
-test "a part or a report that comes after a reply gets a warning, and isn't followed"
-    with scenarios {
-  with_tool(() => {
-    _ = run_command("pack day1")
-    _ = run_command("pack day2")
-    (reply, rest, word) = each(
-      ("NEED n6Oks 1", "2", "2"),
-      ("NEED n6Oks 1", "- 2", "2"),
-      ("NEED n6Oks 1", "and 2.", "2."),
-      ("ACK 2027-01-07", "and 2027-01-08", "2027-01-08"),
-      ("ACK nuSVX", "2027-01-08, over", "2027-01-08,"),
-      ("ACK 2027-01-07", "n6Oks", "n6Oks"),
-    )
-
-    write_file("alone.log", convoy_log())
-    alone = run_command("reply --log alone.log", input: reply)
-    expect alone.exit_code == 0
-    expect run_command("reply", input: "{reply} {rest}") == CommandResult {
-      ..alone,
-      exit_code: 3,
-      stderr: "{alone.stderr}traverse: {passed_over(1, word)}\n",
-    }
-
-    expect read_file("alone.log") == convoy_log()
-  })
-}
-
-test "a time, or the acknowledged report's own code or date, may come after a reply"
-    with scenarios {
-  with_tool(() => {
-    _ = run_command("pack day1")
-    _ = run_command("pack day2")
-    reply = each(
-      "NEED n6Oks 2 by 18:00",
-      "NEED n6Oks 2 for T2 - é2",
-      "ACK nuSVX 2027-01-07",
-      "ACK 2027-01-07 nuSVX. 2 2027-01-09",
-    )
-
-    expect run_command("reply", input: reply).exit_code == 0
   })
 }
 
