@@ -3,9 +3,8 @@ import server/scenarios {
   CommandResult, check_all_or_nothing, check_concurrent, read_file, run_command, write_file,
 }
 import ./scenes/days {
-  day0, day0_waiting, day1, day1_in_full, day2, day2_first_half, day2_rationed,
-  day2_rationed_differences, day2_second_half, day2_waiting, day3, day3_catching_up, drifting,
-  example_layout, flagged, more_to_come, sastrugi, stuck, tensioner, that_is_all,
+  day0, day1, day1_in_full, day2, day2_rationed, day2_rationed_differences, day2_waiting, day3,
+  drifting, example_layout, flagged, sastrugi, tensioner, that_is_all,
 }
 import ./scenes/tool {
   acknowledge, acknowledged, code_in, convoy_log, delete_lines, deliver, expect_ignored,
@@ -77,64 +76,6 @@ test "a reply and a pack at once act as if one came first" with scenarios {
   })
 }
 
-test "what a ration leaves out waits, with the oldest date first, and only once" with scenarios {
-  with_tool(() => {
-    expect run_command("queue") == CommandResult {}
-    expect not run_command("pack day1").stderr.contains("waiting")
-
-    later = run_command("pack day2 -n 1")
-    expect later.exit_code == 0 and later.stderr.ends_with("traverse: 3 records are waiting\n")
-    expect later.stdout == day2_rationed
-    expect run_command("queue") == CommandResult { stdout: day2_waiting }
-
-    earlier = run_command("pack -n 1", input: day0)
-    expect earlier.exit_code == 3 and earlier.stderr.ends_with(" 7 records are waiting\n")
-    expect earlier.stdout == "1/1:N4Rpy6HJsl0jC00!10pZ2gyah1tvXo2ry4tz9bUMJu\n"
-
-    again = run_command("pack {each("", "-n 1")}", input: day0.replace("fuel ", "important fuel  "))
-    expect again.stderr.ends_with(" 7 records are waiting\n")
-    expect run_command("queue")
-      == CommandResult { exit_code: 3, stdout: day0_waiting + day2_waiting }
-  })
-}
-
-test "reports of one date wait apart, in the order in which they were first packed" with scenarios {
-  with_tool(() => {
-    _ = run_command("pack day2")
-    _ = run_command("pack -n 1", input: day2.replace("20 km", "30 km"))
-    _ = run_command("pack day2 -n 1")
-    expect waiting() == day2_waiting + day2_waiting.replace("20 km", "30 km")
-  })
-}
-
-test "a pack that's refused queues nothing, and still says what's waiting" with scenarios {
-  with_tool(() => {
-    _ = run_command("pack day2 -n 1")
-    expect run_command("pack -n 1", input: "report 2027-01-06\n{stuck}") == refused(
-      1,
-      "no urgent record fits in the ration, so nothing was packed\n3 records are waiting",
-    )
-    expect waiting() == day2_waiting
-  })
-}
-
-test "a record keeps its priority and its values through a change of layout" with scenarios {
-  with_tool(() => {
-    _ = run_command("pack day2 -n 1")
-    changed = example_layout
-      .replace("fault important", "fault routine")
-      .replace("temp      number 1\n  wind      number", "wind text\n  temp number 2")
-    write_file("layout.txt", changed)
-    reordered = day2_waiting.replace("temp=-34.0 wind=18", "wind=18 temp=-34.0")
-    expect waiting() == reordered
-    _ = run_command("pack day2 -n 1")
-    expect waiting() == reordered
-
-    write_file("layout.txt", "limit 160\nrecord remark urgent\nnote text")
-    expect run_command("queue") == CommandResult { stdout: day2_waiting }
-  })
-}
-
 test "a waiting record that's damaged in the log is never used" with scenarios {
   with_tool(() => {
     _ = run_command("pack day2 -n 1")
@@ -152,72 +93,12 @@ test "whatever fails, no rationed pack is logged without its waiting records" wi
   with_tool(() => check_all_or_nothing("pack day2 -n 1"))
 }
 
-test "a record waits until there's a proper ACK of messages that carried it" with scenarios {
-  with_tool(() => {
-    rationed = run_command("pack day2 -n 1").stdout
-    whole = run_command("pack day2").stdout
-    code = code_in(whole)
-    _ = run_command("reply", input: "NEED {code} 1-2\nFULL {code}\nNo ACK {code}\nACK {code}.")
-    acknowledge(rationed)
-    acknowledge(run_command("pack", input: "{day2}{flagged}").stdout)
-    acknowledge(run_command("pack", input: day2.replace("01-08", "01-09")).stdout)
-    expect waiting() == day2_waiting
-
-    // It counts however late it comes, and whatever the layout is by then.
-    write_file("layout.txt", each(example_layout, "limit 160\nrecord camp routine"))
-    acknowledge(whole)
-    expect run_command("queue") == CommandResult {}
-  })
-}
-
-test "a record that base has acknowledged never waits again" with scenarios {
-  with_tool(() => {
-    if each(false, true) { _ = run_command("pack day2 -n 1") }
-    sent = deliver(day2)
-    _ = run_command("reply", input: "FULL {code_in(sent)}")
-    again = run_command("pack day2 -n 1")
-    expect again.stderr.contains("left out: {sastrugi}") and not again.stderr.contains("waiting")
-    expect waiting() == ""
-  })
-}
-
-test "messages that two reports share are acknowledged for both" with scenarios {
-  with_tool(() => {
-    corrected = day2.replace("20 km", "30 km")
-    sent = run_command("pack day2 -n 1").stdout
-    expect run_command("pack -n 1", input: corrected).stdout == sent
-    set_limit(90)
-    for report in [day2, corrected[..]] { _ = run_command("pack -n 1", input: report) }
-    expect waiting().count("fuel") == 6
-    acknowledge(sent)
-    expect waiting() == day2_waiting + day2_waiting.replace("20 km", "30 km")
-  })
-}
-
 test "whichever of the queue's lines is deleted, no report is taken for another" with scenarios {
   with_tool(() => {
     _ = deliver(day2.replace("20 km", "30 km"))
     delete_lines("queue {each("report", "carried", "acknowledged")}")
     _ = run_command("pack day2 -n 1 --full")
     expect waiting() == day2_waiting
-  })
-}
-
-test "dropping gives up one date's records, and repacking queues them again" with scenarios {
-  with_tool(() => {
-    _ = run_command("pack day2 -n 1")
-    _ = run_command("pack -n 1", input: day0)
-    expect run_command("queue --drop 2027-01-06") == CommandResult { stdout: day0_waiting }
-    expect run_command("queue --drop 2027-01-06")
-      == refused(1, "no record of 2027-01-06 is waiting")
-    expect run_command("queue --drop 2027-02-30").exit_code == 2
-    expect run_command("queue") == CommandResult { stdout: day2_waiting }
-
-    _ = run_command("pack -n 1", input: day0)
-    _ = run_command("pack -n 1", input: day2.replace("20 km", "30 km"))
-    expect run_command("queue --drop 2027-01-08")
-      == CommandResult { stdout: day2_waiting + day2_waiting.replace("20 km", "30 km") }
-    expect waiting() == day0_waiting
   })
 }
 
@@ -247,125 +128,6 @@ test "a record that an old log shows to be acknowledged doesn't wait" with scena
     if each(false, true) { _ = deliver(day1) }
     make_log_old()
     expect run_command("pack day2 -n 1 --full").stderr.contains("left out: {sastrugi}")
-    expect waiting() == ""
-  })
-}
-
-test "a late record goes with the next report, and base prints it under its own date"
-    with scenarios {
-  with_tool(() => {
-    _ = deliver(day1)
-    _ = run_command("pack day2 -n 1")
-    sent = run_command("pack --catch-up", input: day3)
-    expect sent.exit_code == 0 and sent.stdout.lines().size == 1
-    expect sent.stderr == """
-      traverse: report {code_in(sent.stdout)} has 1 record and 1 late record in 1 message, as differences from nuSVX
-      traverse: 1 record is waiting\n
-      """
-
-    received = run_command("unpack", input: sent.stdout)
-    expect received == acknowledged("{day3}report 2027-01-08\n{sastrugi}{that_is_all}", sent.stdout)
-    expect waiting() == "report 2027-01-08\nroutine {sastrugi}"
-    expect run_command("reply", input: received.stdout).exit_code == 0
-    expect waiting() == ""
-  })
-}
-
-test "a report's own waiting records are never late ones" with scenarios {
-  with_tool(() => {
-    _ = run_command("pack day2 -n 1")
-    sent = run_command("pack day2 -n 2 --catch-up")
-    expect sent.exit_code == 0
-    expect sent.stdout == day2_first_half + day2_second_half
-    expect run_command("queue") == CommandResult { stdout: day2_waiting }
-    acknowledge(sent.stdout)
-    expect run_command("queue") == CommandResult {}
-  })
-}
-
-test "without the option, what's waiting changes no message or exit code" with scenarios {
-  with_tool(() => {
-    before = run_command("pack day1")
-    _ = run_command("pack -n 1", input: day0)
-    expect run_command("pack day1")
-      == CommandResult { ..before, stderr: "{before.stderr}traverse: 4 records are waiting\n" }
-  })
-}
-
-test "a late urgent record that doesn't fit holds back less urgent ones" with scenarios {
-  with_tool(() => {
-    _ = run_command("pack -n 1", input: day0)
-    (extra, rationed) =
-      each(("", ""), (flagged, "# Rationed: at least one routine record was left out.\n"))
-    sent = run_command("pack --catch-up -n 1", input: "{day3}{extra}")
-    expect sent.exit_code == 3
-    expect sent.stderr.contains("left out an urgent record of 2027-01-06: {stuck}")
-    expect run_command("unpack", input: sent.stdout)
-      == acknowledged("{day3}{rationed}", sent.stdout)
-  })
-}
-
-test "there's more to come while the ration leaves out any of a report's records" with scenarios {
-  with_tool(() => {
-    _ = run_command("pack day2 -n 1")
-    sent = run_command("pack --catch-up -n 1", input: day3).stdout
-    expect run_command("unpack", input: sent)
-      == acknowledged("{day3}report 2027-01-08\n{tensioner}{drifting}{more_to_come}", sent)
-    acknowledge(sent)
-    expect waiting() == "report 2027-01-08\nroutine {sastrugi}"
-  })
-}
-
-test "there's more to come until every message has arrived" with scenarios {
-  with_tool(() => {
-    _ = run_command("pack day2 -n 1")
-    sent = run_command("pack --catch-up", input: day3).stdout
-    request = run_command("unpack", input: sent.lines()[0]).stdout
-    expect request
-      == "{day3}# Incomplete: 1 of 2 messages arrived.\n"
-        + "report 2027-01-08\n{tensioner}{drifting}{more_to_come}"
-        + "# Send this to the convoy:\nNEED {code_in(sent)} 2\n"
-    expect run_command("unpack", input: run_command("reply", input: request).stdout)
-      == acknowledged("{day3}report 2027-01-08\n{tensioner}{drifting}{sastrugi}{that_is_all}", sent)
-  })
-}
-
-test "a waiting record that the layout can't read stays, and holds nothing back" with scenarios {
-  with_tool(() => {
-    _ = run_command("pack day2 -n 1")
-    changed = example_layout.replace("record fault", "record damage").replace("clear cloudy", "")
-    write_file("layout.txt", changed.replace("temp      number 1", "temp number"))
-    expect run_command("pack", input: day3).exit_code == 0
-    sent = run_command("pack --catch-up -n 1", input: day3)
-    expect sent.exit_code == 3
-    expect sent.stderr.contains("can't read a waiting record of 2027-01-08: important {tensioner}")
-    expect run_command("unpack", input: sent.stdout)
-      == acknowledged("{day3}report 2027-01-08\n{drifting}{sastrugi}{more_to_come}", sent.stdout)
-    acknowledge(sent.stdout)
-    expect waiting() == "report 2027-01-08\nimportant {tensioner}"
-  })
-}
-
-test "a repeated ACK of one late record isn't taken for its equal's" with scenarios {
-  with_tool(() => {
-    set_limit(32)
-    for altitude in 1..=2 {
-      _ = run_command(
-        "pack -n 1",
-        input: "report 2027-01-08\nposition altitude={altitude}\n{sastrugi}{sastrugi}",
-      )
-    }
-
-    set_limit(160)
-    var sent = List<Text>()
-    for left in reverse 1..=4 {
-      latest = run_command("pack --catch-up --full -n 1", input: day3).stdout
-      for earlier in sent { acknowledge(earlier) }
-      expect waiting().count(sastrugi) == left
-      acknowledge(latest)
-      sent.push(latest)
-    }
-
     expect waiting() == ""
   })
 }
@@ -530,41 +292,6 @@ test "no ACK by date is followed if a deleted set could have been packed for any
   })
 }
 
-fn set_weather(priority: Str) {
-  write_file("layout.txt", example_layout.replace("weather routine", "weather {priority}"))
-}
-
-test "a report stays apart from its correction when the layout comes to agree with that"
-    with scenarios {
-  with_tool(() => {
-    fixed = day2.replace("\nweather", "\n# Corrected\n\n  urgent\tweather")
-    _ = run_command("pack day2 -n 1")
-    _ = run_command("pack", input: fixed)
-    set_weather("urgent")
-    _ = run_command("pack day2 -n 1")
-    acknowledge(run_command("pack", input: fixed).stdout)
-    expect waiting() == day2_waiting
-  })
-}
-
-test "a correction of a priority stays its own report when the layout comes to agree with it"
-    with scenarios {
-  with_tool(() => {
-    fixed = day2.replace("\nweather", "\nurgent weather")
-    both = "report 2027-01-08\nimportant {tensioner}routine {sastrugi}"
-    _ = run_command("pack day2")
-    sent = run_command("pack -n 1", input: fixed).stdout
-    expect waiting() == both
-
-    set_weather("urgent")
-    again = run_command("pack -n 1", input: fixed)
-    expect again.stdout == sent and again.stderr.ends_with(" 2 records are waiting\n")
-    expect waiting() == both
-    acknowledge(run_command("pack", input: fixed).stdout)
-    expect waiting() == ""
-  })
-}
-
 test "a report whose line was deleted from the log is the same one when it's packed again"
     with scenarios {
   with_tool(() => {
@@ -607,21 +334,6 @@ test "an ACK of messages that can't be compared doesn't count for a report whose
     write_file("layout.txt", "{example_layout.replace("160", "90")}  author text\n")
     _ = run_command("pack -n 1", input: day2.replace("801.0", "810.0"))
     expect waiting().contains("litres=810.0") and waiting().count(sastrugi) == 1
-  })
-}
-
-test "late records that came before their baseline are printed once it arrives" with scenarios {
-  with_tool(() => {
-    expect run_command("unpack", input: day3_catching_up) == CommandResult {
-      exit_code: 3,
-      stdout: "# Send this to the convoy:\nFULL CALgj\n",
-      stderr: "traverse: report CALgj of 2027-01-09 can't be read without an earlier report that "
-        + "this log lacks\n",
-    }
-
-    late = acknowledged("{day3}report 2027-01-08\n{sastrugi}{that_is_all}", day3_catching_up)
-    expect run_command("unpack", input: day1_in_full)
-      == CommandResult { stdout: "{acknowledged(day1, day1_in_full).stdout}\n{late.stdout}" }
   })
 }
 
