@@ -190,7 +190,7 @@ pub spec fn spells(chars: [u8], entry: Entry, models: [Record]) -> Bool {
 
   claim if result { not chars.has(record_mark) }
   claim if result {
-    chars.first() != wire.all_mark and chars.first() != wire.more_mark
+    chars.first() != wire.all_tag and chars.first() != wire.more_tag
   }
 
   any model in 0..models.size { spells_from(chars, entry, models, model) }

@@ -1,16 +1,18 @@
 // A late record travels in another report's messages. It's spelled like that report's own records,
 // after a label that says whose it is:
 //
-//     mark days number    (without the spaces)
+//     tag days number    (without the spaces)
 //
-// `days` counts back from the messages' date, and `number` tells apart the reports of one date.
+// The tag says whether these are all of that report's waiting records. `days` counts back from the
+// messages' date, and `number` tells apart the reports of one date.
+//
 // Each record has the whole label, so it can be read whichever other messages are lost.
 import time
 import ./difference { Entry, encode_at, in_report_order, spells }
 import ./queue { Late, Origin, Place }
 import ./ration { Item }
 import ./report { Record, Report }
-import ./wire { Malformed, Reader, all_mark, more_mark, number_chars, put_number }
+import ./wire { Malformed, Reader, all_tag, more_tag, number_chars, put_number }
 
 fn days_back(origin: Origin, today: time.Date) -> Int {
   wire.zigzag(today.day_number() - origin.date.day_number())
@@ -30,7 +32,7 @@ pub spec fn is_spelled(item: Item, today: time.Date, models: [Record]) -> Bool {
 
   origin = item.origin else return spells(item.chars, item.entry(), models)
   label = origin_chars(origin, today)
-  (item.chars.first() == all_mark or item.chars.first() == more_mark)
+  (item.chars.first() == all_tag or item.chars.first() == more_tag)
     and item.chars[1..].starts_with(label)
     and spells(item.chars[1..][label.size..], item.entry(), models)
 }
@@ -41,7 +43,7 @@ pub spec fn is_item_of(item: Item, late: Late) -> Bool {
     and item.record == late.record
 }
 
-// Spells late records. Each says that there's more to come, until `mark_finished` says otherwise.
+// Spells late records. Each says that there's more to come, until `retag_finished` says otherwise.
 pub fn late_items(records: [Late], today: time.Date, models: [Record]) -> List<Item> {
   claim result.size == records.size
   claim every index, item in result {
@@ -59,42 +61,42 @@ pub fn late_items(records: [Late], today: time.Date, models: [Record]) -> List<I
 }
 
 fn labeled(spelling: [u8], origin: Origin, today: time.Date) -> List<u8> {
-  claim result == [more_mark] + origin_chars(origin, today) + spelling
+  claim result == [more_tag] + origin_chars(origin, today) + spelling
 
-  var chars: List<u8> = [more_mark]
+  var chars: List<u8> = [more_tag]
   put_number(edit chars, days_back(origin, today))
   put_number(edit chars, origin.number)
   chars.extend(spelling)
   chars
 }
 
-// Whether a late record's mark says that the messages carry all of its report's waiting records.
-pub fn says_all(item: Item) -> Bool { item.chars.first() == all_mark }
+// Whether a late record's tag says that the messages carry all of its report's waiting records.
+pub fn says_all(item: Item) -> Bool { item.chars.first() == all_tag }
 
-pub spec fn is_marked(item: Item, unmarked: Item, unfinished: Set<Origin>) -> Bool {
-  if unmarked.origin is some(origin) and not unfinished.has(origin) {
-    unmarked.chars.size >= 1
-      and item == Item { ..unmarked, chars: unmarked.chars.with_item_at(0, all_mark) }
+pub spec fn is_retagged(item: Item, original: Item, unfinished: Set<Origin>) -> Bool {
+  if original.origin is some(origin) and not unfinished.has(origin) {
+    original.chars.size >= 1
+      and item == Item { ..original, chars: original.chars.with_item_at(0, all_tag) }
   } else {
-    item == unmarked
+    item == original
   }
 }
 
-// Changes the marks of all but the unfinished reports. That takes no room, so it can wait until the
+// Changes the tags of all but the unfinished reports. That takes no room, so it can wait until the
 // ration has been shared out.
-pub fn mark_finished(take items: List<Item>, unfinished: Set<Origin>) -> List<Item> {
+pub fn retag_finished(take items: List<Item>, unfinished: Set<Origin>) -> List<Item> {
   claim result.size == (old items).size
-  claim every index, item in result { is_marked(item, (old items)[index], unfinished) }
+  claim every index, item in result { is_retagged(item, (old items)[index], unfinished) }
 
   for edit item in items {
-    if item.origin is some(origin) and not unfinished.has(origin) { item.chars[0] = all_mark }
+    if item.origin is some(origin) and not unfinished.has(origin) { item.chars[0] = all_tag }
   }
 
   items
 }
 
 // Whether a spelled record begins with a label.
-pub fn is_late(chars: [u8]) -> Bool { chars.first() == all_mark or chars.first() == more_mark }
+pub fn is_late(chars: [u8]) -> Bool { chars.first() == all_tag or chars.first() == more_tag }
 
 // Reads a record, whether it's late or not.
 pub fn decode(chars: [u8], today: time.Date, models: [Record]) -> Item {

@@ -7,8 +7,8 @@ import ./capacity { cut_to_fit, fits, most_carried, smaller_is_no_longer }
 import ./code { Code }
 import ./difference { encode_all, entries_of, in_report_order, spells }
 import ./late {
-  LateReport, is_item_of, is_marked, is_spelled, late_items, late_reports, mark_finished, own_items,
-  own_records, says_all,
+  LateReport, is_item_of, is_retagged, is_spelled, late_items, late_reports, retag_finished,
+  own_items, own_records, says_all,
 }
 import ./layout { Layout, Priority }
 import ./message { Count, Heading, Message, max_count }
@@ -187,13 +187,13 @@ pub fn pack(
   prove every item in choice.sent { items.has(item) }
   proof no_record_is_lost(choice, items, report.records, own_records(choice.sent))
   unfinished = unfinished_reports(choice.left_out, backlog)
-  spec (unmarked, unsent) = (choice.sent, choice.left_out)
-  chosen = mark_finished(choice.sent, unfinished)
-  proof marks_change_nothing_else(chosen, unmarked, unfinished, report.date, baseline.models)
-  proof marked_are_all_there(chosen, unmarked, unfinished, unsent, items, report, backlog)
+  spec (original, unsent) = (choice.sent, choice.left_out)
+  chosen = retag_finished(choice.sent, unfinished)
+  proof tags_change_nothing_else(chosen, original, unfinished, report.date, baseline.models)
+  proof retagged_are_all_there(chosen, original, unfinished, unsent, items, report, backlog)
   prove every index, item in chosen {
     if item.origin is some(origin) {
-      not says_all(unmarked[index]) and says_all(item) != unfinished.has(origin)
+      not says_all(original[index]) and says_all(item) != unfinished.has(origin)
     }
   }
 

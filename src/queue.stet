@@ -25,8 +25,8 @@ pub fn Waiting.of(record: Record, layout: Layout) -> Waiting {
   // It reads back exactly, with the priority that it had.
   claim if record.is_as_read(layout) { result.record(layout) == record }
 
-  unmarked = Record { ..record, priority: layout.kinds[record.kind].priority }
-  Waiting { priority: record.priority, text: unmarked.line(layout) }
+  bare = Record { ..record, priority: layout.kinds[record.kind].priority }
+  Waiting { priority: record.priority, text: bare.line(layout) }
 }
 
 // Returns none if the layout can't read it.

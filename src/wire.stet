@@ -9,8 +9,8 @@ pub const record_mark: u8 = '!'
 const text_end: u8 = ';'
 
 // One of these begins a late record. Neither is a digit, as the start of any other record is.
-pub const all_mark: u8 = ')'
-pub const more_mark: u8 = '('
+pub const all_tag: u8 = ')'
+pub const more_tag: u8 = '('
 
 // The characters aren't anything that a writer produces.
 pub data Malformed {}
@@ -57,7 +57,7 @@ pub fn Reader.digit(edit self) -> Digit { digit_of_char(@char()) else fail Malfo
 // Each digit holds five bits, lowest first, and has 32 added if another follows.
 pub spec fn number_chars(number: Int) -> List<u8> {
   claim result.size >= 1 and not result.has(record_mark)
-  claim result[0] != all_mark and result[0] != more_mark
+  claim result[0] != all_tag and result[0] != more_tag
 
   if number < 32 { return [digit_char(max(number, 0))] }
   [digit_char(number % 32 + 32)] + number_chars(number / 32)

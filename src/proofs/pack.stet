@@ -1,4 +1,4 @@
-// Why sharing out the ration, and then marking the late records, loses and changes no record.
+// Why sharing out the ration, and then retagging the late records, loses and changes no record.
 part of pack
 
 proof fn no_record_is_lost(choice: Choice, items: [Item], records: [Record], sent: [Record]) {
@@ -20,39 +20,39 @@ proof fn no_record_is_lost(choice: Choice, items: [Item], records: [Record], sen
   prove kept.map(item => item.entry()).map(entry => entry.record) == kept.map(item => item.record)
 }
 
-spec fn are_marked(items: [Item], unmarked: [Item], unfinished: Set<Origin>) -> Bool {
-  items.size == unmarked.size
-    and every index, item in items { is_marked(item, unmarked[index], unfinished) }
+spec fn are_retagged(items: [Item], original: [Item], unfinished: Set<Origin>) -> Bool {
+  items.size == original.size
+    and every index, item in items { is_retagged(item, original[index], unfinished) }
 }
 
-proof fn marks_change_nothing_else(
+proof fn tags_change_nothing_else(
   items: [Item],
-  unmarked: [Item],
+  original: [Item],
   unfinished: Set<Origin>,
   today: time.Date,
   models: [Record],
 ) {
-  require are_marked(items, unmarked, unfinished)
-  require every item in unmarked { is_spelled(item, today, models) }
-  claim total_size(items) == total_size(unmarked) and own_items(items) == own_items(unmarked)
+  require are_retagged(items, original, unfinished)
+  require every item in original { is_spelled(item, today, models) }
+  claim total_size(items) == total_size(original) and own_items(items) == own_items(original)
   claim every item in items { is_spelled(item, today, models) }
 
   if items.size > 0 {
     last = items.size - 1
-    marks_change_nothing_else(items[..last], unmarked[..last], unfinished, today, models)
+    tags_change_nothing_else(items[..last], original[..last], unfinished, today, models)
   }
 }
 
-proof fn marked_are_all_there(
+proof fn retagged_are_all_there(
   sent: [Item],
-  unmarked: [Item],
+  original: [Item],
   unfinished: Set<Origin>,
   left_out: [Item],
   items: [Item],
   report: Report,
   backlog: Backlog,
 ) {
-  require are_marked(sent, unmarked, unfinished)
-  require is_permutation(unmarked + left_out, items) and are_all_of(items, report, backlog)
+  require are_retagged(sent, original, unfinished)
+  require is_permutation(original + left_out, items) and are_all_of(items, report, backlog)
   claim are_all_of(sent + left_out, report, backlog)
 }

@@ -150,32 +150,28 @@ pub spec fn is_line_of(line: [u8], record: Record, layout: Layout) -> Bool {
   opaque
 
   kind = layout.kinds.get(record.kind) else return false
-  unmarked = kind.name + fields_chars(record.values, kind, 0)
+  bare = kind.name + fields_chars(record.values, kind, 0)
   have_tokens(record.values, kind)
     and line
-      == if record.priority == kind.priority {
-        unmarked
-      } else {
-        record.priority.name + " " + unmarked
-      }
+      == if record.priority == kind.priority { bare } else { record.priority.name + " " + bare }
 }
 
 spec fn begins_with_names(line: [u8], record: Record, layout: Layout) -> Bool {
   kind = layout.kinds.get(record.kind) else return false
-  marker = record.priority.name.bytes
-  is_marked = record.priority != kind.priority
-  if is_marked and not (is_word(marker) and starts_with_token(line, marker)) { return false }
-  unmarked = if is_marked { unindented(line[marker.size..]) } else { line }
+  prefix = record.priority.name.bytes
+  has_prefix = record.priority != kind.priority
+  if has_prefix and not (is_word(prefix) and starts_with_token(line, prefix)) { return false }
+  bare = if has_prefix { unindented(line[prefix.size..]) } else { line }
   kind.is_well_named()
-    and starts_with_token(unmarked, kind.name)
-    and is_rest_of(unindented(unmarked[kind.name.size..]), record.values, kind, 0)
+    and starts_with_token(bare, kind.name)
+    and is_rest_of(unindented(bare[kind.name.size..]), record.values, kind, 0)
 }
 
 proof fn line_begins_with_names(line: [u8], record: Record, layout: Layout) {
   require is_line_of(line, record, layout) and record.is_as_read(layout)
   claim begins_with_names(line, record, layout)
 
-  (kind, marker) = (layout.kinds[record.kind], record.priority.name.bytes)
+  (kind, prefix) = (layout.kinds[record.kind], record.priority.name.bytes)
   blanks_are_skipped(record.values, kind, 0)
 }
 
