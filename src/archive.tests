@@ -60,7 +60,7 @@ test "a message with a report's code but another heading is a conflict" {
   [first, second, ..] = chain()[0].messages else panic("it takes several messages")
   heading = each(
     Heading { ..first.heading, total: first.heading.total + 1 },
-    Heading { ..first.heading, left_out: :routine },
+    Heading { ..first.heading, highest_left_out: :routine },
     Heading { ..first.heading, basis: :report(first.heading.basis.code()) },
   )
 

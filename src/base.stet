@@ -82,7 +82,7 @@ spec fn is_from(line: [u8], parts: Parts, outcome: Outcome, layout: Layout) -> B
 }
 
 spec fn is_all_well(heading: Heading, outcome: Outcome) -> Bool {
-  outcome is :whole(_, _, _) and heading.left_out != :urgent
+  outcome is :whole(_, _, _) and heading.highest_left_out != :urgent
 }
 
 spec fn is_among_words(message: Message, words: [Str]) -> Bool {
@@ -309,7 +309,9 @@ fn show(parts: Parts, outcome: Outcome, layout: Layout, edit output: Output) {
 
   name = "report {parts.code} of {parts.heading.date}"
   if trouble(outcome) is some(reason) { output.warn("{name} {reason}") }
-  if parts.heading.left_out == :urgent { output.warn("{name} had an urgent record left out") }
+  if parts.heading.highest_left_out == :urgent {
+    output.warn("{name} had an urgent record left out")
+  }
 
   if request_for(parts, outcome) is some(request) {
     output.lines.push("# Send this to the convoy:")
@@ -356,7 +358,10 @@ fn report_lines(parts: Parts, records: [Record], layout: Layout) -> List<Text> {
     lines.push("# Incomplete: {parts.count()} of {parts.heading.total} messages arrived.")
   }
 
-  if parts.heading.left_out is some(priority) { lines.push("# Rationed: {rationing(priority)}.") }
+  if parts.heading.highest_left_out is some(priority) {
+    lines.push("# Rationed: {rationing(priority)}.")
+  }
+
   lines
 }
 

@@ -23,8 +23,8 @@ pub fn Basis.code(self) -> Code {
   }
 }
 
-// `left_out` is the priority of the most urgent record that rationing left out.
-pub data Heading { date: time.Date, basis: Basis, left_out: Priority?, total: Count }
+// `highest_left_out` is the priority of the most urgent record that rationing left out.
+pub data Heading { date: time.Date, basis: Basis, highest_left_out: Priority?, total: Count }
 
 // `code` names the report, as it was packed this time.
 pub data Message { code: Code, heading: Heading, part: Count, piece: Piece }
@@ -93,7 +93,7 @@ pub fn Message.parse(word: [u8]) -> Message? {
   heading = Heading {
     date: time.Date.from_day_number(try time.DayNumber.of(details / 16 + first_day)),
     basis: if details / 2 % 2 == 1 { :report(basis) } else { :layout(basis) },
-    left_out: Priority.all.get(details / 4 % 4),
+    highest_left_out: Priority.all.get(details / 4 % 4),
     total,
   }
 
@@ -118,10 +118,10 @@ const first_day = -719_528
 // From the top: the day, two bits for what was left out, one for the basis and one for the piece.
 fn Message.details(self) -> Code {
   day = @heading.date.day_number() - first_day
-  left_out = if @heading.left_out is some(priority) { Int(priority.rank) } else { 3 }
+  rank = if @heading.highest_left_out is some(priority) { Int(priority.rank) } else { 3 }
   is_difference = if @heading.basis is :report(_) { 1 } else { 0 }
   is_continued = if @piece.is_continued { 1 } else { 0 }
-  Code { bits: day * 16 + left_out * 4 + is_difference * 2 + is_continued }
+  Code { bits: day * 16 + rank * 4 + is_difference * 2 + is_continued }
 }
 
 // CRC-30/CDMA, which catches any damage that's within three neighboring characters.
@@ -147,7 +147,7 @@ pub proof fn message_reads_back(message: Message) {
   time.epoch_day_round_trip(message.heading.date)
   details = message.details().bits
   prove details / 16 + first_day == message.heading.date.day_number()
-  prove Priority.all.get(details / 4 % 4) == message.heading.left_out
+  prove Priority.all.get(details / 4 % 4) == message.heading.highest_left_out
   prove (details / 2 % 2 == 1) == (message.heading.basis is :report(_))
   prove (details % 2 == 1) == message.piece.is_continued
 }

@@ -2,7 +2,7 @@ fn example() -> Message {
   heading = Heading {
     date: time.Date { year: 2027, month: 1, day: 8 },
     basis: :report(Code { bits: 11 }),
-    left_out: :routine,
+    highest_left_out: :routine,
     total: 12,
   }
 

@@ -19,16 +19,16 @@ import ./queue { Backlog, Origin }
 import ./ration { Choice, Item, is_by_priority, is_more_urgent, total_size }
 import ./report { Record, Report }
 
-// `sent` and `left_out` are the report's own records. `items` are all that are sent, late or not,
-// as they're spelled and in the order in which they travel, and `unsent` are all the others.
+// `sent` are all the records that are sent, late or not, as they're spelled and in the order in
+// which they travel, and `unsent` are all the others. The last three fields sort those by report.
 pub data Packed {
   code: Code,
   messages: List<Message>,
-  sent: List<Record>,
-  left_out: List<Record>,
-  late: List<LateReport>,
-  items: List<Item>,
+  sent: List<Item>,
   unsent: List<Item>,
+  own_sent: List<Record>,
+  own_unsent: List<Record>,
+  late: List<LateReport>,
 }
 
 pub spec fn Packed.pieces(self) -> List<Piece> { @messages.map(message => message.piece) }
@@ -43,19 +43,19 @@ pub spec fn Packed.is_one_set(self) -> Bool {
   }
 }
 
-// Whether the messages hold just the records in `sent` and `late`, as differences from the
+// Whether the messages hold just the records in `own_sent` and `late`, as differences from the
 // baseline.
 pub spec fn Packed.is_packed_from(self, layout: Layout, baseline: Baseline) -> Bool {
   opaque
 
   @is_one_set()
     and @messages[0].heading.basis == baseline.basis
-    and are_cut_from(@pieces(), @items.map(item => item.chars))
-    and (every item in @items { is_spelled(item, @messages[0].heading.date, baseline.models) })
-    and @items.size <= 1 << 48
-    and @sent == own_records(@items)
-    and @late == late_reports(@items)
-    and Baseline.of_report(layout, @sent, @late, @messages[0].heading, @pieces()).basis
+    and are_cut_from(@pieces(), @sent.map(item => item.chars))
+    and (every item in @sent { is_spelled(item, @messages[0].heading.date, baseline.models) })
+    and @sent.size <= 1 << 48
+    and @own_sent == own_records(@sent)
+    and @late == late_reports(@sent)
+    and Baseline.of_report(layout, @own_sent, @late, @messages[0].heading, @pieces()).basis
       == :report(@code)
 }
 
@@ -109,20 +109,20 @@ pub fn pack(
 
   // Each record is either sent or left out, and keeps its place in its own report.
   claim if succeeds {
-    is_permutation(result.sent + result.left_out, report.records)
+    is_permutation(result.own_sent + result.own_unsent, report.records)
   }
 
-  claim if succeeds { are_all_of(result.items + result.unsent, report, backlog) }
+  claim if succeeds { are_all_of(result.sent + result.unsent, report, backlog) }
   claim if succeeds {
-    result.left_out == own_items(result.unsent).map(item => item.record)
+    result.own_unsent == own_items(result.unsent).map(item => item.record)
   }
 
-  claim if succeeds and result.left_out.is_empty() { result.sent == report.records }
+  claim if succeeds and result.own_unsent.is_empty() { result.own_sent == report.records }
 
   // No record is sent while a more urgent one is left out, whether either is late or not.
   claim if succeeds {
     every left in result.unsent {
-      every sent in result.items {
+      every sent in result.sent {
         not is_more_urgent(left.record.priority, sent.record.priority)
       }
     }
@@ -130,7 +130,7 @@ pub fn pack(
 
   // The messages hold just the records that are said to be sent, with the most urgent first.
   claim if succeeds {
-    result.is_packed_from(layout, baseline) and is_by_priority(result.items)
+    result.is_packed_from(layout, baseline) and is_by_priority(result.sent)
   }
 
   // Each message has the report's date, and names the highest priority that lost one of its
@@ -138,13 +138,13 @@ pub fn pack(
   claim if succeeds {
     every message in result.messages {
       message.heading.date == report.date
-        and is_highest_of(message.heading.left_out, result.left_out)
+        and is_highest_of(message.heading.highest_left_out, result.own_unsent)
     }
   }
 
   // A late record says "that is all" just when none of its report's is left out or unreadable.
   claim if succeeds {
-    every item in result.items {
+    every item in result.sent {
       if item.origin is some(origin) {
         says_all(item)
           != (result.unsent.any(left => left.origin == origin)
@@ -176,18 +176,18 @@ pub fn pack(
 
   items = all_items(report, backlog, baseline)
   choice = ration.choose(items, most_carried(layout.limit, max_messages))
-  if max_messages == max_count and not choice.left_out.is_empty() {
+  if max_messages == max_count and not choice.unsent.is_empty() {
     refuse("the report needs so many messages that their numbers would fill the limit")
   }
 
-  if choice.sent.is_empty() and choice.left_out.first() is some(first) {
+  if choice.sent.is_empty() and choice.unsent.first() is some(first) {
     refuse("no {first.record.priority.name} record fits in the ration, so nothing was packed")
   }
 
   prove every item in choice.sent { items.has(item) }
   proof no_record_is_lost(choice, items, report.records, own_records(choice.sent))
-  unfinished = unfinished_reports(choice.left_out, backlog)
-  spec (original, unsent) = (choice.sent, choice.left_out)
+  unfinished = unfinished_reports(choice.unsent, backlog)
+  spec (original, unsent) = (choice.sent, choice.unsent)
   chosen = retag_finished(choice.sent, unfinished)
   proof tags_change_nothing_else(chosen, original, unfinished, report.date, baseline.models)
   proof retagged_are_all_there(chosen, original, unfinished, unsent, items, report, backlog)
@@ -197,20 +197,20 @@ pub fn pack(
     }
   }
 
-  left_out = choice.left_out.filter(item => item.origin is none).map(item => item.record)
+  own_unsent = choice.unsent.filter(item => item.origin is none).map(item => item.record)
   pieces = cut_to_fit(chosen.map(item => item.chars), layout.limit, max_messages)
     else panic("the records were chosen to fit")
   heading = Heading {
     date: report.date,
     basis: baseline.basis,
-    left_out: left_out.min_by(record => record.priority.rank)?.priority,
+    highest_left_out: own_unsent.min_by(record => record.priority.rank)?.priority,
     total: pieces.size,
   }
 
-  (sent, late) = (own_records(chosen), late_reports(chosen))
-  code = Baseline.of_report(layout, sent, late, heading, pieces).basis.code()
+  (own_sent, late) = (own_records(chosen), late_reports(chosen))
+  code = Baseline.of_report(layout, own_sent, late, heading, pieces).basis.code()
   messages = numbered(code, heading, pieces)
-  Packed { code, messages, sent, left_out, late, items: chosen, unsent: choice.left_out }
+  Packed { code, messages, sent: chosen, unsent: choice.unsent, own_sent, own_unsent, late }
 }
 
 // The reports that have waiting records which aren't being sent.

@@ -16,14 +16,14 @@ test "the most urgent records are in the first messages" {
   packed = pack_in_full(two_remarks, limit: 32)
   expect pieces_of(packed) == ["!162ice;", "!082tea;"]
   expect packed.messages.all(message => message.chars().size == 32)
-  expect packed.messages[0].heading.left_out is none
+  expect packed.messages[0].heading.highest_left_out is none
 }
 
 test "a rationed report's heading says what was left out" {
   packed = pack_in_full(two_remarks, limit: 32, max_messages: 1)
   expect pieces_of(packed) == ["!162ice;"]
-  expect packed.left_out == report_of("remark note=tea").records
-  expect packed.messages[0].heading.left_out == :routine
+  expect packed.own_unsent == report_of("remark note=tea").records
+  expect packed.messages[0].heading.highest_left_out == :routine
 }
 
 test "a ration isn't spent on a report with every record left out" {
@@ -37,7 +37,7 @@ test "a ration isn't spent on a report with every record left out" {
 test "with no ration, a report that's too long for a tight limit is refused and not cut down" {
   lines = "position\nremark note={"x".repeat(20_000)}"
   expect pack_in_full(lines, limit: 32) fails Problem { .. }
-  expect pack_in_full(lines, limit: 33).sent.size == 2
+  expect pack_in_full(lines, limit: 33).own_sent.size == 2
 }
 
 test "a report's code changes with its records, and with how it's cut" {
@@ -78,9 +78,9 @@ test "late records are rationed in one list, after the report's own of their pri
   // The heading only tells of the report's own records.
   three = catch_up("remark note=supper", waiting, 3)
   expect pieces_of(three) == ["!(40172oil;", "!)20072ice;", "!082supper;"]
-  expect three.messages[0].heading.left_out is none
+  expect three.messages[0].heading.highest_left_out is none
   one = catch_up("remark note=supper", waiting, 1)
-  expect pieces_of(one) == ["!(40172oil;"] and one.messages[0].heading.left_out == :routine
+  expect pieces_of(one) == ["!(40172oil;"] and one.messages[0].heading.highest_left_out == :routine
 }
 
 test "catching up is only refused if no record can be sent, late or not" {

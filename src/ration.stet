@@ -16,7 +16,7 @@ pub fn Item.place(self, own: Origin) -> Place {
 }
 
 // Both lists have the most urgent first.
-pub data Choice { sent: List<Item>, left_out: List<Item> }
+pub data Choice { sent: List<Item>, unsent: List<Item> }
 
 pub spec fn total_size(items: [Item]) -> Int { items.sum(item => item.chars.size + 1) }
 
@@ -34,49 +34,49 @@ pub spec fn is_by_priority(items: [Item]) -> Bool {
 
 pub fn choose(items: [Item], capacity: Int) -> Choice {
   require capacity >= 0
-  claim is_permutation(result.sent + result.left_out, items)
+  claim is_permutation(result.sent + result.unsent, items)
   claim total_size(result.sent) <= capacity
-  claim result.left_out.is_empty() == (total_size(items) <= capacity)
+  claim result.unsent.is_empty() == (total_size(items) <= capacity)
 
   // No record is sent while a more urgent one is left out.
-  claim every left in result.left_out {
+  claim every left in result.unsent {
     every sent in result.sent {
       not is_more_urgent(left.record.priority, sent.record.priority)
     }
   }
 
-  claim is_by_priority(result.sent) and is_by_priority(result.left_out)
+  claim is_by_priority(result.sent) and is_by_priority(result.unsent)
 
   // A record is only left out for that reason, or because it doesn't fit in the room that's left.
-  claim every left in result.left_out {
-    is_more_urgent(result.left_out[0].record.priority, left.record.priority)
+  claim every left in result.unsent {
+    is_more_urgent(result.unsent[0].record.priority, left.record.priority)
       or total_size(result.sent) + left.chars.size + 1 > capacity
   }
 
   by_priority = items.sorted_by(item => item.record.priority.rank)
-  var sent = List<Item>(), left_out = List<Item>(), room = capacity
+  var sent = List<Item>(), unsent = List<Item>(), room = capacity
   for index, item in by_priority {
-    invariant is_permutation(sent + left_out, by_priority[..index])
+    invariant is_permutation(sent + unsent, by_priority[..index])
     invariant room == capacity - total_size(sent) and room >= 0
 
     // No record that's still to come is more urgent than one that's been decided.
-    invariant every earlier in sent + left_out {
+    invariant every earlier in sent + unsent {
       every later in by_priority[index..] {
         earlier.record.priority.rank <= later.record.priority.rank
       }
     }
 
-    must_yield = left_out.first() is some(first) and first.record.priority != item.record.priority
+    must_yield = unsent.first() is some(first) and first.record.priority != item.record.priority
     cost = pieces.cost(item.chars)
 
     if must_yield or cost > room {
-      left_out.push(item)
+      unsent.push(item)
     } else {
       sent.push(item)
       room -= cost
     }
   }
 
-  proof permutation_sum(sent + left_out, items, item => item.chars.size + 1)
-  Choice { sent, left_out }
+  proof permutation_sum(sent + unsent, items, item => item.chars.size + 1)
+  Choice { sent, unsent }
 }

@@ -24,7 +24,7 @@ pub type Outcome =
 
 pub spec fn is_readable(packed: Packed, layout: Layout, baseline: Baseline) -> Bool {
   packed.is_packed_from(layout, baseline)
-    and every item in packed.items { item.record.suits(layout) }
+    and every item in packed.sent { item.record.suits(layout) }
 }
 
 pub fn unpack(parts: Parts, layout: Layout, baseline: Baseline) -> Outcome {
@@ -50,10 +50,10 @@ pub fn unpack(parts: Parts, layout: Layout, baseline: Baseline) -> Outcome {
   claim every packed: Packed {
     if is_readable(packed, layout, baseline) and packed.is_source_of(parts) {
       if parts.is_complete() {
-        result is :whole(records, late, _) and records == packed.sent and late == packed.late
+        result is :whole(records, late, _) and records == packed.own_sent and late == packed.late
       } else {
         result is :partial(records, late)
-          and (every record in records { packed.sent.has(record) })
+          and (every record in records { packed.own_sent.has(record) })
           and every origin: Origin {
             every record: Record {
               if has_late(late, origin, record) { has_late(packed.late, origin, record) }
@@ -71,9 +71,9 @@ pub fn unpack(parts: Parts, layout: Layout, baseline: Baseline) -> Outcome {
   spellings = runs.flat_map(run => whole_records(run))
   prove every packed: Packed {
     if is_readable(packed, layout, baseline) and packed.is_source_of(parts) {
-      are_among(spellings, packed.items)
+      are_among(spellings, packed.sent)
         and (not parts.is_complete()
-          or (runs[0] == packed.pieces() and spellings == packed.items.map(item => item.chars)))
+          or (runs[0] == packed.pieces() and spellings == packed.sent.map(item => item.chars)))
     }
   } by {
     runs_hold_what_was_packed(packed, layout, baseline, parts, runs)
@@ -82,9 +82,9 @@ pub fn unpack(parts: Parts, layout: Layout, baseline: Baseline) -> Outcome {
   prove every packed: Packed {
     if is_readable(packed, layout, baseline) {
       packed.is_one_set()
-        and are_readable(packed.items, packed.messages[0].heading.date, layout, baseline.models)
-        and packed.sent == own_records(packed.items)
-        and packed.late == late_reports(packed.items)
+        and are_readable(packed.sent, packed.messages[0].heading.date, layout, baseline.models)
+        and packed.own_sent == own_records(packed.sent)
+        and packed.late == late_reports(packed.sent)
     }
   }
 
@@ -114,9 +114,9 @@ pub proof fn unpacking_undoes_packing(
     if every message: Message { parts.holds(message) == packed.messages.has(message) } {
       parts.heading.date == report.date
         and unpack(parts, layout, baseline) is :whole(records, late, _)
-        and records == packed.sent
+        and records == packed.own_sent
         and late == packed.late
-        and (records == report.records or parts.heading.left_out is not none)
+        and (records == report.records or parts.heading.highest_left_out is not none)
     }
   }
 

@@ -149,7 +149,7 @@ fn queue_unsent(edit queue: Queue, packed: Packed, own: Origin, layout: Layout) 
     every place: Place {
       queue.carries(code, place)
         == ((old queue).carries(code, place)
-          or (code == packed.code and any item in packed.items { item.place(own) == place }))
+          or (code == packed.code and any item in packed.sent { item.place(own) == place }))
     }
   }
 
@@ -167,13 +167,13 @@ fn queue_unsent(edit queue: Queue, packed: Packed, own: Origin, layout: Layout) 
       })
   }
 
-  for index, item in packed.items {
+  for index, item in packed.sent {
     invariant every code: Code {
       every place: Place {
         queue.carries(code, place)
           == ((old queue).carries(code, place)
             or (code == packed.code
-              and any done in packed.items[..index] { done.place(own) == place }))
+              and any done in packed.sent[..index] { done.place(own) == place }))
       }
     }
 

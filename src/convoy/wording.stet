@@ -25,7 +25,7 @@ pub fn pack_notes(
 
 // A backlog may be long, so only those of its records that need attention are named.
 fn unsent_notes(packed: Packed, backlog: Backlog, queue: Queue, layout: Layout) -> List<Text> {
-  var notes = packed.left_out.map(record => "left out: {record.line(layout)}")
+  var notes = packed.own_unsent.map(record => "left out: {record.line(layout)}")
   for item in packed.unsent {
     if item.origin is some(origin) and item.record.priority is :urgent {
       notes.push("left out an urgent record of {origin.date}: {item.record.line(layout)}")
@@ -41,7 +41,7 @@ fn unsent_notes(packed: Packed, backlog: Backlog, queue: Queue, layout: Layout) 
 }
 
 fn summary(packed: Packed, baseline: Baseline) -> Text {
-  var records = packed.sent.size.with_noun("record", "records")
+  var records = packed.own_sent.size.with_noun("record", "records")
   late = packed.late.sum(other => other.records.size)
   if late > 0 { records.add(" and {late.with_noun("late record")}") }
   messages = packed.messages.size.with_noun("message", "messages")

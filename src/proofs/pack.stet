@@ -2,16 +2,16 @@
 part of pack
 
 proof fn no_record_is_lost(choice: Choice, items: [Item], records: [Record], sent: [Record]) {
-  spec (kept, left, all) = (own_items(choice.sent), own_items(choice.left_out), own_items(items))
+  spec (kept, left, all) = (own_items(choice.sent), own_items(choice.unsent), own_items(items))
 
   require own_items(items).map(item => item.entry()) == entries_of(records)
-  require is_permutation(choice.sent + choice.left_out, items)
+  require is_permutation(choice.sent + choice.unsent, items)
   require sent == own_records(choice.sent)
 
   claim is_permutation(sent + left.map(item => item.record), records)
   claim if left.is_empty() { sent == records }
 
-  permutation_filter(choice.sent + choice.left_out, items, item => item.origin is none)
+  permutation_filter(choice.sent + choice.unsent, items, item => item.origin is none)
   prove is_permutation(kept + left, all)
   prove sent == in_report_order(kept.map(item => item.entry()))
   permutation_map(kept + left, all, item => item.entry())
@@ -47,12 +47,12 @@ proof fn retagged_are_all_there(
   sent: [Item],
   original: [Item],
   unfinished: Set<Origin>,
-  left_out: [Item],
+  unsent: [Item],
   items: [Item],
   report: Report,
   backlog: Backlog,
 ) {
   require are_retagged(sent, original, unfinished)
-  require is_permutation(original + left_out, items) and are_all_of(items, report, backlog)
-  claim are_all_of(sent + left_out, report, backlog)
+  require is_permutation(original + unsent, items) and are_all_of(items, report, backlog)
+  claim are_all_of(sent + unsent, report, backlog)
 }

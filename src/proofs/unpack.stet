@@ -22,18 +22,18 @@ proof fn runs_hold_what_was_packed(
   }
 
   spec spellings = runs.flat_map(run => records_in(run))
-  claim are_among(spellings, packed.items)
+  claim are_among(spellings, packed.sent)
   claim if runs.size == 1 and runs[0].size == parts.heading.total {
-    runs[0] == packed.pieces() and spellings == packed.items.map(item => item.chars)
+    runs[0] == packed.pieces() and spellings == packed.sent.map(item => item.chars)
   }
 
-  records = packed.items.map(item => item.chars)
+  records = packed.sent.map(item => item.chars)
   runs_give_true_records(packed.pieces(), records, 0, 0)
   prove every run in runs {
     every first in 1..=parts.heading.total {
       if parts.has_run(run, first) {
         run == packed.pieces()[first - 1..first - 1 + run.size]
-          and are_among(records_in(run), packed.items)
+          and are_among(records_in(run), packed.sent)
       }
     }
   } by {

@@ -71,6 +71,6 @@ fn dates_of_reports_with_no_set(log: Logbook) -> Set<time.Date> {
 }
 
 fn is_of_empty_report(parts: Parts) -> Bool {
-  parts.heading.left_out is none
+  parts.heading.highest_left_out is none
     and parts.runs().all(run => whole_records(run).all(chars => is_late(chars)))
 }

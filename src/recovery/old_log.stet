@@ -45,6 +45,6 @@ fn positions_in(report: Report, parts: Parts, outcome: Outcome) -> List<Size> {
   :whole(records, _, _) = outcome else return []
   positions = whole_records(parts.runs()[0]).filter_map(chars => position_of(chars)).sorted()
   is_match = positions.filter_map(position => copy report.records.get(position)) == records
-    and (records.size == report.records.size) == (parts.heading.left_out is none)
+    and (records.size == report.records.size) == (parts.heading.highest_left_out is none)
   if is_match { positions } else { [] }
 }

@@ -9,7 +9,7 @@ import ../queue { Place }
 pub data Rationed { sets: Map<time.Date, List<Code>> }
 
 pub fn Rationed.of(log: Logbook) -> Rationed {
-  Rationed { sets: log.archive.codes_by_date(parts => parts.heading.left_out is not none) }
+  Rationed { sets: log.archive.codes_by_date(parts => parts.heading.highest_left_out is not none) }
 }
 
 // Those that may have left this record out.
