@@ -8,18 +8,19 @@ import ./message { Message }
 import ./parts { Arrival, Parts }
 import ./unpack { Outcome, unpack }
 
-// The reports are in the order in which they were first seen.
-pub type Archive { pub readonly reports: Map<Code, Parts> }
-  claim every code, parts in @reports { parts.code == code }
+// A set is the messages that one packing of a report made, so a report may have several. They're in
+// the order in which they were first seen.
+pub type Archive { pub readonly sets: Map<Code, Parts> }
+  claim every code, parts in @sets { parts.code == code }
 
-pub fn Archive.new() -> Archive { Archive { reports: Map() } }
+pub fn Archive.new() -> Archive { Archive { sets: Map() } }
 
 pub spec fn Archive.holds(self, message: Message) -> Bool {
-  @reports.get(message.code) is some(parts) and parts.holds(message)
+  @sets.get(message.code) is some(parts) and parts.holds(message)
 }
 
 pub spec fn Archive.contradicts(self, message: Message) -> Bool {
-  @reports.get(message.code) is some(parts) and parts.contradicts(message)
+  @sets.get(message.code) is some(parts) and parts.contradicts(message)
 }
 
 pub fn Archive.add(edit self, message: Message) -> Arrival {
@@ -33,31 +34,31 @@ pub fn Archive.add(edit self, message: Message) -> Arrival {
     if (old self).contradicts(other) { @contradicts(other) }
   }
 
-  @reports.get_or_insert(message.code, Parts(message.code, message.heading)).add(message)
+  @sets.get_or_insert(message.code, Parts(message.code, message.heading)).add(message)
 }
 
-// Whether both reports are here, and the first was seen before the second.
+// Whether both sets are here, and the first was seen before the second.
 pub fn Archive.is_before(self, first: Code, second: Code) -> Bool {
-  codes = @reports.keys()
+  codes = @sets.keys()
   codes.find(second) is some(end) and codes[..end].has(first)
 }
 
 pub spec fn Archive.is_dated(self, code: Code, date: time.Date) -> Bool {
-  @reports.get(code) is some(parts) and parts.heading.date == date
+  @sets.get(code) is some(parts) and parts.heading.date == date
 }
 
-// The codes of a date's reports. Each different packing of a report has its own.
+// The codes of a date's sets.
 pub fn Archive.codes_dated(self, date: time.Date) -> List<Code> {
   claim every code: Code { result.has(code) == @is_dated(code, date) }
   claim result.all_distinct(code => code)
 
-  @reports.keys().filter(code => @reports[code].heading.date == date)
+  @sets.keys().filter(code => @sets[code].heading.date == date)
 }
 
 // The same for every date at once, with just the sets that are wanted.
 pub fn Archive.codes_by_date(self, is_wanted: fn(Parts) -> Bool) -> Map<time.Date, List<Code>> {
   var codes = Map<time.Date, List<Code>>()
-  for code, parts in @reports {
+  for code, parts in @sets {
     if is_wanted(parts) { codes.get_or_insert(parts.heading.date, []).push(code) }
   }
 
@@ -67,7 +68,7 @@ pub fn Archive.codes_by_date(self, is_wanted: fn(Parts) -> Bool) -> Map<time.Dat
 // The code that each set of differences names as its baseline, whether that's here or not.
 pub fn Archive.baseline_codes(self) -> List<Code> {
   var codes = List<Code>()
-  for _, parts in @reports {
+  for _, parts in @sets {
     if parts.heading.basis is :report(code) { codes.push(code) }
   }
 
@@ -95,12 +96,12 @@ pub spec fn is_rebuilt(
 pub fn Archive.rebuild(self, layout: Layout) -> Map<Code, Outcome> {
   claim every code, outcome in result { is_of_report(outcome, code) }
 
-  // Every report is read, from the very report that it names, in whatever order they arrived.
-  claim every code: Code { result.has(code) == @reports.has(code) }
-  claim every code, outcome in result { is_rebuilt(outcome, @reports[code], layout, result) }
+  // Every set is read, from the very report that it names, in whatever order they arrived.
+  claim every code: Code { result.has(code) == @sets.has(code) }
+  claim every code, outcome in result { is_rebuilt(outcome, @sets[code], layout, result) }
 
   var ready = Deque<Code>(), dependents = Map<Code, List<Code>>()
-  for code, parts in @reports {
+  for code, parts in @sets {
     invariant every other: Code {
       ready.items().has(other) == (not _rest.has(other) and @is_in_full(other))
     }
@@ -121,7 +122,7 @@ pub fn Archive.rebuild(self, layout: Layout) -> Map<Code, Outcome> {
   var outcomes = Map<Code, Outcome>()
   while ready.pop_front() is some(code) {
     invariant every done, outcome in outcomes {
-      @is_ready(done, outcomes) and is_rebuilt(outcome, @reports[done], layout, outcomes)
+      @is_ready(done, outcomes) and is_rebuilt(outcome, @sets[done], layout, outcomes)
     }
 
     invariant every waiting in ready.items() { @is_ready(waiting, outcomes) }
@@ -137,7 +138,7 @@ pub fn Archive.rebuild(self, layout: Layout) -> Map<Code, Outcome> {
     }
 
     spec before = outcomes
-    parts = @reports[code]
+    parts = @sets[code]
     outcomes[code] = match parts.heading.basis {
       :layout(_) => unpack(parts, layout, blank)
       :report(earlier) => unpack_after(outcomes[earlier], parts, layout)
@@ -154,12 +155,12 @@ pub fn Archive.rebuild(self, layout: Layout) -> Map<Code, Outcome> {
   }
 
   spec reached = outcomes
-  for code, _ in @reports {
+  for code, _ in @sets {
     invariant every other: Code {
       outcomes.get(other)
         == if reached.has(other) {
           reached.get(other)
-        } else if @reports.has(other) and not _rest.has(other) {
+        } else if @sets.has(other) and not _rest.has(other) {
           some(:no_baseline)
         } else {
           none
@@ -173,15 +174,15 @@ pub fn Archive.rebuild(self, layout: Layout) -> Map<Code, Outcome> {
 }
 
 spec fn Archive.is_in_full(self, code: Code) -> Bool {
-  @reports.get(code) is some(parts) and parts.heading.basis is :layout(_)
+  @sets.get(code) is some(parts) and parts.heading.basis is :layout(_)
 }
 
 spec fn Archive.follows(self, code: Code, earlier: Code) -> Bool {
-  @reports.get(code) is some(parts) and parts.heading.basis == :report(earlier)
+  @sets.get(code) is some(parts) and parts.heading.basis == :report(earlier)
 }
 
 spec fn Archive.is_ready(self, code: Code, outcomes: Map<Code, Outcome>) -> Bool {
-  @reports.get(code) is some(parts)
+  @sets.get(code) is some(parts)
     and (parts.heading.basis is :layout(_) or outcomes.has(parts.heading.basis.code()))
 }
 

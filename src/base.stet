@@ -107,7 +107,7 @@ pub fn receive(edit log: Logbook, layout: Layout, pasted: Str) -> Output {
     every line in result.lines {
       if could_be_reply(line) {
         line.size <= layout.limit and any code, outcome in log.archive.rebuild(layout) {
-          is_due(line, log.archive.reports[code], outcome)
+          is_due(line, log.archive.sets[code], outcome)
         }
       }
     }
@@ -122,7 +122,7 @@ pub fn receive(edit log: Logbook, layout: Layout, pasted: Str) -> Output {
           or (log.archive.holds(message)
             and is_shown(
               result.lines,
-              log.archive.reports[message.code],
+              log.archive.sets[message.code],
               log.archive.rebuild(layout)[message.code],
               layout,
             )))
@@ -134,7 +134,7 @@ pub fn receive(edit log: Logbook, layout: Layout, pasted: Str) -> Output {
     every line in result.lines {
       if is_report_line(line) {
         any code, outcome in log.archive.rebuild(layout) {
-          is_from(line, log.archive.reports[code], outcome, layout)
+          is_from(line, log.archive.sets[code], outcome, layout)
         }
       }
     }
@@ -158,53 +158,43 @@ pub fn receive(edit log: Logbook, layout: Layout, pasted: Str) -> Output {
 
   spec had_warning = output.needs_attention
   outcomes = log.archive.rebuild(layout)
-  by_date = outcomes.keys().sorted_by(code => log.archive.reports[code].heading.date)
+  by_date = outcomes.keys().sorted_by(code => log.archive.sets[code].heading.date)
   for index, code in by_date {
     invariant every line in output.lines {
       if could_be_reply(line) {
         line.size <= layout.limit
-          and any shown, outcome in outcomes { is_due(line, log.archive.reports[shown], outcome) }
+          and any shown, outcome in outcomes { is_due(line, log.archive.sets[shown], outcome) }
       }
     }
 
     invariant every line in output.lines {
       if is_report_line(line) {
-        any shown, outcome in outcomes {
-          is_from(line, log.archive.reports[shown], outcome, layout)
-        }
+        any shown, outcome in outcomes { is_from(line, log.archive.sets[shown], outcome, layout) }
       }
     }
 
     invariant every done in by_date[..index] {
       if named.has(done) {
-        is_shown(output.lines, log.archive.reports[done], outcomes[done], layout)
+        is_shown(output.lines, log.archive.sets[done], outcomes[done], layout)
       }
     }
 
     invariant output.needs_attention
       or (not had_warning and every done in by_date[..index] {
-        if named.has(done) {
-          is_all_well(log.archive.reports[done].heading, outcomes[done])
-        }
+        if named.has(done) { is_all_well(log.archive.sets[done].heading, outcomes[done]) }
       })
 
     has_gained_baseline =
       before.get(code) is some(:no_baseline) and outcomes[code] is not :no_baseline
     if named.has(code) or has_gained_baseline {
       spec earlier = output.lines
-      show(log.archive.reports[code], outcomes[code], layout, edit output)
+      show(log.archive.sets[code], outcomes[code], layout, edit output)
       prove every done in by_date[..index] {
         if named.has(done) {
-          is_shown(output.lines, log.archive.reports[done], outcomes[done], layout)
+          is_shown(output.lines, log.archive.sets[done], outcomes[done], layout)
         }
       } by {
-        what_is_shown_stays(
-          earlier,
-          output.lines,
-          log.archive.reports[done],
-          outcomes[done],
-          layout,
-        )
+        what_is_shown_stays(earlier, output.lines, log.archive.sets[done], outcomes[done], layout)
       }
     }
   }
@@ -220,7 +210,7 @@ spec fn is_dealt_with(message: Message, log: Logbook, named: Set<Code>, output: 
     or (log.archive.contradicts(message) and output.needs_attention)
 }
 
-// Returns the codes of the reports that the good messages belong to.
+// Returns the codes of the sets that the good messages belong to.
 fn keep_messages(edit log: Logbook, pasted: Str, edit output: Output) -> Set<Code> {
   claim output.lines == old output.lines
   claim every message: Message {

@@ -34,7 +34,7 @@ const now_text = 2
 const first_change = 3
 
 // What a number's change is counted from.
-fn origin(model: Value) -> Number {
+fn starting_number(model: Value) -> Number {
   if model is :number(number) { number } else { 0 }
 }
 
@@ -45,7 +45,7 @@ spec fn value_chars(value: Value, model: Value) -> List<u8> {
   match value {
     :blank => number_chars(now_blank)
     :text(text) => number_chars(now_text) + text_chars(text)
-    :number(number) => number_chars(first_change + wire.zigzag(number - origin(model)))
+    :number(number) => number_chars(first_change + wire.zigzag(number - starting_number(model)))
   }
 }
 
@@ -59,7 +59,8 @@ fn put_value(edit out: List<u8>, value: Value, model: Value) {
       put_number(edit out, now_text)
       put_text(edit out, text)
     }
-    :number(number) => put_number(edit out, first_change + wire.zigzag(number - origin(model)))
+    :number(number) =>
+      put_number(edit out, first_change + wire.zigzag(number - starting_number(model)))
   }
 }
 
@@ -74,7 +75,9 @@ fn read_value(edit input: Reader, model: Value) -> Value {
   if start == unchanged { return model }
   if start == now_blank { return :blank }
   if start == now_text { return :text(input.text()) }
-  :number(Number.of(origin(model) + wire.unzigzag(start - first_change)) else fail Malformed {})
+  :number(
+    Number.of(starting_number(model) + wire.unzigzag(start - first_change)) else fail Malformed {}
+  )
 }
 
 // ## A record's values

@@ -35,7 +35,7 @@ pub fn Logbook.acknowledged(self) -> Code? {
 // record that they carried. `DeletedSets` says which dates they may have been packed for.
 pub spec fn Logbook.could_mean(self, date: time.Date, code: Code) -> Bool {
   @archive.is_dated(code, date)
-    or (not @archive.reports.has(code)
+    or (not @archive.sets.has(code)
       and any origin: Origin { origin.date == date and @queue.carried.has((code, origin)) })
 }
 
@@ -52,12 +52,12 @@ pub fn Logbook.codes_meant_by(self, date: time.Date) -> List<Code> {
     }
 
     invariant every (other, done), _ in @queue.carried {
-      if not _rest.has((other, done)) and done.date == date and not @archive.reports.has(other) {
+      if not _rest.has((other, done)) and done.date == date and not @archive.sets.has(other) {
         codes.has(other)
       }
     }
 
-    if origin.date == date and not @archive.reports.has(code) { codes.push_unique(code) }
+    if origin.date == date and not @archive.sets.has(code) { codes.push_unique(code) }
   }
 
   codes
@@ -99,7 +99,7 @@ fn Logbook.read_line(edit self, line: Str) -> Bool {
 
 pub fn Logbook.contents(self) -> List<u8> {
   var contents = "{@end.title}\n".into_bytes()
-  for _, parts in @archive.reports {
+  for _, parts in @archive.sets {
     for message in parts.messages() {
       contents.extend(message.chars())
       contents.push('\n')

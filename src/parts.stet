@@ -1,4 +1,4 @@
-// The messages of one report that have arrived so far.
+// The messages of one set that have arrived so far.
 part proofs/parts
 
 import ./code { Code }

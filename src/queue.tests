@@ -434,7 +434,7 @@ test "under any later layout, an ACK of a whole report ends the wait of just its
   _ = hear(
     edit log,
     sample_layout(),
-    "ACK {log.archive.reports.keys().last() else panic("it was packed")}",
+    "ACK {log.archive.sets.keys().last() else panic("it was packed")}",
   )
   expect log.queue.waiting == others
 }

@@ -136,7 +136,7 @@ fn hear_lines(edit log: Logbook, layout: Layout, lines: [Str]) -> (Output, Bool)
     // A record may be called NEED.
     if meant is none and date is none and is_record(line, layout) { continue }
     has_reply = true
-    if meant is some(reply) and log.archive.reports.has(reply.code) {
+    if meant is some(reply) and log.archive.sets.has(reply.code) {
       follow(edit log, reply, layout.limit, edit output)
     } else {
       output.warn(wording.ignored(index + 1, words, log))
@@ -196,7 +196,7 @@ fn follow(edit log: Logbook, reply: Reply, limit: Limit, edit output: Output) {
       == if is_receipt(reply, place, old log) { none } else { (old log.queue.waiting).get(place) }
   }
 
-  parts = log.archive.reports[reply.code]
+  parts = log.archive.sets[reply.code]
 
   // Replies can be late or repeated, so one about an older report leaves the baseline alone.
   is_stale = log.verdict is some(latest) and log.archive.is_before(reply.code, latest.code)

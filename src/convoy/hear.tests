@@ -36,7 +36,7 @@ test "in any paste, an ACK by date does just what the ACK by code would" (
   expect log.queue.waiting.size == 2
   var with_dates = "ACK 00000", with_codes = "ACK 00000"
   for (keyword, which, by_date) in lines {
-    parts = log.archive.reports.values()[which]
+    parts = log.archive.sets.values()[which]
     word = ["ACK", "NEED", "FULL"][keyword]
     is_dated = by_date and word == "ACK"
     name = if is_dated { "{parts.heading.date}" } else { "{parts.code}" }

@@ -45,7 +45,7 @@ spec fn are_verdicts_heeded(lines: [Str], count: Int, before: Logbook, after: Lo
       reply_in(lines[at], before) is some(Reply { request: :ack | :full, .. })
     })
     and if after.acknowledged() is some(code) and after.acknowledged() != before.acknowledged() {
-      after.archive.reports.has(code)
+      after.archive.sets.has(code)
         and any at in 0..count { reply_in(lines[at], before) == Reply { code, request: :ack } }
     }
 }
@@ -88,12 +88,12 @@ pub proof fn an_ack_is_never_a_guess(line: Str, log: Logbook) {
   claim if date_in(line) is some(date) {
     every code: Code {
       is_only_one_of(date, code, log)
-        == (reply_in(line, log) == Reply { code, request: :ack } and log.archive.reports.has(code))
+        == (reply_in(line, log) == Reply { code, request: :ack } and log.archive.sets.has(code))
     }
   }
 
   claim if reply_in(line, log) is some(Reply { code, request: :ack })
-      and log.archive.reports.has(code) {
+      and log.archive.sets.has(code) {
     surely_acknowledges(line, code, log)
   }
 
@@ -107,8 +107,7 @@ pub proof fn an_ack_is_never_a_guess(line: Str, log: Logbook) {
 
 proof fn no_line_is_a_guess(lines: [Str], log: Logbook) {
   claim every line in lines {
-    if reply_in(line, log) is some(Reply { code, request: :ack })
-        and log.archive.reports.has(code) {
+    if reply_in(line, log) is some(Reply { code, request: :ack }) and log.archive.sets.has(code) {
       surely_acknowledges(line, code, log)
         and (if date_in(line) is some(date) { is_only_one_of(date, code, log) })
     }

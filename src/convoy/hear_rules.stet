@@ -52,7 +52,7 @@ spec fn is_asked_for(line: Str, reply: Reply?, archive: Archive) -> Bool {
   opaque
 
   reply is some(Reply { code, request: :need(spans) })
-    and archive.reports.get(code) is some(parts)
+    and archive.sets.get(code) is some(parts)
     and is_among(line, parts, spans)
 }
 
@@ -61,7 +61,7 @@ spec fn is_met(reply: Reply?, lines: [Text], archive: Archive, limit: Limit) -> 
   opaque
 
   some(Reply { code, request: :need(spans) }) = reply else return true
-  parts = archive.reports.get(code) else return true
+  parts = archive.sets.get(code) else return true
   not can_send(parts, spans, limit) or has_all(lines, parts, spans)
 }
 
@@ -69,7 +69,7 @@ spec fn is_met(reply: Reply?, lines: [Text], archive: Archive, limit: Limit) -> 
 
 // Whether the reply leaves the crew nothing to do but send what's printed.
 spec fn is_all_well(reply: Reply, archive: Archive, limit: Limit) -> Bool {
-  parts = archive.reports.get(reply.code) else return false
+  parts = archive.sets.get(reply.code) else return false
   match reply.request {
     :ack => true
     :need(spans) => can_send(parts, spans, limit)
@@ -88,16 +88,16 @@ spec fn begins_well(line: Str, log: Logbook, layout: Layout) -> Bool {
 // Whether the log's verdict is at least as recent as this reply, if that's an ACK or a FULL.
 spec fn is_heeded(reply: Reply?, log: Logbook) -> Bool {
   some(Reply { code, request: :ack | :full }) = reply else return true
-  not log.archive.reports.has(code)
+  not log.archive.sets.has(code)
     or (log.verdict is some(latest)
-      and log.archive.reports.has(latest.code)
+      and log.archive.sets.has(latest.code)
       and not log.archive.is_before(latest.code, code))
 }
 
 // Whether the reply is an ACK of logged messages that carried the record.
 spec fn is_receipt(reply: Reply?, place: Place, log: Logbook) -> Bool {
   reply is some(Reply { code, request: :ack })
-    and log.archive.reports.has(code)
+    and log.archive.sets.has(code)
     and log.queue.carries(code, place)
 }
 

@@ -47,7 +47,7 @@ spec fn has_stray_date(words: [Str], date: time.Date) -> Bool {
 }
 
 pub spec fn holds_stray(line: Str, archive: Archive, layout: Layout) -> Bool {
-  not is_record(line, layout) and any code, parts in archive.reports {
+  not is_record(line, layout) and any code, parts in archive.sets {
     has_stray(unicode.words(line), code) or has_stray_date(unicode.words(line), parts.heading.date)
   }
 }
@@ -79,7 +79,7 @@ fn strays_in(line: Str, archive: Archive, layout: Layout) -> List<Text> {
   claim result.is_empty() == not holds_stray(line, archive, layout)
 
   words = unicode.words(line)
-  codes = stray_codes(words).filter(code => archive.reports.has(code))
+  codes = stray_codes(words).filter(code => archive.sets.has(code))
   dates = stray_dates(words).filter(date => not archive.codes_dated(date).is_empty())
   prove if dates.first() is some(date) {
     archive.is_dated(archive.codes_dated(date)[0], date) and has_stray_date(words, date)
@@ -138,7 +138,7 @@ spec fn could_be_parts(word: Str) -> Bool {
 
 // Whether the word begins with a logged code or date, other than those of the report `own`.
 spec fn names_another(word: Str, own: Code?, archive: Archive) -> Bool {
-  any code, parts in archive.reports {
+  any code, parts in archive.sets {
     (word.bytes.starts_with(code.chars()) and own != code)
       or (time.parsed_date(word.bytes.first_items(date_size)) == parts.heading.date
         and not (own is some(acknowledged) and archive.is_dated(acknowledged, parts.heading.date)))
@@ -198,7 +198,7 @@ fn begins_with_another(word: Str, own: Code?, archive: Archive) -> Bool {
   claim result == names_another(word, own, archive)
 
   if Code.parse(word.bytes.first_items(code_size)) is some(code)
-      and archive.reports.has(code)
+      and archive.sets.has(code)
       and own != code {
     return true
   }

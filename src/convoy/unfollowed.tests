@@ -25,7 +25,7 @@ fn Trip.new() -> Trip {
     messages.append(send(edit log, sample_layout(), draft, SendOptions {}).lines)
   }
 
-  Trip { log, codes: log.archive.reports.map((code, _) => "{code}") + ["0a+Z-"], messages }
+  Trip { log, codes: log.archive.sets.map((code, _) => "{code}") + ["0a+Z-"], messages }
 }
 
 const keywords: List<Text> = ["ACK", "NEED", "FULL"]
@@ -105,9 +105,9 @@ fn due_a_warning(line: Str, log: Logbook) -> List<Text> {
   }
 
   if words.size < 2 or words[0] != "ACK" { return [] }
-  reports = log.archive.reports.map((code, parts) => ["{code}", "{parts.heading.date}"].list())
-  meant = reports.filter(names => names.has(words[1]))
-  others = reports.flat_map(names => names).filter(name => not (meant is [own] and own.has(name)))
+  sets = log.archive.sets.map((code, parts) => ["{code}", "{parts.heading.date}"].list())
+  meant = sets.filter(names => names.has(words[1]))
+  others = sets.flat_map(names => names).filter(name => not (meant is [own] and own.has(name)))
   words[2..].filter(word => others.any(name => word.starts_with(name)))
 }
 
@@ -160,7 +160,7 @@ test "a request isn't stray if its code ends in a keyword and its numbers spell 
     for message in packed { _ = log.archive.add(Message { ..message, code }) }
   }
 
-  arrived = log.archive.reports.values()[1].messages().filter(sent => sent.part is not 10..=12)
+  arrived = log.archive.sets.values()[1].messages().filter(sent => sent.part is not 10..=12)
   printed = base.receive(edit station, layout, arrived.map(sent => sent.text()).join("\n")).lines
   expect printed.has("NEED stack 10-12")
   output = hear(edit log, layout, printed.join("\n"))
@@ -181,7 +181,7 @@ test "the words after a reply change nothing, and each that base may have meant 
     _ = send(edit log, layout, Draft.parse("report {text}", layout), SendOptions {})
   }
 
-  codes = log.archive.reports.keys()
+  codes = log.archive.sets.keys()
   for (word, gap) in later {
     rest.add(match word {
       :code(which) => "{codes[which]}"

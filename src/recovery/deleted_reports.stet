@@ -107,7 +107,7 @@ fn lacks_what_was_left_out(origin: Origin, queue: Queue, archive: Archive) -> Bo
   waiting = queue.waiting.filter((place, _) => place.origin == origin)
   queue.carried.any(((code, other), _) => {
     other == origin
-      and archive.reports.get(code)?.heading.highest_left_out is some(priority)
+      and archive.sets.get(code)?.heading.highest_left_out is some(priority)
       and not waiting.any(
         (place, record) => record.priority == priority and not queue.carries(code, place)
       )

@@ -16,7 +16,7 @@ pub data DeletedSets { dates: Set<time.Date>, has_undated: Bool }
 pub fn DeletedSets.may_be_of(self, date: time.Date) -> Bool { @has_undated or @dates.has(date) }
 
 pub fn DeletedSets.of(log: Logbook) -> DeletedSets {
-  codes = named_codes(log).filter(code => not log.archive.reports.has(code))
+  codes = named_codes(log).filter(code => not log.archive.sets.has(code))
   dates = dates_of_unexplained_records(codes, log)
 
   // A set has just one date, so each of these dates accounts for a different one of the codes. Any
@@ -61,7 +61,7 @@ fn dates_of_reports_with_no_set(log: Logbook) -> Set<time.Date> {
     has_set = sets.get(origin.date) is some(codes) and codes.any(code => {
       log.queue.carried.has((code, origin))
         or (not carried_dates.has((code, origin.date))
-          and is_of_empty_report(log.archive.reports[code]) == (size == 0))
+          and is_of_empty_report(log.archive.sets[code]) == (size == 0))
     })
 
     if not has_set { dates.add(origin.date) }

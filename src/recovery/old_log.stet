@@ -26,9 +26,8 @@ pub fn carried_before(
   layout: Layout,
 ) -> List<(Code, Size)> {
   known = Set.of(queue.carried.map(((code, _), _) => code))
-  unknown = archive.reports.filter(
-    (code, parts) => parts.heading.date == report.date and not known.has(code)
-  )
+  unknown =
+    archive.sets.filter((code, parts) => parts.heading.date == report.date and not known.has(code))
   if unknown.is_empty() { return [] }
 
   outcomes = archive.rebuild(layout)
