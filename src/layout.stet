@@ -1,6 +1,7 @@
 // The layout that the convoy and base share, so that no name ever has to be sent.
 import ./field { Format, Places }
-import ./problem { each_line, refuse }
+import ./lines { each_line }
+import ./problem { refuse }
 import ./proofs/words { is_word }
 
 // A message's heading and checksum take at least 24 characters, and the longest request takes 30.

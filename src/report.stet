@@ -6,7 +6,8 @@ import scan
 import time
 import ./field { Value }
 import ./layout { Field, Kind, Layout, Priority, is_name }
-import ./problem { content_lines, is_kept_whole, refuse }
+import ./lines { content_lines, is_kept_whole }
+import ./problem { refuse }
 import ./proofs/words { first_word, is_word }
 import ./reply { could_be_reply }
 
