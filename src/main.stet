@@ -71,27 +71,19 @@ fn run(options: Options) -> u8 {
         catch_up: how.catch_up,
       }
 
-      with_log(
-        options.log?.path() else "convoy.log",
-        :convoy,
-        (edit log) => send(edit log, layout, draft, sending),
-      )
+      with_log(options.log, :convoy, (edit log) => send(edit log, layout, draft, sending))
     }
     :reply(file) => {
       pasted = read_input(file).utf8_lossy()
-      with_log(options.log?.path() else "convoy.log", :convoy, (edit log) => {
-        hear(edit log, layout, pasted)
-      })
+      with_log(options.log, :convoy, (edit log) => { hear(edit log, layout, pasted) })
     }
-    :queue(how) => with_log(options.log?.path() else "convoy.log", :convoy, (edit log) => {
+    :queue(how) => with_log(options.log, :convoy, (edit log) => {
       date = how.drop else return list_waiting(log.queue, layout)
       drop_waiting(edit log.queue, layout, date)
     })
     :unpack(file) => {
       pasted = read_input(file).utf8_lossy()
-      with_log(options.log?.path() else "base.log", :base, (edit log) => {
-        base.receive(edit log, layout, pasted)
-      })
+      with_log(options.log, :base, (edit log) => { base.receive(edit log, layout, pasted) })
     }
   }
 
@@ -113,7 +105,8 @@ fn read_report(file: cli.File?, layout: Layout) -> Draft {
 }
 
 // Other runs wait their turn, and the log stays as it was if `change` fails.
-fn with_log(path: Path, end: End, change: fn(edit Logbook) -> Output fails Problem) -> Output {
+fn with_log(file: cli.File?, end: End, change: fn(edit Logbook) -> Output fails Problem) -> Output {
+  path = file?.path() else default_log(end)
   var output = Output {}
   io.update(path, saved => {
     var log = Logbook.parse((saved else []).utf8_lossy(), end) catch problem {
@@ -125,4 +118,11 @@ fn with_log(path: Path, end: End, change: fn(edit Logbook) -> Output fails Probl
   })
 
   output
+}
+
+fn default_log(end: End) -> Path {
+  match end {
+    :convoy => "convoy.log"
+    :base => "base.log"
+  }
 }

@@ -1,5 +1,6 @@
-// What base sends back. A reply needs no checksum: a damaged code names no report, and a damaged
-// part number only means asking again.
+// What base sends back. A reply has no checksum. A damaged code almost never names a logged report,
+// and a damaged part number only means asking again. But a mistyped date may well name another
+// report, and nothing can tell that it wasn't meant.
 part proofs/reply
 
 import time
