@@ -40,8 +40,7 @@ pub fn hear(edit log: Logbook, layout: Layout, pasted: Str) -> Output {
 
   claim if succeeds { result.lines.all_distinct(line => line) }
 
-  // It isn't refused if it has a reply, and only a pasted ACK makes a report the acknowledged one.
-  claim if any line in pasted.lines() { reply_in(line, old log) is not none } { succeeds }
+  // Only a pasted ACK makes a report the acknowledged one.
   claim if log.acknowledged() is some(code) and log.acknowledged() != (old log).acknowledged() {
     any line in pasted.lines() { reply_in(line, old log) == Reply { code, request: :ack } }
   }

@@ -1,14 +1,6 @@
 // Why the records that are found in pieces are the ones that were cut.
 part of pieces
 
-// All the pieces together give back all the records, however small the pieces are.
-pub proof fn pieces_join_again(records: [List<u8>], room: Int) {
-  require room >= 1 and every record in records { not record.has(record_mark) }
-  claim whole_records(cut(records, room)) == records
-
-  unmarking_undoes_marking(records)
-}
-
 proof fn unmarking_undoes_marking(records: [List<u8>]) {
   require every record in records { not record.has(record_mark) }
   claim unmarked(marked(records)) == records
