@@ -75,7 +75,7 @@ fn run(options: Options) -> u8 {
     }
     :reply(file) => {
       pasted = read_input(file).utf8_lossy()
-      with_log(options.log, :convoy, (edit log) => { hear(edit log, layout, pasted) })
+      with_log(options.log, :convoy, (edit log) => hear(edit log, layout, pasted))
     }
     :queue(how) => with_log(options.log, :convoy, (edit log) => {
       date = how.drop else return list_waiting(log.queue, layout)
@@ -83,7 +83,7 @@ fn run(options: Options) -> u8 {
     })
     :unpack(file) => {
       pasted = read_input(file).utf8_lossy()
-      with_log(options.log, :base, (edit log) => { base.receive(edit log, layout, pasted) })
+      with_log(options.log, :base, (edit log) => base.receive(edit log, layout, pasted))
     }
   }
 

@@ -126,25 +126,51 @@ fn hear_lines(edit log: Logbook, layout: Layout, lines: [Str]) -> (Output, Bool)
       == any at in 0..index { not begins_well(lines[at], old log, layout) }
     invariant are_heard(lines, index, old log, log, output.lines, layout.limit)
 
-    words = unicode.words(line)
-    if not looks_like_reply(words) { continue }
-    date = acknowledged_date(words)
-    meant = if date is some(day) { ack_by_date(day, log, deleted) } else { Reply.parse(words) }
-    prove meant == reply_in(line, old log)
-
-    // A record may be called NEED.
-    if meant is none and date is none and is_record(line, layout) { continue }
-    has_reply = true
-    if meant is some(reply) and log.archive.sets.has(reply.code) {
-      follow(edit log, reply, layout.limit, edit output)
-    } else {
-      output.warn(wording.ignored(index + 1, words, log))
-    }
-
-    warn_of_later_words(index + 1, words, meant, log.archive, edit output)
+    if hear_line(edit log, deleted, layout, index + 1, line, edit output) { has_reply = true }
   }
 
   (output, has_reply)
+}
+
+// Returns whether the line begins with a reply.
+fn hear_line(
+  edit log: Logbook,
+  deleted: DeletedSets,
+  layout: Layout,
+  number: Int,
+  line: Str,
+  edit output: Output,
+) -> Bool {
+  claim result == begins_with_reply(line, layout)
+  claim every first: Logbook {
+    if reads_alike(first, old log, deleted) {
+      output.needs_attention == (old output.needs_attention or not begins_well(line, first, layout))
+        and is_acted_on(
+          reply_in(line, first),
+          old log,
+          log,
+          old output.lines,
+          output.lines,
+          layout.limit,
+        )
+    }
+  }
+
+  words = unicode.words(line)
+  if not looks_like_reply(words) { return false }
+  date = acknowledged_date(words)
+  meant = if date is some(day) { ack_by_date(day, log, deleted) } else { Reply.parse(words) }
+
+  // A record may be called NEED.
+  if meant is none and date is none and is_record(line, layout) { return false }
+  if meant is some(reply) and log.archive.sets.has(reply.code) {
+    follow(edit log, reply, layout.limit, edit output)
+  } else {
+    output.warn(wording.ignored(number, words, log))
+  }
+
+  warn_of_later_words(number, words, meant, log.archive, edit output)
+  true
 }
 
 // A request may have been pasted twice.
@@ -164,36 +190,10 @@ fn ack_by_date(date: time.Date, log: Logbook, deleted: DeletedSets) -> Reply? {
 }
 
 fn follow(edit log: Logbook, reply: Reply, limit: Limit, edit output: Output) {
-  // Only an ACK that names a report can make it the acknowledged one.
-  claim if log.acknowledged() is some(code) and log.acknowledged() != (old log).acknowledged() {
-    reply.request is :ack and reply.code == code
-  }
-
-  claim every line in output.lines { line.size <= limit or (old output.lines).has(line) }
-  claim identical(log.archive, old log.archive)
+  claim is_acted_on(reply, old log, log, old output.lines, output.lines, limit)
   claim every line in old output.lines { output.lines.has(line) }
-  claim every line in output.lines {
-    (old output.lines).has(line) or is_asked_for(line, reply, log.archive)
-  }
-
-  claim is_met(reply, output.lines, log.archive, limit)
-  claim meets_as_much(output.lines, old output.lines) by {
-    more_lines_meet_as_much(output.lines, old output.lines)
-  }
-
-  claim every other: Reply? {
-    if other == reply or is_heeded(other, old log) { is_heeded(other, log) }
-  }
-
-  claim reply.request is :ack | :full or log.verdict == old log.verdict
   claim output.needs_attention
     == (old output.needs_attention or not is_all_well(reply, log.archive, limit))
-
-  claim identical(log.queue.carried, old log.queue.carried)
-  claim every place: Place {
-    log.queue.waiting.get(place)
-      == if is_receipt(reply, place, old log) { none } else { (old log.queue.waiting).get(place) }
-  }
 
   parts = log.archive.sets[reply.code]
 
@@ -211,6 +211,7 @@ fn follow(edit log: Logbook, reply: Reply, limit: Limit, edit output: Output) {
     }
     :need(spans) => if messages_again(parts, spans, limit) is some(lines) {
       output.lines.append(lines)
+      proof more_lines_meet_as_much(output.lines, old output.lines)
     } else {
       output.warn(wording.not_sent_again(parts))
     }

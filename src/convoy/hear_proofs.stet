@@ -1,6 +1,44 @@
 // Why acting on a paste a line at a time meets `hear`'s claims.
 part of hear
 
+// ## What one line does
+
+// Whether a line means the same reply to `log` as it did to `first`, from before the paste.
+spec fn reads_alike(first: Logbook, log: Logbook, deleted: DeletedSets) -> Bool {
+  identical(log.archive, first.archive)
+    and identical(log.queue.carried, first.queue.carried)
+    and identical(deleted, DeletedSets.of(first))
+}
+
+// Whether the log, and the messages to send, have changed just as a line's reply calls for.
+spec fn is_acted_on(
+  reply: Reply?,
+  before: Logbook,
+  after: Logbook,
+  earlier: [Text],
+  sent: [Text],
+  limit: Limit,
+) -> Bool {
+  identical(after.archive, before.archive)
+    and identical(after.queue.carried, before.queue.carried)
+    and (every line in sent {
+      earlier.has(line) or (line.size <= limit and is_asked_for(line, reply, before.archive))
+    })
+    and is_met(reply, sent, before.archive, limit)
+    and meets_as_much(sent, earlier)
+    and (every other: Reply? {
+      if other == reply or is_heeded(other, before) { is_heeded(other, after) }
+    })
+    and (after.verdict == before.verdict or reply is some(Reply { request: :ack | :full, .. }))
+    and (if after.acknowledged() is some(code) and after.acknowledged() != before.acknowledged() {
+      reply == Reply { code, request: :ack } and before.archive.sets.has(code)
+    })
+    and every place: Place {
+      after.queue.waiting.get(place)
+        == if is_receipt(reply, place, before) { none } else { before.queue.waiting.get(place) }
+    }
+}
+
 // ## What holds after each line
 
 // Whether the log, and the messages to send, are as they should be after the first `count` lines.
